@@ -81,7 +81,8 @@ fn solve(team: [Interpreter], needs: List<Need>) -> Jobs? {
   without[Int(unsure.from)].earliest = deadline
   if solve(team, without) is some(found) { return found }
 
-  solve(team, with_wish(with_wish(needs, :heard(unsure.from)), :within(unsure.from, deadline - 1)))
+  given = with_wish(copy needs, :heard(unsure.from))
+  solve(team, with_wish(given, :within(unsure.from, deadline - 1)))
 }
 
 fn is_sure(needs: [Need], from: Language, to: Language) -> Bool {

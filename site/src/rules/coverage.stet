@@ -1,0 +1,89 @@
+// Who can follow whom at one hearing, and so which languages it may advertise.
+import ./interpreter { Interpreter, can_carry }
+import ./language { Language }
+import ./routing { Relays, Routing }
+import ./search
+
+// There's a routing for each language that can have the floor, since only one has it at a time.
+pub type Coverage { pub readonly from_chair: Routing, pub readonly from_public: List<Routing> }
+  claim every routing in @from_public {
+    routing.team == @from_chair.team and routing.relays == @from_chair.relays
+  }
+
+// `needs` are the town's languages. If the team can't serve them all, the first ones are served.
+pub fn cover(team: [Interpreter], chair: Language, needs: [Language], relays: Relays) -> Coverage {
+  claim result.from_chair.team == team and result.from_chair.relays == relays
+  claim result.from_chair.floor == chair
+
+  public = without_repeats(needs).filter(language => language != chair)
+  chair_first = [chair] + public
+  from_public = public.map(floor => search.route(team, floor, chair_first, relays))
+
+  // An interpreter is better spent on a language that can answer the chair than on one that can't.
+  listeners = from_public.sorted_by(routing => not routing.reaches(chair)).map(it => it.floor)
+  Coverage { from_chair: search.route(team, chair, listeners, relays), from_public }
+}
+
+fn without_repeats(languages: [Language]) -> List<Language> {
+  var kept = List<Language>()
+  for language in languages {
+    if not kept.has(language) { kept.push(language) }
+  }
+
+  kept
+}
+
+pub fn Coverage.chair(self) -> Language { @from_chair.floor }
+
+pub fn Coverage.routings(self) -> List<Routing> { [@from_chair] + @from_public }
+
+// The chair's language, and then the town's.
+pub fn Coverage.languages(self) -> List<Language> { @routings().map(routing => routing.floor) }
+
+pub fn Coverage.routing(self, floor: Language) -> Routing? {
+  @routings().first_where(routing => routing.floor == floor)
+}
+
+pub fn Coverage.advertised(self) -> List<Language> {
+  spec team = @from_chair.team
+  spec steps = @from_chair.relays + 1
+
+  // Nobody is invited in a language in which they couldn't both follow the chair and be followed.
+  claim every language in result {
+    can_carry(team, @chair(), language, steps) and can_carry(team, language, @chair(), steps)
+  }
+
+  // The chair reaches all of them at the same moment, so they don't share an interpreter.
+  claim every language in result { @from_chair.reaches(language) }
+
+  // Nothing is held back that the routings carry both ways.
+  claim result.has(@chair())
+  claim every routing in @from_public {
+    if routing.reaches(@chair()) and @from_chair.reaches(routing.floor) {
+      result.has(routing.floor)
+    }
+  }
+
+  var languages: List<Language> = [@chair()]
+  for routing in @from_public {
+    if routing.reaches(@chair()) and @from_chair.reaches(routing.floor) {
+      languages.push(routing.floor)
+    }
+  }
+
+  languages
+}
+
+// The town's languages that mustn't be advertised.
+pub fn Coverage.withheld(self) -> List<Language> {
+  advertised = @advertised()
+  @languages().filter(language => not advertised.has(language))
+}
+
+// A path is one language's speakers being followed by another's.
+pub fn Coverage.paths_needed(self) -> Int { @from_public.size * (@from_public.size + 1) }
+
+pub fn Coverage.paths_carried(self) -> Int {
+  languages = @languages()
+  @routings().sum(routing => languages.count(to => to != routing.floor and routing.reaches(to)))
+}

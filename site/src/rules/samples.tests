@@ -1,4 +1,6 @@
-// Short ways to write the people in a test.
+// Short ways to write the people and the hearings in a test.
+import time
+import ./hearing { Hearing }
 import ./interpreter { Direction, Interpreter }
 import ./language { Language }
 
@@ -24,4 +26,16 @@ pub fn team_of(skills: [Str]) -> List<Interpreter> {
   }
 
   team
+}
+
+// A hearing on a day of March 2027, between two whole hours. The first interpreter is on its team.
+pub fn hearing_in(town: Str, day: Int, from: Int, to: Int, id: Int = 0) -> Hearing {
+  Hearing {
+    id,
+    town,
+    date: time.Date.of(2027, 3, day) else panic("that isn't a day"),
+    starts: time.TimeOfDay.of(from, 0, 0) else panic("that isn't an hour"),
+    ends: time.TimeOfDay.of(to, 0, 0) else panic("that isn't an hour"),
+    team: [0],
+  }
 }

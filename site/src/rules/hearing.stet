@@ -1,0 +1,37 @@
+// One sitting in one town.
+import time
+import ./language { Language }
+import ./routing { Relays }
+
+pub const minutes_a_day = 24 * 60
+
+// `needs` are the town's languages, the most pressing first. `team` has the ids of its
+// interpreters.
+pub data Hearing {
+  key id: Int,
+  town: Text,
+  venue: Text = "",
+  date: time.Date,
+  starts: time.TimeOfDay,
+  ends: time.TimeOfDay,
+  chair: Language = :english,
+  needs: List<Language> = [],
+  relays: Relays = 1,
+  team: List<Int> = [],
+} where minute_of(starts) < minute_of(ends)
+
+pub fn minute_of(time_of_day: time.TimeOfDay) -> Int { time_of_day.hour * 60 + time_of_day.minute }
+
+// These count minutes from 1970. South Africa has one time zone, and never changes its clocks.
+pub fn Hearing.start(self) -> Int { @date.day_number() * minutes_a_day + minute_of(@starts) }
+
+pub fn Hearing.end(self) -> Int { @date.day_number() * minutes_a_day + minute_of(@ends) }
+
+pub fn Hearing.overlaps(self, other: Hearing) -> Bool {
+  @start() < other.end() and other.start() < @end()
+}
+
+// Of two hearings that start together, the one that was added first comes first.
+pub fn in_order(hearings: [Hearing]) -> List<Hearing> {
+  hearings.sorted_by(hearing => (hearing.start(), hearing.id))
+}

@@ -1,0 +1,87 @@
+// Whether there's time to get from one hearing to the next.
+import ./hearing { Hearing, minutes_a_day }
+import ./towns
+
+// Nobody is asked to travel at night, and a team needs time in a new hall to set up.
+pub const first_hour = 5
+pub const last_hour = 21
+pub const setup_minutes = 60
+
+// An estimate takes the road to be this much longer than a straight line.
+const winding = 1.25
+pub const kilometres_an_hour = 80
+
+// A time that the coordinator has entered, as for a flight or a road that she knows. It holds in
+// both directions.
+pub data KnownTrip { from: Text, to: Text, minutes: TripMinutes }
+pub type TripMinutes = Int where 1 <= it <= 6000
+
+pub fn KnownTrip.joins(self, a: Str, b: Str) -> Bool {
+  (towns.is_same(@from, a) and towns.is_same(@to, b))
+    or (towns.is_same(@from, b) and towns.is_same(@to, a))
+}
+
+pub type Length = same_town | entered(minutes: Int) | estimated(minutes: Int) | unknown
+
+pub fn Length.minutes(self) -> Int? {
+  match self {
+    :same_town => 0
+    :entered(minutes) | :estimated(minutes) => minutes
+    :unknown => none
+  }
+}
+
+pub fn length_between(from: Str, to: Str, known: [KnownTrip]) -> Length {
+  if towns.is_same(from, to) { return :same_town }
+  if known.first_where(trip => trip.joins(from, to)) is some(trip) { return :entered(trip.minutes) }
+
+  start = towns.named(from) else return :unknown
+  end = towns.named(to) else return :unknown
+  hours = towns.kilometres_between(start, end) * winding / F64(kilometres_an_hour)
+  quarters = (hours * 4.0).ceil().to_int() else panic("both towns are on Earth")
+  :estimated(max(quarters, 1) * 15)
+}
+
+// The minutes of daytime between the end of one hearing and setting up for the next.
+pub fn minutes_available(earlier: Hearing, later: Hearing) -> Int {
+  claim 0 <= result <= max(0, later.start() - setup_minutes - earlier.end())
+
+  max(0, daytime_until(later.start() - setup_minutes) - daytime_until(earlier.end()))
+}
+
+fn daytime_until(minute: Int) -> Int {
+  daytime = (last_hour - first_hour) * 60
+  today = (minute.floor_mod(minutes_a_day) - first_hour * 60).clamp(0, daytime)
+  minute.floor_div(minutes_a_day) * daytime + today
+}
+
+pub type Verdict =
+  | in_time
+  | unchecked  // Nobody has said how long the trip takes, and it can't be estimated.
+  | too_far
+  | overlapping
+
+pub data Journey { length: Length, available: Int, verdict: Verdict }
+
+pub fn Journey.is_ruled_out(self) -> Bool { @verdict is :too_far | :overlapping }
+
+pub fn journey(earlier: Hearing, later: Hearing, known: [KnownTrip]) -> Journey {
+  claim (result.verdict == :overlapping) == (later.start() < earlier.end())
+
+  // Nobody who's said to be in time would have to leave early, or arrive too late to set up.
+  claim if result.verdict == :in_time and result.length != :same_town {
+    result.length.minutes() is some(minutes)
+      and earlier.end() + minutes + setup_minutes <= later.start()
+  }
+
+  length = length_between(earlier.town, later.town, known)
+  available = minutes_available(earlier, later)
+  if later.start() < earlier.end() { return Journey { length, available, verdict: :overlapping } }
+
+  verdict: Verdict = match length.minutes() {
+    some(minutes) => if minutes <= available { :in_time } else { :too_far }
+    none => if available > 0 { :unchecked } else { :too_far }
+  }
+
+  Journey { length, available, verdict }
+}

@@ -1,0 +1,41 @@
+import ./samples { hearing_in }
+
+fn verdict(earlier: Hearing, later: Hearing, minutes: TripMinutes) -> Verdict {
+  journey(earlier, later, [KnownTrip { from: earlier.town, to: later.town, minutes }]).verdict
+}
+
+test "a trip is estimated from the map, in whole quarters of an hour" {
+  // They're 241 km apart, which is 301 km of road and just over three and three quarter hours.
+  expect length_between("Pretoria", "Polokwane", []) == :estimated(240)
+  expect length_between("Pretoria", "pretoria", []) == :same_town
+  expect length_between("Pretoria", "Nieu-Bethesda", []) == :unknown
+}
+
+test "a time that was entered is used both ways, and only for its own towns" {
+  flight = [KnownTrip { from: "Pretoria", to: "Cape Town", minutes: 240 }]
+  expect length_between("Cape Town", "Pretoria", flight) == :entered(240)
+  expect length_between("Pretoria", "Cape Town", flight) == :entered(240)
+  expect length_between("Durban", "Cape Town", flight) is :estimated(_)
+}
+
+test "the night and the hour for setting up aren't time for travel" {
+  // That leaves 17:00 to 21:00, and 05:00 to 08:00.
+  (monday, tuesday) = (hearing_in("Giyani", 1, 9, 17), hearing_in("Ermelo", 2, 9, 17))
+  expect minutes_available(monday, tuesday) == 7 * 60
+  expect verdict(monday, tuesday, 420) == :in_time and verdict(monday, tuesday, 421) == :too_far
+  expect minutes_available(monday, hearing_in("Ermelo", 3, 9, 17)) == 23 * 60
+  expect minutes_available(hearing_in("Giyani", 1, 18, 23), hearing_in("Ermelo", 2, 5, 9)) == 0
+}
+
+test "hearings may be back to back only in the same town" {
+  morning = hearing_in("Giyani", 1, 9, 12)
+  expect journey(morning, hearing_in("Giyani", 1, 12, 15), []).verdict == :in_time
+  expect journey(morning, hearing_in("Giyani", 1, 11, 15), []).verdict == :overlapping
+  expect verdict(morning, hearing_in("Tzaneen", 1, 12, 15), 1) == :too_far
+}
+
+test "a trip of unknown length is unchecked, unless there's no time for any trip" {
+  morning = hearing_in("Giyani", 1, 9, 12)
+  expect journey(morning, hearing_in("Elim", 2, 9, 12), []).verdict == :unchecked
+  expect journey(morning, hearing_in("Elim", 1, 13, 15), []).verdict == :too_far
+}

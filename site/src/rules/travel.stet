@@ -7,6 +7,8 @@ pub const first_hour = 5
 pub const last_hour = 21
 pub const setup_minutes = 60
 
+const longest_trip_minutes = 100 * 60
+
 // An estimate takes the road to be this much longer than a straight line.
 const winding = 1.25
 pub const kilometres_an_hour = 80
@@ -14,7 +16,7 @@ pub const kilometres_an_hour = 80
 // A time that the coordinator has entered, as for a flight or a road that she knows. It holds in
 // both directions.
 pub data KnownTrip { from: Text, to: Text, minutes: TripMinutes }
-pub type TripMinutes = Int where 1 <= it <= 6000
+pub type TripMinutes = Int where 1 <= it <= longest_trip_minutes
 
 pub fn KnownTrip.joins(self, a: Str, b: Str) -> Bool {
   (towns.is_same(@from, a) and towns.is_same(@to, b))
@@ -38,8 +40,7 @@ pub fn length_between(from: Str, to: Str, known: [KnownTrip]) -> Length {
   start = towns.named(from) else return :unknown
   end = towns.named(to) else return :unknown
   hours = towns.kilometres_between(start, end) * winding / F64(kilometres_an_hour)
-  quarters = (hours * 4.0).ceil().to_int() else panic("both towns are on Earth")
-  :estimated(max(quarters, 1) * 15)
+  :estimated((hours * 4.0).ceil().to_int_clamped(1, longest_trip_minutes / 15) * 15)
 }
 
 // The minutes of daytime between the end of one hearing and setting up for the next.

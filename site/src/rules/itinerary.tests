@@ -1,0 +1,31 @@
+import ./samples { hearing_in }
+
+fn towns_attended(bookings: [Hearing]) -> List<Text> {
+  itinerary(bookings, []).attended.map(hearing => hearing.town)
+}
+
+test "of two hearings at once, the one that starts first is kept, in whatever order they're given" {
+  (early, late) = (hearing_in("Soweto", 1, 9, 13), hearing_in("Soweto", 1, 12, 15))
+  expect itinerary([late, early], [])
+    == Itinerary { attended: [early], missed: [Missed { hearing: late, held_by: early }] }
+}
+
+test "of two that start together, the one that was added first is kept" {
+  bookings = [hearing_in("Soweto", 1, 9, 10, id: 2), hearing_in("Brits", 1, 9, 13, id: 1)]
+  expect towns_attended(bookings) == ["Brits"]
+}
+
+test "a hearing that's missed doesn't stand in the way of the next" {
+  bookings = [
+    hearing_in("Musina", 1, 9, 16),
+    hearing_in("Cape Town", 2, 9, 16),
+    hearing_in("Giyani", 3, 9, 16),
+  ]
+  expect towns_attended(bookings) == ["Musina", "Giyani"]
+}
+
+test "a trip of unknown length doesn't cost a booking" {
+  bookings = [hearing_in("Musina", 1, 9, 16), hearing_in("Elim", 2, 9, 16)]
+  expect towns_attended(bookings) == ["Musina", "Elim"]
+  expect towns_attended([]) == []
+}

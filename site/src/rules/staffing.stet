@@ -1,0 +1,61 @@
+// Who can be counted on at each hearing of a tour, and what they cover there.
+import ./coverage { Coverage, cover }
+import ./hearing { Hearing }
+import ./interpreter { Interpreter, can_carry }
+import ./itinerary { Itinerary, itinerary }
+import ./language { Language }
+import ./tour { Tour }
+
+pub fn itinerary_of(tour: Tour, person_id: Int) -> Itinerary {
+  itinerary(tour.hearings.filter(hearing => hearing.team.has(person_id)), tour.trips)
+}
+
+pub fn booked_for(tour: Tour, hearing: Hearing) -> List<Interpreter> {
+  tour.interpreters.filter(person => hearing.team.has(person.id))
+}
+
+// Those who are booked for a hearing and can get there. Nobody else is counted.
+pub fn present_at(tour: Tour, hearing: Hearing) -> List<Interpreter> {
+  claim every person in result {
+    tour.interpreters.has(person) and hearing.team.has(person.id)
+  }
+
+  claim every person in result {
+    itinerary_of(tour, person.id) returns _ and itinerary_of(tour, person.id).attended.has(hearing)
+  }
+
+  var present = List<Interpreter>()
+  for person in booked_for(tour, hearing) {
+    if itinerary_of(tour, person.id).attended.has(hearing) { present.push(person) }
+  }
+
+  present
+}
+
+pub fn coverage_at(tour: Tour, hearing: Hearing) -> Coverage {
+  claim result.from_chair.team == present_at(tour, hearing)
+
+  cover(present_at(tour, hearing), hearing.chair, hearing.needs, hearing.relays)
+}
+
+// Nobody is counted at two hearings that share a moment.
+pub proof fn nobody_is_in_two_halls(tour: Tour, a: Hearing, b: Hearing) {
+  claim if present_at(tour, a) returns at_a and present_at(tour, b) returns at_b {
+    if a != b and a.overlaps(b) {
+      every here in at_a {
+        every there in at_b { here.id != there.id }
+      }
+    }
+  }
+}
+
+// Whoever comes to a hearing because their language was advertised can follow the chair and be
+// followed, through people who are there, and within that hearing's relays.
+pub proof fn advertising_is_true(tour: Tour, hearing: Hearing) {
+  claim if coverage_at(tour, hearing) returns coverage and coverage.advertised() returns languages {
+    every language in languages {
+      can_carry(present_at(tour, hearing), hearing.chair, language, hearing.relays + 1)
+        and can_carry(present_at(tour, hearing), language, hearing.chair, hearing.relays + 1)
+    }
+  }
+}

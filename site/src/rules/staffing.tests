@@ -1,0 +1,49 @@
+import json
+import ./samples { directions, hearing_in }
+
+// Thandi, who works both ways between English and isiZulu, is booked for each of these.
+fn tour_of(hearings: [Hearing]) -> Tour {
+  var tour = Tour("Test")
+  thandi = tour.add_interpreter("Thandi", directions("english=zulu"))
+  for hearing in hearings {
+    tour.add_hearing(Hearing { ..hearing, needs: [:zulu], team: [thandi] })
+  }
+
+  tour
+}
+
+fn advertised(tour: Tour) -> List<List<Language>> {
+  tour.hearings.map(hearing => coverage_at(tour, hearing).advertised())
+}
+
+test "a language isn't advertised on the strength of someone who's in another hall" {
+  var tour = tour_of([hearing_in("Durban", 1, 9, 13), hearing_in("Durban", 1, 12, 15)])
+  expect advertised(tour) == [[:english, :zulu], [:english]]
+  tour.unassign(1, tour.hearings[0].id)
+  expect advertised(tour) == [[:english], [:english, :zulu]]
+}
+
+test "a flight lets someone be counted where a drive didn't" {
+  var tour = tour_of([hearing_in("Durban", 1, 9, 13), hearing_in("Cape Town", 2, 9, 15)])
+  expect advertised(tour) == [[:english, :zulu], [:english]]
+  tour.set_trip("Cape Town", "Durban", 240)
+  expect advertised(tour) == [[:english, :zulu], [:english, :zulu]]
+  tour.set_trip("Durban", "Cape Town", none)
+  expect advertised(tour) == [[:english, :zulu], [:english]]
+}
+
+test "assigning someone twice books them once, and removing them takes them off every team" {
+  var tour = tour_of([hearing_in("Durban", 1, 9, 13)])
+  tour.assign(1, 2)
+  expect tour.hearings[0].team == [1]
+  tour.remove_interpreter(1)
+  tour.assign(1, 2)
+  expect tour.hearings[0].team == [] and advertised(tour) == [[:english]]
+}
+
+test "a tour reads back as it was saved, but not if two of its hearings share an id" {
+  tour = tour_of([hearing_in("Durban", 1, 9, 13), hearing_in("Ulundi", 2, 9, 13)])
+  saved = json.encode(tour)
+  expect json.try_decode<Tour>(saved) == tour
+  expect json.try_decode<Tour>(saved.replace(`"id":3`, `"id":2`)) is none
+}

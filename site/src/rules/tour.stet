@@ -1,0 +1,85 @@
+// Everything that the coordinator enters, and the changes that she can make to it.
+import json { Json }
+import ./hearing { Hearing }
+import ./interpreter { Direction, Interpreter }
+import ./travel { KnownTrip, TripMinutes }
+
+pub type Tour {
+  pub name: Text = "",
+  pub readonly interpreters: List<Interpreter> = [],
+  pub readonly hearings: List<Hearing> = [],
+  pub readonly trips: List<KnownTrip> = [],
+  next_id: Int = 1,
+}
+  // No two people share an id, and nor do two hearings. A file that breaks this isn't opened.
+  // allow(slow-guard): a tour has dozens of each, and not thousands.
+  claim every at, person in @interpreters {
+    person.id < @next_id and every earlier in 0..at { @interpreters[earlier].id != person.id }
+  }
+  // allow(slow-guard): as above.
+  claim every at, hearing in @hearings {
+    hearing.id < @next_id and every earlier in 0..at { @hearings[earlier].id != hearing.id }
+  }
+
+pub Tour is Json { is_saved = true }
+
+pub fn Tour.new(name: Str) -> Tour { Tour { name } }
+
+pub fn Tour.interpreter(self, id: Int) -> Interpreter? {
+  @interpreters.first_where(it => it.id == id)
+}
+
+pub fn Tour.hearing(self, id: Int) -> Hearing? { @hearings.first_where(it => it.id == id) }
+
+pub fn Tour.add_interpreter(edit self, name: Str, directions: [Direction]) -> ignorable Int {
+  @interpreters.push(Interpreter { id: @next_id, name, directions })
+  @next_id += 1
+  @next_id - 1
+}
+
+// Replaces whoever has the same id, if they're still there.
+pub fn Tour.replace_interpreter(edit self, person: Interpreter) {
+  at = @interpreters.find_where(it => it.id == person.id) else return
+  @interpreters[at] = person
+}
+
+pub fn Tour.remove_interpreter(edit self, id: Int) {
+  at = @interpreters.find_where(it => it.id == id) else return
+  _ = @interpreters.remove(at)
+  @hearings = @hearings.map(it => Hearing { ..it, team: it.team.filter(member => member != id) })
+}
+
+// Gives the hearing an id of its own, and returns that.
+pub fn Tour.add_hearing(edit self, hearing: Hearing) -> ignorable Int {
+  @hearings.push(Hearing { ..hearing, id: @next_id })
+  @next_id += 1
+  @next_id - 1
+}
+
+// Replaces the hearing that has the same id, if it's still there.
+pub fn Tour.replace_hearing(edit self, hearing: Hearing) {
+  at = @hearings.find_where(it => it.id == hearing.id) else return
+  @hearings[at] = hearing
+}
+
+pub fn Tour.remove_hearing(edit self, id: Int) {
+  at = @hearings.find_where(it => it.id == id) else return
+  _ = @hearings.remove(at)
+}
+
+pub fn Tour.assign(edit self, person_id: Int, hearing_id: Int) {
+  hearing = @hearing(hearing_id) else return
+  if hearing.team.has(person_id) or @interpreter(person_id) is none { return }
+  @replace_hearing(Hearing { ..hearing, team: hearing.team + [person_id] })
+}
+
+pub fn Tour.unassign(edit self, person_id: Int, hearing_id: Int) {
+  hearing = @hearing(hearing_id) else return
+  @replace_hearing(Hearing { ..hearing, team: hearing.team.filter(id => id != person_id) })
+}
+
+// With no minutes, the trip goes back to being estimated.
+pub fn Tour.set_trip(edit self, from: Str, to: Str, minutes: TripMinutes?) {
+  @trips.retain(trip => not trip.joins(from, to))
+  if minutes is some(entered) { @trips.push(KnownTrip { from, to, minutes: entered }) }
+}

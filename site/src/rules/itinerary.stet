@@ -40,3 +40,8 @@ pub spec fn is_one_at_a_time(hearings: [Hearing]) -> Bool {
     every earlier in 0..later { hearings[earlier].end() <= hearings[later].start() }
   }
 }
+
+// Where they are before this hearing, whether or not they get to it.
+pub fn Itinerary.before(self, hearing: Hearing) -> Hearing? {
+  @attended.last_where(it => (it.start(), it.id) < (hearing.start(), hearing.id))
+}

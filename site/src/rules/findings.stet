@@ -1,0 +1,123 @@
+// What the coordinator should know about a hearing's staffing.
+import ./coverage { Coverage }
+import ./hearing { Hearing }
+import ./interpreter { Direction, Interpreter }
+import ./language { Language }
+import ./link { chain_to, link }
+import ./routing { Routing }
+import ./staffing
+import ./tour { Tour }
+import ./travel { Journey, journey }
+
+pub type Finding =
+  | absent(person: Interpreter, held_by: Hearing, trip: Journey)
+  | nobody_into(Language)
+  | nobody_from(Language)
+  | missing(speaker: Language, listeners: List<Language>)
+  | busy(speaker: Language, listeners: List<Language>)
+  | too_long(chain: List<Language>)
+  | long_relay(chain: List<Language>)
+  | no_relief(person: Interpreter, alone_in: List<Direction>)
+  | unchecked_trip(from: Text)
+  | idle(Interpreter)
+
+pub type Severity = problem | warning | note
+
+pub fn Finding.severity(self) -> Severity {
+  match self {
+    :long_relay(_) | :no_relief(_, _) | :unchecked_trip(_) => :warning
+    :idle(_) => :note
+    else => :problem
+  }
+}
+
+// The most serious come first.
+pub fn findings(tour: Tour, hearing: Hearing, coverage: Coverage) -> List<Finding> {
+  all = about_travel(tour, hearing)
+    + about_dead_ends(coverage)
+    + coverage.routings().flat_map(routing => about_paths(routing, coverage.languages()))
+    + about_people(coverage)
+  all.sorted_by(finding => Int(finding.severity()))
+}
+
+fn about_travel(tour: Tour, hearing: Hearing) -> List<Finding> {
+  var found = List<Finding>()
+  for person in staffing.booked_for(tour, hearing) {
+    plan = staffing.itinerary_of(tour, person.id)
+    if plan.missed.first_where(it => it.hearing == hearing) is some(missed) {
+      found.push(:absent(person, missed.held_by, journey(missed.held_by, hearing, tour.trips)))
+    } else if plan.before(hearing) is some(last)
+        and journey(last, hearing, tour.trips).verdict == :unchecked
+        and not found.has(:unchecked_trip(last.town)) {
+      found.push(:unchecked_trip(last.town))
+    }
+  }
+
+  found
+}
+
+// A language that nobody works into, or from, breaks a whole set of paths, but is one thing to
+// mend.
+fn about_dead_ends(coverage: Coverage) -> List<Finding> {
+  if coverage.paths_needed() == 0 { return [] }
+
+  var found = List<Finding>()
+  for language in coverage.languages() {
+    if not works_into(coverage.from_chair.team, language) { found.push(:nobody_into(language)) }
+    if not works_from(coverage.from_chair.team, language) { found.push(:nobody_from(language)) }
+  }
+
+  found
+}
+
+fn works_into(team: [Interpreter], language: Language) -> Bool {
+  team.any(person => person.directions.any(direction => direction.to == language))
+}
+
+fn works_from(team: [Interpreter], language: Language) -> Bool {
+  team.any(person => person.directions.any(direction => direction.from == language))
+}
+
+fn about_paths(routing: Routing, languages: [Language]) -> List<Finding> {
+  if not works_from(routing.team, routing.floor) { return [] }
+
+  var found = List<Finding>(), missing = List<Language>(), busy = List<Language>()
+  for listener in languages {
+    match link(routing, listener) {
+      :broken(:missing) => if works_into(routing.team, listener) { missing.push(listener) }
+      :broken(:busy) => busy.push(listener)
+      :broken(:too_long(chain)) => found.push(:too_long(chain))
+      :long_relay => found.push(:long_relay(chain_to(routing, listener)))
+      :same | :direct | :relay => {}
+    }
+  }
+
+  if not missing.is_empty() { found.push(:missing(routing.floor, missing)) }
+  if not busy.is_empty() { found.push(:busy(routing.floor, busy)) }
+  found
+}
+
+fn about_people(coverage: Coverage) -> List<Finding> {
+  var found = List<Finding>()
+  routings = coverage.routings()
+  for person in coverage.from_chair.team {
+    alone_in = worked_alone(person, routings)
+    if not alone_in.is_empty() { found.push(:no_relief(person, alone_in)) }
+    if routings.all(routing => routing.post_of(person.id) is none) { found.push(:idle(person)) }
+  }
+
+  found
+}
+
+fn worked_alone(person: Interpreter, routings: [Routing]) -> List<Direction> {
+  var directions = List<Direction>()
+  for routing in routings {
+    post = routing.post_of(person.id) else continue
+    direction = Direction { from: post.from, to: post.to }
+    if routing.partner_of(post) is none and not directions.has(direction) {
+      directions.push(direction)
+    }
+  }
+
+  directions
+}

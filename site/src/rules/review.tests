@@ -1,0 +1,110 @@
+import ./language { Language }
+import ./routing { Relays }
+import ./samples { directions, hearing_in, team_of }
+import ./wording
+
+fn review_of(skills: [Str], needs: [Language], relays: Relays = 1) -> Review {
+  var tour = Tour("Test"), team = List<Int>()
+  for person in team_of(skills) {
+    team.push(tour.add_interpreter(person.name, person.directions))
+  }
+
+  tour.add_hearing(Hearing { ..hearing_in("Giyani", 1, 9, 13), needs, relays, team })
+  review(tour, tour.hearings[0])
+}
+
+fn headlines(found: Review) -> List<Text> { found.findings.map(wording.headline) }
+
+fn problems(found: Review) -> List<Text> {
+  found.findings.filter(it => it.severity() == :problem).map(wording.headline)
+}
+
+test "a pair for each language is ready, and a third person is only noted" {
+  found = review_of(["english=zulu", "english=zulu", "english=zulu"], [:zulu])
+  expect found.status() == :ready and headlines(found) == ["C has nothing to interpret"]
+  expect review_of([], []).findings == []
+}
+
+test "relief is needed in each direction" {
+  found = review_of(["english=zulu", "english>zulu"], [:zulu])
+  expect found.status() == :has_warnings and headlines(found) == ["A has no relief partner"]
+  expect wording.explanation(found.findings[0]) == "Works isiZulu → English alone."
+}
+
+test "one person can't be the relief for two outputs" {
+  found =
+    review_of(["english=zulu", "english=xhosa", "english=zulu english=xhosa"], [:zulu, :xhosa])
+  expect found.findings.any(
+    it => it is :no_relief(person, alone_in)
+      and person.name == "B"
+      and alone_in.has(directions("english>xhosa")[0])
+  )
+}
+
+test "a missing direction is reported once, and not for each path that it breaks" {
+  found = review_of(["english=zulu", "sesotho>english"], [:zulu, :sesotho])
+  expect problems(found) == ["Nobody works into Sesotho"]
+}
+
+test "two groups of languages that don't meet are reported" {
+  found = review_of(["english=zulu", "venda=tsonga"], [:zulu, :venda])
+  expect problems(found) == [
+    "No path from English to Tshivenḓa",
+    "No path from isiZulu to Tshivenḓa",
+    "No path from Tshivenḓa to English or isiZulu",
+  ]
+}
+
+test "an interpreter who's wanted twice at once is reported" {
+  found = review_of(["english=zulu english=xhosa"], [:zulu, :xhosa])
+  expect problems(found) == [
+    "Nobody is free to carry English into isiXhosa",
+    "Nobody is free to carry isiZulu into isiXhosa",
+    "Nobody is free to carry isiXhosa into isiZulu",
+  ]
+}
+
+test "three interpreters in a row are a problem, or a warning where they're allowed" {
+  skills = ["english=zulu", "zulu=swati", "english=sign"]
+  expect problems(review_of(skills, [:swati, :sign])) == [
+    "Too many relays: siSwati → isiZulu → English → SASL",
+    "Too many relays: SASL → English → isiZulu → siSwati",
+  ]
+  allowed = review_of(skills, [:swati, :sign], relays: 2)
+  expect allowed.status() == :has_warnings
+  expect headlines(allowed)[0] == "Long relay: siSwati → isiZulu → English → SASL"
+}
+
+test "a hearing has a problem just when some path isn't carried" (
+  people: List<List<(Few, Few)>>,
+  relays: Relays,
+) {
+  skills = people.map(pairs => {
+    pairs.filter(((a, b)) => a != b).map(((a, b)) => "{a.name}>{b.name}").join(" ")
+  })
+
+  found = review_of(skills[..min(skills.size, 12)].map(it => it[..]), [:zulu, :sign], relays)
+  expect (found.problems() == 0) == (found.coverage.paths_carried() == 6)
+}
+
+type Few = english | zulu | sign | swati
+
+test "travel that can't be done, or can't be checked, is explained" {
+  var tour = Tour("Test")
+  team = [tour.add_interpreter("Thandi", directions("english=zulu"))]
+  for hearing in [
+    hearing_in("Pretoria", 1, 9, 13),
+    hearing_in("Pretoria", 1, 12, 14),
+    hearing_in("Polokwane", 1, 16, 18),
+    hearing_in("Elim", 2, 9, 13),
+  ] {
+    tour.add_hearing(Hearing { ..hearing, needs: [:zulu], team })
+  }
+
+  reviews = review_all(tour)
+  expect wording.explanation(reviews[1].findings[0])
+    == "Is still at the hearing in Pretoria until 13:00, so they aren't counted."
+  expect wording.explanation(reviews[2].findings[0])
+    == "The trip from Pretoria takes 4 h, with 2 h to do it in, so they aren't counted."
+  expect headlines(reviews[3])[0] == "The trip from Pretoria hasn't been checked"
+}

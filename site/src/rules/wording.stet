@@ -1,0 +1,92 @@
+// Puts the rules' answers into words.
+import time
+import ./findings { Finding }
+import ./hearing { Hearing }
+import ./interpreter { Direction }
+import ./language { Language }
+
+const weekdays = ["Mon", "Tue", "Wed", "Thu", "Fri", "Sat", "Sun"]
+
+// Dates are always in South African order, whatever the browser's language, since they're
+// published.
+pub fn day(date: time.Date) -> Text {
+  "{weekdays[date.weekday() - 1]} {date.day} {time.month_names[date.month - 1]} {date.year}"
+}
+
+pub fn clock(at: time.TimeOfDay) -> Text { "{at.hour.zero_pad(2)}:{at.minute.zero_pad(2)}" }
+
+pub fn hours(hearing: Hearing) -> Text { "{clock(hearing.starts)}–{clock(hearing.ends)}" }
+
+pub fn when(hearing: Hearing) -> Text { "{day(hearing.date)}, {hours(hearing)}" }
+
+pub fn place(hearing: Hearing) -> Text {
+  if hearing.venue.is_empty() { hearing.town } else { "{hearing.venue}, {hearing.town}" }
+}
+
+pub fn duration(minutes: Int) -> Text {
+  if minutes < 60 { return "{minutes} min" }
+  if minutes % 60 == 0 { "{minutes / 60} h" } else { "{minutes / 60} h {minutes % 60} min" }
+}
+
+// Gives "A", "A and B" or "A, B and C".
+pub fn joined(items: [Text], last_word: Str = "and") -> Text {
+  if items.size <= 1 { return items.join("") }
+  "{items[..items.size - 1].join(", ")} {last_word} {items[items.size - 1]}"
+}
+
+pub fn names(languages: [Language], last_word: Str = "and") -> Text {
+  joined(languages.map(language => "{language.short}"), last_word)
+}
+
+pub fn chain(languages: [Language]) -> Text { languages.map(it => "{it.short}").join(" → ") }
+
+pub fn direction(worked: Direction) -> Text { chain([worked.from, worked.to]) }
+
+pub fn headline(finding: Finding) -> Text {
+  match finding {
+    :absent(person, _, _) => "{person.name} can't be here"
+    :nobody_into(language) => "Nobody works into {language.short}"
+    :nobody_from(language) => "Nobody works from {language.short}"
+    :missing(speaker, listeners) => "No path from {speaker.short} to {names(listeners, "or")}"
+    :busy(speaker, listeners) =>
+      "Nobody is free to carry {speaker.short} into {names(listeners, "or")}"
+    :too_long(languages) => "Too many relays: {chain(languages)}"
+    :long_relay(languages) => "Long relay: {chain(languages)}"
+    :no_relief(person, _) => "{person.name} has no relief partner"
+    :unchecked_trip(from) => "The trip from {from} hasn't been checked"
+    :idle(person) => "{person.name} has nothing to interpret"
+  }
+}
+
+pub fn explanation(finding: Finding) -> Text {
+  match finding {
+    :absent(_, held_by, trip) => {
+      reason = if trip.verdict == :overlapping {
+        "Is still at the hearing in {held_by.town} until {clock(held_by.ends)}"
+      } else if trip.length.minutes() is some(minutes) {
+        "The trip from {held_by.town} takes {duration(minutes)}, with {duration(trip.available)} to do it in"
+      } else {
+        "There's no time to travel from {held_by.town}"
+      }
+
+      "{reason}, so they aren't counted."
+    }
+    :nobody_into(language) => "People who use {language.short} can't follow anyone else."
+    :nobody_from(language) => "Nobody else can follow people who use {language.short}."
+    :missing(_, _) => "The team's directions don't join up, even by relay."
+    :busy(_, _) =>
+      "The team has the directions, but someone would have to give two outputs at once."
+    :too_long(languages) =>
+      "That's {languages.size - 1} interpreters in a row, which this hearing doesn't allow."
+    :long_relay(_) => "That's three interpreters in a row. Expect delay, and some loss of meaning."
+    :no_relief(_, alone_in) => "Works {joined(alone_in.map(direction))} alone."
+    :unchecked_trip(_) => "One of the towns isn't on the map. Enter how long the trip takes."
+    :idle(_) => "None of their directions is used here, so they could be freed."
+  }
+}
+
+test "lists and lengths of time read naturally" {
+  expect names([]) == "" and names([:sign]) == "SASL"
+  expect names([:zulu, :xhosa, :sign], "or") == "isiZulu, isiXhosa or SASL"
+  expect [duration(0), duration(60), duration(135)] == ["0 min", "1 h", "2 h 15 min"]
+}

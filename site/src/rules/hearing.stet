@@ -35,3 +35,7 @@ pub fn Hearing.overlaps(self, other: Hearing) -> Bool {
 pub fn in_order(hearings: [Hearing]) -> List<Hearing> {
   hearings.sorted_by(hearing => (hearing.start(), hearing.id))
 }
+
+pub fn on_the_hour(hour: time.Hour) -> time.TimeOfDay {
+  time.TimeOfDay { hour, minute: 0, second: 0, ms: 0 }
+}

@@ -1,0 +1,58 @@
+// The whole tour at a glance.
+import ../plan
+import ../rules/review { Review }
+import ../rules/wording
+import ./badges { LanguageChips, StatusBadge }
+import ./layout { Layout }
+
+view TourScreen() at "/" in Layout {
+  <title>"{plan.tour.name} · Hearing Interpreter Teams"</title>
+  <header>
+    <hgroup>
+      <h1>{plan.tour.name}</h1>
+      <p>"Can everyone who speaks be understood by everyone who listens?"</p>
+    </hgroup>
+  </header>
+  <Totals reviews={plan.reviews}/>
+  <div class="tour">
+    <ol class="stops" aria-label="Hearings">
+      for at, review in plan.reviews key review.hearing.id {
+        <li><Stop number={at + 1} review={review}/></li>
+      }
+    </ol>
+  </div>
+}
+
+view Totals(reviews: List<Review>) {
+  carried = reviews.sum(it => it.coverage.paths_carried())
+  needed = reviews.sum(it => it.coverage.paths_needed())
+
+  <dl class="stats">
+    <div>
+      <dt>"Hearings ready"</dt>
+      <dd>"{reviews.count(it => it.status() == :ready)} of {reviews.size}"</dd>
+    </div>
+    <div><dt>"Language paths carried"</dt><dd>"{carried} of {needed}"</dd></div>
+    <div><dt>"Problems"</dt><dd>"{reviews.sum(it => it.problems())}"</dd></div>
+    <div><dt>"Warnings"</dt><dd>"{reviews.sum(it => it.warnings())}"</dd></div>
+  </dl>
+}
+
+view Stop(number: Int, review: Review, ...article) {
+  hearing = review.hearing
+
+  <article class="stop" data-status={review.status()} ...>
+    <span class="stop-number">"{number}"</span>
+    <div class="stop-body">
+      <header>
+        <h2><a href="/hearings/{hearing.id}">{hearing.town}</a></h2>
+        <span class="muted">{wording.when(hearing)}</span>
+        <StatusBadge review={review}/>
+      </header>
+      <LanguageChips coverage={review.coverage}/>
+      if review.status() != :ready and review.findings.first() is some(worst) {
+        <p class="worst">{wording.headline(worst)}</p>
+      }
+    </div>
+  </article>
+}

@@ -9,6 +9,8 @@
   --caution: light-dark(#955c00, #eab54f);
   --bad: light-dark(#b8302a, #ff8d84);
   --paper: light-dark(#f8f5ee, #161513);
+  --sea: light-dark(#e4eeec, #182322);
+  --land: light-dark(#fdfaf1, #2a2822);
 }
 
 @media screen {

@@ -11,7 +11,7 @@ pub table Language | label: Str                    | short: Str {
   sesotho          | "Sesotho"                     | "Sesotho"
   setswana         | "Setswana"                    | "Setswana"
   swati            | "siSwati"                     | "siSwati"
-  venda            | "Tshivenḓa"                   | "Tshivenḓa"
+  venda            | "Tshivenda"                   | "Tshivenda"
   tsonga           | "Xitsonga"                    | "Xitsonga"
   sign             | "South African Sign Language" | "SASL"
   nama             | "Khoekhoegowab (Nama)"        | "Nama"

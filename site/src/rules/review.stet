@@ -25,3 +25,8 @@ pub fn Review.warnings(self) -> Int { @findings.count(it => it.severity() == :wa
 pub fn Review.status(self) -> Status {
   if @problems() > 0 { :has_problems } else if @warnings() > 0 { :has_warnings } else { :ready }
 }
+
+// Whether someone who's booked here is kept away by that other hearing.
+pub fn Review.loses_anyone_to(self, other: Hearing) -> Bool {
+  @findings.any(finding => finding is :absent(_, held_by, _) and held_by.id == other.id)
+}

@@ -49,9 +49,9 @@ test "a missing direction is reported once, and not for each path that it breaks
 test "two groups of languages that don't meet are reported" {
   found = review_of(["english=zulu", "venda=tsonga"], [:zulu, :venda])
   expect problems(found) == [
-    "No path from English to Tshivenḓa",
-    "No path from isiZulu to Tshivenḓa",
-    "No path from Tshivenḓa to English or isiZulu",
+    "No path from English to Tshivenda",
+    "No path from isiZulu to Tshivenda",
+    "No path from Tshivenda to English or isiZulu",
   ]
 }
 

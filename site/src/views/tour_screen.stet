@@ -4,8 +4,11 @@ import ../rules/review { Review }
 import ../rules/wording
 import ./badges { LanguageChips, StatusBadge }
 import ./layout { Layout }
+import ./tour_map { TourMap }
 
 view TourScreen() at "/" in Layout {
+  var pointed_at: Int? = none
+
   <title>"{plan.tour.name} · Hearing Interpreter Teams"</title>
   <header>
     <hgroup>
@@ -17,9 +20,17 @@ view TourScreen() at "/" in Layout {
   <div class="tour">
     <ol class="stops" aria-label="Hearings">
       for at, review in plan.reviews key review.hearing.id {
-        <li><Stop number={at + 1} review={review}/></li>
+        <li>
+          <Stop
+            number={at + 1}
+            review={review}
+            on.pointerenter={@pointed_at = review.hearing.id}
+            on.pointerleave={@pointed_at = none}
+          />
+        </li>
       }
     </ol>
+    <TourMap reviews={plan.reviews} pointed_at={@pointed_at}/>
   </div>
 }
 

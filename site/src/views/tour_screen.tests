@@ -21,3 +21,15 @@ test "the totals add up" {
   // Four hearings have 12 paths and two have 20. Mthatha lacks 3 of them, and Upington 6.
   expect open_tab("/").texts(css(".stats dd")) == ["2 of 6", "79 of 88", "4", "7"]
 }
+
+test "the map has a pin for each hearing, and marks the road that someone can't drive in time" {
+  tab = open_tab("/")
+  expect tab.texts(css(".pin")) == ["1", "2", "3", "4", "5", "6"]
+  expect tab.texts(css(".pin[data-status=has_problems]")) == ["4", "5"]
+  expect tab.count(css(".road")) == 5 and tab.count(css(".road.blocked")) == 1
+
+  // It starts at Mthatha, which is 4.09 degrees east of the middle of the map.
+  expect tab.attribute(css(".road.blocked"), "x1")?.starts_with("439.5") == true
+  tab.hover("Mbombela")
+  expect tab.texts(css(".pin")).last() == "3"
+}

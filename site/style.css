@@ -61,3 +61,17 @@ h1, h2, .brand { overflow-wrap: anywhere }
   white-space: nowrap;
 }
 .language.withheld { border: 1px dashed var(--bad); background: none; color: var(--bad) }
+
+.panel {
+  display: grid;
+  grid-template-columns: minmax(0, 1fr);
+  gap: 0.8rem;
+  margin: 0;
+  padding: 1rem 1.15rem 1.15rem;
+  border: 1px solid var(--border);
+  border-radius: var(--radius);
+  background: var(--card);
+}
+.panel > * { margin: 0 }
+.panel > header { display: flex; flex-wrap: wrap; align-items: center; justify-content: space-between; gap: 0.5rem }
+.panel h2 { display: flex; align-items: center; gap: 0.45rem; margin: 0; font-size: 1.1rem }

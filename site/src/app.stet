@@ -1,5 +1,6 @@
 // Staffs a tour of public hearings with interpreters. Each screen is in a file of views/.
 import calls { CallError }
+import ./views/hearing_screen
 import ./views/layout { Layout }
 import ./views/tour_screen
 

@@ -1,0 +1,92 @@
+// One hearing: who can follow whom there, and what's wrong.
+import icons { Icon }
+import ../plan
+import ../rules/review { Review }
+import ../rules/wording
+import ./badges { LanguageChips, StatusBadge }
+import ./findings_list { FindingsList }
+import ./layout { Layout }
+import ./path_grid { Path, PathGrid }
+
+view HearingScreen(id: Int) at "/hearings/{id}" in Layout {
+  if plan.reviews.first_where(it => it.hearing.id == id) is some(review) {
+    <title>"{review.hearing.town} · {plan.tour.name}"</title>
+    <OtherHearings id={id}/>
+    <Heading review={review}/>
+    <Workbench review={review}/>
+  } else {
+    <title>"No such hearing"</title>
+    <div class="empty">
+      <h1>"This hearing isn't on the tour"</h1>
+      <a href="/">"Back to the tour"</a>
+    </div>
+  }
+}
+
+view OtherHearings(id: Int) {
+  <nav class="others" aria-label="Hearings">
+    for review in plan.reviews key review.hearing.id {
+      <a
+        href="/hearings/{review.hearing.id}"
+        data-status={review.status()}
+        aria-current={if review.hearing.id == id { "page" }}
+      >
+        {review.hearing.town}
+      </a>
+    }
+  </nav>
+}
+
+view Heading(review: Review) {
+  hearing = review.hearing
+
+  <header>
+    <hgroup>
+      <h1>{hearing.town}</h1>
+      <p>
+        if not hearing.venue.is_empty() { "{hearing.venue} · " }
+        "{wording.when(hearing)} · Chaired in {hearing.chair.short}"
+      </p>
+    </hgroup>
+  </header>
+}
+
+view Workbench(review: Review) {
+  var picked: Path? = none
+
+  // A language that was picked may since have been taken off the hearing.
+  live chosen = if @picked is some(path) and is_listed(review, path) {
+    path
+  } else {
+    Path { speaker: review.hearing.chair, listener: review.hearing.chair }
+  }
+
+  <div class="workbench">
+    <div class="side">
+      <section class="panel">
+        <header>
+          <h2>"Who can follow whom"</h2>
+          <span class="muted tally">
+            "{review.coverage.paths_carried()} of {review.coverage.paths_needed()} paths carried"
+          </span>
+        </header>
+        <PathGrid coverage={review.coverage} chosen={@chosen} on.choose={@picked = value}/>
+      </section>
+    </div>
+    <div class="side">
+      <section class="panel">
+        <header><h2><Icon name={icons.megaphone}/>"Safe to advertise"</h2></header>
+        <LanguageChips coverage={review.coverage}/>
+      </section>
+      <section class="panel">
+        <header><h2>"Checks"</h2><StatusBadge review={review}/></header>
+        <FindingsList found={review.findings}/>
+      </section>
+    </div>
+  </div>
+}
+
+fn is_listed(review: Review, path: Path) -> Bool {
+  languages = review.coverage.languages()
+  languages.has(path.speaker) and languages.has(path.listener)
+}

@@ -1,0 +1,36 @@
+import test_tabs { css, open_tab }
+
+with test_tabs
+
+test "the grid shows that Sesotho speakers are followed, but can't follow" {
+  tab = open_tab("/")
+  tab.click("Mthatha")
+  expect tab.texts(css(".paths thead th")) == ["English", "isiXhosa", "Sesotho", "SASL"]
+  expect tab.texts(css(".cell strong")).chunks(4).map(row => row.join(", ")) == [
+    "Floor, Direct, No path, Direct",
+    "Direct, Floor, No path, Relay",
+    "Direct, Relay, Floor, Relay",
+    "Direct, Relay, No path, Floor",
+  ]
+  expect tab.texts(css(".tally")) == ["9 of 12 paths carried"]
+  expect tab.texts(css(".withheld s")) == ["Sesotho"]
+  expect tab.texts(css(".findings strong"))
+    == ["Nobody works into Sesotho", "Palesa Mofokeng has no relief partner"]
+}
+
+test "a long relay names the languages that it passes through" {
+  tab = open_tab("/")
+  tab.click("Mbombela")
+  expect tab.texts(css(".paths tbody tr:nth-child(2) small"))
+    == ["via isiZulu", "via isiZulu and English", "via isiZulu and English"]
+}
+
+test "a hearing that's ready says so, and one that has gone offers the way back" {
+  tab = open_tab("/")
+  tab.click("Thohoyandou")
+  expect tab.is_visible("Everyone can follow everyone, and nobody works alone.")
+  tab.click("Upington")
+  expect not tab.is_visible("Everyone can follow everyone, and nobody works alone.")
+  tab.visit("/hearings/999")
+  expect tab.is_visible("This hearing isn't on the tour")
+}

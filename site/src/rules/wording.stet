@@ -4,6 +4,8 @@ import ./findings { Finding }
 import ./hearing { Hearing }
 import ./interpreter { Direction }
 import ./language { Language }
+import ./link { chain_to, link }
+import ./routing { Routing }
 
 const weekdays = ["Mon", "Tue", "Wed", "Thu", "Fri", "Sat", "Sun"]
 
@@ -41,6 +43,21 @@ pub fn names(languages: [Language], last_word: Str = "and") -> Text {
 pub fn chain(languages: [Language]) -> Text { languages.map(it => "{it.short}").join(" → ") }
 
 pub fn direction(worked: Direction) -> Text { chain([worked.from, worked.to]) }
+
+// How the floor reaches one language, or why it doesn't.
+pub fn path(routing: Routing, listener: Language) -> Text {
+  taken = chain(chain_to(routing, listener))
+  ends = "{routing.floor.short} doesn't reach {listener.short}"
+  match link(routing, listener) {
+    :same => "Pick any square above to trace its path."
+    :direct => "{taken}, through one interpreter."
+    :relay => "{taken}, through a second interpreter."
+    :long_relay => "{taken}, through three interpreters in a row."
+    :broken(:missing) => "{ends}. Nobody here has the directions for it."
+    :broken(:busy) => "{ends}. Someone would have to give two outputs at once."
+    :broken(:too_long(languages)) => "{ends}. {chain(languages)} has more relays than are allowed."
+  }
+}
 
 pub fn headline(finding: Finding) -> Text {
   match finding {

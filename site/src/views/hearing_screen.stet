@@ -5,6 +5,7 @@ import ../rules/review { Review }
 import ../rules/wording
 import ./badges { LanguageChips, StatusBadge }
 import ./findings_list { FindingsList }
+import ./flow_diagram { FlowDiagram }
 import ./layout { Layout }
 import ./path_grid { Path, PathGrid }
 
@@ -72,6 +73,18 @@ view Workbench(review: Review) {
         </header>
         <PathGrid coverage={review.coverage} chosen={@chosen} on.choose={@picked = value}/>
       </section>
+      if review.coverage.routing(@chosen.speaker) is some(routing) {
+        <section class="panel">
+          <header><h2>"While {routing.floor.short} has the floor"</h2></header>
+          <p class="muted caption" role="status">{wording.path(routing, @chosen.listener)}</p>
+          <FlowDiagram
+            key={routing.floor}
+            routing={routing}
+            listeners={review.coverage.languages()}
+            listener={@chosen.listener}
+          />
+        </section>
+      }
     </div>
     <div class="side">
       <section class="panel">

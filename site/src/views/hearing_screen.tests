@@ -34,3 +34,22 @@ test "a hearing that's ready says so, and one that has gone offers the way back"
   tab.visit("/hearings/999")
   expect tab.is_visible("This hearing isn't on the tour")
 }
+
+test "picking a square traces its path through the people who carry it" {
+  tab = open_tab("/")
+  tab.click("Mthatha")
+  expect tab.is_visible("While English has the floor")
+  expect tab.texts(css(".node.unreached strong")) == ["Sesotho"]
+
+  tab.click("Sesotho to SASL: Relay")
+  expect tab.texts(css(".caption")) == ["Sesotho → English → SASL, through a second interpreter."]
+  expect tab.texts(css(".node:not(.faded) strong")) == ["Sesotho", "English", "SASL"]
+  expect tab.texts(css(".node[data-language=english] span")) == ["Palesa Mofokeng", "No relief"]
+  expect tab.texts(css(".node[data-language=sign] span")) == ["Lerato Mokoena", "Jacques Fortuin"]
+  expect tab.count(css(".flow-chart > svg path")) == 3
+  expect tab.count(css(".flow-chart > svg path.faded")) == 1
+
+  tab.click("SASL to Sesotho: No path")
+  expect tab.texts(css(".caption"))
+    == ["SASL doesn't reach Sesotho. Nobody here has the directions for it."]
+}

@@ -75,3 +75,11 @@ h1, h2, .brand { overflow-wrap: anywhere }
 .panel > * { margin: 0 }
 .panel > header { display: flex; flex-wrap: wrap; align-items: center; justify-content: space-between; gap: 0.5rem }
 .panel h2 { display: flex; align-items: center; gap: 0.45rem; margin: 0; font-size: 1.1rem }
+
+.people { display: grid; gap: 0.6rem; margin: 0; padding: 0; list-style: none; outline: none }
+.people:empty { display: none }
+.people > li { display: flex; align-items: center; gap: 0.65rem; margin: 0 }
+.people > li > div { flex: 1; min-width: 0; display: grid; line-height: 1.3; overflow-wrap: anywhere }
+.people small { color: var(--muted-foreground) }
+
+.toolbar { --gap: 0.1rem; flex-wrap: nowrap }

@@ -1,9 +1,70 @@
-// The tour that's open, which is saved in the browser.
+// The tour that's open. It's saved in the browser, and every change to it can be undone.
 import storage
+import extra/undo
+import widgets/toasts
 import ./example
+import ./rules/hearing { Hearing }
+import ./rules/interpreter { Interpreter }
 import ./rules/review { review_all }
+import ./rules/routing { Relays }
+import ./rules/tour { Tour }
 
-live store = storage.slot("tour", example.tour())
+var history = undo.History<Tour>.new(max_steps: 100)
+
+// Undoing past another tab's change would erase it, so the history starts again there.
+live store = storage.slot("tour", example.tour(), on.outside_change: @history.clear())
 
 pub live tour = @store.value
 pub live reviews = review_all(@tour)
+pub live can_undo = @history.can_undo()
+pub live can_redo = @history.can_redo()
+
+pub fn unassign(person: Interpreter, hearing_id: Int) {
+  change(saved => saved.unassign(person.id, hearing_id))
+  offer_undo("Took {person.name} off the team.")
+}
+
+pub fn allow_relays(hearing_id: Int, relays: Relays) {
+  change_hearing(hearing_id, hearing => hearing.relays = relays)
+}
+
+fn change(make_change: pure fn(edit Tour)) {
+  before = @store.change(saved => {
+    was = copy saved
+    make_change(edit saved)
+    was
+  })
+
+  if before != @store.value { @history.record(before) }
+}
+
+fn change_hearing(id: Int, make_change: pure fn(edit Hearing)) {
+  change(saved => {
+    var hearing = saved.hearing(id) else return
+    make_change(edit hearing)
+    saved.replace_hearing(hearing)
+  })
+}
+
+pub fn step_back() {
+  var shown = copy @tour
+  if @history.undo(edit shown) { @store.set(shown) }
+}
+
+pub fn step_forward() {
+  var shown = copy @tour
+  if @history.redo(edit shown) { @store.set(shown) }
+}
+
+// Tells of the change that was just made. Its button never undoes some other change.
+action offer_undo(message: Text) {
+  overlap if running
+
+  after = copy @tour
+  if not await toasts.show_with_button(message, "Put back") { return }
+  if @tour == after and @can_undo {
+    step_back()
+  } else {
+    toasts.show("The tour has changed since then, so nothing was put back.")
+  }
+}

@@ -3,6 +3,8 @@ import ./language { Language }
 
 pub data Direction { from: Language, to: Language } where from != to
 
+pub fn Direction.reversed(self) -> Direction { Direction { from: @to, to: @from } }
+
 pub data Interpreter { key id: Int, name: Text, directions: List<Direction> }
 
 // A direction says nothing about its reverse, so only one that's listed counts.

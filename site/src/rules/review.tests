@@ -66,13 +66,13 @@ test "an interpreter who's wanted twice at once is reported" {
 
 test "three interpreters in a row are a problem, or a warning where they're allowed" {
   skills = ["english=zulu", "zulu=swati", "english=sign"]
-  expect problems(review_of(skills, [:swati, :sign])) == [
-    "Too many relays: siSwati → isiZulu → English → SASL",
-    "Too many relays: SASL → English → isiZulu → siSwati",
-  ]
+  expect problems(review_of(skills, [:swati, :sign]))
+    == ["Too many relays from siSwati to SASL", "Too many relays from SASL to siSwati"]
   allowed = review_of(skills, [:swati, :sign], relays: 2)
   expect allowed.status() == :has_warnings
-  expect headlines(allowed)[0] == "Long relay: siSwati → isiZulu → English → SASL"
+  expect headlines(allowed)[0] == "Long relay from siSwati to SASL"
+  expect wording.explanation(allowed.findings[0])
+    == "It takes 3 interpreters in a row, via isiZulu and English."
 }
 
 test "a hearing has a problem just when some path isn't carried" (

@@ -42,7 +42,27 @@ pub fn names(languages: [Language], last_word: Str = "and") -> Text {
 
 pub fn chain(languages: [Language]) -> Text { languages.map(it => "{it.short}").join(" → ") }
 
+// These two describe a chain that has at least one relay.
+pub fn via(languages: [Language]) -> Text { "via {names(languages[1..languages.size - 1])}" }
+
+fn from_and_to(languages: [Language]) -> Text {
+  "from {languages[0].short} to {languages[languages.size - 1].short}"
+}
+
 pub fn direction(worked: Direction) -> Text { chain([worked.from, worked.to]) }
+
+// Two directions are only written as one, with a double arrow, when both are listed.
+pub fn skills(directions: [Direction]) -> List<Text> {
+  var lines = List<Text>()
+  for at, worked in directions {
+    match directions.find(worked.reversed()) {
+      none => lines.push(direction(worked))
+      some(other) => if at < other { lines.push("{worked.from.short} ⇄ {worked.to.short}") }
+    }
+  }
+
+  lines
+}
 
 // How the floor reaches one language, or why it doesn't.
 pub fn path(routing: Routing, listener: Language) -> Text {
@@ -67,8 +87,8 @@ pub fn headline(finding: Finding) -> Text {
     :missing(speaker, listeners) => "No path from {speaker.short} to {names(listeners, "or")}"
     :busy(speaker, listeners) =>
       "Nobody is free to carry {speaker.short} into {names(listeners, "or")}"
-    :too_long(languages) => "Too many relays: {chain(languages)}"
-    :long_relay(languages) => "Long relay: {chain(languages)}"
+    :too_long(languages) => "Too many relays {from_and_to(languages)}"
+    :long_relay(languages) => "Long relay {from_and_to(languages)}"
     :no_relief(person, _) => "{person.name} has no relief partner"
     :unchecked_trip(from) => "The trip from {from} hasn't been checked"
     :idle(person) => "{person.name} has nothing to interpret"
@@ -94,8 +114,8 @@ pub fn explanation(finding: Finding) -> Text {
     :busy(_, _) =>
       "The team has the directions, but someone would have to give two outputs at once."
     :too_long(languages) =>
-      "That's {languages.size - 1} interpreters in a row, which this hearing doesn't allow."
-    :long_relay(_) => "That's three interpreters in a row. Expect delay, and some loss of meaning."
+      "It would take {languages.size - 1} interpreters in a row, {via(languages)}."
+    :long_relay(languages) => "It takes 3 interpreters in a row, {via(languages)}."
     :no_relief(_, alone_in) => "Works {joined(alone_in.map(direction))} alone."
     :unchecked_trip(_) => "One of the towns isn't on the map. Enter how long the trip takes."
     :idle(_) => "None of their directions is used here, so they could be freed."

@@ -2,18 +2,24 @@
 import icons { Icon }
 import ../plan
 import ../rules/review { Review }
+import ../rules/routing { Relays }
 import ../rules/wording
 import ./badges { LanguageChips, StatusBadge }
 import ./findings_list { FindingsList }
 import ./flow_diagram { FlowDiagram }
 import ./layout { Layout }
 import ./path_grid { Path, PathGrid }
+import ./team_panel { TeamPanel }
+
+const relay_choices: List<Relays> = [0, 1, 2]
+const relay_labels = ["None", "One", "Two"]
 
 view HearingScreen(id: Int) at "/hearings/{id}" in Layout {
   if plan.reviews.first_where(it => it.hearing.id == id) is some(review) {
     <title>"{review.hearing.town} · {plan.tour.name}"</title>
     <OtherHearings id={id}/>
     <Heading review={review}/>
+    <Offer review={review}/>
     <Workbench review={review}/>
   } else {
     <title>"No such hearing"</title>
@@ -52,6 +58,28 @@ view Heading(review: Review) {
   </header>
 }
 
+view Offer(review: Review) {
+  <section class="panel offer">
+    <div class="row">
+      <h2><Icon name={icons.megaphone}/>"Safe to advertise"</h2>
+      <LanguageChips coverage={review.coverage}/>
+    </div>
+    <div class="row">
+      <span class="muted" id="relays">"Relays allowed"</span>
+      <div class="segmented" role="group" aria-labelledby="relays">
+        for relays in relay_choices {
+          <button
+            aria-pressed={review.hearing.relays == relays}
+            on.click={plan.allow_relays(review.hearing.id, relays)}
+          >
+            {relay_labels[relays]}
+          </button>
+        }
+      </div>
+    </div>
+  </section>
+}
+
 view Workbench(review: Review) {
   var picked: Path? = none
 
@@ -88,13 +116,10 @@ view Workbench(review: Review) {
     </div>
     <div class="side">
       <section class="panel">
-        <header><h2><Icon name={icons.megaphone}/>"Safe to advertise"</h2></header>
-        <LanguageChips coverage={review.coverage}/>
-      </section>
-      <section class="panel">
         <header><h2>"Checks"</h2><StatusBadge review={review}/></header>
         <FindingsList found={review.findings}/>
       </section>
+      <TeamPanel review={review}/>
     </div>
   </div>
 }

@@ -53,3 +53,15 @@ test "picking a square traces its path through the people who carry it" {
   expect tab.texts(css(".caption"))
     == ["SASL doesn't reach Sesotho. Nobody here has the directions for it."]
 }
+
+test "allowing fewer relays withdraws the language that needed them" {
+  tab = open_tab("/")
+  tab.click("Mbombela")
+  tab.click("One")
+  expect tab.texts(css(".tally")) == ["16 of 20 paths carried"] and tab.count(css(".withheld")) == 0
+  expect tab.is_visible("siSwati to SASL: Too long")
+  tab.click("None")
+  expect tab.texts(css(".withheld s")) == ["siSwati"]
+  tab.reload()
+  expect tab.texts(css(".segmented [aria-pressed=true]")) == ["None"]
+}

@@ -1,11 +1,31 @@
 // The frame around every screen.
 import icons { Icon }
 import router
+import widgets/shortcuts
+import widgets/toasts
+import widgets/tooltips
+import ../plan
+import ./toolbar { Toolbar }
+
+type Shortcut = undo | redo
+
+const commands = [
+  shortcuts.Command { id: Shortcut.undo, label: "Undo", keys: "mod+z" },
+  shortcuts.Command { id: Shortcut.redo, label: "Redo", keys: "mod+shift+z" },
+]
 
 pub view Layout(children: view()) {
+  var listener = shortcuts.Listener()
   live section = router.segments().first() else ""
 
-  <div class="shell">
+  <div
+    class="shell"
+    on.keydown={match @listener.press(event, commands) {
+      some(:undo) => plan.step_back()
+      some(:redo) => plan.step_forward()
+      none => {}
+    }}
+  >
     <header>
       <a class="brand" href="/"><Icon name={icons.languages}/>"Hearing Interpreter Teams"</a>
       <nav>
@@ -14,7 +34,10 @@ pub view Layout(children: view()) {
           "Tour"
         </a>
       </nav>
+      <Toolbar/>
     </header>
     <main class="flow">children()</main>
+    <toasts.ToastList/>
+    <tooltips.Tooltips/>
   </div>
 }

@@ -76,8 +76,7 @@ view Cell(routing: Routing, listener: Language, ...button) {
       {mark.label}
     </strong>
     if mark is :relay | :long_relay {
-      chain = chain_to(routing, listener)
-      <small>"via {wording.names(chain[1..chain.size - 1])}"</small>
+      <small>{wording.via(chain_to(routing, listener))}</small>
     }
   </button>
 }

@@ -10,7 +10,7 @@ test "the example's hearings are listed in order, each with its state and its wo
     == ["Ready", "1 warning", "5 warnings", "1 problem", "3 problems", "Ready"]
   expect tab.texts(css(".worst")) == [
     "Annelie van Wyk has no relief partner",
-    "Long relay: siSwati → isiZulu → English → Xitsonga",
+    "Long relay from siSwati to Xitsonga",
     "Nobody works into Sesotho",
     "Lerato Mokoena can't be here",
   ]

@@ -1,0 +1,44 @@
+import test_tabs { open_tab }
+
+with test_tabs
+
+test "changes are undone and redone, by button or by key" {
+  tab = open_tab("/")
+  tab.click("Mthatha")
+  tab.click("One")
+  expect tab.is_disabled("Undo")
+
+  tab.click("Take Lerato Mokoena off the team")
+  tab.click("Take Ayanda Jali off the team")
+  tab.click("Undo")
+  expect tab.is_visible("Team of 4")
+  tab.press("control+z")
+  expect tab.is_visible("Team of 5") and tab.is_disabled("Undo")
+  tab.click("Redo")
+  tab.reload()
+  expect tab.is_visible("Team of 4")
+}
+
+test "a toast puts back its own change, and never a later one" {
+  tab = open_tab("/")
+  tab.click("Mthatha")
+  tab.click("Take Lerato Mokoena off the team")
+  tab.click("Put back")
+  expect tab.is_visible("Team of 5")
+
+  tab.click("Take Lerato Mokoena off the team")
+  tab.click("Two")
+  tab.click("Put back")
+  expect tab.is_visible("Team of 4") and tab.attribute("Two", "aria-pressed") == "true"
+  expect tab.is_visible("The tour has changed since then, so nothing was put back.")
+}
+
+test "two tabs keep each other's changes, and can't undo them" {
+  (first, second) = (open_tab("/"), open_tab("/"))
+  first.click("Mthatha")
+  second.click("Mthatha")
+  first.click("Take Lerato Mokoena off the team")
+  second.click("Take Ayanda Jali off the team")
+  expect first.is_visible("Team of 3") and second.is_visible("Team of 3")
+  expect first.is_disabled("Undo")
+}

@@ -18,6 +18,7 @@
 }
 
 main.flow { max-width: 78rem }
+main.flow > * + * { margin-top: 1.25rem }
 h1 { font-size: 2rem }
 h1, h2, .brand { overflow-wrap: anywhere }
 
@@ -66,7 +67,6 @@ h1, h2, .brand { overflow-wrap: anywhere }
   display: grid;
   grid-template-columns: minmax(0, 1fr);
   gap: 0.8rem;
-  margin: 0;
   padding: 1rem 1.15rem 1.15rem;
   border: 1px solid var(--border);
   border-radius: var(--radius);

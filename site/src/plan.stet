@@ -19,6 +19,10 @@ pub live reviews = review_all(@tour)
 pub live can_undo = @history.can_undo()
 pub live can_redo = @history.can_redo()
 
+pub fn assign(person: Interpreter, hearing_id: Int) {
+  change(saved => saved.assign(person.id, hearing_id))
+}
+
 pub fn unassign(person: Interpreter, hearing_id: Int) {
   change(saved => saved.unassign(person.id, hearing_id))
   offer_undo("Took {person.name} off the team.")

@@ -1,5 +1,6 @@
 // Puts the rules' answers into words.
 import time
+import ./coverage { Coverage }
 import ./findings { Finding }
 import ./hearing { Hearing }
 import ./interpreter { Direction }
@@ -62,6 +63,10 @@ pub fn skills(directions: [Direction]) -> List<Text> {
   }
 
   lines
+}
+
+pub fn tally(coverage: Coverage) -> Text {
+  "{coverage.paths_carried()} of {coverage.paths_needed()} paths carried"
 }
 
 // How the floor reaches one language, or why it doesn't.

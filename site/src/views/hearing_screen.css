@@ -15,7 +15,7 @@
 .others a:hover { color: var(--foreground) }
 .others a[aria-current] { border-color: var(--border); background: var(--card); color: var(--foreground) }
 
-.offer { display: flex; flex-wrap: wrap; align-items: center; justify-content: space-between; padding-block: 0.7rem }
+.offer { display: flex; flex-wrap: wrap; align-items: center; justify-content: space-between; margin-bottom: 0; padding-block: 0.7rem }
 
 .workbench { display: grid; grid-template-columns: minmax(0, 1fr) 23rem; gap: 1.25rem; align-items: start }
 .side { display: grid; grid-template-columns: minmax(0, 1fr); gap: 1.25rem }

@@ -5,6 +5,7 @@ import ../rules/review { Review }
 import ../rules/routing { Relays }
 import ../rules/wording
 import ./badges { LanguageChips, StatusBadge }
+import ./booking_dialog { BookingDialog }
 import ./findings_list { FindingsList }
 import ./flow_diagram { FlowDiagram }
 import ./layout { Layout }
@@ -45,6 +46,7 @@ view OtherHearings(id: Int) {
 }
 
 view Heading(review: Review) {
+  var is_booking = false
   hearing = review.hearing
 
   <header>
@@ -55,7 +57,15 @@ view Heading(review: Review) {
         "{wording.when(hearing)} · Chaired in {hearing.chair.short}"
       </p>
     </hgroup>
+    <div class="row">
+      <button class="primary" on.click={@is_booking = true}>
+        <Icon name={icons.user_plus}/>"Book an interpreter"
+      </button>
+    </div>
   </header>
+  if @is_booking {
+    <BookingDialog review={review} on.close={@is_booking = false}/>
+  }
 }
 
 view Offer(review: Review) {
@@ -95,9 +105,7 @@ view Workbench(review: Review) {
       <section class="panel">
         <header>
           <h2>"Who can follow whom"</h2>
-          <span class="muted tally">
-            "{review.coverage.paths_carried()} of {review.coverage.paths_needed()} paths carried"
-          </span>
+          <span class="muted tally">{wording.tally(review.coverage)}</span>
         </header>
         <PathGrid coverage={review.coverage} chosen={@chosen} on.choose={@picked = value}/>
       </section>

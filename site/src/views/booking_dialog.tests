@@ -1,0 +1,41 @@
+import test_tabs { BrowserTab, css, open_tab }
+
+with test_tabs
+
+fn booking_for(town: Str) -> BrowserTab {
+  tab = open_tab("/")
+  tab.click(town)
+  tab.click("Book an interpreter")
+  tab
+}
+
+test "the best booking comes first, and does what it says" {
+  tab = booking_for("Mthatha")
+  expect tab.texts(css(".prospects li:first-child .badge"))
+    == ["Lets you advertise Sesotho", "Opens 3 paths", "Relieves Palesa Mofokeng"]
+  tab.double_click(css(".prospects li:first-child button"))
+  expect tab.texts(css(".so-far span:first-child")) == ["Team of 6, 12 of 12 paths carried"]
+  tab.click("Done")
+  expect tab.texts(css(".tally")) == ["12 of 12 paths carried"] and tab.count(css(".withheld")) == 0
+  expect tab.texts(css(".findings p")) == ["Works English → Sesotho alone."]
+}
+
+test "a direct interpreter is offered for long relays" {
+  tab = booking_for("Mbombela")
+  expect tab.texts(css(".prospects li:first-child strong")) == ["Bongani Shongwe"]
+  expect tab.texts(css(".prospects li:first-child .badge")).first() == "Shortens 4 long relays"
+}
+
+test "a booking that clashes with another hearing says which" {
+  tab = booking_for("Upington")
+  tab.type("Search by name or language", "jacques")
+  expect tab.texts(css(".prospects .badge")) == ["Can't get here from Mthatha"]
+
+  other = booking_for("Mthatha")
+  other.type("Search by name or language", "afrikaans")
+  expect other.texts(css(".prospects strong")).size == 3
+  other.type("Search by name or language", "Annelie")
+  expect other.texts(css(".prospects .badge")) == ["Would miss Upington", "Mends nothing here"]
+  other.type("Search by name or language", "Klingon")
+  expect other.is_visible("Nobody matches that.")
+}

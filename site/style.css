@@ -83,3 +83,10 @@ h1, h2, .brand { overflow-wrap: anywhere }
 .people small { color: var(--muted-foreground) }
 
 .toolbar { --gap: 0.1rem; flex-wrap: nowrap }
+
+.editor { width: min(36rem, 100vw - 2rem) }
+.fields { display: flex; flex-wrap: wrap; align-items: start; gap: 0.75rem }
+.fields > * { flex: 1 1 8rem; margin: 0 }
+.field { display: grid; gap: 0.35rem }
+.field > label { margin: 0 }
+.panel > p.muted { font-size: 0.875rem }

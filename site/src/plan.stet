@@ -1,10 +1,12 @@
 // The tour that's open. It's saved in the browser, and every change to it can be undone.
 import storage
+import extra/sortable
 import extra/undo
 import widgets/toasts
 import ./example
 import ./rules/hearing { Hearing }
 import ./rules/interpreter { Interpreter }
+import ./rules/language { Language }
 import ./rules/review { review_all }
 import ./rules/routing { Relays }
 import ./rules/tour { Tour }
@@ -19,6 +21,23 @@ pub live reviews = review_all(@tour)
 pub live can_undo = @history.can_undo()
 pub live can_redo = @history.can_redo()
 
+// Returns the new hearing's id.
+pub fn add_hearing(details: Hearing) -> Int { change(saved => saved.add_hearing(details)) }
+
+// The form has neither the team nor the relays, so those stay as they are.
+pub fn revise_hearing(details: Hearing) {
+  change_hearing(details.id, it => it = Hearing { ..details, team: it.team, relays: it.relays })
+}
+
+pub fn remove_hearing(hearing: Hearing) {
+  change(saved => saved.remove_hearing(hearing.id))
+  offer_undo("Removed the hearing in {hearing.town}.")
+}
+
+pub fn move_need(hearing_id: Int, move: sortable.Move<Language>) {
+  change_hearing(hearing_id, hearing => move.apply(edit hearing.needs, language => language))
+}
+
 pub fn assign(person: Interpreter, hearing_id: Int) {
   change(saved => saved.assign(person.id, hearing_id))
 }
@@ -32,14 +51,10 @@ pub fn allow_relays(hearing_id: Int, relays: Relays) {
   change_hearing(hearing_id, hearing => hearing.relays = relays)
 }
 
-fn change(make_change: pure fn(edit Tour)) {
-  before = @store.change(saved => {
-    was = copy saved
-    make_change(edit saved)
-    was
-  })
-
+fn change<R: Owned>(make_change: pure fn(edit Tour) -> R) -> R {
+  (before, answer) = @store.change(saved => (copy saved, make_change(edit saved)))
   if before != @store.value { @history.record(before) }
+  answer
 }
 
 fn change_hearing(id: Int, make_change: pure fn(edit Hearing)) {

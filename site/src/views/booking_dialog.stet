@@ -63,12 +63,7 @@ view Row(prospect: Prospect, on.book) {
       <small>{wording.skills(prospect.person.directions).join(", ")}</small>
       <span class="effects"><Effects prospect={prospect}/></span>
     </div>
-    // The second half of a double click would land on whoever moves up into this row.
-    <button
-      class="small"
-      aria-label="Book {prospect.person.name}"
-      on.click={if event.click_count <= 1 { on.book() }}
-    >
+    <button class="small" aria-label="Book {prospect.person.name}" on.click={on.book()}>
       <Icon name={icons.plus}/>
       "Book"
     </button>

@@ -1,5 +1,6 @@
 // One hearing: who can follow whom there, and what's wrong.
 import icons { Icon }
+import router
 import ../plan
 import ../rules/review { Review }
 import ../rules/routing { Relays }
@@ -8,8 +9,10 @@ import ./badges { LanguageChips, StatusBadge }
 import ./booking_dialog { BookingDialog }
 import ./findings_list { FindingsList }
 import ./flow_diagram { FlowDiagram }
+import ./hearing_form { HearingForm }
 import ./layout { Layout }
 import ./path_grid { Path, PathGrid }
+import ./priorities_panel { PrioritiesPanel }
 import ./team_panel { TeamPanel }
 
 const relay_choices: List<Relays> = [0, 1, 2]
@@ -47,6 +50,7 @@ view OtherHearings(id: Int) {
 
 view Heading(review: Review) {
   var is_booking = false
+  var is_editing = false
   hearing = review.hearing
 
   <header>
@@ -58,11 +62,24 @@ view Heading(review: Review) {
       </p>
     </hgroup>
     <div class="row">
+      <button
+        class="ghost"
+        on.click={
+          router.push("/")
+          plan.remove_hearing(hearing)
+        }
+      >
+        <Icon name={icons.trash_2}/>"Remove"
+      </button>
+      <button on.click={@is_editing = true}><Icon name={icons.pencil}/>"Edit"</button>
       <button class="primary" on.click={@is_booking = true}>
         <Icon name={icons.user_plus}/>"Book an interpreter"
       </button>
     </div>
   </header>
+  if @is_editing {
+    <HearingForm key={hearing.id} existing={hearing} on.close={@is_editing = false}/>
+  }
   if @is_booking {
     <BookingDialog review={review} on.close={@is_booking = false}/>
   }
@@ -107,6 +124,9 @@ view Workbench(review: Review) {
           <h2>"Who can follow whom"</h2>
           <span class="muted tally">{wording.tally(review.coverage)}</span>
         </header>
+        if review.coverage.paths_needed() == 0 {
+          <p class="muted">"Only the chair's language is listed. Use Edit to add the town's."</p>
+        }
         <PathGrid coverage={review.coverage} chosen={@chosen} on.choose={@picked = value}/>
       </section>
       if review.coverage.routing(@chosen.speaker) is some(routing) {
@@ -128,6 +148,7 @@ view Workbench(review: Review) {
         <FindingsList found={review.findings}/>
       </section>
       <TeamPanel review={review}/>
+      if review.hearing.needs.size > 1 { <PrioritiesPanel hearing={review.hearing}/> }
     </div>
   </div>
 }

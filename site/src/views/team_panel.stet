@@ -35,12 +35,11 @@ view Member(person: Interpreter, hearing_id: Int, is_counted: Bool) {
       <small>{wording.skills(person.directions).join(", ")}</small>
     </div>
     if not is_counted { <span class="badge danger">"Not counted"</span> }
-    // The second half of a double click would land on whoever moves up into this row.
     <button
       class="ghost icon small"
       aria-label="Take {person.name} off the team"
       data-tip="Take off the team"
-      on.click={if event.click_count <= 1 { plan.unassign(person, hearing_id) }}
+      on.click={plan.unassign(person, hearing_id)}
     >
       <Icon name={icons.x}/>
     </button>

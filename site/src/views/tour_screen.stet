@@ -1,13 +1,16 @@
 // The whole tour at a glance.
+import icons { Icon }
 import ../plan
 import ../rules/review { Review }
 import ../rules/wording
 import ./badges { LanguageChips, StatusBadge }
+import ./hearing_form { HearingForm }
 import ./layout { Layout }
 import ./tour_map { TourMap }
 
 view TourScreen() at "/" in Layout {
   var pointed_at: Int? = none
+  var is_adding = false
 
   <title>"{plan.tour.name} · Hearing Interpreter Teams"</title>
   <header>
@@ -15,7 +18,13 @@ view TourScreen() at "/" in Layout {
       <h1>{plan.tour.name}</h1>
       <p>"Can everyone who speaks be understood by everyone who listens?"</p>
     </hgroup>
+    <button class="primary" on.click={@is_adding = true}>
+      <Icon name={icons.plus}/>"Add a hearing"
+    </button>
   </header>
+  if @is_adding {
+    <HearingForm key="new" existing={none} on.close={@is_adding = false}/>
+  }
   <Totals reviews={plan.reviews}/>
   <div class="tour">
     <ol class="stops" aria-label="Hearings">

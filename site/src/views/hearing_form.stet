@@ -1,0 +1,135 @@
+// The form for a new hearing, or for changing one.
+import locale
+import router
+import text_search
+import time
+import unicode
+import widgets/combobox
+import widgets/dialog
+import ../plan
+import ../rules/hearing { Hearing, minute_of, on_the_hour }
+import ../rules/language { Language }
+import ../rules/towns { Town }
+
+pub view HearingForm(existing: Hearing?, on.close) {
+  var town = existing?.town else ""
+  var venue = existing?.venue else ""
+  var date: time.Date? = if existing is some(hearing) { hearing.date } else { next_free_day() }
+  var starts: time.TimeOfDay? = existing?.starts else on_the_hour(10)
+  var ends: time.TimeOfDay? = existing?.ends else on_the_hour(15)
+  var chair = existing?.chair else Language.english
+  var needs: List<Language> = existing?.needs else []
+  var mistake = ""
+
+  fn submit() {
+    name = unicode.trim(@town)
+    if name.is_empty() { return complain("Say which town the hearing is in.") }
+    day = @date else return complain("Give the hearing a date.")
+    (some(from), some(to)) = (@starts, @ends) else return complain("Say when it starts and ends.")
+    if minute_of(from) >= minute_of(to) { return complain("It has to end after it starts.") }
+
+    details = Hearing {
+      id: existing?.id else 0,
+      town: towns.named(name)?.name else name,
+      venue: unicode.trim(@venue),
+      date: day,
+      starts: from,
+      ends: to,
+      chair: @chair,
+      needs: @needs,
+    }
+
+    on.close()
+    if existing is none {
+      router.push("/hearings/{plan.add_hearing(details)}")
+    } else {
+      plan.revise_hearing(details)
+    }
+  }
+
+  fn complain(message: Str) { @mistake = message }
+
+  title = if existing is none { "Add a hearing" } else { "Edit the hearing" }
+
+  // A stray click outside mustn't throw away a form that's half filled.
+  <dialog.AlertDialog class="editor" aria-label={title} on.close={on.close()}>
+    <h2>{title}</h2>
+    <form on.submit={submit()}>
+      <div class="fields">
+        <TownField town={edit @town}/>
+        <label>"Venue" <input value={edit @venue}/></label>
+      </div>
+      <div class="fields">
+        <label>"Date" <input type="date" value={edit @date}/></label>
+        <label>"Starts" <input type="time" value={edit @starts}/></label>
+        <label>"Ends" <input type="time" value={edit @ends}/></label>
+      </div>
+      <label>
+        "The chair's language"
+        <select value={edit @chair}>
+          for language in Language.all { <option value={language.name}>{language.label}</option> }
+        </select>
+      </label>
+      <NeedsField needs={edit @needs} chair={@chair}/>
+      if not @mistake.is_empty() { <p class="alert danger" role="alert">{@mistake}</p> }
+      <footer>
+        <button type="button" on.click={on.close()}>"Cancel"</button>
+        <button class="primary">"Save hearing"</button>
+      </footer>
+    </form>
+  </dialog.AlertDialog>
+}
+
+// The day after the tour's last hearing, or today.
+fn next_free_day() -> time.Date? {
+  last =
+    plan.tour.hearings.map(hearing => hearing.date).max() else return locale.local_date(Clock.now())
+  last.plus_days(1)
+}
+
+view TownField(edit town: Text) {
+  live matches =
+    towns.all.filter(it => text_search.contains("{it.name} {it.province}", @town.trim()))
+
+  <div class="field">
+    <label for="town">"Town"</label>
+    <combobox.Combobox
+      id="town"
+      autofocus
+      text={@town}
+      options={@matches}
+      no_options=""
+      on.input={@town = value}
+      on.pick={@town = value.name}
+    >
+      view row(place) {
+        "{place.name} " <small class="muted">{place.province}</small>
+      }
+    </combobox.Combobox>
+    if not @town.is_blank() and @matches.is_empty() {
+      <small class="muted">"It isn't on the map, so you'll enter its travel times."</small>
+    }
+  </div>
+}
+
+view NeedsField(edit needs: List<Language>, chair: Language) {
+  var search = ""
+  live offered = Language.all.filter(it => {
+    it != chair and text_search.contains("{it.label} {it.short}", @search.trim())
+  })
+
+  <div class="field">
+    <label for="needs">"Other languages that the town needs"</label>
+    <combobox.MultiSelect
+      id="needs"
+      chosen={@needs.map(option_for)}
+      options={@offered.map(option_for)}
+      on.search={@search = value}
+      on.change={@needs = value.filter_map(option => Language.from_name(option.value))}
+    />
+  </div>
+}
+
+fn option_for(language: Language) -> combobox.Option {
+  combobox.Option { value: language.name, label: language.label }
+}

@@ -1,0 +1,98 @@
+import test_tabs { BrowserTab, css, open_tab, role }
+
+with test_tabs
+
+fn add_need(tab: BrowserTab, typed: Str) {
+  tab.type("Other languages that the town needs", typed)
+  tab.press("enter")
+}
+
+test "a new hearing opens with its needs unmet, and takes its place in the tour" {
+  tab = open_tab("/")
+  tab.click(role(:button, "Add a hearing"))
+  expect tab.value("Date") == "2027-03-13"
+  tab.type("Town", " durban ")
+  tab.type("Date", "2027-03-06")
+  tab.type("Starts", "09:30")
+  tab.type("The chair's language", "isiZulu")
+  add_need(tab, "eng")
+  add_need(tab, "sasl")
+  tab.click("Save hearing")
+
+  expect tab.texts(css("hgroup > *"))
+    == ["Durban", "Sat 6 March 2027, 09:30–15:00 · Chaired in isiZulu"]
+  expect tab.texts(css(".paths thead th")) == ["isiZulu", "English", "SASL"]
+  expect tab.texts(css(".withheld s")) == ["English", "SASL"]
+  expect tab.texts(css(".others a")).find("Durban") == 3
+}
+
+test "a form with a mistake says so and stays open, and Cancel saves nothing" {
+  tab = open_tab("/")
+  tab.click(role(:button, "Add a hearing"))
+  tab.click("Save hearing")
+  expect tab.is_visible("Say which town the hearing is in.")
+  tab.type("Town", "Elim")
+  expect tab.is_visible("It isn't on the map, so you'll enter its travel times.")
+  tab.type("Ends", "10:00")
+  tab.click("Save hearing")
+  expect tab.is_visible("It has to end after it starts.")
+  tab.type("Ends", "")
+  tab.click("Save hearing")
+  expect tab.is_visible("Say when it starts and ends.")
+  tab.type("Date", "")
+  tab.click("Save hearing")
+  expect tab.is_visible("Give the hearing a date.")
+  tab.click("Cancel")
+  expect tab.count(css(".stop")) == 6 and tab.is_disabled("Undo")
+}
+
+test "moving a hearing a day later lets its interpreter arrive, and keeps its team and relays" {
+  tab = open_tab("/")
+  tab.click("Upington")
+  tab.click("Two")
+  tab.click("Edit")
+  tab.type("Date", "2027-03-10")
+  tab.click("Save hearing")
+  expect tab.is_visible("Team of 5") and tab.attribute("Two", "aria-pressed") == "true"
+  expect tab.texts(css(".findings strong")) == ["Lerato Mokoena has no relief partner"]
+}
+
+test "a language can be dropped while its path is being traced" {
+  tab = open_tab("/")
+  tab.click("Mthatha")
+  tab.click("SASL to English: Direct")
+  tab.click("Edit")
+  tab.press_in("Other languages that the town needs", "backspace")
+  tab.click("Save hearing")
+  expect tab.texts(css(".paths thead th")) == ["English", "isiXhosa", "Sesotho"]
+  expect tab.is_visible("While English has the floor")
+}
+
+test "a removed hearing can be put back" {
+  tab = open_tab("/")
+  tab.click("Mthatha")
+  tab.click("Remove")
+  expect tab.count(css(".stop")) == 5 and tab.count(css(".withheld")) == 0
+  tab.click("Put back")
+  expect tab.count(css(".stop")) == 6
+}
+
+test "the more pressing of two languages gets the interpreter that they share" {
+  tab = open_tab("/")
+  tab.click(role(:button, "Add a hearing"))
+  tab.type("Town", "Brits")
+  tab.type("Date", "2027-04-01")
+  add_need(tab, "sepedi")
+  add_need(tab, "setswana")
+  tab.click("Save hearing")
+  tab.click("Book an interpreter")
+  tab.click("Book Neo Molefe")
+  tab.click("Done")
+  expect tab.texts(css(".withheld s")) == ["Setswana"]
+  expect tab.is_visible("English to Setswana: No one free")
+
+  tab.press_in(css(".priorities li:first-child button"), "space")
+  tab.press("down")
+  tab.press("space")
+  expect tab.texts(css(".withheld s")) == ["Sepedi"]
+}

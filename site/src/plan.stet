@@ -10,6 +10,7 @@ import ./rules/language { Language }
 import ./rules/review { review_all }
 import ./rules/routing { Relays }
 import ./rules/tour { Tour }
+import ./rules/travel { TripMinutes }
 
 var history = undo.History<Tour>.new(max_steps: 100)
 
@@ -36,6 +37,10 @@ pub fn remove_hearing(hearing: Hearing) {
 
 pub fn move_need(hearing_id: Int, move: sortable.Move<Language>) {
   change_hearing(hearing_id, hearing => move.apply(edit hearing.needs, language => language))
+}
+
+pub fn set_trip(from: Text, to: Text, minutes: TripMinutes?) {
+  change(saved => saved.set_trip(from, to, minutes))
 }
 
 pub fn assign(person: Interpreter, hearing_id: Int) {

@@ -31,6 +31,15 @@ pub fn Finding.severity(self) -> Severity {
   }
 }
 
+// The town that a trip starts from, if entering that trip's time might mend this.
+pub fn Finding.trip_to_time(self) -> Text? {
+  match self {
+    :absent(_, held_by, trip) if trip.verdict == :too_far => held_by.town
+    :unchecked_trip(from) => from
+    else => none
+  }
+}
+
 // The most serious come first.
 pub fn findings(tour: Tour, hearing: Hearing, coverage: Coverage) -> List<Finding> {
   all = about_travel(tour, hearing)

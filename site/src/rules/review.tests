@@ -103,7 +103,7 @@ test "travel that can't be done, or can't be checked, is explained" {
 
   reviews = review_all(tour)
   expect wording.explanation(reviews[1].findings[0])
-    == "Is still at the hearing in Pretoria until 13:00, so they aren't counted."
+    == "They're in Pretoria until 13:00, so they aren't counted."
   expect wording.explanation(reviews[2].findings[0])
     == "The trip from Pretoria takes 4 h, with 2 h to do it in, so they aren't counted."
   expect headlines(reviews[3])[0] == "The trip from Pretoria hasn't been checked"

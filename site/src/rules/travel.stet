@@ -7,11 +7,12 @@ pub const first_hour = 5
 pub const last_hour = 21
 pub const setup_minutes = 60
 
-const longest_trip_minutes = 100 * 60
+pub const longest_trip_hours = 100
+const longest_trip_minutes = longest_trip_hours * 60
 
 // An estimate takes the road to be this much longer than a straight line.
 const winding = 1.25
-pub const kilometres_an_hour = 80
+const kilometres_an_hour = 80
 
 // A time that the coordinator has entered, as for a flight or a road that she knows. It holds in
 // both directions.

@@ -2,11 +2,12 @@
 import time
 import ./coverage { Coverage }
 import ./findings { Finding }
-import ./hearing { Hearing }
+import ./hearing { Hearing, on_the_hour }
 import ./interpreter { Direction }
 import ./language { Language }
 import ./link { chain_to, link }
 import ./routing { Routing }
+import ./travel { Journey }
 
 const weekdays = ["Mon", "Tue", "Wed", "Thu", "Fri", "Sat", "Sun"]
 
@@ -29,6 +30,23 @@ pub fn place(hearing: Hearing) -> Text {
 pub fn duration(minutes: Int) -> Text {
   if minutes < 60 { return "{minutes} min" }
   if minutes % 60 == 0 { "{minutes / 60} h" } else { "{minutes / 60} h {minutes % 60} min" }
+}
+
+pub fn trip(leg: Journey) -> Text {
+  if leg.verdict == :overlapping { return "These two overlap" }
+
+  allowed = "with {duration(leg.available)} to do it in"
+  match leg.length {
+    :same_town => "Same town"
+    :estimated(minutes) => "About {duration(minutes)} by road, {allowed}"
+    :entered(minutes) => "{duration(minutes)} as entered, {allowed}"
+    :unknown => "Travel time unknown, {allowed}"
+  }
+}
+
+pub fn travel_rule() -> Text {
+  daytime = "{clock(on_the_hour(travel.first_hour))} and {clock(on_the_hour(travel.last_hour))}"
+  "Teams travel between {daytime}, and arrive {duration(travel.setup_minutes)} early to set up."
 }
 
 // Gives "A", "A and B" or "A, B and C".
@@ -102,17 +120,7 @@ pub fn headline(finding: Finding) -> Text {
 
 pub fn explanation(finding: Finding) -> Text {
   match finding {
-    :absent(_, held_by, trip) => {
-      reason = if trip.verdict == :overlapping {
-        "Is still at the hearing in {held_by.town} until {clock(held_by.ends)}"
-      } else if trip.length.minutes() is some(minutes) {
-        "The trip from {held_by.town} takes {duration(minutes)}, with {duration(trip.available)} to do it in"
-      } else {
-        "There's no time to travel from {held_by.town}"
-      }
-
-      "{reason}, so they aren't counted."
-    }
+    :absent(_, held_by, leg) => "{obstacle(held_by, leg)}, so they aren't counted."
     :nobody_into(language) => "People who use {language.short} can't follow anyone else."
     :nobody_from(language) => "Nobody else can follow people who use {language.short}."
     :missing(_, _) => "The team's directions don't join up, even by relay."
@@ -125,6 +133,15 @@ pub fn explanation(finding: Finding) -> Text {
     :unchecked_trip(_) => "One of the towns isn't on the map. Enter how long the trip takes."
     :idle(_) => "None of their directions is used here, so they could be freed."
   }
+}
+
+fn obstacle(held_by: Hearing, leg: Journey) -> Text {
+  if leg.verdict == :overlapping {
+    return "They're in {held_by.town} until {clock(held_by.ends)}"
+  }
+
+  minutes = leg.length.minutes() else return "There's no time to travel from {held_by.town}"
+  "The trip from {held_by.town} takes {duration(minutes)}, with {duration(leg.available)} to do it in"
 }
 
 test "lists and lengths of time read naturally" {

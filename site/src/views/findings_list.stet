@@ -2,8 +2,11 @@
 import icons { Icon }
 import ../rules/findings { Finding }
 import ../rules/wording
+import ./trip_form { TripForm }
 
-pub view FindingsList(found: List<Finding>) {
+pub view FindingsList(found: List<Finding>, town: Text) {
+  var timing_from: Text? = none
+
   if found.all(finding => finding.severity() == :note) {
     <p class="all-clear">
       <Icon name={icons.circle_check}/>
@@ -21,8 +24,14 @@ pub view FindingsList(found: List<Finding>) {
         <div>
           <strong>{wording.headline(finding)}</strong>
           <p>{wording.explanation(finding)}</p>
+          if finding.trip_to_time() is some(from) {
+            <button class="link" on.click={@timing_from = from}>"Enter the travel time"</button>
+          }
         </div>
       </li>
     }
   </ul>
+  if @timing_from is some(from) {
+    <TripForm key={from} from={from} to={town} on.close={@timing_from = none}/>
+  }
 }

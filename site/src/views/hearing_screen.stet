@@ -145,7 +145,7 @@ view Workbench(review: Review) {
     <div class="side">
       <section class="panel">
         <header><h2>"Checks"</h2><StatusBadge review={review}/></header>
-        <FindingsList found={review.findings}/>
+        <FindingsList found={review.findings} town={review.hearing.town}/>
       </section>
       <TeamPanel review={review}/>
       if review.hearing.needs.size > 1 { <PrioritiesPanel hearing={review.hearing}/> }

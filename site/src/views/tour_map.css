@@ -1,6 +1,4 @@
 .map {
-  position: sticky;
-  top: 5rem;
   margin: 0;
   overflow: hidden;
   border: 1px solid var(--border);
@@ -29,8 +27,4 @@ text { text-anchor: middle; dominant-baseline: central; font-size: 13px; font-we
   stroke: var(--land);
   stroke-width: 4;
   stroke-linejoin: round;
-}
-
-@media (max-width: 56rem) {
-  .map { position: static }
 }

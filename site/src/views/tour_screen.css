@@ -42,6 +42,9 @@
 
 .worst { margin: 0; color: var(--tone); font-size: 0.875rem }
 
+aside { position: sticky; top: 4.5rem }
+aside p { margin-top: 0.6rem; font-size: 0.85rem }
+
 @media (max-width: 56rem) {
   .tour { grid-template-columns: minmax(0, 1fr) }
 }

@@ -6,6 +6,7 @@ import ../rules/wording
 import ./badges { LanguageChips, StatusBadge }
 import ./hearing_form { HearingForm }
 import ./layout { Layout }
+import ./leg { Leg }
 import ./tour_map { TourMap }
 
 view TourScreen() at "/" in Layout {
@@ -30,6 +31,7 @@ view TourScreen() at "/" in Layout {
     <ol class="stops" aria-label="Hearings">
       for at, review in plan.reviews key review.hearing.id {
         <li>
+          if at > 0 { <Leg from={plan.reviews[at - 1]} to={review}/> }
           <Stop
             number={at + 1}
             review={review}
@@ -39,7 +41,12 @@ view TourScreen() at "/" in Layout {
         </li>
       }
     </ol>
-    <TourMap reviews={plan.reviews} pointed_at={@pointed_at}/>
+    <aside>
+      <TourMap reviews={plan.reviews} pointed_at={@pointed_at}/>
+      <p class="muted">
+        "{wording.travel_rule()} Road times are rough guesses from the map, so enter any that you know."
+      </p>
+    </aside>
   </div>
 }
 

@@ -1,0 +1,56 @@
+import test_tabs { css, open_tab, role }
+
+with test_tabs
+
+test "each leg says how long it takes, how long there is, and who makes it" {
+  legs = open_tab("/").texts(css(".leg p"))
+  expect legs.size == 5
+  expect legs[0] == "About 2 h 30 min by road, with 10 h to do it in · 4 going on"
+  expect legs[3] == "About 12 h 45 min by road, with 10 h to do it in · 1 can't make it"
+
+  // Lerato is booked for both of the last two, but never gets to the first of them.
+  expect legs[4].ends_with("with 42 h to do it in · 2 going on")
+}
+
+test "a flight gets an interpreter there, until it's forgotten" {
+  tab = open_tab("/")
+  tab.click("Set the time from Mthatha to Upington")
+  expect (tab.value("Hours"), tab.value("Minutes")) == ("12", "45")
+  tab.type("Hours", "6")
+  tab.type("Minutes", "")
+  tab.click("Save time")
+  expect tab.texts(css(".leg p"))[3] == "6 h as entered, with 10 h to do it in · 1 going on"
+  expect tab.texts(css(".withheld s")) == ["Sesotho"] and tab.count(css(".blocked")) == 0
+
+  tab.click("Set the time from Mthatha to Upington")
+  tab.click("Forget this time")
+  expect tab.texts(css(".withheld s")) == ["Sesotho", "SASL"]
+}
+
+test "a time that's nothing, negative or huge is refused" {
+  (hours, minutes) = each(("", ""), ("-1", "90"), ("101", "0"), ("9007199254740991", "0"))
+  tab = open_tab("/")
+  tab.click("Set the time from Mthatha to Upington")
+  tab.type("Hours", hours)
+  tab.type("Minutes", minutes)
+  tab.click("Save time")
+  expect tab.is_visible("Give a time from 1 minute to 100 hours.")
+}
+
+test "a town that isn't on the map is a warning until its trip is timed" {
+  tab = open_tab("/")
+  tab.click("Thohoyandou")
+  tab.click("Edit")
+  tab.type("Town", "Elim")
+  tab.click("Save hearing")
+  tab.click(role(:link, "Tour"))
+  expect tab.is_visible("1 hearing is in a town that isn't on this map.")
+  expect tab.count(css(".leg.unchecked")) == 1
+
+  tab.click("Polokwane")
+  expect tab.is_visible("The trip from Elim hasn't been checked")
+  tab.click("Enter the travel time")
+  tab.type("Hours", "2")
+  tab.click("Save time")
+  expect tab.texts(css(".findings strong")) == ["Annelie van Wyk has no relief partner"]
+}

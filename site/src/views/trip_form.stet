@@ -1,0 +1,53 @@
+// The form for saying how long a trip between two towns really takes.
+import widgets/dialog
+import ../plan
+import ../rules/travel { TripMinutes }
+import ../rules/wording
+
+pub view TripForm(from: Text, to: Text, on.close) {
+  live length = travel.length_between(from, to, plan.tour.trips)
+  var hours: Int? = @length.minutes().map(minutes => minutes / 60)
+  var minutes: Int? = @length.minutes().map(total => total % 60)
+  var has_mistake = false
+
+  fn save(total: TripMinutes?) {
+    plan.set_trip(from, to, total)
+    on.close()
+  }
+
+  fn submit() {
+    total = trip_minutes(@hours else 0, @minutes else 0)
+    if total is none { @has_mistake = true } else { save(total) }
+  }
+
+  <dialog.AlertDialog aria-label="Travel time" on.close={on.close()}>
+    <h2>"{from} to {to}"</h2>
+    <form on.submit={submit()}>
+      <p class="muted">
+        "How long does it take from hall to hall, by road or by air? It's used in both directions. "
+        {wording.travel_rule()}
+      </p>
+      <div class="fields">
+        <label>"Hours" <input inputmode="numeric" value={edit @hours} autofocus/></label>
+        <label>"Minutes" <input inputmode="numeric" value={edit @minutes}/></label>
+      </div>
+      if @has_mistake {
+        <p class="alert danger" role="alert">
+          "Give a time from 1 minute to {travel.longest_trip_hours} hours."
+        </p>
+      }
+      <footer>
+        if @length is :entered(_) {
+          <button type="button" class="ghost" on.click={save(none)}>"Forget this time"</button>
+        }
+        <button type="button" on.click={on.close()}>"Cancel"</button>
+        <button class="primary">"Save time"</button>
+      </footer>
+    </form>
+  </dialog.AlertDialog>
+}
+
+fn trip_minutes(hours: Int, minutes: Int) -> TripMinutes? {
+  if hours < 0 or minutes < 0 { return none }
+  TripMinutes.of(try hours.checked_mul(60)?.checked_add(minutes))
+}

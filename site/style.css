@@ -17,7 +17,6 @@
   body { background: var(--paper) }
 }
 
-main.flow { max-width: 78rem }
 main.flow > * + * { margin-top: 1.25rem }
 h1 { font-size: 2rem }
 h1, h2, .brand { overflow-wrap: anywhere }
@@ -71,6 +70,7 @@ h1, h2, .brand { overflow-wrap: anywhere }
   border: 1px solid var(--border);
   border-radius: var(--radius);
   background: var(--card);
+  --background: var(--card);
 }
 .panel > * { margin: 0 }
 .panel > header { display: flex; flex-wrap: wrap; align-items: center; justify-content: space-between; gap: 0.5rem }

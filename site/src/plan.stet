@@ -5,7 +5,7 @@ import extra/undo
 import widgets/toasts
 import ./example
 import ./rules/hearing { Hearing }
-import ./rules/interpreter { Interpreter }
+import ./rules/interpreter { Direction, Interpreter }
 import ./rules/language { Language }
 import ./rules/review { review_all }
 import ./rules/routing { Relays }
@@ -41,6 +41,20 @@ pub fn move_need(hearing_id: Int, move: sortable.Move<Language>) {
 
 pub fn set_trip(from: Text, to: Text, minutes: TripMinutes?) {
   change(saved => saved.set_trip(from, to, minutes))
+}
+
+pub fn add_interpreter(name: Text, directions: List<Direction>) {
+  _ = change(saved => saved.add_interpreter(name, directions))
+  toasts.show("Added {name} to the roster.", kind: :success)
+}
+
+pub fn revise_interpreter(person: Interpreter) {
+  change(saved => saved.replace_interpreter(person))
+}
+
+pub fn remove_interpreter(person: Interpreter) {
+  change(saved => saved.remove_interpreter(person.id))
+  offer_undo("Removed {person.name} from the roster and from every team.")
 }
 
 pub fn assign(person: Interpreter, hearing_id: Int) {

@@ -1,5 +1,6 @@
 // Puts the rules' answers into words.
 import time
+import unicode
 import ./coverage { Coverage }
 import ./findings { Finding }
 import ./hearing { Hearing, on_the_hour }
@@ -48,6 +49,9 @@ pub fn travel_rule() -> Text {
   daytime = "{clock(on_the_hour(travel.first_hour))} and {clock(on_the_hour(travel.last_hour))}"
   "Teams travel between {daytime}, and arrive {duration(travel.setup_minutes)} early to set up."
 }
+
+// A name as it was typed, without the stray spaces that would make it a different name.
+pub fn tidy(typed: Str) -> Text { unicode.trim(typed).words().list().join(" ") }
 
 // Gives "A", "A and B" or "A, B and C".
 pub fn joined(items: [Text], last_word: Str = "and") -> Text {

@@ -9,9 +9,11 @@ import ../rules/review { Review }
 import ../rules/staffing
 import ../rules/wording
 import ./badges { StatusBadge }
+import ./interpreter_form { InterpreterForm }
 
 pub view BookingDialog(review: Review, on.close) {
   var search = ""
+  var is_adding = false
   live all = prospects(plan.tour, review.hearing)
   live shown = @all.filter(it => text_search.contains(description(it), @search.trim()))
 
@@ -43,9 +45,13 @@ pub view BookingDialog(review: Review, on.close) {
         </span>
         <StatusBadge review={review}/>
       </p>
+      <button on.click={@is_adding = true}>"Someone new"</button>
       <button class="primary" on.click={on.close()}>"Done"</button>
     </footer>
   </dialog.Dialog>
+  if @is_adding {
+    <InterpreterForm key="new" existing={none} on.close={@is_adding = false}/>
+  }
 }
 
 fn description(prospect: Prospect) -> Text {

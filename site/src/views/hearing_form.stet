@@ -3,13 +3,13 @@ import locale
 import router
 import text_search
 import time
-import unicode
 import widgets/combobox
 import widgets/dialog
 import ../plan
 import ../rules/hearing { Hearing, minute_of, on_the_hour }
 import ../rules/language { Language }
-import ../rules/towns { Town }
+import ../rules/towns
+import ../rules/wording
 
 pub view HearingForm(existing: Hearing?, on.close) {
   var town = existing?.town else ""
@@ -22,7 +22,7 @@ pub view HearingForm(existing: Hearing?, on.close) {
   var mistake = ""
 
   fn submit() {
-    name = unicode.trim(@town)
+    name = wording.tidy(@town)
     if name.is_empty() { return complain("Say which town the hearing is in.") }
     day = @date else return complain("Give the hearing a date.")
     (some(from), some(to)) = (@starts, @ends) else return complain("Say when it starts and ends.")
@@ -31,7 +31,7 @@ pub view HearingForm(existing: Hearing?, on.close) {
     details = Hearing {
       id: existing?.id else 0,
       town: towns.named(name)?.name else name,
-      venue: unicode.trim(@venue),
+      venue: wording.tidy(@venue),
       date: day,
       starts: from,
       ends: to,

@@ -78,7 +78,7 @@ view Heading(review: Review) {
     </div>
   </header>
   if @is_editing {
-    <HearingForm key={hearing.id} existing={hearing} on.close={@is_editing = false}/>
+    <HearingForm key={hearing.id} existing={copy hearing} on.close={@is_editing = false}/>
   }
   if @is_booking {
     <BookingDialog review={review} on.close={@is_booking = false}/>

@@ -33,6 +33,10 @@ pub view Layout(children: view()) {
           <Icon name={icons.route}/>
           "Tour"
         </a>
+        <a href="/interpreters" aria-current={if @section == "interpreters" { "page" }}>
+          <Icon name={icons.users}/>
+          "Interpreters"
+        </a>
       </nav>
       <Toolbar/>
     </header>

@@ -70,9 +70,9 @@ h1, h2, .brand { overflow-wrap: anywhere }
   border: 1px solid var(--border);
   border-radius: var(--radius);
   background: var(--card);
-  --background: var(--card);
 }
-.panel > * { margin: 0 }
+.panel > :is(header, hgroup, p) { margin: 0 }
+.panel :is(table, thead, tr) { --row-background: var(--card) }
 .panel > header { display: flex; flex-wrap: wrap; align-items: center; justify-content: space-between; gap: 0.5rem }
 .panel h2 { display: flex; align-items: center; gap: 0.45rem; margin: 0; font-size: 1.1rem }
 
@@ -90,3 +90,9 @@ h1, h2, .brand { overflow-wrap: anywhere }
 .field { display: grid; gap: 0.35rem }
 .field > label { margin: 0 }
 .panel > p.muted { font-size: 0.875rem }
+
+.eyebrow { color: var(--primary-text); font-size: 0.75rem; font-weight: 700; letter-spacing: 0.06em; text-transform: uppercase }
+
+@media print {
+  .screen-only, .shell > header { display: none }
+}

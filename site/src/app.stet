@@ -3,6 +3,7 @@ import calls { CallError }
 import ./views/hearing_screen
 import ./views/layout { Layout }
 import ./views/roster_screen
+import ./views/sheets_screen
 import ./views/tour_screen
 
 view NotFound(error: CallError) at else in Layout {

@@ -25,7 +25,9 @@ pub view FindingsList(found: List<Finding>, town: Text) {
           <strong>{wording.headline(finding)}</strong>
           <p>{wording.explanation(finding)}</p>
           if finding.trip_to_time() is some(from) {
-            <button class="link" on.click={@timing_from = from}>"Enter the travel time"</button>
+            <button class="link screen-only" on.click={@timing_from = from}>
+              "Enter the travel time"
+            </button>
           }
         </div>
       </li>

@@ -37,6 +37,10 @@ pub view Layout(children: view()) {
           <Icon name={icons.users}/>
           "Interpreters"
         </a>
+        <a href="/sheets" aria-current={if @section == "sheets" { "page" }}>
+          <Icon name={icons.clipboard_list}/>
+          "Team sheets"
+        </a>
       </nav>
       <Toolbar/>
     </header>

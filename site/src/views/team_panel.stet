@@ -11,7 +11,10 @@ pub view TeamPanel(review: Review) {
   live booked = staffing.booked_for(plan.tour, review.hearing)
 
   <section class="panel">
-    <header><h2>"Team of {@booked.size}"</h2></header>
+    <header>
+      <h2>"Team of {@booked.size}"</h2>
+      <a href="/sheets?only={review.hearing.id}">"Its sheet"</a>
+    </header>
     if @booked.is_empty() {
       <p class="muted">"Nobody is booked for this hearing yet."</p>
     }

@@ -1,0 +1,55 @@
+import test_tabs { BrowserTab, css, open_tab }
+
+with test_tabs
+
+fn rows(tab: BrowserTab) -> List<Text> {
+  tab.texts(css(".cues tbody td")).chunks(4).map(row => row.join(" | "))
+}
+
+test "a hearing's sheet has each pair's cues, and what's still wrong" {
+  tab = open_tab("/")
+  tab.click("Mthatha")
+  tab.click("Its sheet")
+  expect tab.texts(css(".sheet h2")) == ["Town Hall, Mthatha"]
+  expect rows(tab) == [
+    "Lerato Mokoena and Jacques Fortuin | English | The floor | SASL",
+    "Lerato Mokoena and Jacques Fortuin | isiXhosa or Sesotho | English relay | SASL",
+    "Lerato Mokoena and Jacques Fortuin | SASL | The floor | English",
+    "Lindiwe Gcaba and Ayanda Jali | English | The floor | isiXhosa",
+    "Lindiwe Gcaba and Ayanda Jali | isiXhosa | The floor | English",
+    "Lindiwe Gcaba and Ayanda Jali | Sesotho or SASL | English relay | isiXhosa",
+    "Palesa Mofokeng, with no relief | Sesotho | The floor | English",
+  ]
+  expect tab.is_visible("Nobody works into Sesotho")
+  tab.type("Sheets to show", "All sheets")
+  expect tab.count(css(".sheet")) == 6
+}
+
+test "partners who follow different sources are each told which" {
+  tab = open_tab("/")
+  tab.click("Upington")
+  tab.click("Book an interpreter")
+  tab.click("Book Zanele Khoza")
+  tab.click("Book Farah Adams")
+  tab.click("Done")
+  tab.click("Its sheet")
+  expect rows(tab).has(
+    "Zanele Khoza and Farah Adams | Afrikaans | Zanele Khoza: English relay. Farah Adams: The floor | SASL"
+  )
+}
+
+test "an interpreter's sheet has their own cues and trips, and none for a hearing that they miss" {
+  tab = open_tab("/sheets")
+  tab.click("By interpreter")
+  expect tab.count(css(".sheet")) == 16
+  tab.type("Sheets to show", "Lerato Mokoena")
+  expect tab.count(css(".call")) == 6 and tab.count(css(".cues")) == 5
+  expect rows(tab).all(row => row.contains("Lerato Mokoena"))
+  expect tab.texts(css(".call:has(.danger) small")) == ["Tue 9 March 2027, 10:00–15:00"]
+  expect tab.texts(css(".call:last-child .muted"))
+    == ["After Mthatha: About 15 h 30 min by road, with 58 h to do it in."]
+}
+
+test "a link to a sheet that has gone shows them all" {
+  expect open_tab("/sheets?only=999").count(css(".sheet")) == 6
+}

@@ -2,6 +2,7 @@
 import calls { CallError }
 import ./views/hearing_screen
 import ./views/layout { Layout }
+import ./views/notice_screen
 import ./views/roster_screen
 import ./views/sheets_screen
 import ./views/tour_screen

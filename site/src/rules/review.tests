@@ -1,17 +1,6 @@
-import ./language { Language }
 import ./routing { Relays }
-import ./samples { directions, hearing_in, team_of }
+import ./samples { directions, hearing_in, review_of }
 import ./wording
-
-fn review_of(skills: [Str], needs: [Language], relays: Relays = 1) -> Review {
-  var tour = Tour("Test"), team = List<Int>()
-  for person in team_of(skills) {
-    team.push(tour.add_interpreter(person.name, person.directions))
-  }
-
-  tour.add_hearing(Hearing { ..hearing_in("Giyani", 1, 9, 13), needs, relays, team })
-  review(tour, tour.hearings[0])
-}
 
 fn headlines(found: Review) -> List<Text> { found.findings.map(wording.headline) }
 

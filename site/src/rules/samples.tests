@@ -3,6 +3,9 @@ import time
 import ./hearing { Hearing }
 import ./interpreter { Direction, Interpreter }
 import ./language { Language }
+import ./review { Review, review }
+import ./routing { Relays }
+import ./tour { Tour }
 
 // Reads directions such as "english>zulu zulu>english", where "english=zulu" stands for both.
 pub fn directions(text: Str) -> List<Direction> {
@@ -38,4 +41,15 @@ pub fn hearing_in(town: Str, day: Int, from: Int, to: Int, id: Int = 0) -> Heari
     ends: time.TimeOfDay.of(to, 0, 0) else panic("that isn't an hour"),
     team: [0],
   }
+}
+
+// A hearing that's chaired in English, with all of these people on its team.
+pub fn review_of(skills: [Str], needs: [Language], relays: Relays = 1) -> Review {
+  var tour = Tour("Test"), team = List<Int>()
+  for person in team_of(skills) {
+    team.push(tour.add_interpreter(person.name, person.directions))
+  }
+
+  tour.add_hearing(Hearing { ..hearing_in("Giyani", 1, 9, 13), needs, relays, team })
+  review(tour, tour.hearings[0])
 }

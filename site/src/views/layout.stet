@@ -41,6 +41,10 @@ pub view Layout(children: view()) {
           <Icon name={icons.clipboard_list}/>
           "Team sheets"
         </a>
+        <a href="/notice" aria-current={if @section == "notice" { "page" }}>
+          <Icon name={icons.megaphone}/>
+          "Notice"
+        </a>
       </nav>
       <Toolbar/>
     </header>

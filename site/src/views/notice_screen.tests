@@ -1,0 +1,34 @@
+import test_tabs { css, open_tab }
+
+with test_tabs
+
+test "the notice leaves out what can't be advertised, and says why beside it" {
+  tab = open_tab("/notice")
+  expect tab.texts(css(".offer")) == [
+    "You can take part in English, Tshivenda, Xitsonga or South African Sign Language.",
+    "You can take part in English, Sepedi, Xitsonga, Afrikaans or South African Sign Language.",
+    "You can take part in English, siSwati, isiZulu, Xitsonga or South African Sign Language.",
+    "You can take part in English, isiXhosa or South African Sign Language.",
+    "You can take part in English, Afrikaans or Setswana.",
+    "You can take part in English, isiXhosa, Afrikaans or South African Sign Language.",
+  ]
+  expect tab.texts(css(".caution > *")) == [
+    "Mthatha",
+    "Sesotho is left out, since English isn't carried into it.",
+    "Upington",
+    "SASL is left out, since it's carried neither to nor from English.",
+  ]
+}
+
+test "the text that's copied says the same, without the cautions" {
+  tab = open_tab("/notice")
+  tab.click("Copy as text")
+  text = tab.copied() else panic("nothing was copied")
+  expect text.starts_with("Water Services Bill hearings\n\nTown Hall, Thohoyandou\n")
+  expect text.lines()[18..21] == [
+    "Community Hall, Upington",
+    "Tue 9 March 2027, 10:00–15:00",
+    "You can take part in English, Afrikaans or Setswana.",
+  ]
+  expect not text.contains("Sesotho")
+}

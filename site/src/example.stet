@@ -5,8 +5,10 @@ import ./rules/interpreter { Direction }
 import ./rules/language { Language }
 import ./rules/tour { Tour }
 
+pub const name = "Water Services Bill hearings"
+
 pub fn tour() -> Tour {
-  var plan = Tour("Water Services Bill hearings")
+  var plan = Tour(name)
 
   rendani = plan.add_interpreter("Rendani Mudau", both(:english, :venda))
   takalani = plan.add_interpreter("Takalani Netshifhefhe", both(:english, :venda))

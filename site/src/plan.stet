@@ -19,8 +19,21 @@ live store = storage.slot("tour", example.tour(), on.outside_change: @history.cl
 
 pub live tour = @store.value
 pub live reviews = review_all(@tour)
+pub live is_example = @tour.name == example.name
+pub live is_unreadable = @store.is_unreadable
 pub live can_undo = @history.can_undo()
 pub live can_redo = @history.can_redo()
+
+pub fn rename(name: Text) { change(saved => saved.name = copy name) }
+
+pub fn start_over(name: Text, keeps_roster: Bool) {
+  change(saved => saved = if keeps_roster { saved.sequel(name) } else { Tour(name) })
+}
+
+pub fn replace_with(other: Tour) {
+  change(saved => saved = copy other)
+  toasts.show("Opened “{other.name}”.", kind: :success)
+}
 
 // Returns the new hearing's id.
 pub fn add_hearing(details: Hearing) -> Int { change(saved => saved.add_hearing(details)) }
@@ -36,7 +49,10 @@ pub fn remove_hearing(hearing: Hearing) {
 }
 
 pub fn move_need(hearing_id: Int, move: sortable.Move<Language>) {
-  change_hearing(hearing_id, hearing => move.apply(edit hearing.needs, language => language))
+  change_hearing(hearing_id, hearing => {
+    hearing.needs = hearing.distinct_needs()
+    move.apply(edit hearing.needs, language => language)
+  })
 }
 
 pub fn set_trip(from: Text, to: Text, minutes: TripMinutes?) {

@@ -15,22 +15,13 @@ pub fn cover(team: [Interpreter], chair: Language, needs: [Language], relays: Re
   claim result.from_chair.team == team and result.from_chair.relays == relays
   claim result.from_chair.floor == chair
 
-  public = without_repeats(needs).filter(language => language != chair)
+  public = Set.of(needs).keys().filter(language => language != chair)
   chair_first = [chair] + public
   from_public = public.map(floor => search.route(team, floor, chair_first, relays))
 
   // An interpreter is better spent on a language that can answer the chair than on one that can't.
   listeners = from_public.sorted_by(routing => not routing.reaches(chair)).map(it => it.floor)
   Coverage { from_chair: search.route(team, chair, listeners, relays), from_public }
-}
-
-fn without_repeats(languages: [Language]) -> List<Language> {
-  var kept = List<Language>()
-  for language in languages {
-    if not kept.has(language) { kept.push(language) }
-  }
-
-  kept
 }
 
 pub fn Coverage.chair(self) -> Language { @from_chair.floor }

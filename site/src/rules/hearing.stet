@@ -27,6 +27,9 @@ pub fn Hearing.start(self) -> Int { @date.day_number() * minutes_a_day + minute_
 
 pub fn Hearing.end(self) -> Int { @date.day_number() * minutes_a_day + minute_of(@ends) }
 
+// The form never repeats a language, but a file that was edited by hand might.
+pub fn Hearing.distinct_needs(self) -> List<Language> { Set.of(@needs).keys() }
+
 pub fn Hearing.overlaps(self, other: Hearing) -> Bool {
   @start() < other.end() and other.start() < @end()
 }

@@ -4,12 +4,13 @@ import ./hearing { Hearing }
 import ./interpreter { Direction, Interpreter }
 import ./travel { KnownTrip, TripMinutes }
 
+// No field has a default, or any JSON file at all would open as an empty tour.
 pub type Tour {
-  pub name: Text = "",
-  pub readonly interpreters: List<Interpreter> = [],
-  pub readonly hearings: List<Hearing> = [],
-  pub readonly trips: List<KnownTrip> = [],
-  next_id: Int = 1,
+  pub name: Text,
+  pub readonly interpreters: List<Interpreter>,
+  pub readonly hearings: List<Hearing>,
+  pub readonly trips: List<KnownTrip>,
+  next_id: Int,
 }
   // No two people share an id, and nor do two hearings. A file that breaks this isn't opened.
   // allow(slow-guard): a tour has dozens of each, and not thousands.
@@ -23,7 +24,12 @@ pub type Tour {
 
 pub Tour is Json { is_saved = true }
 
-pub fn Tour.new(name: Str) -> Tour { Tour { name } }
+pub fn Tour.new(name: Str) -> Tour {
+  Tour { name, interpreters: [], hearings: [], trips: [], next_id: 1 }
+}
+
+// The next tour, with the same roster and the same travel times.
+pub fn Tour.sequel(take self, name: Str) -> Tour { Tour { ..self, name, hearings: [] } }
 
 pub fn Tour.interpreter(self, id: Int) -> Interpreter? {
   @interpreters.first_where(it => it.id == id)

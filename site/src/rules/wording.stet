@@ -78,10 +78,12 @@ pub fn direction(worked: Direction) -> Text { chain([worked.from, worked.to]) }
 pub fn skills(directions: [Direction]) -> List<Text> {
   var lines = List<Text>()
   for at, worked in directions {
-    match directions.find(worked.reversed()) {
-      none => lines.push(direction(worked))
-      some(other) => if at < other { lines.push("{worked.from.short} ⇄ {worked.to.short}") }
+    if directions[..at].any(earlier => earlier == worked or earlier == worked.reversed()) {
+      continue
     }
+
+    arrow = if directions.has(worked.reversed()) { "⇄" } else { "→" }
+    lines.push("{worked.from.short} {arrow} {worked.to.short}")
   }
 
   lines

@@ -18,7 +18,7 @@ pub view HearingForm(existing: Hearing?, on.close) {
   var starts: time.TimeOfDay? = existing?.starts else on_the_hour(10)
   var ends: time.TimeOfDay? = existing?.ends else on_the_hour(15)
   var chair = existing?.chair else Language.english
-  var needs: List<Language> = existing?.needs else []
+  var needs: List<Language> = existing?.distinct_needs() else []
   var mistake = ""
 
   fn submit() {

@@ -1,6 +1,7 @@
 // The frame around every screen.
 import icons { Icon }
 import router
+import widgets/dialog
 import widgets/shortcuts
 import widgets/toasts
 import widgets/tooltips
@@ -48,7 +49,15 @@ pub view Layout(children: view()) {
       </nav>
       <Toolbar/>
     </header>
-    <main class="flow">children()</main>
+    <main class="flow">
+      if plan.is_unreadable {
+        <p class="alert danger" role="alert">
+          "The tour that was saved in this browser can't be read, so this is the example."
+        </p>
+      }
+      children()
+    </main>
+    <dialog.ConfirmDialog/>
     <toasts.ToastList/>
     <tooltips.Tooltips/>
   </div>

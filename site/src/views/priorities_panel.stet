@@ -9,7 +9,7 @@ pub view PrioritiesPanel(hearing: Hearing) {
     <p class="muted">"If two languages want the same interpreter, the higher one gets them."</p>
     <Sortable
       label="Languages in order of need"
-      items={hearing.needs}
+      items={hearing.distinct_needs()}
       id={language => language}
       name={language => "{language.short}"}
       on.move={plan.move_need(hearing.id, value)}

@@ -5,6 +5,20 @@
   align-items: start;
 }
 
+.example {
+  display: flex;
+  flex-wrap: wrap;
+  align-items: center;
+  justify-content: space-between;
+  gap: 0.5rem 1rem;
+  padding: 0.5rem 0.6rem 0.5rem 1rem;
+  border-radius: var(--radius);
+  background: var(--sea);
+  font-size: 0.9rem;
+}
+.example p { margin: 0 }
+.example button { background: var(--card) }
+
 .stops { list-style: none; margin: 0; padding: 0 }
 .stops > li { margin: 0 }
 

@@ -7,10 +7,10 @@ import ./badges { LanguageChips, StatusBadge }
 import ./hearing_form { HearingForm }
 import ./layout { Layout }
 import ./leg { Leg }
+import ./tour_dialogs { NewTourDialog }
 import ./tour_map { TourMap }
 
 view TourScreen() at "/" in Layout {
-  var pointed_at: Int? = none
   var is_adding = false
 
   <title>"{plan.tour.name} · Hearing Interpreter Teams"</title>
@@ -26,6 +26,41 @@ view TourScreen() at "/" in Layout {
   if @is_adding {
     <HearingForm key="new" existing={none} on.close={@is_adding = false}/>
   }
+  if plan.is_example { <ExampleNote/> }
+  if plan.reviews.is_empty() { <FirstSteps/> } else { <Route/> }
+}
+
+view ExampleNote() {
+  var is_starting = false
+
+  <div class="example">
+    <p>
+      "This is an example, with made-up people. Open a hearing that has a problem, and see who could mend it."
+    </p>
+    <button class="small" on.click={@is_starting = true}>"Start your own tour"</button>
+  </div>
+  if @is_starting { <NewTourDialog on.close={@is_starting = false}/> }
+}
+
+view FirstSteps() {
+  <section class="panel">
+    <header><h2>"This tour has no hearings yet"</h2></header>
+    <ol>
+      <li>"Add a hearing for each town, with the languages that people there use."</li>
+      <li>
+        "List your "
+        <a href="/interpreters">"interpreters"</a>
+        ", and the directions that each one works in."
+      </li>
+      <li>"Book a team for each hearing, until every speaker can be followed by everyone."</li>
+      <li>"Print the team sheets and the public notice."</li>
+    </ol>
+  </section>
+}
+
+view Route() {
+  var pointed_at: Int? = none
+
   <Totals reviews={plan.reviews}/>
   <div class="tour">
     <ol class="stops" aria-label="Hearings">

@@ -1,0 +1,99 @@
+import test_tabs { BrowserTab, css, open_tab, role }
+
+with test_tabs
+
+fn open_file(tab: BrowserTab, text: Str) {
+  tab.click("File")
+  tab.click("Open a file…")
+  tab.add_file("tour.json", "application/json", text.bytes)
+  tab.drop_files(css(".drop-zone"), ["tour.json"])
+}
+
+test "a new tour starts empty on every screen, and Undo brings the old one back" {
+  tab = open_tab("/")
+  tab.click("Start your own tour")
+  expect tab.is_disabled("Start")
+  tab.type("Name of the tour", "Land hearings")
+  tab.click("Start")
+  expect tab.texts(css("h1")) == ["Land hearings"] and not tab.is_visible("Start your own tour")
+  expect tab.is_visible("This tour has no hearings yet")
+  for (screen, words) in [
+    ("Interpreters", "Nobody is on the roster yet."),
+    ("Team sheets", "Sheets appear here once there are hearings and teams."),
+    ("Notice", "The notice appears here once the tour has a hearing."),
+  ] {
+    tab.click(css("nav a", text: screen))
+    expect tab.is_visible(words)
+  }
+
+  tab.click("Undo")
+  expect tab.count(css(".entry")) == 6
+}
+
+test "the next tour keeps the roster, and the example can be loaded again" {
+  tab = open_tab("/")
+  tab.click("File")
+  tab.click("Rename the tour…")
+  tab.type("Name of the tour", "First round")
+  tab.click("Rename")
+  tab.click("File")
+  tab.click("Start a new tour…")
+  tab.type("Name of the tour", "Second round")
+  tab.click("Start")
+  tab.click(css("nav a", text: "Interpreters"))
+  expect tab.count(css(".who")) == 20 and tab.count(css(".bookings a")) == 0
+
+  tab.click("File")
+  tab.click("Load the example…")
+  tab.click("Load it")
+  expect tab.count(css(".stop")) == 6
+}
+
+test "a tour that's saved to a file opens in another browser" {
+  tab = open_tab("/")
+  tab.click("Mthatha")
+  tab.click("Take Lerato Mokoena off the team")
+  tab.click("File")
+  tab.click("Save to a file")
+  saved = tab.downloads()[0]
+  expect saved.name == "Water Services Bill hearings.json"
+
+  other = open_tab("/notice", browser: "laptop")
+  open_file(other, saved.body.utf8_lossy())
+  expect other.texts(css(".withheld s")) == ["Sesotho"] and not other.is_visible(role(:dialog))
+}
+
+test "a file that isn't a sound tour changes nothing" {
+  sound = json.encode(example.tour())
+  text =
+    each("", "\{}", `{"name":"A package"}`, sound[..500], sound.replace(`"relays":2`, `"relays":3`))
+  tab = open_tab("/")
+  open_file(tab, text)
+  expect tab.is_visible("That file isn't a tour, or is damaged. Nothing has changed.")
+  expect tab.count(css(".stop")) == 6 and tab.is_disabled("Undo")
+}
+
+test "a file that repeats a language or a direction, or books a stranger, still opens" {
+  direction = `{"from":"sesotho","to":"english"}`
+  text = json.encode(example.tour())
+    .replace(direction, "{direction},{direction}")
+    .replace(`"needs":[`, `"needs":["sign",`)
+    .replace(`"team":[`, `"team":[5,999,`)
+  tab = open_tab("/")
+  open_file(tab, text)
+  tab.click("Mthatha")
+  expect tab.texts(css(".tally")) == ["9 of 12 paths carried"] and tab.is_visible("Team of 5")
+  expect tab.texts(css(".priorities .language")) == ["SASL", "isiXhosa", "Sesotho"]
+  tab.click(role(:link, "Interpreters"))
+  tab.type("Search the roster", "Palesa")
+  expect tab.texts(css(".several .badge")) == ["Sesotho → English"]
+}
+
+test "a saved tour that can't be read isn't passed over in silence" {
+  tab = open_tab("/")
+  tab.store(:local, "tour", "damaged")
+  tab.reload()
+  expect tab.is_visible(
+    "The tour that was saved in this browser can't be read, so this is the example."
+  )
+}

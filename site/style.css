@@ -71,7 +71,7 @@ h1, h2, .brand { overflow-wrap: anywhere }
   border-radius: var(--radius);
   background: var(--card);
 }
-.panel > :is(header, hgroup, p) { margin: 0 }
+.panel > * { margin-block: 0 }
 .panel :is(table, thead, tr) { --row-background: var(--card) }
 .panel > header { display: flex; flex-wrap: wrap; align-items: center; justify-content: space-between; gap: 0.5rem }
 .panel h2 { display: flex; align-items: center; gap: 0.45rem; margin: 0; font-size: 1.1rem }

@@ -1,4 +1,10 @@
+import json
 import test_tabs { css, open_tab }
+import ./rules/hearing { Hearing }
+import ./rules/language { Language }
+import ./rules/samples { directions, hearing_in }
+import ./rules/tour { Tour }
+import ./rules/towns
 
 with test_tabs
 
@@ -6,4 +12,57 @@ test "an address that leads nowhere offers the way back" {
   tab = open_tab("/nowhere")
   tab.click("Back to the tour")
   expect tab.texts(css("h1")) == ["Water Services Bill hearings"]
+}
+
+test "every screen fits a phone" {
+  tab = open_tab("/")
+  tab.resize(360, 740)
+  for address in [
+    "/", "/hearings/23", "/interpreters", "/sheets", "/sheets?by=interpreter", "/notice",
+  ] {
+    tab.visit(address)
+    expect not tab.is_visible("This hearing isn't on the tour")
+    expect not tab.overflows_horizontally(css("html"))
+  }
+}
+
+test "clicking and typing at random never breaks the page" {
+  set_time_limit(120s)
+  tab = open_tab(each("/", "/hearings/23", "/hearings/25", "/interpreters"))
+  tab.run_random_steps(60)
+  expect tab.count(css("h1")) == 1
+}
+
+// A month of hearings and 56 interpreters. The first hearing has every language, and a pair for
+// each.
+fn large_tour() -> Tour {
+  var tour = Tour("Large")
+  for at in 0..56 {
+    (first, second) = (Language.all[1 + at % 14], Language.all[1 + (at + 3) % 14])
+    tour.add_interpreter("Person {at}", directions("english={first.name} {second.name}>english"))
+  }
+
+  for day in 1..=30 {
+    needs: List<Language> = if day == 1 { Language.all[1..] } else { Language.all[1..5] }
+    team = tour.interpreters[..28].filter(it => needs.has(it.directions[0].to)).map(it => it.id)
+    tour.add_hearing(Hearing {
+      ..hearing_in(towns.all[17 + day % 7].name, day, 10, 15),
+      needs,
+      team,
+    })
+  }
+
+  tour
+}
+
+test "a month of hearings, one of them in every language, is worked out in full" {
+  set_time_limit(120s)
+  tab = open_tab("/")
+  tab.store(:local, "tour", json.encode(large_tour()))
+  tab.reload()
+  expect tab.texts(css(".stats dd")) == ["30 of 30", "790 of 790", "0", "0"]
+  tab.visit("/hearings/57")
+  expect tab.count(css(".cell")) == 225
+  tab.click("Book an interpreter")
+  expect tab.count(css(".prospects li")) == 28
 }

@@ -1,5 +1,5 @@
 .scroller { overflow-x: auto; padding-bottom: 0.5rem }
-.flow-chart { position: relative }
+.flow-chart { position: relative; container-type: inline-size }
 .flow-chart > svg { position: absolute; inset: 0; width: 100%; height: 100%; overflow: visible }
 
 path {
@@ -29,6 +29,12 @@ strong { display: flex; align-items: center; gap: 0.35rem; color: var(--ink); fo
 strong, span { overflow: hidden; text-overflow: ellipsis; white-space: nowrap }
 small { font-weight: 400 }
 .alone { color: var(--caution); font-style: italic }
+
+@container (width < 32rem) {
+  .node { padding-inline: 0.4rem; font-size: 12px }
+  strong { font-size: 13px }
+  strong :global(svg), small { display: none }
+}
 
 path.faded { opacity: 0.2 }
 .node.faded { border-color: var(--border); background: var(--card); color: var(--muted-foreground) }

@@ -22,7 +22,7 @@ pub view FlowDiagram(routing: Routing, listeners: List<Language>, listener: Lang
   live height = F64(@tree.rows) * row_height
 
   <div class="scroller">
-    <div class="flow-chart" style.height="{@height}px" style.min-width="{@tree.columns * 10}rem">
+    <div class="flow-chart" style.height="{@height}px" style.min-width="{@tree.columns * 6}rem">
       <svg viewBox="0 0 100 {@height}" preserveAspectRatio="none" aria-hidden="true">
         for arrow in @tree.arrows key (arrow.from.language, arrow.to.language) {
           <path

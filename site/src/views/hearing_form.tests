@@ -92,7 +92,7 @@ test "the more pressing of two languages gets the interpreter that they share" {
   expect tab.is_visible("English to Setswana: No one free")
 
   tab.press_in(css(".priorities li:first-child button"), "space")
-  tab.press("down")
+  tab.press("right")
   tab.press("space")
   expect tab.texts(css(".withheld s")) == ["Sepedi"]
 }

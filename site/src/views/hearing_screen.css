@@ -1,4 +1,4 @@
-.others { display: flex; gap: 0.25rem; overflow-x: auto }
+.others { display: flex; flex-wrap: wrap; gap: 0.25rem }
 .others a {
   display: flex;
   align-items: center;
@@ -22,4 +22,5 @@
 
 @media (max-width: 60rem) {
   .workbench { grid-template-columns: minmax(0, 1fr) }
+  .others { flex-wrap: nowrap; overflow-x: auto }
 }

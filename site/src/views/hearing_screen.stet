@@ -141,6 +141,7 @@ view Workbench(review: Review) {
           />
         </section>
       }
+      if review.hearing.needs.size > 1 { <PrioritiesPanel hearing={review.hearing}/> }
     </div>
     <div class="side">
       <section class="panel">
@@ -148,7 +149,6 @@ view Workbench(review: Review) {
         <FindingsList found={review.findings} town={review.hearing.town}/>
       </section>
       <TeamPanel review={review}/>
-      if review.hearing.needs.size > 1 { <PrioritiesPanel hearing={review.hearing}/> }
     </div>
   </div>
 }

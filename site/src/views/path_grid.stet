@@ -11,11 +11,17 @@ pub data Path { speaker: Language, listener: Language }
 
 pub view PathGrid(coverage: Coverage, chosen: Path, on.choose: Path) {
   <div class="scroller">
-    <table class="paths" aria-label="Paths between languages">
+    <table
+      class="paths"
+      aria-label="Paths between languages"
+      style.min-width="{6 + coverage.languages().size * 2}rem"
+    >
       <thead>
         <tr>
           <td class="corner"><span>"Listening →"</span><span>"Speaking ↓"</span></td>
-          for listener in coverage.languages() { <th scope="col">{listener.short}</th> }
+          for listener in coverage.languages() {
+            <th scope="col"><div><span>{listener.short}</span></div></th>
+          }
         </tr>
       </thead>
       <tbody>
@@ -40,6 +46,12 @@ pub view PathGrid(coverage: Coverage, chosen: Path, on.choose: Path) {
       </tbody>
     </table>
   </div>
+  <ul class="legend" aria-hidden="true">
+    <li class="direct"><Icon name={icon_for(:direct)}/>"One interpreter"</li>
+    <li class="relay"><Icon name={icon_for(:relay)}/>"Two in a row"</li>
+    <li class="long"><Icon name={icon_for(:long_relay)}/>"Three in a row"</li>
+    <li class="broken"><Icon name={icon_for(:missing)}/>"Not carried"</li>
+  </ul>
 }
 
 table Mark   | label: Str    | tone: Literal {
@@ -62,6 +74,16 @@ table mark_for(found: Link) -> Mark {
   :broken(:busy)        => :busy
 }
 
+fn icon_for(mark: Mark) -> icons.Drawing {
+  match mark {
+    :floor => icons.mic
+    :direct => icons.check
+    :relay => icons.chevrons_right
+    :long_relay => icons.triangle_alert
+    :missing | :too_long | :busy => icons.x
+  }
+}
+
 view Cell(routing: Routing, listener: Language, ...button) {
   mark = mark_for(link(routing, listener))
 
@@ -71,9 +93,8 @@ view Cell(routing: Routing, listener: Language, ...button) {
     ...
   >
     <strong>
-      if mark == :direct { <Icon name={icons.check}/> }
-      if mark is :missing | :too_long | :busy { <Icon name={icons.x}/> }
-      {mark.label}
+      <Icon name={icon_for(mark)}/>
+      <span>{mark.label}</span>
     </strong>
     if mark is :relay | :long_relay {
       <small>{wording.via(chain_to(routing, listener))}</small>

@@ -6,9 +6,12 @@ import ../rules/hearing { Hearing }
 pub view PrioritiesPanel(hearing: Hearing) {
   <section class="panel priorities">
     <header><h2>"Most pressing first"</h2></header>
-    <p class="muted">"If two languages want the same interpreter, the higher one gets them."</p>
+    <p class="muted">
+      "Drag to reorder. When two languages need one interpreter, the earlier gets them."
+    </p>
     <Sortable
       label="Languages in order of need"
+      flow={:across}
       items={hearing.distinct_needs()}
       id={language => language}
       name={language => "{language.short}"}

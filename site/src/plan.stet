@@ -44,8 +44,7 @@ pub fn revise_hearing(details: Hearing) {
 }
 
 pub fn remove_hearing(hearing: Hearing) {
-  change(saved => saved.remove_hearing(hearing.id))
-  offer_undo("Removed the hearing in {hearing.town}.")
+  take_away("Removed the hearing in {hearing.town}.", saved => saved.remove_hearing(hearing.id))
 }
 
 pub fn move_need(hearing_id: Int, move: sortable.Move<Language>) {
@@ -69,8 +68,10 @@ pub fn revise_interpreter(person: Interpreter) {
 }
 
 pub fn remove_interpreter(person: Interpreter) {
-  change(saved => saved.remove_interpreter(person.id))
-  offer_undo("Removed {person.name} from the roster and from every team.")
+  take_away(
+    "Removed {person.name} from the roster and from every team.",
+    saved => saved.remove_interpreter(person.id),
+  )
 }
 
 pub fn assign(person: Interpreter, hearing_id: Int) {
@@ -78,8 +79,7 @@ pub fn assign(person: Interpreter, hearing_id: Int) {
 }
 
 pub fn unassign(person: Interpreter, hearing_id: Int) {
-  change(saved => saved.unassign(person.id, hearing_id))
-  offer_undo("Took {person.name} off the team.")
+  take_away("Took {person.name} off the team.", saved => saved.unassign(person.id, hearing_id))
 }
 
 pub fn allow_relays(hearing_id: Int, relays: Relays) {
@@ -110,14 +110,20 @@ pub fn step_forward() {
   if @history.redo(edit shown) { @store.set(shown) }
 }
 
-// Tells of the change that was just made. Its button never undoes some other change.
-action offer_undo(message: Text) {
+// Makes a change that loses something, and offers to put that back.
+fn take_away(message: Text, make_change: pure fn(edit Tour)) {
+  before = copy @tour
+  change(make_change)
+  offer_to_put_back(message, before, @tour)
+}
+
+// Its button never undoes some other change.
+action offer_to_put_back(message: Text, before: Tour, after: Tour) {
   overlap if running
 
-  after = copy @tour
   if not await toasts.show_with_button(message, "Put back") { return }
-  if @tour == after and @can_undo {
-    step_back()
+  if @tour == after {
+    change(saved => saved = copy before)
   } else {
     toasts.show("The tour has changed since then, so nothing was put back.")
   }

@@ -33,6 +33,16 @@ test "a toast puts back its own change, and never a later one" {
   expect tab.is_visible("The tour has changed since then, so nothing was put back.")
 }
 
+test "a toast still puts back its own change after two others that cancel out" {
+  tab = open_tab("/")
+  tab.click("Mthatha")
+  tab.click("Take Lerato Mokoena off the team")
+  tab.click("Two")
+  tab.click("One")
+  tab.click("Put back")
+  expect tab.is_visible("Team of 5") and tab.attribute("One", "aria-pressed") == "true"
+}
+
 test "two tabs keep each other's changes, and can't undo them" {
   (first, second) = (open_tab("/"), open_tab("/"))
   first.click("Mthatha")

@@ -7,7 +7,7 @@ pub const height = 540.0
 // At South Africa's latitude, a degree of longitude is this much of a degree of latitude.
 const narrowing = 0.875
 const whole_country = Frame { longitude: 24.7, latitude: -28.5, scale: 39.0 }
-const closest_scale = 160.0
+const closest_scale = 260.0
 const margin = 110.0
 
 const pin_radius = 12.0

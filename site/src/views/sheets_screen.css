@@ -12,7 +12,7 @@ select { width: auto; max-width: 16rem }
   .sheet :global(table) { table-layout: fixed }
   .sheet :global(td) { white-space: normal }
   .sheet :global(th:first-child) { width: 38% }
-  .sheet :global(th:last-child) { width: 14% }
+  .sheet :global(th:last-child) { width: 17% }
 }
 
 @media print {

@@ -1,7 +1,7 @@
 // The route of the tour, on a map of the country.
 import ../drawing/borders
 import ../drawing/map { Frame }
-import ../rules/review { Review }
+import ../rules/review { Review, Status }
 import ../rules/towns
 
 // `pointed_at` is the id of the hearing whose pin stands out.
@@ -20,8 +20,13 @@ pub view TourMap(reviews: List<Review>, pointed_at: Int?) {
       for next in 1..reviews.size {
         <Road frame={@frame} from={reviews[next - 1]} to={reviews[next]}/>
       }
-      for at, review in reviews key review.hearing.id {
-        <Pin frame={@frame} number={at + 1} review={review} stands_out={false}/>
+      // Where a town has several hearings, the pin on top is the one that most needs attention.
+      for status in Status.all {
+        for at, review in reviews key review.hearing.id {
+          if review.status() == status {
+            <Pin frame={@frame} number={at + 1} review={review} stands_out={false}/>
+          }
+        }
       }
       for label in @frame.labels(@places) key label.name {
         <text class="name" x={label.at.x} y={label.at.y}>{label.name}</text>

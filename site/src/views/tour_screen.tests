@@ -24,7 +24,7 @@ test "the totals add up" {
 
 test "the map has a pin for each hearing, and marks the road that someone can't drive in time" {
   tab = open_tab("/")
-  expect tab.texts(css(".pin")) == ["1", "2", "3", "4", "5", "6"]
+  expect tab.texts(css(".pin")) == ["1", "6", "2", "3", "4", "5"]
   expect tab.texts(css(".pin[data-status=has_problems]")) == ["4", "5"]
   expect tab.count(css(".road")) == 5 and tab.count(css(".road.blocked")) == 1
 

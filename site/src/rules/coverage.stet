@@ -47,6 +47,12 @@ pub fn Coverage.advertised(self) -> List<Language> {
   // The chair reaches all of them at the same moment, so they don't share an interpreter.
   claim every language in result { @from_chair.reaches(language) }
 
+  // Each reaches the chair by a routing of its own, in which nobody is used twice.
+  claim every language in result {
+    language == @chair()
+      or any routing in @from_public { routing.floor == language and routing.reaches(@chair()) }
+  }
+
   // Nothing is held back that the routings carry both ways.
   claim result.has(@chair())
   claim every routing in @from_public {

@@ -30,8 +30,13 @@ pub fn Hearing.end(self) -> Int { @date.day_number() * minutes_a_day + minute_of
 // The form never repeats a language, but a file that was edited by hand might.
 pub fn Hearing.distinct_needs(self) -> List<Language> { Set.of(@needs).keys() }
 
-pub fn Hearing.overlaps(self, other: Hearing) -> Bool {
-  @start() < other.end() and other.start() < @end()
+// This is for the claims, and goes by the date and the clock so as to share nothing with the code.
+pub spec fn Hearing.overlaps(self, other: Hearing) -> Bool {
+  @date == other.date and is_earlier(@starts, other.ends) and is_earlier(other.starts, @ends)
+}
+
+spec fn is_earlier(a: time.TimeOfDay, b: time.TimeOfDay) -> Bool {
+  a.hour < b.hour or (a.hour == b.hour and a.minute < b.minute)
 }
 
 // Of two hearings that start together, the one that was added first comes first.

@@ -3,7 +3,6 @@ import ./coverage { Coverage, cover }
 import ./hearing { Hearing }
 import ./interpreter { Interpreter, can_carry }
 import ./itinerary { Itinerary, itinerary }
-import ./language { Language }
 import ./tour { Tour }
 
 pub fn itinerary_of(tour: Tour, person_id: Int) -> Itinerary {

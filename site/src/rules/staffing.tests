@@ -1,4 +1,5 @@
 import json
+import ./language { Language }
 import ./samples { directions, hearing_in }
 
 // Thandi, who works both ways between English and isiZulu, is booked for each of these.

@@ -1,4 +1,8 @@
+import json
 import test_tabs { BrowserTab, css, open_tab }
+import ../rules/hearing { Hearing }
+import ../rules/samples { directions, hearing_in }
+import ../rules/tour { Tour }
 
 with test_tabs
 
@@ -38,4 +42,20 @@ test "a booking that clashes with another hearing says which" {
   expect other.texts(css(".prospects .badge")) == ["Would miss Upington", "Mends nothing here"]
   other.type("Search by name or language", "Klingon")
   expect other.is_visible("Nobody matches that.")
+}
+
+test "a booking that would cost another language its interpreter says which" {
+  var tour = Tour("Test")
+  shared = tour.add_interpreter("Ayanda", directions("english>xhosa english=zulu"))
+  tour.add_interpreter("Sipho", directions("xhosa>english"))
+  tour.add_hearing(Hearing {
+    ..hearing_in("Kokstad", 1, 9, 13),
+    needs: [:xhosa, :zulu],
+    team: [shared],
+  })
+
+  open_tab("/").store(:local, "tour", json.encode(tour))
+
+  badges = booking_for("Kokstad").texts(css(".prospects .badge"))
+  expect badges.has("Lets you advertise isiXhosa") and badges.has("Displaces isiZulu")
 }

@@ -12,6 +12,7 @@ test "a new hearing opens with its needs unmet, and takes its place in the tour"
   tab.click(role(:button, "Add a hearing"))
   expect tab.value("Date") == "2027-03-13"
   tab.type("Town", " durban ")
+  tab.type("Venue", "City  Hall")
   tab.type("Date", "2027-03-06")
   tab.type("Starts", "09:30")
   tab.type("The chair's language", "isiZulu")
@@ -20,7 +21,7 @@ test "a new hearing opens with its needs unmet, and takes its place in the tour"
   tab.click("Save hearing")
 
   expect tab.texts(css("hgroup > *"))
-    == ["Durban", "Sat 6 March 2027, 09:30–15:00 · Chaired in isiZulu"]
+    == ["Durban", "City Hall · Sat 6 March 2027, 09:30–15:00 · Chaired in isiZulu"]
   expect tab.texts(css(".paths thead th")) == ["isiZulu", "English", "SASL"]
   expect tab.texts(css(".withheld s")) == ["English", "SASL"]
   expect tab.texts(css(".others a")).find("Durban") == 3

@@ -59,9 +59,31 @@ test "allowing fewer relays withdraws the language that needed them" {
   tab.click("Mbombela")
   tab.click("One")
   expect tab.texts(css(".tally")) == ["16 of 20 paths carried"] and tab.count(css(".withheld")) == 0
-  expect tab.is_visible("siSwati to SASL: Too long")
+  tab.click("siSwati to SASL: Too long")
+  expect tab.texts(css(".caption")) == [
+    "siSwati doesn't reach SASL. siSwati → isiZulu → English → SASL has more relays than are allowed.",
+  ]
   tab.click("None")
   expect tab.texts(css(".withheld s")) == ["siSwati"]
   tab.reload()
   expect tab.texts(css(".segmented [aria-pressed=true]")) == ["None"]
+}
+
+test "each arrow runs from the box that's followed to the box that follows it" {
+  tab = open_tab("/")
+  tab.click("Mthatha")
+
+  // The floor is midway between two rows of 88 pixels, and each box is 36% wide.
+  expect tab.attribute(css(".flow-chart > svg path:first-of-type"), "d")
+    == "M 36 88 C 50 88 50 44 64 44"
+  expect tab.attribute(css(".flow-chart > svg path:last-of-type"), "d")
+    == "M 36 88 C 50 88 50 132 64 132"
+}
+
+test "partners who follow different sources are drawn with each one's source" {
+  tab = open_tab("/")
+  tab.click("Polokwane")
+  tab.click("Sepedi to Xitsonga: Relay")
+  expect tab.texts(css(".node[data-language=tsonga] span"))
+    == ["Nyiko Maluleke, from Sepedi", "Tinyiko Baloyi, from English"]
 }

@@ -47,10 +47,24 @@ test "a town that isn't on the map is a warning until its trip is timed" {
   expect tab.is_visible("1 hearing is in a town that isn't on this map.")
   expect tab.count(css(".leg.unchecked")) == 1
 
-  tab.click("Polokwane")
+  tab.click(role(:link, "Notice"))
+  expect tab.texts(css(".caution > *"))[..2]
+    == ["Polokwane", "The trip from Elim hasn't been checked."]
+
+  tab.click(role(:link, "Polokwane"))
   expect tab.is_visible("The trip from Elim hasn't been checked")
   tab.click("Enter the travel time")
   tab.type("Hours", "2")
   tab.click("Save time")
   expect tab.texts(css(".findings strong")) == ["Annelie van Wyk has no relief partner"]
+}
+
+test "a trip that's too long can be timed from the hearing that it spoils" {
+  tab = open_tab("/")
+  tab.click("Upington")
+  tab.click("Enter the travel time")
+  expect tab.is_visible("Mthatha to Upington")
+  tab.type("Hours", "9")
+  tab.click("Save time")
+  expect tab.texts(css(".findings strong")) == ["Lerato Mokoena has no relief partner"]
 }

@@ -28,8 +28,9 @@ test "the map has a pin for each hearing, and marks the road that someone can't 
   expect tab.texts(css(".pin[data-status=has_problems]")) == ["4", "5"]
   expect tab.count(css(".road")) == 5 and tab.count(css(".road.blocked")) == 1
 
-  // It starts at Mthatha, which is 4.09 degrees east of the middle of the map.
-  expect tab.attribute(css(".road.blocked"), "x1")?.starts_with("439.5") == true
+  // It runs from Mthatha (31.59° S, 28.79° E) to Upington (28.45° S, 21.26° E).
+  ends = ["x1", "y1", "x2", "y2"].map(name => tab.attribute(css(".road.blocked"), name)?.to_float())
+  expect ends.map(pixels => pixels?.to_fixed(0) else "") == ["440", "391", "183", "268"]
   tab.hover("Mbombela")
   expect tab.texts(css(".pin")).last() == "3"
 }

@@ -82,7 +82,7 @@ h1, h2, .brand { overflow-wrap: anywhere }
 .people > li > div { flex: 1; min-width: 0; display: grid; line-height: 1.3; overflow-wrap: anywhere }
 .people small { color: var(--muted-foreground) }
 
-.toolbar { --gap: 0.1rem; flex-wrap: nowrap }
+.toolbar { margin-inline-start: auto; --gap: 0.1rem; flex-wrap: nowrap }
 
 .editor { width: min(36rem, 100vw - 2rem) }
 .fields { display: flex; flex-wrap: wrap; align-items: start; gap: 0.75rem }

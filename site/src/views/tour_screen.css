@@ -16,7 +16,7 @@
   background: var(--sea);
   font-size: 0.9rem;
 }
-.example p { margin: 0 }
+.example p { max-width: none; margin: 0 }
 .example button { background: var(--card) }
 
 .stops { list-style: none; margin: 0; padding: 0 }

@@ -34,6 +34,7 @@ Where the brief is silent, the page decides as follows.
 - **When there aren't enough people,** reaching the chair comes first, and then the town's languages in the hearing's order. While the chair speaks, languages that can answer go ahead of those that can't. After that the page avoids long relays, then finds relief, and last avoids any relay.
 - **Someone who's booked for two hearings** that overlap, or are too far apart, is counted only at the earlier.
 - **Travel** is between 05:00 and 21:00, and ends an hour before the hearing. None is needed within a town. A road is guessed to be a quarter longer than the straight line, at 80 km/h, unless a time has been entered. The towns' positions are approximate. A trip to a town that isn't on the map is a warning until it's timed, and those who make it are still counted.
+- **A hearing that lists only the chair's language** gets a warning, since the town's may have been forgotten.
 - **The languages** are the twelve official ones, with Khoekhoegowab, chiShona and Portuguese. Another is a row in site/src/rules/language.stet, and a colour in site/style.css.
 
 ## What's proved

@@ -19,13 +19,14 @@ pub type Finding =
   | long_relay(chain: List<Language>)
   | no_relief(person: Interpreter, alone_in: List<Direction>)
   | unchecked_trip(from: Text)
+  | no_needs  // It more likely means that they were forgotten than that there are none.
   | idle(Interpreter)
 
 pub type Severity = problem | warning | note
 
 pub fn Finding.severity(self) -> Severity {
   match self {
-    :long_relay(_) | :no_relief(_, _) | :unchecked_trip(_) => :warning
+    :long_relay(_) | :no_relief(_, _) | :unchecked_trip(_) | :no_needs => :warning
     :idle(_) => :note
     else => :problem
   }
@@ -68,7 +69,7 @@ fn about_travel(tour: Tour, hearing: Hearing) -> List<Finding> {
 // A language that nobody works into, or from, breaks a whole set of paths, but is one thing to
 // mend.
 fn about_dead_ends(coverage: Coverage) -> List<Finding> {
-  if coverage.paths_needed() == 0 { return [] }
+  if coverage.paths_needed() == 0 { return [:no_needs] }
 
   var found = List<Finding>()
   for language in coverage.languages() {

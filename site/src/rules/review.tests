@@ -11,7 +11,12 @@ fn problems(found: Review) -> List<Text> {
 test "a pair for each language is ready, and a third person is only noted" {
   found = review_of(["english=zulu", "english=zulu", "english=zulu"], [:zulu])
   expect found.status() == :ready and headlines(found) == ["C has nothing to interpret"]
-  expect review_of([], []).findings == []
+}
+
+test "a hearing with no languages of its own isn't called ready" {
+  found = review_of([], [:english])
+  expect found.status() == :has_warnings and review_of([], []).findings == [:no_needs]
+  expect headlines(found) == ["Only the chair's language is listed"]
 }
 
 test "relief is needed in each direction" {

@@ -124,9 +124,6 @@ view Workbench(review: Review) {
           <h2>"Who can follow whom"</h2>
           <span class="muted tally">{wording.tally(review.coverage)}</span>
         </header>
-        if review.coverage.paths_needed() == 0 {
-          <p class="muted">"Only the chair's language is listed. Use Edit to add the town's."</p>
-        }
         <PathGrid coverage={review.coverage} chosen={@chosen} on.choose={@picked = value}/>
       </section>
       if review.coverage.routing(@chosen.speaker) is some(routing) {

@@ -42,8 +42,8 @@ Where the brief is silent, the page decides as follows.
 These hold for every tour, whenever the code gives an answer. The claims are in site/src/rules/.
 
 - Each language that a hearing advertises has a chain of interpreters to the chair's language and a chain from it. They're people who are counted at that hearing, each works in a direction that's listed for them, and neither chain has more relays than are allowed. The chair reaches all of those languages at the same moment.
-- At any moment, nobody has two jobs, whether working or as relief, and everyone follows the floor or an output that's really being given. The search for who does what isn't proved itself. Its answer goes through a proved check on every call, and the page shows an error instead of an answer that fails it.
-- Nobody is counted at two hearings that overlap. Nobody is counted at a hearing if the trip from their last one has been ruled out, and a booking is only given up for one of those reasons.
+- At any moment, nobody has two jobs, whether working or as relief, and everyone follows the floor or an output that's really being given. The search for who does what isn't proved itself. Its answer goes through a proved check on every call, and one that failed it would be an error, and never shown.
+- Nobody is counted at two hearings that overlap. Of someone's bookings, none is kept if the trip from their last one is ruled out, and one is only given up for such a clash. Gathering those bookings and the entered times from the tour is only tested.
 - A trip between towns that's said to be in time fits between the end of one hearing and the hour for setting up the next. The estimate of its length, and leaving out the night, are only tested.
 - No two interpreters share an id, and nor do two hearings.
 

@@ -1,4 +1,4 @@
-import test_tabs { css, open_tab }
+import test_tabs { css, open_tab, role }
 
 with test_tabs
 
@@ -31,4 +31,19 @@ test "the text that's copied says the same, without the cautions" {
     "You can take part in English, Afrikaans or Setswana.",
   ]
   expect not text.contains("Sesotho")
+}
+
+test "the printed notice is the poster alone, with nothing that's meant for the coordinator" {
+  tab = open_tab("/")
+  tab.click("Mthatha")
+  tab.click("Take Lerato Mokoena off the team")
+  tab.click(role(:link, "Notice"))
+  poster = tab.texts(css(".poster"))
+  expect poster.size == 1
+  for words in ["Before you publish", "Sesotho is left out", "Lerato Mokoena", "Copy as text"] {
+    expect tab.has_text(css("body"), words) and not poster[0].contains(words)
+  }
+
+  tab.set_printing(true)
+  expect tab.texts(css("body")) == poster
 }

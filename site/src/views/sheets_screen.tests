@@ -53,3 +53,12 @@ test "an interpreter's sheet has their own cues and trips, and none for a hearin
 test "a link to a sheet that has gone shows them all" {
   expect open_tab("/sheets?only=999").count(css(".sheet")) == 6
 }
+
+test "the sheets are printed whole, and without the page's controls" {
+  tab = open_tab(each("/sheets", "/sheets?by=interpreter"))
+  on_screen = tab.texts(css(".sheet"))
+  expect tab.has_text(css("body"), "Upington") and tab.is_visible("Print")
+
+  tab.set_printing(true)
+  expect tab.texts(css("body")) == [on_screen.join(" ").replace(" Enter the travel time", "")]
+}

@@ -33,6 +33,14 @@ test "a flight lets someone be counted where a drive didn't" {
   expect advertised(tour) == [[:english, :zulu], [:english]]
 }
 
+test "a new time replaces the one that was entered with other capitals, and no other" {
+  var tour = Tour("Test")
+  tour.set_trip("Elim", "Giyani", 60)
+  tour.set_trip("Elim", "Musina", 120)
+  tour.set_trip("ELIM", "giyani", 90)
+  expect tour.trips.map(trip => Int(trip.minutes)) == [120, 90]
+}
+
 test "assigning someone twice books them once, and removing them takes them off every team" {
   var tour = tour_of([hearing_in("Durban", 1, 9, 13)])
   tour.assign(1, 2)

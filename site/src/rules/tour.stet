@@ -86,6 +86,19 @@ pub fn Tour.unassign(edit self, person_id: Int, hearing_id: Int) {
 
 // With no minutes, the trip goes back to being estimated.
 pub fn Tour.set_trip(edit self, from: Str, to: Str, minutes: TripMinutes?) {
+  // The new time takes the place of any other for those towns, however they were typed.
+  claim every trip in @trips {
+    if trip.is_between(from, to) { trip.minutes == minutes }
+  }
+
+  claim if minutes is not none {
+    any trip in @trips { trip.is_between(from, to) }
+  }
+
+  claim @trips.filter(trip => not trip.is_between(from, to))
+    == (old @trips).filter(trip => not trip.is_between(from, to))
+  claim identical(self, Tour { ..old self, trips: @trips })
+
   @trips.retain(trip => not trip.joins(from, to))
   if minutes is some(entered) { @trips.push(KnownTrip { from, to, minutes: entered }) }
 }

@@ -17,7 +17,14 @@ fn read_listing() -> List<Town> {
   csv.decode<Town>(listing.utf8_lossy(), ',') catch _ { panic("towns.csv is damaged") }
 }
 
-pub fn is_same(a: Str, b: Str) -> Bool { a == b or unicode.name_key(a) == unicode.name_key(b) }
+pub fn is_same(a: Str, b: Str) -> Bool {
+  claim result == are_one_town(a, b)
+
+  a == b or unicode.name_key(a) == unicode.name_key(b)
+}
+
+// Capitals, and spaces at either end, don't make another town. The claims are held to this.
+pub spec fn are_one_town(a: Str, b: Str) -> Bool { unicode.name_key(a) == unicode.name_key(b) }
 
 pub fn named(name: Str) -> Town? { by_name.get(unicode.name_key(name)) }
 
@@ -37,4 +44,12 @@ test "Cape Town is about 1,260 km from Johannesburg" {
   cape_town = named("Cape Town") else panic("it's listed")
   johannesburg = named("Johannesburg") else panic("it's listed")
   expect 1255.0 < kilometres_between(cape_town, johannesburg) < 1270.0
+}
+
+// A slip in a row, such as a lost minus sign, would spoil the estimate of each trip to that town.
+test "every town is listed once, and lies within South Africa's bounds" {
+  for town in all {
+    expect named(town.name) == town
+    expect -35.0 < town.latitude < -22.0 and 16.0 < town.longitude < 33.0
+  }
 }

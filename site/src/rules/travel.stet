@@ -1,6 +1,6 @@
 // Whether there's time to get from one hearing to the next.
 import ./hearing { Hearing, minutes_a_day }
-import ./towns
+import ./towns { are_one_town }
 
 // Nobody is asked to travel at night, and a team needs time in a new hall to set up.
 pub const first_hour = 5
@@ -20,8 +20,15 @@ pub data KnownTrip { from: Text, to: Text, minutes: TripMinutes }
 pub type TripMinutes = Int where 1 <= it <= longest_trip_minutes
 
 pub fn KnownTrip.joins(self, a: Str, b: Str) -> Bool {
+  claim result == @is_between(a, b)
+
   (towns.is_same(@from, a) and towns.is_same(@to, b))
     or (towns.is_same(@from, b) and towns.is_same(@to, a))
+}
+
+pub spec fn KnownTrip.is_between(self, a: Str, b: Str) -> Bool {
+  (are_one_town(@from, a) and are_one_town(@to, b))
+    or (are_one_town(@from, b) and are_one_town(@to, a))
 }
 
 pub type Length = same_town | entered(minutes: Int) | estimated(minutes: Int) | unknown
@@ -35,6 +42,21 @@ pub fn Length.minutes(self) -> Int? {
 }
 
 pub fn length_between(from: Str, to: Str, known: [KnownTrip]) -> Length {
+  claim (result == :same_town) == are_one_town(from, to)
+
+  // A time that was entered is always used for its own towns, and never for others.
+  claim if not are_one_town(from, to) {
+    (result is :entered(_)) == any trip in known { trip.is_between(from, to) }
+  }
+
+  claim if result is :entered(minutes) {
+    any trip in known { trip.is_between(from, to) and trip.minutes == minutes }
+  }
+
+  // A trip between towns that are on the map is never left unchecked, or taken to need no time.
+  claim if result == :unknown { towns.named(from) is none or towns.named(to) is none }
+  claim if result is :estimated(minutes) { minutes > 0 }
+
   if towns.is_same(from, to) { return :same_town }
   if known.first_where(trip => trip.joins(from, to)) is some(trip) { return :entered(trip.minutes) }
 

@@ -18,6 +18,15 @@ test "a time that was entered is used both ways, and only for its own towns" {
   expect length_between("Durban", "Cape Town", flight) is :estimated(_)
 }
 
+test "a time that was entered is found however either town is typed" {
+  known = [KnownTrip { from: "Elim", to: "Bergrivier Oos", minutes: 90 }]
+  elim = each("Elim", "ELIM", " elim ")
+  bergrivier = each("Bergrivier Oos", "bergrivier oos")
+  expect length_between(elim, bergrivier, known) == :entered(90)
+  expect length_between(bergrivier, elim, known) == :entered(90)
+  expect length_between(elim, "Bergrivier", known) == :unknown
+}
+
 test "the night and the hour for setting up aren't time for travel" {
   // That leaves 17:00 to 21:00, and 05:00 to 08:00.
   (monday, tuesday) = (hearing_in("Giyani", 1, 9, 17), hearing_in("Ermelo", 2, 9, 17))

@@ -23,9 +23,17 @@ pub data Hearing {
 pub fn minute_of(time_of_day: time.TimeOfDay) -> Int { time_of_day.hour * 60 + time_of_day.minute }
 
 // These count minutes from 1970. South Africa has one time zone, and never changes its clocks.
-pub fn Hearing.start(self) -> Int { @date.day_number() * minutes_a_day + minute_of(@starts) }
+pub fn Hearing.start(self) -> Int {
+  claim result == (@date.day_number() * 24 + @starts.hour) * 60 + @starts.minute
 
-pub fn Hearing.end(self) -> Int { @date.day_number() * minutes_a_day + minute_of(@ends) }
+  @date.day_number() * minutes_a_day + minute_of(@starts)
+}
+
+pub fn Hearing.end(self) -> Int {
+  claim result == (@date.day_number() * 24 + @ends.hour) * 60 + @ends.minute
+
+  @date.day_number() * minutes_a_day + minute_of(@ends)
+}
 
 // The form never repeats a language, but a file that was edited by hand might.
 pub fn Hearing.distinct_needs(self) -> List<Language> { Set.of(@needs).keys() }

@@ -68,8 +68,10 @@ pub fn length_between(from: Str, to: Str, known: [KnownTrip]) -> Length {
 
 // The minutes of daytime between the end of one hearing and setting up for the next.
 pub fn minutes_available(earlier: Hearing, later: Hearing) -> Int {
+  claim result == time_to_travel(earlier, later)
   claim 0 <= result <= max(0, later.start() - setup_minutes - earlier.end())
 
+  proof daytime_adds_up(earlier.end(), later.start() - setup_minutes)
   max(0, daytime_until(later.start() - setup_minutes) - daytime_until(earlier.end()))
 }
 
@@ -77,6 +79,37 @@ fn daytime_until(minute: Int) -> Int {
   daytime = (last_hour - first_hour) * 60
   today = (minute.floor_mod(minutes_a_day) - first_hour * 60).clamp(0, daytime)
   minute.floor_div(minutes_a_day) * daytime + today
+}
+
+// The rule for travel, counted a minute at a time. It has the README's figures and not the
+// constants above, so that a slip in one of those is caught.
+pub spec fn time_to_travel(earlier: Hearing, later: Hearing) -> Int {
+  daytime_between(earlier.end(), later.start() - 60)
+}
+
+spec fn daytime_between(from: Int, to: Int) -> Int {
+  decreases max(0, to - from)
+
+  if to <= from { return 0 }
+  is_daytime = 5 * 60 <= (to - 1).floor_mod(24 * 60) < 21 * 60
+  daytime_between(from, to - 1) + if is_daytime { 1 } else { 0 }
+}
+
+proof fn daytime_adds_up(from: Int, to: Int) {
+  decreases max(0, to - from)
+  claim daytime_between(from, to) == max(0, daytime_until(to) - daytime_until(from))
+
+  if from < to { daytime_adds_up(from, to - 1) }
+}
+
+// Whether someone who's at one hearing could be at a later one. A trip of unknown length is given
+// the benefit of the doubt, if there's any time for it at all.
+pub spec fn can_go_on(earlier: Hearing, later: Hearing, known: [KnownTrip]) -> Bool {
+  earlier.end() <= later.start() and match length_between(earlier.town, later.town, known) {
+    :same_town => true
+    :entered(minutes) | :estimated(minutes) => minutes <= time_to_travel(earlier, later)
+    :unknown => time_to_travel(earlier, later) > 0
+  }
 }
 
 pub type Verdict =
@@ -91,6 +124,18 @@ pub fn Journey.is_ruled_out(self) -> Bool { @verdict is :too_far | :overlapping 
 
 pub fn journey(earlier: Hearing, later: Hearing, known: [KnownTrip]) -> Journey {
   claim (result.verdict == :overlapping) == (later.start() < earlier.end())
+
+  claim result.is_ruled_out() == not can_go_on(earlier, later, known)
+
+  // A trip is only left unchecked if its length is unknown, and then it's never called in time.
+  claim (result.verdict == :unchecked)
+    == (result.length == :unknown and can_go_on(earlier, later, known))
+  claim (result.verdict == :in_time)
+    == (result.length != :unknown and can_go_on(earlier, later, known))
+
+  // The figures that are shown are the ones that decided it.
+  claim result.length == length_between(earlier.town, later.town, known)
+  claim result.available == time_to_travel(earlier, later)
 
   // Nobody who's said to be in time would have to leave early, or arrive too late to set up.
   claim if result.verdict == :in_time and result.length != :same_town {

@@ -1,3 +1,4 @@
+import time
 import ./samples { hearing_in }
 
 fn verdict(earlier: Hearing, later: Hearing, minutes: TripMinutes) -> Verdict {
@@ -34,6 +35,15 @@ test "the night and the hour for setting up aren't time for travel" {
   expect verdict(monday, tuesday, 420) == :in_time and verdict(monday, tuesday, 421) == :too_far
   expect minutes_available(monday, hearing_in("Ermelo", 3, 9, 17)) == 23 * 60
   expect minutes_available(hearing_in("Giyani", 1, 18, 23), hearing_in("Ermelo", 2, 5, 9)) == 0
+}
+
+test "a night is the same at the end of a year, on a leap day, and at any date" {
+  (year, month, day) =
+    each((2027, 12, 31), (2028, 2, 28), (2028, 2, 29), (1969, 12, 31), (9999, 12, 30))
+  date = time.Date.of(year, month, day) else panic("that's a day")
+  next_day = date.plus_days(1) else panic("it isn't the last")
+  first = Hearing { ..hearing_in("Giyani", 1, 9, 17), date }
+  expect minutes_available(first, Hearing { ..first, date: next_day }) == 7 * 60
 }
 
 test "hearings may be back to back only in the same town" {

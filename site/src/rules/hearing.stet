@@ -48,7 +48,19 @@ spec fn is_earlier(a: time.TimeOfDay, b: time.TimeOfDay) -> Bool {
 }
 
 // Of two hearings that start together, the one that was added first comes first.
+pub spec fn Hearing.comes_before(self, other: Hearing) -> Bool {
+  @start() < other.start() or (@start() == other.start() and @id < other.id)
+}
+
+pub spec fn is_in_order(hearings: [Hearing]) -> Bool {
+  every later in 0..hearings.size {
+    every earlier in 0..later { not hearings[later].comes_before(hearings[earlier]) }
+  }
+}
+
 pub fn in_order(hearings: [Hearing]) -> List<Hearing> {
+  claim is_in_order(result) and is_permutation(result, hearings)
+
   hearings.sorted_by(hearing => (hearing.start(), hearing.id))
 }
 

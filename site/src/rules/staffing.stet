@@ -2,14 +2,36 @@
 import ./coverage { Coverage, cover }
 import ./hearing { Hearing }
 import ./interpreter { Interpreter, can_carry }
-import ./itinerary { Itinerary, itinerary }
+import ./itinerary { Itinerary, is_one_at_a_time, itinerary }
 import ./tour { Tour }
+import ./travel { can_go_on }
 
 pub fn itinerary_of(tour: Tour, person_id: Int) -> Itinerary {
+  claim every hearing in result.attended {
+    tour.hearings.has(hearing) and hearing.team.has(person_id)
+  }
+
+  // Each trip that they make can be made, by the times that were entered for this tour.
+  claim is_one_at_a_time(result.attended)
+  claim every next in 1..result.attended.size {
+    can_go_on(result.attended[next - 1], result.attended[next], tour.trips)
+  }
+
+  // No booking is overlooked, or lost to anything but an earlier one that they keep.
+  claim every hearing in tour.hearings {
+    if hearing.team.has(person_id) and not result.attended.has(hearing) {
+      any kept in result.attended {
+        kept.comes_before(hearing) and not can_go_on(kept, hearing, tour.trips)
+      }
+    }
+  }
+
   itinerary(tour.hearings.filter(hearing => hearing.team.has(person_id)), tour.trips)
 }
 
 pub fn booked_for(tour: Tour, hearing: Hearing) -> List<Interpreter> {
+  claim every person in tour.interpreters { result.has(person) == hearing.team.has(person.id) }
+
   tour.interpreters.filter(person => hearing.team.has(person.id))
 }
 
@@ -23,8 +45,22 @@ pub fn present_at(tour: Tour, hearing: Hearing) -> List<Interpreter> {
     itinerary_of(tour, person.id) returns _ and itinerary_of(tour, person.id).attended.has(hearing)
   }
 
+  // Nobody who's booked and can get there is left out.
+  claim every person in tour.interpreters {
+    if hearing.team.has(person.id) and itinerary_of(tour, person.id) returns plan {
+      result.has(person) == plan.attended.has(hearing)
+    }
+  }
+
   var present = List<Interpreter>()
-  for person in booked_for(tour, hearing) {
+  booked = booked_for(tour, hearing)
+  for at, person in booked {
+    invariant every done in booked[..at] {
+      if itinerary_of(tour, done.id) returns plan and plan.attended.has(hearing) {
+        present.has(done)
+      }
+    }
+
     if itinerary_of(tour, person.id).attended.has(hearing) { present.push(person) }
   }
 

@@ -1,21 +1,43 @@
 // Everything that's worked out about a hearing, in one value for the page to draw.
 import ./coverage { Coverage }
 import ./findings { Finding, findings }
-import ./hearing { Hearing, in_order }
+import ./hearing { Hearing, in_order, is_in_order }
+import ./interpreter { Interpreter }
 import ./staffing
 import ./tour { Tour }
 
-pub data Review { hearing: Hearing, coverage: Coverage, findings: List<Finding> }
+// Only this file can make one, so a screen can't draw from a review that the claims don't cover.
+pub type Review {
+  pub readonly hearing: Hearing,
+  pub readonly coverage: Coverage,
+  pub readonly findings: List<Finding>,
+}
 
 pub type Status = ready | has_warnings | has_problems
 
 pub fn review(tour: Tour, hearing: Hearing) -> Review {
+  claim result.hearing == hearing and result.is_of(tour)
+
   coverage = staffing.coverage_at(tour, hearing)
   Review { hearing, findings: findings(tour, hearing, coverage), coverage }
 }
 
 pub fn review_all(tour: Tour) -> List<Review> {
+  claim is_permutation(result.map(it => it.hearing), tour.hearings)
+  claim is_in_order(result.map(it => it.hearing))
+  claim every shown in result { shown.is_of(tour) }
+
   in_order(tour.hearings).map(hearing => review(tour, hearing))
+}
+
+// The people who are counted at this hearing.
+pub spec fn Review.team(self) -> [Interpreter] { @coverage.from_chair.team }
+
+pub spec fn Review.is_of(self, tour: Tour) -> Bool {
+  staffing.present_at(tour, @hearing) returns _
+    and @team() == staffing.present_at(tour, @hearing)
+    and @coverage.chair() == @hearing.chair
+    and @coverage.from_chair.relays == @hearing.relays
 }
 
 pub fn Review.problems(self) -> Int { @findings.count(it => it.severity() == :problem) }

@@ -47,8 +47,9 @@ pub fn present_at(tour: Tour, hearing: Hearing) -> List<Interpreter> {
 
   // Nobody who's booked and can get there is left out.
   claim every person in tour.interpreters {
-    if hearing.team.has(person.id) and itinerary_of(tour, person.id) returns plan {
-      result.has(person) == plan.attended.has(hearing)
+    if hearing.team.has(person.id) {
+      itinerary_of(tour, person.id) returns _
+        and result.has(person) == itinerary_of(tour, person.id).attended.has(hearing)
     }
   }
 
@@ -56,9 +57,8 @@ pub fn present_at(tour: Tour, hearing: Hearing) -> List<Interpreter> {
   booked = booked_for(tour, hearing)
   for at, person in booked {
     invariant every done in booked[..at] {
-      if itinerary_of(tour, done.id) returns plan and plan.attended.has(hearing) {
-        present.has(done)
-      }
+      itinerary_of(tour, done.id) returns _
+        and (present.has(done) or not itinerary_of(tour, done.id).attended.has(hearing))
     }
 
     if itinerary_of(tour, person.id).attended.has(hearing) { present.push(person) }

@@ -14,6 +14,10 @@ pub type Coverage { pub readonly from_chair: Routing, pub readonly from_public: 
 pub fn cover(team: [Interpreter], chair: Language, needs: [Language], relays: Relays) -> Coverage {
   claim result.from_chair.team == team and result.from_chair.relays == relays
   claim result.from_chair.floor == chair
+  claim result.is_for(needs)
+
+  // Whoever of the public is speaking, the search is asked to reach the chair before anyone else.
+  claim before search.route(_, floor, listeners, _) { floor == chair or listeners.first() == chair }
 
   public = Set.of(needs).keys().filter(language => language != chair)
   chair_first = [chair] + public
@@ -22,6 +26,16 @@ pub fn cover(team: [Interpreter], chair: Language, needs: [Language], relays: Re
   // An interpreter is better spent on a language that can answer the chair than on one that can't.
   listeners = from_public.sorted_by(routing => not routing.reaches(chair)).map(it => it.floor)
   Coverage { from_chair: search.route(team, chair, listeners, relays), from_public }
+}
+
+// Each of the town's languages gets the floor, and no other does.
+pub spec fn Coverage.is_for(self, needs: [Language]) -> Bool {
+  (every routing in @from_public {
+    needs.has(routing.floor) and routing.floor != @from_chair.floor
+  })
+    and every language in needs {
+      language == @from_chair.floor or any routing in @from_public { routing.floor == language }
+    }
 }
 
 pub fn Coverage.chair(self) -> Language { @from_chair.floor }
@@ -73,6 +87,11 @@ pub fn Coverage.advertised(self) -> List<Language> {
 
 // The town's languages that mustn't be advertised.
 pub fn Coverage.withheld(self) -> List<Language> {
+  // A language that's left off the notice is never left off in silence.
+  claim every routing in @from_public {
+    result.has(routing.floor) != @advertised().has(routing.floor)
+  }
+
   advertised = @advertised()
   @languages().filter(language => not advertised.has(language))
 }

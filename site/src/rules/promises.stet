@@ -29,6 +29,19 @@ pub proof fn what_is_advertised_is_carried(tour: Tour, shown: Review, language: 
   }
 }
 
+// The page advertises only what the town asked for, and says which of those it can't.
+pub proof fn each_need_is_offered_or_withheld(tour: Tour, shown: Review, language: Language) {
+  require is_drawn(tour, shown) and language != shown.hearing.chair
+  claim if shown.coverage.advertised() returns offered
+      and shown.coverage.withheld() returns withheld {
+    if shown.hearing.needs.has(language) {
+      offered.has(language) != withheld.has(language)
+    } else {
+      not offered.has(language)
+    }
+  }
+}
+
 pub proof fn only_the_booked_are_counted(tour: Tour, shown: Review) {
   require is_drawn(tour, shown)
   claim every person in shown.team() {

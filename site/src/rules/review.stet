@@ -36,8 +36,9 @@ pub spec fn Review.team(self) -> [Interpreter] { @coverage.from_chair.team }
 pub spec fn Review.is_of(self, tour: Tour) -> Bool {
   staffing.present_at(tour, @hearing) returns _
     and @team() == staffing.present_at(tour, @hearing)
-    and @coverage.chair() == @hearing.chair
+    and @coverage.from_chair.floor == @hearing.chair
     and @coverage.from_chair.relays == @hearing.relays
+    and @coverage.is_for(@hearing.needs)
 }
 
 pub fn Review.problems(self) -> Int { @findings.count(it => it.severity() == :problem) }

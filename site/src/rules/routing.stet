@@ -66,6 +66,10 @@ fn has_earlier_source(posts: [Post], post: Post) -> Bool {
 pub fn Routing.reaches(self, language: Language) -> Bool {
   claim if result { can_carry(@team, @floor, language, @relays + 1) }
 
+  // It isn't enough that someone could give it. They have to be posted to it, and so to nothing
+  // else.
+  claim result == (language == @floor or any post in @posts { post.to == language })
+
   language == @floor or @posts.any(post => post.to == language)
 }
 
@@ -76,7 +80,20 @@ pub fn Routing.channel(self, language: Language) -> List<Post> {
 
 // How many interpreters stand between the floor and a language, or none if it isn't reached.
 pub fn Routing.steps_to(self, language: Language) -> Int? {
+  claim (result is not none) == @reaches(language)
+
+  // A path is never shown as shorter than it is, whichever partner is working.
+  claim if result is some(steps) {
+    can_carry(@team, @floor, language, steps)
+      and steps <= @relays + 1
+      and every post in @posts { post.to != language or post.step <= steps }
+  }
+
   if language == @floor { return 0 }
+  prove every post in @posts {
+    every steps in post.step..=3 { can_carry(@team, @floor, post.to, steps) }
+  }
+
   @channel(language).map(post => post.step).max()
 }
 
@@ -86,7 +103,11 @@ pub fn Routing.post_of(self, person_id: Int) -> Post? {
 
 // Whoever relieves the interpreter at this post.
 pub fn Routing.partner_of(self, post: Post) -> Interpreter? {
-  claim if result is some(partner) { partner.id != post.person.id }
+  claim if result is some(partner) {
+    partner.id != post.person.id
+      and any other in @posts { other.person == partner and other.to == post.to }
+  }
+
   claim (result is none)
     == @posts.all(other => other.to != post.to or other.person.id == post.person.id)
 

@@ -1,5 +1,6 @@
 import random
 import ./interpreter { Direction }
+import ./model { best_score, longest_path, random_team, score }
 import ./samples { team_of }
 
 fn posts_of(skills: [Str], floor: Language, listeners: [Language], relays: Relays) -> List<Text> {
@@ -59,60 +60,6 @@ test "a whole roster of people who can do anything is shared out" {
   expect Language.all.all(language => routing.reaches(language))
 }
 
-// The slow model tries every way of giving each interpreter one of their directions, or nothing.
-
-fn every_choice(team: [Interpreter]) -> List<List<Direction>> {
-  person = team.first() else return [[]]
-  rest = every_choice(team[1..])
-  rest + person.directions.flat_map(direction => rest.map(others => others + [direction]))
-}
-
-// The longest path into a language, or none if some path into it doesn't start at the floor.
-fn longest_path(worked: [Direction], floor: Language, to: Language, steps_left: Int) -> Int? {
-  if to == floor { return 0 }
-  if steps_left == 0 { return none }
-  var lengths = List<Int>()
-  for direction in worked.filter(it => it.to == to) {
-    lengths.push((try longest_path(worked, floor, direction.from, steps_left - 1)) + 1)
-  }
-
-  lengths.max()
-}
-
-// A better use of the team has a greater score. It's none for one that breaks a rule.
-fn score(worked: [Direction], floor: Language, wanted: [Language], relays: Int) -> List<Bool>? {
-  if worked.any(it => it.to == floor or longest_path(worked, floor, it.to, relays + 1) is none) {
-    return none
-  }
-
-  lengths = wanted.map(to => longest_path(worked, floor, to, relays + 1) else 0)
-  outputs = wanted + Language.all.filter(other => not wanted.has(other))
-  lengths.map(it => it > 0)
-    + lengths.map(it => it < 3)
-    + outputs.map(to => worked.count(it => it.to == to) != 1)
-    + lengths.map(it => it < 2)
-}
-
-fn random_team(
-  edit rng: random.Rng,
-  size: Int,
-  languages: Int,
-  most_directions: Int,
-) -> List<Interpreter> {
-  var team = List<Interpreter>()
-  for id in 0..size {
-    var directions = List<Direction>()
-    for _ in 0..=rng.below(most_directions) {
-      (from, to) = (Language.all[rng.below(languages)], Language.all[rng.below(languages)])
-      if from != to { directions.push(Direction { from, to }) }
-    }
-
-    team.push(Interpreter { id, name: "", directions })
-  }
-
-  team
-}
-
 test "no way of using a small team is better than the one that's found" (
   seed: u64,
   relays: Relays,
@@ -125,8 +72,7 @@ test "no way of using a small team is better than the one that's found" (
 
   posts = route(team, :english, wanted, relays).posts
   found = posts.map(post => Direction { from: post.from, to: post.to })
-  best = every_choice(team).filter_map(worked => score(worked, :english, wanted, relays)).max()
-  expect score(found, :english, wanted, relays) == best
+  expect score(found, :english, wanted, relays) == best_score(team, :english, wanted, relays)
   for post in posts {
     expect post.step == longest_path(found, :english, post.to, 3)
     expect wanted.has(post.to) or posts.any(other => other.from == post.to)

@@ -96,6 +96,21 @@ pub fn Coverage.withheld(self) -> List<Language> {
   @languages().filter(language => not advertised.has(language))
 }
 
+pub spec fn Coverage.carries_every_path(self) -> Bool {
+  every speaker in [@from_chair] + @from_public {
+    every listener in [@from_chair] + @from_public { speaker.reaches(listener.floor) }
+  }
+}
+
+// Nobody listens through a long relay, and nobody works alone.
+pub spec fn Coverage.is_comfortable(self) -> Bool {
+  every speaker in [@from_chair] + @from_public {
+    (every listener in [@from_chair] + @from_public {
+      not speaker.has_long_relay_to(listener.floor)
+    }) and every post in speaker.posts { speaker.has_relief_for(post) }
+  }
+}
+
 // A path is one language's speakers being followed by another's.
 pub fn Coverage.paths_needed(self) -> Int { @from_public.size * (@from_public.size + 1) }
 

@@ -41,18 +41,58 @@ pub fn Finding.trip_to_time(self) -> Text? {
   }
 }
 
+pub spec fn has_problem(found: [Finding]) -> Bool {
+  any finding in found { finding.severity() == :problem }
+}
+
+pub spec fn has_flag(found: [Finding]) -> Bool {
+  any finding in found { finding.severity() != :note }
+}
+
 // The most serious come first.
 pub fn findings(tour: Tour, hearing: Hearing, coverage: Coverage) -> List<Finding> {
-  all = about_travel(tour, hearing)
-    + about_dead_ends(coverage)
-    + coverage.routings().flat_map(routing => about_paths(routing, coverage.languages()))
-    + about_people(coverage)
+  claim has_problem(result) or coverage.carries_every_path()
+  claim has_flag(result) or coverage.is_comfortable()
+  claim if tour.hearings.has(hearing) {
+    has_problem(result) or staffing.everyone_gets_to(tour, hearing)
+  }
+
+  routings = coverage.routings()
+  languages = coverage.languages()
+  dead_ends = about_dead_ends(coverage)
+  paths = routings.flat_map(routing => about_paths(routing, languages))
+  people = about_people(coverage)
+
+  prove routings == [coverage.from_chair] + coverage.from_public
+  prove every routing in routings {
+    routing.team == coverage.from_chair.team and languages.has(routing.floor)
+  }
+
+  prove every routing in routings {
+    every finding in about_paths(routing, languages) { paths.has(finding) }
+  }
+
+  prove has_problem(dead_ends) or has_problem(paths) or coverage.carries_every_path()
+  prove has_flag(dead_ends) or has_flag(paths) or has_flag(people) or coverage.is_comfortable()
+
+  all = about_travel(tour, hearing) + dead_ends + paths + people
+  prove has_problem(all) or coverage.carries_every_path()
+  prove has_flag(all) or coverage.is_comfortable()
   all.sorted_by(finding => Int(finding.severity()))
 }
 
 fn about_travel(tour: Tour, hearing: Hearing) -> List<Finding> {
+  claim if tour.hearings.has(hearing) {
+    has_problem(result) or staffing.everyone_gets_to(tour, hearing)
+  }
+
   var found = List<Finding>()
-  for person in staffing.booked_for(tour, hearing) {
+  booked = staffing.booked_for(tour, hearing)
+  for at, person in booked {
+    invariant has_problem(found) or not tour.hearings.has(hearing) or every done in booked[..at] {
+      if staffing.itinerary_of(tour, done.id) returns theirs { theirs.attended.has(hearing) }
+    }
+
     plan = staffing.itinerary_of(tour, person.id)
     if plan.missed.first_where(it => it.hearing == hearing) is some(missed) {
       found.push(:absent(person, missed.held_by, journey(missed.held_by, hearing, tour.trips)))
@@ -69,6 +109,13 @@ fn about_travel(tour: Tour, hearing: Hearing) -> List<Finding> {
 // A language that nobody works into, or from, breaks a whole set of paths, but is one thing to
 // mend.
 fn about_dead_ends(coverage: Coverage) -> List<Finding> {
+  claim has_problem(result)
+    or coverage.from_public.is_empty()
+    or every language in coverage.languages() {
+      works_into(coverage.from_chair.team, language)
+        and works_from(coverage.from_chair.team, language)
+    }
+
   if coverage.paths_needed() == 0 { return [:no_needs] }
 
   var found = List<Finding>()
@@ -89,6 +136,16 @@ fn works_from(team: [Interpreter], language: Language) -> Bool {
 }
 
 fn about_paths(routing: Routing, languages: [Language]) -> List<Finding> {
+  claim has_problem(result)
+    or not works_from(routing.team, routing.floor)
+    or every listener in languages {
+      routing.reaches(listener) or not works_into(routing.team, listener)
+    }
+
+  claim has_flag(result)
+    or not works_from(routing.team, routing.floor)
+    or every listener in languages { not routing.has_long_relay_to(listener) }
+
   if not works_from(routing.team, routing.floor) { return [] }
 
   var found = List<Finding>(), missing = List<Language>(), busy = List<Language>()
@@ -108,9 +165,20 @@ fn about_paths(routing: Routing, languages: [Language]) -> List<Finding> {
 }
 
 fn about_people(coverage: Coverage) -> List<Finding> {
+  claim has_flag(result) or every routing in coverage.routings() {
+    every post in routing.posts { routing.has_relief_for(post) }
+  }
+
   var found = List<Finding>()
   routings = coverage.routings()
-  for person in coverage.from_chair.team {
+  prove every routing in routings { routing.team == coverage.from_chair.team }
+  for at, person in coverage.from_chair.team {
+    invariant has_flag(found) or every done in coverage.from_chair.team[..at] {
+      every routing in routings {
+        every post in routing.posts { post.person.id != done.id or routing.has_relief_for(post) }
+      }
+    }
+
     alone_in = worked_alone(person, routings)
     if not alone_in.is_empty() { found.push(:no_relief(person, alone_in)) }
     if routings.all(routing => routing.post_of(person.id) is none) { found.push(:idle(person)) }
@@ -120,6 +188,10 @@ fn about_people(coverage: Coverage) -> List<Finding> {
 }
 
 fn worked_alone(person: Interpreter, routings: [Routing]) -> List<Direction> {
+  claim not result.is_empty() or every routing in routings {
+    every post in routing.posts { post.person.id != person.id or routing.has_relief_for(post) }
+  }
+
   var directions = List<Direction>()
   for routing in routings {
     post = routing.post_of(person.id) else continue

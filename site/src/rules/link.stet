@@ -13,6 +13,9 @@ pub type Gap =
   | busy  // A chain is short enough, but someone on it would have to give two outputs at once.
 
 pub fn link(routing: Routing, listener: Language) -> Link {
+  claim (result is :broken(_)) == not routing.reaches(listener)
+  claim (result == :long_relay) == routing.has_long_relay_to(listener)
+
   match routing.steps_to(listener) {
     none => :broken(gap(routing, listener))
     some(0) => :same

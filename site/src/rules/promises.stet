@@ -87,6 +87,19 @@ pub proof fn nobody_is_left_out_needlessly(tour: Tour, shown: Review, person: In
   prove tour.hearings.has(shown.hearing)
 }
 
+// A hearing isn't let off with a warning while a path is broken or someone can't get there, and
+// isn't called ready while it has a long relay or anyone works alone.
+pub proof fn trouble_is_flagged(tour: Tour, shown: Review) {
+  require is_drawn(tour, shown)
+  claim if shown.status() != :has_problems {
+    shown.coverage.carries_every_path() and every person in tour.interpreters {
+      if shown.hearing.team.has(person.id) { counts(shown, person.id) }
+    }
+  }
+
+  claim if shown.status() == :ready { shown.coverage.is_comfortable() }
+}
+
 proof fn counted_where_attending(tour: Tour, reviews: [Review], person: Interpreter) {
   require is_permutation(reviews.map(it => it.hearing), tour.hearings)
   require every shown in reviews { shown.is_of(tour) }

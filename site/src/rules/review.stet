@@ -1,6 +1,6 @@
 // Everything that's worked out about a hearing, in one value for the page to draw.
 import ./coverage { Coverage }
-import ./findings { Finding, findings }
+import ./findings { Finding, findings, has_flag, has_problem }
 import ./hearing { Hearing, in_order, is_in_order }
 import ./interpreter { Interpreter }
 import ./staffing
@@ -17,6 +17,7 @@ pub type Status = ready | has_warnings | has_problems
 
 pub fn review(tour: Tour, hearing: Hearing) -> Review {
   claim result.hearing == hearing and result.is_of(tour)
+  claim if tour.hearings.has(hearing) { result.hides_nothing(tour) }
 
   coverage = staffing.coverage_at(tour, hearing)
   Review { hearing, findings: findings(tour, hearing, coverage), coverage }
@@ -25,7 +26,7 @@ pub fn review(tour: Tour, hearing: Hearing) -> Review {
 pub fn review_all(tour: Tour) -> List<Review> {
   claim is_permutation(result.map(it => it.hearing), tour.hearings)
   claim is_in_order(result.map(it => it.hearing))
-  claim every shown in result { shown.is_of(tour) }
+  claim every shown in result { shown.is_of(tour) and shown.hides_nothing(tour) }
 
   in_order(tour.hearings).map(hearing => review(tour, hearing))
 }
@@ -41,11 +42,20 @@ pub spec fn Review.is_of(self, tour: Tour) -> Bool {
     and @coverage.is_for(@hearing.needs)
 }
 
+pub spec fn Review.hides_nothing(self, tour: Tour) -> Bool {
+  (has_problem(@findings)
+      or (@coverage.carries_every_path() and staffing.everyone_gets_to(tour, @hearing)))
+    and (has_flag(@findings) or @coverage.is_comfortable())
+}
+
 pub fn Review.problems(self) -> Int { @findings.count(it => it.severity() == :problem) }
 
 pub fn Review.warnings(self) -> Int { @findings.count(it => it.severity() == :warning) }
 
 pub fn Review.status(self) -> Status {
+  claim (result == :has_problems) == has_problem(@findings)
+  claim (result == :ready) == not has_flag(@findings)
+
   if @problems() > 0 { :has_problems } else if @warnings() > 0 { :has_warnings } else { :ready }
 }
 

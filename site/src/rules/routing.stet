@@ -97,7 +97,17 @@ pub fn Routing.steps_to(self, language: Language) -> Int? {
   @channel(language).map(post => post.step).max()
 }
 
+pub spec fn Routing.has_long_relay_to(self, language: Language) -> Bool {
+  any post in @posts { post.to == language and post.step >= 3 }
+}
+
+pub spec fn Routing.has_relief_for(self, post: Post) -> Bool {
+  any other in @posts { other.to == post.to and other.person.id != post.person.id }
+}
+
 pub fn Routing.post_of(self, person_id: Int) -> Post? {
+  claim every post in @posts { (post.person.id == person_id) == (result == post) }
+
   @posts.first_where(post => post.person.id == person_id)
 }
 

@@ -20,6 +20,12 @@ pub fn itinerary_of(tour: Tour, person_id: Int) -> Itinerary {
   // No booking is overlooked, or lost to anything but an earlier one that they keep.
   claim every hearing in tour.hearings {
     if hearing.team.has(person_id) and not result.attended.has(hearing) {
+      any missed in result.missed { missed.hearing == hearing }
+    }
+  }
+
+  claim every hearing in tour.hearings {
+    if hearing.team.has(person_id) and not result.attended.has(hearing) {
       any kept in result.attended {
         kept.comes_before(hearing) and not can_go_on(kept, hearing, tour.trips)
       }
@@ -65,6 +71,14 @@ pub fn present_at(tour: Tour, hearing: Hearing) -> List<Interpreter> {
   }
 
   present
+}
+
+pub spec fn everyone_gets_to(tour: Tour, hearing: Hearing) -> Bool {
+  every person in tour.interpreters {
+    if hearing.team.has(person.id) and itinerary_of(tour, person.id) returns plan {
+      plan.attended.has(hearing)
+    }
+  }
 }
 
 pub fn coverage_at(tour: Tour, hearing: Hearing) -> Coverage {

@@ -1,0 +1,123 @@
+// The claims say that trouble is never passed over. These say that each flag is true, and names the
+// right languages and people.
+import random
+import ./coverage { cover }
+import ./model
+import ./routing { Relays }
+import ./samples { directions, hearing_in }
+
+// The fewest interpreters in a row who join two languages, if nobody had anything else to do.
+fn fewest_steps(team: [Interpreter], from: Language, to: Language) -> Int? {
+  listed = team.flat_map(person => person.directions)
+  var reached: List<Language> = [from]
+  for steps in 0..Language.all.size {
+    if reached.has(to) { return steps }
+    reached += listed.filter(it => reached.has(it.from) and not reached.has(it.to)).map(it => it.to)
+  }
+
+  none
+}
+
+fn is_chain(worked: [Direction], chain: [Language]) -> Bool {
+  every at in 1..chain.size {
+    worked.any(it => it.from == chain[at - 1] and it.to == chain[at])
+  }
+}
+
+fn jobs_in(routing: Routing) -> List<Direction> {
+  routing.posts.map(post => Direction { from: post.from, to: post.to })
+}
+
+// The flags about one path, in a form that leaves out which of several chains was picked.
+fn flags_on(found: [Finding], from: Language, to: Language) -> List<Text> {
+  found.filter_map(finding => match finding {
+    :missing(speaker, listeners) if speaker == from and listeners.has(to) => "missing"
+    :busy(speaker, listeners) if speaker == from and listeners.has(to) => "busy"
+    :too_long(chain) if chain.first() == from and chain.last() == to =>
+      "too long by {chain.size - 1}"
+    :long_relay(chain) if chain.first() == from and chain.last() == to => "long by {chain.size - 1}"
+    else => none
+  })
+}
+
+fn flags_due(routing: Routing, to: Language) -> List<Text> {
+  if model.longest_path(jobs_in(routing), routing.floor, to, 3) is some(steps) {
+    return if steps == 3 { ["long by 3"] } else { [] }
+  }
+
+  // A dead end has a flag of its own, in place of one for each path that it breaks.
+  listed = routing.team.flat_map(person => person.directions)
+  if listed.all(it => it.from != routing.floor) or listed.all(it => it.to != to) { return [] }
+  steps = fewest_steps(routing.team, routing.floor, to) else return ["missing"]
+  if steps > routing.relays + 1 { ["too long by {steps}"] } else { ["busy"] }
+}
+
+fn random_coverage(seed: u64, relays: Relays) -> Coverage {
+  var rng = random.new(seed)
+  team = model.random_team(edit rng, rng.below(10), 6, 3)
+  cover(team, Language.all[rng.below(6)], Language.all[..2 + rng.below(4)], relays)
+}
+
+fn findings_for(covered: Coverage) -> List<Finding> {
+  findings(Tour("Test"), hearing_in("Giyani", 1, 9, 13), covered)
+}
+
+test "each path has just the flag that it's due" (seed: u64, relays: Relays) {
+  covered = random_coverage(seed, relays)
+  found = findings_for(covered)
+  listed = covered.from_chair.team.flat_map(person => person.directions)
+  for routing in covered.routings() {
+    expect found.has(:nobody_from(routing.floor)) == listed.all(it => it.from != routing.floor)
+    expect found.has(:nobody_into(routing.floor)) == listed.all(it => it.to != routing.floor)
+    for to in covered.languages() {
+      expect flags_on(found, routing.floor, to) == flags_due(routing, to)
+    }
+  }
+
+  for finding in found {
+    if finding is :too_long(chain) { expect is_chain(listed, chain) }
+    if finding is :long_relay(chain) {
+      expect covered.routing(chain[0]) is some(routing) and is_chain(jobs_in(routing), chain)
+    }
+  }
+}
+
+test "each person is flagged for just the jobs that they do alone, or for having none" (
+  seed: u64,
+  relays: Relays,
+) {
+  covered = random_coverage(seed, relays)
+  found = findings_for(covered)
+  for person in covered.from_chair.team {
+    var alone = Set<Direction>(), is_used = false
+    for routing in covered.routings() {
+      for post in routing.posts.filter(it => it.person == person) {
+        is_used = true
+        if routing.posts.count(it => it.to == post.to) == 1 {
+          alone.add(Direction { from: post.from, to: post.to })
+        }
+      }
+    }
+
+    flagged =
+      found.flat_map(it => if it is :no_relief(who, jobs) and who == person { jobs } else { [] })
+    expect flagged == alone.keys()
+    expect found.has(:idle(person)) == not is_used
+  }
+}
+
+test "a trip of unknown length is flagged once, and only for someone who makes it" {
+  var tour = Tour("Test")
+  pair = ["Thandi", "Sipho"].map(name => tour.add_interpreter(name, directions("english=zulu")))
+  for (town, day, team) in [
+    ("Elim", 1, pair),
+    ("Hamburg", 2, []),
+    ("Giyani", 3, pair),
+    ("Musina", 4, pair),
+  ] {
+    tour.add_hearing(Hearing { ..hearing_in(town, day, 9, 13), team })
+  }
+
+  expect tour.hearings.map(hearing => about_travel(tour, hearing))
+    == [[], [], [:unchecked_trip("Elim")], []]
+}

@@ -56,3 +56,10 @@ test "a tour reads back as it was saved, but not if two of its hearings share an
   expect json.try_decode<Tour>(saved) == tour
   expect json.try_decode<Tour>(saved.replace(`"id":3`, `"id":2`)) is none
 }
+
+test "someone new doesn't inherit a booking that a file made for a stranger" {
+  saved = json.encode(tour_of([hearing_in("Durban", 1, 9, 13)])).replace(`"team":[1]`, `"team":[3]`)
+  var tour = json.decode<Tour>(saved)
+  expect tour.add_interpreter("Sipho", directions("english=zulu")) == 3
+  expect advertised(tour) == [[:english]]
+}

@@ -38,6 +38,14 @@ pub fn Tour.interpreter(self, id: Int) -> Interpreter? {
 pub fn Tour.hearing(self, id: Int) -> Hearing? { @hearings.first_where(it => it.id == id) }
 
 pub fn Tour.add_interpreter(edit self, name: Str, directions: [Direction]) -> ignorable Int {
+  // They have just the directions that were given, and so no reverse that wasn't.
+  claim @interpreters == old @interpreters + [Interpreter { id: result, name, directions }]
+
+  // Nobody is counted at a hearing without having been booked for it.
+  claim every hearing in @hearings { not hearing.team.has(result) }
+
+  // A file that was edited by hand may have booked this id already.
+  @hearings = without_member(@hearings, @next_id)
   @interpreters.push(Interpreter { id: @next_id, name, directions })
   @next_id += 1
   @next_id - 1
@@ -52,7 +60,11 @@ pub fn Tour.replace_interpreter(edit self, person: Interpreter) {
 pub fn Tour.remove_interpreter(edit self, id: Int) {
   at = @interpreters.find_where(it => it.id == id) else return
   _ = @interpreters.remove(at)
-  @hearings = @hearings.map(it => Hearing { ..it, team: it.team.filter(member => member != id) })
+  @hearings = without_member(@hearings, id)
+}
+
+fn without_member(hearings: [Hearing], id: Int) -> List<Hearing> {
+  hearings.map(it => Hearing { ..it, team: it.team.filter(member => member != id) })
 }
 
 // Gives the hearing an id of its own, and returns that.

@@ -42,7 +42,7 @@ pub fn Tour.add_interpreter(edit self, name: Str, directions: [Direction]) -> ig
   claim @interpreters == old @interpreters + [Interpreter { id: result, name, directions }]
 
   // Nobody is counted at a hearing without having been booked for it.
-  claim every hearing in @hearings { not hearing.team.has(result) }
+  claim @unbooks_everywhere(old self, result) and @trips == old @trips
 
   // A file that was edited by hand may have booked this id already.
   @hearings = without_member(@hearings, @next_id)
@@ -53,14 +53,33 @@ pub fn Tour.add_interpreter(edit self, name: Str, directions: [Direction]) -> ig
 
 // Replaces whoever has the same id, if they're still there.
 pub fn Tour.replace_interpreter(edit self, person: Interpreter) {
+  claim @interpreters == (old @interpreters).map(it => if it.id == person.id { person } else { it })
+  claim identical(self, Tour { ..old self, interpreters: @interpreters })
+
   at = @interpreters.find_where(it => it.id == person.id) else return
   @interpreters[at] = person
 }
 
 pub fn Tour.remove_interpreter(edit self, id: Int) {
+  claim every person: Interpreter {
+    @interpreters.has(person) == (person.id != id and (old @interpreters).has(person))
+  }
+
+  claim if (old self).interpreter(id) is not none { @unbooks_everywhere(old self, id) }
+  claim @trips == old @trips
+
   at = @interpreters.find_where(it => it.id == id) else return
   _ = @interpreters.remove(at)
   @hearings = without_member(@hearings, id)
+}
+
+// That person is on no team, and the hearings are otherwise as they were.
+spec fn Tour.unbooks_everywhere(self, before: Tour, person_id: Int) -> Bool {
+  @hearings.size == before.hearings.size and every at, was in before.hearings {
+    @hearings[at] == Hearing { ..was, team: @hearings[at].team } and every id: Int {
+      @hearings[at].team.has(id) == (id != person_id and was.team.has(id))
+    }
+  }
 }
 
 fn without_member(hearings: [Hearing], id: Int) -> List<Hearing> {
@@ -69,6 +88,9 @@ fn without_member(hearings: [Hearing], id: Int) -> List<Hearing> {
 
 // Gives the hearing an id of its own, and returns that.
 pub fn Tour.add_hearing(edit self, hearing: Hearing) -> ignorable Int {
+  claim @hearings == old @hearings + [Hearing { ..hearing, id: result }]
+  claim @interpreters == old @interpreters and @trips == old @trips
+
   @hearings.push(Hearing { ..hearing, id: @next_id })
   @next_id += 1
   @next_id - 1
@@ -76,22 +98,50 @@ pub fn Tour.add_hearing(edit self, hearing: Hearing) -> ignorable Int {
 
 // Replaces the hearing that has the same id, if it's still there.
 pub fn Tour.replace_hearing(edit self, hearing: Hearing) {
+  claim @hearings == (old @hearings).map(it => if it.id == hearing.id { hearing } else { it })
+  claim identical(self, Tour { ..old self, hearings: @hearings })
+
   at = @hearings.find_where(it => it.id == hearing.id) else return
   @hearings[at] = hearing
 }
 
 pub fn Tour.remove_hearing(edit self, id: Int) {
+  claim every hearing: Hearing {
+    @hearings.has(hearing) == (hearing.id != id and (old @hearings).has(hearing))
+  }
+
+  claim identical(self, Tour { ..old self, hearings: @hearings })
+
   at = @hearings.find_where(it => it.id == id) else return
   _ = @hearings.remove(at)
 }
 
+// Nothing has changed but whether that person is booked for that hearing.
+spec fn Tour.changes_one_booking(self, before: Tour, person_id: Int, hearing_id: Int) -> Bool {
+  identical(self, Tour { ..before, hearings: @hearings })
+    and @hearings.size == before.hearings.size
+    and every at, was in before.hearings {
+      @hearings[at] == Hearing { ..was, team: @hearings[at].team } and every id: Int {
+        (id == person_id and was.id == hearing_id) or @hearings[at].team.has(id) == was.team.has(id)
+      }
+    }
+}
+
 pub fn Tour.assign(edit self, person_id: Int, hearing_id: Int) {
+  claim @changes_one_booking(old self, person_id, hearing_id)
+  claim if any person in @interpreters { person.id == person_id } {
+    every it in @hearings { it.id != hearing_id or it.team.has(person_id) }
+  }
+
   hearing = @hearing(hearing_id) else return
   if hearing.team.has(person_id) or @interpreter(person_id) is none { return }
   @replace_hearing(Hearing { ..hearing, team: hearing.team + [person_id] })
 }
 
 pub fn Tour.unassign(edit self, person_id: Int, hearing_id: Int) {
+  claim @changes_one_booking(old self, person_id, hearing_id)
+  claim every it in @hearings { it.id != hearing_id or not it.team.has(person_id) }
+
   hearing = @hearing(hearing_id) else return
   @replace_hearing(Hearing { ..hearing, team: hearing.team.filter(id => id != person_id) })
 }

@@ -1,8 +1,11 @@
 import json
-import test_tabs { css, open_tab }
+import random
+import test_tabs { css, open_blank_tab, open_tab }
 import ./rules/hearing { Hearing }
 import ./rules/language { Language }
+import ./rules/model
 import ./rules/samples { directions, hearing_in }
+import ./rules/staffing
 import ./rules/tour { Tour }
 import ./rules/towns
 
@@ -65,4 +68,62 @@ test "a month of hearings, one of them in every language, is worked out in full"
   expect tab.count(css(".cell")) == 225
   tab.click("Book an interpreter")
   expect tab.count(css(".prospects li")) == 28
+}
+
+// Five people and four hearings, which are added out of order, and often clash.
+fn random_tour(seed: u64) -> Tour {
+  var rng = random.new(seed), tour = Tour("Random")
+  for person in model.random_team(edit rng, 5, 4, 2) {
+    reverses = person.directions.filter(_ => rng.below(4) > 0).map(it => it.reversed())
+    tour.add_interpreter("Person {person.id}", person.directions + reverses)
+  }
+
+  for town in ["Giyani", "Elim", "Cape Town", "Giyani"] {
+    starts = 8 + rng.below(8)
+    tour.add_hearing(Hearing {
+      ..hearing_in(town, 1 + rng.below(4), starts, starts + 3),
+      chair: Language.all[rng.below(4)],
+      needs: List.filled_by(4, _ => Language.all[rng.below(4)]),
+      relays: rng.below(3),
+      team: tour.interpreters.map(it => it.id).filter(_ => rng.below(4) > 0),
+    })
+  }
+
+  tour
+}
+
+// No claim reaches what a screen draws, so this reads it back wherever languages are offered.
+test "every screen offers just the languages that trying every assignment allows" {
+  tour = random_tour(u64(each(0..8)))
+  offers = tour.hearings.sorted_by(it => (it.date, it.starts, it.id)).map(hearing => {
+    team = staffing.present_at(tour, hearing)
+    (
+      hearing.id,
+      model.advertisable(model.best_turns(team, hearing.chair, hearing.needs, hearing.relays)),
+    )
+  })
+
+  tab = open_blank_tab()
+  tab.store(:local, "tour", json.encode(tour))
+  tab.visit("/notice")
+  tab.click("Copy as text")
+  lines = tab.texts(css(".offer"))
+  expect lines.map(line => line.replace(" or ", ", ")) == offers.map(
+    ((_, offer)) => "You can take part in {offer.map(it => "{it.label}").join(", ")}."
+  )
+  expect (tab.copied() else "").lines()
+      .filter(line => line.starts_with("You"))
+      .map(line => "{line}")
+    == lines
+
+  chips = css(".languages > li:not(.withheld)")
+  for address in ["/", "/sheets"] {
+    tab.visit(address)
+    expect tab.texts(chips) == offers.flat_map(((_, offer)) => offer.map(it => "{it.short}"))
+  }
+
+  for (id, offer) in offers {
+    tab.visit("/hearings/{id}")
+    expect tab.texts(chips) == offer.map(it => "{it.short}")
+  }
 }

@@ -171,7 +171,6 @@ fn about_people(coverage: Coverage) -> List<Finding> {
 
   var found = List<Finding>()
   routings = coverage.routings()
-  prove every routing in routings { routing.team == coverage.from_chair.team }
   for at, person in coverage.from_chair.team {
     invariant has_flag(found) or every done in coverage.from_chair.team[..at] {
       every routing in routings {

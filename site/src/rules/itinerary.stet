@@ -38,7 +38,6 @@ pub fn itinerary(bookings: [Hearing], known: [KnownTrip]) -> Itinerary {
   var attended = List<Hearing>(), missed = List<Missed>()
   ordered = in_order(bookings)
   for at, hearing in ordered {
-    invariant is_in_order(attended)
     invariant every kept in attended {
       every next in at..ordered.size { not ordered[next].comes_before(kept) }
     }

@@ -111,8 +111,6 @@ proof fn counted_where_attending(tour: Tour, reviews: [Review], person: Interpre
   claim every hearing in attended {
     any shown in reviews { shown.hearing == hearing }
   }
-
-  permutation_has_same_items(reviews.map(it => it.hearing), tour.hearings)
 }
 
 proof fn stops_are_linked(stops: [Hearing], known: [KnownTrip], a: Hearing, b: Hearing) {

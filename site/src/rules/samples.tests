@@ -43,6 +43,34 @@ pub fn hearing_in(town: Str, day: Int, from: Int, to: Int, id: Int = 0) -> Heari
   }
 }
 
+// Two hearings, in which nothing is left at its default. Thandi takes 3 h 5 min between them.
+pub fn unusual_tour() -> Tour {
+  var tour = Tour("Unusual")
+  team = [tour.add_interpreter("Thandi", directions("zulu=xhosa"))]
+  first = Hearing {
+    ..hearing_in("Ulundi", 1, 9, 13),
+    venue: "Old Library",
+    starts: time.TimeOfDay.of(8, 45, 0) else panic("that's a time"),
+    ends: time.TimeOfDay.of(12, 5, 0) else panic("that's a time"),
+    chair: :zulu,
+    needs: [:sign, :xhosa, :english],
+    relays: 2,
+    team,
+  }
+
+  tour.add_hearing(first)
+  tour.add_hearing(Hearing {
+    ..hearing_in("Elim", 2, 14, 16),
+    chair: :xhosa,
+    needs: [:zulu],
+    relays: 0,
+    team,
+  })
+
+  tour.set_trip("Ulundi", "Elim", 185)
+  tour
+}
+
 // A hearing that's chaired in English, with all of these people on its team.
 pub fn review_of(skills: [Str], needs: [Language], relays: Relays = 1) -> Review {
   var tour = Tour("Test"), team = List<Int>()

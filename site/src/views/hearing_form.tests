@@ -1,4 +1,6 @@
+import json
 import test_tabs { BrowserTab, css, open_tab, role }
+import ../rules/samples { unusual_tour }
 
 with test_tabs
 
@@ -96,4 +98,31 @@ test "the more pressing of two languages gets the interpreter that they share" {
   tab.press("right")
   tab.press("space")
   expect tab.texts(css(".withheld s")) == ["Sepedi"]
+}
+
+fn editing_unusual_hearing() -> BrowserTab {
+  tab = open_tab("/")
+  tab.store(:local, "tour", json.encode(unusual_tour()))
+  tab.click("Ulundi")
+  tab.click("Edit")
+  tab
+}
+
+test "opening the form and saving it changes nothing about a hearing" {
+  tab = editing_unusual_hearing()
+  tab.click("Save hearing")
+  expect not tab.is_visible("Save hearing") and tab.is_disabled("Undo")
+  expect tab.stored(:local, "tour") == json.encode(unusual_tour())
+}
+
+test "a hearing's chair can be changed, and what's advertised follows" {
+  tab = editing_unusual_hearing()
+  offered = css(".languages > li:not(.withheld)")
+  expect tab.texts(offered) == ["isiZulu", "isiXhosa"]
+  tab.type("The chair's language", "English")
+  tab.type("Ends", "11:55")
+  tab.click("Save hearing")
+  expect tab.texts(css("hgroup p"))
+    == ["Old Library · Mon 1 March 2027, 08:45–11:55 · Chaired in English"]
+  expect tab.texts(offered) == ["English"]
 }

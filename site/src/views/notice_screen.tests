@@ -1,4 +1,6 @@
+import json
 import test_tabs { css, open_tab, role }
+import ../rules/samples { unusual_tour }
 
 with test_tabs
 
@@ -46,4 +48,17 @@ test "the printed notice is the poster alone, with nothing that's meant for the 
 
   tab.set_printing(true)
   expect tab.texts(css("body")) == poster
+}
+
+test "each hearing is announced with its own place, time and chair" {
+  tab = open_tab("/notice")
+  tab.store(:local, "tour", json.encode(unusual_tour()))
+  expect tab.texts(css(".entry")) == [
+    "Ulundi Old Library Mon 1 March 2027, 08:45–12:05 You can take part in isiZulu or isiXhosa.",
+    "Elim Tue 2 March 2027, 14:00–16:00 You can take part in isiXhosa or isiZulu.",
+  ]
+  expect tab.texts(css(".caution p")) == [
+    "SASL is left out, since it's carried neither to nor from isiZulu.",
+    "English is left out, since it's carried neither to nor from isiZulu.",
+  ]
 }

@@ -1,4 +1,6 @@
+import json
 import test_tabs { BrowserTab, css, open_tab }
+import ../rules/samples { unusual_tour }
 
 with test_tabs
 
@@ -61,4 +63,18 @@ test "the sheets are printed whole, and without the page's controls" {
 
   tab.set_printing(true)
   expect tab.texts(css("body")) == [on_screen.join(" ").replace(" Enter the travel time", "")]
+}
+
+test "the sheets give each hearing's own chair, and a trip's time as it was entered" {
+  tab = open_tab("/sheets")
+  tab.store(:local, "tour", json.encode(unusual_tour()))
+  expect tab.texts(css(".sheet h2 + p")) == [
+    "Mon 1 March 2027, 08:45–12:05 · Chaired in isiZulu",
+    "Tue 2 March 2027, 14:00–16:00 · Chaired in isiXhosa",
+  ]
+
+  // There's 12:05 to 21:00, and 05:00 to 13:00.
+  tab.click("By interpreter")
+  expect tab.texts(css(".call .muted"))
+    == ["After Ulundi: 3 h 5 min as entered, with 16 h 55 min to do it in."]
 }

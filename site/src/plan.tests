@@ -1,4 +1,4 @@
-import test_tabs { open_tab }
+import test_tabs { css, open_tab }
 
 with test_tabs
 
@@ -51,4 +51,15 @@ test "two tabs keep each other's changes, and can't undo them" {
   second.click("Take Ayanda Jali off the team")
   expect first.is_visible("Team of 3") and second.is_visible("Team of 3")
   expect first.is_disabled("Undo")
+}
+
+test "the last 100 changes can be undone" {
+  set_time_limit(120s)
+  tab = open_tab("/")
+  tab.click("Mthatha")
+  for change in 0..101 { tab.click(["Two", "None", "One"][change % 3]) }
+  for _ in 0..99 { tab.press("control+z") }
+  expect not tab.is_disabled("Undo")
+  tab.press("control+z")
+  expect tab.is_disabled("Undo") and tab.texts(css(".segmented [aria-pressed=true]")) == ["Two"]
 }

@@ -19,3 +19,7 @@ test "advertised languages that can't reach each other are pointed out" {
     "SASL is advertised, but doesn't reach isiZulu.",
   ]
 }
+
+test "a hearing that lists only the chair's language is pointed out" {
+  expect cautions(review_of([], [])) == ["Only the chair's language is listed."]
+}

@@ -1,4 +1,4 @@
-import ./samples { hearing_in, team_of }
+import ./samples { directions, hearing_in, team_of }
 
 // The first `booked` people are on the hearing's team.
 fn prospects_among(skills: [Str], booked: Int, needs: [Language]) -> List<Prospect> {
@@ -23,4 +23,16 @@ test "a new language ranks above more paths, which rank above relief" {
 test "a booking that would take another language's interpreter says so" {
   found = prospects_among(["english>xhosa english=zulu", "xhosa>english"], 1, [:xhosa, :zulu])
   expect found[0].gains == [:xhosa] and found[0].displaces == [:zulu]
+}
+
+test "someone who'd be missed elsewhere ranks below someone who wouldn't, though they'd mend more" {
+  var tour = Tour("Test")
+  wanted = tour.add_interpreter("Thandi", directions("english=zulu"))
+  tour.add_interpreter("Sipho", directions("english>zulu"))
+  tour.add_hearing(Hearing { ..hearing_in("Giyani", 1, 9, 13), needs: [:zulu], team: [] })
+  tour.add_hearing(Hearing { ..hearing_in("Giyani", 1, 12, 15), needs: [:zulu], team: [wanted] })
+
+  found = prospects(tour, tour.hearings[0])
+  expect found.map(it => it.person.name) == ["Sipho", "Thandi"]
+  expect found[1].gains == [:zulu] and found[1].would_miss == [tour.hearings[1]]
 }

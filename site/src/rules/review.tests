@@ -1,5 +1,5 @@
 import ./routing { Relays }
-import ./samples { directions, hearing_in, review_of }
+import ./samples { directions, hearing_in, review_of, unusual_tour }
 import ./wording
 
 fn headlines(found: Review) -> List<Text> { found.findings.map(wording.headline) }
@@ -101,4 +101,11 @@ test "travel that can't be done, or can't be checked, is explained" {
   expect wording.explanation(reviews[2].findings[0])
     == "The trip from Pretoria takes 4 h, with 2 h to do it in, so they aren't counted."
   expect headlines(reviews[3])[0] == "The trip from Pretoria hasn't been checked"
+}
+
+test "an absence is explained by the time that was entered" {
+  var tour = unusual_tour()
+  tour.set_trip("Elim", "Ulundi", 17 * 60)
+  expect wording.explanation(review_all(tour)[1].findings[0])
+    == "The trip from Ulundi takes 17 h, with 16 h 55 min to do it in, so they aren't counted."
 }

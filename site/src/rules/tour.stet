@@ -29,7 +29,12 @@ pub fn Tour.new(name: Str) -> Tour {
 }
 
 // The next tour, with the same roster and the same travel times.
-pub fn Tour.sequel(take self, name: Str) -> Tour { Tour { ..self, name, hearings: [] } }
+pub fn Tour.sequel(take self, name: Str) -> Tour {
+  claim result.interpreters == old @interpreters and result.trips == old @trips
+  claim result.hearings.is_empty()
+
+  Tour { ..self, name, hearings: [] }
+}
 
 pub fn Tour.interpreter(self, id: Int) -> Interpreter? {
   @interpreters.first_where(it => it.id == id)

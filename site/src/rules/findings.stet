@@ -63,6 +63,7 @@ pub fn findings(tour: Tour, hearing: Hearing, coverage: Coverage) -> List<Findin
   paths = routings.flat_map(routing => about_paths(routing, languages))
   people = about_people(coverage)
 
+  // A path that about_paths passes over begins or ends at a dead end, which has its own flag.
   prove routings == [coverage.from_chair] + coverage.from_public
   prove every routing in routings {
     routing.team == coverage.from_chair.team and languages.has(routing.floor)

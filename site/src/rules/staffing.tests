@@ -63,3 +63,12 @@ test "someone new doesn't inherit a booking that a file made for a stranger" {
   expect tour.add_interpreter("Sipho", directions("english=zulu")) == 3
   expect advertised(tour) == [[:english]]
 }
+
+test "a file is refused if a hearing ends as it starts, or two people share an id" {
+  var tour = tour_of([hearing_in("Durban", 1, 9, 13)])
+  tour.add_interpreter("Sipho", directions("english>zulu"))
+  saved = json.encode(tour)
+  expect json.try_decode<Tour>(saved.replace("13:00", "09:01")) is not none
+  expect json.try_decode<Tour>(saved.replace("13:00", "09:00")) is none
+  expect json.try_decode<Tour>(saved.replace(`"id":3`, `"id":1`)) is none
+}

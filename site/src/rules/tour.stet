@@ -70,7 +70,8 @@ pub fn Tour.remove_interpreter(edit self, id: Int) {
     @interpreters.has(person) == (person.id != id and (old @interpreters).has(person))
   }
 
-  claim if (old self).interpreter(id) is not none { @unbooks_everywhere(old self, id) }
+  spec was_listed = any person in old @interpreters { person.id == id }
+  claim if was_listed { @unbooks_everywhere(old self, id) } else { identical(self, old self) }
   claim @trips == old @trips
 
   at = @interpreters.find_where(it => it.id == id) else return

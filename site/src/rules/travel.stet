@@ -124,7 +124,6 @@ pub fn Journey.is_ruled_out(self) -> Bool { @verdict is :too_far | :overlapping 
 
 pub fn journey(earlier: Hearing, later: Hearing, known: [KnownTrip]) -> Journey {
   claim (result.verdict == :overlapping) == (later.start() < earlier.end())
-
   claim result.is_ruled_out() == not can_go_on(earlier, later, known)
 
   // A trip is only left unchecked if its length is unknown, and then it's never called in time.

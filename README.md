@@ -32,32 +32,60 @@ Where the brief is silent, the page decides as follows.
 - **Relays.** Each hearing allows none, one (the default) or two. Three interpreters in a row is a long relay, which is flagged even where it's allowed. A relay may pass through a language that the town didn't ask for.
 - **A relief partner** can give the same output, and has no other job at that moment. Working alone is a warning, and doesn't stop a language from being advertised. Where partners follow different sources, the longer path counts.
 - **When there aren't enough people,** reaching the chair comes first, and then the town's languages in the hearing's order. While the chair speaks, languages that can answer go ahead of those that can't. After that the page avoids long relays, then finds relief, and last avoids any relay.
-- **Someone who's booked for two hearings** that overlap, or are too far apart, is counted only at the earlier.
+- **Someone who's booked for two hearings** that overlap, or are too far apart, is counted only at the earlier. Each booking is checked against the last hearing that they attend before it.
 - **Travel** is between 05:00 and 21:00, and ends an hour before the hearing. None is needed within a town. A road is guessed to be a quarter longer than the straight line, at 80 km/h, unless a time has been entered. The towns' positions are approximate. A trip to a town that isn't on the map is a warning until it's timed, and those who make it are still counted.
 - **A hearing that lists only the chair's language** gets a warning, since the town's may have been forgotten.
 - **The languages** are the twelve official ones, with Khoekhoegowab, chiShona and Portuguese. Another is a row in site/src/rules/language.stet, and a colour in site/style.css.
 
 ## What's proved
 
-These hold for every tour, whenever the code gives an answer. The claims are in site/src/rules/.
+These hold for every tour, whenever the code gives an answer. They're proved of the reviews that the screens draw from, and stop there: no claim says what a screen shows. site/src/rules/promises.stet has the main ones, and the rest are beside their code.
+
+**Advertising**
 
 - Each language that a hearing advertises has a chain of interpreters to the chair's language and a chain from it. They're people who are counted at that hearing, each works in a direction that's listed for them, and neither chain has more relays than are allowed. The chair reaches all of those languages at the same moment.
-- At any moment, nobody has two jobs, whether working or as relief, and everyone follows the floor or an output that's really being given. The search for who does what isn't proved itself. Its answer goes through a proved check on every call, and one that failed it would be an error, and never shown.
-- Nobody is counted at two hearings that overlap. Of someone's bookings, none is kept if the trip from their last one is ruled out, and one is only given up for such a clash. Gathering those bookings and the entered times from the tour is only tested.
-- A trip between towns that's said to be in time fits between the end of one hearing and the hour for setting up the next. The estimate of its length, and leaving out the night, are only tested.
+- Each of the town's languages is either advertised or listed as withheld, and no other is advertised but the chair's.
+- While anyone of the public speaks, the search is asked to reach the chair first. That it then does so whenever it can is only tested.
+
+**Who's counted**
+
+- Only people who are on the roster and booked for a hearing are counted there, and nobody is counted at two hearings that overlap.
+- Whoever is counted at two hearings, and at none between them, has time for that trip. If its length is unknown, this only says that there's some time for it.
+- Someone who's booked is only left out if they can't get there from an earlier hearing at which they're counted.
+
+**Travel**
+
+- The time that there is for a trip is exactly the minutes between 05:00 and 21:00, from the end of one hearing until an hour before the next.
+- Between hearings that don't overlap, a trip of known length is in time if it fits in those minutes, and is ruled out if it doesn't. Only a trip of unknown length is left unchecked.
+- A time that was entered is used for its own two towns, in both directions and whatever their capitals, and for no others. Finding a town on the map, and estimating a road, are only tested.
+
+**Flags**
+
+- A hearing has a problem if any path between its languages is broken, or if someone who's booked can't get there. It isn't called ready if any of its languages is reached by a long relay, or if anyone works without relief. That each flag is deserved, and names the right languages and people, is only tested.
+
+**Changes**
+
+- Adding, replacing or removing an interpreter or a hearing, booking someone, taking them off and timing a trip each leave the rest of the roster, the hearings and the times alone. Someone new is on no team, and nor is someone who's removed. What the forms pass to these is only tested.
 - No two interpreters share an id, and nor do two hearings.
+
+## What's checked as it runs
+
+- At any moment, nobody has two jobs, whether working or as relief, and everyone works in a listed direction, following the floor or an output that's really being given. The search for who does what isn't proved itself. Its answer goes through a proved check on every call, and one that failed it would be an error, and never shown.
+- A file or a saved tour is refused if it repeats an id, allows more than two relays, or has a hearing that doesn't end after it starts.
 
 ## What's only tested
 
-- That the search finds the best use of a team, so that no language is held back needlessly. It's compared with trying every assignment, on random teams of six.
-- The flags and their wording, the ranking of whom to book, the team sheets and the notice's text.
-- Everything that the page draws, saves and undoes. The page tests also use two tabs at once, damaged files, a phone's screen, random clicks, and a month of hearings. Printing was only checked by hand.
+- That the search finds the best use of a team, in the order given above, so that no language is held back needlessly. One moment is compared with trying every assignment on random teams of six, and a whole hearing on teams of up to five. On teams of up to 14, other languages are tested never to keep a speaker from the chair, or the most pressing language off the notice.
+- The flags about paths and people, which are compared with a plain model on random teams. The warnings about an unchecked trip and about a hearing with no languages of its own are tested by example.
+- The wording, the ranking of whom to book, the team sheets and the notice's text.
+- Everything that the page draws, saves and undoes. The languages that each screen offers are compared with trying every assignment, on eight random tours. The page tests also use two tabs at once, damaged files, a phone's screen, random clicks, and a month of hearings.
+- That the printed notice has none of the coordinator's cautions, and that the sheets are printed whole. Where the pages break was only checked by hand.
 
 ## The code
 
 | In site/src/ | |
 |-|-|
-| rules/ | The rules, with no page in them. Start with routing.stet, then search.stet, coverage.stet and staffing.stet |
+| rules/ | The rules, with no page in them. Start with routing.stet, then search.stet, coverage.stet, staffing.stet and promises.stet |
 | drawing/ | The layout of the map and of the relay diagram |
 | views/ | The screens and dialogs, each beside its styles and tests |
 | plan.stet | The tour that's open, with saving and undo |

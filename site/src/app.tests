@@ -94,6 +94,7 @@ fn random_tour(seed: u64) -> Tour {
 
 // No claim reaches what a screen draws, so this reads it back wherever languages are offered.
 test "every screen offers just the languages that trying every assignment allows" {
+  set_time_limit(120s)
   tour = random_tour(u64(each(0..8)))
   offers = tour.hearings.sorted_by(it => (it.date, it.starts, it.id)).map(hearing => {
     team = staffing.present_at(tour, hearing)

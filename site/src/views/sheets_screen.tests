@@ -1,6 +1,8 @@
 import json
 import test_tabs { BrowserTab, css, open_tab }
-import ../rules/samples { unusual_tour }
+import ../rules/language { Language }
+import ../rules/samples { directions, hearing_in, unusual_tour }
+import ../rules/tour { Tour }
 
 with test_tabs
 
@@ -77,4 +79,23 @@ test "the sheets give each hearing's own chair, and a trip's time as it was ente
   tab.click("By interpreter")
   expect tab.texts(css(".call .muted"))
     == ["After Ulundi: 3 h 5 min as entered, with 16 h 55 min to do it in."]
+}
+
+test "a hearing in all twelve official languages has every pair's cues on its printed sheet" {
+  var tour = Tour("Test"), team = List<Int>()
+  needs: List<Language> = Language.all[1..12]
+  for language in needs {
+    for name in ["{language.short} A", "{language.short} B"] {
+      team.push(tour.add_interpreter(name, directions("english={language.name}")))
+    }
+  }
+
+  tour.add_hearing(Hearing { ..hearing_in("Soweto", 1, 9, 13), needs, team })
+  tab = open_tab("/sheets")
+  tab.store(:local, "tour", json.encode(tour))
+  tab.set_printing(true)
+
+  // Each pair has a cue for the chair, for their own language, and for all the others.
+  expect rows(tab).size == 11 * 3
+  expect rows(tab).has("SASL A and SASL B | English | The floor | SASL")
 }

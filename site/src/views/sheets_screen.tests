@@ -1,6 +1,9 @@
 import json
+import random
 import test_tabs { BrowserTab, css, open_tab }
 import ../rules/language { Language }
+import ../rules/model
+import ../rules/review { review_all }
 import ../rules/samples { directions, hearing_in, unusual_tour }
 import ../rules/tour { Tour }
 
@@ -98,4 +101,51 @@ test "a hearing in all twelve official languages has every pair's cues on its pr
   // Each pair has a cue for the chair, for their own language, and for all the others.
   expect rows(tab).size == 11 * 3
   expect rows(tab).has("SASL A and SASL B | English | The floor | SASL")
+}
+
+// Each job in these rows, as "who, floor, source, output", read as an interpreter would read it.
+fn jobs_in(cells: [Text]) -> List<Text> {
+  var jobs = List<Text>()
+  for row in cells.chunks(4) {
+    for who in row[0].replace(", with no relief", "").split_text(" and ") {
+      follow = (row[2].cut_text("{who}: ").1 else row[2]).cut('.').0
+      for floor in row[1].replace(" or ", ", ").split_text(", ") {
+        source = follow.replace("The floor", floor).replace(" relay", "")
+        jobs.push("{who}, {floor}, {source}, {row[3]}")
+      }
+    }
+  }
+
+  jobs.sorted()
+}
+
+test "the sheets give everyone each job that they're counted for, and no other, at any size" {
+  set_time_limit(120s)
+  languages = each(2, 5, 8, 11, Language.all.size)
+  var rng = random.new(u64(languages)), tour = Tour("Random"), team = List<Int>()
+  for person in model.random_team(edit rng, 2 * languages, languages, 3) {
+    both_ways = person.directions + person.directions.map(it => it.reversed())
+    team.push(tour.add_interpreter("Person {person.id}", both_ways))
+  }
+
+  needs: List<Language> = Language.all[1..languages]
+  tour.add_hearing(Hearing { ..hearing_in("Soweto", 1, 9, 13), needs, relays: 2, team })
+  counted = review_all(tour)[0].coverage.routings().flat_map(routing => {
+    routing.posts.map(
+      it => "{it.person.name}, {routing.floor.short}, {it.from.short}, {it.to.short}"
+    )
+  })
+
+  tab = open_tab("/sheets")
+  tab.store(:local, "tour", json.encode(tour))
+  expect not counted.is_empty() and jobs_in(tab.texts(css(".cues tbody td"))) == counted.sorted()
+
+  tab.click("By interpreter")
+  for at, name in tab.texts(css(".sheet h2")) {
+    own = jobs_in(tab.texts(css(".sheet:nth-of-type({at + 1}) .cues tbody tr:has(.language) td")))
+    expect own.filter(job => job.starts_with("{name},"))
+      == counted.filter(job => job.starts_with("{name},")).sorted()
+  }
+
+  expect tab.count(css(".sheet")) == team.size
 }

@@ -15,8 +15,11 @@ pub view CueTable(label: Str, listed: List<Cue>) {
     data_table.column("follow", "Follow", sortable: false),
     data_table.column("into", "Work into", sortable: false),
   ]
+
+  // A sheet is printed, so it has every cue. `is_paged: false` would draw only those in view.
+  live query = data_table.Query { page_size: max(1, listed.size) }
   live table =
-    data_table.table(listed.map(row_for), row => "{row.floors} {row.into.name}", @columns)
+    data_table.table(listed.map(row_for), row => "{row.floors} {row.into.name}", @columns, @query)
 
   <data_table.Table table={@table} label={label} empty="There's nothing to interpret." class="cues">
     view cell(row, field) {

@@ -33,6 +33,13 @@ test "a flight lets someone be counted where a drive didn't" {
   expect advertised(tour) == [[:english, :zulu], [:english]]
 }
 
+test "a stop that isn't on the map doesn't get someone from Musina to Cape Town overnight" {
+  (musina, cape_town) = (hearing_in("Musina", 1, 9, 12), hearing_in("Cape Town", 2, 9, 13))
+  expect advertised(tour_of([musina, cape_town])) == [[:english, :zulu], [:english]]
+  expect advertised(tour_of([musina, hearing_in("Elim", 1, 15, 18), cape_town]))
+    == [[:english, :zulu], [:english, :zulu], [:english]]
+}
+
 test "a new time replaces the one that was entered with other capitals, and no other" {
   var tour = Tour("Test")
   tour.set_trip("Elim", "Giyani", 60)

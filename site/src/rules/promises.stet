@@ -7,7 +7,7 @@ import ./language { Language }
 import ./review { Review, review_all }
 import ./staffing
 import ./tour { Tour }
-import ./travel { KnownTrip, can_go_on }
+import ./travel { KnownTrip, can_go_on, is_timed }
 
 spec fn is_drawn(tour: Tour, shown: Review) -> Bool {
   review_all(tour) returns _ and review_all(tour).has(shown)
@@ -71,6 +71,22 @@ pub proof fn nobody_is_counted_out_of_reach(tour: Tour, a: Review, b: Review, pe
   stops = staffing.itinerary_of(tour, person_id).attended
   counted_where_attending(tour, review_all(tour), person)
   stops_are_linked(stops, tour.trips, a.hearing, b.hearing)
+}
+
+// Stops on the way only excuse a trip that's too long if the rest of it is timed from one of them.
+pub proof fn no_untimed_stop_hides_a_long_trip(tour: Tour, a: Review, b: Review, person_id: Int) {
+  require is_drawn(tour, a) and is_drawn(tour, b) and a.hearing.comes_before(b.hearing)
+  require counts(a, person_id) and counts(b, person_id)
+  require is_timed(a.hearing, b.hearing, tour.trips)
+  claim can_go_on(a.hearing, b.hearing, tour.trips) or any between in review_all(tour) {
+    counts(between, person_id)
+      and a.hearing.comes_before(between.hearing)
+      and between.hearing.comes_before(b.hearing)
+      and is_timed(between.hearing, b.hearing, tour.trips)
+  }
+
+  person = a.team().first_where(it => it.id == person_id) else never
+  counted_where_attending(tour, review_all(tour), person)
 }
 
 // Whoever is booked for a hearing is counted, unless they can't get there from an earlier one.

@@ -102,6 +102,11 @@ proof fn daytime_adds_up(from: Int, to: Int) {
   if from < to { daytime_adds_up(from, to - 1) }
 }
 
+// Whether the trip's length is known, from the map or from a time that was entered.
+pub spec fn is_timed(earlier: Hearing, later: Hearing, known: [KnownTrip]) -> Bool {
+  length_between(earlier.town, later.town, known) != :unknown
+}
+
 // Whether someone who's at one hearing could be at a later one. A trip of unknown length is given
 // the benefit of the doubt, if there's any time for it at all.
 pub spec fn can_go_on(earlier: Hearing, later: Hearing, known: [KnownTrip]) -> Bool {

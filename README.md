@@ -32,8 +32,8 @@ Where the brief is silent, the page decides as follows.
 - **Relays.** Each hearing allows none, one (the default) or two. Three interpreters in a row is a long relay, which is flagged even where it's allowed. A relay may pass through a language that the town didn't ask for.
 - **A relief partner** can give the same output, and has no other job at that moment. Working alone is a warning, and doesn't stop a language from being advertised. Where partners follow different sources, the longer path counts.
 - **When there aren't enough people,** reaching the chair comes first, and then the town's languages in the hearing's order. While the chair speaks, languages that can answer go ahead of those that can't. After that the page avoids long relays, then finds relief, and last avoids any relay.
-- **Someone who's booked for two hearings** that overlap, or are too far apart, is counted only at the earlier. Each booking is checked against the last hearing that they attend before it.
-- **Travel** is between 05:00 and 21:00, and ends an hour before the hearing. None is needed within a town. A road is guessed to be a quarter longer than the straight line, at 80 km/h, unless a time has been entered. The towns' positions are approximate. A trip to a town that isn't on the map is a warning until it's timed, and those who make it are still counted.
+- **Someone who's booked for two hearings** that overlap, or are too far apart, is counted only at the earlier. Each booking is checked against the last hearing that they attend before it. If that trip's length is unknown, it's also checked against the last one from which the length is known.
+- **Travel** is between 05:00 and 21:00, and ends an hour before the hearing. None is needed within a town. A road is guessed to be a quarter longer than the straight line, at 80 km/h, unless a time has been entered. The towns' positions are approximate. A trip to a town that isn't on the map is a warning until it's timed, and those who make it are still counted, unless that second check rules them out.
 - **A hearing that lists only the chair's language** gets a warning, since the town's may have been forgotten.
 - **The languages** are the twelve official ones, with Khoekhoegowab, chiShona and Portuguese. Another is a row in site/src/rules/language.stet, and a colour in site/style.css.
 
@@ -51,6 +51,7 @@ These hold for every tour, whenever the code gives an answer. They're proved of 
 
 - Only people who are on the roster and booked for a hearing are counted there, and nobody is counted at two hearings that overlap.
 - Whoever is counted at two hearings, and at none between them, has time for that trip. If its length is unknown, this only says that there's some time for it.
+- Stops in between don't excuse a trip that's too long, unless the rest of the way from one of them has a known length.
 - Someone who's booked is only left out if they can't get there from an earlier hearing at which they're counted.
 
 **Travel**

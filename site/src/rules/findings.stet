@@ -97,7 +97,10 @@ fn about_travel(tour: Tour, hearing: Hearing) -> List<Finding> {
     plan = staffing.itinerary_of(tour, person.id)
     if plan.missed.first_where(it => it.hearing == hearing) is some(missed) {
       found.push(:absent(person, missed.held_by, journey(missed.held_by, hearing, tour.trips)))
-    } else if plan.before(hearing) is some(last)
+    }
+
+    // Someone may be left out for want of this trip's time, so it's asked for then too.
+    if plan.before(hearing) is some(last)
         and journey(last, hearing, tour.trips).verdict == :unchecked
         and not found.has(:unchecked_trip(last.town)) {
       found.push(:unchecked_trip(last.town))

@@ -1,6 +1,6 @@
 // Which of the hearings that someone is booked for they can really be at.
 import ./hearing { Hearing, in_order, is_in_order }
-import ./travel { KnownTrip, can_go_on, journey }
+import ./travel { KnownTrip, can_go_on, is_timed, journey }
 
 // A booking that can't be kept, and the earlier hearing that's in its way.
 pub data Missed { hearing: Hearing, held_by: Hearing }
@@ -14,6 +14,7 @@ pub fn itinerary(bookings: [Hearing], known: [KnownTrip]) -> Itinerary {
     can_go_on(result.attended[next - 1], result.attended[next], known)
   }
 
+  claim hides_no_long_trip(result.attended, known)
   claim every hearing in result.attended { bookings.has(hearing) }
 
   // A booking is only given up for a reason.
@@ -28,16 +29,19 @@ pub fn itinerary(bookings: [Hearing], known: [KnownTrip]) -> Itinerary {
       and not can_go_on(missed.held_by, missed.hearing, known)
   }
 
-  // That reason is the last hearing that they attend before it, and never a later one.
+  // That reason is an earlier hearing, and they attend none since from which the trip is timed.
   claim every missed in result.missed {
     not missed.hearing.comes_before(missed.held_by) and every kept in result.attended {
-      not (missed.held_by.comes_before(kept) and kept.comes_before(missed.hearing))
+      if missed.held_by.comes_before(kept) and kept.comes_before(missed.hearing) {
+        not is_timed(kept, missed.hearing, known)
+      }
     }
   }
 
   var attended = List<Hearing>(), missed = List<Missed>()
   ordered = in_order(bookings)
   for at, hearing in ordered {
+    invariant hides_no_long_trip(attended, known)
     invariant every kept in attended {
       every next in at..ordered.size { not ordered[next].comes_before(kept) }
     }
@@ -46,7 +50,7 @@ pub fn itinerary(bookings: [Hearing], known: [KnownTrip]) -> Itinerary {
       every next in at..ordered.size { not ordered[next].comes_before(gone.hearing) }
     }
 
-    if attended.last() is some(held_by) and journey(held_by, hearing, known).is_ruled_out() {
+    if obstacle(attended, hearing, known) is some(held_by) {
       missed.push(Missed { hearing, held_by })
     } else {
       attended.push(hearing)
@@ -54,6 +58,38 @@ pub fn itinerary(bookings: [Hearing], known: [KnownTrip]) -> Itinerary {
   }
 
   Itinerary { attended, missed }
+}
+
+// The stop that would keep someone from going on to this hearing.
+fn obstacle(stops: [Hearing], hearing: Hearing, known: [KnownTrip]) -> Hearing? {
+  claim if result is some(held_by) {
+    not can_go_on(held_by, hearing, known) and any at in 0..stops.size {
+      stops[at] == held_by
+        and every later in at + 1..stops.size { not is_timed(stops[later], hearing, known) }
+    }
+  }
+
+  claim if result is none and stops.last() is some(last) { can_go_on(last, hearing, known) }
+  claim every at, stop in stops {
+    if result is none and is_timed(stop, hearing, known) and not can_go_on(stop, hearing, known) {
+      any later in at + 1..stops.size { is_timed(stops[later], hearing, known) }
+    }
+  }
+
+  last = try stops.last()
+  if journey(last, hearing, known).is_ruled_out() { return last }
+
+  // A trip that isn't timed could be hiding any distance, so this looks back past it.
+  timed = stops[try last_timed(stops, hearing, known)]
+  if journey(timed, hearing, known).is_ruled_out() { timed } else { none }
+}
+
+// The position of the last stop from which the trip to this hearing is timed.
+fn last_timed(stops: [Hearing], hearing: Hearing, known: [KnownTrip]) -> Int? {
+  claim if result is some(at) { 0 <= at < stops.size and is_timed(stops[at], hearing, known) }
+  claim every at, stop in stops { not is_timed(stop, hearing, known) or at <= (result else -1) }
+
+  stops.find_last_where(stop => journey(stop, hearing, known).length != :unknown)
 }
 
 // Nobody loses a booking if they could get from each of their hearings to every later one.
@@ -73,6 +109,17 @@ pub proof fn no_booking_is_lost_needlessly(bookings: [Hearing], known: [KnownTri
 pub spec fn is_one_at_a_time(hearings: [Hearing]) -> Bool {
   every later in 0..hearings.size {
     every earlier in 0..later { hearings[earlier].end() <= hearings[later].start() }
+  }
+}
+
+// Each stop can be reached from the last one before it from which the trip is timed.
+pub spec fn hides_no_long_trip(stops: [Hearing], known: [KnownTrip]) -> Bool {
+  every to in 0..stops.size {
+    every from in 0..to {
+      if is_timed(stops[from], stops[to], known) and not can_go_on(stops[from], stops[to], known) {
+        any between in from + 1..to { is_timed(stops[between], stops[to], known) }
+      }
+    }
   }
 }
 

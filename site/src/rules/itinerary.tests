@@ -24,6 +24,16 @@ test "a hearing that's missed doesn't stand in the way of the next" {
   expect towns_attended(bookings) == ["Musina", "Giyani"]
 }
 
+test "past any number of untimed stops, a booking is checked from the last one that's timed" {
+  (musina, cape_town) = (hearing_in("Musina", 1, 6, 8), hearing_in("Cape Town", 2, 9, 13))
+  bookings = [musina, hearing_in("Elim", 1, 11, 12), hearing_in("Hamburg", 1, 15, 16), cape_town]
+  expect itinerary(bookings, []).missed == [Missed { hearing: cape_town, held_by: musina }]
+
+  // A flight from either stop beats the road, though the next trip is untimed.
+  flight = KnownTrip { from: each("Elim", "Hamburg"), to: "Cape Town", minutes: 240 }
+  expect itinerary(bookings, [flight]).attended == bookings
+}
+
 test "a trip of unknown length doesn't cost a booking" {
   bookings = [hearing_in("Musina", 1, 9, 16), hearing_in("Elim", 2, 9, 16)]
   expect towns_attended(bookings) == ["Musina", "Elim"]

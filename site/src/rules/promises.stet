@@ -2,7 +2,7 @@
 // so they hold however the code on the way there is put together.
 import ./hearing { Hearing }
 import ./interpreter { Interpreter, can_carry }
-import ./itinerary { is_one_at_a_time }
+import ./itinerary { hides_no_long_trip, is_one_at_a_time }
 import ./language { Language }
 import ./review { Review, review_all }
 import ./staffing
@@ -86,7 +86,9 @@ pub proof fn no_untimed_stop_hides_a_long_trip(tour: Tour, a: Review, b: Review,
   }
 
   person = a.team().first_where(it => it.id == person_id) else never
+  stops = staffing.itinerary_of(tour, person_id).attended
   counted_where_attending(tour, review_all(tour), person)
+  timed_stops_are_linked(stops, tour.trips, a.hearing, b.hearing)
 }
 
 // Whoever is booked for a hearing is counted, unless they can't get there from an earlier one.
@@ -139,5 +141,18 @@ proof fn stops_are_linked(stops: [Hearing], known: [KnownTrip], a: Hearing, b: H
 
   if stops.find(a) is some(from) and stops.find(b) is some(to) and from + 1 < to {
     prove a.comes_before(stops[from + 1]) and stops[from + 1].comes_before(b)
+  }
+}
+
+proof fn timed_stops_are_linked(stops: [Hearing], known: [KnownTrip], a: Hearing, b: Hearing) {
+  require is_one_at_a_time(stops) and hides_no_long_trip(stops, known)
+  claim if stops.has(a) and stops.has(b) and a.comes_before(b) and is_timed(a, b, known) {
+    can_go_on(a, b, known) or any between in stops {
+      a.comes_before(between) and between.comes_before(b) and is_timed(between, b, known)
+    }
+  }
+
+  if stops.find(a) is some(from) and stops.find(b) is some(to) and from < to {
+    prove every at in from + 1..to { a.comes_before(stops[at]) and stops[at].comes_before(b) }
   }
 }

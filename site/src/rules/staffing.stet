@@ -2,7 +2,7 @@
 import ./coverage { Coverage, cover }
 import ./hearing { Hearing }
 import ./interpreter { Interpreter, can_carry }
-import ./itinerary { Itinerary, is_one_at_a_time, itinerary }
+import ./itinerary { Itinerary, hides_no_long_trip, is_one_at_a_time, itinerary }
 import ./tour { Tour }
 import ./travel { can_go_on }
 
@@ -12,7 +12,7 @@ pub fn itinerary_of(tour: Tour, person_id: Int) -> Itinerary {
   }
 
   // Each trip that they make can be made, by the times that were entered for this tour.
-  claim is_one_at_a_time(result.attended)
+  claim is_one_at_a_time(result.attended) and hides_no_long_trip(result.attended, tour.trips)
   claim every next in 1..result.attended.size {
     can_go_on(result.attended[next - 1], result.attended[next], tour.trips)
   }

@@ -104,7 +104,11 @@ proof fn daytime_adds_up(from: Int, to: Int) {
 
 // Whether the trip's length is known, from the map or from a time that was entered.
 pub spec fn is_timed(earlier: Hearing, later: Hearing, known: [KnownTrip]) -> Bool {
-  length_between(earlier.town, later.town, known) != :unknown
+  opaque
+
+  are_one_town(earlier.town, later.town)
+    or (any trip in known { trip.is_between(earlier.town, later.town) })
+    or (towns.named(earlier.town) is not none and towns.named(later.town) is not none)
 }
 
 // Whether someone who's at one hearing could be at a later one. A trip of unknown length is given
@@ -140,6 +144,7 @@ pub fn journey(earlier: Hearing, later: Hearing, known: [KnownTrip]) -> Journey 
   // The figures that are shown are the ones that decided it.
   claim result.length == length_between(earlier.town, later.town, known)
   claim result.available == time_to_travel(earlier, later)
+  claim (result.length != :unknown) == is_timed(earlier, later, known)
 
   // Nobody who's said to be in time would have to leave early, or arrive too late to set up.
   claim if result.verdict == :in_time and result.length != :same_town {

@@ -9,21 +9,22 @@ import ./trip_form { TripForm }
 pub view Leg(from: Review, to: Review) {
   var is_editing = false
   live trip = journey(from.hearing, to.hearing, plan.tour.trips)
-  live travellers = from.coverage.from_chair.team.count(person => to.hearing.team.has(person.id))
+  live travellers = from.coverage.from_chair.team.filter(person => to.hearing.team.has(person.id))
+  live stranded = @travellers.count(person => not to.coverage.from_chair.team.has(person))
 
   <div
     class="leg"
-    class.blocked={@travellers > 0 and @trip.is_ruled_out()}
-    class.unchecked={@travellers > 0 and @trip.verdict == :unchecked}
+    class.blocked={@stranded > 0}
+    class.unchecked={not @travellers.is_empty() and @stranded == 0 and @trip.verdict == :unchecked}
   >
     <p>
       "{wording.trip(@trip)} · "
-      if @travellers == 0 {
+      if @travellers.is_empty() {
         "nobody going on"
-      } else if @trip.is_ruled_out() {
-        "{@travellers} can't make it"
+      } else if @stranded > 0 {
+        "{@stranded} can't make it"
       } else {
-        "{@travellers} going on"
+        "{@travellers.size} going on"
       }
     </p>
     if @trip.length != :same_town {

@@ -1,4 +1,8 @@
+import json
 import test_tabs { css, open_tab, role }
+import ../rules/hearing { Hearing }
+import ../rules/samples { directions, hearing_in }
+import ../rules/tour { Tour }
 
 with test_tabs
 
@@ -57,6 +61,29 @@ test "a town that isn't on the map is a warning until its trip is timed" {
   tab.type("Hours", "2")
   tab.click("Save time")
   expect tab.texts(css(".findings strong")) == ["Annelie van Wyk has no relief partner"]
+}
+
+test "someone who's too far away beyond an untimed stop isn't going on, until that trip is timed" {
+  var tour = Tour("Test")
+  team = [tour.add_interpreter("Thandi", directions("english=zulu"))]
+  for (town, day, from) in [("Musina", 1, 9), ("Elim", 1, 15), ("Cape Town", 2, 9)] {
+    tour.add_hearing(Hearing { ..hearing_in(town, day, from, from + 3), needs: [:zulu], team })
+  }
+
+  tab = open_tab("/")
+  tab.store(:local, "tour", json.encode(tour))
+  expect tab.texts(css(".leg.blocked p"))
+    == ["Travel time unknown, with 6 h to do it in · 1 can't make it"]
+
+  tab.click(role(:link, "Cape Town"))
+  expect tab.is_visible(
+    "The trip from Musina takes 27 h, with 12 h to do it in, so they aren't counted."
+  )
+  expect tab.is_visible("The trip from Elim hasn't been checked")
+  tab.click(css(".findings [data-severity=warning] button"))
+  tab.type("Hours", "5")
+  tab.click("Save time")
+  expect tab.texts(css(".findings strong")) == ["Thandi has no relief partner"]
 }
 
 test "a trip that's too long can be timed from the hearing that it spoils" {

@@ -53,6 +53,20 @@ test "two tabs keep each other's changes, and can't undo them" {
   expect first.is_disabled("Undo")
 }
 
+test "a form that was left open doesn't move a hearing back from the date that another tab gave it" {
+  (first, second) = (open_tab("/"), open_tab("/"))
+  for tab in [first, second] {
+    tab.click("Mthatha")
+    tab.click("Edit")
+  }
+
+  second.type("Date", "2027-03-20")
+  second.click("Save hearing")
+  first.type("Venue", "School")
+  first.click("Save hearing")
+  expect second.has_text(css("hgroup p"), "Sat 20 March 2027")
+}
+
 test "the last 100 changes can be undone" {
   set_time_limit(120s)
   tab = open_tab("/")

@@ -1,4 +1,7 @@
-import test_tabs { css, open_tab }
+import json
+import test_tabs { BrowserTab, css, open_tab }
+import ./rules/hearing { on_the_hour }
+import ./rules/samples { directions, hearing_in, unusual_tour }
 
 with test_tabs
 
@@ -65,6 +68,84 @@ test "a form that was left open doesn't move a hearing back from the date that a
   first.type("Venue", "School")
   first.click("Save hearing")
   expect second.has_text(css("hgroup p"), "Sat 20 March 2027")
+}
+
+// The unusual tour after each kind of change that another tab can make to it.
+fn changed_elsewhere() -> List<Tour> {
+  base = unusual_tour()
+  (person, hearing) = (base.interpreters[0], base.hearings[0])
+  hearings = [
+    Hearing { ..hearing, town: "Jozini" },
+    Hearing { ..hearing, venue: "Clinic" },
+    Hearing { ..hearing, date: hearing_in("", 20, 9, 13).date },
+    Hearing { ..hearing, starts: on_the_hour(7) },
+    Hearing { ..hearing, ends: on_the_hour(16) },
+    Hearing { ..hearing, chair: :swati },
+    Hearing { ..hearing, needs: hearing.needs.reversed() },
+    Hearing { ..hearing, relays: 0 },
+    Hearing { ..hearing, team: [] },
+  ]
+  people = [
+    Interpreter { ..person, name: "Sipho" },
+    Interpreter { ..person, directions: directions("zulu>xhosa") },
+  ]
+
+  var without_person = copy base
+  without_person.remove_interpreter(person.id)
+  hearings.map(it => with_hearing(copy base, it))
+    + people.map(it => with_person(copy base, it))
+    + [without_person]
+}
+
+fn with_hearing(take base: Tour, hearing: Hearing) -> Tour {
+  base.replace_hearing(hearing)
+  base
+}
+
+fn with_person(take base: Tour, person: Interpreter) -> Tour {
+  base.replace_interpreter(person)
+  base
+}
+
+fn saved_tour(tab: BrowserTab) -> Tour { json.decode<Tour>(tab.stored(:local, "tour") else "") }
+
+// A form may only be turned down if what it shows has changed, and then it has to say so.
+test "saving a hearing loses neither its edit nor whatever another tab did meanwhile" {
+  theirs = changed_elsewhere()[each(0..changed_elsewhere().size)]
+  (was, now) = (unusual_tour().hearings[0], theirs.hearings[0])
+  tab = open_tab("/hearings/{was.id}")
+  tab.store(:local, "tour", json.encode(unusual_tour()))
+  tab.click("Edit")
+  tab.type("Venue", "School")
+  tab.store(:local, "tour", json.encode(theirs))
+  tab.click("Save hearing")
+
+  if Hearing { ..now, team: was.team, relays: was.relays } == was {
+    expect saved_tour(tab) == with_hearing(copy theirs, Hearing { ..now, venue: "School" })
+    expect tab.count(css("dialog")) == 0
+  } else {
+    expect saved_tour(tab) == theirs
+    expect tab.value("Venue") == "School" and tab.has_text(css("dialog .alert"), "another tab")
+  }
+}
+
+test "saving an interpreter loses neither its edit nor whatever another tab did meanwhile" {
+  theirs = changed_elsewhere()[each(0..changed_elsewhere().size)]
+  was = unusual_tour().interpreters[0]
+  tab = open_tab("/interpreters")
+  tab.store(:local, "tour", json.encode(unusual_tour()))
+  tab.click("Edit Thandi")
+  tab.type("Name", "Thandi Zulu")
+  tab.store(:local, "tour", json.encode(theirs))
+  tab.click("Save interpreter")
+
+  if theirs.interpreters.has(was) {
+    expect saved_tour(tab) == with_person(copy theirs, Interpreter { ..was, name: "Thandi Zulu" })
+    expect tab.count(css("dialog")) == 0
+  } else {
+    expect saved_tour(tab) == theirs
+    expect tab.value("Name") == "Thandi Zulu" and tab.has_text(css("dialog .alert"), "another tab")
+  }
 }
 
 test "the last 100 changes can be undone" {

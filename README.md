@@ -16,7 +16,7 @@ It opens on an example that has a few things to mend. **File** starts a tour of 
 3. Open a hearing to see who can follow whom. Pick a square to trace that path through the people who carry it. **Book an interpreter** ranks the roster by what each person would mend, and says what it would cost elsewhere.
 4. Print the **Team sheets**, by hearing or by interpreter, and print or copy the **Notice**.
 
-The tour is kept in this browser, and can be saved to a file. The last 100 changes can be undone, until the page is reloaded or another tab changes the tour.
+The tour is kept in this browser, and can be saved to a file. The last 100 changes can be undone, until the page is reloaded or another tab changes the tour. A form won't save over a hearing or an interpreter that another tab has changed since it opened.
 
 ## Its rules
 

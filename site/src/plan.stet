@@ -38,9 +38,9 @@ pub fn replace_with(other: Tour) {
 // Returns the new hearing's id.
 pub fn add_hearing(details: Hearing) -> Int { change(saved => saved.add_hearing(details)) }
 
-// The form has neither the team nor the relays, so those stay as they are.
-pub fn revise_hearing(details: Hearing) {
-  change_hearing(details.id, it => it = Hearing { ..details, team: it.team, relays: it.relays })
+// Returns false if another tab has changed its details since they were `was`.
+pub fn revise_hearing(was: Hearing, details: Hearing) -> Bool {
+  change(saved => saved.revise_hearing(was, details))
 }
 
 pub fn remove_hearing(hearing: Hearing) {
@@ -63,8 +63,9 @@ pub fn add_interpreter(name: Text, directions: List<Direction>) {
   toasts.show("Added {name} to the roster.", kind: :success)
 }
 
-pub fn revise_interpreter(person: Interpreter) {
-  change(saved => saved.replace_interpreter(person))
+// Returns false if another tab has changed or removed them since they were `was`.
+pub fn revise_interpreter(was: Interpreter, details: Interpreter) -> Bool {
+  change(saved => saved.revise_interpreter(was, details))
 }
 
 pub fn remove_interpreter(person: Interpreter) {

@@ -103,7 +103,7 @@ fn with_hearing(take base: Tour, hearing: Hearing) -> Tour {
 }
 
 fn with_person(take base: Tour, person: Interpreter) -> Tour {
-  base.replace_interpreter(person)
+  expect base.revise_interpreter(base.interpreters[0], person)
   base
 }
 

@@ -35,6 +35,11 @@ pub fn Hearing.end(self) -> Int {
   @date.day_number() * minutes_a_day + minute_of(@ends)
 }
 
+// A hearing's details are what its form has, which is neither the team nor the relays.
+pub fn Hearing.with_details(self, details: Hearing) -> Hearing {
+  Hearing { ..details, id: @id, team: @team, relays: @relays }
+}
+
 // The form never repeats a language, but a file that was edited by hand might.
 pub fn Hearing.distinct_needs(self) -> List<Language> { Set.of(@needs).keys() }
 

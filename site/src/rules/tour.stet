@@ -56,13 +56,21 @@ pub fn Tour.add_interpreter(edit self, name: Str, directions: [Direction]) -> ig
   @next_id - 1
 }
 
-// Replaces whoever has the same id, if they're still there.
-pub fn Tour.replace_interpreter(edit self, person: Interpreter) {
-  claim @interpreters == (old @interpreters).map(it => if it.id == person.id { person } else { it })
+// Saves a form that was opened on `was`. If they've changed or gone since, it returns false and
+// does nothing, so as not to erase that.
+pub fn Tour.revise_interpreter(edit self, was: Interpreter, details: Interpreter) -> Bool {
+  claim result == (old @interpreters).has(was)
+  claim @interpreters == (old @interpreters).map(it => if it == was {
+    Interpreter { ..details, id: it.id }
+  } else {
+    it
+  })
+
   claim identical(self, Tour { ..old self, interpreters: @interpreters })
 
-  at = @interpreters.find_where(it => it.id == person.id) else return
-  @interpreters[at] = person
+  at = @interpreters.find(was) else return false
+  @interpreters[at] = Interpreter { ..details, id: was.id }
+  true
 }
 
 pub fn Tour.remove_interpreter(edit self, id: Int) {
@@ -109,6 +117,24 @@ pub fn Tour.replace_hearing(edit self, hearing: Hearing) {
 
   at = @hearings.find_where(it => it.id == hearing.id) else return
   @hearings[at] = hearing
+}
+
+// Saves a form that was opened on `was`. If what it showed has changed or gone since, it returns
+// false and does nothing, so as not to erase that.
+pub fn Tour.revise_hearing(edit self, was: Hearing, details: Hearing) -> Bool {
+  claim result == any it in old @hearings { it.id == was.id and it == it.with_details(was) }
+  claim @hearings == (old @hearings).map(it => if result and it.id == was.id {
+    it.with_details(details)
+  } else {
+    it
+  })
+
+  claim identical(self, Tour { ..old self, hearings: @hearings })
+
+  now = @hearing(was.id) else return false
+  if now != now.with_details(was) { return false }
+  @replace_hearing(now.with_details(details))
+  true
 }
 
 pub fn Tour.remove_hearing(edit self, id: Int) {

@@ -12,6 +12,8 @@ import ../rules/towns
 import ../rules/wording
 
 pub view HearingForm(existing: Hearing?, on.close) {
+  // `existing` follows what other tabs do, and this is what the fields were filled from.
+  var opened_on = existing
   var town = existing?.town else ""
   var venue = existing?.venue else ""
   var date: time.Date? = if existing is some(hearing) { hearing.date } else { next_free_day() }
@@ -39,12 +41,12 @@ pub view HearingForm(existing: Hearing?, on.close) {
       needs: @needs,
     }
 
-    on.close()
-    if existing is none {
-      router.push("/hearings/{plan.add_hearing(details)}")
-    } else {
-      plan.revise_hearing(details)
+    if @opened_on is some(was) and not plan.revise_hearing(was, details) {
+      return complain("This hearing was changed in another tab. Cancel, and edit it again.")
     }
+
+    on.close()
+    if existing is none { router.push("/hearings/{plan.add_hearing(details)}") }
   }
 
   fn complain(message: Str) { @mistake = message }

@@ -16,6 +16,7 @@ table Mistake   | message: Str {
   half_a_line   | "Each direction needs both of its languages."
   same_language | "A direction needs two different languages."
   no_directions | "Give them at least one direction."
+  outdated      | "They were changed or removed in another tab. Cancel, to see how they are now."
 }
 
 fn lines_of(directions: [Direction]) -> List<Line> {
@@ -42,6 +43,7 @@ fn directions_of(lines: [Line]) -> List<Direction> {
   directions.keys()
 }
 
+// `existing` is the person as they were when the form opened.
 pub view InterpreterForm(existing: Interpreter?, on.close) {
   var name = existing?.name else ""
   var lines: List<Line> = if existing is some(person) {
@@ -62,8 +64,10 @@ pub view InterpreterForm(existing: Interpreter?, on.close) {
 
     directions = directions_of(@lines)
     match existing {
-      some(person) =>
-        plan.revise_interpreter(Interpreter { id: person.id, name: typed, directions })
+      some(was) => {
+        details = Interpreter { id: was.id, name: typed, directions }
+        if not plan.revise_interpreter(was, details) { fail Mistake.outdated }
+      }
       none => plan.add_interpreter(typed, directions)
     }
 

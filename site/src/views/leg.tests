@@ -31,6 +31,17 @@ test "a flight gets an interpreter there, until it's forgotten" {
   expect tab.texts(css(".withheld s")) == ["Sesotho", "SASL"]
 }
 
+test "a time goes to the towns that it was typed for, though another tab changes the leg" {
+  (first, second) = (open_tab("/"), open_tab("/"))
+  first.click("Set the time from Mthatha to Upington")
+  first.type("Hours", "6")
+  second.click("Mthatha")
+  second.click("Remove")
+  first.click("Save time")
+  saved = json.decode<Tour>(first.stored(:local, "tour") else "")
+  expect saved.trips.map(it => "{it.from} {it.to} {it.minutes}") == ["Mthatha Upington 405"]
+}
+
 test "a time that's nothing, negative or huge is refused" {
   (hours, minutes) = each(("", ""), ("-1", "90"), ("101", "0"), ("9007199254740991", "0"))
   tab = open_tab("/")

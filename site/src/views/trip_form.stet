@@ -5,13 +5,17 @@ import ../rules/travel { TripMinutes }
 import ../rules/wording
 
 pub view TripForm(from: Text, to: Text, on.close) {
-  live length = travel.length_between(from, to, plan.tour.trips)
+  // Another tab may put other towns on this leg, but what's typed is for the ones that it opened
+  // on.
+  var start = from
+  var end = to
+  live length = travel.length_between(@start, @end, plan.tour.trips)
   var hours: Int? = @length.minutes().map(minutes => minutes / 60)
   var minutes: Int? = @length.minutes().map(total => total % 60)
   var has_mistake = false
 
   fn save(total: TripMinutes?) {
-    plan.set_trip(from, to, total)
+    plan.set_trip(@start, @end, total)
     on.close()
   }
 
@@ -21,7 +25,7 @@ pub view TripForm(from: Text, to: Text, on.close) {
   }
 
   <dialog.AlertDialog aria-label="Travel time" on.close={on.close()}>
-    <h2>"{from} to {to}"</h2>
+    <h2>"{@start} to {@end}"</h2>
     <form on.submit={submit()}>
       <p class="muted">
         "How long does it take from hall to hall, by road or by air? It's used in both directions. "

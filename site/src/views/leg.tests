@@ -106,3 +106,26 @@ test "a trip that's too long can be timed from the hearing that it spoils" {
   tab.click("Save time")
   expect tab.texts(css(".findings strong")) == ["Lerato Mokoena has no relief partner"]
 }
+
+test "a time that was entered for a trip that skips a hearing can be put right" {
+  var tour = Tour("Two teams")
+  for (name, first, second) in [("Thandi", "Durban", "Cape Town"), ("Sipho", "Giyani", "Musina")] {
+    team = [tour.add_interpreter(name, directions("english=zulu"))]
+    tour.add_hearing(Hearing { ..hearing_in(first, 1, 9, 13), needs: [:zulu], team })
+    tour.add_hearing(Hearing { ..hearing_in(second, 2, 9, 13), needs: [:zulu], team })
+  }
+
+  tab = open_tab("/")
+  tab.store(:local, "tour", json.encode(tour))
+  tab.click(role(:link, "Cape Town"))
+  tab.click("Enter the travel time")
+  tab.type("Hours", "1")
+  tab.click("Save time")
+  tab.reload()
+  expect tab.count(css(".withheld")) == 0
+
+  tab.click("Set the time from Durban to Cape Town")
+  tab.type("Hours", "18")
+  tab.click("Save time")
+  expect tab.texts(css(".withheld s")) == ["isiZulu"]
+}

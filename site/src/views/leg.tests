@@ -1,8 +1,11 @@
 import json
+import random
 import test_tabs { css, open_tab, role }
 import ../rules/hearing { Hearing }
 import ../rules/samples { directions, hearing_in }
+import ../rules/staffing
 import ../rules/tour { Tour }
+import ../rules/travel { TripMinutes }
 
 with test_tabs
 
@@ -128,4 +131,40 @@ test "a time that was entered for a trip that skips a hearing can be put right" 
   tab.type("Hours", "18")
   tab.click("Save time")
   expect tab.texts(css(".withheld s")) == ["isiZulu"]
+}
+
+fn counted_with(take tour: Tour, a: Str, b: Str, minutes: TripMinutes) -> List<List<Int>> {
+  tour.set_trip(a, b, minutes)
+  tour.hearings.map(hearing => staffing.present_at(tour, hearing).map(person => person.id))
+}
+
+test "any time that decides who's counted can be changed, however the teams crisscross" {
+  set_time_limit(120s)
+  var rng = random.new(u64(each(0..8))), tour = Tour("Random")
+  people = ["A", "B", "C"].map(name => tour.add_interpreter(name, directions("english=zulu")))
+  var stops: List<Text> = ["Giyani", "Musina", "Elim", "Durban", "Polokwane", "Ulundi"]
+  rng.shuffle(edit stops)
+  for at, town in stops {
+    team = people.filter(_ => rng.below(3) > 0)
+    tour.add_hearing(Hearing { ..hearing_in(town, 1 + at, 9, 13), team })
+  }
+
+  tab = open_tab("/")
+  tab.store(:local, "tour", json.encode(tour))
+  var deciding = List<Text>()
+  for at, to in stops {
+    for from in stops[..at].filter(it => travel.length_between(it, to, []) != :unknown) {
+      if counted_with(copy tour, from, to, 1) != counted_with(copy tour, from, to, 6000) {
+        deciding.push("Set the time from {from} to {to}")
+      }
+    }
+  }
+
+  expect not deciding.is_empty()
+  for address in ["/"] + tour.hearings.map(hearing => "/hearings/{hearing.id}") {
+    tab.visit(address)
+    deciding.retain(button => not tab.is_visible(button))
+  }
+
+  expect deciding == []
 }

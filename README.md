@@ -13,7 +13,7 @@ It opens on an example that has a few things to mend. **File** starts a tour of 
 
 1. On **Tour**, add a hearing for each town, with the chair's language and the town's. The trips between them are checked as you go.
 2. On **Interpreters**, list each person and the directions that they work in.
-3. Open a hearing to see who can follow whom. Pick a square to trace that path through the people who carry it. **Book an interpreter** ranks the roster by what each person would mend, and says what it would cost elsewhere.
+3. Open a hearing to see who can follow whom. Pick a square to trace that path through the people who carry it. **Book an interpreter** ranks the roster by what each person would mend, and says what it would cost elsewhere. **Getting here** has the trips that its team makes, and their times can be set there.
 4. Print the **Team sheets**, by hearing or by interpreter, and print or copy the **Notice**.
 
 The tour is kept in this browser, and can be saved to a file. The last 100 changes can be undone, until the page is reloaded or another tab changes the tour. A form won't save over a hearing or an interpreter that another tab has changed since it opened.

@@ -133,3 +133,11 @@ pub fn Itinerary.before(self, hearing: Hearing) -> Hearing? {
 
   @attended.last_where(it => (it.start(), it.id) < (hearing.start(), hearing.id))
 }
+
+// The hearings that a booking for this one is checked against.
+pub fn Itinerary.origins(self, hearing: Hearing, known: [KnownTrip]) -> List<Hearing> {
+  last = @before(hearing) else return []
+  stops = @attended.filter(stop => stop.start() <= last.start())
+  timed = stops[last_timed(stops, hearing, known) else return [last]]
+  if timed == last { [last] } else { [timed, last] }
+}

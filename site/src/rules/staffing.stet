@@ -1,6 +1,6 @@
 // Who can be counted on at each hearing of a tour, and what they cover there.
 import ./coverage { Coverage, cover }
-import ./hearing { Hearing }
+import ./hearing { Hearing, in_order }
 import ./interpreter { Interpreter, can_carry }
 import ./itinerary { Itinerary, hides_no_long_trip, is_one_at_a_time, itinerary }
 import ./tour { Tour }
@@ -71,6 +71,13 @@ pub fn present_at(tour: Tour, hearing: Hearing) -> List<Interpreter> {
   }
 
   present
+}
+
+// The hearings whose trips to this one decide who's counted here.
+pub fn origins_of(tour: Tour, hearing: Hearing) -> List<Hearing> {
+  origins = booked_for(tour, hearing)
+    .flat_map(person => itinerary_of(tour, person.id).origins(hearing, tour.trips))
+  in_order(tour.hearings).filter(other => origins.has(other))
 }
 
 pub spec fn everyone_gets_to(tour: Tour, hearing: Hearing) -> Bool {

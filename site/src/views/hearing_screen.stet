@@ -5,6 +5,7 @@ import ../plan
 import ../rules/review { Review }
 import ../rules/routing { Relays }
 import ../rules/wording
+import ./arrivals_panel { ArrivalsPanel }
 import ./badges { LanguageChips, StatusBadge }
 import ./booking_dialog { BookingDialog }
 import ./findings_list { FindingsList }
@@ -146,6 +147,7 @@ view Workbench(review: Review) {
         <FindingsList found={review.findings} town={review.hearing.town}/>
       </section>
       <TeamPanel review={review}/>
+      <ArrivalsPanel hearing={review.hearing}/>
     </div>
   </div>
 }

@@ -1,10 +1,9 @@
 // The trip between two hearings that follow each other on the tour.
-import icons { Icon }
 import ../plan
 import ../rules/review { Review }
 import ../rules/travel { journey }
 import ../rules/wording
-import ./trip_form { TripForm }
+import ./trip_form { TripButton, TripForm }
 
 pub view Leg(from: Review, to: Review) {
   var is_editing = false
@@ -28,14 +27,7 @@ pub view Leg(from: Review, to: Review) {
       }
     </p>
     if @trip.length != :same_town {
-      <button
-        class="ghost icon small"
-        aria-label="Set the time from {from.hearing.town} to {to.hearing.town}"
-        data-tip="Set the travel time"
-        on.click={@is_editing = true}
-      >
-        <Icon name={icons.pencil}/>
-      </button>
+      <TripButton from={from.hearing.town} to={to.hearing.town} on.click={@is_editing = true}/>
     }
   </div>
   if @is_editing {

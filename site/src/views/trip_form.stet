@@ -1,8 +1,20 @@
 // The form for saying how long a trip between two towns really takes.
+import icons { Icon }
 import widgets/dialog
 import ../plan
 import ../rules/travel { TripMinutes }
 import ../rules/wording
+
+pub view TripButton(from: Text, to: Text, ...button) {
+  <button
+    class="ghost icon small"
+    aria-label="Set the time from {from} to {to}"
+    data-tip="Set the travel time"
+    ...
+  >
+    <Icon name={icons.pencil}/>
+  </button>
+}
 
 pub view TripForm(from: Text, to: Text, on.close) {
   // Another tab may put other towns on this leg, but what's typed is for the ones that it opened

@@ -151,8 +151,4 @@ proof fn timed_stops_are_linked(stops: [Hearing], known: [KnownTrip], a: Hearing
       a.comes_before(between) and between.comes_before(b) and is_timed(between, b, known)
     }
   }
-
-  if stops.find(a) is some(from) and stops.find(b) is some(to) and from < to {
-    prove every at in from + 1..to { a.comes_before(stops[at]) and stops[at].comes_before(b) }
-  }
 }

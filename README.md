@@ -7,6 +7,12 @@ A staffing page for a tour of public hearings in South Africa. It checks that ev
     stet prove
     stet release        # writes site/dist, for a host that answers every address with index.html
 
+## Open questions for the owner
+
+- **Should someone be counted across a trip that nobody has timed?** Today they are, with a warning on that hearing and beside the notice. So a misspelt "Polokwani", two hours after Cape Town, still advertises their language. A later hearing that's timed from there is called ready, though it rests on the same trip. The alternative is to hold the language back until the trip is timed.
+- **Can a tour visit two towns of one name,** such as the two Middelburgs? Today they're one town, with no travel between them and no warning, unless they're typed differently. The alternative is to ask for a province.
+- **Should the page offer a saved tour that it can't read as a download?** Today it says so and shows the example. At the next change the message goes, and the old text is kept only in the browser's storage, as "tour.unread".
+
 ## Using it
 
 It opens on an example that has a few things to mend. **File** starts a tour of your own.
@@ -67,6 +73,7 @@ These hold for every tour, whenever the code gives an answer. They're proved of 
 **Changes**
 
 - Adding, replacing or removing an interpreter or a hearing, booking someone, taking them off and timing a trip each leave the rest of the roster, the hearings and the times alone. Someone new is on no team, and nor is someone who's removed. What the forms pass to these is only tested.
+- A revision of a hearing or an interpreter is made if they're still as its form found them, and otherwise changes nothing.
 - No two interpreters share an id, and nor do two hearings.
 
 ## What's checked as it runs
@@ -79,7 +86,7 @@ These hold for every tour, whenever the code gives an answer. They're proved of 
 - That the search finds the best use of a team, in the order given above, so that no language is held back needlessly. One moment is compared with trying every assignment on random teams of six, and a whole hearing on teams of up to five. On teams of up to 14, other languages are tested never to keep a speaker from the chair, or the most pressing language off the notice.
 - The flags about paths and people, which are compared with a plain model on random teams. The warnings about an unchecked trip and about a hearing with no languages of its own are tested by example.
 - The wording, the ranking of whom to book, the team sheets and the notice's text.
-- Everything that the page draws, saves and undoes. The languages that each screen offers are compared with trying every assignment, on eight random tours. The page tests also use two tabs at once, damaged files, a phone's screen, random clicks, and a month of hearings.
+- Everything that the page draws, saves and undoes. The languages that each screen offers are compared with trying every assignment, on eight random tours. Every job is read back from the team sheets, on teams with up to all of the languages. The page tests also use two tabs at once, damaged files, a phone's screen, random clicks, and a month of hearings.
 - That the printed notice has none of the coordinator's cautions, and that the sheets are printed whole. Where the pages break was only checked by hand.
 
 ## The code

@@ -73,7 +73,7 @@ These hold for every tour, whenever the code gives an answer. They're proved of 
 **Changes**
 
 - Adding, replacing or removing an interpreter or a hearing, booking someone, taking them off and timing a trip each leave the rest of the roster, the hearings and the times alone. Someone new is on no team, and nor is someone who's removed. What the forms pass to these is only tested.
-- A revision of a hearing or an interpreter is made if they're still as its form found them, and otherwise changes nothing.
+- A revision of a hearing or an interpreter is made if they're still as its form found them, and otherwise changes nothing. Which of a hearing's details that covers is only tested.
 - No two interpreters share an id, and nor do two hearings.
 
 ## What's checked as it runs

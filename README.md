@@ -7,12 +7,6 @@ A staffing page for a tour of public hearings in South Africa. It checks that ev
     stet prove
     stet release        # writes site/dist, for a host that answers every address with index.html
 
-## Open questions for the owner
-
-- **Should someone be counted across a trip that nobody has timed?** Today they are, with a warning on that hearing and beside the notice. So a misspelt "Polokwani", two hours after Cape Town, still advertises their language. A later hearing that's timed from there is called ready, though it rests on the same trip. The alternative is to hold the language back until the trip is timed.
-- **Can a tour visit two towns of one name,** such as the two Middelburgs? Today they're one town, with no travel between them and no warning, unless they're typed differently. The alternative is to ask for a province.
-- **Should the page offer a saved tour that it can't read as a download?** Today it says so and shows the example. At the next change the message goes, and the old text is kept only in the browser's storage, as "tour.unread".
-
 ## Using it
 
 It opens on an example that has a few things to mend. **File** starts a tour of your own.
@@ -32,6 +26,20 @@ From the brief:
 - A language is advertised only if it can be carried both to and from the chair's language within the allowed relays.
 - No interpreter is counted for two outputs at the same moment.
 
+From the owner's answers, these must always hold:
+
+- No hearing is called ready while anyone counted there has made a trip of unknown length, to it or earlier on the tour.
+- Whoever is counted at two hearings in a row, at different named venues, has at least an hour between them.
+- The latest saved tour that couldn't be read can be downloaded until the coordinator discards it.
+
+In detail:
+
+- **An untimed trip still counts, but its warning follows the people.** Once someone has come to a hearing by a trip of unknown length, every later hearing at which they're counted warns of that earlier trip, until it's timed. The warning has a button to time it, and is beside the notice too, but never on the printed notice. A trip to a hearing at which the person isn't counted wasn't made, and passes nothing on.
+- **A hearing warns of one earlier trip at most,** and of none if it already warns of an unchecked trip to itself. It names the trip that arrives at the earliest hearing, and of those, the one that leaves the earliest. The page takes a trip to leave when its hearing ends, and settles ties by the order of the tour's list.
+- **One name is one town.** The page can't tell two Middelburgs apart, unless a province is added to one's name. A hearing's form says so when another hearing is in its town, and still saves.
+- **Another venue takes an hour.** If two hearings in one town name different venues, the later must start at least 60 minutes after the earlier ends, at any time of day. With less, someone who's booked for both is counted only at the earlier, even if they have a hearing with no venue in between. Venues are compared as towns are, and the same venue, or a blank one, needs no time. The drive across town isn't checked.
+- **A saved tour that can't be read** has a message on every screen, through changes and reloads, which is never printed. **Download it** gives the saved text, exactly. **Discard it** asks first, ends the message for good, and leaves the open tour alone. Only the latest such tour is kept.
+
 Where the brief is silent, the page decides as follows.
 
 - **A moment** is while one language has the floor. So one person can work English → isiZulu and isiZulu → English, but can't give both isiZulu and isiXhosa while the chair speaks, or be both halves of a relay.
@@ -39,7 +47,7 @@ Where the brief is silent, the page decides as follows.
 - **A relief partner** can give the same output, and has no other job at that moment. Working alone is a warning, and doesn't stop a language from being advertised. Where partners follow different sources, the longer path counts.
 - **When there aren't enough people,** reaching the chair comes first, and then the town's languages in the hearing's order. While the chair speaks, languages that can answer go ahead of those that can't. After that the page avoids long relays, then finds relief, and last avoids any relay.
 - **Someone who's booked for two hearings** that overlap, or are too far apart, is counted only at the earlier. Each booking is checked against the last hearing that they attend before it. If that trip's length is unknown, it's also checked against the last one from which the length is known.
-- **Travel** is between 05:00 and 21:00, and ends an hour before the hearing. None is needed within a town. A road is guessed to be a quarter longer than the straight line, at 80 km/h, unless a time has been entered. The towns' positions are approximate. A trip to a town that isn't on the map is a warning until it's timed, and those who make it are still counted, unless that second check rules them out.
+- **Travel** is between 05:00 and 21:00, and ends an hour before the hearing. None is counted within a town. A road is guessed to be a quarter longer than the straight line, at 80 km/h, unless a time has been entered. The towns' positions are approximate. A trip to a town that isn't on the map is a warning until it's timed, and those who make it are still counted, unless that second check rules them out.
 - **A hearing that lists only the chair's language** gets a warning, since the town's may have been forgotten.
 - **The languages** are the twelve official ones, with Khoekhoegowab, chiShona and Portuguese. Another is a row in site/src/rules/language.stet, and a colour in site/style.css.
 

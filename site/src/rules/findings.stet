@@ -2,6 +2,7 @@
 import ./coverage { Coverage }
 import ./hearing { Hearing }
 import ./interpreter { Direction, Interpreter }
+import ./itinerary { Trip }
 import ./language { Language }
 import ./link { chain_to, link }
 import ./routing { Routing }
@@ -19,6 +20,7 @@ pub type Finding =
   | long_relay(chain: List<Language>)
   | no_relief(person: Interpreter, alone_in: List<Direction>)
   | unchecked_trip(from: Text)
+  | unchecked_earlier_trip(from: Text, to: Text)
   | no_needs  // It more likely means that they were forgotten than that there are none.
   | idle(Interpreter)
 
@@ -26,17 +28,19 @@ pub type Severity = problem | warning | note
 
 pub fn Finding.severity(self) -> Severity {
   match self {
-    :long_relay(_) | :no_relief(_, _) | :unchecked_trip(_) | :no_needs => :warning
+    :long_relay(_) | :no_relief(_, _) | :no_needs => :warning
+    :unchecked_trip(_) | :unchecked_earlier_trip(_, _) => :warning
     :idle(_) => :note
     else => :problem
   }
 }
 
-// The town that a trip starts from, if entering that trip's time might mend this.
-pub fn Finding.trip_to_time(self) -> Text? {
+// The two towns of a trip, if entering its time might mend this at a hearing in `town`.
+pub fn Finding.trip_to_time(self, town: Text) -> (Text, Text)? {
   match self {
-    :absent(_, held_by, trip) if trip.verdict == :too_far => held_by.town
-    :unchecked_trip(from) => from
+    :absent(_, held_by, trip) if trip.verdict == :too_far => (held_by.town, town)
+    :unchecked_trip(from) => (from, town)
+    :unchecked_earlier_trip(from, to) => (from, to)
     else => none
   }
 }
@@ -87,7 +91,7 @@ fn about_travel(tour: Tour, hearing: Hearing) -> List<Finding> {
     has_problem(result) or staffing.everyone_gets_to(tour, hearing)
   }
 
-  var found = List<Finding>()
+  var found = List<Finding>(), untimed = List<Trip>()
   booked = staffing.booked_for(tour, hearing)
   for at, person in booked {
     invariant has_problem(found) or not tour.hearings.has(hearing) or every done in booked[..at] {
@@ -105,9 +109,23 @@ fn about_travel(tour: Tour, hearing: Hearing) -> List<Finding> {
         and not found.has(:unchecked_trip(last.town)) {
       found.push(:unchecked_trip(last.town))
     }
+
+    if plan.attended.has(hearing) { untimed += plan.untimed_trips(tour.trips) }
+  }
+
+  if not found.any(it => it is :unchecked_trip(_))
+      and first_before(untimed, hearing) is some(trip) {
+    found.push(:unchecked_earlier_trip(trip.from.town, trip.to.town))
   }
 
   found
+}
+
+// Of the trips to hearings before this one, the first to arrive, and of those the first to leave.
+fn first_before(trips: [Trip], hearing: Hearing) -> Trip? {
+  trips
+    .filter(it => it.to.start() < hearing.start())
+    .min_by(it => [it.to.start(), it.to.id, it.from.end(), it.from.start(), it.from.id])
 }
 
 // A language that nobody works into, or from, breaks a whole set of paths, but is one thing to

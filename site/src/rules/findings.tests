@@ -4,7 +4,7 @@ import random
 import ./coverage { cover }
 import ./model
 import ./routing { Relays }
-import ./samples { directions, hearing_in }
+import ./samples { directions, give_to, hearing_in, zulu_tour }
 
 // The fewest interpreters in a row who join two languages, if nobody had anything else to do.
 fn fewest_steps(team: [Interpreter], from: Language, to: Language) -> Int? {
@@ -106,7 +106,7 @@ test "each person is flagged for just the jobs that they do alone, or for having
   }
 }
 
-test "a trip of unknown length is flagged once, and only for someone who makes it" {
+test "a trip of unknown length is flagged once a hearing, and only for someone who makes it" {
   var tour = Tour("Test")
   pair = ["Thandi", "Sipho"].map(name => tour.add_interpreter(name, directions("english=zulu")))
   for (town, day, team) in [
@@ -119,5 +119,82 @@ test "a trip of unknown length is flagged once, and only for someone who makes i
   }
 
   expect tour.hearings.map(hearing => about_travel(tour, hearing))
-    == [[], [], [:unchecked_trip("Elim")], []]
+    == [[], [], [:unchecked_trip("Elim")], [:unchecked_earlier_trip("Elim", "Giyani")]]
+}
+
+fn earlier_trips(tour: Tour, hearing: Hearing) -> List<Text> {
+  about_travel(tour, hearing).filter_map(finding => match finding {
+    :unchecked_earlier_trip(from, to) => "{from} to {to}"
+    else => none
+  })
+}
+
+test "an untimed trip to a hearing that's missed passes nothing on" {
+  tour = zulu_tour([
+    hearing_in("Giyani", 1, 9, 12),
+    hearing_in("Elim", 1, 13, 15),
+    hearing_in("Musina", 3, 9, 12),
+  ])
+  expect staffing.present_at(tour, tour.hearings[1]) == []
+  expect about_travel(tour, tour.hearings[2]) == []
+}
+
+test "of two untimed trips to one hearing, the one that leaves first is named" {
+  (ends, named) = each((11, "Musina to Elim"), (12, "Giyani to Elim"), (13, "Giyani to Elim"))
+  var tour = zulu_tour([
+    hearing_in("Elim", 3, 9, 12),
+    hearing_in("Elim", 2, 9, 12),
+    hearing_in("Musina", 1, 10, ends),
+    hearing_in("Giyani", 1, 9, 12),
+  ])
+  give_to(edit tour, "Musina", ["Anna"])
+  give_to(edit tour, "Giyani", ["Ben"])
+  expect earlier_trips(tour, tour.hearings[0]) == [named]
+}
+
+// Tries each pair of hearings before `stops[here]`, going only by who's counted at each.
+fn earlier_trips_due(tour: Tour, stops: [Hearing], here: Int) -> List<Text> {
+  counted = stops.map(stop => staffing.present_at(tour, stop))
+  for to in 0..here {
+    var first: Hearing? = none
+    for from in 0..to {
+      is_made = counted[here].any(person => {
+        counted[to].has(person) and counted[..to].find_last_where(it => it.has(person)) == from
+      })
+
+      length = travel.length_between(stops[from].town, stops[to].town, tour.trips)
+      if not is_made or length != :unknown { continue }
+      if first is some(other) and other.end() <= stops[from].end() { continue }
+      first = stops[from]
+    }
+
+    if first is some(origin) { return ["{origin.town} to {stops[to].town}"] }
+  }
+
+  []
+}
+
+test "each hearing warns of just the earlier trip that it's due, however the teams crisscross" (
+  seed: u64,
+) {
+  var rng = random.new(seed), tour = zulu_tour([])
+  places = ["Giyani", "Musina", "Polokwane", "Cape Town", "Elim", "Hamburg"]
+  for _ in 0..8 {
+    starts = 8 + 2 * rng.below(4)
+    tour.add_hearing(Hearing {
+      ..hearing_in(places[rng.below(6)], 1 + rng.below(5), starts, starts + 1 + rng.below(4)),
+      team: tour.interpreters.map(it => it.id).filter(_ => rng.below(2) == 0),
+    })
+  }
+
+  for _ in 0..4 {
+    tour.set_trip(places[rng.below(4)], places[4 + rng.below(2)], 180)
+  }
+
+  stops = tour.hearings.sorted_by(it => (it.date, it.starts, it.id))
+  for here, stop in stops {
+    has_its_own = about_travel(tour, stop).any(it => it is :unchecked_trip(_))
+    expect earlier_trips(tour, stop)
+      == if has_its_own { [] } else { earlier_trips_due(tour, stops, here) }
+  }
 }

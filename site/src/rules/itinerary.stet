@@ -5,6 +5,9 @@ import ./travel { KnownTrip, can_go_on, is_timed, journey }
 // A booking that can't be kept, and the earlier hearing that's in its way.
 pub data Missed { hearing: Hearing, held_by: Hearing }
 
+// The way from one hearing that someone attends to their next.
+pub data Trip { from: Hearing, to: Hearing }
+
 pub data Itinerary { attended: List<Hearing> = [], missed: List<Missed> = [] }
 
 // When two bookings clash, the earlier one is kept.
@@ -140,4 +143,15 @@ pub fn Itinerary.origins(self, hearing: Hearing, known: [KnownTrip]) -> List<Hea
   stops = @attended.filter(stop => stop.start() <= last.start())
   timed = stops[last_timed(stops, hearing, known) else return [last]]
   if timed == last { [last] } else { [timed, last] }
+}
+
+// The trips of unknown length that they make, over the whole tour.
+pub fn Itinerary.untimed_trips(self, known: [KnownTrip]) -> List<Trip> {
+  var trips = List<Trip>()
+  for next in 1..@attended.size {
+    (from, to) = (@attended[next - 1], @attended[next])
+    if journey(from, to, known).length == :unknown { trips.push(Trip { from, to }) }
+  }
+
+  trips
 }

@@ -31,7 +31,9 @@ pub fn cautions(review: Review) -> List<Text> {
   }
 
   for finding in review.findings {
-    if finding is :unchecked_trip(_) | :no_needs { lines.push("{wording.headline(finding)}.") }
+    if finding is :unchecked_trip(_) | :unchecked_earlier_trip(_, _) | :no_needs {
+      lines.push("{wording.headline(finding)}.")
+    }
   }
 
   lines

@@ -81,3 +81,25 @@ pub fn review_of(skills: [Str], needs: [Language], relays: Relays = 1) -> Review
   tour.add_hearing(Hearing { ..hearing_in("Giyani", 1, 9, 13), needs, relays, team })
   review(tour, tour.hearings[0])
 }
+
+// Each of these needs isiZulu, which everyone works. Anna and Ben are booked for them all, and Cleo
+// and Dumi for none.
+pub fn zulu_tour(hearings: [Hearing]) -> Tour {
+  var tour = Tour("Test")
+  people = ["Anna", "Ben", "Cleo", "Dumi"].map(
+    name => tour.add_interpreter(name, directions("english=zulu"))
+  )
+  for hearing in hearings {
+    tour.add_hearing(Hearing { ..hearing, needs: [:zulu], team: people[..2] })
+  }
+
+  tour
+}
+
+// Makes these people the whole team of each hearing in that town.
+pub fn give_to(edit tour: Tour, town: Str, names: [Str]) {
+  team = tour.interpreters.filter(it => names.has(it.name)).map(it => it.id)
+  for hearing in tour.hearings.filter(it => it.town == town) {
+    tour.replace_hearing(Hearing { ..hearing, team })
+  }
+}

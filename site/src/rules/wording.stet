@@ -120,6 +120,7 @@ pub fn headline(finding: Finding) -> Text {
     :long_relay(languages) => "Long relay {from_and_to(languages)}"
     :no_relief(person, _) => "{person.name} has no relief partner"
     :unchecked_trip(from) => "The trip from {from} hasn't been checked"
+    :unchecked_earlier_trip(from, to) => "The earlier trip from {from} to {to} hasn't been checked"
     :no_needs => "Only the chair's language is listed"
     :idle(person) => "{person.name} has nothing to interpret"
   }
@@ -138,6 +139,8 @@ pub fn explanation(finding: Finding) -> Text {
     :long_relay(languages) => "It takes 3 interpreters in a row, {via(languages)}."
     :no_relief(_, alone_in) => "Works {joined(alone_in.map(direction))} alone."
     :unchecked_trip(_) => "One of the towns isn't on the map. Enter how long the trip takes."
+    :unchecked_earlier_trip(_, _) =>
+      "Someone who's counted here makes that trip first. Enter how long it takes."
     :no_needs => "Edit the hearing to add the languages that the town needs."
     :idle(_) => "None of their directions is used here, so they could be freed."
   }

@@ -5,7 +5,7 @@ import ../rules/wording
 import ./trip_form { TripForm }
 
 pub view FindingsList(found: List<Finding>, town: Text) {
-  var timing_from: Text? = none
+  var timing: (Text, Text)? = none
 
   if found.all(finding => finding.severity() == :note) {
     <p class="all-clear">
@@ -24,8 +24,8 @@ pub view FindingsList(found: List<Finding>, town: Text) {
         <div>
           <strong>{wording.headline(finding)}</strong>
           <p>{wording.explanation(finding)}</p>
-          if finding.trip_to_time() is some(from) {
-            <button class="link screen-only" on.click={@timing_from = from}>
+          if finding.trip_to_time(town) is some(towns) {
+            <button class="link screen-only" on.click={@timing = towns}>
               "Enter the travel time"
             </button>
           }
@@ -33,7 +33,7 @@ pub view FindingsList(found: List<Finding>, town: Text) {
       </li>
     }
   </ul>
-  if @timing_from is some(from) {
-    <TripForm key={from} from={from} to={town} on.close={@timing_from = none}/>
+  if @timing is some((from, to)) {
+    <TripForm key="{from} to {to}" from={from} to={to} on.close={@timing = none}/>
   }
 }

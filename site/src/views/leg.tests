@@ -97,7 +97,8 @@ test "someone who's too far away beyond an untimed stop isn't going on, until th
   tab.click(css(".findings [data-severity=warning] button"))
   tab.type("Hours", "5")
   tab.click("Save time")
-  expect tab.texts(css(".findings strong")) == ["Thandi has no relief partner"]
+  expect tab.texts(css(".findings strong"))
+    == ["The earlier trip from Musina to Elim hasn't been checked", "Thandi has no relief partner"]
 }
 
 test "a trip that's too long can be timed from the hearing that it spoils" {

@@ -43,6 +43,16 @@ pub fn hearing_in(town: Str, day: Int, from: Int, to: Int, id: Int = 0) -> Heari
   }
 }
 
+// A hearing in Johannesburg on 1 March 2027, between two times such as 1259 for 12:59.
+pub fn hearing_at(venue: Str, from: Int, to: Int) -> Hearing {
+  Hearing {
+    ..hearing_in("Johannesburg", 1, 9, 12),
+    venue,
+    starts: time.TimeOfDay.of(from / 100, from % 100, 0) else panic("that isn't a time"),
+    ends: time.TimeOfDay.of(to / 100, to % 100, 0) else panic("that isn't a time"),
+  }
+}
+
 // Two hearings, in which nothing is left at its default. Thandi takes 3 h 5 min between them.
 pub fn unusual_tour() -> Tour {
   var tour = Tour("Unusual")

@@ -102,6 +102,19 @@ proof fn daytime_adds_up(from: Int, to: Int) {
   if from < to { daytime_adds_up(from, to - 1) }
 }
 
+// Venues are compared as towns are, and a blank one could be any hall.
+fn changes_venue(earlier: Hearing, later: Hearing) -> Bool {
+  claim result == name_different_venues(earlier, later)
+
+  not towns.is_same(earlier.venue, later.venue)
+    and not towns.is_same(earlier.venue, "")
+    and not towns.is_same(later.venue, "")
+}
+
+pub spec fn name_different_venues(a: Hearing, b: Hearing) -> Bool {
+  not (are_one_town(a.venue, "") or are_one_town(b.venue, "") or are_one_town(a.venue, b.venue))
+}
+
 // Whether the trip's length is known, from the map or from a time that was entered.
 pub spec fn is_timed(earlier: Hearing, later: Hearing, known: [KnownTrip]) -> Bool {
   opaque
@@ -115,7 +128,7 @@ pub spec fn is_timed(earlier: Hearing, later: Hearing, known: [KnownTrip]) -> Bo
 // the benefit of the doubt, if there's any time for it at all.
 pub spec fn can_go_on(earlier: Hearing, later: Hearing, known: [KnownTrip]) -> Bool {
   earlier.end() <= later.start() and match length_between(earlier.town, later.town, known) {
-    :same_town => true
+    :same_town => not name_different_venues(earlier, later) or earlier.end() + 60 <= later.start()
     :entered(minutes) | :estimated(minutes) => minutes <= time_to_travel(earlier, later)
     :unknown => time_to_travel(earlier, later) > 0
   }
@@ -125,11 +138,13 @@ pub type Verdict =
   | in_time
   | unchecked  // Nobody has said how long the trip takes, and it can't be estimated.
   | too_far
+  | too_soon  // It's in the same town, but there's no time to set up in another venue.
   | overlapping
 
-pub data Journey { length: Length, available: Int, verdict: Verdict }
+// `changeover` is all the minutes between two hearings, if they're at different venues in one town.
+pub data Journey { length: Length, available: Int, changeover: Int?, verdict: Verdict }
 
-pub fn Journey.is_ruled_out(self) -> Bool { @verdict is :too_far | :overlapping }
+pub fn Journey.is_ruled_out(self) -> Bool { @verdict is :too_far | :too_soon | :overlapping }
 
 pub fn journey(earlier: Hearing, later: Hearing, known: [KnownTrip]) -> Journey {
   claim (result.verdict == :overlapping) == (later.start() < earlier.end())
@@ -145,6 +160,7 @@ pub fn journey(earlier: Hearing, later: Hearing, known: [KnownTrip]) -> Journey 
   claim result.length == length_between(earlier.town, later.town, known)
   claim result.available == time_to_travel(earlier, later)
   claim (result.length != :unknown) == is_timed(earlier, later, known)
+  claim if result.changeover is some(minutes) { earlier.end() + minutes == later.start() }
 
   // Nobody who's said to be in time would have to leave early, or arrive too late to set up.
   claim if result.verdict == :in_time and result.length != :same_town {
@@ -154,12 +170,15 @@ pub fn journey(earlier: Hearing, later: Hearing, known: [KnownTrip]) -> Journey 
 
   length = length_between(earlier.town, later.town, known)
   available = minutes_available(earlier, later)
-  if later.start() < earlier.end() { return Journey { length, available, verdict: :overlapping } }
+  gap = later.start() - earlier.end()
+  changeover: Int? = if length == :same_town and changes_venue(earlier, later) { gap } else { none }
 
   verdict: Verdict = match length.minutes() {
+    _ if gap < 0 => :overlapping
+    _ if changeover is not none and gap < setup_minutes => :too_soon
     some(minutes) => if minutes <= available { :in_time } else { :too_far }
     none => if available > 0 { :unchecked } else { :too_far }
   }
 
-  Journey { length, available, verdict }
+  Journey { length, available, changeover, verdict }
 }

@@ -1,5 +1,5 @@
 import time
-import ./samples { hearing_in }
+import ./samples { hearing_at, hearing_in }
 
 fn verdict(earlier: Hearing, later: Hearing, minutes: TripMinutes) -> Verdict {
   journey(earlier, later, [KnownTrip { from: earlier.town, to: later.town, minutes }]).verdict
@@ -57,4 +57,25 @@ test "a trip of unknown length is unchecked, unless there's no time for any trip
   morning = hearing_in("Giyani", 1, 9, 12)
   expect journey(morning, hearing_in("Elim", 2, 9, 12), []).verdict == :unchecked
   expect journey(morning, hearing_in("Elim", 1, 13, 15), []).verdict == :too_far
+}
+
+test "another venue needs an hour, at any time of day" {
+  hour = each(2, 12, 21) * 100
+  first = hearing_at("City Hall", hour - 100, hour)
+  verdicts = [-41, 0, 59, 100].map(after => journey(first, hearing_at("Library", hour + after, 2300), []).verdict)
+  expect verdicts == [:overlapping, :too_soon, :too_soon, :in_time]
+}
+
+test "the hour for another venue may run past midnight" {
+  next = Hearing { ..hearing_at("Library", 30, 200), date: hearing_in("", 2, 9, 12).date }
+  expect journey(hearing_at("City Hall", 2000, 2330), next, []).verdict == :in_time
+  expect journey(hearing_at("City Hall", 2000, 2331), next, []).verdict == :too_soon
+}
+
+test "the same venue, or a blank one, needs no time" {
+  venue = each("City Hall", " city HALL ", "", "  ")
+  for (first, second) in [(venue, "City Hall"), ("City Hall", venue)] {
+    trip = journey(hearing_at(first, 900, 1200), hearing_at(second, 1200, 1500), [])
+    expect trip.verdict == :in_time and trip.changeover is none
+  }
 }

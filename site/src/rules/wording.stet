@@ -35,6 +35,9 @@ pub fn duration(minutes: Int) -> Text {
 
 pub fn trip(leg: Journey) -> Text {
   if leg.verdict == :overlapping { return "These two overlap" }
+  if leg.changeover is some(minutes) {
+    return "Another venue needs an hour to set up, with {duration(minutes)} to do it in"
+  }
 
   allowed = "with {duration(leg.available)} to do it in"
   match leg.length {
@@ -149,6 +152,11 @@ pub fn explanation(finding: Finding) -> Text {
 fn obstacle(held_by: Hearing, leg: Journey) -> Text {
   if leg.verdict == :overlapping {
     return "They're in {held_by.town} until {clock(held_by.ends)}"
+  }
+
+  if leg.verdict == :too_soon {
+    until = clock(held_by.ends)
+    return "They're at {held_by.venue} until {until}, and another venue needs an hour to set up"
   }
 
   minutes = leg.length.minutes() else return "There's no time to travel from {held_by.town}"

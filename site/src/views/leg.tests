@@ -1,8 +1,8 @@
 import json
 import random
-import test_tabs { css, open_tab, role }
+import test_tabs { BrowserTab, css, open_tab, role }
 import ../rules/hearing { Hearing }
-import ../rules/samples { directions, hearing_in }
+import ../rules/samples { directions, hearing_at, hearing_in, zulu_tour }
 import ../rules/staffing
 import ../rules/tour { Tour }
 import ../rules/travel { TripMinutes }
@@ -168,4 +168,54 @@ test "any time that decides who's counted can be changed, however the teams cris
   }
 
   expect deciding == []
+}
+
+fn after_city_hall(venue: Str, starts: Int) -> BrowserTab {
+  tour = zulu_tour([hearing_at("City Hall", 900, 1200), hearing_at(venue, starts, 1500)])
+  tab = open_tab("/")
+  tab.store(:local, "tour", json.encode(tour))
+  tab
+}
+
+test "with 59 minutes before another venue, every screen says that the team can't make it" {
+  tab = after_city_hall("Alexandra Sports Centre", 1259)
+  trip = "Another venue needs an hour to set up, with 59 min to do it in"
+  expect tab.texts(css(".leg.blocked p")) == ["{trip} · 2 can't make it"]
+  expect tab.texts(css(".language:not(.withheld)")) == ["English", "isiZulu", "English"]
+
+  // No travel time would mend it, so none is asked for.
+  expect tab.count(css(".leg button")) == 0
+  tab.click(css(".stop[data-status=has_problems] a"))
+  expect tab.count(css(".findings button, .arrivals button")) == 0
+  expect tab.texts(css(".arrivals small")) == [trip]
+  expect tab.texts(css(".findings strong"))[..2] == ["Anna can't be here", "Ben can't be here"]
+  expect tab.texts(css(".findings p"))[0]
+    == "They're at City Hall until 12:00, and another venue needs an hour to set up, so they aren't counted."
+
+  tab.click("Take Anna off the team")
+  tab.click("Book an interpreter")
+  expect tab.texts(css(".prospects .warning")) == ["Can't get here from Johannesburg"]
+  tab.click("Book Cleo")
+  tab.click("Done")
+  tab.click(css(".others a:first-child"))
+  tab.click("Book an interpreter")
+  expect tab.texts(css(".prospects .danger")) == ["Would miss Johannesburg"]
+
+  tab.visit("/sheets?by=interpreter")
+  expect tab.texts(css(".call > .muted")) == ["After Johannesburg: {trip}."]
+}
+
+test "both hearings are ready with an hour between venues, or with no change of venue" {
+  (venue, starts, trip) = each(
+    (
+      "Alexandra Sports Centre",
+      1300,
+      "Another venue needs an hour to set up, with 1 h to do it in",
+    ),
+    ("city hall", 1200, "Same town"),
+    ("", 1200, "Same town"),
+  )
+  tab = after_city_hall(venue, starts)
+  expect tab.texts(css(".stop .badge")) == ["Ready", "Ready"]
+  expect tab.texts(css(".leg p")) == ["{trip} · 2 going on"]
 }

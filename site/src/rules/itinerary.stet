@@ -1,6 +1,6 @@
 // Which of the hearings that someone is booked for they can really be at.
 import ./hearing { Hearing, in_order, is_in_order }
-import ./travel { KnownTrip, can_go_on, is_timed, journey }
+import ./travel { KnownTrip, can_go_on, is_timed, is_too_soon, journey, setup_minutes }
 
 // A booking that can't be kept, and the earlier hearing that's in its way.
 pub data Missed { hearing: Hearing, held_by: Hearing }
@@ -32,11 +32,12 @@ pub fn itinerary(bookings: [Hearing], known: [KnownTrip]) -> Itinerary {
       and not can_go_on(missed.held_by, missed.hearing, known)
   }
 
-  // That reason is an earlier hearing, and they attend none since from which the trip is timed.
+  // That reason is an earlier hearing. Unless it's another venue within the hour, they attend none
+  // since from which the trip is timed.
   claim every missed in result.missed {
     not missed.hearing.comes_before(missed.held_by) and every kept in result.attended {
       if missed.held_by.comes_before(kept) and kept.comes_before(missed.hearing) {
-        not is_timed(kept, missed.hearing, known)
+        not is_timed(kept, missed.hearing, known) or is_too_soon(missed.held_by, missed.hearing)
       }
     }
   }
@@ -68,7 +69,7 @@ fn obstacle(stops: [Hearing], hearing: Hearing, known: [KnownTrip]) -> Hearing? 
   claim if result is some(held_by) {
     not can_go_on(held_by, hearing, known) and any at in 0..stops.size {
       stops[at] == held_by
-        and every later in at + 1..stops.size { not is_timed(stops[later], hearing, known) }
+        and (is_too_soon(held_by, hearing) or every later in at + 1..stops.size { not is_timed(stops[later], hearing, known) })
     }
   }
 
@@ -81,10 +82,19 @@ fn obstacle(stops: [Hearing], hearing: Hearing, known: [KnownTrip]) -> Hearing? 
 
   last = try stops.last()
   if journey(last, hearing, known).is_ruled_out() { return last }
+  if other_venue(stops, hearing, known) is some(hall) { return hall }
 
   // A trip that isn't timed could be hiding any distance, so this looks back past it.
   timed = stops[try last_timed(stops, hearing, known)]
   if journey(timed, hearing, known).is_ruled_out() { timed } else { none }
+}
+
+// A stop at another venue that ends too late for this hearing. It needn't be the last stop, since
+// a short hearing with no venue may have followed it.
+fn other_venue(stops: [Hearing], hearing: Hearing, known: [KnownTrip]) -> Hearing? {
+  last = try stops.last()
+  if last.end() + setup_minutes <= hearing.start() { return none }
+  stops.last_where(stop => journey(stop, hearing, known).verdict == :too_soon)
 }
 
 // The position of the last stop from which the trip to this hearing is timed.
@@ -141,6 +151,7 @@ pub fn Itinerary.before(self, hearing: Hearing) -> Hearing? {
 pub fn Itinerary.origins(self, hearing: Hearing, known: [KnownTrip]) -> List<Hearing> {
   last = @before(hearing) else return []
   stops = @attended.filter(stop => stop.start() <= last.start())
+  if other_venue(stops, hearing, known) is some(hall) and hall != last { return [hall, last] }
   timed = stops[last_timed(stops, hearing, known) else return [last]]
   if timed == last { [last] } else { [timed, last] }
 }

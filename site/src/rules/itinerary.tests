@@ -1,4 +1,4 @@
-import ./samples { hearing_in }
+import ./samples { hearing_at, hearing_in }
 
 fn towns_attended(bookings: [Hearing]) -> List<Text> {
   itinerary(bookings, []).attended.map(hearing => hearing.town)
@@ -38,4 +38,13 @@ test "a trip of unknown length doesn't cost a booking" {
   bookings = [hearing_in("Musina", 1, 9, 16), hearing_in("Elim", 2, 9, 16)]
   expect towns_attended(bookings) == ["Musina", "Elim"]
   expect towns_attended([]) == []
+}
+
+test "a short hearing with no venue doesn't excuse the hour between two that name theirs" {
+  (hall, blank) = (hearing_at("City Hall", 900, 1200), hearing_at("", 1200, 1230))
+  library = hearing_at("Library", 1259, 1500)
+  plan = itinerary([hall, blank, library], [])
+  expect plan.missed == [Missed { hearing: library, held_by: hall }]
+  expect plan.origins(library, []) == [hall, blank]
+  expect itinerary([hall, blank, hearing_at("Library", 1300, 1500)], []).missed == []
 }

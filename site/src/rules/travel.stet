@@ -115,6 +115,15 @@ pub spec fn name_different_venues(a: Hearing, b: Hearing) -> Bool {
   not (are_one_town(a.venue, "") or are_one_town(b.venue, "") or are_one_town(a.venue, b.venue))
 }
 
+// Whether the later hearing is at another venue in the same town, within an hour of the earlier.
+pub spec fn is_too_soon(earlier: Hearing, later: Hearing) -> Bool {
+  opaque
+
+  are_one_town(earlier.town, later.town)
+    and name_different_venues(earlier, later)
+    and earlier.end() <= later.start() < earlier.end() + 60
+}
+
 // Whether the trip's length is known, from the map or from a time that was entered.
 pub spec fn is_timed(earlier: Hearing, later: Hearing, known: [KnownTrip]) -> Bool {
   opaque
@@ -148,6 +157,7 @@ pub fn Journey.is_ruled_out(self) -> Bool { @verdict is :too_far | :too_soon | :
 
 pub fn journey(earlier: Hearing, later: Hearing, known: [KnownTrip]) -> Journey {
   claim (result.verdict == :overlapping) == (later.start() < earlier.end())
+  claim (result.verdict == :too_soon) == is_too_soon(earlier, later)
   claim result.is_ruled_out() == not can_go_on(earlier, later, known)
 
   // A trip is only left unchecked if its length is unknown, and then it's never called in time.

@@ -58,7 +58,7 @@ pub view HearingForm(existing: Hearing?, on.close) {
     <h2>{title}</h2>
     <form on.submit={submit()}>
       <div class="fields">
-        <TownField town={edit @town}/>
+        <TownField town={edit @town} hearing_id={existing?.id}/>
         <label>"Venue" <input value={edit @venue}/></label>
       </div>
       <div class="fields">
@@ -89,9 +89,12 @@ fn next_free_day() -> time.Date? {
   last.plus_days(1)
 }
 
-view TownField(edit town: Text) {
+view TownField(edit town: Text, hearing_id: Int?) {
   live matches =
     towns.all.filter(it => text_search.contains("{it.name} {it.province}", @town.trim()))
+  live namesake = plan.tour.hearings.first_where(
+    it => it.id != hearing_id and towns.is_same(it.town, wording.tidy(@town))
+  )
 
   <div class="field">
     <label for="town">"Town"</label>
@@ -110,6 +113,11 @@ view TownField(edit town: Text) {
     </combobox.Combobox>
     if not @town.is_blank() and @matches.is_empty() {
       <small class="muted">"It isn't on the map, so you'll enter its travel times."</small>
+    }
+    if @namesake is some(other) {
+      <small class="muted" role="status">
+        "Another hearing is in {other.town}. If this is a different town, add its province to the name."
+      </small>
     }
   </div>
 }

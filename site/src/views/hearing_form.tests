@@ -1,6 +1,6 @@
 import json
 import test_tabs { BrowserTab, css, open_tab, role }
-import ../rules/samples { unusual_tour }
+import ../rules/samples { hearing_in, unusual_tour, zulu_tour }
 
 with test_tabs
 
@@ -125,4 +125,42 @@ test "a hearing's chair can be changed, and what's advertised follows" {
   expect tab.texts(css("hgroup p"))
     == ["Old Library · Mon 1 March 2027, 08:45–11:55 · Chaired in English"]
   expect tab.texts(offered) == ["English"]
+}
+
+const middelburg_hint =
+  "Another hearing is in Middelburg. If this is a different town, add its province to the name."
+
+fn touring_middelburg() -> BrowserTab {
+  tab = open_tab("/")
+  tab.store(:local, "tour", json.encode(zulu_tour([hearing_in("Middelburg", 1, 10, 15)])))
+  tab
+}
+
+test "a town that another hearing is in gets a hint, and still saves" {
+  tab = touring_middelburg()
+  tab.click("Middelburg")
+  tab.click("Edit")
+  expect not tab.is_visible(middelburg_hint)
+
+  tab.visit("/")
+  tab.click(role(:button, "Add a hearing"))
+  tab.type("Town", "middelburg")
+  expect tab.is_visible(middelburg_hint)
+  tab.click("Save hearing")
+  expect tab.texts(css(".others a")) == ["Middelburg", "middelburg"]
+  tab.click("Edit")
+  expect tab.is_visible(middelburg_hint)
+}
+
+test "with its province, a name is another town, and the trip there is unchecked" {
+  tab = touring_middelburg()
+  tab.click(role(:button, "Add a hearing"))
+  tab.type("Town", "Middelburg, Eastern Cape")
+  expect not tab.has_text(css("dialog"), "Another hearing") and tab.value("Date") == "2027-03-02"
+  add_need(tab, "zulu")
+  for button in ["Save hearing", "Book an interpreter", "Book Anna", "Book Ben", "Done"] {
+    tab.press_in(button, "enter")
+  }
+
+  expect tab.texts(css(".findings strong")) == ["The trip from Middelburg hasn't been checked"]
 }

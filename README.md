@@ -38,7 +38,7 @@ In detail:
 - **A hearing warns of one earlier trip at most,** and of none if it already warns of an unchecked trip to itself. It names the trip that arrives at the earliest hearing, and of those, the one that leaves the earliest. The page takes a trip to leave when its hearing ends, and settles ties by the order of the tour's list.
 - **One name is one town.** The page can't tell two Middelburgs apart, unless a province is added to one's name. A hearing's form says so when another hearing is in its town, and still saves.
 - **Another venue takes an hour.** If two hearings in one town name different venues, the later must start at least 60 minutes after the earlier ends, at any time of day. With less, someone who's booked for both is counted only at the earlier, even if they have a hearing with no venue in between. Venues are compared as towns are, and the same venue, or a blank one, needs no time. The drive across town isn't checked.
-- **A saved tour that can't be read** has a message on every screen, through changes and reloads, which is never printed. **Download it** gives the saved text, exactly. **Discard it** asks first, ends the message for good, and leaves the open tour alone. Only the latest such tour is kept.
+- **A saved tour that can't be read** has a message on every screen, through changes and reloads, which is never printed. **Download it** gives the saved text, exactly. **Discard it** asks first, ends the message for good, and leaves the open tour alone. If there are several, the latest is offered, and discarding it erases them all.
 
 Where the brief is silent, the page decides as follows.
 

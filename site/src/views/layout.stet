@@ -7,6 +7,7 @@ import widgets/toasts
 import widgets/tooltips
 import ../plan
 import ./toolbar { Toolbar }
+import ./unread_message { UnreadMessage }
 
 type Shortcut = undo | redo
 
@@ -50,11 +51,7 @@ pub view Layout(children: view()) {
       <Toolbar/>
     </header>
     <main class="flow">
-      if plan.is_unreadable {
-        <p class="alert danger" role="alert">
-          "The tour that was saved in this browser can't be read, so this is the example."
-        </p>
-      }
+      <UnreadMessage/>
       children()
     </main>
     <dialog.ConfirmDialog/>

@@ -32,7 +32,9 @@ fn in_place_of_tour() -> Text? {
   if json.try_decode<Tour>(text) is none { text } else { none }
 }
 
-fn copy_key(number: Int) -> Text { if number == 1 { first_copy } else { "{first_copy}.{number}" } }
+fn copy_key(number: Int) -> Text {
+  if number == 1 { first_copy } else { "{first_copy}.{number}" }
+}
 
 fn copy_numbers() -> List<Int> {
   Storage.keys(:local).filter_map(key => {

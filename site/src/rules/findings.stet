@@ -57,6 +57,7 @@ pub spec fn has_flag(found: [Finding]) -> Bool {
 pub fn findings(tour: Tour, hearing: Hearing, coverage: Coverage) -> List<Finding> {
   claim has_problem(result) or coverage.carries_every_path()
   claim has_flag(result) or coverage.is_comfortable()
+  claim has_flag(result) or staffing.rests_on_timed_trips(tour, hearing)
   claim if tour.hearings.has(hearing) {
     has_problem(result) or staffing.everyone_gets_to(tour, hearing)
   }
@@ -83,10 +84,12 @@ pub fn findings(tour: Tour, hearing: Hearing, coverage: Coverage) -> List<Findin
   all = about_travel(tour, hearing) + dead_ends + paths + people
   prove has_problem(all) or coverage.carries_every_path()
   prove has_flag(all) or coverage.is_comfortable()
+  prove has_flag(all) or staffing.rests_on_timed_trips(tour, hearing)
   all.sorted_by(finding => Int(finding.severity()))
 }
 
 fn about_travel(tour: Tour, hearing: Hearing) -> List<Finding> {
+  claim has_flag(result) or staffing.rests_on_timed_trips(tour, hearing)
   claim if tour.hearings.has(hearing) {
     has_problem(result) or staffing.everyone_gets_to(tour, hearing)
   }
@@ -97,6 +100,9 @@ fn about_travel(tour: Tour, hearing: Hearing) -> List<Finding> {
     invariant has_problem(found) or not tour.hearings.has(hearing) or every done in booked[..at] {
       if staffing.itinerary_of(tour, done.id) returns theirs { theirs.attended.has(hearing) }
     }
+
+    invariant not untimed.is_empty()
+      or every done in booked[..at] { staffing.comes_by_timed_trips(tour, done.id, hearing) }
 
     plan = staffing.itinerary_of(tour, person.id)
     if plan.missed.first_where(it => it.hearing == hearing) is some(missed) {
@@ -110,22 +116,19 @@ fn about_travel(tour: Tour, hearing: Hearing) -> List<Finding> {
       found.push(:unchecked_trip(last.town))
     }
 
-    if plan.attended.has(hearing) { untimed += plan.untimed_trips(tour.trips) }
+    if plan.attended.has(hearing) { untimed += plan.untimed_trips(hearing, tour.trips) }
   }
 
-  if not found.any(it => it is :unchecked_trip(_))
-      and first_before(untimed, hearing) is some(trip) {
+  if not found.any(it => it is :unchecked_trip(_)) and untimed.min_by(naming_order) is some(trip) {
     found.push(:unchecked_earlier_trip(trip.from.town, trip.to.town))
   }
 
   found
 }
 
-// Of the trips to hearings before this one, the first to arrive, and of those the first to leave.
-fn first_before(trips: [Trip], hearing: Hearing) -> Trip? {
-  trips
-    .filter(it => it.to.start() < hearing.start())
-    .min_by(it => [it.to.start(), it.to.id, it.from.end(), it.from.start(), it.from.id])
+// The trip that's named is the first to arrive, and of those the first to leave.
+fn naming_order(trip: Trip) -> [Int; 5] {
+  [trip.to.start(), trip.to.id, trip.from.end(), trip.from.start(), trip.from.id]
 }
 
 // A language that nobody works into, or from, breaks a whole set of paths, but is one thing to

@@ -18,6 +18,7 @@ pub fn itinerary(bookings: [Hearing], known: [KnownTrip]) -> Itinerary {
   }
 
   claim hides_no_long_trip(result.attended, known)
+  claim has_time_between_venues(result.attended)
   claim every hearing in result.attended { bookings.has(hearing) }
 
   // A booking is only given up for a reason.
@@ -46,6 +47,7 @@ pub fn itinerary(bookings: [Hearing], known: [KnownTrip]) -> Itinerary {
   ordered = in_order(bookings)
   for at, hearing in ordered {
     invariant hides_no_long_trip(attended, known)
+    invariant has_time_between_venues(attended)
     invariant every kept in attended {
       every next in at..ordered.size { not ordered[next].comes_before(kept) }
     }
@@ -69,11 +71,16 @@ fn obstacle(stops: [Hearing], hearing: Hearing, known: [KnownTrip]) -> Hearing? 
   claim if result is some(held_by) {
     not can_go_on(held_by, hearing, known) and any at in 0..stops.size {
       stops[at] == held_by
-        and (is_too_soon(held_by, hearing) or every later in at + 1..stops.size { not is_timed(stops[later], hearing, known) })
+        and (is_too_soon(held_by, hearing)
+          or every later in at + 1..stops.size { not is_timed(stops[later], hearing, known) })
     }
   }
 
   claim if result is none and stops.last() is some(last) { can_go_on(last, hearing, known) }
+  claim if result is none and is_one_at_a_time(stops) {
+    every stop in stops { not is_too_soon(stop, hearing) }
+  }
+
   claim every at, stop in stops {
     if result is none and is_timed(stop, hearing, known) and not can_go_on(stop, hearing, known) {
       any later in at + 1..stops.size { is_timed(stops[later], hearing, known) }
@@ -92,9 +99,21 @@ fn obstacle(stops: [Hearing], hearing: Hearing, known: [KnownTrip]) -> Hearing? 
 // A stop at another venue that ends too late for this hearing. It needn't be the last stop, since
 // a short hearing with no venue may have followed it.
 fn other_venue(stops: [Hearing], hearing: Hearing, known: [KnownTrip]) -> Hearing? {
+  claim if result is some(hall) {
+    stops.has(hall) and is_too_soon(hall, hearing) and not can_go_on(hall, hearing, known)
+  }
+
+  claim if result is none and is_one_at_a_time(stops) {
+    every stop in stops { not is_too_soon(stop, hearing) }
+  }
+
   last = try stops.last()
   if last.end() + setup_minutes <= hearing.start() { return none }
-  stops.last_where(stop => journey(stop, hearing, known).verdict == :too_soon)
+  for stop in reverse stops {
+    if journey(stop, hearing, known).verdict == :too_soon { return stop }
+  }
+
+  none
 }
 
 // The position of the last stop from which the trip to this hearing is timed.
@@ -122,6 +141,12 @@ pub proof fn no_booking_is_lost_needlessly(bookings: [Hearing], known: [KnownTri
 pub spec fn is_one_at_a_time(hearings: [Hearing]) -> Bool {
   every later in 0..hearings.size {
     every earlier in 0..later { hearings[earlier].end() <= hearings[later].start() }
+  }
+}
+
+pub spec fn has_time_between_venues(stops: [Hearing]) -> Bool {
+  every later in 0..stops.size {
+    every earlier in 0..later { not is_too_soon(stops[earlier], stops[later]) }
   }
 }
 
@@ -156,13 +181,23 @@ pub fn Itinerary.origins(self, hearing: Hearing, known: [KnownTrip]) -> List<Hea
   if timed == last { [last] } else { [timed, last] }
 }
 
-// The trips of unknown length that they make, over the whole tour.
-pub fn Itinerary.untimed_trips(self, known: [KnownTrip]) -> List<Trip> {
+// The trips of unknown length that they make to this hearing, or earlier on the tour.
+pub fn Itinerary.untimed_trips(self, up_to: Hearing, known: [KnownTrip]) -> List<Trip> {
+  claim result.is_empty() == is_timed_up_to(@attended, up_to, known)
+
   var trips = List<Trip>()
   for next in 1..@attended.size {
     (from, to) = (@attended[next - 1], @attended[next])
-    if journey(from, to, known).length == :unknown { trips.push(Trip { from, to }) }
+    if to.start() <= up_to.start() and journey(from, to, known).length == :unknown {
+      trips.push(Trip { from, to })
+    }
   }
 
   trips
+}
+
+pub spec fn is_timed_up_to(stops: [Hearing], hearing: Hearing, known: [KnownTrip]) -> Bool {
+  every next in 1..stops.size {
+    if stops[next].start() <= hearing.start() { is_timed(stops[next - 1], stops[next], known) }
+  }
 }

@@ -2,12 +2,13 @@
 // so they hold however the code on the way there is put together.
 import ./hearing { Hearing }
 import ./interpreter { Interpreter, can_carry }
-import ./itinerary { hides_no_long_trip, is_one_at_a_time }
+import ./itinerary { has_time_between_venues, hides_no_long_trip, is_one_at_a_time, is_timed_up_to }
 import ./language { Language }
 import ./review { Review, review_all }
 import ./staffing
 import ./tour { Tour }
-import ./travel { KnownTrip, can_go_on, is_timed }
+import ./towns { are_one_town }
+import ./travel { KnownTrip, can_go_on, is_timed, is_too_soon, name_different_venues }
 
 spec fn is_drawn(tour: Tour, shown: Review) -> Bool {
   review_all(tour) returns _ and review_all(tour).has(shown)
@@ -15,6 +16,15 @@ spec fn is_drawn(tour: Tour, shown: Review) -> Bool {
 
 spec fn counts(shown: Review, person_id: Int) -> Bool {
   any person in shown.team() { person.id == person_id }
+}
+
+// That person isn't counted at any hearing between these two.
+spec fn are_in_a_row(tour: Tour, a: Review, b: Review, person_id: Int) -> Bool {
+  review_all(tour) returns _ and every between in review_all(tour) {
+    if a.hearing.comes_before(between.hearing) and between.hearing.comes_before(b.hearing) {
+      not counts(between, person_id)
+    }
+  }
 }
 
 // Whoever comes because their language was advertised can follow the chair, and be followed.
@@ -91,6 +101,22 @@ pub proof fn no_untimed_stop_hides_a_long_trip(tour: Tour, a: Review, b: Review,
   timed_stops_are_linked(stops, tour.trips, a.hearing, b.hearing)
 }
 
+// Whoever is counted at two different named venues has an hour between them, if the hearings are in
+// a row or in one town.
+pub proof fn another_venue_gets_an_hour(tour: Tour, a: Review, b: Review, person_id: Int) {
+  require is_drawn(tour, a) and is_drawn(tour, b) and a.hearing.comes_before(b.hearing)
+  require counts(a, person_id) and counts(b, person_id)
+  require name_different_venues(a.hearing, b.hearing)
+  require are_in_a_row(tour, a, b, person_id) or are_one_town(a.hearing.town, b.hearing.town)
+  claim a.hearing.end() + 60 <= b.hearing.start()
+
+  person = a.team().first_where(it => it.id == person_id) else never
+  stops = staffing.itinerary_of(tour, person_id).attended
+  counted_where_attending(tour, review_all(tour), person)
+  if are_in_a_row(tour, a, b, person_id) { in_a_row_are_next(tour, a, b, person) }
+  venues_are_an_hour_apart(stops, tour.trips, a.hearing, b.hearing)
+}
+
 // Whoever is booked for a hearing is counted, unless they can't get there from an earlier one.
 pub proof fn nobody_is_left_out_needlessly(tour: Tour, shown: Review, person: Interpreter) {
   require is_drawn(tour, shown)
@@ -116,6 +142,63 @@ pub proof fn trouble_is_flagged(tour: Tour, shown: Review) {
   }
 
   claim if shown.status() == :ready { shown.coverage.is_comfortable() }
+}
+
+// Nobody who's counted at a hearing that's called ready has made a trip of unknown length, to it or
+// earlier on the tour.
+pub proof fn nothing_is_ready_on_an_untimed_trip(
+  tour: Tour,
+  shown: Review,
+  a: Review,
+  b: Review,
+  person_id: Int,
+) {
+  require is_drawn(tour, shown) and shown.status() == :ready and counts(shown, person_id)
+  require is_drawn(tour, a) and is_drawn(tour, b) and a.hearing.comes_before(b.hearing)
+  require counts(a, person_id) and counts(b, person_id) and are_in_a_row(tour, a, b, person_id)
+  require not shown.hearing.comes_before(b.hearing)
+  claim is_timed(a.hearing, b.hearing, tour.trips)
+
+  person = shown.team().first_where(it => it.id == person_id) else never
+  stops = staffing.itinerary_of(tour, person_id).attended
+  counted_where_attending(tour, review_all(tour), person)
+  prove staffing.rests_on_timed_trips(tour, shown.hearing)
+  prove is_timed_up_to(stops, shown.hearing, tour.trips)
+  in_a_row_are_next(tour, a, b, person)
+}
+
+spec fn is_next(stops: [Hearing], a: Hearing, b: Hearing) -> Bool {
+  any next in 1..stops.size { stops[next - 1] == a and stops[next] == b }
+}
+
+proof fn in_a_row_are_next(tour: Tour, a: Review, b: Review, person: Interpreter) {
+  require is_drawn(tour, a) and is_drawn(tour, b) and a.hearing.comes_before(b.hearing)
+  require tour.interpreters.has(person) and staffing.itinerary_of(tour, person.id) returns _
+  require counts(a, person.id) and counts(b, person.id) and are_in_a_row(tour, a, b, person.id)
+  claim is_next(staffing.itinerary_of(tour, person.id).attended, a.hearing, b.hearing)
+
+  stops = staffing.itinerary_of(tour, person.id).attended
+  counted_where_attending(tour, review_all(tour), person)
+  prove every stop in stops {
+    not (a.hearing.comes_before(stop) and stop.comes_before(b.hearing))
+  }
+
+  next_if_none_between(stops, a.hearing, b.hearing)
+}
+
+proof fn next_if_none_between(stops: [Hearing], a: Hearing, b: Hearing) {
+  require is_one_at_a_time(stops) and stops.has(a) and stops.has(b) and a.comes_before(b)
+  require every stop in stops { not (a.comes_before(stop) and stop.comes_before(b)) }
+  claim is_next(stops, a, b)
+
+  from = stops.find(a) else never
+  to = stops.find(b) else never
+  prove from < to
+  if from + 1 < to {
+    prove a.comes_before(stops[from + 1]) and stops[from + 1].comes_before(b)
+  }
+
+  prove stops[to - 1] == a and stops[to] == b
 }
 
 proof fn counted_where_attending(tour: Tour, reviews: [Review], person: Interpreter) {
@@ -151,4 +234,16 @@ proof fn timed_stops_are_linked(stops: [Hearing], known: [KnownTrip], a: Hearing
       a.comes_before(between) and between.comes_before(b) and is_timed(between, b, known)
     }
   }
+}
+
+proof fn venues_are_an_hour_apart(stops: [Hearing], known: [KnownTrip], a: Hearing, b: Hearing) {
+  require is_one_at_a_time(stops) and has_time_between_venues(stops)
+  require every next in 1..stops.size { can_go_on(stops[next - 1], stops[next], known) }
+  require stops.has(a) and stops.has(b) and a.comes_before(b) and name_different_venues(a, b)
+  require is_next(stops, a, b) or are_one_town(a.town, b.town)
+  claim a.end() + 60 <= b.start()
+
+  prove a.end() <= b.start() and not is_too_soon(a, b)
+
+  travel.venues_get_an_hour(a, b, known)
 }

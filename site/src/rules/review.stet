@@ -46,6 +46,7 @@ pub spec fn Review.hides_nothing(self, tour: Tour) -> Bool {
   (has_problem(@findings)
       or (@coverage.carries_every_path() and staffing.everyone_gets_to(tour, @hearing)))
     and (has_flag(@findings) or @coverage.is_comfortable())
+    and (has_flag(@findings) or staffing.rests_on_timed_trips(tour, @hearing))
 }
 
 pub fn Review.problems(self) -> Int { @findings.count(it => it.severity() == :problem) }

@@ -2,7 +2,10 @@
 import ./coverage { Coverage, cover }
 import ./hearing { Hearing, in_order }
 import ./interpreter { Interpreter, can_carry }
-import ./itinerary { Itinerary, hides_no_long_trip, is_one_at_a_time, itinerary }
+import ./itinerary {
+  Itinerary, has_time_between_venues, hides_no_long_trip, is_one_at_a_time, is_timed_up_to,
+  itinerary,
+}
 import ./tour { Tour }
 import ./travel { can_go_on }
 
@@ -13,6 +16,7 @@ pub fn itinerary_of(tour: Tour, person_id: Int) -> Itinerary {
 
   // Each trip that they make can be made, by the times that were entered for this tour.
   claim is_one_at_a_time(result.attended) and hides_no_long_trip(result.attended, tour.trips)
+  claim has_time_between_venues(result.attended)
   claim every next in 1..result.attended.size {
     can_go_on(result.attended[next - 1], result.attended[next], tour.trips)
   }
@@ -85,6 +89,19 @@ pub spec fn everyone_gets_to(tour: Tour, hearing: Hearing) -> Bool {
     if hearing.team.has(person.id) and itinerary_of(tour, person.id) returns plan {
       plan.attended.has(hearing)
     }
+  }
+}
+
+// If they attend this hearing, every trip that they've made so far has a known length.
+pub spec fn comes_by_timed_trips(tour: Tour, person_id: Int, hearing: Hearing) -> Bool {
+  if itinerary_of(tour, person_id) returns plan and plan.attended.has(hearing) {
+    is_timed_up_to(plan.attended, hearing, tour.trips)
+  }
+}
+
+pub spec fn rests_on_timed_trips(tour: Tour, hearing: Hearing) -> Bool {
+  every person in tour.interpreters {
+    if hearing.team.has(person.id) { comes_by_timed_trips(tour, person.id, hearing) }
   }
 }
 

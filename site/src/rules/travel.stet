@@ -136,10 +136,23 @@ pub spec fn is_timed(earlier: Hearing, later: Hearing, known: [KnownTrip]) -> Bo
 // Whether someone who's at one hearing could be at a later one. A trip of unknown length is given
 // the benefit of the doubt, if there's any time for it at all.
 pub spec fn can_go_on(earlier: Hearing, later: Hearing, known: [KnownTrip]) -> Bool {
+  opaque
+
+  claim if result { earlier.end() <= later.start() }
+
   earlier.end() <= later.start() and match length_between(earlier.town, later.town, known) {
     :same_town => not name_different_venues(earlier, later) or earlier.end() + 60 <= later.start()
     :entered(minutes) | :estimated(minutes) => minutes <= time_to_travel(earlier, later)
     :unknown => time_to_travel(earlier, later) > 0
+  }
+}
+
+// A trip between towns has its own hour for setting up, so another venue gets one either way.
+pub proof fn venues_get_an_hour(earlier: Hearing, later: Hearing, known: [KnownTrip]) {
+  require name_different_venues(earlier, later)
+  claim if earlier.end() <= later.start() < earlier.end() + 60 {
+    not can_go_on(earlier, later, known)
+      and is_too_soon(earlier, later) == are_one_town(earlier.town, later.town)
   }
 }
 

@@ -62,7 +62,9 @@ test "a trip of unknown length is unchecked, unless there's no time for any trip
 test "another venue needs an hour, at any time of day" {
   hour = each(2, 12, 21) * 100
   first = hearing_at("City Hall", hour - 100, hour)
-  verdicts = [-41, 0, 59, 100].map(after => journey(first, hearing_at("Library", hour + after, 2300), []).verdict)
+  verdicts = [-41, 0, 59, 100].map(
+    after => journey(first, hearing_at("Library", hour + after, 2300), []).verdict
+  )
   expect verdicts == [:overlapping, :too_soon, :too_soon, :in_time]
 }
 

@@ -66,23 +66,26 @@ These hold for every tour, whenever the code gives an answer. They're proved of 
 - Only people who are on the roster and booked for a hearing are counted there, and nobody is counted at two hearings that overlap.
 - Whoever is counted at two hearings, and at none between them, has time for that trip. If its length is unknown, this only says that there's some time for it.
 - Stops in between don't excuse a trip that's too long, unless the rest of the way from one of them has a known length.
+- Whoever is counted at two different named venues has at least an hour between them, if those hearings are in a row or in one town.
 - Someone who's booked is only left out if they can't get there from an earlier hearing at which they're counted.
 
 **Travel**
 
 - The time that there is for a trip is exactly the minutes between 05:00 and 21:00, from the end of one hearing until an hour before the next.
-- Between hearings that don't overlap, a trip of known length is in time if it fits in those minutes, and is ruled out if it doesn't. Only a trip of unknown length is left unchecked.
+- Between hearings that don't overlap, a trip of known length is in time if it fits in those minutes, and is ruled out if it doesn't. Within a town, it's ruled out just when the venue changes with less than an hour between. Only a trip of unknown length is left unchecked.
 - A time that was entered is used for its own two towns, in both directions and whatever their capitals, and for no others. Finding a town on the map, and estimating a road, are only tested.
 
 **Flags**
 
 - A hearing has a problem if any path between its languages is broken, or if someone who's booked can't get there. It isn't called ready if any of its languages is reached by a long relay, or if anyone works without relief. That each flag is deserved, and names the right languages and people, is only tested.
+- No hearing is called ready while anyone counted there has made a trip of unknown length, to it or earlier on the tour. Which trip its warning names, and that it has no needless one, are only tested.
 
 **Changes**
 
 - Adding, replacing or removing an interpreter or a hearing, booking someone, taking them off and timing a trip each leave the rest of the roster, the hearings and the times alone. Someone new is on no team, and nor is someone who's removed. What the forms pass to these is only tested.
 - A revision of a hearing or an interpreter is made if they're still as its form found them, and otherwise changes nothing. Which of a hearing's details that covers is only tested.
 - No two interpreters share an id, and nor do two hearings.
+- The step that erases a saved tour that can't be read is only taken after a yes to a question.
 
 ## What's checked as it runs
 
@@ -92,9 +95,10 @@ These hold for every tour, whenever the code gives an answer. They're proved of 
 ## What's only tested
 
 - That the search finds the best use of a team, in the order given above, so that no language is held back needlessly. One moment is compared with trying every assignment on random teams of six, and a whole hearing on teams of up to five. On teams of up to 14, other languages are tested never to keep a speaker from the chair, or the most pressing language off the notice.
-- The flags about paths and people, which are compared with a plain model on random teams. The warnings about an unchecked trip and about a hearing with no languages of its own are tested by example.
+- The flags about paths, people and earlier trips, which are compared with a plain model on random teams and tours. The warnings about an unchecked trip to the hearing itself and about a hearing with no languages of its own are tested by example.
 - The wording, the ranking of whom to book, the team sheets and the notice's text.
 - Everything that the page draws, saves and undoes. The languages that each screen offers are compared with trying every assignment, on eight random tours. Every job is read back from the team sheets, on teams with up to all of the languages. The page tests also use two tabs at once, damaged files, a phone's screen, random clicks, and a month of hearings.
+- That the latest saved tour that couldn't be read can be downloaded until it's discarded. That's tried with several in turn, two tabs, full storage, and the copies that older versions of the page kept.
 - That the printed notice has none of the coordinator's cautions, and that the sheets are printed whole. Where the pages break was only checked by hand.
 
 ## The code
@@ -105,5 +109,6 @@ These hold for every tour, whenever the code gives an answer. They're proved of 
 | drawing/ | The layout of the map and of the relay diagram |
 | views/ | The screens and dialogs, each beside its styles and tests |
 | plan.stet | The tour that's open, with saving and undo |
+| unread.stet | The saved tours that couldn't be read |
 
 The page uses Stet's look, data_table, sortable, undo, uploads, icons, avatar, dialog, toasts, tabs, menus, tooltips, shortcuts and combobox. It leaves data_table out of the grid of paths, which is a square of buttons with headers down both sides, and has no records to sort or filter. It leaves zoomable out of the map, which closes in on the tour by itself.

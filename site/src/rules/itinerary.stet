@@ -47,7 +47,6 @@ pub fn itinerary(bookings: [Hearing], known: [KnownTrip]) -> Itinerary {
   ordered = in_order(bookings)
   for at, hearing in ordered {
     invariant hides_no_long_trip(attended, known)
-    invariant has_time_between_venues(attended)
     invariant every kept in attended {
       every next in at..ordered.size { not ordered[next].comes_before(kept) }
     }

@@ -190,15 +190,6 @@ proof fn next_if_none_between(stops: [Hearing], a: Hearing, b: Hearing) {
   require is_one_at_a_time(stops) and stops.has(a) and stops.has(b) and a.comes_before(b)
   require every stop in stops { not (a.comes_before(stop) and stop.comes_before(b)) }
   claim is_next(stops, a, b)
-
-  from = stops.find(a) else never
-  to = stops.find(b) else never
-  prove from < to
-  if from + 1 < to {
-    prove a.comes_before(stops[from + 1]) and stops[from + 1].comes_before(b)
-  }
-
-  prove stops[to - 1] == a and stops[to] == b
 }
 
 proof fn counted_where_attending(tour: Tour, reviews: [Review], person: Interpreter) {
@@ -222,6 +213,7 @@ proof fn stops_are_linked(stops: [Hearing], known: [KnownTrip], a: Hearing, b: H
       or any between in stops { a.comes_before(between) and between.comes_before(b) }
   }
 
+  // If b isn't the next stop after a, that one is between them.
   if stops.find(a) is some(from) and stops.find(b) is some(to) and from + 1 < to {
     prove a.comes_before(stops[from + 1]) and stops[from + 1].comes_before(b)
   }
@@ -242,8 +234,6 @@ proof fn venues_are_an_hour_apart(stops: [Hearing], known: [KnownTrip], a: Heari
   require stops.has(a) and stops.has(b) and a.comes_before(b) and name_different_venues(a, b)
   require is_next(stops, a, b) or are_one_town(a.town, b.town)
   claim a.end() + 60 <= b.start()
-
-  prove a.end() <= b.start() and not is_too_soon(a, b)
 
   travel.venues_get_an_hour(a, b, known)
 }

@@ -31,6 +31,9 @@ From the owner's answers, these must always hold:
 - No hearing is called ready while anyone counted there has made a trip of unknown length, to it or earlier on the tour.
 - Whoever is counted at two hearings in a row, at different named venues, has at least an hour between them.
 - The latest saved tour that couldn't be read can be downloaded until the coordinator discards it.
+- Filling the teams costs nothing. Every old booking is counted or not as before, every new one is counted, and every language that was advertised still is.
+- What's booked is exactly what the proposal showed.
+- Nobody is counted at a hearing, or expected to travel, on a day when they're away.
 
 In detail:
 
@@ -39,6 +42,14 @@ In detail:
 - **One name is one town.** The page can't tell two Middelburgs apart, unless a province is added to one's name. A hearing's form says so when another hearing is in its town, and still saves.
 - **Another venue takes an hour.** If two hearings in one town name different venues, the later must start at least 60 minutes after the earlier ends, at any time of day. With less, someone who's booked for both is counted only at the earlier, even if they have a hearing with no venue in between. Venues are compared as towns are, and the same venue, or a blank one, needs no time. The drive across town isn't checked.
 - **A saved tour that can't be read** has a message on every screen, through changes and reloads, which is never printed. **Download it** gives the saved text, exactly. **Discard it** asks first, ends the message for good, and leaves the open tour alone. If there are several, the latest is offered, and discarding it erases them all.
+- **Days away** are periods with a first and a last day, both included. Someone who's booked on such a day isn't counted, which is a problem, and that booking doesn't keep them from another. Nor is such a day travelling time for them, and a problem says so if that's what rules out a trip.
+- **Fill the teams** only adds bookings, of people who are free, which means that booking them costs nothing. An untimed trip doesn't affect the choice. It aims first to advertise languages, then to carry the other paths, then to avoid long relays, and last to give relief.
+  - It books people who only help together, such as the halves of a relay.
+  - Someone who could put a language on one notice isn't spent elsewhere on a lesser aim, or on a job that another free person could do.
+  - No new booking is needless, and nobody who's free and would help is left out, so filling again at once proposes nothing.
+  - Where hearings tie for a person, the first on the tour wins. Where people tie, it prefers someone with another booking, and then goes by name.
+  - For each language that stays off a ticked hearing's notice, it says that the roster can't carry it, if even the whole roster couldn't advertise it as that hearing's only need. Otherwise it says that too few people are free.
+  - If the tour has changed since the proposal was made, nothing is booked.
 
 Where the brief is silent, the page decides as follows.
 

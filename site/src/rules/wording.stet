@@ -8,6 +8,7 @@ import ./interpreter { Direction }
 import ./language { Language }
 import ./link { chain_to, link }
 import ./routing { Routing }
+import ./towns
 import ./travel { Journey }
 
 const weekdays = ["Mon", "Tue", "Wed", "Thu", "Fri", "Sat", "Sun"]
@@ -26,6 +27,12 @@ pub fn when(hearing: Hearing) -> Text { "{day(hearing.date)}, {hours(hearing)}" 
 
 pub fn place(hearing: Hearing) -> Text {
   if hearing.venue.is_empty() { hearing.town } else { "{hearing.venue}, {hearing.town}" }
+}
+
+// Where someone comes from, which within a town is the venue, if it names another.
+pub fn origin(from: Hearing, to: Hearing) -> Text {
+  is_another_venue = not from.venue.is_blank() and not towns.is_same(from.venue, to.venue)
+  if is_another_venue and towns.is_same(from.town, to.town) { from.venue } else { from.town }
 }
 
 pub fn duration(minutes: Int) -> Text {

@@ -4,6 +4,7 @@ import icons { Icon }
 import text_search
 import widgets/dialog
 import ../plan
+import ../rules/hearing { Hearing }
 import ../rules/prospects { Prospect, prospects }
 import ../rules/review { Review }
 import ../rules/staffing
@@ -35,7 +36,11 @@ pub view BookingDialog(review: Review, on.close) {
     }
     <ul class="people prospects" tabindex="-1">
       for prospect in @shown key prospect.person.id {
-        <Row prospect={prospect} on.book={plan.assign(prospect.person, review.hearing.id)}/>
+        <Row
+          prospect={prospect}
+          hearing={review.hearing}
+          on.book={plan.assign(prospect.person, review.hearing.id)}
+        />
       }
     </ul>
     <footer>
@@ -61,13 +66,13 @@ fn description(prospect: Prospect) -> Text {
   "{prospect.person.name} {languages.join(" ")}"
 }
 
-view Row(prospect: Prospect, on.book) {
+view Row(prospect: Prospect, hearing: Hearing, on.book) {
   <li>
     <Avatar name={prospect.person.name}/>
     <div>
       <strong>{prospect.person.name}</strong>
       <small>{wording.skills(prospect.person.directions).join(", ")}</small>
-      <span class="effects"><Effects prospect={prospect}/></span>
+      <span class="effects"><Effects prospect={prospect} hearing={hearing}/></span>
     </div>
     <button class="small" aria-label="Book {prospect.person.name}" on.click={on.book()}>
       <Icon name={icons.plus}/>
@@ -76,7 +81,7 @@ view Row(prospect: Prospect, on.book) {
   </li>
 }
 
-view Effects(prospect: Prospect) {
+view Effects(prospect: Prospect, hearing: Hearing) {
   if not prospect.gains.is_empty() {
     <span class="badge success">"Lets you advertise {wording.names(prospect.gains)}"</span>
   }
@@ -94,7 +99,7 @@ view Effects(prospect: Prospect) {
   }
   for other in prospect.would_miss { <span class="badge danger">"Would miss {other.town}"</span> }
   if prospect.held_by is some(other) {
-    <span class="badge warning">"Can't get here from {other.town}"</span>
+    <span class="badge warning">"Can't get here from {wording.origin(other, hearing)}"</span>
   } else if not prospect.helps() {
     <span class="badge">"Mends nothing here"</span>
   }

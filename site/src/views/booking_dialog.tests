@@ -1,7 +1,7 @@
 import json
 import test_tabs { BrowserTab, css, open_tab }
 import ../rules/hearing { Hearing }
-import ../rules/samples { directions, hearing_in }
+import ../rules/samples { directions, give_to, hearing_at, hearing_in, zulu_tour }
 import ../rules/tour { Tour }
 
 with test_tabs
@@ -58,4 +58,15 @@ test "a booking that would cost another language its interpreter says which" {
 
   badges = booking_for("Kokstad").texts(css(".prospects .badge"))
   expect badges.has("Lets you advertise isiXhosa") and badges.has("Displaces isiZulu")
+}
+
+test "someone who's held up in the same town is said to be at the venue, if that's another" {
+  (venue, named) =
+    each(("City Hall", "City Hall"), ("library", "Johannesburg"), ("", "Johannesburg"))
+  var tour = zulu_tour([hearing_at(venue, 900, 1200)])
+  later = tour.add_hearing(Hearing { ..hearing_at("Library", 1100, 1500), team: [] })
+  tab = open_tab("/hearings/{later}")
+  tab.store(:local, "tour", json.encode(tour))
+  tab.click("Book an interpreter")
+  expect tab.texts(css(".prospects .warning")) == List.filled(2, "Can't get here from {named}")
 }

@@ -17,10 +17,12 @@
 
 .offer { display: flex; flex-wrap: wrap; align-items: center; justify-content: space-between; margin-bottom: 0; padding-block: 0.7rem }
 
-.workbench { display: grid; grid-template-columns: minmax(0, 1fr) 23rem; gap: 1.25rem; align-items: start }
+.workbench { display: grid; grid-template: auto 1fr / minmax(0, 1fr) 23rem; gap: 1.25rem; align-items: start }
+.following { grid-area: 1 / 1 / span 2 }
 .side { display: grid; grid-template-columns: minmax(0, 1fr); gap: 1.25rem }
 
 @media (max-width: 60rem) {
-  .workbench { grid-template-columns: minmax(0, 1fr) }
+  .workbench { grid-template: none / minmax(0, 1fr) }
+  .following { grid-area: auto }
   .others { flex-wrap: nowrap; overflow-x: auto }
 }

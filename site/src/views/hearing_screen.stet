@@ -119,7 +119,11 @@ view Workbench(review: Review) {
   }
 
   <div class="workbench">
-    <div class="side">
+    <section class="panel checks">
+      <header><h2>"Checks"</h2><StatusBadge review={review}/></header>
+      <FindingsList found={review.findings} town={review.hearing.town}/>
+    </section>
+    <div class="side following">
       <section class="panel">
         <header>
           <h2>"Who can follow whom"</h2>
@@ -142,10 +146,6 @@ view Workbench(review: Review) {
       if review.hearing.needs.size > 1 { <PrioritiesPanel hearing={review.hearing}/> }
     </div>
     <div class="side">
-      <section class="panel">
-        <header><h2>"Checks"</h2><StatusBadge review={review}/></header>
-        <FindingsList found={review.findings} town={review.hearing.town}/>
-      </section>
       <TeamPanel review={review}/>
       <ArrivalsPanel hearing={review.hearing}/>
     </div>

@@ -87,3 +87,15 @@ test "partners who follow different sources are drawn with each one's source" {
   expect tab.texts(css(".node[data-language=tsonga] span"))
     == ["Nyiko Maluleke, from Sepedi", "Tinyiko Baloyi, from English"]
 }
+
+test "the checks are above the grid on a phone, and beside it on a wide screen" {
+  tab = open_tab("/hearings/25")
+  tab.resize(390, 800)
+  checks = tab.bounding_box(css(".checks"))
+  expect checks.y + checks.height < tab.bounding_box(css(".following")).y
+
+  tab.resize(1280, 800)
+  (left, right) = (tab.bounding_box(css(".following")), tab.bounding_box(css(".checks")))
+  expect left.y == right.y and left.x + left.width < right.x
+  expect tab.bounding_box(css(".team")).x > right.x
+}

@@ -194,7 +194,7 @@ test "with 59 minutes before another venue, every screen says that the team can'
 
   tab.click("Take Anna off the team")
   tab.click("Book an interpreter")
-  expect tab.texts(css(".prospects .warning")) == ["Can't get here from Johannesburg"]
+  expect tab.texts(css(".prospects .warning")) == ["Can't get here from City Hall"]
   tab.click("Book Cleo")
   tab.click("Done")
   tab.click(css(".others a:first-child"))

@@ -100,6 +100,7 @@ view PersonalSheet(person: Interpreter) {
       if not hearing.team.has(person.id) { continue }
       <div class="call">
         <h3>"{wording.place(hearing)} " <small>{wording.when(hearing)}</small></h3>
+        <p class="chair">"Chaired in {hearing.chair.short}"</p>
         if @route.before(hearing) is some(last) { <Approach from={last} to={hearing}/> }
         if @route.attended.has(hearing) {
           <CueTable

@@ -80,6 +80,7 @@ test "the sheets give each hearing's own chair, and a trip's time as it was ente
 
   // There's 12:05 to 21:00, and 05:00 to 13:00.
   tab.click("By interpreter")
+  expect tab.texts(css(".call .chair")) == ["Chaired in isiZulu", "Chaired in isiXhosa"]
   expect tab.texts(css(".call .muted"))
     == ["After Ulundi: 3 h 5 min as entered, with 16 h 55 min to do it in."]
 }

@@ -2,7 +2,7 @@
 import ./coverage { Coverage }
 import ./hearing { Hearing }
 import ./interpreter { Direction, Interpreter }
-import ./itinerary { Trip }
+import ./itinerary { Missed, Trip }
 import ./language { Language }
 import ./link { chain_to, link }
 import ./routing { Routing }
@@ -12,6 +12,7 @@ import ./travel { Journey, journey }
 
 pub type Finding =
   | absent(person: Interpreter, held_by: Hearing, trip: Journey)
+  | away(Interpreter)
   | nobody_into(Language)
   | nobody_from(Language)
   | missing(speaker: Language, listeners: List<Language>)
@@ -104,14 +105,19 @@ fn about_travel(tour: Tour, hearing: Hearing) -> List<Finding> {
     invariant not untimed.is_empty()
       or every done in booked[..at] { staffing.comes_by_timed_trips(tour, done.id, hearing) }
 
+    if person.is_away_on(hearing.date) {
+      found.push(:away(person))
+      continue
+    }
+
     plan = staffing.itinerary_of(tour, person.id)
     if plan.missed.first_where(it => it.hearing == hearing) is some(missed) {
-      found.push(:absent(person, missed.held_by, journey(missed.held_by, hearing, tour.trips)))
+      found.push(:absent(person, missed.held_by, missed_trip(tour, person, missed)))
     }
 
     // Someone may be left out for want of this trip's time, so it's asked for then too.
     if plan.before(hearing) is some(last)
-        and journey(last, hearing, tour.trips).verdict == :unchecked
+        and journey(last, hearing, tour.trips, away: person.away).verdict == :unchecked
         and not found.has(:unchecked_trip(last.town)) {
       found.push(:unchecked_trip(last.town))
     }
@@ -124,6 +130,13 @@ fn about_travel(tour: Tour, hearing: Hearing) -> List<Finding> {
   }
 
   found
+}
+
+// Days away are only blamed for a trip that could be made without them.
+fn missed_trip(tour: Tour, person: Interpreter, missed: Missed) -> Journey {
+  usual = journey(missed.held_by, missed.hearing, tour.trips)
+  if usual.is_ruled_out() { return usual }
+  journey(missed.held_by, missed.hearing, tour.trips, away: person.away)
 }
 
 // The trip that's named is the first to arrive, and of those the first to leave.

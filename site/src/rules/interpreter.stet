@@ -1,11 +1,20 @@
 // Interpreters, and the directions that they can work in.
+import time
 import ./language { Language }
+import ./leave { Period }
 
 pub data Direction { from: Language, to: Language } where from != to
 
 pub fn Direction.reversed(self) -> Direction { Direction { from: @to, to: @from } }
 
-pub data Interpreter { key id: Int, name: Text, directions: List<Direction> }
+pub data Interpreter {
+  key id: Int,
+  name: Text,
+  directions: List<Direction>,
+  away: List<Period> = [],
+}
+
+pub fn Interpreter.is_away_on(self, date: time.Date) -> Bool { leave.includes(@away, date) }
 
 // A direction says nothing about its reverse, so only one that's listed counts.
 pub fn Interpreter.works(self, from: Language, to: Language) -> Bool {

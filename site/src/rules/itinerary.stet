@@ -1,5 +1,6 @@
 // Which of the hearings that someone is booked for they can really be at.
 import ./hearing { Hearing, in_order, is_in_order }
+import ./leave { Period }
 import ./travel { KnownTrip, can_go_on, is_timed, is_too_soon, journey, setup_minutes }
 
 // A booking that can't be kept, and the earlier hearing that's in its way.
@@ -10,14 +11,14 @@ pub data Trip { from: Hearing, to: Hearing }
 
 pub data Itinerary { attended: List<Hearing> = [], missed: List<Missed> = [] }
 
-// When two bookings clash, the earlier one is kept.
-pub fn itinerary(bookings: [Hearing], known: [KnownTrip]) -> Itinerary {
+// When two bookings clash, the earlier one is kept. There's no travel on the days `away`.
+pub fn itinerary(bookings: [Hearing], known: [KnownTrip], away: [Period] = []) -> Itinerary {
   claim is_one_at_a_time(result.attended)
   claim every next in 1..result.attended.size {
-    can_go_on(result.attended[next - 1], result.attended[next], known)
+    can_go_on(result.attended[next - 1], result.attended[next], known, away)
   }
 
-  claim hides_no_long_trip(result.attended, known)
+  claim hides_no_long_trip(result.attended, known, away)
   claim has_time_between_venues(result.attended)
   claim every hearing in result.attended { bookings.has(hearing) }
 
@@ -30,7 +31,7 @@ pub fn itinerary(bookings: [Hearing], known: [KnownTrip]) -> Itinerary {
   claim every missed in result.missed {
     bookings.has(missed.hearing)
       and result.attended.has(missed.held_by)
-      and not can_go_on(missed.held_by, missed.hearing, known)
+      and not can_go_on(missed.held_by, missed.hearing, known, away)
   }
 
   // That reason is an earlier hearing. Unless it's another venue within the hour, they attend none
@@ -46,7 +47,7 @@ pub fn itinerary(bookings: [Hearing], known: [KnownTrip]) -> Itinerary {
   var attended = List<Hearing>(), missed = List<Missed>()
   ordered = in_order(bookings)
   for at, hearing in ordered {
-    invariant hides_no_long_trip(attended, known)
+    invariant hides_no_long_trip(attended, known, away)
     invariant every kept in attended {
       every next in at..ordered.size { not ordered[next].comes_before(kept) }
     }
@@ -55,7 +56,7 @@ pub fn itinerary(bookings: [Hearing], known: [KnownTrip]) -> Itinerary {
       every next in at..ordered.size { not ordered[next].comes_before(gone.hearing) }
     }
 
-    if obstacle(attended, hearing, known) is some(held_by) {
+    if obstacle(attended, hearing, known, away) is some(held_by) {
       missed.push(Missed { hearing, held_by })
     } else {
       attended.push(hearing)
@@ -66,40 +67,42 @@ pub fn itinerary(bookings: [Hearing], known: [KnownTrip]) -> Itinerary {
 }
 
 // The stop that would keep someone from going on to this hearing.
-fn obstacle(stops: [Hearing], hearing: Hearing, known: [KnownTrip]) -> Hearing? {
+fn obstacle(stops: [Hearing], hearing: Hearing, known: [KnownTrip], away: [Period]) -> Hearing? {
   claim if result is some(held_by) {
-    not can_go_on(held_by, hearing, known) and any at in 0..stops.size {
+    not can_go_on(held_by, hearing, known, away) and any at in 0..stops.size {
       stops[at] == held_by
         and (is_too_soon(held_by, hearing)
           or every later in at + 1..stops.size { not is_timed(stops[later], hearing, known) })
     }
   }
 
-  claim if result is none and stops.last() is some(last) { can_go_on(last, hearing, known) }
+  claim if result is none and stops.last() is some(last) { can_go_on(last, hearing, known, away) }
   claim if result is none and is_one_at_a_time(stops) {
     every stop in stops { not is_too_soon(stop, hearing) }
   }
 
   claim every at, stop in stops {
-    if result is none and is_timed(stop, hearing, known) and not can_go_on(stop, hearing, known) {
+    if result is none
+        and is_timed(stop, hearing, known)
+        and not can_go_on(stop, hearing, known, away) {
       any later in at + 1..stops.size { is_timed(stops[later], hearing, known) }
     }
   }
 
   last = try stops.last()
-  if journey(last, hearing, known).is_ruled_out() { return last }
-  if other_venue(stops, hearing, known) is some(hall) { return hall }
+  if journey(last, hearing, known, away: away).is_ruled_out() { return last }
+  if other_venue(stops, hearing, known, away) is some(hall) { return hall }
 
   // A trip that isn't timed could be hiding any distance, so this looks back past it.
   timed = stops[try last_timed(stops, hearing, known)]
-  if journey(timed, hearing, known).is_ruled_out() { timed } else { none }
+  if journey(timed, hearing, known, away: away).is_ruled_out() { timed } else { none }
 }
 
 // A stop at another venue that ends too late for this hearing. It needn't be the last stop, since
 // a short hearing with no venue may have followed it.
-fn other_venue(stops: [Hearing], hearing: Hearing, known: [KnownTrip]) -> Hearing? {
+fn other_venue(stops: [Hearing], hearing: Hearing, known: [KnownTrip], away: [Period]) -> Hearing? {
   claim if result is some(hall) {
-    stops.has(hall) and is_too_soon(hall, hearing) and not can_go_on(hall, hearing, known)
+    stops.has(hall) and is_too_soon(hall, hearing) and not can_go_on(hall, hearing, known, away)
   }
 
   claim if result is none and is_one_at_a_time(stops) {
@@ -109,7 +112,7 @@ fn other_venue(stops: [Hearing], hearing: Hearing, known: [KnownTrip]) -> Hearin
   last = try stops.last()
   if last.end() + setup_minutes <= hearing.start() { return none }
   for stop in reverse stops {
-    if journey(stop, hearing, known).verdict == :too_soon { return stop }
+    if journey(stop, hearing, known, away: away).verdict == :too_soon { return stop }
   }
 
   none
@@ -124,15 +127,19 @@ fn last_timed(stops: [Hearing], hearing: Hearing, known: [KnownTrip]) -> Int? {
 }
 
 // Nobody loses a booking if they could get from each of their hearings to every later one.
-pub proof fn no_booking_is_lost_needlessly(bookings: [Hearing], known: [KnownTrip]) {
+pub proof fn no_booking_is_lost_needlessly(
+  bookings: [Hearing],
+  known: [KnownTrip],
+  away: [Period],
+) {
   require bookings.all_distinct(hearing => hearing.id)
   require every a in bookings {
     every b in bookings {
-      if a.comes_before(b) { can_go_on(a, b, known) }
+      if a.comes_before(b) { can_go_on(a, b, known, away) }
     }
   }
 
-  claim if itinerary(bookings, known) returns plan {
+  claim if itinerary(bookings, known, away: away) returns plan {
     every hearing in bookings { plan.attended.has(hearing) }
   }
 }
@@ -150,10 +157,11 @@ pub spec fn has_time_between_venues(stops: [Hearing]) -> Bool {
 }
 
 // Each stop can be reached from the last one before it from which the trip is timed.
-pub spec fn hides_no_long_trip(stops: [Hearing], known: [KnownTrip]) -> Bool {
+pub spec fn hides_no_long_trip(stops: [Hearing], known: [KnownTrip], away: [Period]) -> Bool {
   every to in 0..stops.size {
     every from in 0..to {
-      if is_timed(stops[from], stops[to], known) and not can_go_on(stops[from], stops[to], known) {
+      if is_timed(stops[from], stops[to], known)
+          and not can_go_on(stops[from], stops[to], known, away) {
         any between in from + 1..to { is_timed(stops[between], stops[to], known) }
       }
     }
@@ -172,10 +180,15 @@ pub fn Itinerary.before(self, hearing: Hearing) -> Hearing? {
 }
 
 // The hearings that a booking for this one is checked against.
-pub fn Itinerary.origins(self, hearing: Hearing, known: [KnownTrip]) -> List<Hearing> {
+pub fn Itinerary.origins(
+  self,
+  hearing: Hearing,
+  known: [KnownTrip],
+  away: [Period] = [],
+) -> List<Hearing> {
   last = @before(hearing) else return []
   stops = @attended.filter(stop => stop.start() <= last.start())
-  if other_venue(stops, hearing, known) is some(hall) and hall != last { return [hall, last] }
+  if other_venue(stops, hearing, known, away) is some(hall) and hall != last { return [hall, last] }
   timed = stops[last_timed(stops, hearing, known) else return [last]]
   if timed == last { [last] } else { [timed, last] }
 }

@@ -4,6 +4,7 @@ import ./hearing { Hearing }
 import ./interpreter { Interpreter, can_carry }
 import ./itinerary { has_time_between_venues, hides_no_long_trip, is_one_at_a_time, is_timed_up_to }
 import ./language { Language }
+import ./leave { Period }
 import ./review { Review, review_all }
 import ./staffing
 import ./tour { Tour }
@@ -59,6 +60,15 @@ pub proof fn only_the_booked_are_counted(tour: Tour, shown: Review) {
   }
 }
 
+pub proof fn nobody_is_counted_while_away(tour: Tour, shown: Review) {
+  require is_drawn(tour, shown)
+  claim every person in shown.team() {
+    every period in person.away {
+      shown.hearing.date < period.first or period.last < shown.hearing.date
+    }
+  }
+}
+
 pub proof fn nobody_is_counted_twice_at_once(tour: Tour, a: Review, b: Review, person_id: Int) {
   require is_drawn(tour, a) and is_drawn(tour, b)
   require a.hearing != b.hearing and a.hearing.overlaps(b.hearing)
@@ -67,20 +77,22 @@ pub proof fn nobody_is_counted_twice_at_once(tour: Tour, a: Review, b: Review, p
   staffing.nobody_is_in_two_halls(tour, a.hearing, b.hearing)
 }
 
-// Whoever is counted at two hearings, and at none between them, can make that trip.
+// Whoever is counted at two hearings, and at none between them, can make that trip on days when
+// they aren't away.
 pub proof fn nobody_is_counted_out_of_reach(tour: Tour, a: Review, b: Review, person_id: Int) {
   require is_drawn(tour, a) and is_drawn(tour, b) and a.hearing.comes_before(b.hearing)
   require counts(a, person_id) and counts(b, person_id)
-  claim can_go_on(a.hearing, b.hearing, tour.trips) or any between in review_all(tour) {
-    counts(between, person_id)
-      and a.hearing.comes_before(between.hearing)
-      and between.hearing.comes_before(b.hearing)
-  }
+  claim can_go_on(a.hearing, b.hearing, tour.trips, tour.days_away(person_id))
+    or any between in review_all(tour) {
+      counts(between, person_id)
+        and a.hearing.comes_before(between.hearing)
+        and between.hearing.comes_before(b.hearing)
+    }
 
   person = a.team().first_where(it => it.id == person_id) else never
   stops = staffing.itinerary_of(tour, person_id).attended
   counted_where_attending(tour, review_all(tour), person)
-  stops_are_linked(stops, tour.trips, a.hearing, b.hearing)
+  stops_are_linked(stops, tour.trips, tour.days_away(person_id), a.hearing, b.hearing)
 }
 
 // Stops on the way only excuse a trip that's too long if the rest of it is timed from one of them.
@@ -88,17 +100,18 @@ pub proof fn no_untimed_stop_hides_a_long_trip(tour: Tour, a: Review, b: Review,
   require is_drawn(tour, a) and is_drawn(tour, b) and a.hearing.comes_before(b.hearing)
   require counts(a, person_id) and counts(b, person_id)
   require is_timed(a.hearing, b.hearing, tour.trips)
-  claim can_go_on(a.hearing, b.hearing, tour.trips) or any between in review_all(tour) {
-    counts(between, person_id)
-      and a.hearing.comes_before(between.hearing)
-      and between.hearing.comes_before(b.hearing)
-      and is_timed(between.hearing, b.hearing, tour.trips)
-  }
+  claim can_go_on(a.hearing, b.hearing, tour.trips, tour.days_away(person_id))
+    or any between in review_all(tour) {
+      counts(between, person_id)
+        and a.hearing.comes_before(between.hearing)
+        and between.hearing.comes_before(b.hearing)
+        and is_timed(between.hearing, b.hearing, tour.trips)
+    }
 
   person = a.team().first_where(it => it.id == person_id) else never
   stops = staffing.itinerary_of(tour, person_id).attended
   counted_where_attending(tour, review_all(tour), person)
-  timed_stops_are_linked(stops, tour.trips, a.hearing, b.hearing)
+  timed_stops_are_linked(stops, tour.trips, tour.days_away(person_id), a.hearing, b.hearing)
 }
 
 // Whoever is counted at two different named venues has an hour between them, if the hearings are in
@@ -114,18 +127,21 @@ pub proof fn another_venue_gets_an_hour(tour: Tour, a: Review, b: Review, person
   stops = staffing.itinerary_of(tour, person_id).attended
   counted_where_attending(tour, review_all(tour), person)
   if are_in_a_row(tour, a, b, person_id) { in_a_row_are_next(tour, a, b, person) }
-  venues_are_an_hour_apart(stops, tour.trips, a.hearing, b.hearing)
+  venues_are_an_hour_apart(stops, tour.trips, tour.days_away(person_id), a.hearing, b.hearing)
 }
 
-// Whoever is booked for a hearing is counted, unless they can't get there from an earlier one.
+// Whoever is booked for a hearing is counted, unless they're away that day, or can't get there from
+// an earlier one.
 pub proof fn nobody_is_left_out_needlessly(tour: Tour, shown: Review, person: Interpreter) {
   require is_drawn(tour, shown)
   require tour.interpreters.has(person) and shown.hearing.team.has(person.id)
-  claim counts(shown, person.id) or any earlier in review_all(tour) {
-    counts(earlier, person.id)
-      and earlier.hearing.comes_before(shown.hearing)
-      and not can_go_on(earlier.hearing, shown.hearing, tour.trips)
-  }
+  claim counts(shown, person.id)
+    or person.is_away_on(shown.hearing.date)
+    or any earlier in review_all(tour) {
+      counts(earlier, person.id)
+        and earlier.hearing.comes_before(shown.hearing)
+        and not can_go_on(earlier.hearing, shown.hearing, tour.trips, person.away)
+    }
 
   counted_where_attending(tour, review_all(tour), person)
   prove tour.hearings.has(shown.hearing)
@@ -205,11 +221,17 @@ proof fn counted_where_attending(tour: Tour, reviews: [Review], person: Interpre
   }
 }
 
-proof fn stops_are_linked(stops: [Hearing], known: [KnownTrip], a: Hearing, b: Hearing) {
+proof fn stops_are_linked(
+  stops: [Hearing],
+  known: [KnownTrip],
+  away: [Period],
+  a: Hearing,
+  b: Hearing,
+) {
   require is_one_at_a_time(stops)
-  require every next in 1..stops.size { can_go_on(stops[next - 1], stops[next], known) }
+  require every next in 1..stops.size { can_go_on(stops[next - 1], stops[next], known, away) }
   claim if stops.has(a) and stops.has(b) and a.comes_before(b) {
-    can_go_on(a, b, known)
+    can_go_on(a, b, known, away)
       or any between in stops { a.comes_before(between) and between.comes_before(b) }
   }
 
@@ -219,21 +241,33 @@ proof fn stops_are_linked(stops: [Hearing], known: [KnownTrip], a: Hearing, b: H
   }
 }
 
-proof fn timed_stops_are_linked(stops: [Hearing], known: [KnownTrip], a: Hearing, b: Hearing) {
-  require is_one_at_a_time(stops) and hides_no_long_trip(stops, known)
+proof fn timed_stops_are_linked(
+  stops: [Hearing],
+  known: [KnownTrip],
+  away: [Period],
+  a: Hearing,
+  b: Hearing,
+) {
+  require is_one_at_a_time(stops) and hides_no_long_trip(stops, known, away)
   claim if stops.has(a) and stops.has(b) and a.comes_before(b) and is_timed(a, b, known) {
-    can_go_on(a, b, known) or any between in stops {
+    can_go_on(a, b, known, away) or any between in stops {
       a.comes_before(between) and between.comes_before(b) and is_timed(between, b, known)
     }
   }
 }
 
-proof fn venues_are_an_hour_apart(stops: [Hearing], known: [KnownTrip], a: Hearing, b: Hearing) {
+proof fn venues_are_an_hour_apart(
+  stops: [Hearing],
+  known: [KnownTrip],
+  away: [Period],
+  a: Hearing,
+  b: Hearing,
+) {
   require is_one_at_a_time(stops) and has_time_between_venues(stops)
-  require every next in 1..stops.size { can_go_on(stops[next - 1], stops[next], known) }
+  require every next in 1..stops.size { can_go_on(stops[next - 1], stops[next], known, away) }
   require stops.has(a) and stops.has(b) and a.comes_before(b) and name_different_venues(a, b)
   require is_next(stops, a, b) or are_one_town(a.town, b.town)
   claim a.end() + 60 <= b.start()
 
-  travel.venues_get_an_hour(a, b, known)
+  travel.venues_get_an_hour(a, b, known, away)
 }

@@ -3,6 +3,7 @@ import time
 import ./hearing { Hearing }
 import ./interpreter { Direction, Interpreter }
 import ./language { Language }
+import ./leave { Period }
 import ./review { Review, review }
 import ./routing { Relays }
 import ./tour { Tour }
@@ -112,4 +113,15 @@ pub fn give_to(edit tour: Tour, town: Str, names: [Str]) {
   for hearing in tour.hearings.filter(it => it.town == town) {
     tour.replace_hearing(Hearing { ..hearing, team })
   }
+}
+
+// From one day of March 2027 to another.
+pub fn days(first: Int, last: Int) -> Period {
+  Period { first: hearing_in("", first, 9, 12).date, last: hearing_in("", last, 9, 12).date }
+}
+
+// Makes these the only periods that someone is away.
+pub fn send_away(edit tour: Tour, name: Str, away: [Period]) {
+  person = tour.interpreters.first_where(it => it.name == name) else panic("they're on the roster")
+  expect tour.revise_interpreter(person, Interpreter { ..person, away })
 }

@@ -6,37 +6,45 @@ import ./itinerary {
   Itinerary, has_time_between_venues, hides_no_long_trip, is_one_at_a_time, is_timed_up_to,
   itinerary,
 }
+import ./leave
 import ./tour { Tour }
 import ./travel { can_go_on }
 
 pub fn itinerary_of(tour: Tour, person_id: Int) -> Itinerary {
+  spec away = tour.days_away(person_id)
   claim every hearing in result.attended {
-    tour.hearings.has(hearing) and hearing.team.has(person_id)
+    tour.hearings.has(hearing) and is_due_at(tour, person_id, hearing)
   }
 
   // Each trip that they make can be made, by the times that were entered for this tour.
-  claim is_one_at_a_time(result.attended) and hides_no_long_trip(result.attended, tour.trips)
+  claim is_one_at_a_time(result.attended) and hides_no_long_trip(result.attended, tour.trips, away)
   claim has_time_between_venues(result.attended)
   claim every next in 1..result.attended.size {
-    can_go_on(result.attended[next - 1], result.attended[next], tour.trips)
+    can_go_on(result.attended[next - 1], result.attended[next], tour.trips, away)
   }
 
   // No booking is overlooked, or lost to anything but an earlier one that they keep.
   claim every hearing in tour.hearings {
-    if hearing.team.has(person_id) and not result.attended.has(hearing) {
+    if is_due_at(tour, person_id, hearing) and not result.attended.has(hearing) {
       any missed in result.missed { missed.hearing == hearing }
     }
   }
 
   claim every hearing in tour.hearings {
-    if hearing.team.has(person_id) and not result.attended.has(hearing) {
+    if is_due_at(tour, person_id, hearing) and not result.attended.has(hearing) {
       any kept in result.attended {
-        kept.comes_before(hearing) and not can_go_on(kept, hearing, tour.trips)
+        kept.comes_before(hearing) and not can_go_on(kept, hearing, tour.trips, away)
       }
     }
   }
 
-  itinerary(tour.hearings.filter(hearing => hearing.team.has(person_id)), tour.trips)
+  due = tour.hearings.filter(hearing => is_due_at(tour, person_id, hearing))
+  itinerary(due, tour.trips, away: tour.days_away(person_id))
+}
+
+// A booking on a day away is no part of an itinerary, so it stands in the way of no other.
+pub fn is_due_at(tour: Tour, person_id: Int, hearing: Hearing) -> Bool {
+  hearing.team.has(person_id) and not leave.includes(tour.days_away(person_id), hearing.date)
 }
 
 pub fn booked_for(tour: Tour, hearing: Hearing) -> List<Interpreter> {
@@ -80,7 +88,10 @@ pub fn present_at(tour: Tour, hearing: Hearing) -> List<Interpreter> {
 // The hearings whose trips to this one decide who's counted here.
 pub fn origins_of(tour: Tour, hearing: Hearing) -> List<Hearing> {
   origins = booked_for(tour, hearing)
-    .flat_map(person => itinerary_of(tour, person.id).origins(hearing, tour.trips))
+    .filter(person => not person.is_away_on(hearing.date))
+    .flat_map(
+      person => itinerary_of(tour, person.id).origins(hearing, tour.trips, away: person.away)
+    )
   in_order(tour.hearings).filter(other => origins.has(other))
 }
 

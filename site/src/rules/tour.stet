@@ -2,6 +2,7 @@
 import json { Json }
 import ./hearing { Hearing }
 import ./interpreter { Direction, Interpreter }
+import ./leave { Period }
 import ./travel { KnownTrip, TripMinutes }
 
 // No field has a default, or any JSON file at all would open as an empty tour.
@@ -40,18 +41,29 @@ pub fn Tour.interpreter(self, id: Int) -> Interpreter? {
   @interpreters.first_where(it => it.id == id)
 }
 
+pub fn Tour.days_away(self, person_id: Int) -> List<Period> {
+  claim every person in @interpreters { person.id != person_id or result == person.away }
+
+  @interpreter(person_id)?.away else []
+}
+
 pub fn Tour.hearing(self, id: Int) -> Hearing? { @hearings.first_where(it => it.id == id) }
 
-pub fn Tour.add_interpreter(edit self, name: Str, directions: [Direction]) -> ignorable Int {
+pub fn Tour.add_interpreter(
+  edit self,
+  name: Str,
+  directions: [Direction],
+  away: [Period] = [],
+) -> ignorable Int {
   // They have just the directions that were given, and so no reverse that wasn't.
-  claim @interpreters == old @interpreters + [Interpreter { id: result, name, directions }]
+  claim @interpreters == old @interpreters + [Interpreter { id: result, name, directions, away }]
 
   // Nobody is counted at a hearing without having been booked for it.
   claim @unbooks_everywhere(old self, result) and @trips == old @trips
 
   // A file that was edited by hand may have booked this id already.
   @hearings = without_member(@hearings, @next_id)
-  @interpreters.push(Interpreter { id: @next_id, name, directions })
+  @interpreters.push(Interpreter { id: @next_id, name, directions, away })
   @next_id += 1
   @next_id - 1
 }

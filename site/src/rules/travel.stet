@@ -1,11 +1,13 @@
 // Whether there's time to get from one hearing to the next.
 import ./hearing { Hearing, minutes_a_day }
+import ./leave { Period, is_away_at }
 import ./towns { are_one_town }
 
 // Nobody is asked to travel at night, and a team needs time in a new hall to set up.
 pub const first_hour = 5
 pub const last_hour = 21
 pub const setup_minutes = 60
+const daytime_minutes = (last_hour - first_hour) * 60
 
 pub const longest_trip_hours = 100
 const longest_trip_minutes = longest_trip_hours * 60
@@ -66,40 +68,40 @@ pub fn length_between(from: Str, to: Str, known: [KnownTrip]) -> Length {
   :estimated((hours * 4.0).ceil().to_int_clamped(1, longest_trip_minutes / 15) * 15)
 }
 
-// The minutes of daytime between the end of one hearing and setting up for the next.
-pub fn minutes_available(earlier: Hearing, later: Hearing) -> Int {
-  claim result == time_to_travel(earlier, later)
+// The minutes of daytime between the end of one hearing and setting up for the next, apart from
+// those on days away.
+pub fn minutes_available(earlier: Hearing, later: Hearing, away: [Period] = []) -> Int {
+  claim result == time_to_travel(earlier, later, away)
   claim 0 <= result <= max(0, later.start() - setup_minutes - earlier.end())
 
-  proof daytime_adds_up(earlier.end(), later.start() - setup_minutes)
-  max(0, daytime_until(later.start() - setup_minutes) - daytime_until(earlier.end()))
+  arrival = max(earlier.end(), later.start() - setup_minutes)
+  var minutes = 0, counted_to = earlier.end()
+  for period in away.sorted_by(it => it.start()) {
+    minutes += daytime_until(period.start().clamp(counted_to, arrival)) - daytime_until(counted_to)
+    counted_to = period.end().clamp(counted_to, arrival)
+  }
+
+  minutes + daytime_until(arrival) - daytime_until(counted_to)
 }
 
 fn daytime_until(minute: Int) -> Int {
-  daytime = (last_hour - first_hour) * 60
-  today = (minute.floor_mod(minutes_a_day) - first_hour * 60).clamp(0, daytime)
-  minute.floor_div(minutes_a_day) * daytime + today
+  today = (minute.floor_mod(minutes_a_day) - first_hour * 60).clamp(0, daytime_minutes)
+  minute.floor_div(minutes_a_day) * daytime_minutes + today
 }
 
 // The rule for travel, counted a minute at a time. It has the README's figures and not the
 // constants above, so that a slip in one of those is caught.
-pub spec fn time_to_travel(earlier: Hearing, later: Hearing) -> Int {
-  daytime_between(earlier.end(), later.start() - 60)
+pub spec fn time_to_travel(earlier: Hearing, later: Hearing, away: [Period]) -> Int {
+  daytime_between(earlier.end(), later.start() - 60, away)
 }
 
-spec fn daytime_between(from: Int, to: Int) -> Int {
+spec fn daytime_between(from: Int, to: Int, away: [Period]) -> Int {
   decreases max(0, to - from)
 
   if to <= from { return 0 }
   is_daytime = 5 * 60 <= (to - 1).floor_mod(24 * 60) < 21 * 60
-  daytime_between(from, to - 1) + if is_daytime { 1 } else { 0 }
-}
-
-proof fn daytime_adds_up(from: Int, to: Int) {
-  decreases max(0, to - from)
-  claim daytime_between(from, to) == max(0, daytime_until(to) - daytime_until(from))
-
-  if from < to { daytime_adds_up(from, to - 1) }
+  daytime_between(from, to - 1, away)
+    + if is_daytime and not is_away_at(away, to - 1) { 1 } else { 0 }
 }
 
 // Venues are compared as towns are, and a blank one could be any hall.
@@ -133,25 +135,35 @@ pub spec fn is_timed(earlier: Hearing, later: Hearing, known: [KnownTrip]) -> Bo
     or (towns.named(earlier.town) is not none and towns.named(later.town) is not none)
 }
 
-// Whether someone who's at one hearing could be at a later one. A trip of unknown length is given
-// the benefit of the doubt, if there's any time for it at all.
-pub spec fn can_go_on(earlier: Hearing, later: Hearing, known: [KnownTrip]) -> Bool {
+// Whether someone who's at one hearing, and has these days away, could be at a later one. A trip of
+// unknown length is given the benefit of the doubt, if there's any time for it at all.
+pub spec fn can_go_on(
+  earlier: Hearing,
+  later: Hearing,
+  known: [KnownTrip],
+  away: [Period],
+) -> Bool {
   opaque
 
   claim if result { earlier.end() <= later.start() }
 
   earlier.end() <= later.start() and match length_between(earlier.town, later.town, known) {
     :same_town => not name_different_venues(earlier, later) or earlier.end() + 60 <= later.start()
-    :entered(minutes) | :estimated(minutes) => minutes <= time_to_travel(earlier, later)
-    :unknown => time_to_travel(earlier, later) > 0
+    :entered(minutes) | :estimated(minutes) => minutes <= time_to_travel(earlier, later, away)
+    :unknown => time_to_travel(earlier, later, away) > 0
   }
 }
 
 // A trip between towns has its own hour for setting up, so another venue gets one either way.
-pub proof fn venues_get_an_hour(earlier: Hearing, later: Hearing, known: [KnownTrip]) {
+pub proof fn venues_get_an_hour(
+  earlier: Hearing,
+  later: Hearing,
+  known: [KnownTrip],
+  away: [Period],
+) {
   require name_different_venues(earlier, later)
   claim if earlier.end() <= later.start() < earlier.end() + 60 {
-    not can_go_on(earlier, later, known)
+    not can_go_on(earlier, later, known, away)
       and is_too_soon(earlier, later) == are_one_town(earlier.town, later.town)
   }
 }
@@ -164,24 +176,36 @@ pub type Verdict =
   | overlapping
 
 // `changeover` is all the minutes between two hearings, if they're at different venues in one town.
-pub data Journey { length: Length, available: Int, changeover: Int?, verdict: Verdict }
+// `days_away` are those that were left out of the minutes available.
+pub data Journey {
+  length: Length,
+  available: Int,
+  days_away: Int,
+  changeover: Int?,
+  verdict: Verdict,
+}
 
 pub fn Journey.is_ruled_out(self) -> Bool { @verdict is :too_far | :too_soon | :overlapping }
 
-pub fn journey(earlier: Hearing, later: Hearing, known: [KnownTrip]) -> Journey {
+pub fn journey(
+  earlier: Hearing,
+  later: Hearing,
+  known: [KnownTrip],
+  away: [Period] = [],
+) -> Journey {
   claim (result.verdict == :overlapping) == (later.start() < earlier.end())
   claim (result.verdict == :too_soon) == is_too_soon(earlier, later)
-  claim result.is_ruled_out() == not can_go_on(earlier, later, known)
+  claim result.is_ruled_out() == not can_go_on(earlier, later, known, away)
 
   // A trip is only left unchecked if its length is unknown, and then it's never called in time.
   claim (result.verdict == :unchecked)
-    == (result.length == :unknown and can_go_on(earlier, later, known))
+    == (result.length == :unknown and can_go_on(earlier, later, known, away))
   claim (result.verdict == :in_time)
-    == (result.length != :unknown and can_go_on(earlier, later, known))
+    == (result.length != :unknown and can_go_on(earlier, later, known, away))
 
   // The figures that are shown are the ones that decided it.
   claim result.length == length_between(earlier.town, later.town, known)
-  claim result.available == time_to_travel(earlier, later)
+  claim result.available == time_to_travel(earlier, later, away)
   claim (result.length != :unknown) == is_timed(earlier, later, known)
   claim if result.changeover is some(minutes) { earlier.end() + minutes == later.start() }
 
@@ -192,7 +216,8 @@ pub fn journey(earlier: Hearing, later: Hearing, known: [KnownTrip]) -> Journey 
   }
 
   length = length_between(earlier.town, later.town, known)
-  available = minutes_available(earlier, later)
+  available = minutes_available(earlier, later, away)
+  days_away = (minutes_available(earlier, later) - available).ceil_div(daytime_minutes)
   gap = later.start() - earlier.end()
   changeover: Int? = if length == :same_town and changes_venue(earlier, later) { gap } else { none }
 
@@ -203,5 +228,5 @@ pub fn journey(earlier: Hearing, later: Hearing, known: [KnownTrip]) -> Journey 
     none => if available > 0 { :unchecked } else { :too_far }
   }
 
-  Journey { length, available, changeover, verdict }
+  Journey { length, available, days_away, changeover, verdict }
 }

@@ -46,12 +46,24 @@ pub fn trip(leg: Journey) -> Text {
     return "Another venue needs an hour to set up, with {duration(minutes)} to do it in"
   }
 
-  allowed = "with {duration(leg.available)} to do it in"
+  allowed = time_allowed(leg)
   match leg.length {
     :same_town => "Same town"
     :estimated(minutes) => "About {duration(minutes)} by road, {allowed}"
     :entered(minutes) => "{duration(minutes)} as entered, {allowed}"
     :unknown => "Travel time unknown, {allowed}"
+  }
+}
+
+fn time_allowed(leg: Journey) -> Text {
+  "with {duration(leg.available)} to do it in{because_of_leave(leg)}"
+}
+
+fn because_of_leave(leg: Journey) -> Text {
+  match leg.days_away {
+    0 => ""
+    1 => " because of a day away"
+    else => " because of {leg.days_away} days away"
   }
 }
 
@@ -121,6 +133,7 @@ pub fn path(routing: Routing, listener: Language) -> Text {
 pub fn headline(finding: Finding) -> Text {
   match finding {
     :absent(person, _, _) => "{person.name} can't be here"
+    :away(person) => "{person.name} is away"
     :nobody_into(language) => "Nobody works into {language.short}"
     :nobody_from(language) => "Nobody works from {language.short}"
     :missing(speaker, listeners) => "No path from {speaker.short} to {names(listeners, "or")}"
@@ -139,6 +152,7 @@ pub fn headline(finding: Finding) -> Text {
 pub fn explanation(finding: Finding) -> Text {
   match finding {
     :absent(_, held_by, leg) => "{obstacle(held_by, leg)}, so they aren't counted."
+    :away(_) => "This is one of their days away, so they aren't counted."
     :nobody_into(language) => "People who use {language.short} can't follow anyone else."
     :nobody_from(language) => "Nobody else can follow people who use {language.short}."
     :missing(_, _) => "The team's directions don't join up, even by relay."
@@ -166,8 +180,9 @@ fn obstacle(held_by: Hearing, leg: Journey) -> Text {
     return "They're at {held_by.venue} until {until}, and another venue needs an hour to set up"
   }
 
-  minutes = leg.length.minutes() else return "There's no time to travel from {held_by.town}"
-  "The trip from {held_by.town} takes {duration(minutes)}, with {duration(leg.available)} to do it in"
+  minutes = leg.length.minutes()
+    else return "There's no time to travel from {held_by.town}{because_of_leave(leg)}"
+  "The trip from {held_by.town} takes {duration(minutes)}, {time_allowed(leg)}"
 }
 
 test "lists and lengths of time read naturally" {

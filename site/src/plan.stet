@@ -7,6 +7,7 @@ import ./example
 import ./rules/hearing { Hearing }
 import ./rules/interpreter { Direction, Interpreter }
 import ./rules/language { Language }
+import ./rules/leave { Period }
 import ./rules/review { review_all }
 import ./rules/routing { Relays }
 import ./rules/tour { Tour }
@@ -86,8 +87,8 @@ pub fn set_trip(from: Text, to: Text, minutes: TripMinutes?) {
   change(saved => saved.set_trip(from, to, minutes))
 }
 
-pub fn add_interpreter(name: Text, directions: List<Direction>) {
-  _ = change(saved => saved.add_interpreter(name, directions))
+pub fn add_interpreter(name: Text, directions: List<Direction>, away: List<Period>) {
+  _ = change(saved => saved.add_interpreter(name, directions, away: away))
   toasts.show("Added {name} to the roster.", kind: :success)
 }
 

@@ -1,7 +1,7 @@
 import json
 import test_tabs { BrowserTab, css, open_tab }
 import ./rules/hearing { on_the_hour }
-import ./rules/samples { directions, hearing_in, unusual_tour }
+import ./rules/samples { days, directions, hearing_in, unusual_tour }
 
 with test_tabs
 
@@ -88,6 +88,7 @@ fn changed_elsewhere() -> List<Tour> {
   people = [
     Interpreter { ..person, name: "Sipho" },
     Interpreter { ..person, directions: directions("zulu>xhosa") },
+    Interpreter { ..person, away: [days(2, 2)] },
   ]
 
   var without_person = copy base

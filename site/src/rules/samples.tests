@@ -57,7 +57,7 @@ pub fn hearing_at(venue: Str, from: Int, to: Int) -> Hearing {
 // Two hearings, in which nothing is left at its default. Thandi takes 3 h 5 min between them.
 pub fn unusual_tour() -> Tour {
   var tour = Tour("Unusual")
-  team = [tour.add_interpreter("Thandi", directions("zulu=xhosa"))]
+  team = [tour.add_interpreter("Thandi", directions("zulu=xhosa"), away: [days(20, 22)])]
   first = Hearing {
     ..hearing_in("Ulundi", 1, 9, 13),
     venue: "Old Library",

@@ -6,6 +6,7 @@ import ./findings { Finding }
 import ./hearing { Hearing, on_the_hour }
 import ./interpreter { Direction }
 import ./language { Language }
+import ./leave { Period }
 import ./link { chain_to, link }
 import ./routing { Routing }
 import ./towns
@@ -15,8 +16,17 @@ const weekdays = ["Mon", "Tue", "Wed", "Thu", "Fri", "Sat", "Sun"]
 
 // Dates are always in South African order, whatever the browser's language, since they're
 // published.
-pub fn day(date: time.Date) -> Text {
-  "{weekdays[date.weekday() - 1]} {date.day} {time.month_names[date.month - 1]} {date.year}"
+pub fn day(date: time.Date) -> Text { "{weekdays[date.weekday() - 1]} {calendar_day(date)}" }
+
+fn calendar_day(date: time.Date) -> Text {
+  "{date.day} {time.month_names[date.month - 1]} {date.year}"
+}
+
+pub fn period(away: Period) -> Text {
+  last = calendar_day(away.last)
+  if away.first == away.last { return last }
+  if away.first.year_month() == away.last.year_month() { return "{away.first.day}–{last}" }
+  "{calendar_day(away.first)} – {last}"
 }
 
 pub fn clock(at: time.TimeOfDay) -> Text { "{at.hour.zero_pad(2)}:{at.minute.zero_pad(2)}" }

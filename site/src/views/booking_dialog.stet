@@ -98,7 +98,9 @@ view Effects(prospect: Prospect, hearing: Hearing) {
     <span class="badge danger">"Displaces {wording.names(prospect.displaces)}"</span>
   }
   for other in prospect.would_miss { <span class="badge danger">"Would miss {other.town}"</span> }
-  if prospect.held_by is some(other) {
+  if prospect.person.is_away_on(hearing.date) {
+    <span class="badge warning">"Away that day"</span>
+  } else if prospect.held_by is some(other) {
     <span class="badge warning">"Can't get here from {wording.origin(other, hearing)}"</span>
   } else if not prospect.helps() {
     <span class="badge">"Mends nothing here"</span>

@@ -1,14 +1,19 @@
 // The form for a new interpreter, or for changing one.
 import icons { Icon }
+import time
 import unicode
 import widgets/dialog
 import ../plan
 import ../rules/interpreter { Direction, Interpreter }
 import ../rules/language { Language }
+import ../rules/leave { Period }
 import ../rules/wording
 
 // One line of the form. The reverse is only included when its box is ticked.
 data Line { from: Language? = none, to: Language? = none, is_both_ways: Bool = false }
+
+// One period away, as it's being typed.
+data Dates { first: time.Date? = none, last: time.Date? = none }
 
 table Mistake   | message: Str {
   no_name       | "Give the interpreter a name."
@@ -16,6 +21,8 @@ table Mistake   | message: Str {
   half_a_line   | "Each direction needs both of its languages."
   same_language | "A direction needs two different languages."
   no_directions | "Give them at least one direction."
+  half_a_period | "Each period away needs its first day and its last."
+  ends_too_soon | "A period away can't end before it starts."
   outdated      | "They were changed or removed in another tab. Cancel, to see how they are now."
 }
 
@@ -43,6 +50,18 @@ fn directions_of(lines: [Line]) -> List<Direction> {
   directions.keys()
 }
 
+fn periods_of(typed: [Dates]) -> List<Period> {
+  var periods = List<Period>()
+  for dates in typed {
+    if dates.first is none and dates.last is none { continue }
+    (some(first), some(last)) = (dates.first, dates.last) else fail Mistake.half_a_period
+    if last < first { fail Mistake.ends_too_soon }
+    periods.push(Period { first, last })
+  }
+
+  periods
+}
+
 // `existing` is the person as they were when the form opened.
 pub view InterpreterForm(existing: Interpreter?, on.close) {
   var name = existing?.name else ""
@@ -52,6 +71,7 @@ pub view InterpreterForm(existing: Interpreter?, on.close) {
     [Line {}]
   }
 
+  var periods = (existing?.away else []).map(it => Dates { first: it.first, last: it.last })
   var mistake: Mistake? = none
 
   fn save() {
@@ -63,12 +83,13 @@ pub view InterpreterForm(existing: Interpreter?, on.close) {
     }
 
     directions = directions_of(@lines)
+    away = periods_of(@periods)
     match existing {
       some(was) => {
-        details = Interpreter { id: was.id, name: typed, directions }
+        details = Interpreter { id: was.id, name: typed, directions, away }
         if not plan.revise_interpreter(was, details) { fail Mistake.outdated }
       }
-      none => plan.add_interpreter(typed, directions)
+      none => plan.add_interpreter(typed, directions, away)
     }
 
     on.close()
@@ -91,6 +112,23 @@ pub view InterpreterForm(existing: Interpreter?, on.close) {
         <button type="button" class="ghost small another" on.click={@lines.push(Line {})}>
           <Icon name={icons.plus}/>
           "Another direction"
+        </button>
+      </div>
+      <div class="field" role="group" aria-labelledby="days-away">
+        <strong id="days-away">"Days away"</strong>
+        <small class="muted">
+          "They neither work nor travel from the first day to the last, both included."
+        </small>
+        for at in 0..@periods.size {
+          <DateFields
+            number={at + 1}
+            dates={edit @periods[at]}
+            on.remove={_ = @periods.remove(at)}
+          />
+        }
+        <button type="button" class="ghost small another" on.click={@periods.push(Dates {})}>
+          <Icon name={icons.plus}/>
+          "Add days away"
         </button>
       </div>
       if @mistake is some(found) { <p class="alert danger" role="alert">{found.message}</p> }
@@ -119,6 +157,22 @@ view LineFields(number: Int, edit line: Line, on.remove) {
       type="button"
       class="ghost icon small"
       aria-label="Remove direction {number}"
+      on.click={on.remove()}
+    >
+      <Icon name={icons.x}/>
+    </button>
+  </div>
+}
+
+view DateFields(number: Int, edit dates: Dates, on.remove) {
+  <div class="line">
+    <input type="date" aria-label="Period {number} first day" value={edit @dates.first}/>
+    "to"
+    <input type="date" aria-label="Period {number} last day" value={edit @dates.last}/>
+    <button
+      type="button"
+      class="ghost icon small"
+      aria-label="Remove period {number}"
       on.click={on.remove()}
     >
       <Icon name={icons.x}/>

@@ -2,7 +2,7 @@ import json
 import random
 import test_tabs { BrowserTab, css, open_tab, role }
 import ../rules/hearing { Hearing }
-import ../rules/samples { directions, hearing_at, hearing_in, zulu_tour }
+import ../rules/samples { days, directions, hearing_at, hearing_in, send_away, zulu_tour }
 import ../rules/staffing
 import ../rules/tour { Tour }
 import ../rules/travel { TripMinutes }
@@ -218,4 +218,38 @@ test "both hearings are ready with an hour between venues, or with no change of 
   tab = after_city_hall(venue, starts)
   expect tab.texts(css(".stop .badge")) == ["Ready", "Ready"]
   expect tab.texts(css(".leg p")) == ["{trip} · 2 going on"]
+}
+
+fn with_anna_away_on(day: Int) -> BrowserTab {
+  var tour = zulu_tour([hearing_in("Cape Town", 1, 10, 15), hearing_in("Polokwane", 3, 10, 15)])
+  send_away(edit tour, "Anna", [days(day, day)])
+  tab = open_tab("/")
+  tab.store(:local, "tour", json.encode(tour))
+  tab
+}
+
+test "a day away on the road stops one person, and her sheet has her own time for the trip" {
+  tab = with_anna_away_on(2)
+  road = "About 24 h 15 min by road"
+  expect tab.texts(css(".leg.blocked p")) == ["{road}, with 26 h to do it in · 1 can't make it"]
+  tab.visit("/sheets?by=interpreter")
+  expect tab.texts(css(".call > .muted")) == [
+    "After Cape Town: {road}, with 10 h to do it in because of a day away.",
+    "After Cape Town: {road}, with 26 h to do it in.",
+  ]
+}
+
+test "someone who's away for a hearing is given no trip to it, and the booking list says so" {
+  tab = with_anna_away_on(3)
+  expect tab.texts(css(".worst")) == ["Anna is away"]
+  tab.visit("/sheets?by=interpreter")
+  expect tab.texts(css(".sheet:nth-of-type(1) .call > :is(.muted, .danger)"))
+    == ["You're away on this day, so you aren't counted."]
+
+  tab.click(role(:link, "Tour"))
+  tab.click("Polokwane")
+  tab.click("Take Anna off the team")
+  tab.click("Book an interpreter")
+  expect tab.texts(css(".prospects strong")) == ["Cleo", "Dumi", "Anna"]
+  expect tab.texts(css(".prospects .badge")) == ["Relieves Ben", "Relieves Ben", "Away that day"]
 }

@@ -12,7 +12,7 @@ import ./interpreter_form { InterpreterForm }
 import ./layout { Layout }
 
 // The text that the table sorts and searches by.
-pub data Entry { id: Int, name: Text, directions: Text, hearings: Text }
+pub data Entry { id: Int, name: Text, directions: Text, hearings: Text, away: Text }
 pub Entry is fields.Fields
 
 fn entry_for(person: Interpreter, hearings: [Hearing]) -> Entry {
@@ -21,6 +21,7 @@ fn entry_for(person: Interpreter, hearings: [Hearing]) -> Entry {
     name: person.name,
     directions: wording.skills(person.directions).join(", "),
     hearings: hearings.filter(it => it.team.has(person.id)).map(it => it.town).join(", "),
+    away: person.away.map(wording.period).join(", "),
   }
 }
 
@@ -33,6 +34,7 @@ view RosterScreen() at "/interpreters" in Layout {
     data_table.column("name", "Name"),
     data_table.column("directions", "Directions"),
     data_table.column("hearings", "Hearings", sortable: false),
+    data_table.column("away", "Away", sortable: false),
     data_table.actions_column("Actions", width: 96),
   ]
   live table = data_table.table(@entries, entry => "{entry.id}", @columns, default_sort: "name")
@@ -58,6 +60,7 @@ view RosterScreen() at "/interpreters" in Layout {
           </span>
           "directions" => <Directions person={person}/>
           "hearings" => <Bookings person={person}/>
+          "away" => <DaysAway person={person}/>
           else => <Actions person={person} on.change={@editing = person}/>
         }
       }
@@ -86,10 +89,22 @@ view Bookings(person: Interpreter) {
     for hearing in @booked {
       <a href="/hearings/{hearing.id}" class.missed={not @attended.has(hearing)}>
         {hearing.town}
-        if not @attended.has(hearing) { " (can't get there)" }
+        if person.is_away_on(hearing.date) {
+          " (away)"
+        } else if not @attended.has(hearing) {
+          " (can't get there)"
+        }
       </a>
     }
     if @booked.is_empty() { <span class="muted">"Not booked"</span> }
+  </span>
+}
+
+view DaysAway(person: Interpreter) {
+  <span class="several away">
+    for at, period in person.away.sorted_by(it => it.first) key at {
+      <span class="badge warning">{wording.period(period)}</span>
+    }
   </span>
 }
 

@@ -101,8 +101,13 @@ view PersonalSheet(person: Interpreter) {
       <div class="call">
         <h3>"{wording.place(hearing)} " <small>{wording.when(hearing)}</small></h3>
         <p class="chair">"Chaired in {hearing.chair.short}"</p>
-        if @route.before(hearing) is some(last) { <Approach from={last} to={hearing}/> }
-        if @route.attended.has(hearing) {
+        is_away = person.is_away_on(hearing.date)
+        if not is_away and @route.before(hearing) is some(last) {
+          <Approach person={person} from={last} to={hearing}/>
+        }
+        if is_away {
+          <p class="danger">"You're away on this day, so you aren't counted."</p>
+        } else if @route.attended.has(hearing) {
           <CueTable
             label="Cues for {person.name} in {hearing.town}"
             listed={cues(review.coverage).filter(cue => cue.has(person.id))}
@@ -115,6 +120,8 @@ view PersonalSheet(person: Interpreter) {
   </article>
 }
 
-view Approach(from: Hearing, to: Hearing) {
-  <p class="muted">"After {from.town}: {wording.trip(journey(from, to, plan.tour.trips))}."</p>
+view Approach(person: Interpreter, from: Hearing, to: Hearing) {
+  trip = journey(from, to, plan.tour.trips, away: person.away)
+
+  <p class="muted">"After {from.town}: {wording.trip(trip)}."</p>
 }

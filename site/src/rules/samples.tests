@@ -125,3 +125,21 @@ pub fn send_away(edit tour: Tour, name: Str, away: [Period]) {
   person = tour.interpreters.first_where(it => it.name == name) else panic("they're on the roster")
   expect tour.revise_interpreter(person, Interpreter { ..person, away })
 }
+
+// Each person is a name and their directions, as in "Ben sepedi=venda", or just a name for someone
+// who works English ⇄ isiZulu. Nobody is booked.
+pub fn tour_with(people: [Str], hearings: [Hearing]) -> Tour {
+  var tour = Tour("Test")
+  for person in people {
+    (name, skills) = person.cut(' ')
+    tour.add_interpreter(name, directions(skills else "english=zulu"))
+  }
+
+  for hearing in hearings { tour.add_hearing(Hearing { ..hearing, team: [] }) }
+  tour
+}
+
+// A hearing from 10:00 to 15:00 on a day of March 2027.
+pub fn sitting(town: Str, day: Int, needs: [Language] = [:zulu], relays: Relays = 1) -> Hearing {
+  Hearing { ..hearing_in(town, day, 10, 15), needs, relays }
+}

@@ -190,6 +190,29 @@ pub fn Tour.unassign(edit self, person_id: Int, hearing_id: Int) {
   @replace_hearing(Hearing { ..hearing, team: hearing.team.filter(id => id != person_id) })
 }
 
+pub data Booking { person_id: Int, hearing_id: Int }
+
+pub fn Tour.with_bookings(self, bookings: [Booking]) -> Tour {
+  claim result.only_adds_to(self)
+
+  hearings = @hearings.map(hearing => {
+    added = bookings.filter(it => it.hearing_id == hearing.id).map(it => it.person_id)
+    Hearing { ..hearing, team: hearing.team + added }
+  })
+
+  Tour { ..self, hearings }
+}
+
+// Nothing has changed but that some teams have more people.
+pub spec fn Tour.only_adds_to(self, before: Tour) -> Bool {
+  identical(self, Tour { ..before, hearings: @hearings })
+    and @hearings.size == before.hearings.size
+    and every at, was in before.hearings {
+      @hearings[at] == Hearing { ..was, team: @hearings[at].team }
+        and every id in was.team { @hearings[at].team.has(id) }
+    }
+}
+
 // With no minutes, the trip goes back to being estimated.
 pub fn Tour.set_trip(edit self, from: Str, to: Str, minutes: TripMinutes?) {
   // The new time takes the place of any other for those towns, however they were typed.

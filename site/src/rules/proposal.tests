@@ -1,0 +1,53 @@
+import ./samples { days, give_to, send_away, sitting, tour_with }
+
+fn proposing(tour: Tour, town: Str, names: [Str]) -> Proposal? {
+  hearing = tour.hearings.first_where(it => it.town == town) else panic("it's on the tour")
+  people = tour.interpreters.filter(it => names.has(it.name))
+  Proposal.checked(tour, people.map(it => Booking { person_id: it.id, hearing_id: hearing.id }))
+}
+
+test "a booking can't be proposed if it wouldn't be counted, or would cost another" {
+  var tour = tour_with(["Anna", "Ben", "Cleo"], [sitting("Mthatha", 8), sitting("Upington", 9)])
+  give_to(edit tour, "Upington", ["Anna", "Ben"])
+  expect proposing(tour, "Mthatha", ["Anna"]) is none
+  expect proposing(tour, "Mthatha", ["Cleo"]) is not none
+  send_away(edit tour, "Cleo", [days(8, 8)])
+  expect proposing(tour, "Mthatha", ["Cleo"]) is none
+}
+
+test "nor if it would have someone counted where they weren't" {
+  var tour = tour_with(["Anna"], [sitting("Musina", 1), sitting("Durban", 2), sitting("Paarl", 3)])
+  give_to(edit tour, "Musina", ["Anna"])
+  give_to(edit tour, "Paarl", ["Anna"])
+  tour.set_trip("Musina", "Paarl", 30 * 60)
+  tour.set_trip("Musina", "Durban", 120)
+  tour.set_trip("Durban", "Paarl", 120)
+  expect proposing(tour, "Durban", ["Anna"]) is none
+}
+
+test "nor if it would take a language off the notice" {
+  people = ["Anna english=zulu sepedi=venda", "Ben english=sepedi", "Cleo"]
+  var tour = tour_with(people, [sitting("Thohoyandou", 1, needs: [:venda, :zulu])])
+  give_to(edit tour, "Thohoyandou", ["Anna"])
+  expect proposing(tour, "Thohoyandou", ["Ben"]) is none
+
+  proposal = proposing(tour, "Thohoyandou", ["Ben", "Cleo"]) else panic("it costs nothing")
+  shown = proposal.outcomes()[0]
+  expect shown.added.map(it => it.name) == ["Ben", "Cleo"] and shown.gained == [:venda]
+}
+
+test "a proposal is booked on the tour that it was made for, and on no other" {
+  var tour = tour_with(["Anna", "Ben"], [sitting("Durban", 1)])
+  proposal = proposing(tour, "Durban", ["Anna"]) else panic("it costs nothing")
+  expect proposal.book(edit tour) and tour.hearings[0].team == [1]
+  tour.assign(2, 3)
+  expect not proposal.book(edit tour) and tour.hearings[0].team == [1, 2]
+}
+
+test "the roster carries a language by anyone on it, within that hearing's relays" {
+  var tour = tour_with(["Anna english=sepedi", "Ben sepedi=venda", "Cleo english>sign"], [])
+  send_away(edit tour, "Anna", [days(1, 1)])
+  hearing = sitting("Thohoyandou", 1, needs: [:sepedi, :venda, :sign])
+  expect roster_can_carry(tour, hearing, :venda) and not roster_can_carry(tour, hearing, :sign)
+  expect not roster_can_carry(tour, Hearing { ..hearing, relays: 0 }, :venda)
+}

@@ -1,6 +1,7 @@
 // Who can follow whom at one hearing, and so which languages it may advertise.
 import ./interpreter { Interpreter, can_carry }
 import ./language { Language }
+import ./link { link }
 import ./routing { Relays, Routing }
 import ./search
 
@@ -117,4 +118,14 @@ pub fn Coverage.paths_needed(self) -> Int { @from_public.size * (@from_public.si
 pub fn Coverage.paths_carried(self) -> Int {
   languages = @languages()
   @routings().sum(routing => languages.count(to => to != routing.floor and routing.reaches(to)))
+}
+
+pub fn Coverage.long_relays(self) -> Int {
+  languages = @languages()
+  @routings().sum(routing => languages.count(to => link(routing, to) == :long_relay))
+}
+
+// The jobs that have no relief, counted once for each language that can have the floor.
+pub fn Coverage.lone_jobs(self) -> Int {
+  @routings().sum(routing => routing.posts.count(post => routing.partner_of(post) is none))
 }

@@ -4,7 +4,6 @@ import ./coverage { Coverage }
 import ./hearing { Hearing }
 import ./interpreter { Interpreter }
 import ./language { Language }
-import ./link { link }
 import ./staffing
 import ./tour { Tour }
 
@@ -58,14 +57,9 @@ fn try_booking(take tour: Tour, hearing_id: Int, person: Interpreter, now: Cover
     gains: then.advertised().filter(language => now.withheld().has(language)),
     displaces: now.advertised().filter(language => then.withheld().has(language)),
     more_paths: then.paths_carried() - now.paths_carried(),
-    fewer_long_relays: long_relays(now) - long_relays(then),
+    fewer_long_relays: now.long_relays() - then.long_relays(),
     relieves: now.from_chair.team.filter(it => lone_jobs(then, it) < lone_jobs(now, it)),
   }
-}
-
-fn long_relays(coverage: Coverage) -> Int {
-  languages = coverage.languages()
-  coverage.routings().sum(routing => languages.count(to => link(routing, to) == :long_relay))
 }
 
 fn lone_jobs(coverage: Coverage, person: Interpreter) -> Int {

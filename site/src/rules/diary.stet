@@ -1,0 +1,42 @@
+// Which further hearings one person could be booked for. Hearings are known by their positions on
+// the tour.
+import ./hearing { Hearing }
+import ./interpreter { Interpreter }
+import ./itinerary { itinerary }
+import ./staffing
+import ./tour { Tour }
+import ./travel { KnownTrip }
+
+pub type Diary {
+  person: Interpreter,
+  stops: List<Hearing>,
+  known: List<KnownTrip>,
+  due: List<Hearing>,
+  attended: List<Hearing>,
+  answers: Map<List<Int>, Bool> = Map(),
+}
+
+// `stops` are the tour's hearings, in order.
+pub fn Diary.new(tour: Tour, stops: [Hearing], person: Interpreter) -> Diary {
+  due = stops.filter(stop => staffing.is_due_at(tour, person.id, stop))
+  attended = staffing.itinerary_of(tour, person.id).attended
+  Diary { person, stops, known: tour.trips, due, attended }
+}
+
+// Whether they'd be counted at each of these, with their old bookings counted or not as before.
+pub fn Diary.has_room_for(edit self, added: [Int]) -> Bool {
+  key = added.sorted()
+  if @answers.get(key) is some(answer) { return answer }
+
+  answer = @fits(key.map(at => @stops[at]))
+  @answers[key] = answer
+  answer
+}
+
+fn Diary.fits(self, added: [Hearing]) -> Bool {
+  if added.any(it => it.team.has(@person.id) or @person.is_away_on(it.date)) { return false }
+  then = itinerary(@due + added, @known, away: @person.away).attended
+  ids_of(then) == ids_of(@attended + added)
+}
+
+fn ids_of(hearings: [Hearing]) -> List<Int> { hearings.map(it => it.id).sorted() }

@@ -1,0 +1,126 @@
+// Proposes teams for a whole tour. It makes one improvement after another, until it finds none.
+// Hearings are known by their positions on the tour, and people by theirs in order of name.
+import text_search
+import ./aims { Aim, Score }
+import ./diary { Diary }
+import ./hearing { Hearing, in_order }
+import ./proposal { Proposal }
+import ./recruiter { Recruiter }
+import ./staffing
+import ./tour { Booking, Tour }
+
+// Nobody is added to the hearings whose ids are `unticked`.
+pub fn propose(tour: Tour, unticked: [Int] = []) -> Proposal {
+  claim result.before == tour
+
+  people = tour.interpreters.sorted_by(person => (text_search.fold(person.name), person.id))
+  stops = in_order(tour.hearings)
+  var planner = Planner {
+    ticked: List.filled_by(stops.size, at => at).filter(at => not unticked.has(stops[at].id)),
+    was_booked: people.map(person => stops.any(stop => stop.team.has(person.id))),
+    diaries: people.map(person => Diary(tour, stops, person)),
+    recruiters: stops.map(stop => Recruiter(stop, people, staffing.present_at(tour, stop))),
+  }
+
+  var bookings = List<Booking>()
+  for person, hearings in planner.fill().hearings_of {
+    bookings += hearings.map(at => Booking {
+      person_id: people[person].id,
+      hearing_id: stops[at].id,
+    })
+  }
+
+  Proposal.checked(tour, bookings) else panic("filling would have cost something")
+}
+
+// Each person's new bookings, in the tour's order.
+data Draft { hearings_of: List<List<Int>> }
+
+fn Draft.everyone(self) -> List<Int> { List.filled_by(@hearings_of.size, person => person) }
+
+fn Draft.added_at(self, at: Int) -> List<Int> {
+  @everyone().filter(person => @hearings_of[person].has(at))
+}
+
+fn Draft.elsewhere(self, person: Int, at: Int) -> List<Int> {
+  @hearings_of[person].filter(other => other != at)
+}
+
+fn Draft.book(edit self, person: Int, at: Int) {
+  @hearings_of[person].push(at)
+  @hearings_of[person].sort()
+}
+
+fn Draft.release(edit self, person: Int, at: Int) { @hearings_of[person] = @elsewhere(person, at) }
+
+type Planner {
+  ticked: List<Int>,
+  was_booked: List<Bool>,
+  diaries: List<Diary>,
+  recruiters: List<Recruiter>,
+}
+
+// Each aim is seen to at every hearing, in the tour's order, before the next aim is at any.
+fn Planner.fill(edit self) -> Draft {
+  var draft = Draft { hearings_of: @diaries.map(_ => []) }
+  loop {
+    before = copy draft
+    for aim in Aim.all {
+      for at in copy @ticked {
+        while @with_free_helpers(draft, at, aim) is some(better) { draft = better }
+      }
+    }
+
+    for at in copy @ticked { @release_needless(edit draft, at) }
+    if draft == before { return draft }
+  }
+}
+
+fn Planner.score(edit self, draft: Draft, at: Int) -> Score {
+  @recruiters[at].score(draft.added_at(at))
+}
+
+// Whether a hearing with this score still advertises all that it did before filling.
+fn Planner.costs_no_language(edit self, score: Score, at: Int) -> Bool {
+  score.advertises(@recruiters[at].score([]).advertised)
+}
+
+// Where people tie for a hearing, the one with the least rank is booked.
+fn Planner.rank(self, draft: Draft, person: Int, at: Int) -> (Bool, Int) {
+  is_on_tour = @was_booked[person] or draft.hearings_of[person].any(other => other != at)
+  (not is_on_tour, person)
+}
+
+fn Planner.free_for(edit self, draft: Draft, at: Int) -> List<Int> {
+  var free = List<Int>()
+  for person, hearings in draft.hearings_of {
+    if not hearings.has(at) and @diaries[person].has_room_for(hearings + [at]) { free.push(person) }
+  }
+
+  free.sorted_by(person => @rank(draft, person, at))
+}
+
+fn Planner.with_free_helpers(edit self, draft: Draft, at: Int, aim: Aim) -> Draft? {
+  free = @free_for(draft, at)
+  var better = copy draft
+  for person in try @recruiters[at].helpers(draft.added_at(at), free, aim) {
+    better.book(person, at)
+  }
+
+  better
+}
+
+// Someone who was booked early on may have been made needless by those who came after.
+fn Planner.release_needless(edit self, edit draft: Draft, at: Int) {
+  for person in reverse draft.added_at(at).sorted_by(it => @rank(draft, it, at)) {
+    if @is_needless(draft, person, at)
+        and @diaries[person].has_room_for(draft.elsewhere(person, at)) {
+      draft.release(person, at)
+    }
+  }
+}
+
+fn Planner.is_needless(edit self, draft: Draft, person: Int, at: Int) -> Bool {
+  without = @recruiters[at].score(draft.added_at(at).filter(other => other != person))
+  @costs_no_language(without, at) and without.points >= @score(draft, at).points
+}

@@ -8,6 +8,7 @@ import ./rules/hearing { Hearing }
 import ./rules/interpreter { Direction, Interpreter }
 import ./rules/language { Language }
 import ./rules/leave { Period }
+import ./rules/proposal { Proposal }
 import ./rules/review { review_all }
 import ./rules/routing { Relays }
 import ./rules/tour { Tour }
@@ -107,6 +108,9 @@ pub fn remove_interpreter(person: Interpreter) {
 pub fn assign(person: Interpreter, hearing_id: Int) {
   change(saved => saved.assign(person.id, hearing_id))
 }
+
+// Returns false, and books nobody, if the tour has changed since they were proposed.
+pub fn book_all(proposed: Proposal) -> Bool { change(saved => proposed.book(edit saved)) }
 
 pub fn unassign(person: Interpreter, hearing_id: Int) {
   take_away("Took {person.name} off the team.", saved => saved.unassign(person.id, hearing_id))

@@ -1,4 +1,5 @@
 // Short ways to write the people and the hearings in a test.
+import random
 import time
 import ./hearing { Hearing }
 import ./interpreter { Direction, Interpreter }
@@ -7,6 +8,7 @@ import ./leave { Period }
 import ./review { Review, review }
 import ./routing { Relays }
 import ./tour { Tour }
+import ./towns
 
 // Reads directions such as "english>zulu zulu>english", where "english=zulu" stands for both.
 pub fn directions(text: Str) -> List<Direction> {
@@ -142,4 +144,31 @@ pub fn tour_with(people: [Str], hearings: [Hearing]) -> Tour {
 // A hearing from 10:00 to 15:00 on a day of March 2027.
 pub fn sitting(town: Str, day: Int, needs: [Language] = [:zulu], relays: Relays = 1) -> Hearing {
   Hearing { ..hearing_in(town, day, 10, 15), needs, relays }
+}
+
+// Twenty empty hearings of four languages each, spread over that many days, and 60 interpreters who
+// mostly work through English.
+pub fn season(seed: u64, day_count: Int) -> Tour {
+  var rng = random.new(seed), tour = Tour("Season")
+  var others: List<Language> = Language.all[1..12]
+  for at in 0..60 {
+    rng.shuffle(edit others)
+    (a, b, c) = (others[0].name, others[1].name, others[2].name)
+    skills = [
+      "english={a}",
+      "english={a} english={b}",
+      "english={a} english={b} {c}>english",
+      "english={a} {a}={b}",
+      "{a}={b} english>{c}",
+    ]
+    tour.add_interpreter("Person {at}", directions(skills[at % skills.size]))
+  }
+
+  for at in 0..20 {
+    rng.shuffle(edit others)
+    hearing = sitting(towns.all[rng.below(towns.all.size)].name, 1 + at * day_count / 20, needs: others[..4], relays: 1 + at % 2)
+    tour.add_hearing(Hearing { ..hearing, team: [] })
+  }
+
+  tour
 }

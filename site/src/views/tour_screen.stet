@@ -4,6 +4,7 @@ import ../plan
 import ../rules/review { Review }
 import ../rules/wording
 import ./badges { LanguageChips, StatusBadge }
+import ./fill_dialog { FillDialog }
 import ./hearing_form { HearingForm }
 import ./layout { Layout }
 import ./leg { Leg }
@@ -12,6 +13,7 @@ import ./tour_map { TourMap }
 
 view TourScreen() at "/" in Layout {
   var is_adding = false
+  var is_filling = false
 
   <title>"{plan.tour.name} · Hearing Interpreter Teams"</title>
   <header>
@@ -19,10 +21,14 @@ view TourScreen() at "/" in Layout {
       <h1>{plan.tour.name}</h1>
       <p>"Can everyone who speaks be understood by everyone who listens?"</p>
     </hgroup>
-    <button class="primary" on.click={@is_adding = true}>
-      <Icon name={icons.plus}/>"Add a hearing"
-    </button>
+    <div class="row">
+      <button on.click={@is_filling = true}><Icon name={icons.users}/>"Fill the teams"</button>
+      <button class="primary" on.click={@is_adding = true}>
+        <Icon name={icons.plus}/>"Add a hearing"
+      </button>
+    </div>
   </header>
+  if @is_filling { <FillDialog on.close={@is_filling = false}/> }
   if @is_adding {
     <HearingForm key="new" existing={none} on.close={@is_adding = false}/>
   }

@@ -1,0 +1,109 @@
+import json
+import test_tabs { BrowserTab, css, open_tab, role }
+import ../rules/samples { give_to, season, sitting, tour_with }
+
+with test_tabs
+
+fn filling_in(tour: Tour) -> BrowserTab {
+  tab = open_tab("/")
+  tab.store(:local, "tour", json.encode(tour))
+  tab.click("Fill the teams")
+  tab
+}
+
+fn saved_tour(tab: BrowserTab) -> Tour { json.decode<Tour>(tab.stored(:local, "tour") else "") }
+
+test "the example's proposal is booked as it's shown, and undone in one step" {
+  tab = open_tab("/")
+  tab.click("Fill the teams")
+  expect tab.has_text(css(".summary"), "This would make 5 bookings.")
+  expect tab.texts(css(".added")) == [
+    "Adds nobody",
+    "Adds Ridwaan Isaacs",
+    "Adds Bongani Shongwe",
+    "Adds Teboho Moloi",
+    "Adds Zanele Khoza and Farah Adams",
+    "Adds nobody",
+  ]
+  expect tab.texts(css(".outcomes > li:has(.gained) :is(strong, .gained)"))
+    == ["Mthatha", "Gains Sesotho", "Upington", "Gains SASL"]
+  expect tab.texts(css(".flags li")) == [
+    "Bongani Shongwe has no relief partner",
+    "Teboho Moloi has no relief partner",
+    "Lerato Mokoena can't be here",
+  ]
+
+  badges = tab.texts(css(".outcomes .badge"))
+  tab.click("Book them")
+  expect tab.texts(css(".stats dd")) == ["3 of 6", "88 of 88", "1", "2"]
+  expect tab.texts(css(".stop .badge")) == badges
+
+  tab.click("Fill the teams")
+  expect tab.has_text(css(".summary"), "There's nobody to book.") and tab.is_disabled("Book them")
+  tab.click("Cancel")
+  tab.click("Undo")
+  expect tab.texts(css(".stats dd"))[1] == "79 of 88" and tab.is_disabled("Undo")
+}
+
+test "cancelling changes nothing" {
+  tab = open_tab("/")
+  tab.click("Fill the teams")
+  tab.click("Cancel")
+  expect tab.count(css("dialog")) == 0 and tab.is_disabled("Undo")
+  expect tab.texts(css(".stats dd"))[1] == "79 of 88"
+}
+
+test "unticking a hearing frees its people for another, and it's then given no reasons" {
+  tab = filling_in(tour_with(["Anna"], [sitting("Durban", 1), sitting("Cape Town", 1)]))
+  expect tab.texts(css(".added, .shortfall"))
+    == ["Adds Anna", "Adds nobody", "Too few people are free for isiZulu"]
+
+  durban = css(".outcomes > li:first-child input")
+  tab.click(durban)
+  expect tab.texts(css(".added, .shortfall")) == ["Adds nobody", "Adds Anna"]
+  tab.click(durban)
+  expect tab.texts(css(".added")) == ["Adds Anna", "Adds nobody"]
+  tab.click(durban)
+  tab.click("Book them")
+  expect saved_tour(tab).hearings.map(it => it.team) == [[], [1]]
+}
+
+test "a language that nobody could carry is told apart from one that too few are free for" {
+  people = ["Anna english=sepedi", "Ben sepedi=venda", "Cleo"]
+  tab = filling_in(tour_with(people, [sitting("Thohoyandou", 1, needs: [:venda], relays: 0)]))
+  expect tab.texts(css(".added, .shortfall")) == ["Adds nobody", "The roster can't carry Tshivenda"]
+  expect tab.has_text(css(".summary"), "There's nobody to book.")
+}
+
+test "nothing is booked from a proposal once another tab has changed the tour" {
+  var tour =
+    tour_with(["Anna", "Ben", "Cleo", "Dumi"], [sitting("Elim", 1), sitting("Polokwane", 3)])
+  give_to(edit tour, "Polokwane", ["Cleo", "Dumi"])
+  tab = filling_in(tour)
+  expect tab.texts(css(".added")) == ["Adds Cleo and Dumi", "Adds nobody"]
+  expect tab.texts(css(".outcomes > li:last-child .flags li"))
+    == ["The trip from Elim hasn't been checked"]
+  expect tab.count(css("dialog .alert")) == 0
+
+  other = open_tab("/interpreters")
+  other.click("Remove Dumi")
+  theirs = saved_tour(other)
+  expect tab.has_text(css("dialog .alert"), "The tour has changed")
+  tab.click("Book them")
+  expect tab.has_text(css("dialog .alert"), "Nothing was booked. The tour has changed")
+  expect saved_tour(tab) == theirs and theirs.hearings[0].team == []
+
+  tab.click("Cancel")
+  tab.click("Fill the teams")
+  expect tab.texts(css(".added")) == ["Adds Anna and Cleo", "Adds Anna"]
+}
+
+test "twenty empty hearings get just the people that were shown, from a roster of 60" {
+  set_time_limit(120s)
+  tab = filling_in(season(1, 30))
+  shown = tab.texts(css(".added"))
+  tab.click("Book them")
+  saved = saved_tour(tab)
+  teams = saved.hearings.map(hearing => saved.interpreters.filter(it => hearing.team.has(it.id)))
+  expect shown == teams.map(team => "Adds {wording.joined(team.map(it => it.name))}")
+}

@@ -5,23 +5,30 @@ import ./language { Language }
 // The most important comes first.
 pub type Aim = languages | paths | short_relays | relief
 
-// There are points for each aim, in that order, and more is better.
-pub data Score { advertised: List<Language>, points: [Int; 4] }
+// `urgency` is greater if the advertised languages are the town's more pressing ones.
+pub data Score { advertised: List<Language>, urgency: Int, paths: Int, long_relays: Int, lone_jobs: Int }
 
 pub fn score_of(coverage: Coverage) -> Score {
   advertised = coverage.advertised()
-  points = [advertised.size, coverage.paths_carried(), -coverage.long_relays(), -coverage.lone_jobs()]
-  Score { advertised, points }
+  var urgency = 0
+  for language in coverage.languages() {
+    urgency = 2 * urgency + if advertised.has(language) { 1 } else { 0 }
+  }
+
+  Score {
+    advertised,
+    urgency,
+    paths: coverage.paths_carried(),
+    long_relays: coverage.long_relays(),
+    lone_jobs: coverage.lone_jobs(),
+  }
 }
 
-// The points for this aim, and for those that matter more.
-pub fn Score.up_to(self, aim: Aim) -> [Int] { @points[..Int(aim) + 1] }
+// The points for this aim and for those that matter more, which compare as the scores do.
+pub fn Score.points(self, aim: Aim = :relief) -> List<Int> {
+  [@advertised.size, @urgency, @paths, -@long_relays, -@lone_jobs][..Int(aim) + 2]
+}
 
 pub fn Score.advertises(self, languages: [Language]) -> Bool {
   languages.all(language => @advertised.has(language))
-}
-
-// Whether this does better, with no language taken off the notice. Lesser aims don't count.
-pub fn Score.improves_on(self, other: Score, aim: Aim) -> Bool {
-  @advertises(other.advertised) and @up_to(aim) > other.up_to(aim)
 }

@@ -80,11 +80,6 @@ fn Planner.score(edit self, draft: Draft, at: Int) -> Score {
   @recruiters[at].score(draft.added_at(at))
 }
 
-// Whether a hearing with this score still advertises all that it did before filling.
-fn Planner.costs_no_language(edit self, score: Score, at: Int) -> Bool {
-  score.advertises(@recruiters[at].score([]).advertised)
-}
-
 // Where people tie for a hearing, the one with the least rank is booked.
 fn Planner.rank(self, draft: Draft, person: Int, at: Int) -> (Bool, Int) {
   is_on_tour = @was_booked[person] or draft.hearings_of[person].any(other => other != at)
@@ -122,5 +117,5 @@ fn Planner.release_needless(edit self, edit draft: Draft, at: Int) {
 
 fn Planner.is_needless(edit self, draft: Draft, person: Int, at: Int) -> Bool {
   without = @recruiters[at].score(draft.added_at(at).filter(other => other != person))
-  @costs_no_language(without, at) and without.points >= @score(draft, at).points
+  @recruiters[at].costs_no_language(without) and without.points() >= @score(draft, at).points()
 }

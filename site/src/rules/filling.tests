@@ -1,6 +1,6 @@
 import ../example
 import ./hearing { Hearing }
-import ./samples { days, give_to, send_away, sitting, tour_with }
+import ./samples { days, directions, give_to, send_away, sitting, tour_with }
 
 // Who'd be added to each hearing, in the tour's order.
 fn added(tour: Tour, unticked: [Int] = []) -> List<Text> {
@@ -65,4 +65,64 @@ test "one person who does a whole job goes before two who'd each do half" {
     tour_with(["Anna english>zulu", "Ben zulu>english", "Cleo", "Dumi"], [sitting("Durban", 1)])
   give_to(edit tour, "Durban", ["Dumi"])
   expect added(tour) == ["Cleo"]
+}
+
+test "the halves of a relay are booked together, if relays are allowed" {
+  people = ["Anna english=sepedi", "Ben sepedi=venda", "Cleo"]
+  proposal = propose(tour_with(people, [sitting("Thohoyandou", 1, needs: [:venda])]))
+  expect proposal.after.hearings[0].team == [1, 2] and proposal.outcomes()[0].gained == [:venda]
+  expect added(tour_with(people, [sitting("Thohoyandou", 1, needs: [:venda], relays: 0)])) == [""]
+}
+
+test "so are six who each work one step of a long relay, in one direction" {
+  people = [
+    "A english>zulu", "B zulu>swati", "C swati>tsonga", "D tsonga>venda", "E venda>sepedi",
+    "F sepedi>english", "G english>sign",
+  ]
+  expect added(tour_with(people, [sitting("Giyani", 1, needs: [:tsonga], relays: 2)]))
+    == ["A B C D E F"]
+}
+
+test "so are those who together open a path, shorten a relay or give relief" {
+  (booked, free, relays) = each(
+    (["A english=zulu"], ["X english>sepedi", "Y sepedi>venda"], 1),
+    (
+      ["A english=zulu", "B zulu=swati", "C swati=venda"],
+      ["X english=sepedi", "Y sepedi=venda"],
+      2,
+    ),
+    (["A english=venda"], ["X english=sepedi", "Y english=sepedi", "Z sepedi=venda"], 1),
+  )
+  var tour = tour_with(booked + free, [sitting("Giyani", 1, needs: [:venda], relays: relays)])
+  give_to(edit tour, "Giyani", booked.map(it => it[..1]))
+  expect added(tour) == [free.map(it => it[..1]).join(" ")]
+}
+
+test "someone who'd take a language off the notice is only booked with someone who puts it back" {
+  hearing = sitting("Thohoyandou", 1, needs: [:venda, :zulu])
+  var tour = tour_with(["Anna english=zulu sepedi=venda", "Ben english=sepedi"], [hearing])
+
+  // Until Anna is booked there's nothing to take off, and the more pressing language wins.
+  expect propose(tour).outcomes()[0].gained == [:venda]
+  give_to(edit tour, "Thohoyandou", ["Anna"])
+  expect added(tour) == [""]
+  tour.add_interpreter("Cleo", directions("english=zulu"))
+  expect added(tour) == ["Ben Cleo"]
+  expect propose(tour).outcomes()[0].review.coverage.advertised() == [:english, :venda, :zulu]
+}
+
+test "a relay that would take a language off the notice doesn't hide one that wouldn't" {
+  people = [
+    "Anna english=zulu sepedi=venda",
+    "Ben english=sepedi",
+    "Bongi english=sepedi",
+    "Cleo sepedi=sign",
+    "Dumi english=afrikaans",
+    "Eve afrikaans=sign",
+  ]
+  var tour = tour_with(people, [sitting("Thohoyandou", 1, needs: [:venda, :sign, :zulu])])
+  give_to(edit tour, "Thohoyandou", ["Anna"])
+
+  // Cleo is still of use, for the paths between SASL and Tshivenda.
+  expect added(tour) == ["Cleo Dumi Eve"] and propose(tour).outcomes()[0].gained == [:sign]
 }

@@ -1,8 +1,11 @@
 // Finds who would help at one hearing. People are known by their positions in a list of the roster.
 import ./aims { Aim, Score, score_of }
-import ./coverage { cover }
+import ./coverage { Coverage, cover }
 import ./hearing { Hearing }
 import ./interpreter { Interpreter }
+import ./language { Language }
+import ./link { link }
+import ./search
 
 pub type Recruiter {
   hearing: Hearing,
@@ -29,25 +32,124 @@ pub fn Recruiter.score(edit self, added: [Int]) -> Score {
   key = added.map(person => @first_alike[person]).sorted()
   if @scores.get(key) is some(known) { return known }
 
-  score = score_of(cover(@team_with(added), @hearing.chair, @hearing.needs, @hearing.relays))
+  score = score_of(@coverage(added))
   @scores[key] = score
   score
+}
+
+fn Recruiter.coverage(self, added: [Int]) -> Coverage {
+  cover(@team_with(added), @hearing.chair, @hearing.needs, @hearing.relays)
 }
 
 fn Recruiter.team_with(self, added: [Int]) -> List<Interpreter> {
   @counted + added.map(person => @people[person])
 }
 
+// Whether the hearing would still advertise all that it did before anyone was added.
+pub fn Recruiter.costs_no_language(edit self, score: Score) -> Bool {
+  score.advertises(@score([]).advertised)
+}
+
 // Who in the pool would improve on `added` at this aim. Of people who tie, it takes the first.
 pub fn Recruiter.helpers(edit self, added: [Int], pool: [Int], aim: Aim) -> List<Int>? {
+  if pool.is_empty() { return none }
+  now = @coverage(added)
+  jobs = shortcomings(now, aim)
+  if jobs.is_empty() { return none }
+  if @best_helper(added, pool, aim) is some(person) { return [person] }
+
+  // Failing those, mending one thing may need help with whatever it would displace.
+  everything = now.routings().map(it => Errand { floor: it.floor, listeners: now.languages() })
+  for errands in jobs + [everything] {
+    if @group_for(added, pool, errands, aim) is some(group) { return group }
+  }
+
+  none
+}
+
+fn Recruiter.best_helper(edit self, added: [Int], pool: [Int], aim: Aim) -> Int? {
   now = @score(added)
   var best: (Int, Score)? = none
   for person in pool {
     then = @score(added + [person])
-    if not then.improves_on(now, aim) { continue }
-    if best is some((_, rival)) and rival.points >= then.points { continue }
+    if then.points(aim: aim) <= now.points(aim: aim) or not @costs_no_language(then) { continue }
+    if best is some((_, rival)) and rival.points() >= then.points() { continue }
     best = (person, then)
   }
 
-  [(try best).0]
+  (try best).0
+}
+
+// To carry one language to some others, all at the same moment.
+data Errand { floor: Language, listeners: List<Language> }
+
+// Each thing that falls short of this aim, as the errands that would mend it.
+fn shortcomings(now: Coverage, aim: Aim) -> List<List<Errand>> {
+  if aim == :languages {
+    return now.withheld().map(language => [
+      Errand { floor: now.chair(), listeners: now.advertised() + [language] },
+      Errand { floor: language, listeners: [now.chair()] },
+    ])
+  }
+
+  var found = List<List<Errand>>()
+  for routing in now.routings() {
+    reached = now.languages().filter(language => routing.reaches(language))
+    errand = Errand { floor: routing.floor, listeners: reached }
+    match aim {
+      :paths => for language in now.languages().filter(it => not reached.has(it)) {
+        found.push([Errand { ..errand, listeners: reached + [language] }])
+      }
+      :short_relays if reached.any(it => link(routing, it) == :long_relay) => found.push([errand])
+      :relief if routing.posts.any(it => routing.partner_of(it) is none) => found.push([errand])
+      else => {}
+    }
+  }
+
+  found
+}
+
+// People who only help together. The search picks them out of the whole pool, so that groups
+// needn't be tried one by one.
+fn Recruiter.group_for(edit self, added: [Int], pool: [Int], errands: [Errand], aim: Aim) -> List<Int>? {
+  now = @score(added)
+  var left: List<Int> = pool
+  loop {
+    everyone = @team_with(added + left)
+    routings = errands.map(it => search.route(everyone, it.floor, it.listeners, @hearing.relays))
+    picked = left.filter(person => routings.any(it => it.post_of(@people[person].id) is not none))
+    if @score(added + picked) == now { return none }
+
+    var group = copy picked
+    while @spare_member(added, group, aim) is some(spare) { group.retain(person => person != spare) }
+    then = @score(added + group)
+    if then.advertises(now.advertised) and then.points(aim: aim) > now.points(aim: aim) { return group }
+
+    // Others may be able to do it without taking a language off the notice.
+    culprit = try @first_to_displace(added, picked)
+    left.retain(person => person != culprit)
+  }
+}
+
+fn Recruiter.first_to_displace(edit self, added: [Int], group: [Int]) -> Int? {
+  offered = @score(added).advertised
+  for at, person in group {
+    if not @score(added + group[..at + 1]).advertises(offered) { return person }
+  }
+
+  none
+}
+
+// The last of a group that would do as well without them.
+fn Recruiter.spare_member(edit self, added: [Int], group: [Int], aim: Aim) -> Int? {
+  offered = @score(added).advertised
+  whole = @score(added + group)
+  for person in reverse group {
+    rest = @score(added + group.filter(other => other != person))
+    if (rest.advertises(offered), rest.points(aim: aim)) >= (whole.advertises(offered), whole.points(aim: aim)) {
+      return person
+    }
+  }
+
+  none
 }

@@ -1,0 +1,96 @@
+// Holds the proposals for random tours to the ticket's words. It books people one at a time, as the
+// coordinator would, and shares nothing with the search.
+import random
+import ./filling { propose }
+import ./hearing { Hearing, in_order }
+import ./language { Language }
+import ./model
+import ./review { review }
+import ./samples { days, hearing_in }
+import ./staffing
+import ./tour { Tour }
+
+// Up to seven people and that many hearings, which often clash.
+fn random_tour(seed: u64, hearings: Int) -> Tour {
+  var rng = random.new(seed), tour = Tour("Random")
+  for person in model.random_team(edit rng, 3 + rng.below(5), 5, 2) {
+    reverses = person.directions.filter(_ => rng.below(4) > 0).map(it => it.reversed())
+    day = 1 + rng.below(12)
+    tour.add_interpreter("P{rng.below(90) + 10}{person.id}", person.directions + reverses, away: [
+      days(day, day),
+    ])
+  }
+
+  places = ["Giyani", "Musina", "Elim", "Durban", "Cape Town"]
+  for _ in 0..hearings {
+    starts = 8 + rng.below(8)
+    tour.add_hearing(Hearing {
+      ..hearing_in(places[rng.below(5)], 1 + rng.below(3), starts, starts + 3),
+      needs: List.filled_by(1 + rng.below(3), _ => Language.all[1 + rng.below(4)]),
+      relays: rng.below(3),
+      team: tour.interpreters.map(it => it.id).filter(_ => rng.below(5) == 0),
+    })
+  }
+
+  for _ in 0..rng.below(6) {
+    tour.set_trip(places[rng.below(5)], places[rng.below(5)], 60)
+  }
+
+  tour
+}
+
+fn hearing_of(tour: Tour, id: Int) -> Hearing { tour.hearing(id) else panic("it's on the tour") }
+
+fn offered(tour: Tour, id: Int) -> List<Language> {
+  staffing.coverage_at(tour, hearing_of(tour, id)).advertised()
+}
+
+// How a hearing does at each aim in turn. More is better.
+fn marks(tour: Tour, id: Int) -> List<List<Int>> {
+  found = review(tour, hearing_of(tour, id))
+  advertised = found.coverage.advertised()
+  alone = found.coverage.routings()
+    .sum(routing => Language.all.count(language => routing.channel(language).size == 1))
+  [
+    [advertised.size] + found.hearing.needs.map(it => if advertised.has(it) { 1 } else { 0 }),
+    [found.coverage.paths_carried()],
+    [-found.findings.count(it => it is :long_relay(_))],
+    [-alone],
+  ]
+}
+
+fn costs_nothing(before: Tour, after: Tour) -> Bool {
+  before.hearings.all(was => {
+    now = hearing_of(after, was.id)
+    due = staffing.present_at(before, was).map(it => it.id)
+      + now.team.filter(id => not was.team.has(id))
+    staffing.present_at(after, now).map(it => it.id).sorted() == due.sorted()
+      and offered(before, was.id).all(language => offered(after, was.id).has(language))
+  })
+}
+
+fn with_booked(take tour: Tour, people: [Int], id: Int) -> Tour {
+  for person in people { tour.assign(person, id) }
+  tour
+}
+
+fn outsiders(tour: Tour, id: Int) -> List<Int> {
+  tour.interpreters.map(it => it.id).filter(person => not hearing_of(tour, id).team.has(person))
+}
+
+fn groups_of(people: [Int]) -> List<List<Int>> {
+  first = people.first() else return [[]]
+  groups_of(people[1..]).flat_map(rest => [rest, [first] + rest])
+}
+
+// A group that would leave someone without relief needn't be found, if relief is all that it's for.
+test "no group of free people is left out who'd mend a path, or give everyone relief" (seed: u64) {
+  after = propose(random_tour(seed, 1)).after
+  id = after.hearings[0].id
+  for group in groups_of(outsiders(after, id)) {
+    trial = with_booked(copy after, group, id)
+    (now, then) = (marks(after, id), marks(trial, id))
+    helps = then[..3] > now[..3] or (then > now and then[3] == [0])
+    expect not (helps and costs_nothing(after, trial))
+  }
+}

@@ -32,3 +32,18 @@ pub fn Score.points(self, aim: Aim = :relief) -> List<Int> {
 pub fn Score.advertises(self, languages: [Language]) -> Bool {
   languages.all(language => @advertised.has(language))
 }
+
+// How a whole tour does, given its hearings' scores in order. Where two plans tie at an aim, the one
+// that serves the earlier hearing is greater. Relief has no total, since a person working alone is
+// one warning, however many languages they follow.
+pub fn merit(scores: [Score]) -> List<List<Int>> {
+  languages = scores.map(it => Int(it.advertised.size))
+  paths = scores.map(it => it.paths)
+  relays = scores.map(it => -it.long_relays)
+  [
+    [languages.sum()] + languages + scores.map(it => it.urgency),
+    [paths.sum()] + paths,
+    [relays.sum()] + relays,
+    scores.map(it => -it.lone_jobs),
+  ]
+}

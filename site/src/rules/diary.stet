@@ -33,6 +33,18 @@ pub fn Diary.has_room_for(edit self, added: [Int]) -> Bool {
   answer
 }
 
+// The bookings that are `fixed`, and as many of the `others` as there's room for beside them.
+pub fn Diary.most_of(edit self, fixed: [Int], others: [Int]) -> List<Int> {
+  if @has_room_for(fixed + others) { return (fixed + others).sorted() }
+
+  var kept: List<Int> = fixed
+  for at in others {
+    if @has_room_for(kept + [at]) { kept.push(at) }
+  }
+
+  kept.sorted()
+}
+
 fn Diary.fits(self, added: [Hearing]) -> Bool {
   if added.any(it => it.team.has(@person.id) or @person.is_away_on(it.date)) { return false }
   then = itinerary(@due + added, @known, away: @person.away).attended

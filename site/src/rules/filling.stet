@@ -1,7 +1,7 @@
 // Proposes teams for a whole tour. It makes one improvement after another, until it finds none.
 // Hearings are known by their positions on the tour, and people by theirs in order of name.
 import text_search
-import ./aims { Aim, Score }
+import ./aims { Aim, Score, merit }
 import ./diary { Diary }
 import ./hearing { Hearing, in_order }
 import ./proposal { Proposal }
@@ -67,7 +67,7 @@ fn Planner.fill(edit self) -> Draft {
     before = copy draft
     for aim in Aim.all {
       for at in copy @ticked {
-        while @with_free_helpers(draft, at, aim) is some(better) { draft = better }
+        while @improved(draft, at, aim) is some(better) { draft = better }
       }
     }
 
@@ -78,6 +78,20 @@ fn Planner.fill(edit self) -> Draft {
 
 fn Planner.score(edit self, draft: Draft, at: Int) -> Score {
   @recruiters[at].score(draft.added_at(at))
+}
+
+fn Planner.scores(edit self, draft: Draft) -> List<Score> {
+  List.filled_by(@recruiters.size, at => @score(draft, at))
+}
+
+fn languages_in(scores: [Score]) -> Int { scores.sum(it => it.advertised.size) }
+
+fn Planner.costs_no_language(edit self, scores: [Score]) -> Bool {
+  for at, score in scores {
+    if not @recruiters[at].costs_no_language(score) { return false }
+  }
+
+  true
 }
 
 // Where people tie for a hearing, the one with the least rank is booked.
@@ -95,6 +109,27 @@ fn Planner.free_for(edit self, draft: Draft, at: Int) -> List<Int> {
   free.sorted_by(person => @rank(draft, person, at))
 }
 
+// Those who'd be free for a hearing, but for their new bookings.
+fn Planner.held_from(edit self, draft: Draft, at: Int) -> List<Int> {
+  var held = List<Int>()
+  for person, hearings in draft.hearings_of {
+    edit diary = @diaries[person]
+    if not hearings.has(at)
+        and diary.has_room_for([at])
+        and not diary.has_room_for(hearings + [at]) {
+      held.push(person)
+    }
+  }
+
+  held
+}
+
+fn Planner.improved(edit self, draft: Draft, at: Int, aim: Aim) -> Draft? {
+  var asked = Set<Int>()
+  @with_free_helpers(draft, at, aim)
+    else @with_moved_helpers(draft, at, aim, edit asked, is_knock_on: false)
+}
+
 fn Planner.with_free_helpers(edit self, draft: Draft, at: Int, aim: Aim) -> Draft? {
   free = @free_for(draft, at)
   var better = copy draft
@@ -103,6 +138,77 @@ fn Planner.with_free_helpers(edit self, draft: Draft, at: Int, aim: Aim) -> Draf
   }
 
   better
+}
+
+// Takes helpers from other hearings, and makes that up to those hearings where it can. To win a
+// language, they may take someone in turn. Such a knock-on move asks nobody twice, and has to leave
+// more languages on the notices.
+fn Planner.with_moved_helpers(
+  edit self,
+  draft: Draft,
+  at: Int,
+  aim: Aim,
+  edit asked: Set<Int>,
+  is_knock_on: Bool = true,
+) -> Draft? {
+  free = @free_for(draft, at)
+  var pool = free + @held_from(draft, at)
+  loop {
+    if is_knock_on {
+      pool.retain(person => free.has(person) or not asked.has(person))
+    }
+
+    if pool == free { return none }
+    group = try @recruiters[at].helpers(draft.added_at(at), pool, aim)
+
+    var trial = copy draft
+    for person in group {
+      trial.hearings_of[person] = @diaries[person].most_of([at], draft.hearings_of[person])
+      asked.add(person)
+    }
+
+    before = @scores(draft)
+    for other in copy @ticked { @make_up(edit trial, other, before[other], aim, edit asked) }
+    after = @scores(trial)
+    is_better = if is_knock_on {
+      languages_in(after) > languages_in(before)
+    } else {
+      merit(after) > merit(before)
+    }
+
+    if is_better and @costs_no_language(after) { return trial }
+
+    // It tries again without someone who was missed, or failing that, anyone who was moved.
+    moved = group.filter(person => not free.has(person))
+    missed = moved.last_where(
+      person => draft.hearings_of[person].any(
+        other => after[other].points(aim: aim) < before[other].points(aim: aim)
+      )
+    )
+    dropped = missed else try moved.last()
+    pool.retain(person => person != dropped)
+  }
+}
+
+// Brings a hearing back up to the score that it had, as far as it can.
+fn Planner.make_up(
+  edit self,
+  edit draft: Draft,
+  at: Int,
+  had: Score,
+  up_to: Aim,
+  edit asked: Set<Int>,
+) {
+  for aim in Aim.all[..Int(up_to) + 1] {
+    while @score(draft, at).points(aim: aim) < had.points(aim: aim) {
+      var better = @with_free_helpers(draft, at, aim)
+      if better is none and up_to == :languages {
+        better = @with_moved_helpers(draft, at, aim, edit asked)
+      }
+
+      draft = better else return
+    }
+  }
 }
 
 // Someone who was booked early on may have been made needless by those who came after.

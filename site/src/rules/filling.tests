@@ -1,5 +1,6 @@
 import ../example
 import ./hearing { Hearing }
+import ./language { Language }
 import ./samples { days, directions, give_to, send_away, sitting, tour_with }
 
 // Who'd be added to each hearing, in the tour's order.
@@ -125,4 +126,45 @@ test "a relay that would take a language off the notice doesn't hide one that wo
 
   // Cleo is still of use, for the paths between SASL and Tshivenda.
   expect added(tour) == ["Cleo Dumi Eve"] and propose(tour).outcomes()[0].gained == [:sign]
+}
+
+fn at_once(first: Language, second: Language) -> List<Hearing> {
+  [sitting("Durban", 1, needs: [first]), sitting("Cape Town", 1, needs: [second])]
+}
+
+test "someone who could put a language on a notice isn't spent on a job that another could do" {
+  tour = tour_with(["Anna english=zulu english=sign", "Ben"], at_once(:zulu, :sign))
+  expect added(tour) == ["Ben", "Anna"]
+}
+
+test "nor on one that a relay could do, or someone who'd otherwise be relief" {
+  anna = "Anna english=zulu english=sign"
+  expect added(tour_with([anna, "Ben english=xhosa", "Cleo xhosa=zulu"], at_once(:zulu, :sign)))
+    == ["Ben Cleo", "Anna"]
+
+  people = [anna, "Ben english=zulu english=xhosa", "Cleo english=xhosa"]
+  hearings = at_once(:zulu, :xhosa) + [sitting("Musina", 1, needs: [:sign])]
+  expect added(tour_with(people, hearings)) == ["Ben", "Cleo", "Anna"]
+}
+
+test "nor are both halves of a relay" {
+  people = [
+    "Anna english=zulu english=sepedi",
+    "Ben english=xhosa sepedi=venda",
+    "Cleo",
+    "Dumi english=xhosa",
+  ]
+  hearings = [sitting("Durban", 1, needs: [:zulu, :xhosa]), sitting("Musina", 1, needs: [:venda])]
+  expect added(tour_with(people, hearings)) == ["Cleo Dumi", "Anna Ben"]
+}
+
+test "someone who could be relief at either hearing goes to the first, unless another can" {
+  people = ["Anna english=zulu english=sign", "Ben", "Dumi english=sign"]
+  var tour = tour_with(people, at_once(:sign, :zulu))
+  give_to(edit tour, "Durban", ["Dumi"])
+  expect added(tour) == ["Anna", "Ben"]
+
+  tour = tour_with(people + ["Cleo"], at_once(:zulu, :sign))
+  give_to(edit tour, "Cape Town", ["Dumi"])
+  expect added(tour) == ["Ben Cleo", "Anna"]
 }

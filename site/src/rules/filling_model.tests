@@ -94,3 +94,69 @@ test "no group of free people is left out who'd mend a path, or give everyone re
     expect not (helps and costs_nothing(after, trial))
   }
 }
+
+// Each new booking, as a person's id and a hearing's.
+fn new_bookings(before: Tour, after: Tour) -> List<(Int, Int)> {
+  in_order(after.hearings).flat_map(now => {
+    now.team.filter(id => not hearing_of(before, now.id).team.has(id)).map(id => (id, now.id))
+  })
+}
+
+fn without(take tour: Tour, person: Int, id: Int) -> Tour {
+  tour.unassign(person, id)
+  tour
+}
+
+test "filling costs nothing, and leaves out nobody who'd help" (seed: u64) {
+  before = random_tour(seed, 4)
+  unticked = before.hearings[..Int(seed % 2)].map(it => it.id)
+  after = propose(before, unticked: unticked).after
+  expect costs_nothing(before, after) and propose(after, unticked: unticked).after == after
+  expect new_bookings(before, after).all(((_, id)) => not unticked.has(id))
+
+  for hearing in after.hearings.filter(it => not unticked.has(it.id)) {
+    for person in outsiders(after, hearing.id) {
+      trial = with_booked(copy after, [person], hearing.id)
+      expect marks(trial, hearing.id) <= marks(after, hearing.id)
+        or not costs_nothing(before, trial)
+    }
+  }
+}
+
+test "nobody who could win a language is spent on less, or on what a free person could do" (
+  seed: u64,
+) {
+  before = random_tour(seed, 4)
+  after = propose(before).after
+  for (person, from) in new_bookings(before, after) {
+    for to in after.hearings.filter(it => not it.team.has(person)).map(it => it.id) {
+      moved = with_booked(without(copy after, person, from), [person], to)
+      if offered(moved, to).size <= offered(after, to).size { continue }
+      for stand_ins in groups_of(outsiders(after, from)).filter(it => it.size <= 1) {
+        trial = with_booked(copy moved, stand_ins, from)
+        expect offered(trial, from).size < offered(after, from).size
+          or not costs_nothing(before, trial)
+      }
+    }
+  }
+}
+
+test "where two hearings tie for a person, the first has them" (seed: u64) {
+  before = random_tour(seed, 4)
+  after = propose(before).after
+  totals = tour_totals(after)
+  stops = in_order(after.hearings)
+  for (person, from) in new_bookings(before, after) {
+    for to in stops[..stops.find_where(it => it.id == from) else 0].filter(
+      it => not it.team.has(person)
+    ) {
+      moved = with_booked(without(copy after, person, from), [person], to.id)
+      is_a_tie = tour_totals(moved) == totals and marks(moved, to.id) > marks(after, to.id)
+      expect not (is_a_tie and costs_nothing(before, moved))
+    }
+  }
+}
+
+fn tour_totals(tour: Tour) -> List<Int> {
+  List.filled_by(4, aim => tour.hearings.sum(it => marks(tour, it.id)[aim][0]))
+}

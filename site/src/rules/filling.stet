@@ -62,7 +62,7 @@ type Planner {
 
 // Each aim is seen to at every hearing, in the tour's order, before the next aim is at any.
 fn Planner.fill(edit self) -> Draft {
-  var draft = Draft { hearings_of: @diaries.map(_ => []) }
+  var draft = Draft { hearings_of: @diaries.map(_ => []) }, given_up = Set<(Int, Int)>()
   loop {
     before = copy draft
     for aim in Aim.all {
@@ -71,8 +71,14 @@ fn Planner.fill(edit self) -> Draft {
       }
     }
 
-    for at in copy @ticked { @release_needless(edit draft, at) }
-    if draft == before { return draft }
+    for at in copy @ticked {
+      @release_needless(edit draft, at)
+      @swap_for_better(edit draft, at)
+    }
+
+    if draft == before {
+      draft = @without_stepping_stone(draft, edit given_up) else return draft
+    }
   }
 }
 
@@ -224,4 +230,44 @@ fn Planner.release_needless(edit self, edit draft: Draft, at: Int) {
 fn Planner.is_needless(edit self, draft: Draft, person: Int, at: Int) -> Bool {
   without = @recruiters[at].score(draft.added_at(at).filter(other => other != person))
   @recruiters[at].costs_no_language(without) and without.points() >= @score(draft, at).points()
+}
+
+// Puts in someone who's free, if they'd do better, or as well and rank first. Ranks change as
+// people are booked for later hearings.
+fn Planner.swap_for_better(edit self, edit draft: Draft, at: Int) {
+  for person in draft.added_at(at) {
+    if not @diaries[person].has_room_for(draft.elsewhere(person, at)) { continue }
+    now = @score(draft, at)
+    rest = draft.added_at(at).filter(other => other != person)
+    for other in @free_for(draft, at) {
+      then = @recruiters[at].score(copy rest + [other])
+      is_better =
+        (then.points(), @rank(draft, person, at)) > (now.points(), @rank(draft, other, at))
+      if is_better and @recruiters[at].costs_no_language(then) {
+        draft.release(person, at)
+        draft.book(other, at)
+        break
+      }
+    }
+  }
+}
+
+// Entered times can make a trip quicker by way of a third town, so a needless booking may be all
+// that gets someone to another. Both then go. Each is given up just once, so that filling ends.
+fn Planner.without_stepping_stone(
+  edit self,
+  draft: Draft,
+  edit given_up: Set<(Int, Int)>,
+) -> Draft? {
+  for person, hearings in draft.hearings_of {
+    for at in hearings {
+      if given_up.has((person, at)) or not @is_needless(draft, person, at) { continue }
+      given_up.add((person, at))
+      var trial = copy draft
+      trial.hearings_of[person] = @diaries[person].most_of([], draft.elsewhere(person, at))
+      if @costs_no_language(@scores(trial)) { return trial }
+    }
+  }
+
+  none
 }

@@ -42,7 +42,7 @@ test "nobody is booked who'd then miss a later hearing" {
 test "someone who's kept away is made up for, and nobody is booked across their own days away" {
   var tour = tour_with(["Anna", "Ben", "Cleo"], [sitting("Cape Town", 1), sitting("Polokwane", 3)])
   send_away(edit tour, "Anna", [days(2, 2)])
-  expect added(tour) == ["Anna Ben", "Ben Cleo"]
+  expect added(tour) == ["Ben Cleo", "Ben Cleo"]
   for town in ["Cape Town", "Polokwane"] { give_to(edit tour, town, ["Anna", "Ben"]) }
   expect added(tour) == ["", "Cleo"]
   send_away(edit tour, "Cleo", [days(3, 9)])
@@ -167,4 +167,34 @@ test "someone who could be relief at either hearing goes to the first, unless an
   tour = tour_with(people + ["Cleo"], at_once(:zulu, :sign))
   give_to(edit tour, "Cape Town", ["Dumi"])
   expect added(tour) == ["Ben Cleo", "Anna"]
+}
+
+test "a booking in the same proposal counts as another booking" {
+  people = ["Anna", "Ben", "Zodwa english=zulu english=sign"]
+  hearings = [sitting("Durban", 1), sitting("Durban", 2, needs: [:sign])]
+  expect added(tour_with(people, hearings)) == ["Anna Zodwa", "Zodwa"]
+}
+
+test "nobody is booked where they aren't needed, just to get them somewhere else" {
+  people = [
+    "Anna english=zulu english=sign",
+    "Ben english=zulu english=xhosa",
+    "Cleo english=zulu english=xhosa",
+  ]
+  hearings = [
+    sitting("Musina", 1, needs: []),
+    sitting("Durban", 2),
+    sitting("Paarl", 3, needs: [:sign]),
+  ]
+  var tour = tour_with(people, hearings)
+  give_to(edit tour, "Musina", ["Anna"])
+  for (from, to, hours) in [
+    ("Musina", "Paarl", 30), ("Musina", "Durban", 2), ("Durban", "Paarl", 2),
+  ] {
+    tour.set_trip(from, to, hours * 60)
+  }
+
+  expect added(tour) == ["", "Anna Ben", "Anna"]
+  give_to(edit tour, "Durban", ["Ben", "Cleo"])
+  expect added(tour) == ["", "", ""]
 }

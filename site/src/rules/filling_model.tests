@@ -160,3 +160,22 @@ test "where two hearings tie for a person, the first has them" (seed: u64) {
 fn tour_totals(tour: Tour) -> List<Int> {
   List.filled_by(4, aim => tour.hearings.sum(it => marks(tour, it.id)[aim][0]))
 }
+
+test "no new booking is needless, or could go to a free person who ranks first" (seed: u64) {
+  before = random_tour(seed, 4)
+  after = propose(before).after
+  for (person, id) in new_bookings(before, after) {
+    rest = without(copy after, person, id)
+    loses_a_language = offered(before, id).any(language => not offered(rest, id).has(language))
+    expect marks(rest, id) < marks(after, id) or loses_a_language
+
+    for other in outsiders(after, id).filter(it => standing(rest, it) < standing(rest, person)) {
+      trial = with_booked(copy rest, [other], id)
+      expect marks(trial, id) < marks(after, id) or not costs_nothing(before, trial)
+    }
+  }
+}
+
+fn standing(tour: Tour, person: Int) -> (Bool, Text) {
+  (tour.hearings.all(it => not it.team.has(person)), tour.interpreter(person)?.name else "")
+}

@@ -39,7 +39,7 @@ pub fn Diary.most_of(edit self, fixed: [Int], others: [Int]) -> List<Int> {
 
   var kept: List<Int> = fixed
   for at in others {
-    if @has_room_for(kept + [at]) { kept.push(at) }
+    if @has_room_for(copy kept + [at]) { kept.push(at) }
   }
 
   kept.sorted()

@@ -2,7 +2,7 @@
 import ./aims { Aim, Score, score_of }
 import ./coverage { Coverage, cover }
 import ./hearing { Hearing }
-import ./interpreter { Interpreter }
+import ./interpreter { Direction, Interpreter }
 import ./language { Language }
 import ./link { link }
 import ./search
@@ -11,34 +11,49 @@ pub type Recruiter {
   hearing: Hearing,
   people: List<Interpreter>,
   counted: List<Interpreter>,
-  // People with the same directions score the same, so a score is kept under the first of them.
-  first_alike: List<Int>,
-  scores: Map<List<Int>, Score> = Map(),
+  // Most teams that are tried differ only in names, or in directions that are of no use here. So
+  // they're kept by their useful directions, and few have to be worked out.
+  scores: Map<List<List<Int>>, Score> = Map(),
 }
 
 // `counted` are those who are there already.
 pub fn Recruiter.new(hearing: Hearing, people: [Interpreter], counted: [Interpreter]) -> Recruiter {
-  var firsts = Map<List<(Int, Int)>, Int>(), first_alike = List<Int>()
-  for at, person in people {
-    skills = person.directions.map(it => (Int(it.from), Int(it.to))).sorted()
-    first_alike.push(firsts.get_or_insert(skills, at))
-  }
-
-  Recruiter { hearing, people, counted, first_alike }
+  Recruiter { hearing, people, counted }
 }
 
 // How the hearing does with these people added.
 pub fn Recruiter.score(edit self, added: [Int]) -> Score {
-  key = added.map(person => @first_alike[person]).sorted()
+  team = @useful_part(@team_with(added))
+  key = team.map(person => person.directions.map(number_of).sorted()).sorted()
   if @scores.get(key) is some(known) { return known }
 
-  score = score_of(@coverage(added))
+  score = score_of(@coverage(team))
   @scores[key] = score
   score
 }
 
-fn Recruiter.coverage(self, added: [Int]) -> Coverage {
-  cover(@team_with(added), @hearing.chair, @hearing.needs, @hearing.relays)
+fn number_of(direction: Direction) -> Int { Int(direction.from) * Language.all.size + Int(direction.to) }
+
+// A direction is only of use if each end is one of the hearing's languages, or is a relay that a
+// colleague takes somewhere else.
+fn Recruiter.useful_part(self, team: [Interpreter]) -> List<Interpreter> {
+  listed = [@hearing.chair] + @hearing.needs
+  team.filter_map(person => {
+    directions = person.directions.filter(own => {
+      (listed.has(own.from) or any_colleague(team, person, it => it.to == own.from and it.from != own.to))
+        and (listed.has(own.to) or any_colleague(team, person, it => it.from == own.to and it.to != own.from))
+    })
+
+    if directions.is_empty() { none } else { Interpreter { id: person.id, name: "", directions } }
+  })
+}
+
+fn any_colleague(team: [Interpreter], person: Interpreter, works: fn(Direction) -> Bool) -> Bool {
+  team.any(other => other.id != person.id and other.directions.any(it => works(it)))
+}
+
+fn Recruiter.coverage(self, team: [Interpreter]) -> Coverage {
+  cover(team, @hearing.chair, @hearing.needs, @hearing.relays)
 }
 
 fn Recruiter.team_with(self, added: [Int]) -> List<Interpreter> {
@@ -53,7 +68,7 @@ pub fn Recruiter.costs_no_language(edit self, score: Score) -> Bool {
 // Who in the pool would improve on `added` at this aim. Of people who tie, it takes the first.
 pub fn Recruiter.helpers(edit self, added: [Int], pool: [Int], aim: Aim) -> List<Int>? {
   if pool.is_empty() { return none }
-  now = @coverage(added)
+  now = @coverage(@useful_part(@team_with(added)))
   jobs = shortcomings(now, aim)
   if jobs.is_empty() { return none }
   if @best_helper(added, pool, aim) is some(person) { return [person] }
@@ -115,7 +130,7 @@ fn Recruiter.group_for(edit self, added: [Int], pool: [Int], errands: [Errand], 
   now = @score(added)
   var left: List<Int> = pool
   loop {
-    everyone = @team_with(added + left)
+    everyone = @useful_part(@team_with(added + copy left))
     routings = errands.map(it => search.route(everyone, it.floor, it.listeners, @hearing.relays))
     picked = left.filter(person => routings.any(it => it.post_of(@people[person].id) is not none))
     if @score(added + picked) == now { return none }

@@ -34,14 +34,27 @@ fn best_jobs(team: [Interpreter], floor: Language, listeners: [Language], relays
   var needs = Language.all.map(_ => Need { latest: relays + 1 })
   needs[Int(floor)] = Need { is_needed: true, earliest: 0, latest: 0 }
 
+  jobs_into = jobs_by_output(team)
   var best = Jobs { all: [] }
   for wish in wishes(floor, listeners) {
     asked = with_wish(needs, wish)
-    if not best.meets(wish) { best = solve(team, asked) else continue }
+    if not best.meets(wish) { best = solve(jobs_into, asked) else continue }
     needs = asked
   }
 
   best
+}
+
+// For each language, every way in which someone could work into it, in the team's order.
+fn jobs_by_output(team: [Interpreter]) -> List<List<Job>> {
+  var jobs_into = Language.all.map(_ => List<Job>())
+  for person, interpreter in team {
+    for direction in interpreter.directions {
+      jobs_into[Int(direction.to)].push(Job { person, from: direction.from, to: direction.to })
+    }
+  }
+
+  jobs_into
 }
 
 // Being heard comes first, then avoiding a long relay, then relief, and last avoiding any relay. A
@@ -71,30 +84,31 @@ fn with_wish(take needs: List<Need>, wish: Wish) -> List<Need> {
 
 // Staffs the needs as if any language could be followed. If someone is then following one that
 // isn't sure to be there in time, there are just two ways out: do without it, or make sure of it.
-fn solve(team: [Interpreter], needs: List<Need>) -> Jobs? {
-  jobs = try staff_hopefully(team, needs)
+fn solve(jobs_into: [List<Job>], needs: List<Need>) -> Jobs? {
+  jobs = try staff_hopefully(jobs_into, needs)
   unsure = jobs.first_where(job => not is_sure(needs, job.from, job.to))
     else return Jobs { all: jobs }
   deadline = needs[Int(unsure.to)].latest
 
   var without = copy needs
   without[Int(unsure.from)].earliest = deadline
-  if solve(team, without) is some(found) { return found }
+  if solve(jobs_into, without) is some(found) { return found }
 
   given = with_wish(copy needs, :heard(unsure.from))
-  solve(team, with_wish(given, :within(unsure.from, deadline - 1)))
+  solve(jobs_into, with_wish(given, :within(unsure.from, deadline - 1)))
 }
 
 fn is_sure(needs: [Need], from: Language, to: Language) -> Bool {
   needs[Int(from)].is_needed and needs[Int(from)].latest < needs[Int(to)].latest
 }
 
-fn staff_hopefully(team: [Interpreter], needs: [Need]) -> List<Job>? {
+fn staff_hopefully(jobs_into: [List<Job>], needs: [Need]) -> List<Job>? {
   var seats = List<List<Job>>()
   for language in Language.all {
     need = needs[Int(language)]
     if not need.is_needed or need.latest == 0 { continue }
-    offers = offers_for(language, team, needs)
+    offers = offers_for(language, jobs_into[Int(language)], needs)
+    if offers.size < if need.is_paired { 2 } else { 1 } { return none }
     seats.push(offers)
     if need.is_paired { seats.push(offers) }
   }
@@ -109,13 +123,16 @@ fn staff_hopefully(team: [Interpreter], needs: [Need]) -> List<Job>? {
 }
 
 // Everyone who might work into a language, each from the best source that they can follow.
-fn offers_for(to: Language, team: [Interpreter], needs: [Need]) -> List<Job> {
+fn offers_for(to: Language, jobs: [Job], needs: [Need]) -> List<Job> {
   var offers = List<Job>()
-  for person, interpreter in team {
-    best = interpreter.directions
-      .filter(it => it.to == to and needs[Int(it.from)].earliest < needs[Int(to)].latest)
-      .min_by(it => source_rank(needs, it.from, to))
-    if best is some(direction) { offers.push(Job { person, from: direction.from, to }) }
+  for job in jobs {
+    if needs[Int(job.from)].earliest >= needs[Int(to)].latest { continue }
+    if offers.last() is some(own) and own.person == job.person {
+      if source_rank(needs, own.from, to) <= source_rank(needs, job.from, to) { continue }
+      _ = offers.pop()
+    }
+
+    offers.push(job)
   }
 
   offers.sorted_by(job => source_rank(needs, job.from, to))

@@ -73,7 +73,7 @@ fn Planner.fill(edit self) -> Draft {
 
     for at in copy @ticked {
       @release_needless(edit draft, at)
-      @swap_for_better(edit draft, at)
+      @settle_ties(edit draft, at)
     }
 
     if draft == before {
@@ -132,23 +132,29 @@ fn Planner.held_from(edit self, draft: Draft, at: Int) -> List<Int> {
 
 fn Planner.improved(edit self, draft: Draft, at: Int, aim: Aim) -> Draft? {
   var asked = Set<Int>()
-  @with_free_helpers(draft, at, aim)
+  @with_free_helpers(draft, at, aim, tries_groups: true)
     else @with_moved_helpers(draft, at, aim, edit asked, is_knock_on: false)
 }
 
-fn Planner.with_free_helpers(edit self, draft: Draft, at: Int, aim: Aim) -> Draft? {
+fn Planner.with_free_helpers(
+  edit self,
+  draft: Draft,
+  at: Int,
+  aim: Aim,
+  tries_groups: Bool,
+) -> Draft? {
   free = @free_for(draft, at)
   var better = copy draft
-  for person in try @recruiters[at].helpers(draft.added_at(at), free, aim) {
+  for person in try @recruiters[at].helpers(draft.added_at(at), free, aim, tries_groups) {
     better.book(person, at)
   }
 
   better
 }
 
-// Takes helpers from other hearings, and makes that up to those hearings where it can. To win a
-// language, they may take someone in turn. Such a knock-on move asks nobody twice, and has to leave
-// more languages on the notices.
+// Takes helpers from other hearings, and makes that up to those hearings where it can. It only goes
+// to greater lengths to win a language: then it moves groups, and those hearings may take someone
+// in turn. Such a knock-on move asks nobody twice, and has to leave more languages on the notices.
 fn Planner.with_moved_helpers(
   edit self,
   draft: Draft,
@@ -165,7 +171,7 @@ fn Planner.with_moved_helpers(
     }
 
     if pool == free { return none }
-    group = try @recruiters[at].helpers(draft.added_at(at), pool, aim)
+    group = try @recruiters[at].helpers(draft.added_at(at), pool, aim, aim == :languages)
 
     var trial = copy draft
     for person in group {
@@ -207,7 +213,7 @@ fn Planner.make_up(
 ) {
   for aim in Aim.all[..Int(up_to) + 1] {
     while @score(draft, at).points(aim: aim) < had.points(aim: aim) {
-      var better = @with_free_helpers(draft, at, aim)
+      var better = @with_free_helpers(draft, at, aim, up_to == :languages)
       if better is none and up_to == :languages {
         better = @with_moved_helpers(draft, at, aim, edit asked)
       }
@@ -220,35 +226,36 @@ fn Planner.make_up(
 // Someone who was booked early on may have been made needless by those who came after.
 fn Planner.release_needless(edit self, edit draft: Draft, at: Int) {
   for person in reverse draft.added_at(at).sorted_by(it => @rank(draft, it, at)) {
-    if @is_needless(draft, person, at)
-        and @diaries[person].has_room_for(draft.elsewhere(person, at)) {
+    if @is_needless(draft, person, at) and @can_release(draft, person, at) {
       draft.release(person, at)
     }
   }
 }
 
-fn Planner.is_needless(edit self, draft: Draft, person: Int, at: Int) -> Bool {
-  without = @recruiters[at].score(draft.added_at(at).filter(other => other != person))
-  @recruiters[at].costs_no_language(without) and without.points() >= @score(draft, at).points()
+fn Planner.can_release(edit self, draft: Draft, person: Int, at: Int) -> Bool {
+  @diaries[person].has_room_for(draft.elsewhere(person, at))
 }
 
-// Puts in someone who's free, if they'd do better, or as well and rank first. Ranks change as
-// people are booked for later hearings.
-fn Planner.swap_for_better(edit self, edit draft: Draft, at: Int) {
+fn Planner.is_needless(edit self, draft: Draft, person: Int, at: Int) -> Bool {
+  @does_as_well(draft, at, draft.added_at(at).filter(other => other != person))
+}
+
+// Whether the hearing would do as well with these people in place of the draft's.
+fn Planner.does_as_well(edit self, draft: Draft, at: Int, added: [Int]) -> Bool {
+  then = @recruiters[at].score(added)
+  @recruiters[at].costs_no_language(then) and then.points() >= @score(draft, at).points()
+}
+
+// Puts in someone who's free, would do as well, and ranks first. Ranks change as people are booked
+// for later hearings.
+fn Planner.settle_ties(edit self, edit draft: Draft, at: Int) {
   for person in draft.added_at(at) {
-    if not @diaries[person].has_room_for(draft.elsewhere(person, at)) { continue }
-    now = @score(draft, at)
+    if not @can_release(draft, person, at) { continue }
     rest = draft.added_at(at).filter(other => other != person)
-    for other in @free_for(draft, at) {
-      then = @recruiters[at].score(copy rest + [other])
-      is_better =
-        (then.points(), @rank(draft, person, at)) > (now.points(), @rank(draft, other, at))
-      if is_better and @recruiters[at].costs_no_language(then) {
-        draft.release(person, at)
-        draft.book(other, at)
-        break
-      }
-    }
+    rivals = @free_for(draft, at).filter(it => @rank(draft, it, at) < @rank(draft, person, at))
+    rival = rivals.first_where(it => @does_as_well(draft, at, copy rest + [it])) else continue
+    draft.release(person, at)
+    draft.book(rival, at)
   }
 }
 

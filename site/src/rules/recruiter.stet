@@ -32,7 +32,9 @@ pub fn Recruiter.score(edit self, added: [Int]) -> Score {
   score
 }
 
-fn number_of(direction: Direction) -> Int { Int(direction.from) * Language.all.size + Int(direction.to) }
+fn number_of(direction: Direction) -> Int {
+  Int(direction.from) * Language.all.size + Int(direction.to)
+}
 
 // A direction is only of use if each end is one of the hearing's languages, or is a relay that a
 // colleague takes somewhere else.
@@ -40,8 +42,10 @@ fn Recruiter.useful_part(self, team: [Interpreter]) -> List<Interpreter> {
   listed = [@hearing.chair] + @hearing.needs
   team.filter_map(person => {
     directions = person.directions.filter(own => {
-      (listed.has(own.from) or any_colleague(team, person, it => it.to == own.from and it.from != own.to))
-        and (listed.has(own.to) or any_colleague(team, person, it => it.from == own.to and it.to != own.from))
+      (listed.has(own.from)
+          or any_colleague(team, person, it => it.to == own.from and it.from != own.to))
+        and (listed.has(own.to)
+          or any_colleague(team, person, it => it.from == own.to and it.to != own.from))
     })
 
     if directions.is_empty() { none } else { Interpreter { id: person.id, name: "", directions } }
@@ -66,16 +70,22 @@ pub fn Recruiter.costs_no_language(edit self, score: Score) -> Bool {
 }
 
 // Who in the pool would improve on `added` at this aim. Of people who tie, it takes the first.
-pub fn Recruiter.helpers(edit self, added: [Int], pool: [Int], aim: Aim) -> List<Int>? {
-  if pool.is_empty() { return none }
-  now = @coverage(@useful_part(@team_with(added)))
-  jobs = shortcomings(now, aim)
-  if jobs.is_empty() { return none }
+pub fn Recruiter.helpers(
+  edit self,
+  added: [Int],
+  pool: [Int],
+  aim: Aim,
+  tries_groups: Bool,
+) -> List<Int>? {
+  if pool.is_empty() or @score(added).faults_at(aim) == 0 { return none }
   if @best_helper(added, pool, aim) is some(person) { return [person] }
+  if not tries_groups { return none }
 
-  // Failing those, mending one thing may need help with whatever it would displace.
+  now = @coverage(@useful_part(@team_with(added)))
+
+  // Mending one thing may need help with whatever it would displace, so last it tries them all.
   everything = now.routings().map(it => Errand { floor: it.floor, listeners: now.languages() })
-  for errands in jobs + [everything] {
+  for errands in shortcomings(now, aim) + [everything] {
     if @group_for(added, pool, errands, aim) is some(group) { return group }
   }
 
@@ -126,7 +136,13 @@ fn shortcomings(now: Coverage, aim: Aim) -> List<List<Errand>> {
 
 // People who only help together. The search picks them out of the whole pool, so that groups
 // needn't be tried one by one.
-fn Recruiter.group_for(edit self, added: [Int], pool: [Int], errands: [Errand], aim: Aim) -> List<Int>? {
+fn Recruiter.group_for(
+  edit self,
+  added: [Int],
+  pool: [Int],
+  errands: [Errand],
+  aim: Aim,
+) -> List<Int>? {
   now = @score(added)
   var left: List<Int> = pool
   loop {
@@ -136,9 +152,14 @@ fn Recruiter.group_for(edit self, added: [Int], pool: [Int], errands: [Errand], 
     if @score(added + picked) == now { return none }
 
     var group = copy picked
-    while @spare_member(added, group, aim) is some(spare) { group.retain(person => person != spare) }
+    while @spare_member(added, group, aim) is some(spare) {
+      group.retain(person => person != spare)
+    }
+
     then = @score(added + group)
-    if then.advertises(now.advertised) and then.points(aim: aim) > now.points(aim: aim) { return group }
+    if then.advertises(now.advertised) and then.points(aim: aim) > now.points(aim: aim) {
+      return group
+    }
 
     // Others may be able to do it without taking a language off the notice.
     culprit = try @first_to_displace(added, picked)
@@ -161,7 +182,8 @@ fn Recruiter.spare_member(edit self, added: [Int], group: [Int], aim: Aim) -> In
   whole = @score(added + group)
   for person in reverse group {
     rest = @score(added + group.filter(other => other != person))
-    if (rest.advertises(offered), rest.points(aim: aim)) >= (whole.advertises(offered), whole.points(aim: aim)) {
+    if (rest.advertises(offered), rest.points(aim: aim))
+        >= (whole.advertises(offered), whole.points(aim: aim)) {
       return person
     }
   }

@@ -166,7 +166,12 @@ pub fn season(seed: u64, day_count: Int) -> Tour {
 
   for at in 0..20 {
     rng.shuffle(edit others)
-    hearing = sitting(towns.all[rng.below(towns.all.size)].name, 1 + at * day_count / 20, needs: others[..4], relays: 1 + at % 2)
+    hearing = sitting(
+      towns.all[rng.below(towns.all.size)].name,
+      1 + at * day_count / 20,
+      needs: others[..4],
+      relays: 1 + at % 2,
+    )
     tour.add_hearing(Hearing { ..hearing, team: [] })
   }
 

@@ -76,11 +76,21 @@ pub fn minutes_available(earlier: Hearing, later: Hearing, away: [Period] = []) 
 
   arrival = max(earlier.end(), later.start() - setup_minutes)
   var minutes = 0, counted_to = earlier.end()
-  for period in away.sorted_by(it => it.start()) {
-    minutes += daytime_until(period.start().clamp(counted_to, arrival)) - daytime_until(counted_to)
-    counted_to = period.end().clamp(counted_to, arrival)
+  periods = away.sorted_by(it => it.start())
+  for at, period in periods {
+    invariant earlier.end() <= counted_to <= arrival
+    invariant minutes == daytime_between(earlier.end(), counted_to, away)
+    invariant counted_to == arrival or every done in periods[..at] { done.end() <= counted_to }
+
+    leaves = period.start().clamp(counted_to, arrival)
+    is_back = period.end().clamp(leaves, arrival)
+    proof daytime_adds_up(earlier.end(), counted_to, leaves, away)
+    proof days_away_add_nothing(earlier.end(), leaves, is_back, away, period)
+    minutes += daytime_until(leaves) - daytime_until(counted_to)
+    counted_to = is_back
   }
 
+  proof daytime_adds_up(earlier.end(), counted_to, arrival, away)
   minutes + daytime_until(arrival) - daytime_until(counted_to)
 }
 
@@ -97,11 +107,31 @@ pub spec fn time_to_travel(earlier: Hearing, later: Hearing, away: [Period]) -> 
 
 spec fn daytime_between(from: Int, to: Int, away: [Period]) -> Int {
   decreases max(0, to - from)
+  claim 0 <= result <= max(0, to - from)
 
   if to <= from { return 0 }
   is_daytime = 5 * 60 <= (to - 1).floor_mod(24 * 60) < 21 * 60
   daytime_between(from, to - 1, away)
     + if is_daytime and not is_away_at(away, to - 1) { 1 } else { 0 }
+}
+
+proof fn daytime_adds_up(start: Int, from: Int, to: Int, away: [Period]) {
+  require start <= from <= to
+  require from == to or every period in away { period.end() <= from or to <= period.start() }
+  decreases to - from
+  claim daytime_between(start, to, away)
+    == daytime_between(start, from, away) + daytime_until(to) - daytime_until(from)
+
+  if from < to { daytime_adds_up(start, from, to - 1, away) }
+}
+
+proof fn days_away_add_nothing(start: Int, from: Int, to: Int, away: [Period], period: Period) {
+  require start <= from <= to and away.has(period)
+  require from == to or (period.start() <= from and to <= period.end())
+  decreases to - from
+  claim daytime_between(start, to, away) == daytime_between(start, from, away)
+
+  if from < to { days_away_add_nothing(start, from, to - 1, away, period) }
 }
 
 // Venues are compared as towns are, and a blank one could be any hall.

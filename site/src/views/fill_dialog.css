@@ -1,7 +1,8 @@
 .filling { width: min(42rem, 100vw - 2rem) }
 
-.outcomes { max-height: 55dvh; margin-block: 0.5rem; padding: 0; overflow-y: auto; list-style: none }
-.outcomes > li { margin: 0; padding: 0.6rem 0.25rem; border-top: 1px solid var(--border); overflow-wrap: anywhere }
+.outcomes { max-height: 60dvh; margin-block: 0.5rem; padding: 0; border-block: 1px solid var(--border); overflow-y: auto; list-style: none }
+.outcomes > li { margin: 0; padding: 0.6rem 0.25rem; overflow-wrap: anywhere }
+.outcomes > li + li { border-top: 1px solid var(--border) }
 .outcomes p, .flags { margin: 0.15rem 0 0 1.6rem; font-size: 0.9rem }
 
 .heading { display: flex; align-items: start; justify-content: space-between; gap: 0.5rem }
@@ -11,6 +12,7 @@
 .gained { color: var(--good); font-weight: 600 }
 .shortfall { color: var(--bad); font-weight: 600 }
 
-.flags { padding-inline-start: 1rem; list-style: disc }
+.flags { padding: 0; list-style: none }
 .flags:empty { display: none }
-.flags li { margin: 0; color: var(--tone); font-size: 0.85rem }
+.flags li { display: flex; gap: 0.35rem; margin: 0; color: var(--tone); font-size: 0.85rem }
+.flags :global(svg) { flex: none; margin-top: 0.15rem }

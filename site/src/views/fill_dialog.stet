@@ -1,4 +1,5 @@
 // Shows who filling the teams would book, and what each hearing would then be like.
+import icons { Icon }
 import widgets/dialog
 import ../plan
 import ../rules/filling
@@ -92,7 +93,14 @@ view Row(tour: Tour, outcome: Outcome, is_ticked: Bool, on.tick: Bool) {
     }
     <ul class="flags">
       for at, finding in review.findings.filter(it => it.severity() != :note) key at {
-        <li data-severity={finding.severity()}>{wording.headline(finding)}</li>
+        <li data-severity={finding.severity()}>
+          <Icon
+            name={
+              if finding.severity() == :problem { icons.octagon_x } else { icons.triangle_alert }
+            }
+          />
+          {wording.headline(finding)}
+        </li>
       }
     </ul>
   </li>

@@ -1,5 +1,5 @@
 import json
-import test_tabs { BrowserTab, css, open_tab, role }
+import test_tabs { BrowserTab, css, open_tab }
 import ../rules/samples { give_to, season, sitting, tour_with }
 
 with test_tabs
@@ -106,4 +106,12 @@ test "twenty empty hearings get just the people that were shown, from a roster o
   saved = saved_tour(tab)
   teams = saved.hearings.map(hearing => saved.interpreters.filter(it => hearing.team.has(it.id)))
   expect shown == teams.map(team => "Adds {wording.joined(team.map(it => it.name))}")
+}
+
+test "a long proposal fits a phone, with its buttons in sight" {
+  tab = open_tab("/")
+  tab.resize(360, 740)
+  tab.click("Fill the teams")
+  button = tab.bounding_box("Book them")
+  expect button.y + button.height < 740.0 and not tab.overflows_horizontally(css(".outcomes"))
 }

@@ -60,7 +60,7 @@ view RosterScreen() at "/interpreters" in Layout {
           </span>
           "directions" => <Directions person={person}/>
           "hearings" => <Bookings person={person}/>
-          "away" => <DaysAway person={person}/>
+          "away" => if not person.away.is_empty() { <DaysAway person={person}/> }
           else => <Actions person={person} on.change={@editing = person}/>
         }
       }

@@ -12,9 +12,10 @@ A staffing page for a tour of public hearings in South Africa. It checks that ev
 It opens on an example that has a few things to mend. **File** starts a tour of your own.
 
 1. On **Tour**, add a hearing for each town, with the chair's language and the town's. The trips between them are checked as you go.
-2. On **Interpreters**, list each person and the directions that they work in.
-3. Open a hearing to see who can follow whom. Pick a square to trace that path through the people who carry it. **Book an interpreter** ranks the roster by what each person would mend, and says what it would cost elsewhere. **Getting here** has the trips that its team makes, and their times can be set there.
-4. Print the **Team sheets**, by hearing or by interpreter, and print or copy the **Notice**.
+2. On **Interpreters**, list each person, the directions that they work in, and any days away.
+3. Back on **Tour**, **Fill the teams** proposes bookings for every hearing. Untick any that should get nobody, and then **Book them**, which is one change to undo.
+4. Open a hearing to see who can follow whom. Pick a square to trace that path through the people who carry it. **Book an interpreter** ranks the roster by what each person would mend, and says what it would cost elsewhere. **Getting here** has the trips that its team makes, and their times can be set there.
+5. Print the **Team sheets**, by hearing or by interpreter, and print or copy the **Notice**.
 
 The tour is kept in this browser, and can be saved to a file. The last 100 changes can be undone, until the page is reloaded or another tab changes the tour. A form won't save over a hearing or an interpreter that another tab has changed since it opened.
 
@@ -59,6 +60,15 @@ Where the brief is silent, the page decides as follows.
 - **When there aren't enough people,** reaching the chair comes first, and then the town's languages in the hearing's order. While the chair speaks, languages that can answer go ahead of those that can't. After that the page avoids long relays, then finds relief, and last avoids any relay.
 - **Someone who's booked for two hearings** that overlap, or are too far apart, is counted only at the earlier. Each booking is checked against the last hearing that they attend before it. If that trip's length is unknown, it's also checked against the last one from which the length is known.
 - **Travel** is between 05:00 and 21:00, and ends an hour before the hearing. None is counted within a town. A road is guessed to be a quarter longer than the straight line, at 80 km/h, unless a time has been entered. The towns' positions are approximate. A trip to a town that isn't on the map is a warning until it's timed, and those who make it are still counted, unless that second check rules them out.
+- **A trip's time** on **Tour** and under **Getting here** is for someone with no days away. A personal sheet has that person's own. A day away between two hearings in one town costs nothing.
+- **Filling doesn't always find the best plan for the whole tour.** It sees to one aim at a time, in the tour's order, and then moves people between hearings while that does better.
+  - For an aim other than a language, it moves one person at a time. It won't take someone from one hearing in order to gain at two others.
+  - It can miss a group that would only rearrange a relay, so that fewer work alone but some still do.
+  - Of as many languages, the town's more pressing ones are better. Relief is measured by the jobs that are done alone, for each language that can have the floor.
+  - Two hearings tie for a person if they'd gain as many languages, or failing any, as many paths, or lose as many long relays. For relief they always tie.
+  - "Another booking" may be one in the same proposal.
+  - Nobody is booked where they aren't needed just because entered times make that the quicker way to another hearing. If taking such a booking out would cost a language that was advertised, or only bring it back, it stays.
+  - The page waits while it works. Twenty empty hearings of four languages, with 60 interpreters who mostly work through English, took 0.5 to 4.5 seconds in Chromium. Ten hearings of eleven languages took 13 seconds, and a roster that seldom works through English took up to 18.
 - **A hearing that lists only the chair's language** gets a warning, since the town's may have been forgotten.
 - **The languages** are the twelve official ones, with Khoekhoegowab, chiShona and Portuguese. Another is a row in site/src/rules/language.stet, and a colour in site/style.css.
 
@@ -75,21 +85,27 @@ These hold for every tour, whenever the code gives an answer. They're proved of 
 **Who's counted**
 
 - Only people who are on the roster and booked for a hearing are counted there, and nobody is counted at two hearings that overlap.
-- Whoever is counted at two hearings, and at none between them, has time for that trip. If its length is unknown, this only says that there's some time for it.
+- Nobody is counted at a hearing on one of their days away.
+- Whoever is counted at two hearings, and at none between them, has time for that trip outside their days away. If its length is unknown, this only says that there's some time for it.
 - Stops in between don't excuse a trip that's too long, unless the rest of the way from one of them has a known length.
 - Whoever is counted at two different named venues has at least an hour between them, if those hearings are in a row or in one town.
-- Someone who's booked is only left out if they can't get there from an earlier hearing at which they're counted.
+- Someone who's booked is only left out if they're away that day, or can't get there from an earlier hearing at which they're counted.
 
 **Travel**
 
-- The time that there is for a trip is exactly the minutes between 05:00 and 21:00, from the end of one hearing until an hour before the next.
+- The time that there is for a trip is exactly the minutes between 05:00 and 21:00, from the end of one hearing until an hour before the next, apart from those on that person's days away.
 - Between hearings that don't overlap, a trip of known length is in time if it fits in those minutes, and is ruled out if it doesn't. Within a town, it's ruled out just when the venue changes with less than an hour between. Only a trip of unknown length is left unchecked.
 - A time that was entered is used for its own two towns, in both directions and whatever their capitals, and for no others. Finding a town on the map, and estimating a road, are only tested.
 
 **Flags**
 
-- A hearing has a problem if any path between its languages is broken, or if someone who's booked can't get there. It isn't called ready if any of its languages is reached by a long relay, or if anyone works without relief. That each flag is deserved, and names the right languages and people, is only tested.
+- A hearing has a problem if any path between its languages is broken, or if someone who's booked is away or can't get there. It isn't called ready if any of its languages is reached by a long relay, or if anyone works without relief. That each flag is deserved, and names the right languages and people, is only tested.
 - No hearing is called ready while anyone counted there has made a trip of unknown length, to it or earlier on the tour. Which trip its warning names, and that it has no needless one, are only tested.
+
+**Proposals**
+
+- A proposal only adds people to teams, and costs nothing: every old booking is counted or not as before, every new one is counted, and every language that was advertised still is. This is proved of the check that every proposal passes, and not of the search that chooses the people.
+- A proposal lists each hearing as it will be once it's booked, with just the people who'd be new there. Booking it makes exactly that tour, or changes nothing if the tour isn't the one that it was made for.
 
 **Changes**
 
@@ -101,11 +117,13 @@ These hold for every tour, whenever the code gives an answer. They're proved of 
 ## What's checked as it runs
 
 - At any moment, nobody has two jobs, whether working or as relief, and everyone works in a listed direction, following the floor or an output that's really being given. The search for who does what isn't proved itself. Its answer goes through a proved check on every call, and one that failed it would be an error, and never shown.
-- A file or a saved tour is refused if it repeats an id, allows more than two relays, or has a hearing that doesn't end after it starts.
+- That filling costs nothing is checked on every call. Bookings that failed the check would be an error, and never offered.
+- A file or a saved tour is refused if it repeats an id, allows more than two relays, has a hearing that doesn't end after it starts, or has a period away that ends before it starts.
 
 ## What's only tested
 
 - That the search finds the best use of a team, in the order given above, so that no language is held back needlessly. One moment is compared with trying every assignment on random teams of six, and a whole hearing on teams of up to five. On teams of up to 14, other languages are tested never to keep a speaker from the chair, or the most pressing language off the notice.
+- Whom filling chooses. On random tours of four hearings and up to seven people, every single booking, release, swap and move is tried against the rules above. Every group is tried on tours of one hearing. The languages gained, the reasons for those that stay off, and when a problem blames days away are tested by example. The time that it takes was only measured by hand.
 - The flags about paths, people and earlier trips, which are compared with a plain model on random teams and tours. The warnings about an unchecked trip to the hearing itself and about a hearing with no languages of its own are tested by example.
 - The wording, the ranking of whom to book, the team sheets and the notice's text.
 - Everything that the page draws, saves and undoes. The languages that each screen offers are compared with trying every assignment, on eight random tours. Every job is read back from the team sheets, on teams with up to all of the languages. The page tests also use two tabs at once, damaged files, a phone's screen, random clicks, and a month of hearings.
@@ -116,10 +134,10 @@ These hold for every tour, whenever the code gives an answer. They're proved of 
 
 | In site/src/ | |
 |-|-|
-| rules/ | The rules, with no page in them. Start with routing.stet, then search.stet, coverage.stet, staffing.stet and promises.stet |
+| rules/ | The rules, with no page in them. Start with routing.stet, then search.stet, coverage.stet, staffing.stet and promises.stet. For filling, read proposal.stet, filling.stet and recruiter.stet |
 | drawing/ | The layout of the map and of the relay diagram |
 | views/ | The screens and dialogs, each beside its styles and tests |
 | plan.stet | The tour that's open, with saving and undo |
 | unread.stet | The saved tours that couldn't be read |
 
-The page uses Stet's look, data_table, sortable, undo, uploads, icons, avatar, dialog, toasts, tabs, menus, tooltips, shortcuts and combobox. It leaves data_table out of the grid of paths, which is a square of buttons with headers down both sides, and has no records to sort or filter. It leaves zoomable out of the map, which closes in on the tour by itself.
+The page uses Stet's look, data_table, sortable, undo, uploads, icons, avatar, dialog, toasts, tabs, menus, tooltips, shortcuts and combobox. It leaves data_table out of the grid of paths, which is a square of buttons with headers down both sides, and has no records to sort or filter. Nor is the proposal a table, since each hearing has a few sentences and a list, in the tour's order. It leaves zoomable out of the map, which closes in on the tour by itself.

@@ -6,7 +6,7 @@ import ./hearing { Hearing, in_order }
 import ./language { Language }
 import ./model
 import ./review { review }
-import ./samples { days, hearing_in }
+import ./samples { days, hearing_in, season }
 import ./staffing
 import ./tour { Tour }
 
@@ -178,4 +178,14 @@ test "no new booking is needless, or could go to a free person who ranks first" 
 
 fn standing(tour: Tour, person: Int) -> (Bool, Text) {
   (tour.hearings.all(it => not it.team.has(person)), tour.interpreter(person)?.name else "")
+}
+
+test "twenty hearings are filled at no cost and in one go, however hard they compete for people" {
+  set_time_limit(120s)
+  before = season(1, each(1, 5, 30))
+  after = propose(before).after
+  expect costs_nothing(before, after) and propose(after).after == after
+  for (person, id) in new_bookings(before, after) {
+    expect marks(without(copy after, person, id), id) < marks(after, id)
+  }
 }

@@ -64,8 +64,8 @@ Where the brief is silent, the page decides as follows.
 - **Filling doesn't always find the best plan for the whole tour.** It sees to one aim at a time, in the tour's order, and then moves people between hearings while that does better.
   - For an aim other than a language, it moves one person at a time. It won't take someone from one hearing in order to gain at two others.
   - It can miss a group that would only rearrange a relay, so that fewer work alone but some still do.
-  - Of as many languages, the town's more pressing ones are better. Relief is measured by the jobs that are done alone, for each language that can have the floor.
-  - Two hearings tie for a person if they'd gain as many languages, or failing any, as many paths, or lose as many long relays. For relief they always tie.
+  - Between plans that advertise as many languages at a hearing, it prefers the more pressing ones. Relief is measured by the jobs that are done alone, for each language that can have the floor.
+  - Two hearings tie for a person if they'd gain as many languages, or at a lesser aim, if as many paths or long relays would be mended. For relief they always tie.
   - "Another booking" may be one in the same proposal.
   - Nobody is booked where they aren't needed just because entered times make that the quicker way to another hearing. If taking such a booking out would cost a language that was advertised, or only bring it back, it stays.
   - The page waits while it works. Twenty empty hearings of four languages, with 60 interpreters who mostly work through English, took 0.5 to 4.5 seconds in Chromium. Ten hearings of eleven languages took 13 seconds, and a roster that seldom works through English took up to 18.

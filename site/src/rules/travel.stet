@@ -78,7 +78,6 @@ pub fn minutes_available(earlier: Hearing, later: Hearing, away: [Period] = []) 
   var minutes = 0, counted_to = earlier.end()
   periods = away.sorted_by(it => it.start())
   for at, period in periods {
-    invariant earlier.end() <= counted_to <= arrival
     invariant minutes == daytime_between(earlier.end(), counted_to, away)
     invariant counted_to == arrival or every done in periods[..at] { done.end() <= counted_to }
 

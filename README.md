@@ -35,6 +35,8 @@ From the owner's answers, these must always hold:
 - Filling the teams costs nothing. Every old booking is counted or not as before, every new one is counted, and every language that was advertised still is.
 - What's booked is exactly what the proposal showed.
 - Nobody is counted at a hearing, or expected to travel, on a day when they're away.
+- Every hearing is on the notice exactly once, with its own venue, date and hours, and with every language that it advertises.
+- The screen, the printed notice and the copied text say the same.
 
 In detail:
 
@@ -51,6 +53,10 @@ In detail:
   - Where hearings tie for a person, the first on the tour wins. Where people tie, it prefers someone with another booking, and then goes by name.
   - For each language that stays off a ticked hearing's notice, it says that the roster can't carry it, if even the whole roster couldn't advertise it as that hearing's only need. Otherwise it says that too few people are free.
   - If the tour has changed since the proposal was made, nothing is booked.
+- **The notice has one entry for each town,** which stands where the town's first hearing does, and is spelt as that hearing spells it. Towns are compared as they are for trips.
+  - If the town has several hearings, each has a line with its venue, date and hours, the earliest first. The languages follow them, in the first hearing's order.
+  - In **Before you publish**, a hearing whose town has another is headed by its town, date and hours.
+- **The booking list names the venue** that someone would miss, or can't get here from, if it's another in the same town.
 
 Where the brief is silent, the page decides as follows.
 
@@ -69,6 +75,9 @@ Where the brief is silent, the page decides as follows.
   - "Another booking" may be one in the same proposal.
   - Nobody is booked where they aren't needed just because entered times make that the quicker way to another hearing. If taking such a booking out would cost a language that was advertised, or only bring it back, it stays.
   - The page waits while it works. Twenty empty hearings of four languages, with 60 interpreters who mostly work through English, took 0.5 to 4.5 seconds in Chromium. Ten hearings of eleven languages took 13 seconds, and a roster that seldom works through English took up to 18.
+- **A town's hearings may not all offer the same languages.** One sentence for them all would then promise too much at one, or too little at another. So hearings in a row share a sentence only if they advertise just the same languages, and each sentence is for the lines between it and the one before.
+  - The dates stay in order, so a sentence is printed again if a hearing with other languages comes in between.
+  - Languages that the town's first hearing doesn't list come after those that it does.
 - **A hearing that lists only the chair's language** gets a warning, since the town's may have been forgotten.
 - **The languages** are the twelve official ones, with Khoekhoegowab, chiShona and Portuguese. Another is a row in site/src/rules/language.stet, and a colour in site/style.css.
 

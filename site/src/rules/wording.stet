@@ -39,10 +39,10 @@ pub fn place(hearing: Hearing) -> Text {
   if hearing.venue.is_empty() { hearing.town } else { "{hearing.venue}, {hearing.town}" }
 }
 
-// Where someone comes from, which within a town is the venue, if it names another.
-pub fn origin(from: Hearing, to: Hearing) -> Text {
-  is_another_venue = not from.venue.is_blank() and not towns.is_same(from.venue, to.venue)
-  if is_another_venue and towns.is_same(from.town, to.town) { from.venue } else { from.town }
+// Where another hearing is, which within a town is its venue, if it names another.
+pub fn elsewhere(other: Hearing, here: Hearing) -> Text {
+  is_another_venue = not other.venue.is_blank() and not towns.is_same(other.venue, here.venue)
+  if is_another_venue and towns.is_same(other.town, here.town) { other.venue } else { other.town }
 }
 
 pub fn duration(minutes: Int) -> Text {

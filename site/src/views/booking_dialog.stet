@@ -97,11 +97,13 @@ view Effects(prospect: Prospect, hearing: Hearing) {
   if not prospect.displaces.is_empty() {
     <span class="badge danger">"Displaces {wording.names(prospect.displaces)}"</span>
   }
-  for other in prospect.would_miss { <span class="badge danger">"Would miss {other.town}"</span> }
+  for other in prospect.would_miss {
+    <span class="badge danger">"Would miss {wording.elsewhere(other, hearing)}"</span>
+  }
   if prospect.person.is_away_on(hearing.date) {
     <span class="badge warning">"Away that day"</span>
   } else if prospect.held_by is some(other) {
-    <span class="badge warning">"Can't get here from {wording.origin(other, hearing)}"</span>
+    <span class="badge warning">"Can't get here from {wording.elsewhere(other, hearing)}"</span>
   } else if not prospect.helps() {
     <span class="badge">"Mends nothing here"</span>
   }

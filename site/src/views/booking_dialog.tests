@@ -70,3 +70,29 @@ test "someone who's held up in the same town is said to be at the venue, if that
   tab.click("Book an interpreter")
   expect tab.texts(css(".prospects .warning")) == List.filled(2, "Can't get here from {named}")
 }
+
+test "someone who'd miss a hearing in the same town is said to miss the venue, if that's another" {
+  (town, venue, starts, named) = each(
+    ("Durban", "Library", 1530, "Library"),
+    ("durban", "Library", 1400, "Library"),
+    ("Durban", "city hall", 1400, "Durban"),
+    ("Durban", "", 1400, "Durban"),
+    ("Pietermaritzburg", "Library", 1530, "Pietermaritzburg"),
+  )
+
+  var tour = Tour("Test")
+  anna = tour.add_interpreter("Anna", directions("english=zulu"))
+  city_hall = Hearing { ..hearing_at("City Hall", 1000, 1500), town: "Durban", needs: [:zulu] }
+  earlier = tour.add_hearing(Hearing { ..city_hall, team: [] })
+  tour.add_hearing(Hearing {
+    ..hearing_at(venue, starts, 1800),
+    town,
+    needs: [:zulu],
+    team: [anna],
+  })
+
+  tab = open_tab("/hearings/{earlier}")
+  tab.store(:local, "tour", json.encode(tour))
+  tab.click("Book an interpreter")
+  expect tab.texts(css(".prospects .danger")) == ["Would miss {named}"]
+}

@@ -199,7 +199,7 @@ test "with 59 minutes before another venue, every screen says that the team can'
   tab.click("Done")
   tab.click(css(".others a:first-child"))
   tab.click("Book an interpreter")
-  expect tab.texts(css(".prospects .danger")) == ["Would miss Johannesburg"]
+  expect tab.texts(css(".prospects .danger")) == ["Would miss Alexandra Sports Centre"]
 
   tab.visit("/sheets?by=interpreter")
   expect tab.texts(css(".call > .muted")) == ["After Johannesburg: {trip}."]

@@ -66,7 +66,12 @@ view Row(tour: Tour, outcome: Outcome, is_ticked: Bool, on.tick: Bool) {
     <div class="heading">
       <label>
         <input type="checkbox" checked={is_ticked} on.change={on.tick(checked)}/>
-        <span><strong>{hearing.town}</strong> " " <small>{wording.when(hearing)}</small></span>
+        <span>
+          <strong>{hearing.town}</strong> " "
+          <small>
+            "{wording.day(hearing.date)}, " <span class="hours">{wording.hours(hearing)}</span>
+          </small>
+        </span>
       </label>
       <StatusBadge review={review}/>
     </div>

@@ -115,3 +115,16 @@ test "a long proposal fits a phone, with its buttons in sight" {
   button = tab.bounding_box("Book them")
   expect button.y + button.height < 740.0 and not tab.overflows_horizontally(css(".outcomes"))
 }
+
+test "a hearing's hours stay on one line on a phone" {
+  tab = open_tab("/")
+  tab.resize(each(320, 360, 390), 740)
+  tab.click("Fill the teams")
+  expect tab.texts(css(".heading small"))[0] == "Mon 1 March 2027, 10:00–15:00"
+  expect tab.texts(css(".hours")) == List.filled(6, "10:00–15:00")
+
+  // The town's name is one line of larger type.
+  line = tab.bounding_box(css("strong", text: "Mthatha")).height
+  expect tab.bounding_boxes(css(".hours")).all(it => it.height <= line)
+  expect not tab.overflows_horizontally(css(".outcomes"))
+}

@@ -1,8 +1,13 @@
 import json
-import test_tabs { css, open_tab, role }
+import test_tabs { BrowserTab, css, open_tab, role }
 import ../rules/samples { unusual_tour }
 
 with test_tabs
+
+fn copied_from(tab: BrowserTab) -> Text {
+  tab.click("Copy as text")
+  tab.copied() else panic("nothing was copied")
+}
 
 test "the notice leaves out what can't be advertised, and says why beside it" {
   tab = open_tab("/notice")
@@ -33,6 +38,41 @@ test "the text that's copied says the same, without the cautions" {
     "You can take part in English, Afrikaans or Setswana.",
   ]
   expect not text.contains("Sesotho")
+}
+
+test "the example has six towns, whose entries each read as one hearing" {
+  tab = open_tab("/notice")
+  expect tab.count(css(".entry")) == 6
+  expect tab.texts(css(".entry:first-of-type :is(h3, p)"))[..3]
+    == ["Thohoyandou", "Town Hall", "Mon 1 March 2027, 10:00–15:00"]
+  expect copied_from(tab) == """
+    Water Services Bill hearings
+
+    Town Hall, Thohoyandou
+    Mon 1 March 2027, 10:00–15:00
+    You can take part in English, Tshivenda, Xitsonga or South African Sign Language.
+
+    Library, Polokwane
+    Tue 2 March 2027, 10:00–15:00
+    You can take part in English, Sepedi, Xitsonga, Afrikaans or South African Sign Language.
+
+    Civic Centre, Mbombela
+    Thu 4 March 2027, 10:00–15:00
+    You can take part in English, siSwati, isiZulu, Xitsonga or South African Sign Language.
+
+    Town Hall, Mthatha
+    Mon 8 March 2027, 10:00–15:00
+    You can take part in English, isiXhosa or South African Sign Language.
+
+    Community Hall, Upington
+    Tue 9 March 2027, 10:00–15:00
+    You can take part in English, Afrikaans or Setswana.
+
+    Thusong Centre, Khayelitsha
+    Fri 12 March 2027, 10:00–15:00
+    You can take part in English, isiXhosa, Afrikaans or South African Sign Language.
+
+    """
 }
 
 test "the printed notice is the poster alone, with nothing that's meant for the coordinator" {

@@ -4,6 +4,7 @@ import test_tabs { css, open_blank_tab, open_tab }
 import ./rules/hearing { Hearing }
 import ./rules/language { Language }
 import ./rules/model
+import ./rules/notice
 import ./rules/samples { directions, hearing_in }
 import ./rules/staffing
 import ./rules/tour { Tour }
@@ -99,7 +100,7 @@ test "every screen offers just the languages that trying every assignment allows
   offers = tour.hearings.sorted_by(it => (it.date, it.starts, it.id)).map(hearing => {
     team = staffing.present_at(tour, hearing)
     (
-      hearing.id,
+      hearing,
       model.advertisable(model.best_turns(team, hearing.chair, hearing.needs, hearing.relays)),
     )
   })
@@ -108,13 +109,9 @@ test "every screen offers just the languages that trying every assignment allows
   tab.store(:local, "tour", json.encode(tour))
   tab.visit("/notice")
   tab.click("Copy as text")
-  lines = tab.texts(css(".offer"))
-  expect lines.map(line => line.replace(" or ", ", ")) == offers.map(
-    ((_, offer)) => "You can take part in {offer.map(it => "{it.label}").join(", ")}."
-  )
-  expect (tab.copied() else "").lines()
-      .filter(line => line.starts_with("You"))
-      .map(line => "{line}")
+  lines = notice.model_entries(offers).flat_map(entry => entry)
+  expect tab.texts(css(".entry :is(h3, p)")) == lines
+  expect (tab.copied() else "").lines().filter(line => line != "").map(line => "{line}")[1..]
     == lines
 
   chips = css(".languages > li:not(.withheld)")
@@ -123,8 +120,8 @@ test "every screen offers just the languages that trying every assignment allows
     expect tab.texts(chips) == offers.flat_map(((_, offer)) => offer.map(it => "{it.short}"))
   }
 
-  for (id, offer) in offers {
-    tab.visit("/hearings/{id}")
+  for (hearing, offer) in offers {
+    tab.visit("/hearings/{hearing.id}")
     expect tab.texts(chips) == offer.map(it => "{it.short}")
   }
 }

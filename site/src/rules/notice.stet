@@ -1,19 +1,65 @@
 // What the public is told, and what the coordinator should weigh before she tells them.
+import ./hearing { Hearing }
 import ./language { Language }
 import ./review { Review }
+import ./towns
 import ./wording
 
-pub fn languages_line(review: Review) -> Text {
-  labels = review.coverage.advertised().map(language => "{language.label}")
+// All that the notice says of one town.
+pub data Entry { town: Text, offers: List<Offer> }
+
+// Hearings in a row in one town, which advertise the same languages and so share a sentence.
+pub data Offer { hearings: List<Hearing>, languages: List<Language> }
+
+// `reviews` are in the tour's order.
+pub fn entries(reviews: [Review]) -> List<Entry> {
+  reviews.group_by(review => towns.key_of(review.hearing.town)).values().map(entry_for)
+}
+
+// One sentence for hearings that differ would promise too much at one, or too little at another.
+fn entry_for(in_town: [Review]) -> Entry {
+  order = in_town[0].coverage.languages()
+  var offers = List<Offer>()
+  for review in in_town {
+    languages = review.coverage.advertised().sorted_by(it => order.find(it) else order.size)
+    if offers.last() is some(last) and are_the_same(last.languages, languages) {
+      offers[offers.size - 1].hearings.push(review.hearing)
+    } else {
+      offers.push(Offer { hearings: [review.hearing], languages })
+    }
+  }
+
+  Entry { town: in_town[0].hearing.town, offers }
+}
+
+fn are_the_same(a: [Language], b: [Language]) -> Bool {
+  a.all(it => b.has(it)) and b.all(it => a.has(it))
+}
+
+pub fn Entry.hearings(self) -> List<Hearing> { @offers.flat_map(offer => offer.hearings) }
+
+// How a hearing is listed under its town, if the town has several.
+pub fn hearing_line(hearing: Hearing) -> Text {
+  when = wording.when(hearing)
+  if hearing.venue.is_blank() { when } else { "{hearing.venue}, {when}" }
+}
+
+pub fn languages_line(offer: Offer) -> Text {
+  labels = offer.languages.map(language => "{language.label}")
   "You can take part in {wording.joined(labels, "or")}."
 }
 
 pub fn plain_text(tour_name: Str, reviews: [Review]) -> Text {
-  entries = reviews.map(review => {
-    "{wording.place(review.hearing)}\n{wording.when(review.hearing)}\n{languages_line(review)}"
-  })
+  "{tour_name}\n\n{entries(reviews).map(entry => lines_of(entry).join("\n")).join("\n\n")}\n"
+}
 
-  "{tour_name}\n\n{entries.join("\n\n")}\n"
+fn lines_of(entry: Entry) -> List<Text> {
+  if entry.hearings() is [only] {
+    return [wording.place(only), wording.when(only), languages_line(entry.offers[0])]
+  }
+
+  [entry.town]
+    + entry.offers.flat_map(offer => offer.hearings.map(hearing_line) + [languages_line(offer)])
 }
 
 pub fn cautions(review: Review) -> List<Text> {

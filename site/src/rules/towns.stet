@@ -20,8 +20,11 @@ fn read_listing() -> List<Town> {
 pub fn is_same(a: Str, b: Str) -> Bool {
   claim result == are_one_town(a, b)
 
-  a == b or unicode.name_key(a) == unicode.name_key(b)
+  a == b or key_of(a) == key_of(b)
 }
+
+// What's the same in every spelling of one town.
+pub fn key_of(name: Str) -> Text { unicode.name_key(name) }
 
 // Capitals, and spaces at either end, don't make another town. The claims are held to this.
 pub spec fn are_one_town(a: Str, b: Str) -> Bool { unicode.name_key(a) == unicode.name_key(b) }

@@ -11,16 +11,18 @@
 .poster h2 { margin: 0.3rem 0 1.5rem; font-size: clamp(1.7rem, 4vw, 2.5rem); line-height: 1.1 }
 .poster h3 { margin: 0; font-size: 1.4rem }
 
-.entry {
+.entry { padding-block: 0.9rem; border-top: 1px solid var(--border); break-inside: avoid }
+
+/* A rule sets apart a town's hearings that have other languages. */
+.sittings {
   display: grid;
   grid-template-columns: repeat(auto-fit, minmax(14rem, 1fr));
   align-items: center;
   gap: 0.4rem 1.5rem;
-  padding-block: 0.9rem;
-  border-top: 1px solid var(--border);
   break-inside: avoid;
 }
-.entry div p { color: var(--muted-foreground); font-size: 0.9rem }
+.sittings + .sittings { margin-top: 0.6rem; padding-top: 0.6rem; border-top: 1px dashed var(--border) }
+.sittings div p { color: var(--muted-foreground); font-size: 0.9rem }
 .offer { font-weight: 600 }
 
 .caution a { font-weight: 600 }

@@ -43,17 +43,27 @@ view Poster() {
   <article class="poster">
     <p class="eyebrow">"Public hearings · Have your say"</p>
     <h2>{plan.tour.name}</h2>
-    for review in plan.reviews key review.hearing.id {
-      <div class="entry">
+    for at, entry in notice.entries(plan.reviews) key at { <TownEntry entry={entry}/> }
+  </article>
+}
+
+view TownEntry(entry: notice.Entry) {
+  <div class="entry">
+    for at, offer in entry.offers key at {
+      <div class="sittings">
         <div>
-          <h3>{review.hearing.town}</h3>
-          if not review.hearing.venue.is_empty() { <p>{review.hearing.venue}</p> }
-          <p>{wording.when(review.hearing)}</p>
+          if at == 0 { <h3>{entry.town}</h3> }
+          if entry.hearings() is [only] {
+            if not only.venue.is_empty() { <p>{only.venue}</p> }
+            <p>{wording.when(only)}</p>
+          } else {
+            for hearing in offer.hearings { <p>{notice.hearing_line(hearing)}</p> }
+          }
         </div>
-        <p class="offer">{notice.languages_line(review)}</p>
+        <p class="offer">{notice.languages_line(offer)}</p>
       </div>
     }
-  </article>
+  </div>
 }
 
 view Cautions() {

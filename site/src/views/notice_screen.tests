@@ -1,6 +1,8 @@
 import json
 import test_tabs { BrowserTab, css, open_tab, role }
-import ../rules/samples { unusual_tour }
+import ../rules/hearing { Hearing }
+import ../rules/samples { directions, hearing_in, sitting, unusual_tour }
+import ../rules/tour { Tour }
 
 with test_tabs
 
@@ -101,4 +103,125 @@ test "each hearing is announced with its own place, time and chair" {
     "SASL is left out, since it's carried neither to nor from isiZulu.",
     "English is left out, since it's carried neither to nor from isiZulu.",
   ]
+}
+
+const in_zulu = "You can take part in English or isiZulu."
+
+// Anna and Ben work English ⇄ isiZulu, and Cleo English ⇄ isiXhosa. They're booked for everything.
+fn notice_of(hearings: [Hearing]) -> BrowserTab {
+  var tour = Tour("Test")
+  team = [("Anna", "english=zulu"), ("Ben", "english=zulu"), ("Cleo", "english=xhosa")].map(
+    ((name, skills)) => tour.add_interpreter(name, directions(skills))
+  )
+  for hearing in hearings { tour.add_hearing(Hearing { ..hearing, team }) }
+  tab = open_tab("/notice")
+  tab.store(:local, "tour", json.encode(tour))
+  tab
+}
+
+fn shown_lines(tab: BrowserTab) -> List<Text> { tab.texts(css(".entry :is(h3, p)")) }
+
+// The screen, the copied text and the printed notice each have just these entries.
+fn expect_everywhere(tab: BrowserTab, entries: [List<Text>]) {
+  expect tab.texts(css(".entry")) == entries.map(lines => lines.join(" "))
+  expect shown_lines(tab) == entries.flat_map(lines => lines)
+  expect copied_from(tab) == "Test\n\n{entries.map(lines => lines.join("\n")).join("\n\n")}\n"
+  tab.set_printing(true)
+  expect shown_lines(tab) == entries.flat_map(lines => lines)
+  tab.set_printing(false)
+}
+
+test "a town's hearings have a line each, and then one sentence" {
+  tab = notice_of([
+    Hearing { ..sitting("Durban", 1), venue: "City Hall" },
+    Hearing { ..hearing_in("Durban", 1, 17, 20), venue: "Library", needs: [:zulu] },
+    sitting("Durban", 2),
+  ])
+
+  expect_everywhere(tab, [
+    [
+      "Durban",
+      "City Hall, Mon 1 March 2027, 10:00–15:00",
+      "Library, Mon 1 March 2027, 17:00–20:00",
+      "Tue 2 March 2027, 10:00–15:00",
+      in_zulu,
+    ],
+  ])
+}
+
+test "an entry has the place and the spelling of its town's first hearing" {
+  tab = notice_of([sitting("durban", 3), sitting("Pietermaritzburg", 2), sitting("Durban", 1)])
+  (first, second, third) = (
+    "Mon 1 March 2027, 10:00–15:00",
+    "Tue 2 March 2027, 10:00–15:00",
+    "Wed 3 March 2027, 10:00–15:00",
+  )
+  expect_everywhere(tab, [["Durban", first, third, in_zulu], ["Pietermaritzburg", second, in_zulu]])
+
+  tab.click(role(:link, "Tour"))
+  expect tab.count(css(".stop")) == 3
+  tab.click(role(:link, "Durban"))
+  tab.click("Remove")
+  tab.click(role(:link, "Notice"))
+  expect_everywhere(tab, [["Pietermaritzburg", second, in_zulu], ["durban", third, in_zulu]])
+
+  tab.click("Undo")
+  expect_everywhere(tab, [["Durban", first, third, in_zulu], ["Pietermaritzburg", second, in_zulu]])
+}
+
+test "the same languages in another order, or under another chair, share the first's sentence" {
+  second = each(sitting("Durban", 2, needs: [:xhosa, :zulu]), Hearing {
+    ..sitting("Durban", 2, needs: [:english, :zulu]),
+    chair: :xhosa,
+  })
+
+  tab = notice_of([sitting("Durban", 1, needs: [:zulu, :xhosa]), second])
+  expect tab.texts(css(".offer")) == ["You can take part in English, isiZulu or isiXhosa."]
+}
+
+test "a language that only some of a town's hearings carry is offered at just those" {
+  tab = notice_of([
+    sitting("Durban", 1),
+    sitting("Durban", 2),
+    sitting("Durban", 3, needs: [:xhosa, :zulu]),
+    sitting("Durban", 4),
+  ])
+
+  expect_everywhere(tab, [
+    [
+      "Durban",
+      "Mon 1 March 2027, 10:00–15:00",
+      "Tue 2 March 2027, 10:00–15:00",
+      in_zulu,
+      "Wed 3 March 2027, 10:00–15:00",
+      "You can take part in English, isiZulu or isiXhosa.",
+      "Thu 4 March 2027, 10:00–15:00",
+      in_zulu,
+    ],
+  ])
+}
+
+test "a hearing that its team can't get to doesn't share the languages of the one before" {
+  tab = notice_of([
+    Hearing { ..sitting("Durban", 1), venue: "City Hall" },
+    Hearing { ..hearing_in("Durban", 1, 15, 18), venue: "Library", needs: [:zulu] },
+  ])
+
+  expect_everywhere(tab, [
+    [
+      "Durban",
+      "City Hall, Mon 1 March 2027, 10:00–15:00",
+      in_zulu,
+      "Library, Mon 1 March 2027, 15:00–18:00",
+      "You can take part in English.",
+    ],
+  ])
+}
+
+test "a town with its province added is another town" {
+  tab = notice_of([sitting("Middelburg", 1), sitting("Middelburg, Eastern Cape", 8)])
+  expect_everywhere(tab, [
+    ["Middelburg", "Mon 1 March 2027, 10:00–15:00", in_zulu],
+    ["Middelburg, Eastern Cape", "Mon 8 March 2027, 10:00–15:00", in_zulu],
+  ])
 }

@@ -62,6 +62,12 @@ fn lines_of(entry: Entry) -> List<Text> {
     + entry.offers.flat_map(offer => offer.hearings.map(hearing_line) + [languages_line(offer)])
 }
 
+// Heads a hearing's cautions, so that the coordinator can tell it from the others in its town.
+pub fn caution_heading(hearing: Hearing, reviews: [Review]) -> Text {
+  has_another = reviews.count(it => towns.is_same(it.hearing.town, hearing.town)) > 1
+  if has_another { "{hearing.town}, {wording.when(hearing)}" } else { hearing.town }
+}
+
 pub fn cautions(review: Review) -> List<Text> {
   var lines = review.coverage.withheld().map(language => why_withheld(review, language))
 

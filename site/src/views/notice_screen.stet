@@ -76,7 +76,9 @@ view Cautions() {
     }
     for review in @doubtful key review.hearing.id {
       <div class="caution">
-        <a href="/hearings/{review.hearing.id}">{review.hearing.town}</a>
+        <a href="/hearings/{review.hearing.id}">
+          {notice.caution_heading(review.hearing, plan.reviews)}
+        </a>
         for line in notice.cautions(review) { <p>{line}</p> }
       </div>
     }

@@ -225,3 +225,29 @@ test "a town with its province added is another town" {
     ["Middelburg, Eastern Cape", "Mon 8 March 2027, 10:00–15:00", in_zulu],
   ])
 }
+
+test "a caution in a town with several hearings says which it's about, and opens that one" {
+  tab = notice_of([sitting("Durban", 1), sitting("Durban", 2, needs: [:zulu, :venda])])
+  expect tab.texts(css(".offer")) == [in_zulu]
+  expect tab.texts(css(".caution > *")) == [
+    "Durban, Tue 2 March 2027, 10:00–15:00",
+    "Tshivenda is left out, since it's carried neither to nor from English.",
+  ]
+
+  tab.click("Durban, Tue 2 March 2027, 10:00–15:00")
+  expect tab.address() == "/hearings/5" and tab.texts(css(".withheld s")) == ["Tshivenda"]
+}
+
+test "the cautions keep the tour's order, and a town with one hearing needs no date" {
+  tab = notice_of([
+    sitting("Durban", 1, needs: []),
+    sitting("Pietermaritzburg", 2, needs: []),
+    sitting("durban", 3, needs: []),
+  ])
+
+  expect tab.texts(css(".caution a")) == [
+    "Durban, Mon 1 March 2027, 10:00–15:00",
+    "Pietermaritzburg",
+    "durban, Wed 3 March 2027, 10:00–15:00",
+  ]
+}

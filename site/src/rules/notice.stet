@@ -38,10 +38,9 @@ fn are_the_same(a: [Language], b: [Language]) -> Bool {
 
 pub fn Entry.hearings(self) -> List<Hearing> { @offers.flat_map(offer => offer.hearings) }
 
-// How a hearing is listed under its town, if the town has several.
-pub fn hearing_line(hearing: Hearing) -> Text {
-  when = wording.when(hearing)
-  if hearing.venue.is_blank() { when } else { "{hearing.venue}, {when}" }
+// What comes before a hearing's date, when it's listed under a town that has several.
+pub fn before_date(hearing: Hearing) -> Text {
+  if hearing.venue.is_blank() { "" } else { "{hearing.venue}, " }
 }
 
 pub fn languages_line(offer: Offer) -> Text {
@@ -58,14 +57,13 @@ fn lines_of(entry: Entry) -> List<Text> {
     return [wording.place(only), wording.when(only), languages_line(entry.offers[0])]
   }
 
-  [entry.town]
-    + entry.offers.flat_map(offer => offer.hearings.map(hearing_line) + [languages_line(offer)])
+  [entry.town] + entry.offers.flat_map(offer => {
+    offer.hearings.map(it => before_date(it) + wording.when(it)) + [languages_line(offer)]
+  })
 }
 
-// Heads a hearing's cautions, so that the coordinator can tell it from the others in its town.
-pub fn caution_heading(hearing: Hearing, reviews: [Review]) -> Text {
-  has_another = reviews.count(it => towns.is_same(it.hearing.town, hearing.town)) > 1
-  if has_another { "{hearing.town}, {wording.when(hearing)}" } else { hearing.town }
+pub fn shares_its_town(hearing: Hearing, reviews: [Review]) -> Bool {
+  reviews.any(it => it.hearing.id != hearing.id and towns.is_same(it.hearing.town, hearing.town))
 }
 
 pub fn cautions(review: Review) -> List<Text> {

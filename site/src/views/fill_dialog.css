@@ -8,7 +8,6 @@
 .heading { display: flex; align-items: start; justify-content: space-between; gap: 0.5rem }
 .heading label { margin: 0 }
 .heading small { display: inline-block; color: var(--muted-foreground) }
-.hours { white-space: nowrap }
 
 .gained { color: var(--good); font-weight: 600 }
 .shortfall { color: var(--bad); font-weight: 600 }

@@ -7,6 +7,7 @@ import ../rules/proposal { Outcome, roster_can_carry }
 import ../rules/tour { Tour }
 import ../rules/wording
 import ./badges { StatusBadge }
+import ./when { When }
 
 pub view FillDialog(on.close) {
   // The proposal doesn't follow the tour, or it could change just as she books it.
@@ -66,12 +67,7 @@ view Row(tour: Tour, outcome: Outcome, is_ticked: Bool, on.tick: Bool) {
     <div class="heading">
       <label>
         <input type="checkbox" checked={is_ticked} on.change={on.tick(checked)}/>
-        <span>
-          <strong>{hearing.town}</strong> " "
-          <small>
-            "{wording.day(hearing.date)}, " <span class="hours">{wording.hours(hearing)}</span>
-          </small>
-        </span>
+        <span><strong>{hearing.town}</strong> " " <small><When hearing={hearing}/></small></span>
       </label>
       <StatusBadge review={review}/>
     </div>

@@ -5,6 +5,7 @@ import ../plan
 import ../rules/notice
 import ../rules/wording
 import ./layout { Layout }
+import ./when { When }
 
 action copy_notice() {
   skip if running
@@ -57,7 +58,9 @@ view TownEntry(entry: notice.Entry) {
             if not only.venue.is_empty() { <p>{only.venue}</p> }
             <p>{wording.when(only)}</p>
           } else {
-            for hearing in offer.hearings { <p>{notice.hearing_line(hearing)}</p> }
+            for hearing in offer.hearings {
+              <p>{notice.before_date(hearing)} <When hearing={hearing}/></p>
+            }
           }
         </div>
         <p class="offer">{notice.languages_line(offer)}</p>
@@ -77,7 +80,10 @@ view Cautions() {
     for review in @doubtful key review.hearing.id {
       <div class="caution">
         <a href="/hearings/{review.hearing.id}">
-          {notice.caution_heading(review.hearing, plan.reviews)}
+          {review.hearing.town}
+          if notice.shares_its_town(review.hearing, plan.reviews) {
+            ", " <When hearing={review.hearing}/>
+          }
         </a>
         for line in notice.cautions(review) { <p>{line}</p> }
       </div>

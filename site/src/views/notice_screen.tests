@@ -251,3 +251,17 @@ test "the cautions keep the tour's order, and a town with one hearing needs no d
     "durban, Wed 3 March 2027, 10:00–15:00",
   ]
 }
+
+test "a town's longer lines fit a phone, and never break in the hours" {
+  venues = ["Town Hall", "Civic Centre", "Community Hall", "Imbali Sports Ground"]
+  tab = notice_of(venues.map(venue => Hearing {
+    ..sitting("Pietermaritzburg", 1, needs: []),
+    venue,
+  }))
+
+  tab.resize(each(320, 360), 740)
+  heights = tab.bounding_boxes(css(".hours")).map(it => it.height)
+  line = tab.bounding_box(css("h3")).height
+  expect heights.size == 8 and heights.all(it => it <= line)
+  expect not tab.overflows_horizontally(css("html"))
+}

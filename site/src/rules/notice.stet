@@ -2,7 +2,7 @@
 import ./hearing { Hearing }
 import ./language { Language }
 import ./review { Review }
-import ./towns
+import ./towns { are_one_town }
 import ./wording
 
 // All that the notice says of one town.
@@ -13,26 +13,75 @@ pub data Offer { hearings: List<Hearing>, languages: List<Language> }
 
 // `reviews` are in the tour's order.
 pub fn entries(reviews: [Review]) -> List<Entry> {
+  // Each hearing's town has an entry, and no town has two.
+  claim every review in reviews {
+    any entry in result { are_one_town(entry.town, review.hearing.town) }
+  }
+
+  claim every at, entry in result {
+    every earlier in 0..at { not are_one_town(result[earlier].town, entry.town) }
+  }
+
+  // An entry has just its town's hearings, once each and in order, and is spelt as the first is.
+  claim every entry in result {
+    entry.lists(reviews.filter(it => are_one_town(it.hearing.town, entry.town)))
+  }
+
+  claim every entry in result {
+    every offer in entry.offers { offer.is_true_to(reviews) }
+  }
+
   reviews.group_by(review => towns.key_of(review.hearing.town)).values().map(entry_for)
 }
 
 // One sentence for hearings that differ would promise too much at one, or too little at another.
 fn entry_for(in_town: [Review]) -> Entry {
+  require not in_town.is_empty()
+  claim result.lists(in_town)
+  claim every offer in result.offers { offer.is_true_to(in_town) }
+
   order = in_town[0].coverage.languages()
   var offers = List<Offer>()
-  for review in in_town {
+  for at, review in in_town {
+    invariant offers.flat_map(offer => offer.hearings) == in_town[..at].map(it => it.hearing)
+    invariant every offer in offers { offer.is_true_to(in_town) }
+
     languages = review.coverage.advertised().sorted_by(it => order.find(it) else order.size)
+    prove every it: Language { languages.has(it) == review.coverage.advertised().has(it) }
     if offers.last() is some(last) and are_the_same(last.languages, languages) {
       offers[offers.size - 1].hearings.push(review.hearing)
+      prove offers[offers.size - 1].is_true_to(in_town)
     } else {
       offers.push(Offer { hearings: [review.hearing], languages })
+      prove offers[offers.size - 1].is_true_to(in_town)
     }
   }
 
   Entry { town: in_town[0].hearing.town, offers }
 }
 
+spec fn Entry.lists(self, in_town: [Review]) -> Bool {
+  @offers.flat_map(offer => offer.hearings) == in_town.map(it => it.hearing)
+    and in_town.size > 0
+    and @town == in_town[0].hearing.town
+}
+
+// The sentence has every language that each of its hearings advertises, and no other.
+pub spec fn Offer.is_true_to(self, reviews: [Review]) -> Bool {
+  every hearing in @hearings {
+    any review in reviews {
+      review.hearing == hearing
+        and review.coverage.advertised() returns _
+        and every language: Language {
+          @languages.has(language) == review.coverage.advertised().has(language)
+        }
+    }
+  }
+}
+
 fn are_the_same(a: [Language], b: [Language]) -> Bool {
+  claim result == every it: Language { a.has(it) == b.has(it) }
+
   a.all(it => b.has(it)) and b.all(it => a.has(it))
 }
 

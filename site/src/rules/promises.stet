@@ -5,6 +5,7 @@ import ./interpreter { Interpreter, can_carry }
 import ./itinerary { has_time_between_venues, hides_no_long_trip, is_one_at_a_time, is_timed_up_to }
 import ./language { Language }
 import ./leave { Period }
+import ./notice { Entry, Offer }
 import ./review { Review, review_all }
 import ./staffing
 import ./tour { Tour }
@@ -37,6 +38,35 @@ pub proof fn what_is_advertised_is_carried(tour: Tour, shown: Review, language: 
   claim if shown.coverage.advertised() returns languages and languages.has(language) {
     can_carry(shown.team(), chair, language, steps)
       and can_carry(shown.team(), language, chair, steps)
+  }
+}
+
+// Whoever picks any date above a sentence on the notice can take part there in any of its
+// languages.
+pub proof fn any_date_on_the_notice_will_do(
+  tour: Tour,
+  entry: Entry,
+  offer: Offer,
+  hearing: Hearing,
+  language: Language,
+) {
+  require review_all(tour) returns _ and notice.entries(review_all(tour)) returns _
+  require notice.entries(review_all(tour)).has(entry) and entry.offers.has(offer)
+  require offer.hearings.has(hearing) and offer.languages.has(language)
+  claim any shown in review_all(tour) {
+    shown.hearing == hearing
+      and can_carry(shown.team(), hearing.chair, language, hearing.relays + 1)
+      and can_carry(shown.team(), language, hearing.chair, hearing.relays + 1)
+  }
+
+  prove offer.is_true_to(review_all(tour))
+  prove every shown in review_all(tour) {
+    if shown.coverage.advertised() returns languages and languages.has(language) {
+      can_carry(shown.team(), shown.hearing.chair, language, shown.hearing.relays + 1)
+        and can_carry(shown.team(), language, shown.hearing.chair, shown.hearing.relays + 1)
+    }
+  } by {
+    what_is_advertised_is_carried(tour, shown, language)
   }
 }
 

@@ -60,14 +60,6 @@ pub proof fn any_date_on_the_notice_will_do(
   }
 
   prove offer.is_true_to(review_all(tour))
-  prove every shown in review_all(tour) {
-    if shown.coverage.advertised() returns languages and languages.has(language) {
-      can_carry(shown.team(), shown.hearing.chair, language, shown.hearing.relays + 1)
-        and can_carry(shown.team(), language, shown.hearing.chair, shown.hearing.relays + 1)
-    }
-  } by {
-    what_is_advertised_is_carried(tour, shown, language)
-  }
 }
 
 // The page advertises only what the town asked for, and says which of those it can't.

@@ -68,7 +68,7 @@ spec fn Entry.lists(self, in_town: [Review]) -> Bool {
 
 // The sentence has every language that each of its hearings advertises, and no other.
 pub spec fn Offer.is_true_to(self, reviews: [Review]) -> Bool {
-  every hearing in @hearings {
+  not @hearings.is_empty() and every hearing in @hearings {
     any review in reviews {
       review.hearing == hearing
         and review.coverage.advertised() returns _

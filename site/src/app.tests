@@ -69,6 +69,10 @@ test "a month of hearings, one of them in every language, is worked out in full"
   expect tab.count(css(".cell")) == 225
   tab.click("Book an interpreter")
   expect tab.count(css(".prospects li")) == 28
+
+  // There are seven towns, and only the first hearing needs a sentence of its own.
+  tab.visit("/notice")
+  expect [".entry", ".entry .hours", ".offer"].map(it => tab.count(css(it))) == [7, 30, 8]
 }
 
 // Five people and four hearings, which are added out of order, and often clash.

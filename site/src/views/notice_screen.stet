@@ -49,12 +49,14 @@ view Poster() {
 }
 
 view TownEntry(entry: notice.Entry) {
+  hearings = entry.hearings()
+
   <div class="entry">
     for at, offer in entry.offers key at {
       <div class="sittings">
         <div>
           if at == 0 { <h3>{entry.town}</h3> }
-          if entry.hearings() is [only] {
+          if hearings is [only] {
             if not only.venue.is_empty() { <p>{only.venue}</p> }
             <p>{wording.when(only)}</p>
           } else {

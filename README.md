@@ -78,6 +78,7 @@ Where the brief is silent, the page decides as follows.
 - **A town's hearings may not all offer the same languages.** One sentence for them all would then promise too much at one, or too little at another. So hearings in a row share a sentence only if they advertise just the same languages, and each sentence is for the lines between it and the one before.
   - The dates stay in order, so a sentence is printed again if a hearing with other languages comes in between.
   - Languages that the town's first hearing doesn't list come after those that it does.
+- **A heading in Before you publish** spells the town as its own hearing does, and has no venue. So two hearings in one town with the same date and hours are headed alike, though each opens its own.
 - **A hearing that lists only the chair's language** gets a warning, since the town's may have been forgotten.
 - **The languages** are the twelve official ones, with Khoekhoegowab, chiShona and Portuguese. Another is a row in site/src/rules/language.stet, and a colour in site/style.css.
 
@@ -90,6 +91,12 @@ These hold for every tour, whenever the code gives an answer. They're proved of 
 - Each language that a hearing advertises has a chain of interpreters to the chair's language and a chain from it. They're people who are counted at that hearing, each works in a direction that's listed for them, and neither chain has more relays than are allowed. The chair reaches all of those languages at the same moment.
 - Each of the town's languages is either advertised or listed as withheld, and no other is advertised but the chair's.
 - While anyone of the public speaks, the search is asked to reach the chair first. That it then does so whenever it can is only tested.
+
+**The notice's entries**
+
+- Each town that has a hearing has exactly one entry. It holds just that town's hearings, once each and in the tour's order, and is spelt as the first of them is.
+- The languages that go with a hearing are exactly those that it advertises. So whichever date someone picks, each of them can be carried to and from that hearing's chair.
+- Putting an entry into words is only tested. So are the order of the towns and of the languages, and that hearings share a sentence whenever they can.
 
 **Who's counted**
 
@@ -134,7 +141,8 @@ These hold for every tour, whenever the code gives an answer. They're proved of 
 - That the search finds the best use of a team, in the order given above, so that no language is held back needlessly. One moment is compared with trying every assignment on random teams of six, and a whole hearing on teams of up to five. On teams of up to 14, other languages are tested never to keep a speaker from the chair, or the most pressing language off the notice.
 - Whom filling chooses. On random tours of four hearings and up to seven people, every single booking, release, swap and move is tried against the rules above. Every group is tried on tours of one hearing. The languages gained, the reasons for those that stay off, and when a problem blames days away are tested by example. The time that it takes was only measured by hand.
 - The flags about paths, people and earlier trips, which are compared with a plain model on random teams and tours. The warnings about an unchecked trip to the hearing itself and about a hearing with no languages of its own are tested by example.
-- The wording, the ranking of whom to book, the team sheets and the notice's text.
+- The wording, the ranking of whom to book and the team sheets.
+- The notice's text, which is compared with a plain model on random tours of up to eight hearings. That the screen, the printed notice and the copied text agree, and the headings in **Before you publish**, are tested by example.
 - Everything that the page draws, saves and undoes. The languages that each screen offers are compared with trying every assignment, on eight random tours. Every job is read back from the team sheets, on teams with up to all of the languages. The page tests also use two tabs at once, damaged files, a phone's screen, random clicks, and a month of hearings.
 - That the latest saved tour that couldn't be read can be downloaded until it's discarded. That's tried with several in turn, two tabs, full storage, and the copies that older versions of the page kept.
 - That the printed notice has none of the coordinator's cautions, and that the sheets are printed whole. Where the pages break was only checked by hand.

@@ -84,13 +84,14 @@ Where the brief is silent, the page decides as follows.
 
 ## What's proved
 
-These hold for every tour, whenever the code gives an answer. They're proved of the reviews that the screens draw from, and stop there: no claim says what a screen shows. site/src/rules/promises.stet has the main ones, and the rest are beside their code.
+These hold for every tour. They're about the answers that the page works out, and how a screen shows those is only tested. site/src/rules/promises.stet has the main claims, and the rest are beside their code.
+
+Throughout, two names are the same town or venue if they differ only in capitals, or in spaces at either end. A trip's length is known if it's within one town, if a time was entered, or if both towns are on the map. Finding a town on the map, and estimating a road, are only tested.
 
 **Advertising**
 
-- Each language that a hearing advertises has a chain of interpreters to the chair's language and a chain from it. They're people who are counted at that hearing, each works in a direction that's listed for them, and neither chain has more relays than are allowed. The chair reaches all of those languages at the same moment.
-- Each of the town's languages is either advertised or listed as withheld, and no other is advertised but the chair's.
-- While anyone of the public speaks, the search is asked to reach the chair first. That it then does so whenever it can is only tested.
+- A language is advertised only if it's carried both to and from the chair's, within the allowed relays, by people who are counted at that hearing and work in those directions. The chair reaches all of those languages at once, with nobody giving two outputs. This is checked on every call, and it's the check that's proved.
+- Each of the town's languages is either advertised or listed as withheld, and no other is advertised but the chair's. That none is withheld needlessly is only tested.
 
 **The notice's entries**
 
@@ -102,8 +103,7 @@ These hold for every tour, whenever the code gives an answer. They're proved of 
 
 - Only people who are on the roster and booked for a hearing are counted there, and nobody is counted at two hearings that overlap.
 - Nobody is counted at a hearing on one of their days away.
-- Whoever is counted at two hearings, and at none between them, has time for that trip outside their days away. If its length is unknown, this only says that there's some time for it.
-- Stops in between don't excuse a trip that's too long, unless the rest of the way from one of them has a known length.
+- Everyone has time, outside their days away, to get from each hearing at which they're counted to their next. If that trip's length is unknown, a single minute is enough, but they must then also have time to come from their last hearing from which the length is known.
 - Whoever is counted at two different named venues has at least an hour between them, if those hearings are in a row or in one town.
 - Someone who's booked is only left out if they're away that day, or can't get there from an earlier hearing at which they're counted.
 
@@ -111,7 +111,7 @@ These hold for every tour, whenever the code gives an answer. They're proved of 
 
 - The time that there is for a trip is exactly the minutes between 05:00 and 21:00, from the end of one hearing until an hour before the next, apart from those on that person's days away.
 - Between hearings that don't overlap, a trip of known length is in time if it fits in those minutes, and is ruled out if it doesn't. Within a town, it's ruled out just when the venue changes with less than an hour between. Only a trip of unknown length is left unchecked.
-- A time that was entered is used for its own two towns, in both directions and whatever their capitals, and for no others. Finding a town on the map, and estimating a road, are only tested.
+- A time that was entered is used for its own two towns, in both directions, and for no others.
 
 **Flags**
 
@@ -120,15 +120,15 @@ These hold for every tour, whenever the code gives an answer. They're proved of 
 
 **Proposals**
 
-- A proposal only adds people to teams, and costs nothing: every old booking is counted or not as before, every new one is counted, and every language that was advertised still is. This is proved of the check that every proposal passes, and not of the search that chooses the people.
+- A proposal only adds people to teams, and costs nothing: every old booking is counted or not as before, every new one is counted, and every language that was advertised still is. This is checked on every call, and it's the check that's proved. Whom it chooses, and that an unticked hearing gets nobody, are only tested.
 - A proposal lists each hearing as it will be once it's booked, with just the people who'd be new there. Booking it makes exactly that tour, or changes nothing if the tour isn't the one that it was made for.
 
 **Changes**
 
-- Adding, replacing or removing an interpreter or a hearing, booking someone, taking them off and timing a trip each leave the rest of the roster, the hearings and the times alone. Someone new is on no team, and nor is someone who's removed. What the forms pass to these is only tested.
-- A revision of a hearing or an interpreter is made if they're still as its form found them, and otherwise changes nothing. Which of a hearing's details that covers is only tested.
+- Adding, replacing or removing an interpreter or a hearing, booking someone, taking them off and timing a trip each leave the rest of the roster, the hearings and the times alone. Someone new is on no team, and nor is someone who's removed. That a form saves what was typed is only tested.
+- An edit to a hearing or an interpreter is saved if they haven't changed since the form opened, and otherwise changes nothing. For a hearing, which details are compared and saved, and that it keeps its team and relays, are only tested.
 - No two interpreters share an id, and nor do two hearings.
-- The step that erases a saved tour that can't be read is only taken after a yes to a question.
+- **Discard it** erases nothing until a question has been answered with a yes. That nothing else loses a tour that can't be read is only tested.
 
 ## What's checked as it runs
 

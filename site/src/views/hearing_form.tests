@@ -1,11 +1,14 @@
 import json
 import test_tabs { BrowserTab, css, open_tab, role }
-import ../rules/samples { hearing_in, unusual_tour, zulu_tour }
+import ../rules/samples { hearing_in, sitting, unusual_tour, zulu_tour }
+import ../rules/tour { Tour }
 
 with test_tabs
 
+const needs_box = "Other languages that the town needs"
+
 fn add_need(tab: BrowserTab, typed: Str) {
-  tab.type("Other languages that the town needs", typed)
+  tab.type(needs_box, typed)
   tab.press("enter")
 }
 
@@ -65,7 +68,7 @@ test "a language can be dropped while its path is being traced" {
   tab.click("Mthatha")
   tab.click("SASL to English: Direct")
   tab.click("Edit")
-  tab.press_in("Other languages that the town needs", "backspace")
+  tab.press_in(needs_box, "backspace")
   tab.click("Save hearing")
   expect tab.texts(css(".paths thead th")) == ["English", "isiXhosa", "Sesotho"]
   expect tab.is_visible("While English has the floor")
@@ -163,4 +166,52 @@ test "with its province, a name is another town, and the trip there is unchecked
   }
 
   expect tab.texts(css(".findings strong")) == ["The trip from Middelburg hasn't been checked"]
+}
+
+fn touring_durban() -> BrowserTab {
+  tab = open_tab("/")
+  tab.store(:local, "tour", json.encode(zulu_tour([sitting("Durban", 1)])))
+  tab
+}
+
+fn saved_hearings(tab: BrowserTab) -> List<Hearing> {
+  json.decode<Tour>(tab.stored(:local, "tour") else "").hearings
+}
+
+test "a language that's typed but not picked holds the form open, until it's picked" {
+  tab = touring_durban()
+  before = tab.stored(:local, "tour")
+  tab.click("Durban")
+  tab.click("Edit")
+  tab.type("Venue", "City Hall")
+  tab.type(needs_box, "isiXhosa")
+  tab.press("tab")
+  tab.click("Save hearing")
+  expect tab.texts(css("dialog .alert"))
+    == ["“isiXhosa” hasn't been added. Pick it from the list, or clear it."]
+  expect tab.stored(:local, "tour") == before
+  expect tab.value("Venue") == "City Hall" and tab.value(needs_box) == "isiXhosa"
+
+  tab.press_in(needs_box, "down")
+  tab.press("enter")
+  tab.click("Save hearing")
+  expect saved_hearings(tab).map(it => (it.venue, it.needs)) == [("City Hall", [:zulu, :xhosa])]
+  expect tab.texts(css(".checks header .badge")) == ["2 problems"]
+}
+
+test "a new hearing isn't saved over a word that's no language, until that's cleared" {
+  tab = touring_durban()
+  tab.click(role(:button, "Add a hearing"))
+  tab.type("Town", "Paarl")
+  tab.type(needs_box, "Klingon")
+  tab.press("tab")
+  tab.click("Save hearing")
+  expect tab.texts(css("dialog .alert"))
+    == ["“Klingon” hasn't been added. Pick it from the list, or clear it."]
+  expect saved_hearings(tab).size == 1
+
+  tab.type(needs_box, each("", "  ", "\u{a0} "))
+  tab.press("tab")
+  tab.click("Save hearing")
+  expect saved_hearings(tab).map(it => it.town) == ["Durban", "Paarl"]
 }

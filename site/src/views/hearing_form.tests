@@ -1,4 +1,5 @@
 import json
+import random
 import test_tabs { BrowserTab, css, open_tab, role }
 import ../rules/samples { hearing_in, sitting, unusual_tour, zulu_tour }
 import ../rules/tour { Tour }
@@ -214,4 +215,37 @@ test "a new hearing isn't saved over a word that's no language, until that's cle
   tab.press("tab")
   tab.click("Save hearing")
   expect saved_hearings(tab).map(it => it.town) == ["Durban", "Paarl"]
+}
+
+// Whatever she has done in the box, all that it shows is saved, or else she's told what isn't.
+test "the form saves just the languages that it shows, or says which text it can't" {
+  set_time_limit(120s)
+  var rng = random.new(u64(each(0..12)))
+  tab = touring_durban()
+  before = saved_hearings(tab)
+  tab.click("Durban")
+  tab.click("Edit")
+  for _ in 0..=rng.below(4) {
+    tab.type(
+      needs_box,
+      ["sesotho", " xho ", "isiZulu", "English", "Klingon", " ", ""][rng.below(7)],
+    )
+    for _ in 0..rng.below(3) {
+      tab.press_in(needs_box, ["tab", "down", "up", "backspace"][rng.below(4)])
+    }
+
+    if tab.count(css("[role=listbox] [role=option]")) > 0 and rng.below(2) == 0 {
+      tab.press("enter")
+    }
+  }
+
+  (chips, typed) = (tab.texts(css("dialog .chip")), tab.value(needs_box))
+  tab.press_in("Save hearing", "enter")
+  if typed.is_blank() {
+    expect tab.count(css("dialog")) == 0
+    expect saved_hearings(tab)[0].needs.map(it => "{it.label} ×") == chips
+  } else {
+    expect tab.has_text(css("dialog .alert"), "“{typed.trim()}”") and saved_hearings(tab) == before
+    expect (tab.texts(css("dialog .chip")), tab.value(needs_box)) == (chips, typed)
+  }
 }

@@ -56,6 +56,7 @@ In detail:
 - **The notice has one entry for each town,** which stands where the town's first hearing does, and is spelt as that hearing spells it. Towns are compared as they are for trips.
   - If the town has several hearings, each has a line with its venue, date and hours, the earliest first. The languages follow them, in the first hearing's order.
   - In **Before you publish**, a hearing whose town has another is headed by its town, date and hours.
+- **A hearing's form doesn't save over a language that's typed but not picked.** It stays open, and asks for the text to be picked from the list or cleared. Spaces alone aren't text.
 - **The booking list names the venue** that someone would miss, or can't get here from, if it's another in the same town.
 
 Where the brief is silent, the page decides as follows.

@@ -21,6 +21,7 @@ pub view HearingForm(existing: Hearing?, on.close) {
   var ends: time.TimeOfDay? = existing?.ends else on_the_hour(15)
   var chair = existing?.chair else Language.english
   var needs: List<Language> = existing?.distinct_needs() else []
+  var unpicked = ""  // What's typed in the languages' box, and isn't yet one of the needs.
   var mistake = ""
 
   fn submit() {
@@ -29,6 +30,10 @@ pub view HearingForm(existing: Hearing?, on.close) {
     day = @date else return complain("Give the hearing a date.")
     (some(from), some(to)) = (@starts, @ends) else return complain("Say when it starts and ends.")
     if minute_of(from) >= minute_of(to) { return complain("It has to end after it starts.") }
+    if not @unpicked.is_blank() {
+      typed = wording.tidy(@unpicked)
+      return complain("“{typed}” hasn't been added. Pick it from the list, or clear it.")
+    }
 
     details = Hearing {
       id: existing?.id else 0,
@@ -72,7 +77,7 @@ pub view HearingForm(existing: Hearing?, on.close) {
           for language in Language.all { <option value={language.name}>{language.label}</option> }
         </select>
       </label>
-      <NeedsField needs={edit @needs} chair={@chair}/>
+      <NeedsField needs={edit @needs} search={edit @unpicked} chair={@chair}/>
       if not @mistake.is_empty() { <p class="alert danger" role="alert">{@mistake}</p> }
       <footer>
         <button type="button" on.click={on.close()}>"Cancel"</button>
@@ -122,8 +127,7 @@ view TownField(edit town: Text, hearing_id: Int?) {
   </div>
 }
 
-view NeedsField(edit needs: List<Language>, chair: Language) {
-  var search = ""
+view NeedsField(edit needs: List<Language>, edit search: Text, chair: Language) {
   live offered = Language.all.filter(it => {
     it != chair and text_search.contains("{it.label} {it.short}", @search.trim())
   })

@@ -25,6 +25,20 @@ test "advertised languages that can't reach each other are pointed out" {
   ]
 }
 
+test "a language that's left out doesn't take an interpreter from one that's advertised" {
+  (skills, needs) = (["english=zulu", "english=sign english>xhosa"], [Language.xhosa, :zulu, :sign])
+  found = review_of(skills, needs)
+  expect sentence_for(found)
+    == "You can take part in English, isiZulu or South African Sign Language."
+  expect found.coverage.routing(:zulu)?.post_of(2) is some(ben)
+    and (ben.from, ben.to) == (:english, :sign)
+  expect cautions(found) == ["isiXhosa is left out, since it isn't carried into English."]
+
+  // It still gets whoever is left.
+  with_cleo = review_of(skills + ["english>xhosa"], needs).coverage
+  expect with_cleo.routing(:zulu) is some(routing) and needs.all(it => routing.reaches(it))
+}
+
 test "a hearing that lists only the chair's language is pointed out" {
   expect cautions(review_of([], [])) == ["Only the chair's language is listed."]
 }

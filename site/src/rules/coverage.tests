@@ -96,3 +96,21 @@ test "other languages never keep a speaker from the chair, or the first need off
     }
   }
 }
+
+test "whoever speaks, the advertised languages are served as if no other were listening" (
+  seed: u64,
+  relays: Relays,
+) {
+  var rng = random.new(seed)
+  team = model.random_team(edit rng, 1 + rng.below(14), 7, 8)
+  var languages: List<Language> = Language.all[..7]
+  rng.shuffle(edit languages)
+
+  coverage = cover(team, languages[0], languages[1..], relays)
+  advertised = coverage.advertised()
+  for routing in coverage.routings() {
+    on_their_own = search.route(team, routing.floor, advertised, relays)
+    expect advertised.filter(it => routing.reaches(it))
+      == advertised.filter(it => on_their_own.reaches(it))
+  }
+}

@@ -65,15 +65,16 @@ pub fn best_turns(
     if language != chair and not town.has(language) { town.push(language) }
   }
 
-  public = town.map(floor => {
-    wanted = [chair] + town.filter(other => other != floor)
-    Turn { floor, score: best_score(team, floor, wanted, relays), wanted }
-  })
+  answering = town.filter(floor => best_turn(team, floor, [chair], relays).reaches(chair))
+  from_chair = best_turn(team, chair, answering + town.filter(it => not answering.has(it)), relays)
 
-  answering = public.filter(it => it.reaches(chair)).map(it => it.floor)
-  listeners = answering + town.filter(language => not answering.has(language))
-  [Turn { floor: chair, score: best_score(team, chair, listeners, relays), wanted: listeners }]
-    + public
+  offered = answering.filter(language => from_chair.reaches(language))
+  order = [chair] + offered + town.filter(language => not offered.has(language))
+  [from_chair] + town.map(floor => best_turn(team, floor, order.filter(it => it != floor), relays))
+}
+
+fn best_turn(team: [Interpreter], floor: Language, wanted: [Language], relays: Int) -> Turn {
+  Turn { floor, wanted, score: best_score(team, floor, wanted, relays) }
 }
 
 pub fn advertisable(turns: [Turn]) -> List<Language> {

@@ -37,6 +37,7 @@ From the owner's answers, these must always hold:
 - Nobody is counted at a hearing, or expected to travel, on a day when they're away.
 - Every hearing is on the notice exactly once, with its own venue, date and hours, and with every language that it advertises.
 - The screen, the printed notice and the copied text say the same.
+- No advertised language goes unserved so that one that's off the notice can be served.
 
 In detail:
 
@@ -64,7 +65,7 @@ Where the brief is silent, the page decides as follows.
 - **A moment** is while one language has the floor. So one person can work English → isiZulu and isiZulu → English, but can't give both isiZulu and isiXhosa while the chair speaks, or be both halves of a relay.
 - **Relays.** Each hearing allows none, one (the default) or two. Three interpreters in a row is a long relay, which is flagged even where it's allowed. A relay may pass through a language that the town didn't ask for.
 - **A relief partner** can give the same output, and has no other job at that moment. Working alone is a warning, and doesn't stop a language from being advertised. Where partners follow different sources, the longer path counts.
-- **When there aren't enough people,** reaching the chair comes first, and then the town's languages in the hearing's order. While the chair speaks, languages that can answer go ahead of those that can't. After that the page avoids long relays, then finds relief, and last avoids any relay.
+- **When there aren't enough people,** the town's languages are served in the hearing's order. While the chair speaks, languages that can answer go ahead of those that can't. While a member of the public speaks, the chair comes first, then the advertised languages, and then the others, which get whoever is left. After that the page avoids long relays, then finds relief, and last avoids any relay.
 - **Someone who's booked for two hearings** that overlap, or are too far apart, is counted only at the earlier. Each booking is checked against the last hearing that they attend before it. If that trip's length is unknown, it's also checked against the last one from which the length is known.
 - **Travel** is between 05:00 and 21:00, and ends an hour before the hearing. None is counted within a town. A road is guessed to be a quarter longer than the straight line, at 80 km/h, unless a time has been entered. The towns' positions are approximate. A trip to a town that isn't on the map is a warning until it's timed, and those who make it are still counted, unless that second check rules them out.
 - **A trip's time** on **Tour** and under **Getting here** is for someone with no days away. A personal sheet has that person's own. A day away between two hearings in one town costs nothing.
@@ -139,7 +140,7 @@ Throughout, two names are the same town or venue if they differ only in capitals
 
 ## What's only tested
 
-- That the search finds the best use of a team, in the order given above, so that no language is held back needlessly. One moment is compared with trying every assignment on random teams of six, and a whole hearing on teams of up to five. On teams of up to 14, other languages are tested never to keep a speaker from the chair, or the most pressing language off the notice.
+- That the search finds the best use of a team, in the order given above, so that no language is held back needlessly. One moment is compared with trying every assignment on random teams of six, and a whole hearing on teams of up to five. On teams of up to 14, other languages are tested never to keep a speaker from the chair, or the most pressing language off the notice, and the advertised languages are tested to be served as if no other were listening.
 - Whom filling chooses. On random tours of four hearings and up to seven people, every single booking, release, swap and move is tried against the rules above. Every group is tried on tours of one hearing. The languages gained, the reasons for those that stay off, and when a problem blames days away are tested by example. The time that it takes was only measured by hand.
 - The flags about paths, people and earlier trips, which are compared with a plain model on random teams and tours. The warnings about an unchecked trip to the hearing itself and about a hearing with no languages of its own are tested by example.
 - The wording, the ranking of whom to book and the team sheets.

@@ -11,7 +11,8 @@ pub type Coverage { pub readonly from_chair: Routing, pub readonly from_public: 
     routing.team == @from_chair.team and routing.relays == @from_chair.relays
   }
 
-// `needs` are the town's languages. If the team can't serve them all, the first ones are served.
+// `needs` are the town's languages. If the team can't serve them all, the first ones are
+// advertised.
 pub fn cover(team: [Interpreter], chair: Language, needs: [Language], relays: Relays) -> Coverage {
   claim result.from_chair.team == team and result.from_chair.relays == relays
   claim result.from_chair.floor == chair
@@ -21,12 +22,16 @@ pub fn cover(team: [Interpreter], chair: Language, needs: [Language], relays: Re
   claim before search.route(_, floor, listeners, _) { floor == chair or listeners.first() == chair }
 
   public = Set.of(needs).keys().filter(language => language != chair)
-  chair_first = [chair] + public
-  from_public = public.map(floor => search.route(team, floor, chair_first, relays))
 
   // An interpreter is better spent on a language that can answer the chair than on one that can't.
-  listeners = from_public.sorted_by(routing => not routing.reaches(chair)).map(it => it.floor)
-  Coverage { from_chair: search.route(team, chair, listeners, relays), from_public }
+  answering = public.filter(floor => search.can_reach(team, floor, chair, relays))
+  from_chair = search.route(team, chair, public.sorted_by(it => not answering.has(it)), relays)
+
+  // People were invited in the advertised languages, so the others get only whoever is left.
+  advertised = answering.filter(language => from_chair.reaches(language))
+  listeners = [chair] + public.sorted_by(it => not advertised.has(it))
+  from_public = public.map(floor => search.route(team, floor, listeners, relays))
+  Coverage { from_chair, from_public }
 }
 
 // Each of the town's languages gets the floor, and no other does.

@@ -32,7 +32,8 @@ test "a language that's left out doesn't take an interpreter from one that's adv
     == "You can take part in English, isiZulu or South African Sign Language."
   expect found.coverage.routing(:zulu)?.post_of(2) is some(ben)
     and (ben.from, ben.to) == (:english, :sign)
-  expect cautions(found) == ["isiXhosa is left out, since it isn't carried into English."]
+  expect cautions(found)
+    == ["isiXhosa is left out, since it's carried neither to nor from English."]
 
   // It still gets whoever is left.
   with_cleo = review_of(skills + ["english>xhosa"], needs).coverage

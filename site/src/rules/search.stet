@@ -30,12 +30,14 @@ pub fn route(
   Routing.checked(team, floor, relays, posts) else panic("the search broke a rule")
 }
 
-fn best_jobs(team: [Interpreter], floor: Language, listeners: [Language], relays: Relays) -> Jobs {
-  var needs = Language.all.map(_ => Need { latest: relays + 1 })
-  needs[Int(floor)] = Need { is_needed: true, earliest: 0, latest: 0 }
+// Whether `route` would reach this listener if it came first, which is much quicker to find out.
+pub fn can_reach(team: [Interpreter], floor: Language, listener: Language, relays: Relays) -> Bool {
+  solve(jobs_by_output(team), with_wish(only_floor(floor, relays), :heard(listener))) is not none
+}
 
+fn best_jobs(team: [Interpreter], floor: Language, listeners: [Language], relays: Relays) -> Jobs {
   jobs_into = jobs_by_output(team)
-  var best = Jobs { all: [] }
+  var needs = only_floor(floor, relays), best = Jobs { all: [] }
   for wish in wishes(floor, listeners) {
     asked = with_wish(needs, wish)
     if not best.meets(wish) { best = solve(jobs_into, asked) else continue }
@@ -43,6 +45,13 @@ fn best_jobs(team: [Interpreter], floor: Language, listeners: [Language], relays
   }
 
   best
+}
+
+// The needs before any wish is granted.
+fn only_floor(floor: Language, relays: Relays) -> List<Need> {
+  var needs = Language.all.map(_ => Need { latest: relays + 1 })
+  needs[Int(floor)] = Need { is_needed: true, earliest: 0, latest: 0 }
+  needs
 }
 
 // For each language, every way in which someone could work into it, in the team's order.

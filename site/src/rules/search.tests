@@ -73,6 +73,7 @@ test "no way of using a small team is better than the one that's found" (
   posts = route(team, :english, wanted, relays).posts
   found = posts.map(post => Direction { from: post.from, to: post.to })
   expect score(found, :english, wanted, relays) == best_score(team, :english, wanted, relays)
+  expect can_reach(team, :english, wanted[0], relays) == posts.any(post => post.to == wanted[0])
   for post in posts {
     expect post.step == longest_path(found, :english, post.to, 3)
     expect wanted.has(post.to) or posts.any(other => other.from == post.to)

@@ -7,7 +7,8 @@ pub view PrioritiesPanel(hearing: Hearing) {
   <section class="panel priorities">
     <header><h2>"Most pressing first"</h2></header>
     <p class="muted">
-      "Drag to reorder. When two languages need one interpreter, the earlier gets them."
+      "Drag to reorder. When two languages need one interpreter, the earlier gets them. "
+      "While the public speaks, advertised languages come first."
     </p>
     <Sortable
       label="Languages in order of need"

@@ -4,7 +4,7 @@ import test_tabs { BrowserTab, css, open_tab }
 import ../rules/language { Language }
 import ../rules/model
 import ../rules/review { review_all }
-import ../rules/samples { directions, hearing_in, unusual_tour }
+import ../rules/samples { directions, give_to, hearing_in, sitting, tour_with, unusual_tour }
 import ../rules/tour { Tour }
 
 with test_tabs
@@ -55,6 +55,19 @@ test "an interpreter's sheet has their own cues and trips, and none for a hearin
   expect tab.texts(css(".call:has(.danger) small")) == ["Tue 9 March 2027, 10:00–15:00"]
   expect tab.texts(css(".call:last-child .muted"))
     == ["After Mthatha: About 15 h 30 min by road, with 58 h to do it in."]
+}
+
+test "a sheet sends someone to an advertised language, ahead of one that's off the notice" {
+  durban = sitting("Durban", 1, needs: [:xhosa, :zulu, :sign])
+  var tour = tour_with(["Anna", "Ben english=sign english>xhosa"], [durban])
+  give_to(edit tour, "Durban", ["Anna", "Ben"])
+  tab = open_tab("/sheets")
+  tab.store(:local, "tour", json.encode(tour))
+  expect rows(tab).filter(row => row.starts_with("Ben")) == [
+    "Ben, with no relief | English | The floor | SASL",
+    "Ben, with no relief | isiZulu | English relay | SASL",
+    "Ben, with no relief | SASL | The floor | English",
+  ]
 }
 
 test "a link to a sheet that has gone shows them all" {

@@ -1,7 +1,9 @@
 import json
 import test_tabs { BrowserTab, css, open_tab }
 import ../rules/hearing { Hearing }
-import ../rules/samples { directions, give_to, hearing_at, hearing_in, zulu_tour }
+import ../rules/samples {
+  directions, give_to, hearing_at, hearing_in, sitting, tour_with, zulu_tour,
+}
 import ../rules/tour { Tour }
 
 with test_tabs
@@ -95,4 +97,62 @@ test "someone who'd miss a hearing in the same town is said to miss the venue, i
   tab.store(:local, "tour", json.encode(tour))
   tab.click("Book an interpreter")
   expect tab.texts(css(".prospects .danger")) == ["Would miss {named}"]
+}
+
+// The list for a hearing whose team is the first `booked` of these people.
+fn booking_among(people: [Str], booked: Int, hearing: Hearing) -> BrowserTab {
+  var tour = tour_with(people, [hearing])
+  give_to(edit tour, hearing.town, people[..booked].map(person => person.cut(' ').0))
+  open_tab("/").store(:local, "tour", json.encode(tour))
+  booking_for(hearing.town)
+}
+
+fn names_and_badges(tab: BrowserTab) -> List<Text> {
+  tab.texts(css(".prospects :is(strong, .badge)"))
+}
+
+test "someone who'd take over a job doesn't relieve whoever had it" {
+  people = [
+    "Anna sesotho=xhosa sesotho=zulu",
+    "Ben english=xhosa",
+    "Cleo english=zulu",
+    "Dumi english=xhosa",
+  ]
+  tab = booking_among(people, 2, sitting("Durban", 1, needs: [:sesotho]))
+  expect names_and_badges(tab) == ["Dumi", "Relieves Ben", "Cleo", "Mends nothing here"]
+}
+
+test "someone who'd leave Anna as alone as before doesn't relieve her, and breaks no path" {
+  people = [
+    "Anna sesotho=zulu",
+    "Ben english=sign",
+    "Cleo english=sesotho english=swati",
+    "Dumi swati>xhosa",
+  ]
+  durban = sitting("Durban", 1, needs: [:xhosa, :zulu, :sesotho, :sign], relays: 2)
+  tab = booking_among(people, 3, durban)
+  expect names_and_badges(tab) == ["Dumi", "Mends nothing here"]
+  expect tab.texts(css(".tally")) == ["12 of 20 paths carried"]
+  tab.click("Book Dumi")
+  tab.click("Done")
+  expect tab.texts(css(".tally")) == ["12 of 20 paths carried"]
+  expect tab.is_visible("SASL to isiZulu: Long relay") and tab.is_visible("SASL to Sesotho: Relay")
+}
+
+test "a long relay that would be broken isn't shortened" {
+  people = [
+    "Anna zulu=xhosa",
+    "Ben swati=sign xhosa=sign",
+    "Cleo zulu=sesotho",
+    "Dumi english=swati",
+  ]
+  durban = sitting("Durban", 1, needs: [:sesotho, :sign, :xhosa, :swati], relays: 2)
+  expect names_and_badges(booking_among(people, 3, durban))
+    == ["Dumi", "Lets you advertise SASL and siSwati", "Opens 3 paths"]
+}
+
+test "long relays that would be direct are shortened, and those who lose them aren't relieved" {
+  people = ["Anna english=zulu", "Ben zulu=xhosa", "Cleo xhosa=sesotho", "Dumi english=sesotho"]
+  tab = booking_among(people, 3, sitting("Durban", 1, needs: [:sesotho], relays: 2))
+  expect names_and_badges(tab) == ["Dumi", "Shortens 2 long relays"]
 }

@@ -4,6 +4,7 @@ import ./coverage { Coverage }
 import ./hearing { Hearing }
 import ./interpreter { Interpreter }
 import ./language { Language }
+import ./routing { Routing }
 import ./staffing
 import ./tour { Tour }
 
@@ -23,12 +24,54 @@ pub fn Prospect.helps(self) -> Bool {
   not @gains.is_empty() or @more_paths > 0 or @fewer_long_relays > 0 or not @relieves.is_empty()
 }
 
+// What each green badge promises, given the hearing's coverage before and after.
+spec fn Prospect.is_borne_out(self, now: Coverage, then: Coverage) -> Bool {
+  (every language in @gains {
+    now.withheld().has(language) and then.advertised().has(language)
+  })
+    and then.paths_carried() == now.paths_carried() + @more_paths
+    and @fewer_long_relays == relays_shortened(now, then)
+    and every person in now.from_chair.team {
+      @relieves.has(person) == is_relieved(person, now, then)
+    }
+}
+
+// The long relays that would still be carried, by fewer interpreters.
+spec fn relays_shortened(now: Coverage, then: Coverage) -> Int {
+  now.routings().sum(before => shortened_from(before, then))
+}
+
+spec fn shortened_from(before: Routing, then: Coverage) -> Int {
+  after = then.routing(before.floor) else return 0
+  then.languages().count(to => {
+    before.has_long_relay_to(to) and after.reaches(to) and not after.has_long_relay_to(to)
+  })
+}
+
+// They work alone while some language has the floor, and would then have a partner while it does.
+spec fn is_relieved(person: Interpreter, now: Coverage, then: Coverage) -> Bool {
+  any before in now.routings() {
+    (any post in before.posts {
+      post.person.id == person.id and not before.has_relief_for(post)
+    })
+      and then.routing(before.floor) is some(after)
+      and any post in after.posts { post.person.id == person.id and after.has_relief_for(post) }
+  }
+}
+
 // The most useful come first, and those who'd be missed elsewhere come after those who wouldn't.
 pub fn prospects(tour: Tour, hearing: Hearing) -> List<Prospect> {
+  claim every it in result {
+    it.is_borne_out(
+      staffing.coverage_at(tour, hearing),
+      coverage_in(with_booking(tour, hearing.id, it.person), hearing.id),
+    )
+  }
+
   now = staffing.coverage_at(tour, hearing)
   tour.interpreters
     .filter(person => not hearing.team.has(person.id))
-    .map(person => try_booking(copy tour, hearing.id, person, now))
+    .map(person => try_booking(tour, hearing.id, person, now))
     .sorted_by(
       it => (
         not it.helps(),
@@ -43,12 +86,23 @@ pub fn prospects(tour: Tour, hearing: Hearing) -> List<Prospect> {
     )
 }
 
-fn try_booking(take tour: Tour, hearing_id: Int, person: Interpreter, now: Coverage) -> Prospect {
-  attends_now = staffing.itinerary_of(tour, person.id).attended
+fn with_booking(take tour: Tour, hearing_id: Int, person: Interpreter) -> Tour {
   tour.assign(person.id, hearing_id)
-  hearing = tour.hearing(hearing_id) else panic("the hearing is on the tour")
-  plan = staffing.itinerary_of(tour, person.id)
-  then = staffing.coverage_at(tour, hearing)
+  tour
+}
+
+fn coverage_in(tour: Tour, hearing_id: Int) -> Coverage {
+  staffing.coverage_at(tour, tour.hearing(hearing_id) else panic("the hearing is on the tour"))
+}
+
+fn try_booking(tour: Tour, hearing_id: Int, person: Interpreter, now: Coverage) -> Prospect {
+  claim result.person == person
+  claim result.is_borne_out(now, coverage_in(with_booking(tour, hearing_id, person), hearing_id))
+
+  attends_now = staffing.itinerary_of(tour, person.id).attended
+  booked = with_booking(copy tour, hearing_id, person)
+  plan = staffing.itinerary_of(booked, person.id)
+  then = coverage_in(booked, hearing_id)
 
   Prospect {
     person,

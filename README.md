@@ -38,6 +38,7 @@ From the owner's answers, these must always hold:
 - Every hearing is on the notice exactly once, with its own venue, date and hours, and with every language that it advertises.
 - The screen, the printed notice and the copied text say the same.
 - No advertised language goes unserved so that one that's off the notice can be served.
+- Whatever a green badge in the booking list promises is true once that person is booked.
 
 In detail:
 
@@ -58,6 +59,10 @@ In detail:
   - If the town has several hearings, each has a line with its venue, date and hours, the earliest first. The languages follow them, in the first hearing's order.
   - In **Before you publish**, a hearing whose town has another is headed by its town, date and hours.
 - **A hearing's form doesn't save over a language that's typed but not picked.** It stays open, and asks for the text to be picked from the list or cleared. Spaces alone aren't text.
+- **The booking list's badges** set its order, and someone with no green one mends nothing here.
+  - "Relieves" is for someone who works alone while some language has the floor, and would then have a partner while it does. Losing the job isn't relief.
+  - "Shortens" counts the long relays that would still be carried, by fewer interpreters.
+  - "Opens" is how many more paths would be carried, after taking off any that would break.
 - **The booking list names the venue** that someone would miss, or can't get here from, if it's another in the same town.
 
 Where the brief is silent, the page decides as follows.
@@ -119,6 +124,12 @@ Throughout, two names are the same town or venue if they differ only in capitals
 
 - A hearing has a problem if any path between its languages is broken, or if someone who's booked is away or can't get there. It isn't called ready if any of its languages is reached by a long relay, or if anyone works without relief. That each flag is deserved, and names the right languages and people, is only tested.
 - No hearing is called ready while anyone counted there has made a trip of unknown length, to it or earlier on the tour. Which trip its warning names, and that it has no needless one, are only tested.
+
+**The booking list**
+
+- Once someone is booked, each language that they were said to let you advertise is advertised, and the paths carried have risen by the number that they were said to open.
+- "Shortens" counts exactly the long relays that are then still carried, and no longer long. "Relieves" names exactly those who worked alone while some language had the floor, and then have a partner while it does.
+- The list's order, "Mends nothing here" and the badges about what a booking would cost are only tested.
 
 **Proposals**
 

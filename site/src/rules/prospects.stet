@@ -4,6 +4,7 @@ import ./coverage { Coverage }
 import ./hearing { Hearing }
 import ./interpreter { Interpreter }
 import ./language { Language }
+import ./link { link }
 import ./routing { Routing }
 import ./staffing
 import ./tour { Tour }
@@ -111,13 +112,38 @@ fn try_booking(tour: Tour, hearing_id: Int, person: Interpreter, now: Coverage) 
     gains: then.advertised().filter(language => now.withheld().has(language)),
     displaces: now.advertised().filter(language => then.withheld().has(language)),
     more_paths: then.paths_carried() - now.paths_carried(),
-    fewer_long_relays: now.long_relays() - then.long_relays(),
-    relieves: now.from_chair.team.filter(it => lone_jobs(then, it) < lone_jobs(now, it)),
+    fewer_long_relays: count_shortened(now, then),
+    relieves: now.from_chair.team.filter(it => gains_a_partner(it, now, then)),
   }
 }
 
-fn lone_jobs(coverage: Coverage, person: Interpreter) -> Int {
-  coverage.routings().count(routing => {
-    routing.post_of(person.id) is some(post) and routing.partner_of(post) is none
+fn count_shortened(now: Coverage, then: Coverage) -> Int {
+  claim result == relays_shortened(now, then)
+
+  var shortened = 0
+  routings = now.routings()
+  for at, before in routings {
+    invariant shortened == routings[..at].sum(done => shortened_from(done, then))
+
+    after = then.routing(before.floor) else continue
+    shortened += then.languages()
+      .count(to => link(before, to) == :long_relay and link(after, to) is :direct | :relay)
+  }
+
+  shortened
+}
+
+fn gains_a_partner(person: Interpreter, now: Coverage, then: Coverage) -> Bool {
+  claim result == is_relieved(person, now, then)
+
+  now.routings().any(before => {
+    has_partner(person, before) == false
+      and then.routing(before.floor) is some(after)
+      and has_partner(person, after) == true
   })
+}
+
+// It's none if they have no job, since losing the job isn't relief.
+fn has_partner(person: Interpreter, routing: Routing) -> Bool? {
+  routing.partner_of(try routing.post_of(person.id)) is not none
 }

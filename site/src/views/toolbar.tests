@@ -1,4 +1,6 @@
+import json
 import test_tabs { BrowserTab, css, open_tab, role }
+import ../rules/samples { sitting, tour_with }
 
 with test_tabs
 
@@ -47,6 +49,44 @@ test "the next tour keeps the roster, and the example can be loaded again" {
   tab.click("Load the example…")
   tab.click("Load it")
   expect tab.count(css(".stop")) == 6
+}
+
+// The dialog for the tour after one on which Anna and Ben flew from Cape Town to Durban.
+fn starting_after_a_flight() -> BrowserTab {
+  var last = tour_with(["Anna", "Ben"], [sitting("Cape Town", 1), sitting("Durban", 2)])
+  last.set_trip("Cape Town", "Durban", 120)
+  tab = open_tab("/")
+  tab.store(:local, "tour", json.encode(last))
+  tab.click("File")
+  tab.click("Start a new tour…")
+  tab.type("Name of the tour", "June")
+  tab
+}
+
+// Adds Cape Town and Durban on consecutive days, with these people booked for both.
+fn plan_june(tab: BrowserTab, names: [Str]) {
+  for (town, date) in [("Cape Town", "2027-06-01"), ("Durban", "2027-06-02")] {
+    tab.press_in(role(:button, "Add a hearing"), "enter")
+    tab.type("Town", town)
+    tab.type("Date", date)
+    tab.type("Other languages that the town needs", "zulu")
+    tab.press("enter")
+    for button in ["Save hearing", "Book an interpreter"] { tab.press_in(button, "enter") }
+    for name in names { tab.press_in("Book {name}", "enter") }
+    tab.press_in("Done", "enter")
+    tab.visit("/")
+  }
+}
+
+test "keeping the roster doesn't keep the last tour's flight" {
+  tab = starting_after_a_flight()
+  expect tab.is_checked("Keep the roster of interpreters")
+  tab.click("Start")
+  plan_june(tab, ["Anna", "Ben"])
+  expect tab.texts(css(".leg p")) == ["About 20 h by road, with 10 h to do it in · 2 can't make it"]
+  tab.visit("/notice")
+  expect tab.texts(css(".offer"))
+    == ["You can take part in English or isiZulu.", "You can take part in English."]
 }
 
 test "a tour that's saved to a file opens in another browser" {

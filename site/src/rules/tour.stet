@@ -29,10 +29,11 @@ pub fn Tour.new(name: Str) -> Tour {
   Tour { name, interpreters: [], hearings: [], trips: [], next_id: 1 }
 }
 
-// The next tour, with the same roster and the same travel times.
+// The next tour, with the same roster.
 pub fn Tour.sequel(take self, name: Str) -> Tour {
-  claim result.interpreters == old @interpreters and result.trips == old @trips
-  claim result.hearings.is_empty()
+  // Nothing is carried over but what she asked to keep.
+  claim result.interpreters == old @interpreters
+  claim result == Tour { ..Tour(name), interpreters: result.interpreters, next_id: result.next_id }
 
   Tour { ..self, name, hearings: [] }
 }

@@ -58,6 +58,7 @@ In detail:
 - **The notice has one entry for each town,** which stands where the town's first hearing does, and is spelt as that hearing spells it. Towns are compared as they are for trips.
   - If the town has several hearings, each has a line with its venue, date and hours, the earliest first. The languages follow them, in the first hearing's order.
   - In **Before you publish**, a hearing whose town has another is headed by its town, date and hours.
+- **A new tour keeps only what's ticked.** One box keeps the people on the roster, with their directions and days away. The other keeps the travel times that were entered, and always starts unticked.
 - **A hearing's form doesn't save over a language that's typed but not picked.** It stays open, and asks for the text to be picked from the list or cleared. Spaces alone aren't text.
 - **The booking list's badges** set its order, and someone with no green one mends nothing here.
   - "Relieves" is for someone who works alone while some language has the floor, and would then have a partner while it does. Losing the job isn't relief.
@@ -140,6 +141,7 @@ Throughout, two names are the same town or venue if they differ only in capitals
 
 - Adding, replacing or removing an interpreter or a hearing, booking someone, taking them off and timing a trip each leave the rest of the roster, the hearings and the times alone. Someone new is on no team, and nor is someone who's removed. That a form saves what was typed is only tested.
 - An edit to a hearing or an interpreter is saved if they haven't changed since the form opened, and otherwise changes nothing. For a hearing, which details are compared and saved, and that it keeps its team and relays, are only tested.
+- A new tour has no hearings. It has the last one's roster just if that was asked for, and its travel times just if those were. Which box asks for which is only tested.
 - No two interpreters share an id, and nor do two hearings.
 - **Discard it** erases nothing until a question has been answered with a yes. That nothing else loses a tour that can't be read is only tested.
 

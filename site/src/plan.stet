@@ -56,8 +56,8 @@ pub fn discard_unread(text: Text) {
 
 pub fn rename(name: Text) { change(saved => saved.name = copy name) }
 
-pub fn start_over(name: Text, keeps_roster: Bool) {
-  change(saved => saved = if keeps_roster { saved.sequel(name) } else { Tour(name) })
+pub fn start_over(name: Text, keeps_roster: Bool, keeps_times: Bool) {
+  change(saved => saved = saved.sequel(name, keeps_roster, keeps_times))
 }
 
 pub fn replace_with(other: Tour) {

@@ -29,13 +29,19 @@ pub fn Tour.new(name: Str) -> Tour {
   Tour { name, interpreters: [], hearings: [], trips: [], next_id: 1 }
 }
 
-// The next tour, with the same roster.
-pub fn Tour.sequel(take self, name: Str) -> Tour {
+pub fn Tour.sequel(self, name: Str, keeps_roster: Bool, keeps_times: Bool) -> Tour {
   // Nothing is carried over but what she asked to keep.
-  claim result.interpreters == old @interpreters
-  claim result == Tour { ..Tour(name), interpreters: result.interpreters, next_id: result.next_id }
+  claim result == Tour {
+    ..Tour(name),
+    interpreters: if keeps_roster { @interpreters } else { [] },
+    trips: if keeps_times { @trips } else { [] },
+    next_id: result.next_id,
+  }
 
-  Tour { ..self, name, hearings: [] }
+  var next = Tour(name)
+  if keeps_roster { next = Tour { ..next, interpreters: @interpreters, next_id: @next_id } }
+  if keeps_times { next.trips = copy @trips }
+  next
 }
 
 pub fn Tour.interpreter(self, id: Int) -> Interpreter? {

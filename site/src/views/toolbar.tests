@@ -51,6 +51,9 @@ test "the next tour keeps the roster, and the example can be loaded again" {
   expect tab.count(css(".stop")) == 6
 }
 
+const keep_roster = "Keep the roster of interpreters"
+const keep_times = "Keep the travel times that were entered"
+
 // The dialog for the tour after one on which Anna and Ben flew from Cape Town to Durban.
 fn starting_after_a_flight() -> BrowserTab {
   var last = tour_with(["Anna", "Ben"], [sitting("Cape Town", 1), sitting("Durban", 2)])
@@ -80,13 +83,36 @@ fn plan_june(tab: BrowserTab, names: [Str]) {
 
 test "keeping the roster doesn't keep the last tour's flight" {
   tab = starting_after_a_flight()
-  expect tab.is_checked("Keep the roster of interpreters")
+  expect tab.is_checked(keep_roster) and not tab.is_checked(keep_times)
   tab.click("Start")
   plan_june(tab, ["Anna", "Ben"])
   expect tab.texts(css(".leg p")) == ["About 20 h by road, with 10 h to do it in · 2 can't make it"]
   tab.visit("/notice")
   expect tab.texts(css(".offer"))
     == ["You can take part in English or isiZulu.", "You can take part in English."]
+}
+
+test "the flight is kept if its own box is ticked, which it never is to begin with" {
+  tab = starting_after_a_flight()
+  tab.click(keep_times)
+  tab.click("Start")
+  plan_june(tab, ["Anna", "Ben"])
+  expect tab.texts(css(".leg p")) == ["2 h as entered, with 10 h to do it in · 2 going on"]
+  expect tab.texts(css(".stop .badge")) == ["Ready", "Ready"]
+  tab.click("File")
+  tab.click("Start a new tour…")
+  expect not tab.is_checked(keep_times)
+}
+
+test "the travel times can be kept without the roster" {
+  tab = starting_after_a_flight()
+  tab.click(keep_roster)
+  tab.click(keep_times)
+  tab.click("Start")
+  plan_june(tab, [])
+  expect tab.texts(css(".leg p")) == ["2 h as entered, with 10 h to do it in · nobody going on"]
+  tab.visit("/interpreters")
+  expect tab.is_visible("Nobody is on the roster yet.")
 }
 
 test "a tour that's saved to a file opens in another browser" {

@@ -30,9 +30,10 @@ pub view RenameDialog(on.close) {
 pub view NewTourDialog(on.close) {
   var name = ""
   var keeps_roster = not plan.is_example
+  var keeps_times = false
 
   fn submit() {
-    plan.start_over(wording.tidy(@name), @keeps_roster)
+    plan.start_over(wording.tidy(@name), @keeps_roster, @keeps_times)
     on.close()
     router.push("/")
   }
@@ -44,6 +45,9 @@ pub view NewTourDialog(on.close) {
       <label>"Name of the tour" <input value={edit @name} autofocus/></label>
       <label>
         <input type="checkbox" checked={edit @keeps_roster}/>"Keep the roster of interpreters"
+      </label>
+      <label>
+        <input type="checkbox" checked={edit @keeps_times}/>"Keep the travel times that were entered"
       </label>
       <footer>
         <button type="button" on.click={on.close()}>"Cancel"</button>

@@ -1,7 +1,7 @@
 import json
 import random
 import test_tabs { BrowserTab, css, open_tab, role }
-import ../rules/samples { hearing_in, sitting, unusual_tour, zulu_tour }
+import ../rules/samples { hearing_at, hearing_in, sitting, unusual_tour, zulu_tour }
 import ../rules/tour { Tour }
 
 with test_tabs
@@ -167,6 +167,69 @@ test "with its province, a name is another town, and the trip there is unchecked
   }
 
   expect tab.texts(css(".findings strong")) == ["The trip from Middelburg hasn't been checked"]
+}
+
+const cape_town_hint =
+  "Another hearing is in Cape Town. If this is a different town, add its province to the name."
+
+// The 9th is too soon after Durban for its interpreters.
+const cape_town_notice: List<Text> = [
+  "Cape Town",
+  "Mon 1 March 2027, 10:00–15:00",
+  "You can take part in English or isiZulu.",
+  "Tue 9 March 2027, 10:00–15:00",
+  "You can take part in English.",
+  "Durban",
+  "Mon 8 March 2027, 10:00–15:00",
+  "You can take part in English or isiZulu.",
+]
+
+test "a town that's pasted with a no-break space is the same town" {
+  tab = open_tab("/")
+  tab.store(:local, "tour", json.encode(zulu_tour([sitting("Cape Town", 1), sitting("Durban", 8)])))
+  tab.click(role(:button, "Add a hearing"))
+  tab.paste("Town", "Cape\u{a0}Town")
+  expect tab.texts(css("dialog .field > small")) == [cape_town_hint]
+  add_need(tab, "zulu")
+  for button in ["Save hearing", "Book an interpreter", "Book Anna", "Book Ben", "Done"] {
+    tab.press_in(button, "enter")
+  }
+
+  tab.visit("/notice")
+  expect tab.texts(css(".entry :is(h3, p)")) == cape_town_notice
+}
+
+test "so is one that's spelt with other spaces in a file, or in a tour that's already saved" {
+  town = each("Cape\u{a0}Town", "Cape  Town")
+  first = each("Cape Town", town)
+  text = json.encode(zulu_tour([sitting(first, 1), sitting("Durban", 8), sitting(town, 9)]))
+  tab = open_tab("/")
+  if each(true, false) {
+    tab.store(:local, "tour", text)
+  } else {
+    tab.click("File")
+    tab.click("Open a file…")
+    tab.add_file("tour.json", "application/json", text.bytes)
+    tab.drop_files(css(".drop-zone"), ["tour.json"])
+  }
+
+  expect tab.count(css(".stop")) == 3 and not tab.has_text(css("body"), "isn't on this map")
+  tab.visit("/notice")
+  expect tab.texts(css(".entry :is(h3, p)")) == cape_town_notice
+  tab.click("Copy as text")
+  expect (tab.copied() else "").lines()[2] == "Cape Town"
+}
+
+test "a venue that's pasted with a no-break space is the same venue" {
+  hearings = [hearing_at("City Hall", 900, 1200), hearing_at("City\u{a0}Hall", 1230, 1500)]
+  tab = open_tab("/")
+  tab.store(:local, "tour", json.encode(zulu_tour(hearings.map(it => Hearing {
+    ..it,
+    town: "Durban",
+  }))))
+
+  expect tab.texts(css(".leg p")) == ["Same town · 2 going on"]
+  expect tab.texts(css(".stop .badge")) == ["Ready", "Ready"]
 }
 
 fn touring_durban() -> BrowserTab {

@@ -39,12 +39,15 @@ From the owner's answers, these must always hold:
 - The screen, the printed notice and the copied text say the same.
 - No advertised language goes unserved so that one that's off the notice can be served.
 - Whatever a green badge in the booking list promises is true once that person is booked.
+- The kind of space in a name never changes who's counted or what's advertised.
 
 In detail:
 
 - **An untimed trip still counts, but its warning follows the people.** Once someone has come to a hearing by a trip of unknown length, every later hearing at which they're counted warns of that earlier trip, until it's timed. The warning has a button to time it, and is beside the notice too, but never on the printed notice. A trip to a hearing at which the person isn't counted wasn't made, and passes nothing on.
 - **A hearing warns of one earlier trip at most,** and of none if it already warns of an unchecked trip to itself. It names the trip that arrives at the earliest hearing, and of those, the one that leaves the earliest. The page takes a trip to leave when its hearing ends, and settles ties by the order of the tour's list.
 - **One name is one town.** The page can't tell two Middelburgs apart, unless a province is added to one's name. A hearing's form says so when another hearing is in its town, and still saves.
+- **Any run of spaces is one ordinary space** in a town or venue, whether it's typed, pasted, already saved or from a file. That includes no-break and zero-width spaces, and the notice writes them as ordinary ones. The form for an interpreter compares names in the same way.
+  - If a saved tour has times for one trip under two spellings, the one that was entered first is used, until that trip is timed again.
 - **Another venue takes an hour.** If two hearings in one town name different venues, the later must start at least 60 minutes after the earlier ends, at any time of day. With less, someone who's booked for both is counted only at the earlier, even if they have a hearing with no venue in between. Venues are compared as towns are, and the same venue, or a blank one, needs no time. The drive across town isn't checked.
 - **A saved tour that can't be read** has a message on every screen, through changes and reloads, which is never printed. **Download it** gives the saved text, exactly. **Discard it** asks first, ends the message for good, and leaves the open tour alone. If there are several, the latest is offered, and discarding it erases them all.
 - **Days away** are periods with a first and a last day, both included. Someone who's booked on such a day isn't counted, which is a problem, and that booking doesn't keep them from another. Nor is such a day travelling time for them, and a problem says so if that's what rules out a trip.
@@ -94,7 +97,7 @@ Where the brief is silent, the page decides as follows.
 
 These hold for every tour. They're about the answers that the page works out, and how a screen shows those is only tested. site/src/rules/promises.stet has the main claims, and the rest are beside their code.
 
-Throughout, two names are the same town or venue if they differ only in capitals, or in spaces at either end. A trip's length is known if it's within one town, if a time was entered, or if both towns are on the map. Finding a town on the map, and estimating a road, are only tested.
+Throughout, two names are the same town or venue if they differ only in capitals once their spaces have been tidied. A trip's length is known if it's within one town, if a time was entered, or if both towns are on the map. Tidying the spaces, finding a town on the map and estimating a road are only tested.
 
 **Advertising**
 
@@ -156,6 +159,8 @@ Throughout, two names are the same town or venue if they differ only in capitals
 - That the search finds the best use of a team, in the order given above, so that no language is held back needlessly. One moment is compared with trying every assignment on random teams of six, and a whole hearing on teams of up to five. On teams of up to 14, other languages are tested never to keep a speaker from the chair, or the most pressing language off the notice, and the advertised languages are tested to be served as if no other were listening.
 - Whom filling chooses. On random tours of four hearings and up to seven people, every single booking, release, swap and move is tried against the rules above. Every group is tried on tours of one hearing. The languages gained, the reasons for those that stay off, and when a problem blames days away are tested by example. The time that it takes was only measured by hand.
 - The flags about paths, people and earlier trips, which are compared with a plain model on random teams and tours. The warnings about an unchecked trip to the hearing itself and about a hearing with no languages of its own are tested by example.
+- That the kind of space in a name changes nothing. Random tours are respelt with each of Unicode's spaces, and their map, teams, number of flags and notice are compared.
+- That a hearing's form saves just the languages that it shows, or says which text it can't, after random typing and picking.
 - The wording, the ranking of whom to book and the team sheets.
 - The notice's text, which is compared with a plain model on random tours of up to eight hearings. That the screen, the printed notice and the copied text agree, and the headings in **Before you publish**, are tested by example.
 - Everything that the page draws, saves and undoes. The languages that each screen offers are compared with trying every assignment, on eight random tours. Every job is read back from the team sheets, on teams with up to all of the languages. The page tests also use two tabs at once, damaged files, a phone's screen, random clicks, and a month of hearings.

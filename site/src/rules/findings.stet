@@ -8,6 +8,7 @@ import ./link { chain_to, link }
 import ./routing { Routing }
 import ./staffing
 import ./tour { Tour }
+import ./towns
 import ./travel { Journey, journey }
 
 pub type Finding =
@@ -118,7 +119,7 @@ fn about_travel(tour: Tour, hearing: Hearing) -> List<Finding> {
     // Someone may be left out for want of this trip's time, so it's asked for then too.
     if plan.before(hearing) is some(last)
         and journey(last, hearing, tour.trips, away: person.away).verdict == :unchecked
-        and not found.has(:unchecked_trip(last.town)) {
+        and not found.any(it => it is :unchecked_trip(from) and towns.is_same(from, last.town)) {
       found.push(:unchecked_trip(last.town))
     }
 

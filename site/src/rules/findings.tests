@@ -122,6 +122,16 @@ test "a trip of unknown length is flagged once a hearing, and only for someone w
     == [[], [], [:unchecked_trip("Elim")], [:unchecked_earlier_trip("Elim", "Giyani")]]
 }
 
+test "it's flagged once however the town that it leaves is spelt" {
+  var tour = zulu_tour([
+    hearing_in("De Hoek", 1, 9, 12),
+    hearing_in("de\u{a0}hoek", 1, 13, 15),
+    hearing_in("Giyani", 3, 9, 12),
+  ])
+  give_to(edit tour, "de\u{a0}hoek", ["Ben"])
+  expect about_travel(tour, tour.hearings[2]) == [:unchecked_trip("De Hoek")]
+}
+
 fn earlier_trips(tour: Tour, hearing: Hearing) -> List<Text> {
   about_travel(tour, hearing).filter_map(finding => match finding {
     :unchecked_earlier_trip(from, to) => "{from} to {to}"

@@ -2,6 +2,7 @@
 import ./hearing { Hearing }
 import ./language { Language }
 import ./review { Review }
+import ./spelling { key_of, tidy }
 import ./towns { are_one_town }
 import ./wording
 
@@ -31,7 +32,7 @@ pub fn entries(reviews: [Review]) -> List<Entry> {
     every offer in entry.offers { offer.is_true_to(reviews) }
   }
 
-  reviews.group_by(review => towns.key_of(review.hearing.town)).values().map(entry_for)
+  reviews.group_by(review => key_of(review.hearing.town)).values().map(entry_for)
 }
 
 // One sentence for hearings that differ would promise too much at one, or too little at another.
@@ -89,7 +90,7 @@ pub fn Entry.hearings(self) -> List<Hearing> { @offers.flat_map(offer => offer.h
 
 // What comes before a hearing's date, when it's listed under a town that has several.
 pub fn before_date(hearing: Hearing) -> Text {
-  if hearing.venue.is_blank() { "" } else { "{hearing.venue}, " }
+  if hearing.venue.is_blank() { "" } else { "{tidy(hearing.venue)}, " }
 }
 
 pub fn languages_line(offer: Offer) -> Text {
@@ -106,7 +107,7 @@ fn lines_of(entry: Entry) -> List<Text> {
     return [wording.place(only), wording.when(only), languages_line(entry.offers[0])]
   }
 
-  [entry.town] + entry.offers.flat_map(offer => {
+  [tidy(entry.town)] + entry.offers.flat_map(offer => {
     offer.hearings.map(it => before_date(it) + wording.when(it)) + [languages_line(offer)]
   })
 }

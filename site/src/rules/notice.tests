@@ -52,7 +52,7 @@ pub fn model_entries(listed: [(Hearing, List<Language>)]) -> List<List<Text>> {
     if listed[..at].any(((other, _)) => towns.is_same(other.town, first.town)) { continue }
     in_town = listed.filter(((other, _)) => towns.is_same(other.town, first.town))
     venue_of_one = if in_town.size == 1 and first.venue != "" { "{first.venue}, " } else { "" }
-    var lines: List<Text> = [venue_of_one + first.town], order = [first.chair] + first.needs
+    var lines: List<Text> = [venue_of_one + first.town.trim()], order = [first.chair] + first.needs
     for number, (hearing, offered) in in_town {
       venue = if in_town.size > 1 and hearing.venue != "" { "{hearing.venue}, " } else { "" }
       lines.push(venue + wording.when(hearing))

@@ -39,7 +39,10 @@ pub fn Tour.sequel(self, name: Str, keeps_roster: Bool, keeps_times: Bool) -> To
   }
 
   var next = Tour(name)
-  if keeps_roster { next = Tour { ..next, interpreters: @interpreters, next_id: @next_id } }
+  if keeps_roster {
+    next = Tour { ..next, interpreters: copy @interpreters, next_id: @next_id }
+  }
+
   if keeps_times { next.trips = copy @trips }
   next
 }

@@ -1,6 +1,7 @@
 // The towns whose places are known. A hearing can be anywhere, but only these are on the map.
 import csv
 import unicode
+import ./spelling { key_of, tidy }
 
 pub data Town { name: Text, province: Text, latitude: F64, longitude: F64 }
 Town is csv.Csv
@@ -8,7 +9,7 @@ Town is csv.Csv
 const listing: [u8] = embed "towns.csv"
 
 pub const all: List<Town> = read_listing()
-const by_name = Map.of(all, town => (unicode.name_key(town.name), town))
+const by_name = Map.of(all, town => (key_of(town.name), town))
 
 const earth_radius_km = 6371.0
 const radians_a_degree = 0.017453292519943295
@@ -23,13 +24,14 @@ pub fn is_same(a: Str, b: Str) -> Bool {
   a == b or key_of(a) == key_of(b)
 }
 
-// What's the same in every spelling of one town.
-pub fn key_of(name: Str) -> Text { unicode.name_key(name) }
+// Capitals, and the kind or number of spaces, don't make another town. The claims are held to this.
+pub spec fn are_one_town(a: Str, b: Str) -> Bool {
+  opaque
 
-// Capitals, and spaces at either end, don't make another town. The claims are held to this.
-pub spec fn are_one_town(a: Str, b: Str) -> Bool { unicode.name_key(a) == unicode.name_key(b) }
+  unicode.name_key(tidy(a)) == unicode.name_key(tidy(b))
+}
 
-pub fn named(name: Str) -> Town? { by_name.get(unicode.name_key(name)) }
+pub fn named(name: Str) -> Town? { by_name.get(key_of(name)) }
 
 // The distance as the crow flies.
 pub fn kilometres_between(a: Town, b: Town) -> F64 {

@@ -1,6 +1,5 @@
 // Puts the rules' answers into words.
 import time
-import unicode
 import ./coverage { Coverage }
 import ./findings { Finding }
 import ./hearing { Hearing, on_the_hour }
@@ -9,6 +8,7 @@ import ./language { Language }
 import ./leave { Period }
 import ./link { chain_to, link }
 import ./routing { Routing }
+import ./spelling { tidy }
 import ./towns
 import ./travel { Journey }
 
@@ -36,7 +36,8 @@ pub fn hours(hearing: Hearing) -> Text { "{clock(hearing.starts)}–{clock(heari
 pub fn when(hearing: Hearing) -> Text { "{day(hearing.date)}, {hours(hearing)}" }
 
 pub fn place(hearing: Hearing) -> Text {
-  if hearing.venue.is_empty() { hearing.town } else { "{hearing.venue}, {hearing.town}" }
+  (venue, town) = (tidy(hearing.venue), tidy(hearing.town))
+  if venue.is_empty() { town } else { "{venue}, {town}" }
 }
 
 // Where another hearing is, which within a town is its venue, if it names another.
@@ -81,9 +82,6 @@ pub fn travel_rule() -> Text {
   daytime = "{clock(on_the_hour(travel.first_hour))} and {clock(on_the_hour(travel.last_hour))}"
   "Teams travel between {daytime}, and arrive {duration(travel.setup_minutes)} early to set up."
 }
-
-// A name as it was typed, without the stray spaces that would make it a different name.
-pub fn tidy(typed: Str) -> Text { unicode.trim(typed).words().list().join(" ") }
 
 // Gives "A", "A and B" or "A, B and C".
 pub fn joined(items: [Text], last_word: Str = "and") -> Text {

@@ -8,8 +8,8 @@ import widgets/dialog
 import ../plan
 import ../rules/hearing { Hearing, minute_of, on_the_hour }
 import ../rules/language { Language }
+import ../rules/spelling { tidy }
 import ../rules/towns
-import ../rules/wording
 
 pub view HearingForm(existing: Hearing?, on.close) {
   // `existing` follows what other tabs do, and this is what the fields were filled from.
@@ -25,20 +25,19 @@ pub view HearingForm(existing: Hearing?, on.close) {
   var mistake = ""
 
   fn submit() {
-    name = wording.tidy(@town)
+    name = tidy(@town)
     if name.is_empty() { return complain("Say which town the hearing is in.") }
     day = @date else return complain("Give the hearing a date.")
     (some(from), some(to)) = (@starts, @ends) else return complain("Say when it starts and ends.")
     if minute_of(from) >= minute_of(to) { return complain("It has to end after it starts.") }
     if not @unpicked.is_blank() {
-      typed = wording.tidy(@unpicked)
-      return complain("“{typed}” hasn't been added. Pick it from the list, or clear it.")
+      return complain("“{tidy(@unpicked)}” hasn't been added. Pick it from the list, or clear it.")
     }
 
     details = Hearing {
       id: existing?.id else 0,
       town: towns.named(name)?.name else name,
-      venue: wording.tidy(@venue),
+      venue: tidy(@venue),
       date: day,
       starts: from,
       ends: to,
@@ -96,10 +95,9 @@ fn next_free_day() -> time.Date? {
 
 view TownField(edit town: Text, hearing_id: Int?) {
   live matches =
-    towns.all.filter(it => text_search.contains("{it.name} {it.province}", @town.trim()))
-  live namesake = plan.tour.hearings.first_where(
-    it => it.id != hearing_id and towns.is_same(it.town, wording.tidy(@town))
-  )
+    towns.all.filter(it => text_search.contains("{it.name} {it.province}", tidy(@town)))
+  live namesake =
+    plan.tour.hearings.first_where(it => it.id != hearing_id and towns.is_same(it.town, @town))
 
   <div class="field">
     <label for="town">"Town"</label>
@@ -121,7 +119,7 @@ view TownField(edit town: Text, hearing_id: Int?) {
     }
     if @namesake is some(other) {
       <small class="muted" role="status">
-        "Another hearing is in {other.town}. If this is a different town, add its province to the name."
+        "Another hearing is in {tidy(other.town)}. If this is a different town, add its province to the name."
       </small>
     }
   </div>
@@ -129,7 +127,7 @@ view TownField(edit town: Text, hearing_id: Int?) {
 
 view NeedsField(edit needs: List<Language>, edit search: Text, chair: Language) {
   live offered = Language.all.filter(it => {
-    it != chair and text_search.contains("{it.label} {it.short}", @search.trim())
+    it != chair and text_search.contains("{it.label} {it.short}", tidy(@search))
   })
 
   <div class="field">

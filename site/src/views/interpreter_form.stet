@@ -1,13 +1,12 @@
 // The form for a new interpreter, or for changing one.
 import icons { Icon }
 import time
-import unicode
 import widgets/dialog
 import ../plan
 import ../rules/interpreter { Direction, Interpreter }
 import ../rules/language { Language }
 import ../rules/leave { Period }
-import ../rules/wording
+import ../rules/spelling { key_of, tidy }
 
 // One line of the form. The reverse is only included when its box is ticked.
 data Line { from: Language? = none, to: Language? = none, is_both_ways: Bool = false }
@@ -75,12 +74,10 @@ pub view InterpreterForm(existing: Interpreter?, on.close) {
   var mistake: Mistake? = none
 
   fn save() {
-    typed = wording.tidy(@name)
+    typed = tidy(@name)
     if typed.is_empty() { fail Mistake.no_name }
     others = plan.tour.interpreters.filter(other => other.id != existing?.id)
-    if others.any(other => unicode.name_key(other.name) == unicode.name_key(typed)) {
-      fail Mistake.name_taken
-    }
+    if others.any(other => key_of(other.name) == key_of(typed)) { fail Mistake.name_taken }
 
     directions = directions_of(@lines)
     away = periods_of(@periods)

@@ -20,6 +20,7 @@ test "each mistake is explained, and then the interpreter is saved" with test_ta
   for (field, typed, message) in [
     ("Name", " ", Mistake.no_name.message),
     ("Name", "neo  molefe", Mistake.name_taken.message),
+    ("Name", "Neo\u{a0}Molefe", Mistake.name_taken.message),
     ("Name", "Katrina Witbooi", Mistake.no_directions.message),
     ("Direction 1 from", "Nama", Mistake.half_a_line.message),
     ("Direction 1 into", "Nama", Mistake.same_language.message),

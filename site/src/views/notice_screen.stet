@@ -3,6 +3,7 @@ import icons { Icon }
 import widgets/toasts
 import ../plan
 import ../rules/notice
+import ../rules/spelling { tidy }
 import ../rules/wording
 import ./layout { Layout }
 import ./when { When }
@@ -55,9 +56,9 @@ view TownEntry(entry: notice.Entry) {
     for at, offer in entry.offers key at {
       <div class="sittings">
         <div>
-          if at == 0 { <h3>{entry.town}</h3> }
+          if at == 0 { <h3>{tidy(entry.town)}</h3> }
           if hearings is [only] {
-            if not only.venue.is_empty() { <p>{only.venue}</p> }
+            if not only.venue.is_blank() { <p>{tidy(only.venue)}</p> }
             <p>{wording.when(only)}</p>
           } else {
             for hearing in offer.hearings {

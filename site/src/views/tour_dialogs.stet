@@ -4,14 +4,14 @@ import router
 import uploads
 import widgets/dialog
 import ../plan
+import ../rules/spelling { tidy }
 import ../rules/tour { Tour }
-import ../rules/wording
 
 pub view RenameDialog(on.close) {
   var name = plan.tour.name
 
   fn submit() {
-    plan.rename(wording.tidy(@name))
+    plan.rename(tidy(@name))
     on.close()
   }
 
@@ -21,7 +21,7 @@ pub view RenameDialog(on.close) {
       <label>"Name of the tour" <input value={edit @name} autofocus/></label>
       <footer>
         <button type="button" on.click={on.close()}>"Cancel"</button>
-        <button class="primary" disabled={wording.tidy(@name).is_empty()}>"Rename"</button>
+        <button class="primary" disabled={tidy(@name).is_empty()}>"Rename"</button>
       </footer>
     </form>
   </dialog.AlertDialog>
@@ -33,7 +33,7 @@ pub view NewTourDialog(on.close) {
   var keeps_times = false
 
   fn submit() {
-    plan.start_over(wording.tidy(@name), @keeps_roster, @keeps_times)
+    plan.start_over(tidy(@name), @keeps_roster, @keeps_times)
     on.close()
     router.push("/")
   }
@@ -47,11 +47,12 @@ pub view NewTourDialog(on.close) {
         <input type="checkbox" checked={edit @keeps_roster}/>"Keep the roster of interpreters"
       </label>
       <label>
-        <input type="checkbox" checked={edit @keeps_times}/>"Keep the travel times that were entered"
+        <input type="checkbox" checked={edit @keeps_times}/>
+        "Keep the travel times that were entered"
       </label>
       <footer>
         <button type="button" on.click={on.close()}>"Cancel"</button>
-        <button class="primary" disabled={wording.tidy(@name).is_empty()}>"Start"</button>
+        <button class="primary" disabled={tidy(@name).is_empty()}>"Start"</button>
       </footer>
     </form>
   </dialog.AlertDialog>

@@ -1,0 +1,13 @@
+// Names as people type or paste them.
+import unicode
+
+// Unicode doesn't count this as white space, but it's pasted between words as the others are.
+const zero_width_space = "\u{200b}"
+
+// A name with one ordinary space for each run of spaces, of whatever kind, and none at either end.
+pub fn tidy(typed: Str) -> Text {
+  unicode.words(typed.replace(zero_width_space, " ")).join(" ")
+}
+
+// What's the same in every spelling of one name.
+pub fn key_of(name: Str) -> Text { unicode.name_key(tidy(name)) }

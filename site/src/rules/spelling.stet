@@ -6,7 +6,19 @@ const zero_width_space = "\u{200b}"
 
 // A name with one ordinary space for each run of spaces, of whatever kind, and none at either end.
 pub fn tidy(typed: Str) -> Text {
+  if is_plain(typed) { return typed }
   unicode.words(typed.replace(zero_width_space, " ")).join(" ")
+}
+
+// Most names have nothing to tidy, and towns are compared thousands of times for each change.
+fn is_plain(name: Str) -> Bool {
+  var is_in_word = false
+  for byte in name.bytes {
+    if not (byte is '!'..='~' or (byte == ' ' and is_in_word)) { return false }
+    is_in_word = byte != ' '
+  }
+
+  is_in_word
 }
 
 // What's the same in every spelling of one name.

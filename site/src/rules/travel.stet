@@ -1,6 +1,7 @@
 // Whether there's time to get from one hearing to the next.
 import ./hearing { Hearing, minutes_a_day }
 import ./leave { Period, is_away_at }
+import ./spelling { key_of }
 import ./towns { are_one_town }
 
 // Nobody is asked to travel at night, and a team needs time in a new hall to set up.
@@ -24,8 +25,8 @@ pub type TripMinutes = Int where 1 <= it <= longest_trip_minutes
 pub fn KnownTrip.joins(self, a: Str, b: Str) -> Bool {
   claim result == @is_between(a, b)
 
-  (towns.is_same(@from, a) and towns.is_same(@to, b))
-    or (towns.is_same(@from, b) and towns.is_same(@to, a))
+  from = key_of(@from)
+  (from == key_of(a) and towns.is_same(@to, b)) or (from == key_of(b) and towns.is_same(@to, a))
 }
 
 pub spec fn KnownTrip.is_between(self, a: Str, b: Str) -> Bool {

@@ -198,3 +198,22 @@ test "nobody is booked where they aren't needed, just to get them somewhere else
   give_to(edit tour, "Durban", ["Ben", "Cleo"])
   expect added(tour) == ["", "", ""]
 }
+
+test "someone who could win a language by way of a hearing that needs them is not spent on relief" {
+  hearings = [
+    sitting("Musina", 1, needs: []),
+    sitting("Durban", 2),
+    sitting("Pietermaritzburg", 3),
+    sitting("Paarl", 3, needs: [:sign]),
+  ]
+  var tour = tour_with(["Anna english=zulu english=sign", "Ben"], hearings)
+  give_to(edit tour, "Musina", ["Anna"])
+  for town in ["Durban", "Pietermaritzburg"] { give_to(edit tour, town, ["Ben"]) }
+  for (from, to, hours) in [
+    ("Musina", "Paarl", 30), ("Musina", "Durban", 2), ("Durban", "Paarl", 2),
+  ] {
+    tour.set_trip(from, to, hours * 60)
+  }
+
+  expect added(tour) == ["", "Anna", "", "Anna"]
+}

@@ -115,14 +115,15 @@ fn Planner.free_for(edit self, draft: Draft, at: Int) -> List<Int> {
   free.sorted_by(person => @rank(draft, person, at))
 }
 
-// Those who'd be free for a hearing, but for their new bookings.
+// Those who'd be free for a hearing, but for some of their new bookings.
 fn Planner.held_from(edit self, draft: Draft, at: Int) -> List<Int> {
   var held = List<Int>()
   for person, hearings in draft.hearings_of {
     edit diary = @diaries[person]
-    if not hearings.has(at)
-        and diary.has_room_for([at])
-        and not diary.has_room_for(hearings + [at]) {
+    if hearings.has(at) or diary.has_room_for(hearings + [at]) { continue }
+
+    // Entered times can mean that they only get here by way of a booking that they keep.
+    if diary.has_room_for([at]) or diary.has_room_for(diary.most_of([at], hearings)) {
       held.push(person)
     }
   }

@@ -47,7 +47,7 @@ In detail:
 - **A hearing warns of one earlier trip at most,** and of none if it already warns of an unchecked trip to itself. It names the trip that arrives at the earliest hearing, and of those, the one that leaves the earliest. The page takes a trip to leave when its hearing ends, and settles ties by the order of the tour's list.
 - **One name is one town.** The page can't tell two Middelburgs apart, unless a province is added to one's name. A hearing's form says so when another hearing is in its town, and still saves.
 - **Any run of spaces is one ordinary space** in a town or venue, whether it's typed, pasted, already saved or from a file. That includes no-break and zero-width spaces, and the notice writes them as ordinary ones. The form for an interpreter compares names in the same way.
-  - If a saved tour has times for one trip under two spellings, the one that was entered first is used, until that trip is timed again.
+  - If a saved tour has times for one trip under two spellings, the older one is used, until that trip is timed again.
 - **Another venue takes an hour.** If two hearings in one town name different venues, the later must start at least 60 minutes after the earlier ends, at any time of day. With less, someone who's booked for both is counted only at the earlier, even if they have a hearing with no venue in between. Venues are compared as towns are, and the same venue, or a blank one, needs no time. The drive across town isn't checked.
 - **A saved tour that can't be read** has a message on every screen, through changes and reloads, which is never printed. **Download it** gives the saved text, exactly. **Discard it** asks first, ends the message for good, and leaves the open tour alone. If there are several, the latest is offered, and discarding it erases them all.
 - **Days away** are periods with a first and a last day, both included. Someone who's booked on such a day isn't counted, which is a problem, and that booking doesn't keep them from another. Nor is such a day travelling time for them, and a problem says so if that's what rules out a trip.
@@ -133,7 +133,7 @@ Throughout, two names are the same town or venue if they differ only in capitals
 
 - Once someone is booked, each language that they were said to let you advertise is advertised, and the paths carried have risen by the number that they were said to open.
 - "Shortens" counts exactly the long relays that are then still carried, and no longer long. "Relieves" names exactly those who worked alone while some language had the floor, and then have a partner while it does.
-- The list's order, "Mends nothing here" and the badges about what a booking would cost are only tested.
+- Who's on the list and in what order, counting the paths, "Mends nothing here" and the badges about what a booking would cost are only tested.
 
 **Proposals**
 

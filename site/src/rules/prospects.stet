@@ -32,6 +32,7 @@ spec fn Prospect.is_borne_out(self, now: Coverage, then: Coverage) -> Bool {
   })
     and then.paths_carried() == now.paths_carried() + @more_paths
     and @fewer_long_relays == relays_shortened(now, then)
+    and (every person in @relieves { now.from_chair.team.has(person) })
     and every person in now.from_chair.team {
       @relieves.has(person) == is_relieved(person, now, then)
     }

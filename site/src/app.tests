@@ -1,4 +1,3 @@
-import json
 import random
 import test_tabs { css, open_blank_tab, open_tab }
 import ./rules/hearing { Hearing }
@@ -9,6 +8,7 @@ import ./rules/samples { directions, hearing_in }
 import ./rules/staffing
 import ./rules/tour { Tour }
 import ./rules/towns
+import ./saved_tours { open_tour, store_tour }
 
 with test_tabs
 
@@ -61,8 +61,7 @@ fn large_tour() -> Tour {
 
 test "a month of hearings, one of them in every language, is worked out in full" {
   set_time_limit(120s)
-  tab = open_tab("/")
-  tab.store(:local, "tour", json.encode(large_tour()))
+  tab = open_tour(large_tour())
   tab.reload()
   expect tab.texts(css(".stats dd")) == ["30 of 30", "790 of 790", "0", "0"]
   tab.visit("/hearings/57")
@@ -110,7 +109,7 @@ test "every screen offers just the languages that trying every assignment allows
   })
 
   tab = open_blank_tab()
-  tab.store(:local, "tour", json.encode(tour))
+  store_tour(tab, tour)
   tab.visit("/notice")
   tab.click("Copy as text")
   lines = notice.model_entries(offers).flat_map(entry => entry)

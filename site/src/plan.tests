@@ -1,7 +1,7 @@
-import json
 import test_tabs { BrowserTab, css, open_tab }
 import ./rules/hearing { on_the_hour }
 import ./rules/samples { days, directions, hearing_in, unusual_tour }
+import ./saved_tours { open_tour, saved_tour, store_tour }
 
 with test_tabs
 
@@ -108,17 +108,14 @@ fn with_person(take base: Tour, person: Interpreter) -> Tour {
   base
 }
 
-fn saved_tour(tab: BrowserTab) -> Tour { json.decode<Tour>(tab.stored(:local, "tour") else "") }
-
 // A form may only be turned down if what it shows has changed, and then it has to say so.
 test "saving a hearing loses neither its edit nor whatever another tab did meanwhile" {
   theirs = changed_elsewhere()[each(0..changed_elsewhere().size)]
   (was, now) = (unusual_tour().hearings[0], theirs.hearings[0])
-  tab = open_tab("/hearings/{was.id}")
-  tab.store(:local, "tour", json.encode(unusual_tour()))
+  tab = open_tour(unusual_tour(), "/hearings/{was.id}")
   tab.click("Edit")
   tab.type("Venue", "School")
-  tab.store(:local, "tour", json.encode(theirs))
+  store_tour(tab, theirs)
   tab.click("Save hearing")
 
   if Hearing { ..now, team: was.team, relays: was.relays } == was {
@@ -133,11 +130,10 @@ test "saving a hearing loses neither its edit nor whatever another tab did meanw
 test "saving an interpreter loses neither its edit nor whatever another tab did meanwhile" {
   theirs = changed_elsewhere()[each(0..changed_elsewhere().size)]
   was = unusual_tour().interpreters[0]
-  tab = open_tab("/interpreters")
-  tab.store(:local, "tour", json.encode(unusual_tour()))
+  tab = open_tour(unusual_tour(), "/interpreters")
   tab.click("Edit Thandi")
   tab.type("Name", "Thandi Zulu")
-  tab.store(:local, "tour", json.encode(theirs))
+  store_tour(tab, theirs)
   tab.click("Save interpreter")
 
   if theirs.interpreters.has(was) {

@@ -1,15 +1,16 @@
-import json
 import test_tabs { BrowserTab, css, open_tab }
+import ../example
 import ../rules/hearing { Hearing }
 import ../rules/samples {
   directions, give_to, hearing_at, hearing_in, sitting, tour_with, zulu_tour,
 }
 import ../rules/tour { Tour }
+import ../saved_tours { open_tour }
 
 with test_tabs
 
-fn booking_for(town: Str) -> BrowserTab {
-  tab = open_tab("/")
+fn booking_for(town: Str, tour: Tour = example.tour()) -> BrowserTab {
+  tab = open_tour(tour)
   tab.click(town)
   tab.click("Book an interpreter")
   tab
@@ -56,9 +57,7 @@ test "a booking that would cost another language its interpreter says which" {
     team: [shared],
   })
 
-  open_tab("/").store(:local, "tour", json.encode(tour))
-
-  badges = booking_for("Kokstad").texts(css(".prospects .badge"))
+  badges = booking_for("Kokstad", tour).texts(css(".prospects .badge"))
   expect badges.has("Lets you advertise isiXhosa") and badges.has("Displaces isiZulu")
 }
 
@@ -67,8 +66,7 @@ test "someone who's held up in the same town is said to be at the venue, if that
     each(("City Hall", "City Hall"), ("library", "Johannesburg"), ("", "Johannesburg"))
   var tour = zulu_tour([hearing_at(venue, 900, 1200)])
   later = tour.add_hearing(Hearing { ..hearing_at("Library", 1100, 1500), team: [] })
-  tab = open_tab("/hearings/{later}")
-  tab.store(:local, "tour", json.encode(tour))
+  tab = open_tour(tour, "/hearings/{later}")
   tab.click("Book an interpreter")
   expect tab.texts(css(".prospects .warning")) == List.filled(2, "Can't get here from {named}")
 }
@@ -93,8 +91,7 @@ test "someone who'd miss a hearing in the same town is said to miss the venue, i
     team: [anna],
   })
 
-  tab = open_tab("/hearings/{earlier}")
-  tab.store(:local, "tour", json.encode(tour))
+  tab = open_tour(tour, "/hearings/{earlier}")
   tab.click("Book an interpreter")
   expect tab.texts(css(".prospects .danger")) == ["Would miss {named}"]
 }
@@ -103,8 +100,7 @@ test "someone who'd miss a hearing in the same town is said to miss the venue, i
 fn booking_among(people: [Str], booked: Int, hearing: Hearing) -> BrowserTab {
   var tour = tour_with(people, [hearing])
   give_to(edit tour, hearing.town, people[..booked].map(person => person.cut(' ').0))
-  open_tab("/").store(:local, "tour", json.encode(tour))
-  booking_for(hearing.town)
+  booking_for(hearing.town, tour)
 }
 
 fn names_and_badges(tab: BrowserTab) -> List<Text> {

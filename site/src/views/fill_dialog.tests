@@ -1,17 +1,14 @@
-import json
 import test_tabs { BrowserTab, css, open_tab }
 import ../rules/samples { give_to, season, sitting, tour_with }
+import ../saved_tours { open_tour, saved_tour }
 
 with test_tabs
 
 fn filling_in(tour: Tour) -> BrowserTab {
-  tab = open_tab("/")
-  tab.store(:local, "tour", json.encode(tour))
+  tab = open_tour(tour)
   tab.click("Fill the teams")
   tab
 }
-
-fn saved_tour(tab: BrowserTab) -> Tour { json.decode<Tour>(tab.stored(:local, "tour") else "") }
 
 test "the example's proposal is booked as it's shown, and undone in one step" {
   tab = open_tab("/")

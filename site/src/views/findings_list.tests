@@ -1,7 +1,7 @@
-import json
 import test_tabs { BrowserTab, css, open_blank_tab, role }
 import ../rules/samples { give_to, hearing_in, zulu_tour }
 import ../rules/tour { Tour }
+import ../saved_tours { open_tour }
 
 with test_tabs
 
@@ -18,13 +18,6 @@ fn misspelt_tour() -> Tour {
   tour
 }
 
-fn showing(tour: Tour) -> BrowserTab {
-  tab = open_blank_tab()
-  tab.store(:local, "tour", json.encode(tour))
-  tab.visit("/")
-  tab
-}
-
 // Uses the button on that hearing's one warning, and goes back to the tour.
 fn time_from_warning(tab: BrowserTab, town: Str, trip: Str, hours: Str) {
   tab.click(role(:link, town))
@@ -36,7 +29,7 @@ fn time_from_warning(tab: BrowserTab, town: Str, trip: Str, hours: Str) {
 }
 
 test "an untimed trip's warning follows the team, and costs no language" {
-  tab = showing(misspelt_tour())
+  tab = open_tour(misspelt_tour())
   warnings: List<Text> = ["The trip from Cape Town hasn't been checked", earlier_trip, earlier_trip]
   expect tab.texts(css(".stats dd")) == ["1 of 4", "8 of 8", "0", "3"]
   expect tab.texts(css(".worst")) == warnings
@@ -52,13 +45,13 @@ test "an untimed trip's warning follows the team, and costs no language" {
 }
 
 test "timing the earlier trip from a later hearing makes them all ready, if it's short" {
-  tab = showing(misspelt_tour())
+  tab = open_tour(misspelt_tour())
   time_from_warning(tab, "Thohoyandou", "Cape Town to Polokwani", "1")
   expect tab.texts(css(".stats dd")) == ["4 of 4", "8 of 8", "0", "0"]
 }
 
 test "if the earlier trip is long, the team is only counted where it can get to" {
-  tab = showing(misspelt_tour())
+  tab = open_tour(misspelt_tour())
   time_from_warning(tab, "Thohoyandou", "Cape Town to Polokwani", "24")
   expect tab.texts(css(".stop[data-status=ready] h2")) == ["Cape Town", "Thohoyandou"]
   for (town, trip, absent) in [
@@ -75,7 +68,7 @@ test "if the earlier trip is long, the team is only counted where it can get to"
 test "another team has no warning, and a hearing with an unchecked trip of its own has no second" {
   var tour = misspelt_tour()
   for town in ["Musina", "Thohoyandou"] { give_to(edit tour, town, ["Cleo", "Dumi"]) }
-  tab = showing(tour)
+  tab = open_tour(tour)
   expect tab.texts(css(".stop .badge")) == ["Ready", "1 warning", "Ready", "Ready"]
 
   tab.click(role(:link, "Thohoyandou"))
@@ -89,7 +82,7 @@ test "another team has no warning, and a hearing with an unchecked trip of its o
 
 test "once the first of two untimed trips is timed, the warning names the second" {
   stops = [("Cape Town", 1), ("Elim", 3), ("Paarl", 5), ("Worcester", 6)]
-  tab = showing(zulu_tour(stops.map(((town, day)) => hearing_in(town, day, 10, 15))))
+  tab = open_tour(zulu_tour(stops.map(((town, day)) => hearing_in(town, day, 10, 15))))
   expect tab.texts(css(".stop .badge")) == ["Ready", "1 warning", "1 warning", "1 warning"]
   expect tab.texts(css(".worst")) == [
     "The trip from Cape Town hasn't been checked",

@@ -2,7 +2,7 @@ import json
 import random
 import test_tabs { BrowserTab, css, open_tab, role }
 import ../rules/samples { hearing_at, hearing_in, sitting, unusual_tour, zulu_tour }
-import ../rules/tour { Tour }
+import ../saved_tours { open_file, open_tour, saved_text, saved_tour, store_text }
 
 with test_tabs
 
@@ -105,8 +105,7 @@ test "the more pressing of two languages gets the interpreter that they share" {
 }
 
 fn editing_unusual_hearing() -> BrowserTab {
-  tab = open_tab("/")
-  tab.store(:local, "tour", json.encode(unusual_tour()))
+  tab = open_tour(unusual_tour())
   tab.click("Ulundi")
   tab.click("Edit")
   tab
@@ -116,7 +115,7 @@ test "opening the form and saving it changes nothing about a hearing" {
   tab = editing_unusual_hearing()
   tab.click("Save hearing")
   expect not tab.is_visible("Save hearing") and tab.is_disabled("Undo")
-  expect tab.stored(:local, "tour") == json.encode(unusual_tour())
+  expect saved_text(tab) == json.encode(unusual_tour())
 }
 
 test "a hearing's chair can be changed, and what's advertised follows" {
@@ -135,9 +134,7 @@ const middelburg_hint =
   "Another hearing is in Middelburg. If this is a different town, add its province to the name."
 
 fn touring_middelburg() -> BrowserTab {
-  tab = open_tab("/")
-  tab.store(:local, "tour", json.encode(zulu_tour([hearing_in("Middelburg", 1, 10, 15)])))
-  tab
+  open_tour(zulu_tour([hearing_in("Middelburg", 1, 10, 15)]))
 }
 
 test "a town that another hearing is in gets a hint, and still saves" {
@@ -185,8 +182,7 @@ const cape_town_notice: List<Text> = [
 ]
 
 test "a town that's pasted with a no-break space is the same town" {
-  tab = open_tab("/")
-  tab.store(:local, "tour", json.encode(zulu_tour([sitting("Cape Town", 1), sitting("Durban", 8)])))
+  tab = open_tour(zulu_tour([sitting("Cape Town", 1), sitting("Durban", 8)]))
   tab.click(role(:button, "Add a hearing"))
   tab.paste("Town", "Cape\u{a0}Town")
   expect tab.texts(css("dialog .field > small")) == [cape_town_hint]
@@ -204,14 +200,7 @@ test "so is one that's spelt with other spaces in a file, or in a tour that's al
   first = each("Cape Town", town)
   text = json.encode(zulu_tour([sitting(first, 1), sitting("Durban", 8), sitting(town, 9)]))
   tab = open_tab("/")
-  if each(true, false) {
-    tab.store(:local, "tour", text)
-  } else {
-    tab.click("File")
-    tab.click("Open a file…")
-    tab.add_file("tour.json", "application/json", text.bytes)
-    tab.drop_files(css(".drop-zone"), ["tour.json"])
-  }
+  if each(true, false) { store_text(tab, text) } else { open_file(tab, text) }
 
   expect tab.count(css(".stop")) == 3 and not tab.has_text(css("body"), "isn't on this map")
   tab.visit("/notice")
@@ -222,29 +211,16 @@ test "so is one that's spelt with other spaces in a file, or in a tour that's al
 
 test "a venue that's pasted with a no-break space is the same venue" {
   hearings = [hearing_at("City Hall", 900, 1200), hearing_at("City\u{a0}Hall", 1230, 1500)]
-  tab = open_tab("/")
-  tab.store(:local, "tour", json.encode(zulu_tour(hearings.map(it => Hearing {
-    ..it,
-    town: "Durban",
-  }))))
-
+  tab = open_tour(zulu_tour(hearings.map(it => Hearing { ..it, town: "Durban" })))
   expect tab.texts(css(".leg p")) == ["Same town · 2 going on"]
   expect tab.texts(css(".stop .badge")) == ["Ready", "Ready"]
 }
 
-fn touring_durban() -> BrowserTab {
-  tab = open_tab("/")
-  tab.store(:local, "tour", json.encode(zulu_tour([sitting("Durban", 1)])))
-  tab
-}
-
-fn saved_hearings(tab: BrowserTab) -> List<Hearing> {
-  json.decode<Tour>(tab.stored(:local, "tour") else "").hearings
-}
+fn touring_durban() -> BrowserTab { open_tour(zulu_tour([sitting("Durban", 1)])) }
 
 test "a language that's typed but not picked holds the form open, until it's picked" {
   tab = touring_durban()
-  before = tab.stored(:local, "tour")
+  before = saved_text(tab)
   tab.click("Durban")
   tab.click("Edit")
   tab.type("Venue", "City Hall")
@@ -253,13 +229,14 @@ test "a language that's typed but not picked holds the form open, until it's pic
   tab.click("Save hearing")
   expect tab.texts(css("dialog .alert"))
     == ["“isiXhosa” hasn't been added. Pick it from the list, or clear it."]
-  expect tab.stored(:local, "tour") == before
+  expect saved_text(tab) == before
   expect tab.value("Venue") == "City Hall" and tab.value(needs_box) == "isiXhosa"
 
   tab.press_in(needs_box, "down")
   tab.press("enter")
   tab.click("Save hearing")
-  expect saved_hearings(tab).map(it => (it.venue, it.needs)) == [("City Hall", [:zulu, :xhosa])]
+  expect saved_tour(tab).hearings.map(it => (it.venue, it.needs))
+    == [("City Hall", [:zulu, :xhosa])]
   expect tab.texts(css(".checks header .badge")) == ["2 problems"]
 }
 
@@ -272,12 +249,12 @@ test "a new hearing isn't saved over a word that's no language, until that's cle
   tab.click("Save hearing")
   expect tab.texts(css("dialog .alert"))
     == ["“Klingon” hasn't been added. Pick it from the list, or clear it."]
-  expect saved_hearings(tab).size == 1
+  expect saved_tour(tab).hearings.size == 1
 
   tab.type(needs_box, each("", "  ", "\u{a0} "))
   tab.press("tab")
   tab.click("Save hearing")
-  expect saved_hearings(tab).map(it => it.town) == ["Durban", "Paarl"]
+  expect saved_tour(tab).hearings.map(it => it.town) == ["Durban", "Paarl"]
 }
 
 // Whatever she has done in the box, all that it shows is saved, or else she's told what isn't.
@@ -285,7 +262,7 @@ test "the form saves just the languages that it shows, or says which text it can
   set_time_limit(120s)
   var rng = random.new(u64(each(0..12)))
   tab = touring_durban()
-  before = saved_hearings(tab)
+  before = saved_tour(tab).hearings
   tab.click("Durban")
   tab.click("Edit")
   for _ in 0..=rng.below(4) {
@@ -306,9 +283,10 @@ test "the form saves just the languages that it shows, or says which text it can
   tab.press_in("Save hearing", "enter")
   if typed.is_blank() {
     expect tab.count(css("dialog")) == 0
-    expect saved_hearings(tab)[0].needs.map(it => "{it.label} ×") == chips
+    expect saved_tour(tab).hearings[0].needs.map(it => "{it.label} ×") == chips
   } else {
-    expect tab.has_text(css("dialog .alert"), "“{typed.trim()}”") and saved_hearings(tab) == before
+    expect tab.has_text(css("dialog .alert"), "“{typed.trim()}”")
+      and saved_tour(tab).hearings == before
     expect (tab.texts(css("dialog .chip")), tab.value(needs_box)) == (chips, typed)
   }
 }

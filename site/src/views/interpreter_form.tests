@@ -1,6 +1,6 @@
-import json
 import test_tabs { css, open_tab, role }
 import ../rules/samples { give_to, hearing_in, zulu_tour }
+import ../saved_tours { open_tour }
 
 test "a line gives its reverse only if it's ticked, and no direction is given twice" {
   line = Line { from: :zulu, to: :english }
@@ -55,8 +55,7 @@ test "days away are refused if they end before they start, and otherwise count a
     with test_tabs {
   var tour = zulu_tour([hearing_in("Mthatha", 8, 10, 15), hearing_in("Upington", 9, 10, 15)])
   give_to(edit tour, "Upington", ["Anna"])
-  tab = open_tab("/interpreters")
-  tab.store(:local, "tour", json.encode(tour))
+  tab = open_tour(tour, "/interpreters")
   tab.click("Edit Anna")
   tab.click("Add days away")
   for (field, typed, mistake) in [

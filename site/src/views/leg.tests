@@ -1,4 +1,3 @@
-import json
 import random
 import test_tabs { BrowserTab, css, open_tab, role }
 import ../rules/hearing { Hearing }
@@ -6,6 +5,7 @@ import ../rules/samples { days, directions, hearing_at, hearing_in, send_away, z
 import ../rules/staffing
 import ../rules/tour { Tour }
 import ../rules/travel { TripMinutes }
+import ../saved_tours { open_tour, saved_tour }
 
 with test_tabs
 
@@ -41,8 +41,8 @@ test "a time goes to the towns that it was typed for, though another tab changes
   second.click("Mthatha")
   second.click("Remove")
   first.click("Save time")
-  saved = json.decode<Tour>(first.stored(:local, "tour") else "")
-  expect saved.trips.map(it => "{it.from} {it.to} {it.minutes}") == ["Mthatha Upington 405"]
+  expect saved_tour(first).trips.map(it => "{it.from} {it.to} {it.minutes}")
+    == ["Mthatha Upington 405"]
 }
 
 test "a time that's nothing, negative or huge is refused" {
@@ -84,8 +84,7 @@ test "someone who's too far away beyond an untimed stop isn't going on, until th
     tour.add_hearing(Hearing { ..hearing_in(town, day, from, from + 3), needs: [:zulu], team })
   }
 
-  tab = open_tab("/")
-  tab.store(:local, "tour", json.encode(tour))
+  tab = open_tour(tour)
   expect tab.texts(css(".leg.blocked p"))
     == ["Travel time unknown, with 6 h to do it in · 1 can't make it"]
 
@@ -119,8 +118,7 @@ test "a time that was entered for a trip that skips a hearing can be put right" 
     tour.add_hearing(Hearing { ..hearing_in(second, 2, 9, 13), needs: [:zulu], team })
   }
 
-  tab = open_tab("/")
-  tab.store(:local, "tour", json.encode(tour))
+  tab = open_tour(tour)
   tab.click(role(:link, "Cape Town"))
   tab.click("Enter the travel time")
   tab.type("Hours", "1")
@@ -150,8 +148,7 @@ test "any time that decides who's counted can be changed, however the teams cris
     tour.add_hearing(Hearing { ..hearing_in(town, 1 + at, 9, 13), team })
   }
 
-  tab = open_tab("/")
-  tab.store(:local, "tour", json.encode(tour))
+  tab = open_tour(tour)
   var deciding = List<Text>()
   for at, to in stops {
     for from in stops[..at].filter(it => travel.length_between(it, to, []) != :unknown) {
@@ -172,9 +169,7 @@ test "any time that decides who's counted can be changed, however the teams cris
 
 fn after_city_hall(venue: Str, starts: Int) -> BrowserTab {
   tour = zulu_tour([hearing_at("City Hall", 900, 1200), hearing_at(venue, starts, 1500)])
-  tab = open_tab("/")
-  tab.store(:local, "tour", json.encode(tour))
-  tab
+  open_tour(tour)
 }
 
 test "with 59 minutes before another venue, every screen says that the team can't make it" {
@@ -223,9 +218,7 @@ test "both hearings are ready with an hour between venues, or with no change of 
 fn with_anna_away_on(day: Int) -> BrowserTab {
   var tour = zulu_tour([hearing_in("Cape Town", 1, 10, 15), hearing_in("Polokwane", 3, 10, 15)])
   send_away(edit tour, "Anna", [days(day, day)])
-  tab = open_tab("/")
-  tab.store(:local, "tour", json.encode(tour))
-  tab
+  open_tour(tour)
 }
 
 test "a day away on the road stops one person, and her sheet has her own time for the trip" {

@@ -1,8 +1,8 @@
-import json
 import test_tabs { BrowserTab, css, open_tab, role }
 import ../rules/hearing { Hearing }
 import ../rules/samples { directions, hearing_in, sitting, unusual_tour }
 import ../rules/tour { Tour }
+import ../saved_tours { open_tour }
 
 with test_tabs
 
@@ -93,8 +93,7 @@ test "the printed notice is the poster alone, with nothing that's meant for the 
 }
 
 test "each hearing is announced with its own place, time and chair" {
-  tab = open_tab("/notice")
-  tab.store(:local, "tour", json.encode(unusual_tour()))
+  tab = open_tour(unusual_tour(), "/notice")
   expect tab.texts(css(".entry")) == [
     "Ulundi Old Library Mon 1 March 2027, 08:45–12:05 You can take part in isiZulu or isiXhosa.",
     "Elim Tue 2 March 2027, 14:00–16:00 You can take part in isiXhosa or isiZulu.",
@@ -114,9 +113,7 @@ fn notice_of(hearings: [Hearing]) -> BrowserTab {
     ((name, skills)) => tour.add_interpreter(name, directions(skills))
   )
   for hearing in hearings { tour.add_hearing(Hearing { ..hearing, team }) }
-  tab = open_tab("/notice")
-  tab.store(:local, "tour", json.encode(tour))
-  tab
+  open_tour(tour, "/notice")
 }
 
 fn shown_lines(tab: BrowserTab) -> List<Text> { tab.texts(css(".entry :is(h3, p)")) }

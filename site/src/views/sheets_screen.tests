@@ -1,4 +1,3 @@
-import json
 import random
 import test_tabs { BrowserTab, css, open_tab }
 import ../rules/language { Language }
@@ -6,6 +5,7 @@ import ../rules/model
 import ../rules/review { review_all }
 import ../rules/samples { directions, give_to, hearing_in, sitting, tour_with, unusual_tour }
 import ../rules/tour { Tour }
+import ../saved_tours { open_tour }
 
 with test_tabs
 
@@ -61,8 +61,7 @@ test "a sheet sends someone to an advertised language, ahead of one that's off t
   durban = sitting("Durban", 1, needs: [:xhosa, :zulu, :sign])
   var tour = tour_with(["Anna", "Ben english=sign english>xhosa"], [durban])
   give_to(edit tour, "Durban", ["Anna", "Ben"])
-  tab = open_tab("/sheets")
-  tab.store(:local, "tour", json.encode(tour))
+  tab = open_tour(tour, "/sheets")
   expect rows(tab).filter(row => row.starts_with("Ben")) == [
     "Ben, with no relief | English | The floor | SASL",
     "Ben, with no relief | isiZulu | English relay | SASL",
@@ -84,8 +83,7 @@ test "the sheets are printed whole, and without the page's controls" {
 }
 
 test "the sheets give each hearing's own chair, and a trip's time as it was entered" {
-  tab = open_tab("/sheets")
-  tab.store(:local, "tour", json.encode(unusual_tour()))
+  tab = open_tour(unusual_tour(), "/sheets")
   expect tab.texts(css(".sheet h2 + p")) == [
     "Mon 1 March 2027, 08:45–12:05 · Chaired in isiZulu",
     "Tue 2 March 2027, 14:00–16:00 · Chaired in isiXhosa",
@@ -108,8 +106,7 @@ test "a hearing in all twelve official languages has every pair's cues on its pr
   }
 
   tour.add_hearing(Hearing { ..hearing_in("Soweto", 1, 9, 13), needs, team })
-  tab = open_tab("/sheets")
-  tab.store(:local, "tour", json.encode(tour))
+  tab = open_tour(tour, "/sheets")
   tab.set_printing(true)
 
   // Each pair has a cue for the chair, for their own language, and for all the others.
@@ -150,8 +147,7 @@ test "the sheets give everyone each job that they're counted for, and no other, 
     )
   })
 
-  tab = open_tab("/sheets")
-  tab.store(:local, "tour", json.encode(tour))
+  tab = open_tour(tour, "/sheets")
   expect not counted.is_empty() and jobs_in(tab.texts(css(".cues tbody td"))) == counted.sorted()
 
   tab.click("By interpreter")

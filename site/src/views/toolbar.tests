@@ -1,15 +1,9 @@
 import json
 import test_tabs { BrowserTab, css, open_tab, role }
 import ../rules/samples { sitting, tour_with }
+import ../saved_tours { open_file, open_tour, store_text }
 
 with test_tabs
-
-fn open_file(tab: BrowserTab, text: Str) {
-  tab.click("File")
-  tab.click("Open a file…")
-  tab.add_file("tour.json", "application/json", text.bytes)
-  tab.drop_files(css(".drop-zone"), ["tour.json"])
-}
 
 test "a new tour starts empty on every screen, and Undo brings the old one back" {
   tab = open_tab("/")
@@ -58,8 +52,7 @@ const keep_times = "Keep the travel times that were entered"
 fn starting_after_a_flight() -> BrowserTab {
   var last = tour_with(["Anna", "Ben"], [sitting("Cape Town", 1), sitting("Durban", 2)])
   last.set_trip("Cape Town", "Durban", 120)
-  tab = open_tab("/")
-  tab.store(:local, "tour", json.encode(last))
+  tab = open_tour(last)
   tab.click("File")
   tab.click("Start a new tour…")
   tab.type("Name of the tour", "June")
@@ -157,7 +150,7 @@ test "a file that repeats a language or a direction, or books a stranger, still 
 
 test "a saved tour that can't be read isn't passed over in silence" {
   tab = open_tab("/")
-  tab.store(:local, "tour", "damaged")
+  store_text(tab, "damaged")
   tab.reload()
   expect tab.is_visible(
     "The tour that was saved in this browser can't be read, so this is the example."

@@ -1,4 +1,5 @@
 import test_tabs { BrowserTab, css, open_blank_tab, open_tab }
+import ../saved_tours { store_text }
 
 with test_tabs
 
@@ -6,7 +7,7 @@ const cut_off = `{"name":"Land hearings","interpreters":[`
 
 fn opened_on(saved: Str) -> BrowserTab {
   tab = open_blank_tab()
-  tab.store(:local, "tour", saved)
+  store_text(tab, saved)
   tab.visit("/")
   tab
 }
@@ -85,7 +86,7 @@ test "the message is on every screen, and never on paper" {
 test "of several, the latest is offered, and discarding it brings back no other" {
   tab = open_tab("/")
   for at, saved in ["first", "second", "first", "third"] {
-    tab.store(:local, "tour", saved, is_heard: at < 3)
+    store_text(tab, saved, is_heard: at < 3)
     rename(tab, "Try {at}")
     expect download(tab) == saved
     tab.reload()
@@ -107,7 +108,7 @@ test "the latest copy that an older version of the page kept is offered" {
 
 test "it's still offered once something else has saved over it" {
   tab = opened_on(cut_off)
-  tab.store(:local, "tour", none)
+  store_text(tab, none)
   tab.reload()
   expect download(tab) == cut_off
 }
@@ -115,7 +116,7 @@ test "it's still offered once something else has saved over it" {
 test "discarding what was saved over the open tour keeps that tour, in every tab" {
   (first, second) = (open_tab("/"), open_tab("/"))
   rename(first, "Mine")
-  first.store(:local, "tour", cut_off)
+  store_text(first, cut_off)
   expect download(second) == cut_off and not first.has_text(css(".unread"), "example")
   discard(first)
   for tab in [second, first] { expect_gone_for_good(tab, "Mine") }
@@ -124,7 +125,7 @@ test "discarding what was saved over the open tour keeps that tour, in every tab
 test "a yes doesn't discard another that came while the question was open" {
   tab = opened_on(cut_off)
   tab.click("Discard it")
-  tab.store(:local, "tour", "newer", is_heard: each(true, false))
+  store_text(tab, "newer", is_heard: each(true, false))
   tab.click("Discard")
   expect tab.is_visible("Another tour that can't be read was just saved, so nothing was discarded.")
   expect download(tab) == "newer"
@@ -132,7 +133,7 @@ test "a yes doesn't discard another that came while the question was open" {
 
 test "with no room for a copy, it can still be downloaded and discarded" {
   tab = open_blank_tab()
-  tab.store(:local, "tour", cut_off)
+  store_text(tab, cut_off)
   tab.set_storage_full(true)
   tab.visit("/")
   rename(tab, "Unsaved")

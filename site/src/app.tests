@@ -49,11 +49,7 @@ fn large_tour() -> Tour {
   for day in 1..=30 {
     needs: List<Language> = if day == 1 { Language.all[1..] } else { Language.all[1..5] }
     team = tour.interpreters[..28].filter(it => needs.has(it.directions[0].to)).map(it => it.id)
-    tour.add_hearing(Hearing {
-      ..hearing_in(towns.all[17 + day % 7].name, day, 10, 15),
-      needs,
-      team,
-    })
+    tour.add_hearing(Hearing { ..hearing_in(towns.all[17 + day % 7].name, day), needs, team })
   }
 
   tour
@@ -85,7 +81,7 @@ fn random_tour(seed: u64) -> Tour {
   for town in ["Giyani", "Elim", "Cape Town", "Giyani"] {
     starts = 8 + rng.below(8)
     tour.add_hearing(Hearing {
-      ..hearing_in(town, 1 + rng.below(4), starts, starts + 3),
+      ..hearing_in(town, 1 + rng.below(4), "{starts}-{starts + 3}"),
       chair: Language.all[rng.below(4)],
       needs: List.filled_by(4, _ => Language.all[rng.below(4)]),
       relays: rng.below(3),

@@ -1,6 +1,6 @@
 import test_tabs { BrowserTab, css, open_tab }
 import ./rules/hearing { on_the_hour }
-import ./rules/samples { days, directions, hearing_in, unusual_tour }
+import ./rules/samples { days, directions, march, unusual_tour }
 import ./saved_tours { open_tour, saved_tour, store_tour }
 
 with test_tabs
@@ -77,7 +77,7 @@ fn changed_elsewhere() -> List<Tour> {
   hearings = [
     Hearing { ..hearing, town: "Jozini" },
     Hearing { ..hearing, venue: "Clinic" },
-    Hearing { ..hearing, date: hearing_in("", 20, 9, 13).date },
+    Hearing { ..hearing, date: march(20) },
     Hearing { ..hearing, starts: on_the_hour(7) },
     Hearing { ..hearing, ends: on_the_hour(16) },
     Hearing { ..hearing, chair: :swati },

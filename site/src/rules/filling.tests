@@ -1,7 +1,7 @@
 import ../example
 import ./hearing { Hearing }
 import ./language { Language }
-import ./samples { days, directions, give_to, send_away, sitting, tour_with }
+import ./samples { days, directions, give_to, hearing_in, send_away, tour_with }
 
 // Who'd be added to each hearing, in the tour's order.
 fn added(tour: Tour, unticked: [Int] = []) -> List<Text> {
@@ -19,28 +19,30 @@ test "the example gets five bookings, and then no more" {
 
 test "an empty tour, or an empty roster, gets nobody" {
   expect added(tour_with(["Anna"], [])) == []
-    and added(tour_with([], [sitting("Durban", 1)])) == [""]
+    and added(tour_with([], [hearing_in("Durban", 1)])) == [""]
 }
 
 test "every notice comes before any relief, and the first hearing wins a tie unless it's unticked" {
-  hearings = [sitting("Durban", 1), sitting("Cape Town", 1)]
+  hearings = [hearing_in("Durban", 1), hearing_in("Cape Town", 1)]
   expect added(tour_with(["Anna", "Ben", "Cleo"], hearings)) == ["Anna Cleo", "Ben"]
   tour = tour_with(["Anna"], hearings)
   expect added(tour) == ["Anna", ""]
     and added(tour, unticked: [tour.hearings[0].id]) == ["", "Anna"]
 
   // The tour goes by date, whatever order its hearings were added in.
-  expect added(tour_with(["Anna"], [sitting("Upington", 9), sitting("Mthatha", 8)])) == ["Anna", ""]
+  expect added(tour_with(["Anna"], [hearing_in("Upington", 9), hearing_in("Mthatha", 8)]))
+    == ["Anna", ""]
 }
 
 test "nobody is booked who'd then miss a later hearing" {
-  var tour = tour_with(["Anna"], [sitting("Mthatha", 8), sitting("Upington", 9)])
+  var tour = tour_with(["Anna"], [hearing_in("Mthatha", 8), hearing_in("Upington", 9)])
   give_to(edit tour, "Upington", ["Anna"])
   expect added(tour) == ["", ""]
 }
 
 test "someone who's kept away is made up for, and nobody is booked across their own days away" {
-  var tour = tour_with(["Anna", "Ben", "Cleo"], [sitting("Cape Town", 1), sitting("Polokwane", 3)])
+  var tour =
+    tour_with(["Anna", "Ben", "Cleo"], [hearing_in("Cape Town", 1), hearing_in("Polokwane", 3)])
   send_away(edit tour, "Anna", [days(2, 2)])
   expect added(tour) == ["Ben Cleo", "Ben Cleo"]
   for town in ["Cape Town", "Polokwane"] { give_to(edit tour, town, ["Anna", "Ben"]) }
@@ -51,28 +53,29 @@ test "someone who's kept away is made up for, and nobody is booked across their 
 
 test "of people who tie, it prefers those with another booking, though their trip is untimed" {
   var tour =
-    tour_with(["Anna", "Ben", "Cleo", "Dumi"], [sitting("Elim", 1), sitting("Polokwane", 3)])
+    tour_with(["Anna", "Ben", "Cleo", "Dumi"], [hearing_in("Elim", 1), hearing_in("Polokwane", 3)])
   give_to(edit tour, "Polokwane", ["Cleo", "Dumi"])
   expect added(tour) == ["Cleo Dumi", ""]
 }
 
 test "then it goes by name, whatever the capitals and accents" {
-  expect added(tour_with(["Zodwa", "Émile", "Farah", "anna"], [sitting("Durban", 1)]))
+  expect added(tour_with(["Zodwa", "Émile", "Farah", "anna"], [hearing_in("Durban", 1)]))
     == ["Émile anna"]
 }
 
 test "one person who does a whole job goes before two who'd each do half" {
   var tour =
-    tour_with(["Anna english>zulu", "Ben zulu>english", "Cleo", "Dumi"], [sitting("Durban", 1)])
+    tour_with(["Anna english>zulu", "Ben zulu>english", "Cleo", "Dumi"], [hearing_in("Durban", 1)])
   give_to(edit tour, "Durban", ["Dumi"])
   expect added(tour) == ["Cleo"]
 }
 
 test "the halves of a relay are booked together, if relays are allowed" {
   people = ["Anna english=sepedi", "Ben sepedi=venda", "Cleo"]
-  proposal = propose(tour_with(people, [sitting("Thohoyandou", 1, needs: [:venda])]))
+  proposal = propose(tour_with(people, [hearing_in("Thohoyandou", 1, needs: [:venda])]))
   expect proposal.after.hearings[0].team == [1, 2] and proposal.outcomes()[0].gained == [:venda]
-  expect added(tour_with(people, [sitting("Thohoyandou", 1, needs: [:venda], relays: 0)])) == [""]
+  expect added(tour_with(people, [hearing_in("Thohoyandou", 1, needs: [:venda], relays: 0)]))
+    == [""]
 }
 
 test "so are six who each work one step of a long relay, in one direction" {
@@ -80,7 +83,7 @@ test "so are six who each work one step of a long relay, in one direction" {
     "A english>zulu", "B zulu>swati", "C swati>tsonga", "D tsonga>venda", "E venda>sepedi",
     "F sepedi>english", "G english>sign",
   ]
-  expect added(tour_with(people, [sitting("Giyani", 1, needs: [:tsonga], relays: 2)]))
+  expect added(tour_with(people, [hearing_in("Giyani", 1, needs: [:tsonga], relays: 2)]))
     == ["A B C D E F"]
 }
 
@@ -94,13 +97,13 @@ test "so are those who together open a path, shorten a relay or give relief" {
     ),
     (["A english=venda"], ["X english=sepedi", "Y english=sepedi", "Z sepedi=venda"], 1),
   )
-  var tour = tour_with(booked + free, [sitting("Giyani", 1, needs: [:venda], relays: relays)])
+  var tour = tour_with(booked + free, [hearing_in("Giyani", 1, needs: [:venda], relays: relays)])
   give_to(edit tour, "Giyani", booked.map(it => it[..1]))
   expect added(tour) == [free.map(it => it[..1]).join(" ")]
 }
 
 test "someone who'd take a language off the notice is only booked with someone who puts it back" {
-  hearing = sitting("Thohoyandou", 1, needs: [:venda, :zulu])
+  hearing = hearing_in("Thohoyandou", 1, needs: [:venda, :zulu])
   var tour = tour_with(["Anna english=zulu sepedi=venda", "Ben english=sepedi"], [hearing])
 
   // Until Anna is booked there's nothing to take off, and the more pressing language wins.
@@ -121,7 +124,7 @@ test "a relay that would take a language off the notice doesn't hide one that wo
     "Dumi english=afrikaans",
     "Eve afrikaans=sign",
   ]
-  var tour = tour_with(people, [sitting("Thohoyandou", 1, needs: [:venda, :sign, :zulu])])
+  var tour = tour_with(people, [hearing_in("Thohoyandou", 1, needs: [:venda, :sign, :zulu])])
   give_to(edit tour, "Thohoyandou", ["Anna"])
 
   // Cleo is still of use, for the paths between SASL and Tshivenda.
@@ -129,7 +132,7 @@ test "a relay that would take a language off the notice doesn't hide one that wo
 }
 
 fn at_once(first: Language, second: Language) -> List<Hearing> {
-  [sitting("Durban", 1, needs: [first]), sitting("Cape Town", 1, needs: [second])]
+  [hearing_in("Durban", 1, needs: [first]), hearing_in("Cape Town", 1, needs: [second])]
 }
 
 test "someone who could put a language on a notice isn't spent on a job that another could do" {
@@ -143,7 +146,7 @@ test "nor on one that a relay could do, or someone who'd otherwise be relief" {
     == ["Ben Cleo", "Anna"]
 
   people = [anna, "Ben english=zulu english=xhosa", "Cleo english=xhosa"]
-  hearings = at_once(:zulu, :xhosa) + [sitting("Musina", 1, needs: [:sign])]
+  hearings = at_once(:zulu, :xhosa) + [hearing_in("Musina", 1, needs: [:sign])]
   expect added(tour_with(people, hearings)) == ["Ben", "Cleo", "Anna"]
 }
 
@@ -154,7 +157,10 @@ test "nor are both halves of a relay" {
     "Cleo",
     "Dumi english=xhosa",
   ]
-  hearings = [sitting("Durban", 1, needs: [:zulu, :xhosa]), sitting("Musina", 1, needs: [:venda])]
+  hearings = [
+    hearing_in("Durban", 1, needs: [:zulu, :xhosa]),
+    hearing_in("Musina", 1, needs: [:venda]),
+  ]
   expect added(tour_with(people, hearings)) == ["Cleo Dumi", "Anna Ben"]
 }
 
@@ -171,7 +177,7 @@ test "someone who could be relief at either hearing goes to the first, unless an
 
 test "a booking in the same proposal counts as another booking" {
   people = ["Anna", "Ben", "Zodwa english=zulu english=sign"]
-  hearings = [sitting("Durban", 1), sitting("Durban", 2, needs: [:sign])]
+  hearings = [hearing_in("Durban", 1), hearing_in("Durban", 2, needs: [:sign])]
   expect added(tour_with(people, hearings)) == ["Anna Zodwa", "Zodwa"]
 }
 
@@ -182,9 +188,9 @@ test "nobody is booked where they aren't needed, just to get them somewhere else
     "Cleo english=zulu english=xhosa",
   ]
   hearings = [
-    sitting("Musina", 1, needs: []),
-    sitting("Durban", 2),
-    sitting("Paarl", 3, needs: [:sign]),
+    hearing_in("Musina", 1, needs: []),
+    hearing_in("Durban", 2),
+    hearing_in("Paarl", 3, needs: [:sign]),
   ]
   var tour = tour_with(people, hearings)
   give_to(edit tour, "Musina", ["Anna"])
@@ -201,10 +207,10 @@ test "nobody is booked where they aren't needed, just to get them somewhere else
 
 test "someone who could win a language by way of a hearing that needs them is not spent on relief" {
   hearings = [
-    sitting("Musina", 1, needs: []),
-    sitting("Durban", 2),
-    sitting("Pietermaritzburg", 3),
-    sitting("Paarl", 3, needs: [:sign]),
+    hearing_in("Musina", 1, needs: []),
+    hearing_in("Durban", 2),
+    hearing_in("Pietermaritzburg", 3),
+    hearing_in("Paarl", 3, needs: [:sign]),
   ]
   var tour = tour_with(["Anna english=zulu english=sign", "Ben"], hearings)
   give_to(edit tour, "Musina", ["Anna"])

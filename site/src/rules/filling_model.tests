@@ -25,7 +25,7 @@ fn random_tour(seed: u64, hearings: Int) -> Tour {
   for _ in 0..hearings {
     starts = 8 + rng.below(8)
     tour.add_hearing(Hearing {
-      ..hearing_in(places[rng.below(5)], 1 + rng.below(3), starts, starts + 3),
+      ..hearing_in(places[rng.below(5)], 1 + rng.below(3), "{starts}-{starts + 3}"),
       needs: List.filled_by(1 + rng.below(3), _ => Language.all[1 + rng.below(4)]),
       relays: rng.below(3),
       team: tour.interpreters.map(it => it.id).filter(_ => rng.below(5) == 0),

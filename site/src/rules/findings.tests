@@ -59,7 +59,7 @@ fn random_coverage(seed: u64, relays: Relays) -> Coverage {
 }
 
 fn findings_for(covered: Coverage) -> List<Finding> {
-  findings(Tour("Test"), hearing_in("Giyani", 1, 9, 13), covered)
+  findings(Tour("Test"), hearing_in("Giyani", 1, "9-13"), covered)
 }
 
 test "each path has just the flag that it's due" (seed: u64, relays: Relays) {
@@ -115,7 +115,7 @@ test "a trip of unknown length is flagged once a hearing, and only for someone w
     ("Giyani", 3, pair),
     ("Musina", 4, pair),
   ] {
-    tour.add_hearing(Hearing { ..hearing_in(town, day, 9, 13), team })
+    tour.add_hearing(Hearing { ..hearing_in(town, day, "9-13"), team })
   }
 
   expect tour.hearings.map(hearing => about_travel(tour, hearing))
@@ -124,9 +124,9 @@ test "a trip of unknown length is flagged once a hearing, and only for someone w
 
 test "it's flagged once however the town that it leaves is spelt" {
   var tour = zulu_tour([
-    hearing_in("De Hoek", 1, 9, 12),
-    hearing_in("de\u{a0}hoek", 1, 13, 15),
-    hearing_in("Giyani", 3, 9, 12),
+    hearing_in("De Hoek", 1, "9-12"),
+    hearing_in("de\u{a0}hoek", 1, "13-15"),
+    hearing_in("Giyani", 3, "9-12"),
   ])
   give_to(edit tour, "de\u{a0}hoek", ["Ben"])
   expect about_travel(tour, tour.hearings[2]) == [:unchecked_trip("De Hoek")]
@@ -141,9 +141,9 @@ fn earlier_trips(tour: Tour, hearing: Hearing) -> List<Text> {
 
 test "an untimed trip to a hearing that's missed passes nothing on" {
   tour = zulu_tour([
-    hearing_in("Giyani", 1, 9, 12),
-    hearing_in("Elim", 1, 13, 15),
-    hearing_in("Musina", 3, 9, 12),
+    hearing_in("Giyani", 1, "9-12"),
+    hearing_in("Elim", 1, "13-15"),
+    hearing_in("Musina", 3, "9-12"),
   ])
   expect staffing.present_at(tour, tour.hearings[1]) == []
   expect about_travel(tour, tour.hearings[2]) == []
@@ -152,10 +152,10 @@ test "an untimed trip to a hearing that's missed passes nothing on" {
 test "of two untimed trips to one hearing, the one that leaves first is named" {
   (ends, named) = each((11, "Musina to Elim"), (12, "Giyani to Elim"), (13, "Giyani to Elim"))
   var tour = zulu_tour([
-    hearing_in("Elim", 3, 9, 12),
-    hearing_in("Elim", 2, 9, 12),
-    hearing_in("Musina", 1, 10, ends),
-    hearing_in("Giyani", 1, 9, 12),
+    hearing_in("Elim", 3, "9-12"),
+    hearing_in("Elim", 2, "9-12"),
+    hearing_in("Musina", 1, "10-{ends}"),
+    hearing_in("Giyani", 1, "9-12"),
   ])
   give_to(edit tour, "Musina", ["Anna"])
   give_to(edit tour, "Giyani", ["Ben"])
@@ -192,7 +192,7 @@ test "each hearing warns of just the earlier trip that it's due, however the tea
   for _ in 0..8 {
     starts = 8 + 2 * rng.below(4)
     tour.add_hearing(Hearing {
-      ..hearing_in(places[rng.below(6)], 1 + rng.below(5), starts, starts + 1 + rng.below(4)),
+      ..hearing_in(places[rng.below(6)], 1 + rng.below(5), "{starts}-{starts + 1 + rng.below(4)}"),
       team: tour.interpreters.map(it => it.id).filter(_ => rng.below(2) == 0),
     })
   }

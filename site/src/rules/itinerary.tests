@@ -1,32 +1,35 @@
-import ./samples { hearing_at, hearing_in }
+import ./samples { hearing_in }
 
 fn towns_attended(bookings: [Hearing]) -> List<Text> {
   itinerary(bookings, []).attended.map(hearing => hearing.town)
 }
 
 test "of two hearings at once, the one that starts first is kept, in whatever order they're given" {
-  (early, late) = (hearing_in("Soweto", 1, 9, 13), hearing_in("Soweto", 1, 12, 15))
+  (early, late) = (hearing_in("Soweto", 1, "9-13"), hearing_in("Soweto", 1, "12-15"))
   expect itinerary([late, early], [])
     == Itinerary { attended: [early], missed: [Missed { hearing: late, held_by: early }] }
 }
 
 test "of two that start together, the one that was added first is kept" {
-  bookings = [hearing_in("Soweto", 1, 9, 10, id: 2), hearing_in("Brits", 1, 9, 13, id: 1)]
+  bookings = [
+    Hearing { ..hearing_in("Soweto", 1, "9-10"), id: 2 },
+    Hearing { ..hearing_in("Brits", 1, "9-13"), id: 1 },
+  ]
   expect towns_attended(bookings) == ["Brits"]
 }
 
 test "a hearing that's missed doesn't stand in the way of the next" {
   bookings = [
-    hearing_in("Musina", 1, 9, 16),
-    hearing_in("Cape Town", 2, 9, 16),
-    hearing_in("Giyani", 3, 9, 16),
+    hearing_in("Musina", 1, "9-16"),
+    hearing_in("Cape Town", 2, "9-16"),
+    hearing_in("Giyani", 3, "9-16"),
   ]
   expect towns_attended(bookings) == ["Musina", "Giyani"]
 }
 
 test "past any number of untimed stops, a booking is checked from the last one that's timed" {
-  (musina, cape_town) = (hearing_in("Musina", 1, 6, 8), hearing_in("Cape Town", 2, 9, 13))
-  bookings = [musina, hearing_in("Elim", 1, 11, 12), hearing_in("Hamburg", 1, 15, 16), cape_town]
+  (musina, cape_town) = (hearing_in("Musina", 1, "6-8"), hearing_in("Cape Town", 2, "9-13"))
+  bookings = [musina, hearing_in("Elim", 1, "11-12"), hearing_in("Hamburg", 1, "15-16"), cape_town]
   expect itinerary(bookings, []).missed == [Missed { hearing: cape_town, held_by: musina }]
 
   // A flight from either stop beats the road, though the next trip is untimed.
@@ -35,16 +38,18 @@ test "past any number of untimed stops, a booking is checked from the last one t
 }
 
 test "a trip of unknown length doesn't cost a booking" {
-  bookings = [hearing_in("Musina", 1, 9, 16), hearing_in("Elim", 2, 9, 16)]
+  bookings = [hearing_in("Musina", 1, "9-16"), hearing_in("Elim", 2, "9-16")]
   expect towns_attended(bookings) == ["Musina", "Elim"]
   expect towns_attended([]) == []
 }
 
 test "a short hearing with no venue doesn't excuse the hour between two that name theirs" {
-  (hall, blank) = (hearing_at("City Hall", 900, 1200), hearing_at("", 1200, 1230))
-  library = hearing_at("Library", 1259, 1500)
+  (hall, blank) =
+    (hearing_in("Durban", 1, "9-12", venue: "City Hall"), hearing_in("Durban", 1, "12-12:30"))
+  library = hearing_in("Durban", 1, "12:59-15", venue: "Library")
   plan = itinerary([hall, blank, library], [])
   expect plan.missed == [Missed { hearing: library, held_by: hall }]
   expect plan.origins(library, []) == [hall, blank]
-  expect itinerary([hall, blank, hearing_at("Library", 1300, 1500)], []).missed == []
+  expect itinerary([hall, blank, hearing_in("Durban", 1, "13-15", venue: "Library")], []).missed
+    == []
 }

@@ -85,7 +85,7 @@ fn crowded_tour(seed: u64) -> Tour {
     rng.shuffle(edit languages)
     starts = 9 + 4 * rng.below(3)
     tour.add_hearing(Hearing {
-      ..hearing_in(spellings[rng.below(spellings.size)], 1 + rng.below(4), starts, starts + 3),
+      ..hearing_in(spellings[rng.below(spellings.size)], 1 + rng.below(4), "{starts}-{starts + 3}"),
       venue: ["", "City Hall", "Library"][rng.below(3)],
       chair: if rng.below(4) == 0 { :zulu } else { :english },
       needs: languages[..2 + rng.below(3)],

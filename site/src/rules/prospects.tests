@@ -7,7 +7,7 @@ fn prospects_among(skills: [Str], booked: Int, needs: [Language]) -> List<Prospe
     team.push(tour.add_interpreter(person.name, person.directions))
   }
 
-  tour.add_hearing(Hearing { ..hearing_in("Giyani", 1, 9, 13), needs, team: team[..booked] })
+  tour.add_hearing(Hearing { ..hearing_in("Giyani", 1, "9-13"), needs, team: team[..booked] })
   prospects(tour, tour.hearings[0])
 }
 
@@ -29,8 +29,8 @@ test "someone who'd be missed elsewhere ranks below someone who wouldn't, though
   var tour = Tour("Test")
   wanted = tour.add_interpreter("Thandi", directions("english=zulu"))
   tour.add_interpreter("Sipho", directions("english>zulu"))
-  tour.add_hearing(Hearing { ..hearing_in("Giyani", 1, 9, 13), needs: [:zulu], team: [] })
-  tour.add_hearing(Hearing { ..hearing_in("Giyani", 1, 12, 15), needs: [:zulu], team: [wanted] })
+  tour.add_hearing(hearing_in("Giyani", 1, "9-13"))
+  tour.add_hearing(Hearing { ..hearing_in("Giyani", 1, "12-15"), team: [wanted] })
 
   found = prospects(tour, tour.hearings[0])
   expect found.map(it => it.person.name) == ["Sipho", "Thandi"]

@@ -87,10 +87,10 @@ test "travel that can't be done, or can't be checked, is explained" {
   var tour = Tour("Test")
   team = [tour.add_interpreter("Thandi", directions("english=zulu"))]
   for hearing in [
-    hearing_in("Pretoria", 1, 9, 13),
-    hearing_in("Pretoria", 1, 12, 14),
-    hearing_in("Polokwane", 1, 16, 18),
-    hearing_in("Elim", 2, 9, 13),
+    hearing_in("Pretoria", 1, "9-13"),
+    hearing_in("Pretoria", 1, "12-14"),
+    hearing_in("Polokwane", 1, "16-18"),
+    hearing_in("Elim", 2, "9-13"),
   ] {
     tour.add_hearing(Hearing { ..hearing, needs: [:zulu], team })
   }

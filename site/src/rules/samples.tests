@@ -34,37 +34,44 @@ pub fn team_of(skills: [Str]) -> List<Interpreter> {
   team
 }
 
-// A hearing on a day of March 2027, between two whole hours. The first interpreter is on its team.
-pub fn hearing_in(town: Str, day: Int, from: Int, to: Int, id: Int = 0) -> Hearing {
+// A hearing on a day of March 2027, with nobody booked. Its hours are written "9-13" or
+// "8:45-12:05".
+pub fn hearing_in(
+  town: Str,
+  day: Int,
+  hours: Str = "10-15",
+  venue: Str = "",
+  needs: [Language] = [:zulu],
+  relays: Relays = 1,
+) -> Hearing {
+  (from, some(to)) = hours.cut('-') else panic("those aren't hours")
   Hearing {
-    id,
+    id: 0,
     town,
-    date: time.Date.of(2027, 3, day) else panic("that isn't a day"),
-    starts: time.TimeOfDay.of(from, 0, 0) else panic("that isn't an hour"),
-    ends: time.TimeOfDay.of(to, 0, 0) else panic("that isn't an hour"),
-    team: [0],
+    venue,
+    date: march(day),
+    starts: clock(from),
+    ends: clock(to),
+    needs,
+    relays,
   }
 }
 
-// A hearing in Johannesburg on 1 March 2027, between two times such as 1259 for 12:59.
-pub fn hearing_at(venue: Str, from: Int, to: Int) -> Hearing {
-  Hearing {
-    ..hearing_in("Johannesburg", 1, 9, 12),
-    venue,
-    starts: time.TimeOfDay.of(from / 100, from % 100, 0) else panic("that isn't a time"),
-    ends: time.TimeOfDay.of(to / 100, to % 100, 0) else panic("that isn't a time"),
-  }
+pub fn march(day: Int) -> time.Date { time.Date.of(2027, 3, day) else panic("that isn't a day") }
+
+fn clock(text: Str) -> time.TimeOfDay {
+  (hour, minute) = text.cut(':')
+  time.TimeOfDay.of(number(hour), number(minute else "0"), 0) else panic("that isn't a time")
 }
+
+fn number(text: Str) -> Int { text.to_int() else panic("that isn't a number") }
 
 // Two hearings, in which nothing is left at its default. Thandi takes 3 h 5 min between them.
 pub fn unusual_tour() -> Tour {
   var tour = Tour("Unusual")
   team = [tour.add_interpreter("Thandi", directions("zulu=xhosa"), away: [days(20, 22)])]
   first = Hearing {
-    ..hearing_in("Ulundi", 1, 9, 13),
-    venue: "Old Library",
-    starts: time.TimeOfDay.of(8, 45, 0) else panic("that's a time"),
-    ends: time.TimeOfDay.of(12, 5, 0) else panic("that's a time"),
+    ..hearing_in("Ulundi", 1, "8:45-12:05", venue: "Old Library"),
     chair: :zulu,
     needs: [:sign, :xhosa, :english],
     relays: 2,
@@ -73,7 +80,7 @@ pub fn unusual_tour() -> Tour {
 
   tour.add_hearing(first)
   tour.add_hearing(Hearing {
-    ..hearing_in("Elim", 2, 14, 16),
+    ..hearing_in("Elim", 2, "14-16"),
     chair: :xhosa,
     needs: [:zulu],
     relays: 0,
@@ -91,7 +98,7 @@ pub fn review_of(skills: [Str], needs: [Language], relays: Relays = 1) -> Review
     team.push(tour.add_interpreter(person.name, person.directions))
   }
 
-  tour.add_hearing(Hearing { ..hearing_in("Giyani", 1, 9, 13), needs, relays, team })
+  tour.add_hearing(Hearing { ..hearing_in("Giyani", 1, "9-13"), needs, relays, team })
   review(tour, tour.hearings[0])
 }
 
@@ -118,9 +125,7 @@ pub fn give_to(edit tour: Tour, town: Str, names: [Str]) {
 }
 
 // From one day of March 2027 to another.
-pub fn days(first: Int, last: Int) -> Period {
-  Period { first: hearing_in("", first, 9, 12).date, last: hearing_in("", last, 9, 12).date }
-}
+pub fn days(first: Int, last: Int) -> Period { Period { first: march(first), last: march(last) } }
 
 // Makes these the only periods that someone is away.
 pub fn send_away(edit tour: Tour, name: Str, away: [Period]) {
@@ -137,13 +142,8 @@ pub fn tour_with(people: [Str], hearings: [Hearing]) -> Tour {
     tour.add_interpreter(name, directions(skills else "english=zulu"))
   }
 
-  for hearing in hearings { tour.add_hearing(Hearing { ..hearing, team: [] }) }
+  for hearing in hearings { tour.add_hearing(hearing) }
   tour
-}
-
-// A hearing from 10:00 to 15:00 on a day of March 2027.
-pub fn sitting(town: Str, day: Int, needs: [Language] = [:zulu], relays: Relays = 1) -> Hearing {
-  Hearing { ..hearing_in(town, day, 10, 15), needs, relays }
 }
 
 // Twenty empty hearings of four languages each, spread over that many days, and 60 interpreters who
@@ -166,13 +166,8 @@ pub fn season(seed: u64, day_count: Int) -> Tour {
 
   for at in 0..20 {
     rng.shuffle(edit others)
-    hearing = sitting(
-      towns.all[rng.below(towns.all.size)].name,
-      1 + at * day_count / 20,
-      needs: others[..4],
-      relays: 1 + at % 2,
-    )
-    tour.add_hearing(Hearing { ..hearing, team: [] })
+    (town, day) = (towns.all[rng.below(towns.all.size)].name, 1 + at * day_count / 20)
+    tour.add_hearing(hearing_in(town, day, needs: others[..4], relays: 1 + at % 2))
   }
 
   tour

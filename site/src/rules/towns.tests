@@ -34,7 +34,7 @@ test "the kind of space in a name never changes who's counted, the map or the no
   for _ in 0..6 {
     starts = 8 + 2 * rng.below(4)
     hearing = Hearing {
-      ..hearing_in(places[rng.below(5)], 1 + rng.below(3), starts, starts + 2),
+      ..hearing_in(places[rng.below(5)], 1 + rng.below(3), "{starts}-{starts + 2}"),
       venue: ["", "City Hall", "Old Public Library"][rng.below(3)],
       needs: [:zulu],
       team: plain.interpreters.map(it => it.id).filter(_ => rng.below(3) > 0),

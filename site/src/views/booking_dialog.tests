@@ -1,9 +1,7 @@
 import test_tabs { BrowserTab, css, open_tab }
 import ../example
 import ../rules/hearing { Hearing }
-import ../rules/samples {
-  directions, give_to, hearing_at, hearing_in, sitting, tour_with, zulu_tour,
-}
+import ../rules/samples { directions, give_to, hearing_in, tour_with, zulu_tour }
 import ../rules/tour { Tour }
 import ../saved_tours { open_tour }
 
@@ -52,7 +50,7 @@ test "a booking that would cost another language its interpreter says which" {
   shared = tour.add_interpreter("Ayanda", directions("english>xhosa english=zulu"))
   tour.add_interpreter("Sipho", directions("xhosa>english"))
   tour.add_hearing(Hearing {
-    ..hearing_in("Kokstad", 1, 9, 13),
+    ..hearing_in("Kokstad", 1, "9-13"),
     needs: [:xhosa, :zulu],
     team: [shared],
   })
@@ -64,8 +62,8 @@ test "a booking that would cost another language its interpreter says which" {
 test "someone who's held up in the same town is said to be at the venue, if that's another" {
   (venue, named) =
     each(("City Hall", "City Hall"), ("library", "Johannesburg"), ("", "Johannesburg"))
-  var tour = zulu_tour([hearing_at(venue, 900, 1200)])
-  later = tour.add_hearing(Hearing { ..hearing_at("Library", 1100, 1500), team: [] })
+  var tour = zulu_tour([hearing_in("Johannesburg", 1, "9-12", venue: venue)])
+  later = tour.add_hearing(hearing_in("Johannesburg", 1, "11-15", venue: "Library", needs: []))
   tab = open_tour(tour, "/hearings/{later}")
   tab.click("Book an interpreter")
   expect tab.texts(css(".prospects .warning")) == List.filled(2, "Can't get here from {named}")
@@ -73,23 +71,17 @@ test "someone who's held up in the same town is said to be at the venue, if that
 
 test "someone who'd miss a hearing in the same town is said to miss the venue, if that's another" {
   (town, venue, starts, named) = each(
-    ("Durban", "Library", 1530, "Library"),
-    ("durban", "Library", 1400, "Library"),
-    ("Durban", "city hall", 1400, "Durban"),
-    ("Durban", "", 1400, "Durban"),
-    ("Pietermaritzburg", "Library", 1530, "Pietermaritzburg"),
+    ("Durban", "Library", "15:30", "Library"),
+    ("durban", "Library", "14:00", "Library"),
+    ("Durban", "city hall", "14:00", "Durban"),
+    ("Durban", "", "14:00", "Durban"),
+    ("Pietermaritzburg", "Library", "15:30", "Pietermaritzburg"),
   )
 
   var tour = Tour("Test")
   anna = tour.add_interpreter("Anna", directions("english=zulu"))
-  city_hall = Hearing { ..hearing_at("City Hall", 1000, 1500), town: "Durban", needs: [:zulu] }
-  earlier = tour.add_hearing(Hearing { ..city_hall, team: [] })
-  tour.add_hearing(Hearing {
-    ..hearing_at(venue, starts, 1800),
-    town,
-    needs: [:zulu],
-    team: [anna],
-  })
+  earlier = tour.add_hearing(hearing_in("Durban", 1, venue: "City Hall"))
+  tour.add_hearing(Hearing { ..hearing_in(town, 1, "{starts}-18", venue: venue), team: [anna] })
 
   tab = open_tour(tour, "/hearings/{earlier}")
   tab.click("Book an interpreter")
@@ -114,7 +106,7 @@ test "someone who'd take over a job doesn't relieve whoever had it" {
     "Cleo english=zulu",
     "Dumi english=xhosa",
   ]
-  tab = booking_among(people, 2, sitting("Durban", 1, needs: [:sesotho]))
+  tab = booking_among(people, 2, hearing_in("Durban", 1, needs: [:sesotho]))
   expect names_and_badges(tab) == ["Dumi", "Relieves Ben", "Cleo", "Mends nothing here"]
 }
 
@@ -125,7 +117,7 @@ test "someone who'd leave Anna as alone as before doesn't relieve her, and break
     "Cleo english=sesotho english=swati",
     "Dumi swati>xhosa",
   ]
-  durban = sitting("Durban", 1, needs: [:xhosa, :zulu, :sesotho, :sign], relays: 2)
+  durban = hearing_in("Durban", 1, needs: [:xhosa, :zulu, :sesotho, :sign], relays: 2)
   tab = booking_among(people, 3, durban)
   expect names_and_badges(tab) == ["Dumi", "Mends nothing here"]
   expect tab.texts(css(".tally")) == ["12 of 20 paths carried"]
@@ -142,13 +134,13 @@ test "a long relay that would be broken isn't shortened" {
     "Cleo zulu=sesotho",
     "Dumi english=swati",
   ]
-  durban = sitting("Durban", 1, needs: [:sesotho, :sign, :xhosa, :swati], relays: 2)
+  durban = hearing_in("Durban", 1, needs: [:sesotho, :sign, :xhosa, :swati], relays: 2)
   expect names_and_badges(booking_among(people, 3, durban))
     == ["Dumi", "Lets you advertise SASL and siSwati", "Opens 3 paths"]
 }
 
 test "long relays that would be direct are shortened, and those who lose them aren't relieved" {
   people = ["Anna english=zulu", "Ben zulu=xhosa", "Cleo xhosa=sesotho", "Dumi english=sesotho"]
-  tab = booking_among(people, 3, sitting("Durban", 1, needs: [:sesotho], relays: 2))
+  tab = booking_among(people, 3, hearing_in("Durban", 1, needs: [:sesotho], relays: 2))
   expect names_and_badges(tab) == ["Dumi", "Shortens 2 long relays"]
 }

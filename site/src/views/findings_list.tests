@@ -9,10 +9,10 @@ const earlier_trip = "The earlier trip from Cape Town to Polokwani hasn't been c
 
 fn misspelt_tour() -> Tour {
   var tour = zulu_tour([
-    hearing_in("Cape Town", 1, 9, 12),
-    hearing_in("Polokwani", 1, 14, 17),
-    hearing_in("Musina", 2, 10, 12),
-    hearing_in("Thohoyandou", 3, 10, 12),
+    hearing_in("Cape Town", 1, "9-12"),
+    hearing_in("Polokwani", 1, "14-17"),
+    hearing_in("Musina", 2, "10-12"),
+    hearing_in("Thohoyandou", 3, "10-12"),
   ])
   tour.set_trip("Polokwani", "Musina", 150)
   tour
@@ -82,7 +82,7 @@ test "another team has no warning, and a hearing with an unchecked trip of its o
 
 test "once the first of two untimed trips is timed, the warning names the second" {
   stops = [("Cape Town", 1), ("Elim", 3), ("Paarl", 5), ("Worcester", 6)]
-  tab = open_tour(zulu_tour(stops.map(((town, day)) => hearing_in(town, day, 10, 15))))
+  tab = open_tour(zulu_tour(stops.map(((town, day)) => hearing_in(town, day))))
   expect tab.texts(css(".stop .badge")) == ["Ready", "1 warning", "1 warning", "1 warning"]
   expect tab.texts(css(".worst")) == [
     "The trip from Cape Town hasn't been checked",

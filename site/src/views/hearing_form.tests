@@ -1,7 +1,7 @@
 import json
 import random
 import test_tabs { BrowserTab, css, open_tab, role }
-import ../rules/samples { hearing_at, hearing_in, sitting, unusual_tour, zulu_tour }
+import ../rules/samples { hearing_in, unusual_tour, zulu_tour }
 import ../saved_tours { open_file, open_tour, saved_text, saved_tour, store_text }
 
 with test_tabs
@@ -133,9 +133,7 @@ test "a hearing's chair can be changed, and what's advertised follows" {
 const middelburg_hint =
   "Another hearing is in Middelburg. If this is a different town, add its province to the name."
 
-fn touring_middelburg() -> BrowserTab {
-  open_tour(zulu_tour([hearing_in("Middelburg", 1, 10, 15)]))
-}
+fn touring_middelburg() -> BrowserTab { open_tour(zulu_tour([hearing_in("Middelburg", 1)])) }
 
 test "a town that another hearing is in gets a hint, and still saves" {
   tab = touring_middelburg()
@@ -182,7 +180,7 @@ const cape_town_notice: List<Text> = [
 ]
 
 test "a town that's pasted with a no-break space is the same town" {
-  tab = open_tour(zulu_tour([sitting("Cape Town", 1), sitting("Durban", 8)]))
+  tab = open_tour(zulu_tour([hearing_in("Cape Town", 1), hearing_in("Durban", 8)]))
   tab.click(role(:button, "Add a hearing"))
   tab.paste("Town", "Cape\u{a0}Town")
   expect tab.texts(css("dialog .field > small")) == [cape_town_hint]
@@ -198,7 +196,8 @@ test "a town that's pasted with a no-break space is the same town" {
 test "so is one that's spelt with other spaces in a file, or in a tour that's already saved" {
   town = each("Cape\u{a0}Town", "Cape  Town")
   first = each("Cape Town", town)
-  text = json.encode(zulu_tour([sitting(first, 1), sitting("Durban", 8), sitting(town, 9)]))
+  text =
+    json.encode(zulu_tour([hearing_in(first, 1), hearing_in("Durban", 8), hearing_in(town, 9)]))
   tab = open_tab("/")
   if each(true, false) { store_text(tab, text) } else { open_file(tab, text) }
 
@@ -210,13 +209,16 @@ test "so is one that's spelt with other spaces in a file, or in a tour that's al
 }
 
 test "a venue that's pasted with a no-break space is the same venue" {
-  hearings = [hearing_at("City Hall", 900, 1200), hearing_at("City\u{a0}Hall", 1230, 1500)]
-  tab = open_tour(zulu_tour(hearings.map(it => Hearing { ..it, town: "Durban" })))
+  hearings = [
+    hearing_in("Durban", 1, "9-12", venue: "City Hall"),
+    hearing_in("Durban", 1, "12:30-15", venue: "City\u{a0}Hall"),
+  ]
+  tab = open_tour(zulu_tour(hearings))
   expect tab.texts(css(".leg p")) == ["Same town · 2 going on"]
   expect tab.texts(css(".stop .badge")) == ["Ready", "Ready"]
 }
 
-fn touring_durban() -> BrowserTab { open_tour(zulu_tour([sitting("Durban", 1)])) }
+fn touring_durban() -> BrowserTab { open_tour(zulu_tour([hearing_in("Durban", 1)])) }
 
 test "a language that's typed but not picked holds the form open, until it's picked" {
   tab = touring_durban()

@@ -53,7 +53,7 @@ test "someone new can be added while booking, and is then offered" with test_tab
 
 test "days away are refused if they end before they start, and otherwise count at once"
     with test_tabs {
-  var tour = zulu_tour([hearing_in("Mthatha", 8, 10, 15), hearing_in("Upington", 9, 10, 15)])
+  var tour = zulu_tour([hearing_in("Mthatha", 8), hearing_in("Upington", 9)])
   give_to(edit tour, "Upington", ["Anna"])
   tab = open_tour(tour, "/interpreters")
   tab.click("Edit Anna")

@@ -1,7 +1,7 @@
 import random
 import test_tabs { BrowserTab, css, open_tab, role }
 import ../rules/hearing { Hearing }
-import ../rules/samples { days, directions, hearing_at, hearing_in, send_away, zulu_tour }
+import ../rules/samples { days, directions, hearing_in, send_away, zulu_tour }
 import ../rules/staffing
 import ../rules/tour { Tour }
 import ../rules/travel { TripMinutes }
@@ -81,7 +81,7 @@ test "someone who's too far away beyond an untimed stop isn't going on, until th
   var tour = Tour("Test")
   team = [tour.add_interpreter("Thandi", directions("english=zulu"))]
   for (town, day, from) in [("Musina", 1, 9), ("Elim", 1, 15), ("Cape Town", 2, 9)] {
-    tour.add_hearing(Hearing { ..hearing_in(town, day, from, from + 3), needs: [:zulu], team })
+    tour.add_hearing(Hearing { ..hearing_in(town, day, "{from}-{from + 3}"), team })
   }
 
   tab = open_tour(tour)
@@ -114,8 +114,8 @@ test "a time that was entered for a trip that skips a hearing can be put right" 
   var tour = Tour("Two teams")
   for (name, first, second) in [("Thandi", "Durban", "Cape Town"), ("Sipho", "Giyani", "Musina")] {
     team = [tour.add_interpreter(name, directions("english=zulu"))]
-    tour.add_hearing(Hearing { ..hearing_in(first, 1, 9, 13), needs: [:zulu], team })
-    tour.add_hearing(Hearing { ..hearing_in(second, 2, 9, 13), needs: [:zulu], team })
+    tour.add_hearing(Hearing { ..hearing_in(first, 1, "9-13"), team })
+    tour.add_hearing(Hearing { ..hearing_in(second, 2, "9-13"), team })
   }
 
   tab = open_tour(tour)
@@ -145,7 +145,7 @@ test "any time that decides who's counted can be changed, however the teams cris
   rng.shuffle(edit stops)
   for at, town in stops {
     team = people.filter(_ => rng.below(3) > 0)
-    tour.add_hearing(Hearing { ..hearing_in(town, 1 + at, 9, 13), team })
+    tour.add_hearing(Hearing { ..hearing_in(town, 1 + at, "9-13"), team })
   }
 
   tab = open_tour(tour)
@@ -167,13 +167,16 @@ test "any time that decides who's counted can be changed, however the teams cris
   expect deciding == []
 }
 
-fn after_city_hall(venue: Str, starts: Int) -> BrowserTab {
-  tour = zulu_tour([hearing_at("City Hall", 900, 1200), hearing_at(venue, starts, 1500)])
+fn after_city_hall(venue: Str, starts: Str) -> BrowserTab {
+  tour = zulu_tour([
+    hearing_in("Johannesburg", 1, "9-12", venue: "City Hall"),
+    hearing_in("Johannesburg", 1, "{starts}-15", venue: venue),
+  ])
   open_tour(tour)
 }
 
 test "with 59 minutes before another venue, every screen says that the team can't make it" {
-  tab = after_city_hall("Alexandra Sports Centre", 1259)
+  tab = after_city_hall("Alexandra Sports Centre", "12:59")
   trip = "Another venue needs an hour to set up, with 59 min to do it in"
   expect tab.texts(css(".leg.blocked p")) == ["{trip} · 2 can't make it"]
   expect tab.texts(css(".language:not(.withheld)")) == ["English", "isiZulu", "English"]
@@ -204,11 +207,11 @@ test "both hearings are ready with an hour between venues, or with no change of 
   (venue, starts, trip) = each(
     (
       "Alexandra Sports Centre",
-      1300,
+      "13:00",
       "Another venue needs an hour to set up, with 1 h to do it in",
     ),
-    ("city hall", 1200, "Same town"),
-    ("", 1200, "Same town"),
+    ("city hall", "12:00", "Same town"),
+    ("", "12:00", "Same town"),
   )
   tab = after_city_hall(venue, starts)
   expect tab.texts(css(".stop .badge")) == ["Ready", "Ready"]
@@ -216,7 +219,7 @@ test "both hearings are ready with an hour between venues, or with no change of 
 }
 
 fn with_anna_away_on(day: Int) -> BrowserTab {
-  var tour = zulu_tour([hearing_in("Cape Town", 1, 10, 15), hearing_in("Polokwane", 3, 10, 15)])
+  var tour = zulu_tour([hearing_in("Cape Town", 1), hearing_in("Polokwane", 3)])
   send_away(edit tour, "Anna", [days(day, day)])
   open_tour(tour)
 }

@@ -1,6 +1,6 @@
 import test_tabs { BrowserTab, css, open_tab, role }
 import ../rules/hearing { Hearing }
-import ../rules/samples { directions, hearing_in, sitting, unusual_tour }
+import ../rules/samples { directions, hearing_in, unusual_tour }
 import ../rules/tour { Tour }
 import ../saved_tours { open_tour }
 
@@ -130,9 +130,9 @@ fn expect_everywhere(tab: BrowserTab, entries: [List<Text>]) {
 
 test "a town's hearings have a line each, and then one sentence" {
   tab = notice_of([
-    Hearing { ..sitting("Durban", 1), venue: "City Hall" },
-    Hearing { ..hearing_in("Durban", 1, 17, 20), venue: "Library", needs: [:zulu] },
-    sitting("Durban", 2),
+    hearing_in("Durban", 1, venue: "City Hall"),
+    hearing_in("Durban", 1, "17-20", venue: "Library"),
+    hearing_in("Durban", 2),
   ])
 
   expect_everywhere(tab, [
@@ -147,7 +147,9 @@ test "a town's hearings have a line each, and then one sentence" {
 }
 
 test "an entry has the place and the spelling of its town's first hearing" {
-  tab = notice_of([sitting("durban", 3), sitting("Pietermaritzburg", 2), sitting("Durban", 1)])
+  tab = notice_of([
+    hearing_in("durban", 3), hearing_in("Pietermaritzburg", 2), hearing_in("Durban", 1),
+  ])
   (first, second, third) = (
     "Mon 1 March 2027, 10:00–15:00",
     "Tue 2 March 2027, 10:00–15:00",
@@ -167,21 +169,21 @@ test "an entry has the place and the spelling of its town's first hearing" {
 }
 
 test "the same languages in another order, or under another chair, share the first's sentence" {
-  second = each(sitting("Durban", 2, needs: [:xhosa, :zulu]), Hearing {
-    ..sitting("Durban", 2, needs: [:english, :zulu]),
+  second = each(hearing_in("Durban", 2, needs: [:xhosa, :zulu]), Hearing {
+    ..hearing_in("Durban", 2, needs: [:english, :zulu]),
     chair: :xhosa,
   })
 
-  tab = notice_of([sitting("Durban", 1, needs: [:zulu, :xhosa]), second])
+  tab = notice_of([hearing_in("Durban", 1, needs: [:zulu, :xhosa]), second])
   expect tab.texts(css(".offer")) == ["You can take part in English, isiZulu or isiXhosa."]
 }
 
 test "a language that only some of a town's hearings carry is offered at just those" {
   tab = notice_of([
-    sitting("Durban", 1),
-    sitting("Durban", 2),
-    sitting("Durban", 3, needs: [:xhosa, :zulu]),
-    sitting("Durban", 4),
+    hearing_in("Durban", 1),
+    hearing_in("Durban", 2),
+    hearing_in("Durban", 3, needs: [:xhosa, :zulu]),
+    hearing_in("Durban", 4),
   ])
 
   expect_everywhere(tab, [
@@ -200,8 +202,8 @@ test "a language that only some of a town's hearings carry is offered at just th
 
 test "a hearing that its team can't get to doesn't share the languages of the one before" {
   tab = notice_of([
-    Hearing { ..sitting("Durban", 1), venue: "City Hall" },
-    Hearing { ..hearing_in("Durban", 1, 15, 18), venue: "Library", needs: [:zulu] },
+    hearing_in("Durban", 1, venue: "City Hall"),
+    hearing_in("Durban", 1, "15-18", venue: "Library"),
   ])
 
   expect_everywhere(tab, [
@@ -216,7 +218,7 @@ test "a hearing that its team can't get to doesn't share the languages of the on
 }
 
 test "a town with its province added is another town" {
-  tab = notice_of([sitting("Middelburg", 1), sitting("Middelburg, Eastern Cape", 8)])
+  tab = notice_of([hearing_in("Middelburg", 1), hearing_in("Middelburg, Eastern Cape", 8)])
   expect_everywhere(tab, [
     ["Middelburg", "Mon 1 March 2027, 10:00–15:00", in_zulu],
     ["Middelburg, Eastern Cape", "Mon 8 March 2027, 10:00–15:00", in_zulu],
@@ -224,7 +226,7 @@ test "a town with its province added is another town" {
 }
 
 test "a caution in a town with several hearings says which it's about, and opens that one" {
-  tab = notice_of([sitting("Durban", 1), sitting("Durban", 2, needs: [:zulu, :venda])])
+  tab = notice_of([hearing_in("Durban", 1), hearing_in("Durban", 2, needs: [:zulu, :venda])])
   expect tab.texts(css(".offer")) == [in_zulu]
   expect tab.texts(css(".caution > *")) == [
     "Durban, Tue 2 March 2027, 10:00–15:00",
@@ -237,9 +239,9 @@ test "a caution in a town with several hearings says which it's about, and opens
 
 test "the cautions keep the tour's order, and a town with one hearing needs no date" {
   tab = notice_of([
-    sitting("Durban", 1, needs: []),
-    sitting("Pietermaritzburg", 2, needs: []),
-    sitting("durban", 3, needs: []),
+    hearing_in("Durban", 1, needs: []),
+    hearing_in("Pietermaritzburg", 2, needs: []),
+    hearing_in("durban", 3, needs: []),
   ])
 
   expect tab.texts(css(".caution a")) == [
@@ -252,7 +254,7 @@ test "the cautions keep the tour's order, and a town with one hearing needs no d
 test "a town's longer lines fit a phone, and never break in the hours" {
   venues = ["Town Hall", "Civic Centre", "Community Hall", "Imbali Sports Ground"]
   tab = notice_of(venues.map(venue => Hearing {
-    ..sitting("Pietermaritzburg", 1, needs: []),
+    ..hearing_in("Pietermaritzburg", 1, needs: []),
     venue,
   }))
 

@@ -3,7 +3,7 @@ import test_tabs { BrowserTab, css, open_tab }
 import ../rules/language { Language }
 import ../rules/model
 import ../rules/review { review_all }
-import ../rules/samples { directions, give_to, hearing_in, sitting, tour_with, unusual_tour }
+import ../rules/samples { directions, give_to, hearing_in, tour_with, unusual_tour }
 import ../rules/tour { Tour }
 import ../saved_tours { open_tour }
 
@@ -58,7 +58,7 @@ test "an interpreter's sheet has their own cues and trips, and none for a hearin
 }
 
 test "a sheet sends someone to an advertised language, ahead of one that's off the notice" {
-  durban = sitting("Durban", 1, needs: [:xhosa, :zulu, :sign])
+  durban = hearing_in("Durban", 1, needs: [:xhosa, :zulu, :sign])
   var tour = tour_with(["Anna", "Ben english=sign english>xhosa"], [durban])
   give_to(edit tour, "Durban", ["Anna", "Ben"])
   tab = open_tour(tour, "/sheets")
@@ -105,7 +105,7 @@ test "a hearing in all twelve official languages has every pair's cues on its pr
     }
   }
 
-  tour.add_hearing(Hearing { ..hearing_in("Soweto", 1, 9, 13), needs, team })
+  tour.add_hearing(Hearing { ..hearing_in("Soweto", 1, "9-13"), needs, team })
   tab = open_tour(tour, "/sheets")
   tab.set_printing(true)
 
@@ -140,7 +140,7 @@ test "the sheets give everyone each job that they're counted for, and no other, 
   }
 
   needs: List<Language> = Language.all[1..languages]
-  tour.add_hearing(Hearing { ..hearing_in("Soweto", 1, 9, 13), needs, relays: 2, team })
+  tour.add_hearing(Hearing { ..hearing_in("Soweto", 1, "9-13"), needs, relays: 2, team })
   counted = review_all(tour)[0].coverage.routings().flat_map(routing => {
     routing.posts.map(
       it => "{it.person.name}, {routing.floor.short}, {it.from.short}, {it.to.short}"

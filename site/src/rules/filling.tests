@@ -1,7 +1,9 @@
 import ../example
 import ./hearing { Hearing }
 import ./language { Language }
-import ./samples { days, directions, give_to, hearing_in, send_away, tour_with }
+import ./samples {
+  days, directions, give_to, hearing_in, send_away, time_shortcut_by_durban, tour_of,
+}
 
 // Who'd be added to each hearing, in the tour's order.
 fn added(tour: Tour, unticked: [Int] = []) -> List<Text> {
@@ -18,31 +20,31 @@ test "the example gets five bookings, and then no more" {
 }
 
 test "an empty tour, or an empty roster, gets nobody" {
-  expect added(tour_with(["Anna"], [])) == []
-    and added(tour_with([], [hearing_in("Durban", 1)])) == [""]
+  expect added(tour_of([], free: ["Anna"])) == []
+    and added(tour_of([hearing_in("Durban", 1)])) == [""]
 }
 
 test "every notice comes before any relief, and the first hearing wins a tie unless it's unticked" {
   hearings = [hearing_in("Durban", 1), hearing_in("Cape Town", 1)]
-  expect added(tour_with(["Anna", "Ben", "Cleo"], hearings)) == ["Anna Cleo", "Ben"]
-  tour = tour_with(["Anna"], hearings)
+  expect added(tour_of(hearings, free: ["Anna", "Ben", "Cleo"])) == ["Anna Cleo", "Ben"]
+  tour = tour_of(hearings, free: ["Anna"])
   expect added(tour) == ["Anna", ""]
     and added(tour, unticked: [tour.hearings[0].id]) == ["", "Anna"]
 
   // The tour goes by date, whatever order its hearings were added in.
-  expect added(tour_with(["Anna"], [hearing_in("Upington", 9), hearing_in("Mthatha", 8)]))
+  expect added(tour_of([hearing_in("Upington", 9), hearing_in("Mthatha", 8)], free: ["Anna"]))
     == ["Anna", ""]
 }
 
 test "nobody is booked who'd then miss a later hearing" {
-  var tour = tour_with(["Anna"], [hearing_in("Mthatha", 8), hearing_in("Upington", 9)])
+  var tour = tour_of([hearing_in("Mthatha", 8), hearing_in("Upington", 9)], free: ["Anna"])
   give_to(edit tour, "Upington", ["Anna"])
   expect added(tour) == ["", ""]
 }
 
 test "someone who's kept away is made up for, and nobody is booked across their own days away" {
   var tour =
-    tour_with(["Anna", "Ben", "Cleo"], [hearing_in("Cape Town", 1), hearing_in("Polokwane", 3)])
+    tour_of([hearing_in("Cape Town", 1), hearing_in("Polokwane", 3)], free: ["Anna", "Ben", "Cleo"])
   send_away(edit tour, "Anna", [days(2, 2)])
   expect added(tour) == ["Ben Cleo", "Ben Cleo"]
   for town in ["Cape Town", "Polokwane"] { give_to(edit tour, town, ["Anna", "Ben"]) }
@@ -52,29 +54,29 @@ test "someone who's kept away is made up for, and nobody is booked across their 
 }
 
 test "of people who tie, it prefers those with another booking, though their trip is untimed" {
-  var tour =
-    tour_with(["Anna", "Ben", "Cleo", "Dumi"], [hearing_in("Elim", 1), hearing_in("Polokwane", 3)])
+  people = ["Anna", "Ben", "Cleo", "Dumi"]
+  var tour = tour_of([hearing_in("Elim", 1), hearing_in("Polokwane", 3)], free: people)
   give_to(edit tour, "Polokwane", ["Cleo", "Dumi"])
   expect added(tour) == ["Cleo Dumi", ""]
 }
 
 test "then it goes by name, whatever the capitals and accents" {
-  expect added(tour_with(["Zodwa", "Émile", "Farah", "anna"], [hearing_in("Durban", 1)]))
+  expect added(tour_of([hearing_in("Durban", 1)], free: ["Zodwa", "Émile", "Farah", "anna"]))
     == ["Émile anna"]
 }
 
 test "one person who does a whole job goes before two who'd each do half" {
-  var tour =
-    tour_with(["Anna english>zulu", "Ben zulu>english", "Cleo", "Dumi"], [hearing_in("Durban", 1)])
+  people = ["Anna english>zulu", "Ben zulu>english", "Cleo", "Dumi"]
+  var tour = tour_of([hearing_in("Durban", 1)], free: people)
   give_to(edit tour, "Durban", ["Dumi"])
   expect added(tour) == ["Cleo"]
 }
 
 test "the halves of a relay are booked together, if relays are allowed" {
   people = ["Anna english=sepedi", "Ben sepedi=venda", "Cleo"]
-  proposal = propose(tour_with(people, [hearing_in("Thohoyandou", 1, needs: [:venda])]))
+  proposal = propose(tour_of([hearing_in("Thohoyandou", 1, needs: [:venda])], free: people))
   expect proposal.after.hearings[0].team == [1, 2] and proposal.outcomes()[0].gained == [:venda]
-  expect added(tour_with(people, [hearing_in("Thohoyandou", 1, needs: [:venda], relays: 0)]))
+  expect added(tour_of([hearing_in("Thohoyandou", 1, needs: [:venda], relays: 0)], free: people))
     == [""]
 }
 
@@ -83,7 +85,7 @@ test "so are six who each work one step of a long relay, in one direction" {
     "A english>zulu", "B zulu>swati", "C swati>tsonga", "D tsonga>venda", "E venda>sepedi",
     "F sepedi>english", "G english>sign",
   ]
-  expect added(tour_with(people, [hearing_in("Giyani", 1, needs: [:tsonga], relays: 2)]))
+  expect added(tour_of([hearing_in("Giyani", 1, needs: [:tsonga], relays: 2)], free: people))
     == ["A B C D E F"]
 }
 
@@ -97,14 +99,14 @@ test "so are those who together open a path, shorten a relay or give relief" {
     ),
     (["A english=venda"], ["X english=sepedi", "Y english=sepedi", "Z sepedi=venda"], 1),
   )
-  var tour = tour_with(booked + free, [hearing_in("Giyani", 1, needs: [:venda], relays: relays)])
-  give_to(edit tour, "Giyani", booked.map(it => it[..1]))
+  tour =
+    tour_of([hearing_in("Giyani", 1, needs: [:venda], relays: relays)], booked: booked, free: free)
   expect added(tour) == [free.map(it => it[..1]).join(" ")]
 }
 
 test "someone who'd take a language off the notice is only booked with someone who puts it back" {
   hearing = hearing_in("Thohoyandou", 1, needs: [:venda, :zulu])
-  var tour = tour_with(["Anna english=zulu sepedi=venda", "Ben english=sepedi"], [hearing])
+  var tour = tour_of([hearing], free: ["Anna english=zulu sepedi=venda", "Ben english=sepedi"])
 
   // Until Anna is booked there's nothing to take off, and the more pressing language wins.
   expect propose(tour).outcomes()[0].gained == [:venda]
@@ -124,7 +126,7 @@ test "a relay that would take a language off the notice doesn't hide one that wo
     "Dumi english=afrikaans",
     "Eve afrikaans=sign",
   ]
-  var tour = tour_with(people, [hearing_in("Thohoyandou", 1, needs: [:venda, :sign, :zulu])])
+  var tour = tour_of([hearing_in("Thohoyandou", 1, needs: [:venda, :sign, :zulu])], free: people)
   give_to(edit tour, "Thohoyandou", ["Anna"])
 
   // Cleo is still of use, for the paths between SASL and Tshivenda.
@@ -136,18 +138,18 @@ fn at_once(first: Language, second: Language) -> List<Hearing> {
 }
 
 test "someone who could put a language on a notice isn't spent on a job that another could do" {
-  tour = tour_with(["Anna english=zulu english=sign", "Ben"], at_once(:zulu, :sign))
+  tour = tour_of(at_once(:zulu, :sign), free: ["Anna english=zulu english=sign", "Ben"])
   expect added(tour) == ["Ben", "Anna"]
 }
 
 test "nor on one that a relay could do, or someone who'd otherwise be relief" {
   anna = "Anna english=zulu english=sign"
-  expect added(tour_with([anna, "Ben english=xhosa", "Cleo xhosa=zulu"], at_once(:zulu, :sign)))
+  expect added(tour_of(at_once(:zulu, :sign), free: [anna, "Ben english=xhosa", "Cleo xhosa=zulu"]))
     == ["Ben Cleo", "Anna"]
 
   people = [anna, "Ben english=zulu english=xhosa", "Cleo english=xhosa"]
   hearings = at_once(:zulu, :xhosa) + [hearing_in("Musina", 1, needs: [:sign])]
-  expect added(tour_with(people, hearings)) == ["Ben", "Cleo", "Anna"]
+  expect added(tour_of(hearings, free: people)) == ["Ben", "Cleo", "Anna"]
 }
 
 test "nor are both halves of a relay" {
@@ -161,16 +163,16 @@ test "nor are both halves of a relay" {
     hearing_in("Durban", 1, needs: [:zulu, :xhosa]),
     hearing_in("Musina", 1, needs: [:venda]),
   ]
-  expect added(tour_with(people, hearings)) == ["Cleo Dumi", "Anna Ben"]
+  expect added(tour_of(hearings, free: people)) == ["Cleo Dumi", "Anna Ben"]
 }
 
 test "someone who could be relief at either hearing goes to the first, unless another can" {
   people = ["Anna english=zulu english=sign", "Ben", "Dumi english=sign"]
-  var tour = tour_with(people, at_once(:sign, :zulu))
+  var tour = tour_of(at_once(:sign, :zulu), free: people)
   give_to(edit tour, "Durban", ["Dumi"])
   expect added(tour) == ["Anna", "Ben"]
 
-  tour = tour_with(people + ["Cleo"], at_once(:zulu, :sign))
+  tour = tour_of(at_once(:zulu, :sign), free: people + ["Cleo"])
   give_to(edit tour, "Cape Town", ["Dumi"])
   expect added(tour) == ["Ben Cleo", "Anna"]
 }
@@ -178,7 +180,7 @@ test "someone who could be relief at either hearing goes to the first, unless an
 test "a booking in the same proposal counts as another booking" {
   people = ["Anna", "Ben", "Zodwa english=zulu english=sign"]
   hearings = [hearing_in("Durban", 1), hearing_in("Durban", 2, needs: [:sign])]
-  expect added(tour_with(people, hearings)) == ["Anna Zodwa", "Zodwa"]
+  expect added(tour_of(hearings, free: people)) == ["Anna Zodwa", "Zodwa"]
 }
 
 test "nobody is booked where they aren't needed, just to get them somewhere else" {
@@ -192,14 +194,9 @@ test "nobody is booked where they aren't needed, just to get them somewhere else
     hearing_in("Durban", 2),
     hearing_in("Paarl", 3, needs: [:sign]),
   ]
-  var tour = tour_with(people, hearings)
+  var tour = tour_of(hearings, free: people)
   give_to(edit tour, "Musina", ["Anna"])
-  for (from, to, hours) in [
-    ("Musina", "Paarl", 30), ("Musina", "Durban", 2), ("Durban", "Paarl", 2),
-  ] {
-    tour.set_trip(from, to, hours * 60)
-  }
-
+  time_shortcut_by_durban(edit tour)
   expect added(tour) == ["", "Anna Ben", "Anna"]
   give_to(edit tour, "Durban", ["Ben", "Cleo"])
   expect added(tour) == ["", "", ""]
@@ -212,14 +209,9 @@ test "someone who could win a language by way of a hearing that needs them is no
     hearing_in("Pietermaritzburg", 3),
     hearing_in("Paarl", 3, needs: [:sign]),
   ]
-  var tour = tour_with(["Anna english=zulu english=sign", "Ben"], hearings)
+  var tour = tour_of(hearings, free: ["Anna english=zulu english=sign", "Ben"])
   give_to(edit tour, "Musina", ["Anna"])
   for town in ["Durban", "Pietermaritzburg"] { give_to(edit tour, town, ["Ben"]) }
-  for (from, to, hours) in [
-    ("Musina", "Paarl", 30), ("Musina", "Durban", 2), ("Durban", "Paarl", 2),
-  ] {
-    tour.set_trip(from, to, hours * 60)
-  }
-
+  time_shortcut_by_durban(edit tour)
   expect added(tour) == ["", "Anna", "", "Anna"]
 }

@@ -4,7 +4,7 @@ import random
 import ./coverage { cover }
 import ./model
 import ./routing { Relays }
-import ./samples { directions, give_to, hearing_in, zulu_tour }
+import ./samples { give_to, hearing_in, usual_tour }
 
 // The fewest interpreters in a row who join two languages, if nobody had anything else to do.
 fn fewest_steps(team: [Interpreter], from: Language, to: Language) -> Int? {
@@ -107,23 +107,15 @@ test "each person is flagged for just the jobs that they do alone, or for having
 }
 
 test "a trip of unknown length is flagged once a hearing, and only for someone who makes it" {
-  var tour = Tour("Test")
-  pair = ["Thandi", "Sipho"].map(name => tour.add_interpreter(name, directions("english=zulu")))
-  for (town, day, team) in [
-    ("Elim", 1, pair),
-    ("Hamburg", 2, []),
-    ("Giyani", 3, pair),
-    ("Musina", 4, pair),
-  ] {
-    tour.add_hearing(Hearing { ..hearing_in(town, day, "9-13"), team })
-  }
-
+  stops = [("Elim", 1), ("Hamburg", 2), ("Giyani", 3), ("Musina", 4)]
+  var tour = usual_tour(stops.map(((town, day)) => hearing_in(town, day, "9-13")))
+  give_to(edit tour, "Hamburg", [])
   expect tour.hearings.map(hearing => about_travel(tour, hearing))
     == [[], [], [:unchecked_trip("Elim")], [:unchecked_earlier_trip("Elim", "Giyani")]]
 }
 
 test "it's flagged once however the town that it leaves is spelt" {
-  var tour = zulu_tour([
+  var tour = usual_tour([
     hearing_in("De Hoek", 1, "9-12"),
     hearing_in("de\u{a0}hoek", 1, "13-15"),
     hearing_in("Giyani", 3, "9-12"),
@@ -140,7 +132,7 @@ fn earlier_trips(tour: Tour, hearing: Hearing) -> List<Text> {
 }
 
 test "an untimed trip to a hearing that's missed passes nothing on" {
-  tour = zulu_tour([
+  tour = usual_tour([
     hearing_in("Giyani", 1, "9-12"),
     hearing_in("Elim", 1, "13-15"),
     hearing_in("Musina", 3, "9-12"),
@@ -151,7 +143,7 @@ test "an untimed trip to a hearing that's missed passes nothing on" {
 
 test "of two untimed trips to one hearing, the one that leaves first is named" {
   (ends, named) = each((11, "Musina to Elim"), (12, "Giyani to Elim"), (13, "Giyani to Elim"))
-  var tour = zulu_tour([
+  var tour = usual_tour([
     hearing_in("Elim", 3, "9-12"),
     hearing_in("Elim", 2, "9-12"),
     hearing_in("Musina", 1, "10-{ends}"),
@@ -187,7 +179,7 @@ fn earlier_trips_due(tour: Tour, stops: [Hearing], here: Int) -> List<Text> {
 test "each hearing warns of just the earlier trip that it's due, however the teams crisscross" (
   seed: u64,
 ) {
-  var rng = random.new(seed), tour = zulu_tour([])
+  var rng = random.new(seed), tour = usual_tour([])
   places = ["Giyani", "Musina", "Polokwane", "Cape Town", "Elim", "Hamburg"]
   for _ in 0..8 {
     starts = 8 + 2 * rng.below(4)

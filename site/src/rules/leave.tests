@@ -1,6 +1,6 @@
 import json
 import ./review { Review, review_all }
-import ./samples { days, give_to, hearing_in, send_away, zulu_tour }
+import ./samples { days, give_to, hearing_in, send_away, usual_tour }
 import ./staffing
 import ./tour { Tour }
 import ./travel
@@ -15,7 +15,7 @@ fn worst(found: Review) -> Text {
 }
 
 test "a booking on a day away isn't counted, and doesn't keep someone from another" {
-  var tour = zulu_tour([hearing_in("Mthatha", 8), hearing_in("Upington", 9)])
+  var tour = usual_tour([hearing_in("Mthatha", 8), hearing_in("Upington", 9)])
   send_away(edit tour, "Anna", [days(each(5, 8), 8)])
   expect counted(tour) == ["Ben", "Anna"]
   expect worst(review_all(tour)[0])
@@ -26,7 +26,7 @@ test "a booking on a day away isn't counted, and doesn't keep someone from anoth
 }
 
 test "a day away isn't travelling time, for that person alone" {
-  var tour = zulu_tour([hearing_in("Cape Town", 1), hearing_in("Polokwane", 3)])
+  var tour = usual_tour([hearing_in("Cape Town", 1), hearing_in("Polokwane", 3)])
   expect review_all(tour).all(it => it.status() == :ready)
   send_away(edit tour, "Anna", [days(2, 2)])
   expect counted(tour) == ["Anna Ben", "Ben"]
@@ -43,7 +43,7 @@ test "a day away isn't travelling time, for that person alone" {
 }
 
 test "days away can leave no time for an untimed trip, but cost nothing within a town" {
-  var tour = zulu_tour([
+  var tour = usual_tour([
     hearing_in("Elim", 1, "18-21"),
     hearing_in("Elim", 4, "6-21"),
     hearing_in("Giyani", 7, "6-9"),
@@ -55,7 +55,7 @@ test "days away can leave no time for an untimed trip, but cost nothing within a
 }
 
 test "an untimed stop doesn't hide a trip that days away rule out" {
-  var tour = zulu_tour([
+  var tour = usual_tour([
     hearing_in("Cape Town", 1, "9-11"),
     hearing_in("Elim", 1, "14-15"),
     hearing_in("Polokwane", 3),
@@ -65,7 +65,7 @@ test "an untimed stop doesn't hide a trip that days away rule out" {
 }
 
 test "someone who's away makes no trip to the hearing, so none is asked about" {
-  var tour = zulu_tour([hearing_in("Elim", 1), hearing_in("Giyani", 3)])
+  var tour = usual_tour([hearing_in("Elim", 1), hearing_in("Giyani", 3)])
   give_to(edit tour, "Elim", ["Anna"])
   expect staffing.origins_of(tour, tour.hearings[1]) == [tour.hearings[0]]
   send_away(edit tour, "Anna", [days(3, 3)])
@@ -91,7 +91,7 @@ test "periods in any order, and overlapping, take just their own days from a tri
 }
 
 test "an older tour opens with nobody away, and one with a backward period is refused" {
-  var tour = zulu_tour([])
+  var tour = usual_tour([])
   older = json.encode(tour).replace(`,"away":[]`, "")
   expect not older.contains("away") and json.try_decode<Tour>(older) == tour
 

@@ -1,4 +1,4 @@
-import ./samples { days, give_to, hearing_in, send_away, tour_with }
+import ./samples { days, give_to, hearing_in, send_away, time_shortcut_by_durban, tour_of }
 
 fn proposing(tour: Tour, town: Str, names: [Str]) -> Proposal? {
   hearing = tour.hearings.first_where(it => it.town == town) else panic("it's on the tour")
@@ -8,7 +8,7 @@ fn proposing(tour: Tour, town: Str, names: [Str]) -> Proposal? {
 
 test "a booking can't be proposed if it wouldn't be counted, or would cost another" {
   var tour =
-    tour_with(["Anna", "Ben", "Cleo"], [hearing_in("Mthatha", 8), hearing_in("Upington", 9)])
+    tour_of([hearing_in("Mthatha", 8), hearing_in("Upington", 9)], free: ["Anna", "Ben", "Cleo"])
   give_to(edit tour, "Upington", ["Anna", "Ben"])
   expect proposing(tour, "Mthatha", ["Anna"]) is none
   expect proposing(tour, "Mthatha", ["Cleo"]) is not none
@@ -17,19 +17,19 @@ test "a booking can't be proposed if it wouldn't be counted, or would cost anoth
 }
 
 test "nor if it would have someone counted where they weren't" {
-  var tour =
-    tour_with(["Anna"], [hearing_in("Musina", 1), hearing_in("Durban", 2), hearing_in("Paarl", 3)])
+  var tour = tour_of(
+    [hearing_in("Musina", 1), hearing_in("Durban", 2), hearing_in("Paarl", 3)],
+    free: ["Anna"],
+  )
   give_to(edit tour, "Musina", ["Anna"])
   give_to(edit tour, "Paarl", ["Anna"])
-  tour.set_trip("Musina", "Paarl", 30 * 60)
-  tour.set_trip("Musina", "Durban", 120)
-  tour.set_trip("Durban", "Paarl", 120)
+  time_shortcut_by_durban(edit tour)
   expect proposing(tour, "Durban", ["Anna"]) is none
 }
 
 test "nor if it would take a language off the notice" {
   people = ["Anna english=zulu sepedi=venda", "Ben english=sepedi", "Cleo"]
-  var tour = tour_with(people, [hearing_in("Thohoyandou", 1, needs: [:venda, :zulu])])
+  var tour = tour_of([hearing_in("Thohoyandou", 1, needs: [:venda, :zulu])], free: people)
   give_to(edit tour, "Thohoyandou", ["Anna"])
   expect proposing(tour, "Thohoyandou", ["Ben"]) is none
 
@@ -39,7 +39,7 @@ test "nor if it would take a language off the notice" {
 }
 
 test "a proposal is booked on the tour that it was made for, and on no other" {
-  var tour = tour_with(["Anna", "Ben"], [hearing_in("Durban", 1)])
+  var tour = tour_of([hearing_in("Durban", 1)], free: ["Anna", "Ben"])
   proposal = proposing(tour, "Durban", ["Anna"]) else panic("it costs nothing")
   expect proposal.book(edit tour) and tour.hearings[0].team == [1]
   tour.assign(2, 3)
@@ -47,7 +47,7 @@ test "a proposal is booked on the tour that it was made for, and on no other" {
 }
 
 test "the roster carries a language by anyone on it, within that hearing's relays" {
-  var tour = tour_with(["Anna english=sepedi", "Ben sepedi=venda", "Cleo english>sign"], [])
+  var tour = tour_of([], free: ["Anna english=sepedi", "Ben sepedi=venda", "Cleo english>sign"])
   send_away(edit tour, "Anna", [days(1, 1)])
   hearing = hearing_in("Thohoyandou", 1, needs: [:sepedi, :venda, :sign])
   expect roster_can_carry(tour, hearing, :venda) and not roster_can_carry(tour, hearing, :sign)

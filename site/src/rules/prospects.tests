@@ -1,19 +1,9 @@
-import ./samples { directions, hearing_in, team_of }
-
-// The first `booked` people are on the hearing's team.
-fn prospects_among(skills: [Str], booked: Int, needs: [Language]) -> List<Prospect> {
-  var tour = Tour("Test"), team = List<Int>()
-  for person in team_of(skills) {
-    team.push(tour.add_interpreter(person.name, person.directions))
-  }
-
-  tour.add_hearing(Hearing { ..hearing_in("Giyani", 1, "9-13"), needs, team: team[..booked] })
-  prospects(tour, tour.hearings[0])
-}
+import ./samples { hearing_in, tour_of }
 
 test "a new language ranks above more paths, which rank above relief" {
-  skills = ["english=zulu", "english=venda", "english=zulu", "english>sign", "english=sign"]
-  found = prospects_among(skills, 1, [:zulu, :sign])
+  free = ["B english=venda", "C english=zulu", "D english>sign", "E english=sign"]
+  tour = tour_of([hearing_in("Giyani", 1, needs: [:zulu, :sign])], booked: ["A"], free: free)
+  found = prospects(tour, tour.hearings[0])
   expect found.map(it => it.person.name) == ["E", "D", "C", "B"]
   expect found[0].gains == [:sign] and found[0].more_paths == 4
   expect found[1].gains == [] and found[1].more_paths == 2
@@ -21,16 +11,16 @@ test "a new language ranks above more paths, which rank above relief" {
 }
 
 test "a booking that would take another language's interpreter says so" {
-  found = prospects_among(["english>xhosa english=zulu", "xhosa>english"], 1, [:xhosa, :zulu])
+  giyani = hearing_in("Giyani", 1, needs: [:xhosa, :zulu])
+  tour = tour_of([giyani], booked: ["A english>xhosa english=zulu"], free: ["B xhosa>english"])
+  found = prospects(tour, tour.hearings[0])
   expect found[0].gains == [:xhosa] and found[0].displaces == [:zulu]
 }
 
 test "someone who'd be missed elsewhere ranks below someone who wouldn't, though they'd mend more" {
-  var tour = Tour("Test")
-  wanted = tour.add_interpreter("Thandi", directions("english=zulu"))
-  tour.add_interpreter("Sipho", directions("english>zulu"))
-  tour.add_hearing(hearing_in("Giyani", 1, "9-13"))
-  tour.add_hearing(Hearing { ..hearing_in("Giyani", 1, "12-15"), team: [wanted] })
+  hearings = [hearing_in("Giyani", 1, "9-13"), hearing_in("Giyani", 1, "12-15")]
+  var tour = tour_of(hearings, free: ["Thandi", "Sipho english>zulu"])
+  tour.assign(tour.interpreters[0].id, tour.hearings[1].id)
 
   found = prospects(tour, tour.hearings[0])
   expect found.map(it => it.person.name) == ["Sipho", "Thandi"]

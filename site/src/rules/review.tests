@@ -1,5 +1,5 @@
 import ./routing { Relays }
-import ./samples { directions, hearing_in, review_of, unusual_tour }
+import ./samples { directions, hearing_in, review_of, tour_of, unusual_tour }
 import ./wording
 
 fn headlines(found: Review) -> List<Text> { found.findings.map(wording.headline) }
@@ -84,18 +84,13 @@ test "a hearing has a problem just when some path isn't carried" (
 type Few = english | zulu | sign | swati
 
 test "travel that can't be done, or can't be checked, is explained" {
-  var tour = Tour("Test")
-  team = [tour.add_interpreter("Thandi", directions("english=zulu"))]
-  for hearing in [
+  hearings = [
     hearing_in("Pretoria", 1, "9-13"),
     hearing_in("Pretoria", 1, "12-14"),
     hearing_in("Polokwane", 1, "16-18"),
     hearing_in("Elim", 2, "9-13"),
-  ] {
-    tour.add_hearing(Hearing { ..hearing, needs: [:zulu], team })
-  }
-
-  reviews = review_all(tour)
+  ]
+  reviews = review_all(tour_of(hearings, booked: ["Thandi"]))
   expect wording.explanation(reviews[1].findings[0])
     == "They're in Pretoria until 13:00, so they aren't counted."
   expect wording.explanation(reviews[2].findings[0])

@@ -66,53 +66,46 @@ fn clock(text: Str) -> time.TimeOfDay {
 
 fn number(text: Str) -> Int { text.to_int() else panic("that isn't a number") }
 
+// Those who are `booked` are on every team, and those who are `free` are on none. Each is written
+// as "Ben sepedi=venda", or as just a name if they work English ⇄ isiZulu.
+pub fn tour_of(hearings: [Hearing], booked: [Str] = [], free: [Str] = []) -> Tour {
+  var tour = Tour("Test"), ids = List<Int>()
+  for person in booked + free {
+    (name, skills) = person.cut(' ')
+    ids.push(tour.add_interpreter(name, directions(skills else "english=zulu")))
+  }
+
+  for hearing in hearings {
+    tour.add_hearing(Hearing { ..hearing, team: ids[..booked.size] })
+  }
+
+  tour
+}
+
+// The roster that most tests want.
+pub fn usual_tour(hearings: [Hearing]) -> Tour {
+  tour_of(hearings, booked: ["Anna", "Ben"], free: ["Cleo", "Dumi"])
+}
+
+// A hearing whose team has an interpreter for each text of directions, named as in `team_of`.
+pub fn review_of(skills: [Str], needs: [Language], relays: Relays = 1) -> Review {
+  people = team_of(skills).map(person => "{person.name} {skills[person.id]}")
+  tour = tour_of(
+    [hearing_in("Giyani", 1, needs: needs, relays: relays)],
+    booked: people.map(it => it[..]),
+  )
+  review(tour, tour.hearings[0])
+}
+
 // Two hearings, in which nothing is left at its default. Thandi takes 3 h 5 min between them.
 pub fn unusual_tour() -> Tour {
   var tour = Tour("Unusual")
   team = [tour.add_interpreter("Thandi", directions("zulu=xhosa"), away: [days(20, 22)])]
-  first = Hearing {
-    ..hearing_in("Ulundi", 1, "8:45-12:05", venue: "Old Library"),
-    chair: :zulu,
-    needs: [:sign, :xhosa, :english],
-    relays: 2,
-    team,
-  }
-
-  tour.add_hearing(first)
-  tour.add_hearing(Hearing {
-    ..hearing_in("Elim", 2, "14-16"),
-    chair: :xhosa,
-    needs: [:zulu],
-    relays: 0,
-    team,
-  })
-
+  needs: List<Language> = [:sign, :xhosa, :english]
+  ulundi = hearing_in("Ulundi", 1, "8:45-12:05", venue: "Old Library", needs: needs, relays: 2)
+  tour.add_hearing(Hearing { ..ulundi, chair: :zulu, team })
+  tour.add_hearing(Hearing { ..hearing_in("Elim", 2, "14-16", relays: 0), chair: :xhosa, team })
   tour.set_trip("Ulundi", "Elim", 185)
-  tour
-}
-
-// A hearing that's chaired in English, with all of these people on its team.
-pub fn review_of(skills: [Str], needs: [Language], relays: Relays = 1) -> Review {
-  var tour = Tour("Test"), team = List<Int>()
-  for person in team_of(skills) {
-    team.push(tour.add_interpreter(person.name, person.directions))
-  }
-
-  tour.add_hearing(Hearing { ..hearing_in("Giyani", 1, "9-13"), needs, relays, team })
-  review(tour, tour.hearings[0])
-}
-
-// Each of these needs isiZulu, which everyone works. Anna and Ben are booked for them all, and Cleo
-// and Dumi for none.
-pub fn zulu_tour(hearings: [Hearing]) -> Tour {
-  var tour = Tour("Test")
-  people = ["Anna", "Ben", "Cleo", "Dumi"].map(
-    name => tour.add_interpreter(name, directions("english=zulu"))
-  )
-  for hearing in hearings {
-    tour.add_hearing(Hearing { ..hearing, needs: [:zulu], team: people[..2] })
-  }
-
   tour
 }
 
@@ -133,17 +126,11 @@ pub fn send_away(edit tour: Tour, name: Str, away: [Period]) {
   expect tour.revise_interpreter(person, Interpreter { ..person, away })
 }
 
-// Each person is a name and their directions, as in "Ben sepedi=venda", or just a name for someone
-// who works English ⇄ isiZulu. Nobody is booked.
-pub fn tour_with(people: [Str], hearings: [Hearing]) -> Tour {
-  var tour = Tour("Test")
-  for person in people {
-    (name, skills) = person.cut(' ')
-    tour.add_interpreter(name, directions(skills else "english=zulu"))
-  }
-
-  for hearing in hearings { tour.add_hearing(hearing) }
-  tour
+// Musina to Paarl is too far to go in two days, unless it's by way of Durban.
+pub fn time_shortcut_by_durban(edit tour: Tour) {
+  tour.set_trip("Musina", "Paarl", 30 * 60)
+  tour.set_trip("Musina", "Durban", 2 * 60)
+  tour.set_trip("Durban", "Paarl", 2 * 60)
 }
 
 // Twenty empty hearings of four languages each, spread over that many days, and 60 interpreters who

@@ -1,31 +1,24 @@
 import json
 import ./language { Language }
-import ./samples { directions, hearing_in }
-
-// Thandi, who works both ways between English and isiZulu, is booked for each of these.
-fn tour_of(hearings: [Hearing]) -> Tour {
-  var tour = Tour("Test")
-  thandi = tour.add_interpreter("Thandi", directions("english=zulu"))
-  for hearing in hearings {
-    tour.add_hearing(Hearing { ..hearing, needs: [:zulu], team: [thandi] })
-  }
-
-  tour
-}
+import ./samples { directions, hearing_in, tour_of }
 
 fn advertised(tour: Tour) -> List<List<Language>> {
   tour.hearings.map(hearing => coverage_at(tour, hearing).advertised())
 }
 
 test "a language isn't advertised on the strength of someone who's in another hall" {
-  var tour = tour_of([hearing_in("Durban", 1, "9-13"), hearing_in("Durban", 1, "12-15")])
+  var tour =
+    tour_of([hearing_in("Durban", 1, "9-13"), hearing_in("Durban", 1, "12-15")], booked: ["Thandi"])
   expect advertised(tour) == [[:english, :zulu], [:english]]
   tour.unassign(1, tour.hearings[0].id)
   expect advertised(tour) == [[:english], [:english, :zulu]]
 }
 
 test "a flight lets someone be counted where a drive didn't" {
-  var tour = tour_of([hearing_in("Durban", 1, "9-13"), hearing_in("Cape Town", 2, "9-15")])
+  var tour = tour_of(
+    [hearing_in("Durban", 1, "9-13"), hearing_in("Cape Town", 2, "9-15")],
+    booked: ["Thandi"],
+  )
   expect advertised(tour) == [[:english, :zulu], [:english]]
   tour.set_trip("Cape Town", "Durban", 240)
   expect advertised(tour) == [[:english, :zulu], [:english, :zulu]]
@@ -35,8 +28,10 @@ test "a flight lets someone be counted where a drive didn't" {
 
 test "a stop that isn't on the map doesn't get someone from Musina to Cape Town overnight" {
   (musina, cape_town) = (hearing_in("Musina", 1, "9-12"), hearing_in("Cape Town", 2, "9-13"))
-  expect advertised(tour_of([musina, cape_town])) == [[:english, :zulu], [:english]]
-  expect advertised(tour_of([musina, hearing_in("Elim", 1, "15-18"), cape_town]))
+  expect advertised(tour_of([musina, cape_town], booked: ["Thandi"]))
+    == [[:english, :zulu], [:english]]
+  hearings = [musina, hearing_in("Elim", 1, "15-18"), cape_town]
+  expect advertised(tour_of(hearings, booked: ["Thandi"]))
     == [[:english, :zulu], [:english, :zulu], [:english]]
 }
 
@@ -49,7 +44,7 @@ test "a new time replaces the one that was entered with other capitals, and no o
 }
 
 test "assigning someone twice books them once, and removing them takes them off every team" {
-  var tour = tour_of([hearing_in("Durban", 1, "9-13")])
+  var tour = tour_of([hearing_in("Durban", 1, "9-13")], booked: ["Thandi"])
   tour.assign(1, 2)
   expect tour.hearings[0].team == [1]
   tour.remove_interpreter(1)
@@ -58,22 +53,23 @@ test "assigning someone twice books them once, and removing them takes them off 
 }
 
 test "a tour reads back as it was saved, but not if two of its hearings share an id" {
-  tour = tour_of([hearing_in("Durban", 1, "9-13"), hearing_in("Ulundi", 2, "9-13")])
+  tour =
+    tour_of([hearing_in("Durban", 1, "9-13"), hearing_in("Ulundi", 2, "9-13")], booked: ["Thandi"])
   saved = json.encode(tour)
   expect json.try_decode<Tour>(saved) == tour
   expect json.try_decode<Tour>(saved.replace(`"id":3`, `"id":2`)) is none
 }
 
 test "someone new doesn't inherit a booking that a file made for a stranger" {
-  saved =
-    json.encode(tour_of([hearing_in("Durban", 1, "9-13")])).replace(`"team":[1]`, `"team":[3]`)
+  saved = json.encode(tour_of([hearing_in("Durban", 1, "9-13")], booked: ["Thandi"]))
+    .replace(`"team":[1]`, `"team":[3]`)
   var tour = json.decode<Tour>(saved)
   expect tour.add_interpreter("Sipho", directions("english=zulu")) == 3
   expect advertised(tour) == [[:english]]
 }
 
 test "a file is refused if a hearing ends as it starts, or two people share an id" {
-  var tour = tour_of([hearing_in("Durban", 1, "9-13")])
+  var tour = tour_of([hearing_in("Durban", 1, "9-13")], booked: ["Thandi"])
   tour.add_interpreter("Sipho", directions("english>zulu"))
   saved = json.encode(tour)
   expect json.try_decode<Tour>(saved.replace("13:00", "09:01")) is not none

@@ -2,7 +2,7 @@ import random
 import ./hearing { Hearing }
 import ./notice
 import ./review { review_all }
-import ./samples { hearing_in, zulu_tour }
+import ./samples { hearing_in, usual_tour }
 import ./tour { Tour }
 
 // Unicode's white space, and its two spaces of no width.
@@ -29,7 +29,7 @@ fn outcome(tour: Tour) -> List<Text> {
 }
 
 test "the kind of space in a name never changes who's counted, the map or the notice" (seed: u64) {
-  var rng = random.new(seed), plain = zulu_tour([]), pasted = zulu_tour([])
+  var rng = random.new(seed), plain = usual_tour([]), pasted = usual_tour([])
   places = ["Cape Town", "East London", "Durban", "Bergrivier Oos", "De Hoek Wes"]
   for _ in 0..6 {
     starts = 8 + 2 * rng.below(4)

@@ -1,7 +1,7 @@
 import test_tabs { BrowserTab, css, open_tab }
 import ../example
 import ../rules/hearing { Hearing }
-import ../rules/samples { directions, give_to, hearing_in, tour_with, zulu_tour }
+import ../rules/samples { hearing_in, tour_of, usual_tour }
 import ../rules/tour { Tour }
 import ../saved_tours { open_tour }
 
@@ -46,15 +46,9 @@ test "a booking that clashes with another hearing says which" {
 }
 
 test "a booking that would cost another language its interpreter says which" {
-  var tour = Tour("Test")
-  shared = tour.add_interpreter("Ayanda", directions("english>xhosa english=zulu"))
-  tour.add_interpreter("Sipho", directions("xhosa>english"))
-  tour.add_hearing(Hearing {
-    ..hearing_in("Kokstad", 1, "9-13"),
-    needs: [:xhosa, :zulu],
-    team: [shared],
-  })
-
+  kokstad = hearing_in("Kokstad", 1, needs: [:xhosa, :zulu])
+  tour =
+    tour_of([kokstad], booked: ["Ayanda english>xhosa english=zulu"], free: ["Sipho xhosa>english"])
   badges = booking_for("Kokstad", tour).texts(css(".prospects .badge"))
   expect badges.has("Lets you advertise isiXhosa") and badges.has("Displaces isiZulu")
 }
@@ -62,7 +56,7 @@ test "a booking that would cost another language its interpreter says which" {
 test "someone who's held up in the same town is said to be at the venue, if that's another" {
   (venue, named) =
     each(("City Hall", "City Hall"), ("library", "Johannesburg"), ("", "Johannesburg"))
-  var tour = zulu_tour([hearing_in("Johannesburg", 1, "9-12", venue: venue)])
+  var tour = usual_tour([hearing_in("Johannesburg", 1, "9-12", venue: venue)])
   later = tour.add_hearing(hearing_in("Johannesburg", 1, "11-15", venue: "Library", needs: []))
   tab = open_tour(tour, "/hearings/{later}")
   tab.click("Book an interpreter")
@@ -78,11 +72,8 @@ test "someone who'd miss a hearing in the same town is said to miss the venue, i
     ("Pietermaritzburg", "Library", "15:30", "Pietermaritzburg"),
   )
 
-  var tour = Tour("Test")
-  anna = tour.add_interpreter("Anna", directions("english=zulu"))
+  var tour = tour_of([hearing_in(town, 1, "{starts}-18", venue: venue)], booked: ["Anna"])
   earlier = tour.add_hearing(hearing_in("Durban", 1, venue: "City Hall"))
-  tour.add_hearing(Hearing { ..hearing_in(town, 1, "{starts}-18", venue: venue), team: [anna] })
-
   tab = open_tour(tour, "/hearings/{earlier}")
   tab.click("Book an interpreter")
   expect tab.texts(css(".prospects .danger")) == ["Would miss {named}"]
@@ -90,9 +81,7 @@ test "someone who'd miss a hearing in the same town is said to miss the venue, i
 
 // The list for a hearing whose team is the first `booked` of these people.
 fn booking_among(people: [Str], booked: Int, hearing: Hearing) -> BrowserTab {
-  var tour = tour_with(people, [hearing])
-  give_to(edit tour, hearing.town, people[..booked].map(person => person.cut(' ').0))
-  booking_for(hearing.town, tour)
+  booking_for(hearing.town, tour_of([hearing], booked: people[..booked], free: people[booked..]))
 }
 
 fn names_and_badges(tab: BrowserTab) -> List<Text> {

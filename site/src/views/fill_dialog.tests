@@ -1,5 +1,5 @@
 import test_tabs { BrowserTab, css, open_tab }
-import ../rules/samples { give_to, hearing_in, season, tour_with }
+import ../rules/samples { give_to, hearing_in, season, tour_of }
 import ../saved_tours { open_tour, saved_tour }
 
 with test_tabs
@@ -51,7 +51,7 @@ test "cancelling changes nothing" {
 }
 
 test "unticking a hearing frees its people for another, and it's then given no reasons" {
-  tab = filling_in(tour_with(["Anna"], [hearing_in("Durban", 1), hearing_in("Cape Town", 1)]))
+  tab = filling_in(tour_of([hearing_in("Durban", 1), hearing_in("Cape Town", 1)], free: ["Anna"]))
   expect tab.texts(css(".added, .shortfall"))
     == ["Adds Anna", "Adds nobody", "Too few people are free for isiZulu"]
 
@@ -67,14 +67,16 @@ test "unticking a hearing frees its people for another, and it's then given no r
 
 test "a language that nobody could carry is told apart from one that too few are free for" {
   people = ["Anna english=sepedi", "Ben sepedi=venda", "Cleo"]
-  tab = filling_in(tour_with(people, [hearing_in("Thohoyandou", 1, needs: [:venda], relays: 0)]))
+  tab = filling_in(
+    tour_of([hearing_in("Thohoyandou", 1, needs: [:venda], relays: 0)], free: people)
+  )
   expect tab.texts(css(".added, .shortfall")) == ["Adds nobody", "The roster can't carry Tshivenda"]
   expect tab.has_text(css(".summary"), "There's nobody to book.")
 }
 
 test "nothing is booked from a proposal once another tab has changed the tour" {
-  var tour =
-    tour_with(["Anna", "Ben", "Cleo", "Dumi"], [hearing_in("Elim", 1), hearing_in("Polokwane", 3)])
+  people = ["Anna", "Ben", "Cleo", "Dumi"]
+  var tour = tour_of([hearing_in("Elim", 1), hearing_in("Polokwane", 3)], free: people)
   give_to(edit tour, "Polokwane", ["Cleo", "Dumi"])
   tab = filling_in(tour)
   expect tab.texts(css(".added")) == ["Adds Cleo and Dumi", "Adds nobody"]

@@ -1,5 +1,5 @@
 import test_tabs { BrowserTab, css, open_blank_tab, role }
-import ../rules/samples { give_to, hearing_in, zulu_tour }
+import ../rules/samples { give_to, hearing_in, usual_tour }
 import ../rules/tour { Tour }
 import ../saved_tours { open_tour }
 
@@ -8,7 +8,7 @@ with test_tabs
 const earlier_trip = "The earlier trip from Cape Town to Polokwani hasn't been checked"
 
 fn misspelt_tour() -> Tour {
-  var tour = zulu_tour([
+  var tour = usual_tour([
     hearing_in("Cape Town", 1, "9-12"),
     hearing_in("Polokwani", 1, "14-17"),
     hearing_in("Musina", 2, "10-12"),
@@ -82,7 +82,7 @@ test "another team has no warning, and a hearing with an unchecked trip of its o
 
 test "once the first of two untimed trips is timed, the warning names the second" {
   stops = [("Cape Town", 1), ("Elim", 3), ("Paarl", 5), ("Worcester", 6)]
-  tab = open_tour(zulu_tour(stops.map(((town, day)) => hearing_in(town, day))))
+  tab = open_tour(usual_tour(stops.map(((town, day)) => hearing_in(town, day))))
   expect tab.texts(css(".stop .badge")) == ["Ready", "1 warning", "1 warning", "1 warning"]
   expect tab.texts(css(".worst")) == [
     "The trip from Cape Town hasn't been checked",

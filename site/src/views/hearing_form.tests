@@ -1,7 +1,7 @@
 import json
 import random
 import test_tabs { BrowserTab, css, open_tab, role }
-import ../rules/samples { hearing_in, unusual_tour, zulu_tour }
+import ../rules/samples { hearing_in, unusual_tour, usual_tour }
 import ../saved_tours { open_file, open_tour, saved_text, saved_tour, store_text }
 
 with test_tabs
@@ -133,7 +133,7 @@ test "a hearing's chair can be changed, and what's advertised follows" {
 const middelburg_hint =
   "Another hearing is in Middelburg. If this is a different town, add its province to the name."
 
-fn touring_middelburg() -> BrowserTab { open_tour(zulu_tour([hearing_in("Middelburg", 1)])) }
+fn touring_middelburg() -> BrowserTab { open_tour(usual_tour([hearing_in("Middelburg", 1)])) }
 
 test "a town that another hearing is in gets a hint, and still saves" {
   tab = touring_middelburg()
@@ -180,7 +180,7 @@ const cape_town_notice: List<Text> = [
 ]
 
 test "a town that's pasted with a no-break space is the same town" {
-  tab = open_tour(zulu_tour([hearing_in("Cape Town", 1), hearing_in("Durban", 8)]))
+  tab = open_tour(usual_tour([hearing_in("Cape Town", 1), hearing_in("Durban", 8)]))
   tab.click(role(:button, "Add a hearing"))
   tab.paste("Town", "Cape\u{a0}Town")
   expect tab.texts(css("dialog .field > small")) == [cape_town_hint]
@@ -197,7 +197,7 @@ test "so is one that's spelt with other spaces in a file, or in a tour that's al
   town = each("Cape\u{a0}Town", "Cape  Town")
   first = each("Cape Town", town)
   text =
-    json.encode(zulu_tour([hearing_in(first, 1), hearing_in("Durban", 8), hearing_in(town, 9)]))
+    json.encode(usual_tour([hearing_in(first, 1), hearing_in("Durban", 8), hearing_in(town, 9)]))
   tab = open_tab("/")
   if each(true, false) { store_text(tab, text) } else { open_file(tab, text) }
 
@@ -213,12 +213,12 @@ test "a venue that's pasted with a no-break space is the same venue" {
     hearing_in("Durban", 1, "9-12", venue: "City Hall"),
     hearing_in("Durban", 1, "12:30-15", venue: "City\u{a0}Hall"),
   ]
-  tab = open_tour(zulu_tour(hearings))
+  tab = open_tour(usual_tour(hearings))
   expect tab.texts(css(".leg p")) == ["Same town · 2 going on"]
   expect tab.texts(css(".stop .badge")) == ["Ready", "Ready"]
 }
 
-fn touring_durban() -> BrowserTab { open_tour(zulu_tour([hearing_in("Durban", 1)])) }
+fn touring_durban() -> BrowserTab { open_tour(usual_tour([hearing_in("Durban", 1)])) }
 
 test "a language that's typed but not picked holds the form open, until it's picked" {
   tab = touring_durban()

@@ -1,5 +1,5 @@
 import test_tabs { css, open_tab, role }
-import ../rules/samples { give_to, hearing_in, zulu_tour }
+import ../rules/samples { give_to, hearing_in, usual_tour }
 import ../saved_tours { open_tour }
 
 test "a line gives its reverse only if it's ticked, and no direction is given twice" {
@@ -53,7 +53,7 @@ test "someone new can be added while booking, and is then offered" with test_tab
 
 test "days away are refused if they end before they start, and otherwise count at once"
     with test_tabs {
-  var tour = zulu_tour([hearing_in("Mthatha", 8), hearing_in("Upington", 9)])
+  var tour = usual_tour([hearing_in("Mthatha", 8), hearing_in("Upington", 9)])
   give_to(edit tour, "Upington", ["Anna"])
   tab = open_tour(tour, "/interpreters")
   tab.click("Edit Anna")

@@ -1,7 +1,7 @@
 import random
 import test_tabs { BrowserTab, css, open_tab, role }
 import ../rules/hearing { Hearing }
-import ../rules/samples { days, directions, hearing_in, send_away, zulu_tour }
+import ../rules/samples { days, give_to, hearing_in, send_away, tour_of, usual_tour }
 import ../rules/staffing
 import ../rules/tour { Tour }
 import ../rules/travel { TripMinutes }
@@ -78,13 +78,12 @@ test "a town that isn't on the map is a warning until its trip is timed" {
 }
 
 test "someone who's too far away beyond an untimed stop isn't going on, until that trip is timed" {
-  var tour = Tour("Test")
-  team = [tour.add_interpreter("Thandi", directions("english=zulu"))]
-  for (town, day, from) in [("Musina", 1, 9), ("Elim", 1, 15), ("Cape Town", 2, 9)] {
-    tour.add_hearing(Hearing { ..hearing_in(town, day, "{from}-{from + 3}"), team })
-  }
-
-  tab = open_tour(tour)
+  hearings = [
+    hearing_in("Musina", 1, "9-12"),
+    hearing_in("Elim", 1, "15-18"),
+    hearing_in("Cape Town", 2, "9-12"),
+  ]
+  tab = open_tour(tour_of(hearings, booked: ["Thandi"]))
   expect tab.texts(css(".leg.blocked p"))
     == ["Travel time unknown, with 6 h to do it in · 1 can't make it"]
 
@@ -111,12 +110,11 @@ test "a trip that's too long can be timed from the hearing that it spoils" {
 }
 
 test "a time that was entered for a trip that skips a hearing can be put right" {
-  var tour = Tour("Two teams")
-  for (name, first, second) in [("Thandi", "Durban", "Cape Town"), ("Sipho", "Giyani", "Musina")] {
-    team = [tour.add_interpreter(name, directions("english=zulu"))]
-    tour.add_hearing(Hearing { ..hearing_in(first, 1, "9-13"), team })
-    tour.add_hearing(Hearing { ..hearing_in(second, 2, "9-13"), team })
-  }
+  stops = [("Durban", 1), ("Cape Town", 2), ("Giyani", 1), ("Musina", 2)]
+  var tour =
+    tour_of(stops.map(((town, day)) => hearing_in(town, day, "9-13")), free: ["Thandi", "Sipho"])
+  for town in ["Durban", "Cape Town"] { give_to(edit tour, town, ["Thandi"]) }
+  for town in ["Giyani", "Musina"] { give_to(edit tour, town, ["Sipho"]) }
 
   tab = open_tour(tour)
   tab.click(role(:link, "Cape Town"))
@@ -139,8 +137,8 @@ fn counted_with(take tour: Tour, a: Str, b: Str, minutes: TripMinutes) -> List<L
 
 test "any time that decides who's counted can be changed, however the teams crisscross" {
   set_time_limit(120s)
-  var rng = random.new(u64(each(0..8))), tour = Tour("Random")
-  people = ["A", "B", "C"].map(name => tour.add_interpreter(name, directions("english=zulu")))
+  var rng = random.new(u64(each(0..8))), tour = tour_of([], free: ["A", "B", "C"])
+  people = tour.interpreters.map(it => it.id)
   var stops: List<Text> = ["Giyani", "Musina", "Elim", "Durban", "Polokwane", "Ulundi"]
   rng.shuffle(edit stops)
   for at, town in stops {
@@ -168,7 +166,7 @@ test "any time that decides who's counted can be changed, however the teams cris
 }
 
 fn after_city_hall(venue: Str, starts: Str) -> BrowserTab {
-  tour = zulu_tour([
+  tour = usual_tour([
     hearing_in("Johannesburg", 1, "9-12", venue: "City Hall"),
     hearing_in("Johannesburg", 1, "{starts}-15", venue: venue),
   ])
@@ -219,7 +217,7 @@ test "both hearings are ready with an hour between venues, or with no change of 
 }
 
 fn with_anna_away_on(day: Int) -> BrowserTab {
-  var tour = zulu_tour([hearing_in("Cape Town", 1), hearing_in("Polokwane", 3)])
+  var tour = usual_tour([hearing_in("Cape Town", 1), hearing_in("Polokwane", 3)])
   send_away(edit tour, "Anna", [days(day, day)])
   open_tour(tour)
 }

@@ -1,7 +1,6 @@
 import test_tabs { BrowserTab, css, open_tab, role }
 import ../rules/hearing { Hearing }
-import ../rules/samples { directions, hearing_in, unusual_tour }
-import ../rules/tour { Tour }
+import ../rules/samples { hearing_in, tour_of, unusual_tour }
 import ../saved_tours { open_tour }
 
 with test_tabs
@@ -106,14 +105,8 @@ test "each hearing is announced with its own place, time and chair" {
 
 const in_zulu = "You can take part in English or isiZulu."
 
-// Anna and Ben work English ⇄ isiZulu, and Cleo English ⇄ isiXhosa. They're booked for everything.
-fn notice_of(hearings: [Hearing]) -> BrowserTab {
-  var tour = Tour("Test")
-  team = [("Anna", "english=zulu"), ("Ben", "english=zulu"), ("Cleo", "english=xhosa")].map(
-    ((name, skills)) => tour.add_interpreter(name, directions(skills))
-  )
-  for hearing in hearings { tour.add_hearing(Hearing { ..hearing, team }) }
-  open_tour(tour, "/notice")
+fn open_notice(hearings: [Hearing]) -> BrowserTab {
+  open_tour(tour_of(hearings, booked: ["Anna", "Ben", "Cleo english=xhosa"]), "/notice")
 }
 
 fn shown_lines(tab: BrowserTab) -> List<Text> { tab.texts(css(".entry :is(h3, p)")) }
@@ -129,7 +122,7 @@ fn expect_everywhere(tab: BrowserTab, entries: [List<Text>]) {
 }
 
 test "a town's hearings have a line each, and then one sentence" {
-  tab = notice_of([
+  tab = open_notice([
     hearing_in("Durban", 1, venue: "City Hall"),
     hearing_in("Durban", 1, "17-20", venue: "Library"),
     hearing_in("Durban", 2),
@@ -147,7 +140,7 @@ test "a town's hearings have a line each, and then one sentence" {
 }
 
 test "an entry has the place and the spelling of its town's first hearing" {
-  tab = notice_of([
+  tab = open_notice([
     hearing_in("durban", 3), hearing_in("Pietermaritzburg", 2), hearing_in("Durban", 1),
   ])
   (first, second, third) = (
@@ -174,12 +167,12 @@ test "the same languages in another order, or under another chair, share the fir
     chair: :xhosa,
   })
 
-  tab = notice_of([hearing_in("Durban", 1, needs: [:zulu, :xhosa]), second])
+  tab = open_notice([hearing_in("Durban", 1, needs: [:zulu, :xhosa]), second])
   expect tab.texts(css(".offer")) == ["You can take part in English, isiZulu or isiXhosa."]
 }
 
 test "a language that only some of a town's hearings carry is offered at just those" {
-  tab = notice_of([
+  tab = open_notice([
     hearing_in("Durban", 1),
     hearing_in("Durban", 2),
     hearing_in("Durban", 3, needs: [:xhosa, :zulu]),
@@ -201,7 +194,7 @@ test "a language that only some of a town's hearings carry is offered at just th
 }
 
 test "a hearing that its team can't get to doesn't share the languages of the one before" {
-  tab = notice_of([
+  tab = open_notice([
     hearing_in("Durban", 1, venue: "City Hall"),
     hearing_in("Durban", 1, "15-18", venue: "Library"),
   ])
@@ -218,7 +211,7 @@ test "a hearing that its team can't get to doesn't share the languages of the on
 }
 
 test "a town with its province added is another town" {
-  tab = notice_of([hearing_in("Middelburg", 1), hearing_in("Middelburg, Eastern Cape", 8)])
+  tab = open_notice([hearing_in("Middelburg", 1), hearing_in("Middelburg, Eastern Cape", 8)])
   expect_everywhere(tab, [
     ["Middelburg", "Mon 1 March 2027, 10:00–15:00", in_zulu],
     ["Middelburg, Eastern Cape", "Mon 8 March 2027, 10:00–15:00", in_zulu],
@@ -226,7 +219,7 @@ test "a town with its province added is another town" {
 }
 
 test "a caution in a town with several hearings says which it's about, and opens that one" {
-  tab = notice_of([hearing_in("Durban", 1), hearing_in("Durban", 2, needs: [:zulu, :venda])])
+  tab = open_notice([hearing_in("Durban", 1), hearing_in("Durban", 2, needs: [:zulu, :venda])])
   expect tab.texts(css(".offer")) == [in_zulu]
   expect tab.texts(css(".caution > *")) == [
     "Durban, Tue 2 March 2027, 10:00–15:00",
@@ -238,7 +231,7 @@ test "a caution in a town with several hearings says which it's about, and opens
 }
 
 test "the cautions keep the tour's order, and a town with one hearing needs no date" {
-  tab = notice_of([
+  tab = open_notice([
     hearing_in("Durban", 1, needs: []),
     hearing_in("Pietermaritzburg", 2, needs: []),
     hearing_in("durban", 3, needs: []),
@@ -253,7 +246,7 @@ test "the cautions keep the tour's order, and a town with one hearing needs no d
 
 test "a town's longer lines fit a phone, and never break in the hours" {
   venues = ["Town Hall", "Civic Centre", "Community Hall", "Imbali Sports Ground"]
-  tab = notice_of(venues.map(venue => Hearing {
+  tab = open_notice(venues.map(venue => Hearing {
     ..hearing_in("Pietermaritzburg", 1, needs: []),
     venue,
   }))

@@ -3,7 +3,7 @@ import test_tabs { BrowserTab, css, open_tab }
 import ../rules/language { Language }
 import ../rules/model
 import ../rules/review { review_all }
-import ../rules/samples { directions, give_to, hearing_in, tour_with, unusual_tour }
+import ../rules/samples { directions, hearing_in, tour_of, unusual_tour }
 import ../rules/tour { Tour }
 import ../saved_tours { open_tour }
 
@@ -59,8 +59,7 @@ test "an interpreter's sheet has their own cues and trips, and none for a hearin
 
 test "a sheet sends someone to an advertised language, ahead of one that's off the notice" {
   durban = hearing_in("Durban", 1, needs: [:xhosa, :zulu, :sign])
-  var tour = tour_with(["Anna", "Ben english=sign english>xhosa"], [durban])
-  give_to(edit tour, "Durban", ["Anna", "Ben"])
+  tour = tour_of([durban], booked: ["Anna", "Ben english=sign english>xhosa"])
   tab = open_tour(tour, "/sheets")
   expect rows(tab).filter(row => row.starts_with("Ben")) == [
     "Ben, with no relief | English | The floor | SASL",

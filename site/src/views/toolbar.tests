@@ -1,6 +1,6 @@
 import json
 import test_tabs { BrowserTab, css, open_tab, role }
-import ../rules/samples { hearing_in, tour_with }
+import ../rules/samples { hearing_in, tour_of }
 import ../saved_tours { open_file, open_tour, store_text }
 
 with test_tabs
@@ -50,7 +50,7 @@ const keep_times = "Keep the travel times that were entered"
 
 // The dialog for the tour after one on which Anna and Ben flew from Cape Town to Durban.
 fn starting_after_a_flight() -> BrowserTab {
-  var last = tour_with(["Anna", "Ben"], [hearing_in("Cape Town", 1), hearing_in("Durban", 2)])
+  var last = tour_of([hearing_in("Cape Town", 1), hearing_in("Durban", 2)], free: ["Anna", "Ben"])
   last.set_trip("Cape Town", "Durban", 120)
   tab = open_tour(last)
   tab.click("File")

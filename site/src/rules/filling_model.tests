@@ -1,5 +1,5 @@
-// Holds the proposals for random tours to the ticket's words. It books people one at a time, as the
-// coordinator would, and shares nothing with the search.
+// Holds the proposals for random tours to README.md's rules for filling the teams. It books people
+// one at a time, as the coordinator would, and shares nothing with the search.
 import random
 import ./filling { propose }
 import ./hearing { Hearing, in_order }

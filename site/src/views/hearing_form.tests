@@ -2,7 +2,8 @@ import json
 import random
 import test_tabs { BrowserTab, css, open_tab, role }
 import ../rules/samples { hearing_in, unusual_tour, usual_tour }
-import ../saved_tours { open_file, open_tour, saved_text, saved_tour, store_text }
+import ../saved_tours { open_tour, saved_text, saved_tour }
+import ./notice_screen { cape_town_notice }
 
 with test_tabs
 
@@ -73,15 +74,6 @@ test "a language can be dropped while its path is being traced" {
   tab.click("Save hearing")
   expect tab.texts(css(".paths thead th")) == ["English", "isiXhosa", "Sesotho"]
   expect tab.is_visible("While English has the floor")
-}
-
-test "a removed hearing can be put back" {
-  tab = open_tab("/")
-  tab.click("Mthatha")
-  tab.click("Remove")
-  expect tab.count(css(".stop")) == 5 and tab.count(css(".withheld")) == 0
-  tab.click("Put back")
-  expect tab.count(css(".stop")) == 6
 }
 
 test "the more pressing of two languages gets the interpreter that they share" {
@@ -167,18 +159,6 @@ test "with its province, a name is another town, and the trip there is unchecked
 const cape_town_hint =
   "Another hearing is in Cape Town. If this is a different town, add its province to the name."
 
-// The 9th is too soon after Durban for its interpreters.
-const cape_town_notice: List<Text> = [
-  "Cape Town",
-  "Mon 1 March 2027, 10:00–15:00",
-  "You can take part in English or isiZulu.",
-  "Tue 9 March 2027, 10:00–15:00",
-  "You can take part in English.",
-  "Durban",
-  "Mon 8 March 2027, 10:00–15:00",
-  "You can take part in English or isiZulu.",
-]
-
 test "a town that's pasted with a no-break space is the same town" {
   tab = open_tour(usual_tour([hearing_in("Cape Town", 1), hearing_in("Durban", 8)]))
   tab.click(role(:button, "Add a hearing"))
@@ -191,31 +171,6 @@ test "a town that's pasted with a no-break space is the same town" {
 
   tab.visit("/notice")
   expect tab.texts(css(".entry :is(h3, p)")) == cape_town_notice
-}
-
-test "so is one that's spelt with other spaces in a file, or in a tour that's already saved" {
-  town = each("Cape\u{a0}Town", "Cape  Town")
-  first = each("Cape Town", town)
-  text =
-    json.encode(usual_tour([hearing_in(first, 1), hearing_in("Durban", 8), hearing_in(town, 9)]))
-  tab = open_tab("/")
-  if each(true, false) { store_text(tab, text) } else { open_file(tab, text) }
-
-  expect tab.count(css(".stop")) == 3 and not tab.has_text(css("body"), "isn't on this map")
-  tab.visit("/notice")
-  expect tab.texts(css(".entry :is(h3, p)")) == cape_town_notice
-  tab.click("Copy as text")
-  expect (tab.copied() else "").lines()[2] == "Cape Town"
-}
-
-test "a venue that's pasted with a no-break space is the same venue" {
-  hearings = [
-    hearing_in("Durban", 1, "9-12", venue: "City Hall"),
-    hearing_in("Durban", 1, "12:30-15", venue: "City\u{a0}Hall"),
-  ]
-  tab = open_tour(usual_tour(hearings))
-  expect tab.texts(css(".leg p")) == ["Same town · 2 going on"]
-  expect tab.texts(css(".stop .badge")) == ["Ready", "Ready"]
 }
 
 fn touring_durban() -> BrowserTab { open_tour(usual_tour([hearing_in("Durban", 1)])) }

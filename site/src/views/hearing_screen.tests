@@ -99,3 +99,12 @@ test "the checks are above the grid on a phone, and beside it on a wide screen" 
   expect left.y == right.y and left.x + left.width < right.x
   expect tab.bounding_box(css(".team")).x > right.x
 }
+
+test "a removed hearing can be put back" {
+  tab = open_tab("/")
+  tab.click("Mthatha")
+  tab.click("Remove")
+  expect tab.count(css(".stop")) == 5 and tab.count(css(".withheld")) == 0
+  tab.click("Put back")
+  expect tab.count(css(".stop")) == 6
+}

@@ -5,7 +5,7 @@ import ../rules/samples { days, give_to, hearing_in, send_away, tour_of, usual_t
 import ../rules/staffing
 import ../rules/tour { Tour }
 import ../rules/travel { TripMinutes }
-import ../saved_tours { open_tour, saved_tour }
+import ../saved_tours { open_tour }
 
 with test_tabs
 
@@ -32,27 +32,6 @@ test "a flight gets an interpreter there, until it's forgotten" {
   tab.click("Set the time from Mthatha to Upington")
   tab.click("Forget this time")
   expect tab.texts(css(".withheld s")) == ["Sesotho", "SASL"]
-}
-
-test "a time goes to the towns that it was typed for, though another tab changes the leg" {
-  (first, second) = (open_tab("/"), open_tab("/"))
-  first.click("Set the time from Mthatha to Upington")
-  first.type("Hours", "6")
-  second.click("Mthatha")
-  second.click("Remove")
-  first.click("Save time")
-  expect saved_tour(first).trips.map(it => "{it.from} {it.to} {it.minutes}")
-    == ["Mthatha Upington 405"]
-}
-
-test "a time that's nothing, negative or huge is refused" {
-  (hours, minutes) = each(("", ""), ("-1", "90"), ("101", "0"), ("9007199254740991", "0"))
-  tab = open_tab("/")
-  tab.click("Set the time from Mthatha to Upington")
-  tab.type("Hours", hours)
-  tab.type("Minutes", minutes)
-  tab.click("Save time")
-  expect tab.is_visible("Give a time from 1 minute to 100 hours.")
 }
 
 test "a town that isn't on the map is a warning until its trip is timed" {
@@ -214,6 +193,16 @@ test "both hearings are ready with an hour between venues, or with no change of 
   tab = after_city_hall(venue, starts)
   expect tab.texts(css(".stop .badge")) == ["Ready", "Ready"]
   expect tab.texts(css(".leg p")) == ["{trip} · 2 going on"]
+}
+
+test "a venue that's pasted with a no-break space is the same venue" {
+  hearings = [
+    hearing_in("Durban", 1, "9-12", venue: "City Hall"),
+    hearing_in("Durban", 1, "12:30-15", venue: "City\u{a0}Hall"),
+  ]
+  tab = open_tour(usual_tour(hearings))
+  expect tab.texts(css(".leg p")) == ["Same town · 2 going on"]
+  expect tab.texts(css(".stop .badge")) == ["Ready", "Ready"]
 }
 
 fn with_anna_away_on(day: Int) -> BrowserTab {

@@ -1,7 +1,8 @@
+import json
 import test_tabs { BrowserTab, css, open_tab, role }
 import ../rules/hearing { Hearing }
-import ../rules/samples { hearing_in, tour_of, unusual_tour }
-import ../saved_tours { open_tour }
+import ../rules/samples { hearing_in, tour_of, unusual_tour, usual_tour }
+import ../saved_tours { open_file, open_tour, store_text }
 
 with test_tabs
 
@@ -256,4 +257,31 @@ test "a town's longer lines fit a phone, and never break in the hours" {
   line = tab.bounding_box(css("h3")).height
   expect heights.size == 8 and heights.all(it => it <= line)
   expect not tab.overflows_horizontally(css("html"))
+}
+
+// The 9th is too soon after Durban for its interpreters.
+pub const cape_town_notice: List<Text> = [
+  "Cape Town",
+  "Mon 1 March 2027, 10:00–15:00",
+  "You can take part in English or isiZulu.",
+  "Tue 9 March 2027, 10:00–15:00",
+  "You can take part in English.",
+  "Durban",
+  "Mon 8 March 2027, 10:00–15:00",
+  "You can take part in English or isiZulu.",
+]
+
+test "a town that's spelt with other spaces, in a file or a saved tour, is the same town" {
+  town = each("Cape\u{a0}Town", "Cape  Town")
+  first = each("Cape Town", town)
+  text =
+    json.encode(usual_tour([hearing_in(first, 1), hearing_in("Durban", 8), hearing_in(town, 9)]))
+  tab = open_tab("/")
+  if each(true, false) { store_text(tab, text) } else { open_file(tab, text) }
+
+  expect tab.count(css(".stop")) == 3 and not tab.has_text(css("body"), "isn't on this map")
+  tab.visit("/notice")
+  expect tab.texts(css(".entry :is(h3, p)")) == cape_town_notice
+  tab.click("Copy as text")
+  expect (tab.copied() else "").lines()[2] == "Cape Town"
 }

@@ -1,7 +1,7 @@
 import json
 import test_tabs { BrowserTab, css, open_tab, role }
 import ../rules/samples { hearing_in, tour_of }
-import ../saved_tours { open_file, open_tour, store_text }
+import ../saved_tours { open_file, open_tour }
 
 with test_tabs
 
@@ -146,13 +146,4 @@ test "a file that repeats a language or a direction, or books a stranger, still 
   tab.click(role(:link, "Interpreters"))
   tab.type("Search the roster", "Palesa")
   expect tab.texts(css(".several .badge")) == ["Sesotho → English"]
-}
-
-test "a saved tour that can't be read isn't passed over in silence" {
-  tab = open_tab("/")
-  store_text(tab, "damaged")
-  tab.reload()
-  expect tab.is_visible(
-    "The tour that was saved in this browser can't be read, so this is the example."
-  )
 }

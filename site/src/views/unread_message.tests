@@ -144,3 +144,12 @@ test "with no room for a copy, it can still be downloaded and discarded" {
   expect tab.count(css(".unread")) == 0 and tab.stored_keys(:local) == []
   expect tab.texts(css("h1")) == ["Unsaved"] and not tab.is_disabled("Undo")
 }
+
+test "a saved tour that can't be read isn't passed over in silence" {
+  tab = open_tab("/")
+  store_text(tab, "damaged")
+  tab.reload()
+  expect tab.is_visible(
+    "The tour that was saved in this browser can't be read, so this is the example."
+  )
+}

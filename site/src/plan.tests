@@ -1,6 +1,6 @@
 import test_tabs { BrowserTab, css, open_tab }
 import ./rules/hearing { on_the_hour }
-import ./rules/samples { days, directions, march, unusual_tour }
+import ./rules/samples { days, directions, hearing_in, march, tour_of, unusual_tour }
 import ./saved_tours { open_tour, saved_tour, store_tour }
 
 with test_tabs
@@ -20,6 +20,17 @@ test "changes are undone and redone, by button or by key" {
   tab.click("Redo")
   tab.reload()
   expect tab.is_visible("Team of 4")
+}
+
+test "what a key undid, a key redoes" {
+  tab = open_tour(tour_of([hearing_in("Durban", 1)], booked: ["Anna", "Ben"]))
+  team = css(".team strong")
+  tab.click("Durban")
+  tab.click("Take Ben off the team")
+  tab.press("control+z")
+  expect tab.texts(team) == ["Anna", "Ben"] and not tab.is_disabled("Redo")
+  tab.press("control+shift+z")
+  expect tab.texts(team) == ["Anna"] and tab.is_disabled("Redo")
 }
 
 test "a toast puts back its own change, and never a later one" {

@@ -133,3 +133,12 @@ test "long relays that would be direct are shortened, and those who lose them ar
   tab = booking_among(people, 3, hearing_in("Durban", 1, needs: [:sesotho], relays: 2))
   expect names_and_badges(tab) == ["Dumi", "Shortens 2 long relays"]
 }
+
+test "an empty list says whether the roster is empty, or all on the team" {
+  durban = hearing_in("Durban", 1)
+  expect booking_for("Durban", tour_of([durban])).texts(css("dialog > .muted"))
+    == ["There are no interpreters on the roster yet."]
+
+  tab = booking_for("Durban", tour_of([durban], booked: ["Anna", "Ben"]))
+  expect tab.texts(css("dialog > .muted")) == ["Everyone on the roster is already on this team."]
+}

@@ -1,4 +1,6 @@
 import test_tabs { css, open_tab }
+import ../rules/samples { hearing_in, tour_of }
+import ../saved_tours { open_tour }
 
 with test_tabs
 
@@ -52,6 +54,21 @@ test "picking a square traces its path through the people who carry it" {
   tab.click("SASL to Sesotho: No path")
   expect tab.texts(css(".caption"))
     == ["SASL doesn't reach Sesotho. Nobody here has the directions for it."]
+}
+
+test "a direct path is said to go through one interpreter" {
+  tab = open_tour(tour_of([hearing_in("Durban", 1)], booked: ["Anna", "Ben"]))
+  tab.click("Durban")
+  tab.click("English to isiZulu: Direct")
+  expect tab.texts(css(".caption")) == ["English → isiZulu, through one interpreter."]
+}
+
+test "the diagram marks a language that's only given for a relay, before any square is picked" {
+  durban = hearing_in("Durban", 1, needs: [:venda])
+  tab = open_tour(tour_of([durban], booked: ["Anna english=sepedi", "Ben sepedi=venda"]))
+  tab.click("Durban")
+  expect tab.texts(css(".node strong")) == ["English", "Sepedi for relay", "Tshivenda"]
+  expect tab.texts(css(".caption")) == ["Pick any square above to trace its path."]
 }
 
 test "allowing fewer relays withdraws the language that needed them" {

@@ -29,6 +29,12 @@ test "the notice leaves out what can't be advertised, and says why beside it" {
   ]
 }
 
+test "with nothing left out, it says so beside the notice" {
+  tab = open_tour(tour_of([hearing_in("Durban", 1)], booked: ["Anna", "Ben"]), "/notice")
+  expect tab.texts(css("aside :is(h2, p)"))
+    == ["Before you publish", "Every language that a town needs is on the notice."]
+}
+
 test "the text that's copied says the same, without the cautions" {
   tab = open_tab("/notice")
   tab.click("Copy as text")

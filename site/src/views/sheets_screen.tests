@@ -68,6 +68,15 @@ test "a sheet sends someone to an advertised language, ahead of one that's off t
   ]
 }
 
+test "someone with no job has the hearing on their sheet, and it's still ready" {
+  tab = open_tour(tour_of([hearing_in("Durban", 1)], booked: ["Anna", "Ben", "Cleo english=venda"]))
+  expect tab.texts(css(".stop .badge")) == ["Ready"]
+  tab.visit("/sheets?by=interpreter")
+  tab.type("Sheets to show", "Cleo")
+  expect tab.texts(css(".call h3")) == ["Durban Mon 1 March 2027, 10:00–15:00"]
+  expect tab.is_visible("There's nothing to interpret.")
+}
+
 test "a link to a sheet that has gone shows them all" {
   expect open_tab("/sheets?only=999").count(css(".sheet")) == 6
 }

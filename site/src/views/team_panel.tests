@@ -1,4 +1,6 @@
 import test_tabs { css, open_tab }
+import ../rules/samples { hearing_in, tour_of }
+import ../saved_tours { open_tour }
 
 with test_tabs
 
@@ -16,4 +18,10 @@ test "someone who can't get there is counted once they're taken off the hearing 
 
   tab.click("Upington")
   expect not tab.is_visible("Not counted") and tab.count(css(".withheld")) == 0
+}
+
+test "a hearing says so if nobody is booked for it" {
+  tab = open_tour(tour_of([hearing_in("Durban", 1)]))
+  tab.click("Durban")
+  expect tab.is_visible("Nobody is booked for this hearing yet.")
 }

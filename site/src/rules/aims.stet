@@ -5,27 +5,56 @@ import ./language { Language }
 // The most important comes first.
 pub type Aim = languages | paths | short_relays | relief
 
-// `urgency` is greater if the advertised languages are the town's more pressing ones.
-// `faults` are the languages withheld, the paths broken, the long relays and the jobs done alone.
-pub data Score { advertised: List<Language>, urgency: Int, faults: [Int; 4] }
+// Each of the last four counts what falls short of one aim.
+pub data Score {
+  advertised: List<Language>,
+  urgency: Int,  // This is greater if the advertised languages are the town's more pressing ones.
+  withheld: Int,
+  broken_paths: Int,
+  long_relays: Int,
+  lone_jobs: Int,
+}
 
 pub fn score_of(coverage: Coverage) -> Score {
   advertised = coverage.advertised()
-  var urgency = 0
-  for language in coverage.languages() {
-    urgency = 2 * urgency + if advertised.has(language) { 1 } else { 0 }
+  Score {
+    urgency: urgency_of(advertised, coverage.languages()),
+    advertised,
+    withheld: coverage.withheld().size,
+    broken_paths: coverage.paths_needed() - coverage.paths_carried(),
+    long_relays: coverage.long_relays(),
+    lone_jobs: coverage.lone_jobs(),
   }
-
-  broken = coverage.paths_needed() - coverage.paths_carried()
-  faults = [coverage.withheld().size, broken, coverage.long_relays(), coverage.lone_jobs()]
-  Score { advertised, urgency, faults }
 }
 
-pub fn Score.faults_at(self, aim: Aim) -> Int { @faults[Int(aim)] }
+// A binary number with a bit for each listed language, which is set if that's advertised. The most
+// pressing has the highest bit, so it outweighs all those after it together.
+fn urgency_of(advertised: [Language], listed: [Language]) -> Int {
+  var bits = 0
+  for language in listed {
+    bits = 2 * bits + if advertised.has(language) { 1 } else { 0 }
+  }
 
-// The points for this aim and for those that matter more, which compare as the scores do.
+  bits
+}
+
+pub fn Score.faults_at(self, aim: Aim) -> Int {
+  match aim {
+    :languages => @withheld
+    :paths => @broken_paths
+    :short_relays => @long_relays
+    :relief => @lone_jobs
+  }
+}
+
+// The points for this aim and for those that matter more. The better score has the greater list.
 pub fn Score.points(self, aim: Aim = :relief) -> List<Int> {
-  [-@faults[0], @urgency, -@faults[1], -@faults[2], -@faults[3]][..Int(aim) + 2]
+  match aim {
+    :languages => [-@withheld, @urgency]
+    :paths => [-@withheld, @urgency, -@broken_paths]
+    :short_relays => [-@withheld, @urgency, -@broken_paths, -@long_relays]
+    :relief => [-@withheld, @urgency, -@broken_paths, -@long_relays, -@lone_jobs]
+  }
 }
 
 pub fn Score.advertises(self, languages: [Language]) -> Bool {

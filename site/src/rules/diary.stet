@@ -1,5 +1,4 @@
-// Which further hearings one person could be booked for. Hearings are known by their positions on
-// the tour.
+// Which further hearings one person could be booked for.
 import ./hearing { Hearing }
 import ./interpreter { Interpreter }
 import ./itinerary { itinerary }
@@ -7,13 +6,16 @@ import ./staffing
 import ./tour { Tour }
 import ./travel { KnownTrip }
 
+// A position in the tour's order. It isn't a hearing's id.
+pub type HearingIndex = index of Diary.stops
+
 pub type Diary {
   person: Interpreter,
   stops: List<Hearing>,
   known: List<KnownTrip>,
   due: List<Hearing>,
   attended: List<Hearing>,
-  answers: Map<List<Int>, Bool> = Map(),
+  answers: Map<List<HearingIndex>, Bool> = Map(),
 }
 
 // `stops` are the tour's hearings, in order.
@@ -24,7 +26,7 @@ pub fn Diary.new(tour: Tour, stops: [Hearing], person: Interpreter) -> Diary {
 }
 
 // Whether they'd be counted at each of these, with their old bookings counted or not as before.
-pub fn Diary.has_room_for(edit self, added: [Int]) -> Bool {
+pub fn Diary.has_room_for(edit self, added: [HearingIndex]) -> Bool {
   key = added.sorted()
   if @answers.get(key) is some(answer) { return answer }
 
@@ -34,10 +36,14 @@ pub fn Diary.has_room_for(edit self, added: [Int]) -> Bool {
 }
 
 // The bookings that are `fixed`, and as many of the `others` as there's room for beside them.
-pub fn Diary.most_of(edit self, fixed: [Int], others: [Int]) -> List<Int> {
+pub fn Diary.most_of(
+  edit self,
+  fixed: [HearingIndex],
+  others: [HearingIndex],
+) -> List<HearingIndex> {
   if @has_room_for(fixed + others) { return (fixed + others).sorted() }
 
-  var kept: List<Int> = fixed
+  var kept: List<HearingIndex> = fixed
   for at in others {
     if @has_room_for(copy kept + [at]) { kept.push(at) }
   }

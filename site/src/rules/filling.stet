@@ -1,32 +1,36 @@
 // Proposes teams for a whole tour. It makes one improvement after another, until it finds none.
-// Hearings are known by their positions on the tour, and people by theirs in order of name.
 import text_search
 import ./aims { Aim, Score, merit }
-import ./diary { Diary }
+import ./diary { Diary, HearingIndex }
 import ./hearing { Hearing, in_order }
 import ./proposal { Proposal }
-import ./recruiter { Recruiter }
+import ./recruiter { PersonIndex, Recruiter }
 import ./staffing
 import ./tour { Booking, Tour }
 
-// Nobody is added to the hearings whose ids are `unticked`.
-pub fn propose(tour: Tour, unticked: [Int] = []) -> Proposal {
+// Nobody is added to the hearings that are unticked.
+pub fn propose(tour: Tour, unticked_ids: [Int] = []) -> Proposal {
   claim result.before == tour
 
   people = tour.interpreters.sorted_by(person => (text_search.fold(person.name), person.id))
   stops = in_order(tour.hearings)
   var planner = Planner {
-    ticked: List.filled_by(stops.size, at => at).filter(at => not unticked.has(stops[at].id)),
-    was_booked: people.map(person => stops.any(stop => stop.team.has(person.id))),
-    diaries: people.map(person => Diary(tour, stops, person)),
-    recruiters: stops.map(stop => Recruiter(stop, people, staffing.present_at(tour, stop))),
+    ticked: List
+      .filled_by(stops.size, at => HearingIndex(at))
+      .filter(at => not unticked_ids.has(stops[Int(at)].id)),
+    was_booked: SideTable.filled_by(people, person => stops.any(stop => stop.team.has(person.id))),
+    diaries: SideTable.filled_by(people, person => Diary(tour, stops, person)),
+    recruiters: SideTable.filled_by(
+      stops,
+      stop => Recruiter(stop, people, staffing.present_at(tour, stop)),
+    ),
   }
 
   var bookings = List<Booking>()
-  for person, hearings in planner.fill().hearings_of {
+  for person, hearings in planner.fill().hearings_of.items {
     bookings += hearings.map(at => Booking {
       person_id: people[person].id,
-      hearing_id: stops[at].id,
+      hearing_id: stops[Int(at)].id,
     })
   }
 
@@ -34,35 +38,40 @@ pub fn propose(tour: Tour, unticked: [Int] = []) -> Proposal {
 }
 
 // Each person's new bookings, in the tour's order.
-data Draft { hearings_of: List<List<Int>> }
+data Draft { hearings_of: SideTable<PersonIndex, List<HearingIndex>> }
 
-fn Draft.everyone(self) -> List<Int> { List.filled_by(@hearings_of.size, person => person) }
+fn Draft.everyone(self) -> List<PersonIndex> {
+  List.filled_by(@hearings_of.items.size, at => PersonIndex(at))
+}
 
-fn Draft.added_at(self, at: Int) -> List<Int> {
+fn Draft.added_at(self, at: HearingIndex) -> List<PersonIndex> {
   @everyone().filter(person => @hearings_of[person].has(at))
 }
 
-fn Draft.elsewhere(self, person: Int, at: Int) -> List<Int> {
+fn Draft.elsewhere(self, person: PersonIndex, at: HearingIndex) -> List<HearingIndex> {
   @hearings_of[person].filter(other => other != at)
 }
 
-fn Draft.book(edit self, person: Int, at: Int) {
+fn Draft.book(edit self, person: PersonIndex, at: HearingIndex) {
   @hearings_of[person].push(at)
   @hearings_of[person].sort()
 }
 
-fn Draft.release(edit self, person: Int, at: Int) { @hearings_of[person] = @elsewhere(person, at) }
+fn Draft.release(edit self, person: PersonIndex, at: HearingIndex) {
+  @hearings_of[person] = @elsewhere(person, at)
+}
 
 type Planner {
-  ticked: List<Int>,
-  was_booked: List<Bool>,
-  diaries: List<Diary>,
-  recruiters: List<Recruiter>,
+  ticked: List<HearingIndex>,
+  was_booked: SideTable<PersonIndex, Bool>,
+  diaries: SideTable<PersonIndex, Diary>,
+  recruiters: SideTable<HearingIndex, Recruiter>,
 }
 
 // Each aim is seen to at every hearing, in the tour's order, before the next aim is at any.
 fn Planner.fill(edit self) -> Draft {
-  var draft = Draft { hearings_of: @diaries.map(_ => []) }, given_up = Set<(Int, Int)>()
+  var draft = Draft { hearings_of: SideTable.filled(@diaries.items, []) }
+  var given_up = Set<(PersonIndex, HearingIndex)>()
   loop {
     before = copy draft
     for aim in Aim.all {
@@ -82,17 +91,19 @@ fn Planner.fill(edit self) -> Draft {
   }
 }
 
-fn Planner.score(edit self, draft: Draft, at: Int) -> Score {
+fn Planner.score(edit self, draft: Draft, at: HearingIndex) -> Score {
   @recruiters[at].score(draft.added_at(at))
 }
 
-fn Planner.scores(edit self, draft: Draft) -> List<Score> {
-  List.filled_by(@recruiters.size, at => @score(draft, at))
+type Scores = SideTable<HearingIndex, Score>
+
+fn Planner.scores(edit self, draft: Draft) -> Scores {
+  Scores { items: List.filled_by(@recruiters.items.size, at => @score(draft, HearingIndex(at))) }
 }
 
-fn languages_in(scores: [Score]) -> Int { scores.sum(it => it.advertised.size) }
+fn languages_in(scores: Scores) -> Int { scores.items.sum(it => it.advertised.size) }
 
-fn Planner.costs_no_language(edit self, scores: [Score]) -> Bool {
+fn Planner.costs_no_language(edit self, scores: Scores) -> Bool {
   for at, score in scores {
     if not @recruiters[at].costs_no_language(score) { return false }
   }
@@ -101,13 +112,13 @@ fn Planner.costs_no_language(edit self, scores: [Score]) -> Bool {
 }
 
 // Where people tie for a hearing, the one with the least rank is booked.
-fn Planner.rank(self, draft: Draft, person: Int, at: Int) -> (Bool, Int) {
+fn Planner.rank(self, draft: Draft, person: PersonIndex, at: HearingIndex) -> (Bool, PersonIndex) {
   is_on_tour = @was_booked[person] or draft.hearings_of[person].any(other => other != at)
   (not is_on_tour, person)
 }
 
-fn Planner.free_for(edit self, draft: Draft, at: Int) -> List<Int> {
-  var free = List<Int>()
+fn Planner.free_for(edit self, draft: Draft, at: HearingIndex) -> List<PersonIndex> {
+  var free = List<PersonIndex>()
   for person, hearings in draft.hearings_of {
     if not hearings.has(at) and @diaries[person].has_room_for(hearings + [at]) { free.push(person) }
   }
@@ -116,8 +127,8 @@ fn Planner.free_for(edit self, draft: Draft, at: Int) -> List<Int> {
 }
 
 // Those who'd be free for a hearing, but for some of their new bookings.
-fn Planner.held_from(edit self, draft: Draft, at: Int) -> List<Int> {
-  var held = List<Int>()
+fn Planner.held_from(edit self, draft: Draft, at: HearingIndex) -> List<PersonIndex> {
+  var held = List<PersonIndex>()
   for person, hearings in draft.hearings_of {
     edit diary = @diaries[person]
     if hearings.has(at) or diary.has_room_for(hearings + [at]) { continue }
@@ -131,8 +142,8 @@ fn Planner.held_from(edit self, draft: Draft, at: Int) -> List<Int> {
   held
 }
 
-fn Planner.improved(edit self, draft: Draft, at: Int, aim: Aim) -> Draft? {
-  var asked = Set<Int>()
+fn Planner.improved(edit self, draft: Draft, at: HearingIndex, aim: Aim) -> Draft? {
+  var asked = Set<PersonIndex>()
   @with_free_helpers(draft, at, aim, tries_groups: true)
     else @with_moved_helpers(draft, at, aim, edit asked, is_knock_on: false)
 }
@@ -140,7 +151,7 @@ fn Planner.improved(edit self, draft: Draft, at: Int, aim: Aim) -> Draft? {
 fn Planner.with_free_helpers(
   edit self,
   draft: Draft,
-  at: Int,
+  at: HearingIndex,
   aim: Aim,
   tries_groups: Bool,
 ) -> Draft? {
@@ -159,9 +170,9 @@ fn Planner.with_free_helpers(
 fn Planner.with_moved_helpers(
   edit self,
   draft: Draft,
-  at: Int,
+  at: HearingIndex,
   aim: Aim,
-  edit asked: Set<Int>,
+  edit asked: Set<PersonIndex>,
   is_knock_on: Bool = true,
 ) -> Draft? {
   free = @free_for(draft, at)
@@ -186,7 +197,7 @@ fn Planner.with_moved_helpers(
     is_better = if is_knock_on {
       languages_in(after) > languages_in(before)
     } else {
-      merit(after) > merit(before)
+      merit(after.items) > merit(before.items)
     }
 
     if is_better and @costs_no_language(after) { return trial }
@@ -207,10 +218,10 @@ fn Planner.with_moved_helpers(
 fn Planner.make_up(
   edit self,
   edit draft: Draft,
-  at: Int,
+  at: HearingIndex,
   had: Score,
   up_to: Aim,
-  edit asked: Set<Int>,
+  edit asked: Set<PersonIndex>,
 ) {
   for aim in Aim.all[..Int(up_to) + 1] {
     while @score(draft, at).points(aim: aim) < had.points(aim: aim) {
@@ -225,7 +236,7 @@ fn Planner.make_up(
 }
 
 // Someone who was booked early on may have been made needless by those who came after.
-fn Planner.release_needless(edit self, edit draft: Draft, at: Int) {
+fn Planner.release_needless(edit self, edit draft: Draft, at: HearingIndex) {
   for person in reverse draft.added_at(at).sorted_by(it => @rank(draft, it, at)) {
     if @is_needless(draft, person, at) and @can_release(draft, person, at) {
       draft.release(person, at)
@@ -233,23 +244,23 @@ fn Planner.release_needless(edit self, edit draft: Draft, at: Int) {
   }
 }
 
-fn Planner.can_release(edit self, draft: Draft, person: Int, at: Int) -> Bool {
+fn Planner.can_release(edit self, draft: Draft, person: PersonIndex, at: HearingIndex) -> Bool {
   @diaries[person].has_room_for(draft.elsewhere(person, at))
 }
 
-fn Planner.is_needless(edit self, draft: Draft, person: Int, at: Int) -> Bool {
+fn Planner.is_needless(edit self, draft: Draft, person: PersonIndex, at: HearingIndex) -> Bool {
   @does_as_well(draft, at, draft.added_at(at).filter(other => other != person))
 }
 
 // Whether the hearing would do as well with these people in place of the draft's.
-fn Planner.does_as_well(edit self, draft: Draft, at: Int, added: [Int]) -> Bool {
+fn Planner.does_as_well(edit self, draft: Draft, at: HearingIndex, added: [PersonIndex]) -> Bool {
   then = @recruiters[at].score(added)
   @recruiters[at].costs_no_language(then) and then.points() >= @score(draft, at).points()
 }
 
 // Puts in someone who's free, would do as well, and ranks first. Ranks change as people are booked
 // for later hearings.
-fn Planner.settle_ties(edit self, edit draft: Draft, at: Int) {
+fn Planner.settle_ties(edit self, edit draft: Draft, at: HearingIndex) {
   for person in draft.added_at(at) {
     if not @can_release(draft, person, at) { continue }
     rest = draft.added_at(at).filter(other => other != person)
@@ -265,7 +276,7 @@ fn Planner.settle_ties(edit self, edit draft: Draft, at: Int) {
 fn Planner.without_stepping_stone(
   edit self,
   draft: Draft,
-  edit given_up: Set<(Int, Int)>,
+  edit given_up: Set<(PersonIndex, HearingIndex)>,
 ) -> Draft? {
   for person, hearings in draft.hearings_of {
     for at in hearings {

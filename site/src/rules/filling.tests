@@ -6,8 +6,8 @@ import ./samples {
 }
 
 // Who'd be added to each hearing, in the tour's order.
-fn added(tour: Tour, unticked: [Int] = []) -> List<Text> {
-  propose(tour, unticked: unticked)
+fn added(tour: Tour, unticked_ids: [Int] = []) -> List<Text> {
+  propose(tour, unticked_ids: unticked_ids)
     .outcomes()
     .map(it => it.added.map(person => person.name).join(" "))
 }
@@ -29,7 +29,7 @@ test "every notice comes before any relief, and the first hearing wins a tie unl
   expect added(tour_of(hearings, free: ["Anna", "Ben", "Cleo"])) == ["Anna Cleo", "Ben"]
   tour = tour_of(hearings, free: ["Anna"])
   expect added(tour) == ["Anna", ""]
-    and added(tour, unticked: [tour.hearings[0].id]) == ["", "Anna"]
+    and added(tour, unticked_ids: [tour.hearings[0].id]) == ["", "Anna"]
 
   // The tour goes by date, whatever order its hearings were added in.
   expect added(tour_of([hearing_in("Upington", 9), hearing_in("Mthatha", 8)], free: ["Anna"]))

@@ -109,12 +109,12 @@ fn without(take tour: Tour, person: Int, id: Int) -> Tour {
 
 test "filling costs nothing, and leaves out nobody who'd help" (seed: u64) {
   before = random_tour(seed, 4)
-  unticked = before.hearings[..Int(seed % 2)].map(it => it.id)
-  after = propose(before, unticked: unticked).after
-  expect costs_nothing(before, after) and propose(after, unticked: unticked).after == after
-  expect new_bookings(before, after).all(((_, id)) => not unticked.has(id))
+  unticked_ids = before.hearings[..Int(seed % 2)].map(it => it.id)
+  after = propose(before, unticked_ids: unticked_ids).after
+  expect costs_nothing(before, after) and propose(after, unticked_ids: unticked_ids).after == after
+  expect new_bookings(before, after).all(((_, id)) => not unticked_ids.has(id))
 
-  for hearing in after.hearings.filter(it => not unticked.has(it.id)) {
+  for hearing in after.hearings.filter(it => not unticked_ids.has(it.id)) {
     for person in outsiders(after, hearing.id) {
       trial = with_booked(copy after, [person], hearing.id)
       expect marks(trial, hearing.id) <= marks(after, hearing.id)

@@ -1,4 +1,4 @@
-// Finds who would help at one hearing. People are known by their positions in a list of the roster.
+// Finds who would help at one hearing.
 import ./aims { Aim, Score, score_of }
 import ./coverage { Coverage, cover }
 import ./hearing { Hearing }
@@ -6,6 +6,9 @@ import ./interpreter { Direction, Interpreter }
 import ./language { Language }
 import ./link { link }
 import ./search
+
+// A position in the roster once it's sorted by name. It isn't an interpreter's id.
+pub type PersonIndex = index of Recruiter.people
 
 pub type Recruiter {
   hearing: Hearing,
@@ -22,7 +25,7 @@ pub fn Recruiter.new(hearing: Hearing, people: [Interpreter], counted: [Interpre
 }
 
 // How the hearing does with these people added.
-pub fn Recruiter.score(edit self, added: [Int]) -> Score {
+pub fn Recruiter.score(edit self, added: [PersonIndex]) -> Score {
   team = @useful_part(@team_with(added))
   key = team.map(person => person.directions.map(number_of).sorted()).sorted()
   if @scores.get(key) is some(known) { return known }
@@ -60,7 +63,7 @@ fn Recruiter.coverage(self, team: [Interpreter]) -> Coverage {
   cover(team, @hearing.chair, @hearing.needs, @hearing.relays)
 }
 
-fn Recruiter.team_with(self, added: [Int]) -> List<Interpreter> {
+fn Recruiter.team_with(self, added: [PersonIndex]) -> List<Interpreter> {
   @counted + added.map(person => @people[person])
 }
 
@@ -72,11 +75,11 @@ pub fn Recruiter.costs_no_language(edit self, score: Score) -> Bool {
 // Who in the pool would improve on `added` at this aim. Of people who tie, it takes the first.
 pub fn Recruiter.helpers(
   edit self,
-  added: [Int],
-  pool: [Int],
+  added: [PersonIndex],
+  pool: [PersonIndex],
   aim: Aim,
   tries_groups: Bool,
-) -> List<Int>? {
+) -> List<PersonIndex>? {
   if pool.is_empty() or @score(added).faults_at(aim) == 0 { return none }
   if @best_helper(added, pool, aim) is some(person) { return [person] }
   if not tries_groups { return none }
@@ -92,9 +95,14 @@ pub fn Recruiter.helpers(
   none
 }
 
-fn Recruiter.best_helper(edit self, added: [Int], pool: [Int], aim: Aim) -> Int? {
+fn Recruiter.best_helper(
+  edit self,
+  added: [PersonIndex],
+  pool: [PersonIndex],
+  aim: Aim,
+) -> PersonIndex? {
   now = @score(added)
-  var best: (Int, Score)? = none
+  var best: (PersonIndex, Score)? = none
   for person in pool {
     then = @score(added + [person])
     if then.points(aim: aim) <= now.points(aim: aim) or not @costs_no_language(then) { continue }
@@ -138,13 +146,13 @@ fn shortcomings(now: Coverage, aim: Aim) -> List<List<Errand>> {
 // needn't be tried one by one.
 fn Recruiter.group_for(
   edit self,
-  added: [Int],
-  pool: [Int],
+  added: [PersonIndex],
+  pool: [PersonIndex],
   errands: [Errand],
   aim: Aim,
-) -> List<Int>? {
+) -> List<PersonIndex>? {
   now = @score(added)
-  var left: List<Int> = pool
+  var left: List<PersonIndex> = pool
   loop {
     everyone = @useful_part(@team_with(added + copy left))
     routings = errands.map(it => search.route(everyone, it.floor, it.listeners, @hearing.relays))
@@ -167,7 +175,11 @@ fn Recruiter.group_for(
   }
 }
 
-fn Recruiter.first_to_displace(edit self, added: [Int], group: [Int]) -> Int? {
+fn Recruiter.first_to_displace(
+  edit self,
+  added: [PersonIndex],
+  group: [PersonIndex],
+) -> PersonIndex? {
   offered = @score(added).advertised
   for at, person in group {
     if not @score(added + group[..at + 1]).advertises(offered) { return person }
@@ -177,7 +189,12 @@ fn Recruiter.first_to_displace(edit self, added: [Int], group: [Int]) -> Int? {
 }
 
 // The last of a group that would do as well without them.
-fn Recruiter.spare_member(edit self, added: [Int], group: [Int], aim: Aim) -> Int? {
+fn Recruiter.spare_member(
+  edit self,
+  added: [PersonIndex],
+  group: [PersonIndex],
+  aim: Aim,
+) -> PersonIndex? {
   offered = @score(added).advertised
   whole = @score(added + group)
   for person in reverse group {

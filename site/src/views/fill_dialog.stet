@@ -12,14 +12,14 @@ import ./when { When }
 pub view FillDialog(on.close) {
   // The proposal doesn't follow the tour, or it could change just as she books it.
   var opened_on = plan.tour
-  var unticked: List<Int> = []
+  var unticked_ids: List<Int> = []
   var was_refused = false
-  live proposed = filling.propose(@opened_on, unticked: @unticked)
+  live proposed = filling.propose(@opened_on, unticked_ids: @unticked_ids)
   live outcomes = @proposed.outcomes()
   live bookings = @outcomes.sum(it => it.added.size)
 
   fn tick(id: Int, is_ticked: Bool) {
-    if is_ticked { @unticked.retain(other => other != id) } else { @unticked.push(id) }
+    if is_ticked { @unticked_ids.retain(other => other != id) } else { @unticked_ids.push(id) }
   }
 
   fn book() {
@@ -41,7 +41,7 @@ pub view FillDialog(on.close) {
         <Row
           tour={@opened_on}
           outcome={outcome}
-          is_ticked={not @unticked.has(id)}
+          is_ticked={not @unticked_ids.has(id)}
           on.tick={tick(id, value)}
         />
       }

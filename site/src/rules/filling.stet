@@ -1,7 +1,8 @@
 // Proposes teams for a whole tour. It makes one improvement after another, until it finds none.
-import ./aims { Aim, Score, merit }
+import ./aims { Aim }
 import ./diary { HearingIndex }
-import ./planner { Draft, Planner, Scores }
+import ./moves
+import ./planner { Draft, Planner }
 import ./proposal { Proposal }
 import ./recruiter { PersonIndex }
 import ./tour { Tour }
@@ -39,86 +40,9 @@ fn fill(edit planner: Planner) -> Draft {
   }
 }
 
-fn languages_in(scores: Scores) -> Int { scores.items.sum(it => it.advertised.size) }
-
 fn improved(edit planner: Planner, draft: Draft, at: HearingIndex, aim: Aim) -> Draft? {
-  var asked = Set<PersonIndex>()
-  planner.with_free_helpers(draft, at, aim, tries_groups: true)
-    else with_moved_helpers(edit planner, draft, at, aim, edit asked, is_knock_on: false)
-}
-
-// Takes helpers from other hearings, and makes that up to those hearings where it can. It only goes
-// to greater lengths to win a language: then it moves groups, and those hearings may take someone
-// in turn. Such a knock-on move asks nobody twice, and has to leave more languages on the notices.
-fn with_moved_helpers(
-  edit planner: Planner,
-  draft: Draft,
-  at: HearingIndex,
-  aim: Aim,
-  edit asked: Set<PersonIndex>,
-  is_knock_on: Bool = true,
-) -> Draft? {
-  free = planner.free_for(draft, at)
-  var pool = free + planner.held_from(draft, at)
-  loop {
-    if is_knock_on {
-      pool.retain(person => free.has(person) or not asked.has(person))
-    }
-
-    if pool == free { return none }
-    group = try planner.recruiters[at].helpers(draft.added_at(at), pool, aim, aim == :languages)
-
-    var trial = copy draft
-    for person in group {
-      trial.hearings_of[person] = planner.diaries[person].most_of([at], draft.hearings_of[person])
-      asked.add(person)
-    }
-
-    before = planner.scores(draft)
-    for other in copy planner.ticked {
-      make_up(edit planner, edit trial, other, before[other], aim, edit asked)
-    }
-
-    after = planner.scores(trial)
-    is_better = if is_knock_on {
-      languages_in(after) > languages_in(before)
-    } else {
-      merit(after.items) > merit(before.items)
-    }
-
-    if is_better and planner.costs_no_language(after) { return trial }
-
-    // It tries again without someone who was missed, or failing that, anyone who was moved.
-    moved = group.filter(person => not free.has(person))
-    missed = moved.last_where(
-      person => draft.hearings_of[person].any(
-        other => after[other].points(aim: aim) < before[other].points(aim: aim)
-      )
-    )
-    dropped = missed else try moved.last()
-    pool.retain(person => person != dropped)
-  }
-}
-
-// Brings a hearing back up to the score that it had, as far as it can.
-fn make_up(
-  edit planner: Planner,
-  edit draft: Draft,
-  at: HearingIndex,
-  had: Score,
-  up_to: Aim,
-  edit asked: Set<PersonIndex>,
-) {
-  for aim in Aim.all[..Int(up_to) + 1] {
-    while planner.score(draft, at).points(aim: aim) < had.points(aim: aim) {
-      var better = planner.with_free_helpers(draft, at, aim, up_to == :languages)
-      if better is none and up_to == :languages {
-        better = with_moved_helpers(edit planner, draft, at, aim, edit asked)
-      }
-
-      draft = better else return
-    }
-  }
+  planner.with_free_helpers(draft, at, aim)
+    else moves.with_moved_helpers(edit planner, draft, at, aim)
 }
 
 // Someone who was booked early on may have been made needless by those who came after.

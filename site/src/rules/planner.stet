@@ -144,18 +144,27 @@ pub fn Planner.held_from(edit self, draft: Draft, at: HearingIndex) -> List<Pers
   held
 }
 
-pub fn Planner.with_free_helpers(
-  edit self,
-  draft: Draft,
-  at: HearingIndex,
-  aim: Aim,
-  tries_groups: Bool,
-) -> Draft? {
+pub fn Planner.with_free_helpers(edit self, draft: Draft, at: HearingIndex, aim: Aim) -> Draft? {
   free = @free_for(draft, at)
   var better = copy draft
-  for person in try @recruiters[at].helpers(draft.added_at(at), free, aim, tries_groups) {
+  for person in try @recruiters[at].helpers(draft.added_at(at), free, aim) {
     better.book(person, at)
   }
 
   better
+}
+
+// Books these people for a hearing, in place of any new bookings of theirs that are in its way.
+pub fn Planner.with_moved(
+  edit self,
+  draft: Draft,
+  people: [PersonIndex],
+  to: HearingIndex,
+) -> Draft {
+  var moved = copy draft
+  for person in people {
+    moved.hearings_of[person] = @diaries[person].most_of([to], draft.hearings_of[person])
+  }
+
+  moved
 }

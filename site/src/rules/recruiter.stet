@@ -72,17 +72,15 @@ pub fn Recruiter.costs_no_language(edit self, score: Score) -> Bool {
   score.advertises(@score([]).advertised)
 }
 
-// Who in the pool would improve on `added` at this aim. Of people who tie, it takes the first.
+// Who in the pool would improve on `added` at this aim: one person, or failing that a group.
 pub fn Recruiter.helpers(
   edit self,
   added: [PersonIndex],
   pool: [PersonIndex],
   aim: Aim,
-  tries_groups: Bool,
 ) -> List<PersonIndex>? {
   if pool.is_empty() or @score(added).faults_at(aim) == 0 { return none }
   if @best_helper(added, pool, aim) is some(person) { return [person] }
-  if not tries_groups { return none }
 
   now = @coverage(@useful_part(@team_with(added)))
 
@@ -95,13 +93,17 @@ pub fn Recruiter.helpers(
   none
 }
 
-fn Recruiter.best_helper(
+// The one person in the pool who'd improve on `added` the most. Of those who tie, it's the first.
+pub fn Recruiter.best_helper(
   edit self,
   added: [PersonIndex],
   pool: [PersonIndex],
   aim: Aim,
 ) -> PersonIndex? {
+  if pool.is_empty() { return none }
   now = @score(added)
+  if now.faults_at(aim) == 0 { return none }
+
   var best: (PersonIndex, Score)? = none
   for person in pool {
     then = @score(added + [person])

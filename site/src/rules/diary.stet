@@ -1,4 +1,8 @@
 // Which further hearings one person could be booked for.
+//
+// Entered times can make a trip quicker by way of a third town. So a booking isn't only something
+// that's in the way of others: it may be a stepping stone, without which they'd miss a later one.
+// The functions here allow for that, so that their callers needn't.
 import ./hearing { Hearing }
 import ./interpreter { Interpreter }
 import ./itinerary { itinerary }
@@ -35,12 +39,28 @@ pub fn Diary.has_room_for(edit self, added: [HearingIndex]) -> Bool {
   answer
 }
 
+// Whether they could take this booking, if they gave up some of those that they've `added`.
+pub fn Diary.could_switch_to(edit self, at: HearingIndex, added: [HearingIndex]) -> Bool {
+  @has_room_for([at]) or @has_room_for(@switched_to(at, added))
+}
+
+// This booking, and those of the others that they could still keep.
+pub fn Diary.switched_to(edit self, at: HearingIndex, added: [HearingIndex]) -> List<HearingIndex> {
+  @most_of([at], added)
+}
+
+// Whether they need this booking in order to keep the others.
+pub fn Diary.is_stepping_stone(edit self, at: HearingIndex, added: [HearingIndex]) -> Bool {
+  not @has_room_for(added.filter(other => other != at))
+}
+
+// The bookings that they could still keep without this one.
+pub fn Diary.without(edit self, at: HearingIndex, added: [HearingIndex]) -> List<HearingIndex> {
+  @most_of([], added.filter(other => other != at))
+}
+
 // The bookings that are `fixed`, and as many of the `others` as there's room for beside them.
-pub fn Diary.most_of(
-  edit self,
-  fixed: [HearingIndex],
-  others: [HearingIndex],
-) -> List<HearingIndex> {
+fn Diary.most_of(edit self, fixed: [HearingIndex], others: [HearingIndex]) -> List<HearingIndex> {
   if @has_room_for(fixed + others) { return (fixed + others).sorted() }
 
   var kept: List<HearingIndex> = fixed

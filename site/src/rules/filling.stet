@@ -12,15 +12,15 @@ pub fn propose(tour: Tour, unticked_ids: [Int] = []) -> Proposal {
   claim result.before == tour
 
   var planner = Planner(tour, unticked_ids)
-  draft = fill(edit planner)
+  filled = settled(edit planner, planner.empty_draft())
+  draft = without_needless_stepping_stones(edit planner, filled)
   bookings = planner.bookings_in(draft)
   Proposal.checked(tour, bookings) else panic("filling would have cost something")
 }
 
-// Each aim is seen to at every hearing, in the tour's order, before the next aim is at any.
-fn fill(edit planner: Planner) -> Draft {
-  var draft = planner.empty_draft()
-  var given_up = Set<(PersonIndex, HearingIndex)>()
+// Improves a draft until that changes nothing. Each aim is seen to at every hearing, in the tour's
+// order, before the next aim is at any.
+fn settled(edit planner: Planner, take draft: Draft) -> Draft {
   loop {
     before = copy draft
     for aim in Aim.all {
@@ -34,9 +34,7 @@ fn fill(edit planner: Planner) -> Draft {
       settle_ties(edit planner, edit draft, at)
     }
 
-    if draft == before {
-      draft = without_stepping_stone(edit planner, draft, edit given_up) else return draft
-    }
+    if draft == before { return draft }
   }
 }
 
@@ -48,21 +46,17 @@ fn improved(edit planner: Planner, draft: Draft, at: HearingIndex, aim: Aim) -> 
 // Someone who was booked early on may have been made needless by those who came after.
 fn release_needless(edit planner: Planner, edit draft: Draft, at: HearingIndex) {
   for person in reverse draft.added_at(at).sorted_by(it => planner.rank(draft, it, at)) {
-    if planner.is_needless(draft, person, at) and can_release(edit planner, draft, person, at) {
+    if planner.is_needless(draft, person, at) and not planner.is_stepping_stone(draft, person, at) {
       draft.release(person, at)
     }
   }
-}
-
-fn can_release(edit planner: Planner, draft: Draft, person: PersonIndex, at: HearingIndex) -> Bool {
-  planner.diaries[person].has_room_for(draft.hearings_of[person].filter(other => other != at))
 }
 
 // Puts in someone who's free, would do as well, and ranks first. Ranks change as people are booked
 // for later hearings.
 fn settle_ties(edit planner: Planner, edit draft: Draft, at: HearingIndex) {
   for person in draft.added_at(at) {
-    if not can_release(edit planner, draft, person, at) { continue }
+    if planner.is_stepping_stone(draft, person, at) { continue }
     rest = draft.added_at(at).filter(other => other != person)
     rivals = planner.free_for(draft, at)
       .filter(it => planner.rank(draft, it, at) < planner.rank(draft, person, at))
@@ -73,23 +67,17 @@ fn settle_ties(edit planner: Planner, edit draft: Draft, at: HearingIndex) {
   }
 }
 
-// Entered times can make a trip quicker by way of a third town, so a needless booking may be all
-// that gets someone to another. Both then go. Each is given up just once, so that filling ends.
-fn without_stepping_stone(
-  edit planner: Planner,
-  draft: Draft,
-  edit given_up: Set<(PersonIndex, HearingIndex)>,
-) -> Draft? {
-  for person, hearings in draft.hearings_of {
-    for at in hearings {
-      if given_up.has((person, at)) or not planner.is_needless(draft, person, at) { continue }
-      given_up.add((person, at))
-      var trial = copy draft
-      trial.hearings_of[person] =
-        planner.diaries[person].most_of([], draft.hearings_of[person].filter(other => other != at))
-      if planner.costs_no_language(planner.scores(trial)) { return trial }
-    }
-  }
+// A settled draft's only needless bookings are stepping stones. Each goes, with whatever it led to,
+// unless that costs a language. Settling may bring one back, so each is tried just once.
+fn without_needless_stepping_stones(edit planner: Planner, take draft: Draft) -> Draft {
+  var tried = Set<(PersonIndex, HearingIndex)>()
+  loop {
+    (person, at) = draft.bookings().first_where(
+      ((who, stop)) => not tried.has((who, stop)) and planner.is_needless(draft, who, stop)
+    ) else return draft
 
-  none
+    tried.add((person, at))
+    trial = planner.without(draft, person, at)
+    if planner.costs_no_language(planner.scores(trial)) { draft = settled(edit planner, trial) }
+  }
 }

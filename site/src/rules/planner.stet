@@ -39,7 +39,7 @@ pub type Scores = SideTable<HearingIndex, Score>
 // Asking it a question edits it, since the diaries and the recruiters remember their answers.
 pub type Planner {
   pub readonly ticked: List<HearingIndex>,
-  pub diaries: SideTable<PersonIndex, Diary>,
+  diaries: SideTable<PersonIndex, Diary>,
   pub recruiters: SideTable<HearingIndex, Recruiter>,
   person_ids: SideTable<PersonIndex, Int>,
   hearing_ids: SideTable<HearingIndex, Int>,
@@ -108,6 +108,15 @@ pub fn Planner.is_needless(edit self, draft: Draft, person: PersonIndex, at: Hea
   @does_as_well(draft, at, draft.added_at(at).filter(other => other != person))
 }
 
+pub fn Planner.is_stepping_stone(
+  edit self,
+  draft: Draft,
+  person: PersonIndex,
+  at: HearingIndex,
+) -> Bool {
+  @diaries[person].is_stepping_stone(at, draft.hearings_of[person])
+}
+
 // Where people tie for a hearing, the one with the least rank is booked.
 pub fn Planner.rank(
   self,
@@ -134,11 +143,7 @@ pub fn Planner.held_from(edit self, draft: Draft, at: HearingIndex) -> List<Pers
   for person, hearings in draft.hearings_of {
     edit diary = @diaries[person]
     if hearings.has(at) or diary.has_room_for(hearings + [at]) { continue }
-
-    // Entered times can mean that they only get here by way of a booking that they keep.
-    if diary.has_room_for([at]) or diary.has_room_for(diary.most_of([at], hearings)) {
-      held.push(person)
-    }
+    if diary.could_switch_to(at, hearings) { held.push(person) }
   }
 
   held
@@ -163,8 +168,19 @@ pub fn Planner.with_moved(
 ) -> Draft {
   var moved = copy draft
   for person in people {
-    moved.hearings_of[person] = @diaries[person].most_of([to], draft.hearings_of[person])
+    moved.hearings_of[person] = @diaries[person].switched_to(to, draft.hearings_of[person])
   }
 
   moved
+}
+
+// Takes a booking out, with any that it was a stepping stone to.
+pub fn Planner.without(
+  edit self,
+  take draft: Draft,
+  person: PersonIndex,
+  at: HearingIndex,
+) -> Draft {
+  draft.hearings_of[person] = @diaries[person].without(at, draft.hearings_of[person])
+  draft
 }

@@ -6,9 +6,9 @@ import ./itinerary { Missed, Trip }
 import ./language { Language }
 import ./link { chain_to, link }
 import ./routing { Routing }
+import ./spelling { is_same_name }
 import ./staffing
 import ./tour { Tour }
-import ./towns
 import ./travel { Journey, journey }
 
 pub type Finding =
@@ -119,7 +119,7 @@ fn about_travel(tour: Tour, hearing: Hearing) -> List<Finding> {
     // Someone may be left out for want of this trip's time, so it's asked for then too.
     if plan.before(hearing) is some(last)
         and journey(last, hearing, tour.trips, away: person.away).verdict == :unchecked
-        and not found.any(it => it is :unchecked_trip(from) and towns.is_same(from, last.town)) {
+        and not found.any(it => it is :unchecked_trip(from) and is_same_name(from, last.town)) {
       found.push(:unchecked_trip(last.town))
     }
 

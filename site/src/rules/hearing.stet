@@ -2,6 +2,7 @@
 import time
 import ./language { Language }
 import ./routing { Relays }
+import ./spelling { is_same_name }
 
 pub const minutes_a_day = 24 * 60
 
@@ -39,6 +40,12 @@ pub fn Hearing.end(self) -> Int {
 pub fn Hearing.with_details(self, details: Hearing) -> Hearing {
   Hearing { ..details, id: @id, team: @team, relays: @relays }
 }
+
+// A venue that's only spaces is blank, and could be any hall.
+pub fn Hearing.has_venue(self) -> Bool { not is_same_name(@venue, "") }
+
+// A venue that's only joiners, such as U+2060, isn't blank, but there's nothing of it to show.
+pub fn Hearing.has_visible_venue(self) -> Bool { not @venue.is_blank() }
 
 // The form never repeats a language, but a file that was edited by hand might.
 pub fn Hearing.distinct_needs(self) -> List<Language> { Set.of(@needs).keys() }

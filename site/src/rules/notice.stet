@@ -2,8 +2,7 @@
 import ./hearing { Hearing }
 import ./language { Language }
 import ./review { Review }
-import ./spelling { key_of, tidy }
-import ./towns { are_one_town }
+import ./spelling { are_one_name, is_same_name, key_of, tidy }
 import ./wording
 
 // All that the notice says of one town.
@@ -16,16 +15,16 @@ pub data Offer { hearings: List<Hearing>, languages: List<Language> }
 pub fn entries(reviews: [Review]) -> List<Entry> {
   // Each hearing's town has an entry, and no town has two.
   claim every review in reviews {
-    any entry in result { are_one_town(entry.town, review.hearing.town) }
+    any entry in result { are_one_name(entry.town, review.hearing.town) }
   }
 
   claim every at, entry in result {
-    every earlier in 0..at { not are_one_town(result[earlier].town, entry.town) }
+    every earlier in 0..at { not are_one_name(result[earlier].town, entry.town) }
   }
 
   // An entry has just its town's hearings, once each and in order, and is spelt as the first is.
   claim every entry in result {
-    entry.lists(reviews.filter(it => are_one_town(it.hearing.town, entry.town)))
+    entry.lists(reviews.filter(it => are_one_name(it.hearing.town, entry.town)))
   }
 
   claim every entry in result {
@@ -90,7 +89,7 @@ pub fn Entry.hearings(self) -> List<Hearing> { @offers.flat_map(offer => offer.h
 
 // What comes before a hearing's date, when it's listed under a town that has several.
 pub fn before_date(hearing: Hearing) -> Text {
-  if hearing.venue.is_blank() { "" } else { "{tidy(hearing.venue)}, " }
+  if hearing.has_visible_venue() { "{tidy(hearing.venue)}, " } else { "" }
 }
 
 pub fn languages_line(offer: Offer) -> Text {
@@ -113,7 +112,7 @@ fn lines_of(entry: Entry) -> List<Text> {
 }
 
 pub fn shares_its_town(hearing: Hearing, reviews: [Review]) -> Bool {
-  reviews.any(it => it.hearing.id != hearing.id and towns.is_same(it.hearing.town, hearing.town))
+  reviews.any(it => it.hearing.id != hearing.id and is_same_name(it.hearing.town, hearing.town))
 }
 
 pub fn cautions(review: Review) -> List<Text> {

@@ -49,8 +49,8 @@ test "a hearing that lists only the chair's language is pointed out" {
 pub fn model_entries(listed: [(Hearing, List<Language>)]) -> List<List<Text>> {
   var found = List<List<Text>>()
   for at, (first, _) in listed {
-    if listed[..at].any(((other, _)) => towns.is_same(other.town, first.town)) { continue }
-    in_town = listed.filter(((other, _)) => towns.is_same(other.town, first.town))
+    if listed[..at].any(((other, _)) => is_same_name(other.town, first.town)) { continue }
+    in_town = listed.filter(((other, _)) => is_same_name(other.town, first.town))
     venue_of_one = if in_town.size == 1 and first.venue != "" { "{first.venue}, " } else { "" }
     var lines: List<Text> = [venue_of_one + first.town.trim()], order = [first.chair] + first.needs
     for number, (hearing, offered) in in_town {

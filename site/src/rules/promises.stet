@@ -7,9 +7,9 @@ import ./language { Language }
 import ./leave { Period }
 import ./notice { Entry, Offer }
 import ./review { Review, review_all }
+import ./spelling { are_one_name }
 import ./staffing
 import ./tour { Tour }
-import ./towns { are_one_town }
 import ./travel { KnownTrip, can_go_on, is_timed, is_too_soon, name_different_venues }
 
 spec fn is_drawn(tour: Tour, shown: Review) -> Bool {
@@ -142,7 +142,7 @@ pub proof fn another_venue_gets_an_hour(tour: Tour, a: Review, b: Review, person
   require is_drawn(tour, a) and is_drawn(tour, b) and a.hearing.comes_before(b.hearing)
   require counts(a, person_id) and counts(b, person_id)
   require name_different_venues(a.hearing, b.hearing)
-  require are_in_a_row(tour, a, b, person_id) or are_one_town(a.hearing.town, b.hearing.town)
+  require are_in_a_row(tour, a, b, person_id) or are_one_name(a.hearing.town, b.hearing.town)
   claim a.hearing.end() + 60 <= b.hearing.start()
 
   person = a.team().first_where(it => it.id == person_id) else never
@@ -288,7 +288,7 @@ proof fn venues_are_an_hour_apart(
   require is_one_at_a_time(stops) and has_time_between_venues(stops)
   require every next in 1..stops.size { can_go_on(stops[next - 1], stops[next], known, away) }
   require stops.has(a) and stops.has(b) and a.comes_before(b) and name_different_venues(a, b)
-  require is_next(stops, a, b) or are_one_town(a.town, b.town)
+  require is_next(stops, a, b) or are_one_name(a.town, b.town)
   claim a.end() + 60 <= b.start()
 
   travel.venues_get_an_hour(a, b, known, away)

@@ -23,3 +23,17 @@ fn is_plain(name: Str) -> Bool {
 
 // What's the same in every spelling of one name.
 pub fn key_of(name: Str) -> Text { unicode.name_key(tidy(name)) }
+
+// Whether two towns, two venues or two people have one name.
+pub fn is_same_name(a: Str, b: Str) -> Bool {
+  claim result == are_one_name(a, b)
+
+  a == b or key_of(a) == key_of(b)
+}
+
+// Capitals, and the kind or number of spaces, don't make another name. The claims are held to this.
+pub spec fn are_one_name(a: Str, b: Str) -> Bool {
+  opaque
+
+  unicode.name_key(tidy(a)) == unicode.name_key(tidy(b))
+}

@@ -1,7 +1,6 @@
 // The towns whose places are known. A hearing can be anywhere, but only these are on the map.
 import csv
-import unicode
-import ./spelling { key_of, tidy }
+import ./spelling { key_of }
 
 pub data Town { name: Text, province: Text, latitude: F64, longitude: F64 }
 Town is csv.Csv
@@ -16,19 +15,6 @@ const radians_a_degree = 0.017453292519943295
 
 fn read_listing() -> List<Town> {
   csv.decode<Town>(listing.utf8_lossy(), ',') catch _ { panic("towns.csv is damaged") }
-}
-
-pub fn is_same(a: Str, b: Str) -> Bool {
-  claim result == are_one_town(a, b)
-
-  a == b or key_of(a) == key_of(b)
-}
-
-// Capitals, and the kind or number of spaces, don't make another town. The claims are held to this.
-pub spec fn are_one_town(a: Str, b: Str) -> Bool {
-  opaque
-
-  unicode.name_key(tidy(a)) == unicode.name_key(tidy(b))
 }
 
 pub fn named(name: Str) -> Town? { by_name.get(key_of(name)) }

@@ -1,8 +1,8 @@
 // Whether there's time to get from one hearing to the next.
 import ./hearing { Hearing, minutes_a_day }
 import ./leave { Period, is_away_at }
-import ./spelling { key_of }
-import ./towns { are_one_town }
+import ./spelling { are_one_name, is_same_name, key_of }
+import ./towns
 
 // Nobody is asked to travel at night, and a team needs time in a new hall to set up.
 pub const first_hour = 5
@@ -26,12 +26,12 @@ pub fn KnownTrip.joins(self, a: Str, b: Str) -> Bool {
   claim result == @is_between(a, b)
 
   from = key_of(@from)
-  (from == key_of(a) and towns.is_same(@to, b)) or (from == key_of(b) and towns.is_same(@to, a))
+  (from == key_of(a) and is_same_name(@to, b)) or (from == key_of(b) and is_same_name(@to, a))
 }
 
 pub spec fn KnownTrip.is_between(self, a: Str, b: Str) -> Bool {
-  (are_one_town(@from, a) and are_one_town(@to, b))
-    or (are_one_town(@from, b) and are_one_town(@to, a))
+  (are_one_name(@from, a) and are_one_name(@to, b))
+    or (are_one_name(@from, b) and are_one_name(@to, a))
 }
 
 pub type Length = same_town | entered(minutes: Int) | estimated(minutes: Int) | unknown
@@ -45,10 +45,10 @@ pub fn Length.minutes(self) -> Int? {
 }
 
 pub fn length_between(from: Str, to: Str, known: [KnownTrip]) -> Length {
-  claim (result == :same_town) == are_one_town(from, to)
+  claim (result == :same_town) == are_one_name(from, to)
 
   // A time that was entered is always used for its own towns, and never for others.
-  claim if not are_one_town(from, to) {
+  claim if not are_one_name(from, to) {
     (result is :entered(_)) == any trip in known { trip.is_between(from, to) }
   }
 
@@ -60,7 +60,7 @@ pub fn length_between(from: Str, to: Str, known: [KnownTrip]) -> Length {
   claim if result == :unknown { towns.named(from) is none or towns.named(to) is none }
   claim if result is :estimated(minutes) { minutes > 0 }
 
-  if towns.is_same(from, to) { return :same_town }
+  if is_same_name(from, to) { return :same_town }
   if known.first_where(trip => trip.joins(from, to)) is some(trip) { return :entered(trip.minutes) }
 
   start = towns.named(from) else return :unknown
@@ -134,24 +134,21 @@ proof fn days_away_add_nothing(start: Int, from: Int, to: Int, away: [Period], p
   if from < to { days_away_add_nothing(start, from, to - 1, away, period) }
 }
 
-// Venues are compared as towns are, and a blank one could be any hall.
 fn changes_venue(earlier: Hearing, later: Hearing) -> Bool {
   claim result == name_different_venues(earlier, later)
 
-  not towns.is_same(earlier.venue, later.venue)
-    and not towns.is_same(earlier.venue, "")
-    and not towns.is_same(later.venue, "")
+  not is_same_name(earlier.venue, later.venue) and earlier.has_venue() and later.has_venue()
 }
 
 pub spec fn name_different_venues(a: Hearing, b: Hearing) -> Bool {
-  not (are_one_town(a.venue, "") or are_one_town(b.venue, "") or are_one_town(a.venue, b.venue))
+  not (are_one_name(a.venue, "") or are_one_name(b.venue, "") or are_one_name(a.venue, b.venue))
 }
 
 // Whether the later hearing is at another venue in the same town, within an hour of the earlier.
 pub spec fn is_too_soon(earlier: Hearing, later: Hearing) -> Bool {
   opaque
 
-  are_one_town(earlier.town, later.town)
+  are_one_name(earlier.town, later.town)
     and name_different_venues(earlier, later)
     and earlier.end() <= later.start() < earlier.end() + 60
 }
@@ -160,7 +157,7 @@ pub spec fn is_too_soon(earlier: Hearing, later: Hearing) -> Bool {
 pub spec fn is_timed(earlier: Hearing, later: Hearing, known: [KnownTrip]) -> Bool {
   opaque
 
-  are_one_town(earlier.town, later.town)
+  are_one_name(earlier.town, later.town)
     or (any trip in known { trip.is_between(earlier.town, later.town) })
     or (towns.named(earlier.town) is not none and towns.named(later.town) is not none)
 }
@@ -194,7 +191,7 @@ pub proof fn venues_get_an_hour(
   require name_different_venues(earlier, later)
   claim if earlier.end() <= later.start() < earlier.end() + 60 {
     not can_go_on(earlier, later, known, away)
-      and is_too_soon(earlier, later) == are_one_town(earlier.town, later.town)
+      and is_too_soon(earlier, later) == are_one_name(earlier.town, later.town)
   }
 }
 

@@ -8,8 +8,7 @@ import ./language { Language }
 import ./leave { Period }
 import ./link { chain_to, link }
 import ./routing { Routing }
-import ./spelling { tidy }
-import ./towns
+import ./spelling { is_same_name, tidy }
 import ./travel { Journey }
 
 const weekdays = ["Mon", "Tue", "Wed", "Thu", "Fri", "Sat", "Sun"]
@@ -36,14 +35,17 @@ pub fn hours(hearing: Hearing) -> Text { "{clock(hearing.starts)}–{clock(heari
 pub fn when(hearing: Hearing) -> Text { "{day(hearing.date)}, {hours(hearing)}" }
 
 pub fn place(hearing: Hearing) -> Text {
-  (venue, town) = (tidy(hearing.venue), tidy(hearing.town))
-  if venue.is_empty() { town } else { "{venue}, {town}" }
+  if hearing.has_venue() {
+    "{tidy(hearing.venue)}, {tidy(hearing.town)}"
+  } else {
+    tidy(hearing.town)
+  }
 }
 
 // Where another hearing is, which within a town is its venue, if it names another.
 pub fn elsewhere(other: Hearing, here: Hearing) -> Text {
-  is_another_venue = not other.venue.is_blank() and not towns.is_same(other.venue, here.venue)
-  if is_another_venue and towns.is_same(other.town, here.town) { other.venue } else { other.town }
+  is_another_venue = other.has_visible_venue() and not is_same_name(other.venue, here.venue)
+  if is_another_venue and is_same_name(other.town, here.town) { other.venue } else { other.town }
 }
 
 pub fn duration(minutes: Int) -> Text {

@@ -8,7 +8,7 @@ import widgets/dialog
 import ../plan
 import ../rules/hearing { Hearing, minute_of, on_the_hour }
 import ../rules/language { Language }
-import ../rules/spelling { tidy }
+import ../rules/spelling { is_same_name, tidy }
 import ../rules/towns
 
 pub view HearingForm(existing: Hearing?, on.close) {
@@ -97,7 +97,7 @@ view TownField(edit town: Text, hearing_id: Int?) {
   live matches =
     towns.all.filter(it => text_search.contains("{it.name} {it.province}", tidy(@town)))
   live namesake =
-    plan.tour.hearings.first_where(it => it.id != hearing_id and towns.is_same(it.town, @town))
+    plan.tour.hearings.first_where(it => it.id != hearing_id and is_same_name(it.town, @town))
 
   <div class="field">
     <label for="town">"Town"</label>

@@ -6,7 +6,7 @@ import ../plan
 import ../rules/interpreter { Direction, Interpreter }
 import ../rules/language { Language }
 import ../rules/leave { Period }
-import ../rules/spelling { key_of, tidy }
+import ../rules/spelling { is_same_name, tidy }
 
 // One line of the form. The reverse is only included when its box is ticked.
 data Line { from: Language? = none, to: Language? = none, is_both_ways: Bool = false }
@@ -77,7 +77,7 @@ pub view InterpreterForm(existing: Interpreter?, on.close) {
     typed = tidy(@name)
     if typed.is_empty() { fail Mistake.no_name }
     others = plan.tour.interpreters.filter(other => other.id != existing?.id)
-    if others.any(other => key_of(other.name) == key_of(typed)) { fail Mistake.name_taken }
+    if others.any(other => is_same_name(other.name, typed)) { fail Mistake.name_taken }
 
     directions = directions_of(@lines)
     away = periods_of(@periods)

@@ -58,7 +58,7 @@ view TownEntry(entry: notice.Entry) {
         <div>
           if at == 0 { <h3>{tidy(entry.town)}</h3> }
           if hearings is [only] {
-            if not only.venue.is_blank() { <p>{tidy(only.venue)}</p> }
+            if only.has_visible_venue() { <p>{tidy(only.venue)}</p> }
             <p>{wording.when(only)}</p>
           } else {
             for hearing in offer.hearings {

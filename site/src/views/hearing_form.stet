@@ -11,73 +11,101 @@ import ../rules/language { Language }
 import ../rules/spelling { is_same_name, tidy }
 import ../rules/towns
 
+// A hearing's details, as they're being typed.
+data Entries {
+  town: Text = "",
+  venue: Text = "",
+  date: time.Date?,
+  starts: time.TimeOfDay? = on_the_hour(10),
+  ends: time.TimeOfDay? = on_the_hour(15),
+  chair: Language = :english,
+  needs: List<Language> = [],
+  unpicked: Text = "",  // What's typed in the languages' box, and isn't yet one of the needs.
+}
+
+type Mistake = no_town | no_date | no_hours | ends_too_soon | unpicked(Text) | outdated
+
+table message_for(mistake: Mistake) -> Text {
+  :no_town        => "Say which town the hearing is in."
+  :no_date        => "Give the hearing a date."
+  :no_hours       => "Say when it starts and ends."
+  :ends_too_soon  => "It has to end after it starts."
+  :unpicked(text) => "“{text}” hasn't been added. Pick it from the list, or clear it."
+  :outdated       => "This hearing was changed in another tab. Cancel, and edit it again."
+}
+
+fn entries_of(hearing: Hearing) -> Entries {
+  Entries {
+    town: hearing.town,
+    venue: hearing.venue,
+    date: hearing.date,
+    starts: hearing.starts,
+    ends: hearing.ends,
+    chair: hearing.chair,
+    needs: hearing.distinct_needs(),
+  }
+}
+
+// Saving gives a new hearing its id, and an old one keeps its own, with its team and relays.
+fn details_of(typed: Entries) -> Hearing {
+  town = tidy(typed.town)
+  if town.is_empty() { fail Mistake.no_town }
+  date = typed.date else fail Mistake.no_date
+  (some(starts), some(ends)) = (typed.starts, typed.ends) else fail Mistake.no_hours
+  if minute_of(starts) >= minute_of(ends) { fail Mistake.ends_too_soon }
+  if not typed.unpicked.is_blank() { fail Mistake.unpicked(tidy(typed.unpicked)) }
+
+  Hearing {
+    id: 0,
+    town: towns.named(town)?.name else town,
+    venue: tidy(typed.venue),
+    date,
+    starts,
+    ends,
+    chair: typed.chair,
+    needs: typed.needs,
+  }
+}
+
 pub view HearingForm(existing: Hearing?, on.close) {
   // `existing` follows what other tabs do, and this is what the fields were filled from.
   var opened_on = existing
-  var town = existing?.town else ""
-  var venue = existing?.venue else ""
-  var date: time.Date? = if existing is some(hearing) { hearing.date } else { next_free_day() }
-  var starts: time.TimeOfDay? = existing?.starts else on_the_hour(10)
-  var ends: time.TimeOfDay? = existing?.ends else on_the_hour(15)
-  var chair = existing?.chair else Language.english
-  var needs: List<Language> = existing?.distinct_needs() else []
-  var unpicked = ""  // What's typed in the languages' box, and isn't yet one of the needs.
-  var mistake = ""
+  var typed = existing.map(entries_of) else Entries { date: next_free_day() }
+  var mistake: Mistake? = none
 
-  fn submit() {
-    name = tidy(@town)
-    if name.is_empty() { return complain("Say which town the hearing is in.") }
-    day = @date else return complain("Give the hearing a date.")
-    (some(from), some(to)) = (@starts, @ends) else return complain("Say when it starts and ends.")
-    if minute_of(from) >= minute_of(to) { return complain("It has to end after it starts.") }
-    if not @unpicked.is_blank() {
-      return complain("“{tidy(@unpicked)}” hasn't been added. Pick it from the list, or clear it.")
-    }
-
-    details = Hearing {
-      id: existing?.id else 0,
-      town: towns.named(name)?.name else name,
-      venue: tidy(@venue),
-      date: day,
-      starts: from,
-      ends: to,
-      chair: @chair,
-      needs: @needs,
-    }
-
-    if @opened_on is some(was) and not plan.revise_hearing(was, details) {
-      return complain("This hearing was changed in another tab. Cancel, and edit it again.")
-    }
+  fn save() {
+    details = details_of(@typed)
+    if @opened_on is some(was) and not plan.revise_hearing(was, details) { fail Mistake.outdated }
 
     on.close()
     if existing is none { router.push("/hearings/{plan.add_hearing(details)}") }
   }
-
-  fn complain(message: Str) { @mistake = message }
 
   title = if existing is none { "Add a hearing" } else { "Edit the hearing" }
 
   // A stray click outside mustn't throw away a form that's half filled.
   <dialog.AlertDialog class="editor" aria-label={title} on.close={on.close()}>
     <h2>{title}</h2>
-    <form on.submit={submit()}>
+    <form on.submit={save() catch found { @mistake = found }}>
       <div class="fields">
-        <TownField town={edit @town} hearing_id={existing?.id}/>
-        <label>"Venue" <input value={edit @venue}/></label>
+        <TownField town={edit @typed.town} hearing_id={existing?.id}/>
+        <label>"Venue" <input value={edit @typed.venue}/></label>
       </div>
       <div class="fields">
-        <label>"Date" <input type="date" value={edit @date}/></label>
-        <label>"Starts" <input type="time" value={edit @starts}/></label>
-        <label>"Ends" <input type="time" value={edit @ends}/></label>
+        <label>"Date" <input type="date" value={edit @typed.date}/></label>
+        <label>"Starts" <input type="time" value={edit @typed.starts}/></label>
+        <label>"Ends" <input type="time" value={edit @typed.ends}/></label>
       </div>
       <label>
         "The chair's language"
-        <select value={edit @chair}>
+        <select value={edit @typed.chair}>
           for language in Language.all { <option value={language.name}>{language.label}</option> }
         </select>
       </label>
-      <NeedsField needs={edit @needs} search={edit @unpicked} chair={@chair}/>
-      if not @mistake.is_empty() { <p class="alert danger" role="alert">{@mistake}</p> }
+      <NeedsField needs={edit @typed.needs} search={edit @typed.unpicked} chair={@typed.chair}/>
+      if @mistake is some(found) {
+        <p class="alert danger" role="alert">{message_for(found)}</p>
+      }
       <footer>
         <button type="button" on.click={on.close()}>"Cancel"</button>
         <button class="primary">"Save hearing"</button>

@@ -13,12 +13,13 @@ import ./rules/review { review_all }
 import ./rules/routing { Relays }
 import ./rules/tour { Tour }
 import ./rules/travel { TripMinutes }
-import ./unread
+
+pub const storage_key = "tour"
 
 var history = undo.History<Tour>.new(max_steps: 100)
 
 // Undoing past another tab's change would erase it, so the history starts again there.
-live store = storage.slot("tour", example.tour(), on.outside_change: @history.clear())
+live store = storage.slot(storage_key, example.tour(), on.outside_change: @history.clear())
 
 pub live tour = @store.value
 pub live reviews = review_all(@tour)
@@ -27,31 +28,9 @@ pub live is_unreadable = @store.is_unreadable
 pub live can_undo = @history.can_undo()
 pub live can_redo = @history.can_redo()
 
-// The latest saved tour that couldn't be read.
-pub var unread_text: Text? = none
-
-live other_tabs = storage.watch("tour", on.outside_change: look_for_unread())
-
-// A save may come upon one that this tab hadn't heard of.
-task follow_saves {
-  restart on @tour, @is_unreadable
-
-  look_for_unread()
-}
-
-fn look_for_unread() { @unread_text = unread.keep_latest() }
-
-// `text` is the one that she was asked about.
-pub fn discard_unread(text: Text) {
-  look_for_unread()
-  if @unread_text is some(latest) and latest != text {
-    return toasts.show("Another tour that can't be read was just saved, so nothing was discarded.")
-  }
-
-  // If it has taken the open tour's place in storage, that has to be saved again.
-  shown = copy @store.found
-  if unread.erase_all() and shown is some(open) { @store.set(open) }
-  look_for_unread()
+// Puts the open tour back in storage. The example needs no saving, until it's been changed.
+pub fn save_again() {
+  if @store.found is some(open) { @store.set(open) }
 }
 
 pub fn rename(name: Text) { change(saved => saved.name = copy name) }

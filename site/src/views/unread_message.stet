@@ -2,6 +2,7 @@
 import browser
 import widgets/dialog
 import ../plan
+import ../unread
 
 action ask_to_discard(text: Text) {
   skip if running
@@ -12,12 +13,12 @@ action ask_to_discard(text: Text) {
     accept: "Discard",
     is_destructive: true,
   ) {
-    plan.discard_unread(text)
+    unread.discard(text)
   }
 }
 
 pub view UnreadMessage() {
-  text = plan.unread_text else return
+  text = unread.latest else return
 
   <div class="unread screen-only">
     <div class="alert danger" role="alert">

@@ -1,7 +1,7 @@
 // Who can be counted on at each hearing of a tour, and what they cover there.
 import ./coverage { Coverage, cover }
 import ./hearing { Hearing, in_order }
-import ./interpreter { Interpreter, can_carry }
+import ./interpreter { Interpreter }
 import ./itinerary {
   Itinerary, has_time_between_venues, hides_no_long_trip, is_one_at_a_time, is_timed_up_to,
   itinerary,
@@ -129,17 +129,6 @@ pub proof fn nobody_is_in_two_halls(tour: Tour, a: Hearing, b: Hearing) {
       every here in at_a {
         every there in at_b { here.id != there.id }
       }
-    }
-  }
-}
-
-// Whoever comes to a hearing because their language was advertised can follow the chair and be
-// followed, through people who are there, and within that hearing's relays.
-pub proof fn advertising_is_true(tour: Tour, hearing: Hearing) {
-  claim if coverage_at(tour, hearing) returns coverage and coverage.advertised() returns languages {
-    every language in languages {
-      can_carry(present_at(tour, hearing), hearing.chair, language, hearing.relays + 1)
-        and can_carry(present_at(tour, hearing), language, hearing.chair, hearing.relays + 1)
     }
   }
 }

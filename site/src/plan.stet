@@ -63,8 +63,8 @@ pub fn move_need(hearing_id: Int, move: sortable.Move<Language>) {
   })
 }
 
-pub fn set_trip(from: Text, to: Text, minutes: TripMinutes?) {
-  change(saved => saved.set_trip(from, to, minutes))
+pub fn set_travel_time(from: Text, to: Text, minutes: TripMinutes?) {
+  change(saved => saved.set_travel_time(from, to, minutes))
 }
 
 pub fn add_interpreter(name: Text, directions: List<Direction>, away: List<Period>) {

@@ -5,10 +5,10 @@
 // The functions here allow for that, so that their callers needn't.
 import ./hearing { Hearing }
 import ./interpreter { Interpreter }
-import ./itinerary { itinerary }
+import ./itinerary { Itinerary }
 import ./staffing
 import ./tour { Tour }
-import ./travel { KnownTrip }
+import ./travel { TravelTime }
 
 // A position in the tour's order. It isn't a hearing's id.
 pub type HearingIndex = index of Diary.stops
@@ -16,7 +16,7 @@ pub type HearingIndex = index of Diary.stops
 pub type Diary {
   person: Interpreter,
   stops: List<Hearing>,
-  known: List<KnownTrip>,
+  times: List<TravelTime>,
   due: List<Hearing>,
   attended: List<Hearing>,
   answers: Map<List<HearingIndex>, Bool> = Map(),
@@ -26,7 +26,7 @@ pub type Diary {
 pub fn Diary.new(tour: Tour, stops: [Hearing], person: Interpreter) -> Diary {
   due = stops.filter(stop => staffing.is_due_at(tour, person.id, stop))
   attended = staffing.itinerary_of(tour, person.id).attended
-  Diary { person, stops, known: tour.trips, due, attended }
+  Diary { person, stops, times: tour.times, due, attended }
 }
 
 // Whether they'd be counted at each of these, with their old bookings counted or not as before.
@@ -73,7 +73,7 @@ fn Diary.most_of(edit self, fixed: [HearingIndex], others: [HearingIndex]) -> Li
 
 fn Diary.fits(self, added: [Hearing]) -> Bool {
   if added.any(it => it.team.has(@person.id) or @person.is_away_on(it.date)) { return false }
-  then = itinerary(@due + added, @known, away: @person.away).attended
+  then = Itinerary(@due + added, @times, away: @person.away).attended
   ids_of(then) == ids_of(@attended + added)
 }
 

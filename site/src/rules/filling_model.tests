@@ -33,7 +33,7 @@ fn random_tour(seed: u64, hearings: Int) -> Tour {
   }
 
   for _ in 0..rng.below(6) {
-    tour.set_trip(places[rng.below(5)], places[rng.below(5)], 60)
+    tour.set_travel_time(places[rng.below(5)], places[rng.below(5)], 60)
   }
 
   tour

@@ -9,10 +9,10 @@ import ./routing { Routing }
 import ./spelling { is_same_name }
 import ./staffing
 import ./tour { Tour }
-import ./travel { Journey, journey }
+import ./travel { Timing, timing_of }
 
 pub type Finding =
-  | absent(person: Interpreter, held_by: Hearing, trip: Journey)
+  | absent(person: Interpreter, held_by: Hearing, timing: Timing)
   | away(Interpreter)
   | nobody_into(Language)
   | nobody_from(Language)
@@ -40,7 +40,7 @@ pub fn Finding.severity(self) -> Severity {
 // The two towns of a trip, if entering its time might mend this at a hearing in `town`.
 pub fn Finding.trip_to_time(self, town: Text) -> (Text, Text)? {
   match self {
-    :absent(_, held_by, trip) if trip.verdict == :too_far => (held_by.town, town)
+    :absent(_, held_by, timing) if timing.verdict == :too_far => (held_by.town, town)
     :unchecked_trip(from) => (from, town)
     :unchecked_earlier_trip(from, to) => (from, to)
     else => none
@@ -111,19 +111,19 @@ fn about_travel(tour: Tour, hearing: Hearing) -> List<Finding> {
       continue
     }
 
-    plan = staffing.itinerary_of(tour, person.id)
-    if plan.missed.first_where(it => it.hearing == hearing) is some(missed) {
-      found.push(:absent(person, missed.held_by, missed_trip(tour, person, missed)))
+    itinerary = staffing.itinerary_of(tour, person.id)
+    if itinerary.missed.first_where(it => it.hearing == hearing) is some(missed) {
+      found.push(:absent(person, missed.held_by, missed_timing(tour, person, missed)))
     }
 
     // Someone may be left out for want of this trip's time, so it's asked for then too.
-    if plan.before(hearing) is some(last)
-        and journey(last, hearing, tour.trips, away: person.away).verdict == :unchecked
+    if itinerary.before(hearing) is some(last)
+        and timing_of(last, hearing, tour.times, away: person.away).verdict == :unchecked
         and not found.any(it => it is :unchecked_trip(from) and is_same_name(from, last.town)) {
       found.push(:unchecked_trip(last.town))
     }
 
-    if plan.attended.has(hearing) { untimed += plan.untimed_trips(hearing, tour.trips) }
+    if itinerary.attended.has(hearing) { untimed += itinerary.untimed_trips(hearing, tour.times) }
   }
 
   if not found.any(it => it is :unchecked_trip(_)) and untimed.min_by(naming_order) is some(trip) {
@@ -134,10 +134,10 @@ fn about_travel(tour: Tour, hearing: Hearing) -> List<Finding> {
 }
 
 // Days away are only blamed for a trip that could be made without them.
-fn missed_trip(tour: Tour, person: Interpreter, missed: Missed) -> Journey {
-  usual = journey(missed.held_by, missed.hearing, tour.trips)
+fn missed_timing(tour: Tour, person: Interpreter, missed: Missed) -> Timing {
+  usual = timing_of(missed.held_by, missed.hearing, tour.times)
   if usual.is_ruled_out() { return usual }
-  journey(missed.held_by, missed.hearing, tour.trips, away: person.away)
+  timing_of(missed.held_by, missed.hearing, tour.times, away: person.away)
 }
 
 // The trip that's named is the first to arrive, and of those the first to leave.

@@ -164,7 +164,7 @@ fn earlier_trips_due(tour: Tour, stops: [Hearing], here: Int) -> List<Text> {
         counted[to].has(person) and counted[..to].find_last_where(it => it.has(person)) == from
       })
 
-      length = travel.length_between(stops[from].town, stops[to].town, tour.trips)
+      length = travel.length_between(stops[from].town, stops[to].town, tour.times)
       if not is_made or length != :unknown { continue }
       if first is some(other) and other.end() <= stops[from].end() { continue }
       first = stops[from]
@@ -190,7 +190,7 @@ test "each hearing warns of just the earlier trip that it's due, however the tea
   }
 
   for _ in 0..4 {
-    tour.set_trip(places[rng.below(4)], places[4 + rng.below(2)], 180)
+    tour.set_travel_time(places[rng.below(4)], places[4 + rng.below(2)], 180)
   }
 
   stops = tour.hearings.sorted_by(it => (it.date, it.starts, it.id))

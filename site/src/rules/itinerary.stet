@@ -1,7 +1,7 @@
 // Which of the hearings that someone is booked for they can really be at.
 import ./hearing { Hearing, in_order, is_in_order }
 import ./leave { Period }
-import ./travel { KnownTrip, can_go_on, is_timed, is_too_soon, journey, setup_minutes }
+import ./travel { TravelTime, can_go_on, is_timed, is_too_soon, timing_of, setup_minutes }
 
 // A booking that can't be kept, and the earlier hearing that's in its way.
 pub data Missed { hearing: Hearing, held_by: Hearing }
@@ -12,13 +12,13 @@ pub data Trip { from: Hearing, to: Hearing }
 pub data Itinerary { attended: List<Hearing> = [], missed: List<Missed> = [] }
 
 // When two bookings clash, the earlier one is kept. There's no travel on the days `away`.
-pub fn itinerary(bookings: [Hearing], known: [KnownTrip], away: [Period] = []) -> Itinerary {
+pub fn Itinerary.new(bookings: [Hearing], times: [TravelTime], away: [Period] = []) -> Itinerary {
   claim is_one_at_a_time(result.attended)
   claim every next in 1..result.attended.size {
-    can_go_on(result.attended[next - 1], result.attended[next], known, away)
+    can_go_on(result.attended[next - 1], result.attended[next], times, away)
   }
 
-  claim hides_no_long_trip(result.attended, known, away)
+  claim hides_no_long_trip(result.attended, times, away)
   claim has_time_between_venues(result.attended)
   claim every hearing in result.attended { bookings.has(hearing) }
 
@@ -31,7 +31,7 @@ pub fn itinerary(bookings: [Hearing], known: [KnownTrip], away: [Period] = []) -
   claim every missed in result.missed {
     bookings.has(missed.hearing)
       and result.attended.has(missed.held_by)
-      and not can_go_on(missed.held_by, missed.hearing, known, away)
+      and not can_go_on(missed.held_by, missed.hearing, times, away)
   }
 
   // That reason is an earlier hearing. Unless it's another venue within the hour, they attend none
@@ -39,7 +39,7 @@ pub fn itinerary(bookings: [Hearing], known: [KnownTrip], away: [Period] = []) -
   claim every missed in result.missed {
     not missed.hearing.comes_before(missed.held_by) and every kept in result.attended {
       if missed.held_by.comes_before(kept) and kept.comes_before(missed.hearing) {
-        not is_timed(kept, missed.hearing, known) or is_too_soon(missed.held_by, missed.hearing)
+        not is_timed(kept, missed.hearing, times) or is_too_soon(missed.held_by, missed.hearing)
       }
     }
   }
@@ -47,7 +47,7 @@ pub fn itinerary(bookings: [Hearing], known: [KnownTrip], away: [Period] = []) -
   var attended = List<Hearing>(), missed = List<Missed>()
   ordered = in_order(bookings)
   for at, hearing in ordered {
-    invariant hides_no_long_trip(attended, known, away)
+    invariant hides_no_long_trip(attended, times, away)
     invariant every kept in attended {
       every next in at..ordered.size { not ordered[next].comes_before(kept) }
     }
@@ -56,7 +56,7 @@ pub fn itinerary(bookings: [Hearing], known: [KnownTrip], away: [Period] = []) -
       every next in at..ordered.size { not ordered[next].comes_before(gone.hearing) }
     }
 
-    if obstacle(attended, hearing, known, away) is some(held_by) {
+    if obstacle(attended, hearing, times, away) is some(held_by) {
       missed.push(Missed { hearing, held_by })
     } else {
       attended.push(hearing)
@@ -67,42 +67,47 @@ pub fn itinerary(bookings: [Hearing], known: [KnownTrip], away: [Period] = []) -
 }
 
 // The stop that would keep someone from going on to this hearing.
-fn obstacle(stops: [Hearing], hearing: Hearing, known: [KnownTrip], away: [Period]) -> Hearing? {
+fn obstacle(stops: [Hearing], hearing: Hearing, times: [TravelTime], away: [Period]) -> Hearing? {
   claim if result is some(held_by) {
-    not can_go_on(held_by, hearing, known, away) and any at in 0..stops.size {
+    not can_go_on(held_by, hearing, times, away) and any at in 0..stops.size {
       stops[at] == held_by
         and (is_too_soon(held_by, hearing)
-          or every later in at + 1..stops.size { not is_timed(stops[later], hearing, known) })
+          or every later in at + 1..stops.size { not is_timed(stops[later], hearing, times) })
     }
   }
 
-  claim if result is none and stops.last() is some(last) { can_go_on(last, hearing, known, away) }
+  claim if result is none and stops.last() is some(last) { can_go_on(last, hearing, times, away) }
   claim if result is none and is_one_at_a_time(stops) {
     every stop in stops { not is_too_soon(stop, hearing) }
   }
 
   claim every at, stop in stops {
     if result is none
-        and is_timed(stop, hearing, known)
-        and not can_go_on(stop, hearing, known, away) {
-      any later in at + 1..stops.size { is_timed(stops[later], hearing, known) }
+        and is_timed(stop, hearing, times)
+        and not can_go_on(stop, hearing, times, away) {
+      any later in at + 1..stops.size { is_timed(stops[later], hearing, times) }
     }
   }
 
   last = try stops.last()
-  if journey(last, hearing, known, away: away).is_ruled_out() { return last }
-  if other_venue(stops, hearing, known, away) is some(hall) { return hall }
+  if timing_of(last, hearing, times, away: away).is_ruled_out() { return last }
+  if other_venue(stops, hearing, times, away) is some(hall) { return hall }
 
   // A trip that isn't timed could be hiding any distance, so this looks back past it.
-  timed = stops[try last_timed(stops, hearing, known)]
-  if journey(timed, hearing, known, away: away).is_ruled_out() { timed } else { none }
+  timed = stops[try last_timed(stops, hearing, times)]
+  if timing_of(timed, hearing, times, away: away).is_ruled_out() { timed } else { none }
 }
 
 // A stop at another venue that ends too late for this hearing. It needn't be the last stop, since
 // a short hearing with no venue may have followed it.
-fn other_venue(stops: [Hearing], hearing: Hearing, known: [KnownTrip], away: [Period]) -> Hearing? {
+fn other_venue(
+  stops: [Hearing],
+  hearing: Hearing,
+  times: [TravelTime],
+  away: [Period],
+) -> Hearing? {
   claim if result is some(hall) {
-    stops.has(hall) and is_too_soon(hall, hearing) and not can_go_on(hall, hearing, known, away)
+    stops.has(hall) and is_too_soon(hall, hearing) and not can_go_on(hall, hearing, times, away)
   }
 
   claim if result is none and is_one_at_a_time(stops) {
@@ -112,35 +117,35 @@ fn other_venue(stops: [Hearing], hearing: Hearing, known: [KnownTrip], away: [Pe
   last = try stops.last()
   if last.end() + setup_minutes <= hearing.start() { return none }
   for stop in reverse stops {
-    if journey(stop, hearing, known, away: away).verdict == :too_soon { return stop }
+    if timing_of(stop, hearing, times, away: away).verdict == :too_soon { return stop }
   }
 
   none
 }
 
 // The position of the last stop from which the trip to this hearing is timed.
-fn last_timed(stops: [Hearing], hearing: Hearing, known: [KnownTrip]) -> Int? {
-  claim if result is some(at) { 0 <= at < stops.size and is_timed(stops[at], hearing, known) }
-  claim every at, stop in stops { not is_timed(stop, hearing, known) or at <= (result else -1) }
+fn last_timed(stops: [Hearing], hearing: Hearing, times: [TravelTime]) -> Int? {
+  claim if result is some(at) { 0 <= at < stops.size and is_timed(stops[at], hearing, times) }
+  claim every at, stop in stops { not is_timed(stop, hearing, times) or at <= (result else -1) }
 
-  stops.find_last_where(stop => journey(stop, hearing, known).length != :unknown)
+  stops.find_last_where(stop => timing_of(stop, hearing, times).length != :unknown)
 }
 
 // Nobody loses a booking if they could get from each of their hearings to every later one.
 pub proof fn no_booking_is_lost_needlessly(
   bookings: [Hearing],
-  known: [KnownTrip],
+  times: [TravelTime],
   away: [Period],
 ) {
   require bookings.all_distinct(hearing => hearing.id)
   require every a in bookings {
     every b in bookings {
-      if a.comes_before(b) { can_go_on(a, b, known, away) }
+      if a.comes_before(b) { can_go_on(a, b, times, away) }
     }
   }
 
-  claim if itinerary(bookings, known, away: away) returns plan {
-    every hearing in bookings { plan.attended.has(hearing) }
+  claim if Itinerary(bookings, times, away: away) returns itinerary {
+    every hearing in bookings { itinerary.attended.has(hearing) }
   }
 }
 
@@ -157,12 +162,12 @@ pub spec fn has_time_between_venues(stops: [Hearing]) -> Bool {
 }
 
 // Each stop can be reached from the last one before it from which the trip is timed.
-pub spec fn hides_no_long_trip(stops: [Hearing], known: [KnownTrip], away: [Period]) -> Bool {
+pub spec fn hides_no_long_trip(stops: [Hearing], times: [TravelTime], away: [Period]) -> Bool {
   every to in 0..stops.size {
     every from in 0..to {
-      if is_timed(stops[from], stops[to], known)
-          and not can_go_on(stops[from], stops[to], known, away) {
-        any between in from + 1..to { is_timed(stops[between], stops[to], known) }
+      if is_timed(stops[from], stops[to], times)
+          and not can_go_on(stops[from], stops[to], times, away) {
+        any between in from + 1..to { is_timed(stops[between], stops[to], times) }
       }
     }
   }
@@ -183,24 +188,24 @@ pub fn Itinerary.before(self, hearing: Hearing) -> Hearing? {
 pub fn Itinerary.origins(
   self,
   hearing: Hearing,
-  known: [KnownTrip],
+  times: [TravelTime],
   away: [Period] = [],
 ) -> List<Hearing> {
   last = @before(hearing) else return []
   stops = @attended.filter(stop => stop.start() <= last.start())
-  if other_venue(stops, hearing, known, away) is some(hall) and hall != last { return [hall, last] }
-  timed = stops[last_timed(stops, hearing, known) else return [last]]
+  if other_venue(stops, hearing, times, away) is some(hall) and hall != last { return [hall, last] }
+  timed = stops[last_timed(stops, hearing, times) else return [last]]
   if timed == last { [last] } else { [timed, last] }
 }
 
 // The trips of unknown length that they make to this hearing, or earlier on the tour.
-pub fn Itinerary.untimed_trips(self, up_to: Hearing, known: [KnownTrip]) -> List<Trip> {
-  claim result.is_empty() == is_timed_up_to(@attended, up_to, known)
+pub fn Itinerary.untimed_trips(self, up_to: Hearing, times: [TravelTime]) -> List<Trip> {
+  claim result.is_empty() == is_timed_up_to(@attended, up_to, times)
 
   var trips = List<Trip>()
   for next in 1..@attended.size {
     (from, to) = (@attended[next - 1], @attended[next])
-    if to.start() <= up_to.start() and journey(from, to, known).length == :unknown {
+    if to.start() <= up_to.start() and timing_of(from, to, times).length == :unknown {
       trips.push(Trip { from, to })
     }
   }
@@ -208,8 +213,8 @@ pub fn Itinerary.untimed_trips(self, up_to: Hearing, known: [KnownTrip]) -> List
   trips
 }
 
-pub spec fn is_timed_up_to(stops: [Hearing], hearing: Hearing, known: [KnownTrip]) -> Bool {
+pub spec fn is_timed_up_to(stops: [Hearing], hearing: Hearing, times: [TravelTime]) -> Bool {
   every next in 1..stops.size {
-    if stops[next].start() <= hearing.start() { is_timed(stops[next - 1], stops[next], known) }
+    if stops[next].start() <= hearing.start() { is_timed(stops[next - 1], stops[next], times) }
   }
 }

@@ -1,12 +1,12 @@
 import ./samples { hearing_in }
 
 fn towns_attended(bookings: [Hearing]) -> List<Text> {
-  itinerary(bookings, []).attended.map(hearing => hearing.town)
+  Itinerary(bookings, []).attended.map(hearing => hearing.town)
 }
 
 test "of two hearings at once, the one that starts first is kept, in whatever order they're given" {
   (early, late) = (hearing_in("Soweto", 1, "9-13"), hearing_in("Soweto", 1, "12-15"))
-  expect itinerary([late, early], [])
+  expect Itinerary([late, early], [])
     == Itinerary { attended: [early], missed: [Missed { hearing: late, held_by: early }] }
 }
 
@@ -30,11 +30,11 @@ test "a hearing that's missed doesn't stand in the way of the next" {
 test "past any number of untimed stops, a booking is checked from the last one that's timed" {
   (musina, cape_town) = (hearing_in("Musina", 1, "6-8"), hearing_in("Cape Town", 2, "9-13"))
   bookings = [musina, hearing_in("Elim", 1, "11-12"), hearing_in("Hamburg", 1, "15-16"), cape_town]
-  expect itinerary(bookings, []).missed == [Missed { hearing: cape_town, held_by: musina }]
+  expect Itinerary(bookings, []).missed == [Missed { hearing: cape_town, held_by: musina }]
 
   // A flight from either stop beats the road, though the next trip is untimed.
-  flight = KnownTrip { from: each("Elim", "Hamburg"), to: "Cape Town", minutes: 240 }
-  expect itinerary(bookings, [flight]).attended == bookings
+  flight = TravelTime { from: each("Elim", "Hamburg"), to: "Cape Town", minutes: 240 }
+  expect Itinerary(bookings, [flight]).attended == bookings
 }
 
 test "a trip of unknown length doesn't cost a booking" {
@@ -47,9 +47,9 @@ test "a short hearing with no venue doesn't excuse the hour between two that nam
   (hall, blank) =
     (hearing_in("Durban", 1, "9-12", venue: "City Hall"), hearing_in("Durban", 1, "12-12:30"))
   library = hearing_in("Durban", 1, "12:59-15", venue: "Library")
-  plan = itinerary([hall, blank, library], [])
-  expect plan.missed == [Missed { hearing: library, held_by: hall }]
-  expect plan.origins(library, []) == [hall, blank]
-  expect itinerary([hall, blank, hearing_in("Durban", 1, "13-15", venue: "Library")], []).missed
+  itinerary = Itinerary([hall, blank, library], [])
+  expect itinerary.missed == [Missed { hearing: library, held_by: hall }]
+  expect itinerary.origins(library, []) == [hall, blank]
+  expect Itinerary([hall, blank, hearing_in("Durban", 1, "13-15", venue: "Library")], []).missed
     == []
 }

@@ -33,11 +33,11 @@ test "a day away isn't travelling time, for that person alone" {
   expect worst(review_all(tour)[1])
     == "Anna can't be here. The trip from Cape Town takes 24 h 15 min, with 10 h to do it in because of a day away, so they aren't counted."
 
-  tour.set_trip("Cape Town", "Polokwane", 10 * 60)
+  tour.set_travel_time("Cape Town", "Polokwane", 10 * 60)
   expect counted(tour) == ["Anna Ben", "Anna Ben"]
 
   // The day away isn't what rules this out.
-  tour.set_trip("Cape Town", "Polokwane", 27 * 60)
+  tour.set_travel_time("Cape Town", "Polokwane", 27 * 60)
   expect worst(review_all(tour)[1])
     == "Anna can't be here. The trip from Cape Town takes 27 h, with 26 h to do it in, so they aren't counted."
 }

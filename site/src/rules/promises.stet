@@ -10,7 +10,7 @@ import ./review { Review, review_all }
 import ./spelling { are_one_name }
 import ./staffing
 import ./tour { Tour }
-import ./travel { KnownTrip, can_go_on, is_timed, is_too_soon, name_different_venues }
+import ./travel { TravelTime, can_go_on, is_timed, is_too_soon, name_different_venues }
 
 spec fn is_drawn(tour: Tour, shown: Review) -> Bool {
   review_all(tour) returns _ and review_all(tour).has(shown)
@@ -104,7 +104,7 @@ pub proof fn nobody_is_counted_twice_at_once(tour: Tour, a: Review, b: Review, p
 pub proof fn nobody_is_counted_out_of_reach(tour: Tour, a: Review, b: Review, person_id: Int) {
   require is_drawn(tour, a) and is_drawn(tour, b) and a.hearing.comes_before(b.hearing)
   require counts(a, person_id) and counts(b, person_id)
-  claim can_go_on(a.hearing, b.hearing, tour.trips, tour.days_away(person_id))
+  claim can_go_on(a.hearing, b.hearing, tour.times, tour.days_away(person_id))
     or any between in review_all(tour) {
       counts(between, person_id)
         and a.hearing.comes_before(between.hearing)
@@ -114,26 +114,26 @@ pub proof fn nobody_is_counted_out_of_reach(tour: Tour, a: Review, b: Review, pe
   person = a.team().first_where(it => it.id == person_id) else never
   stops = staffing.itinerary_of(tour, person_id).attended
   counted_where_attending(tour, review_all(tour), person)
-  stops_are_linked(stops, tour.trips, tour.days_away(person_id), a.hearing, b.hearing)
+  stops_are_linked(stops, tour.times, tour.days_away(person_id), a.hearing, b.hearing)
 }
 
 // Stops on the way only excuse a trip that's too long if the rest of it is timed from one of them.
 pub proof fn no_untimed_stop_hides_a_long_trip(tour: Tour, a: Review, b: Review, person_id: Int) {
   require is_drawn(tour, a) and is_drawn(tour, b) and a.hearing.comes_before(b.hearing)
   require counts(a, person_id) and counts(b, person_id)
-  require is_timed(a.hearing, b.hearing, tour.trips)
-  claim can_go_on(a.hearing, b.hearing, tour.trips, tour.days_away(person_id))
+  require is_timed(a.hearing, b.hearing, tour.times)
+  claim can_go_on(a.hearing, b.hearing, tour.times, tour.days_away(person_id))
     or any between in review_all(tour) {
       counts(between, person_id)
         and a.hearing.comes_before(between.hearing)
         and between.hearing.comes_before(b.hearing)
-        and is_timed(between.hearing, b.hearing, tour.trips)
+        and is_timed(between.hearing, b.hearing, tour.times)
     }
 
   person = a.team().first_where(it => it.id == person_id) else never
   stops = staffing.itinerary_of(tour, person_id).attended
   counted_where_attending(tour, review_all(tour), person)
-  timed_stops_are_linked(stops, tour.trips, tour.days_away(person_id), a.hearing, b.hearing)
+  timed_stops_are_linked(stops, tour.times, tour.days_away(person_id), a.hearing, b.hearing)
 }
 
 // Whoever is counted at two different named venues has an hour between them, if the hearings are in
@@ -149,7 +149,7 @@ pub proof fn another_venue_gets_an_hour(tour: Tour, a: Review, b: Review, person
   stops = staffing.itinerary_of(tour, person_id).attended
   counted_where_attending(tour, review_all(tour), person)
   if are_in_a_row(tour, a, b, person_id) { in_a_row_are_next(tour, a, b, person) }
-  venues_are_an_hour_apart(stops, tour.trips, tour.days_away(person_id), a.hearing, b.hearing)
+  venues_are_an_hour_apart(stops, tour.times, tour.days_away(person_id), a.hearing, b.hearing)
 }
 
 // Whoever is booked for a hearing is counted, unless they're away that day, or can't get there from
@@ -162,7 +162,7 @@ pub proof fn nobody_is_left_out_needlessly(tour: Tour, shown: Review, person: In
     or any earlier in review_all(tour) {
       counts(earlier, person.id)
         and earlier.hearing.comes_before(shown.hearing)
-        and not can_go_on(earlier.hearing, shown.hearing, tour.trips, person.away)
+        and not can_go_on(earlier.hearing, shown.hearing, tour.times, person.away)
     }
 
   counted_where_attending(tour, review_all(tour), person)
@@ -195,13 +195,13 @@ pub proof fn nothing_is_ready_on_an_untimed_trip(
   require is_drawn(tour, a) and is_drawn(tour, b) and a.hearing.comes_before(b.hearing)
   require counts(a, person_id) and counts(b, person_id) and are_in_a_row(tour, a, b, person_id)
   require not shown.hearing.comes_before(b.hearing)
-  claim is_timed(a.hearing, b.hearing, tour.trips)
+  claim is_timed(a.hearing, b.hearing, tour.times)
 
   person = shown.team().first_where(it => it.id == person_id) else never
   stops = staffing.itinerary_of(tour, person_id).attended
   counted_where_attending(tour, review_all(tour), person)
   prove staffing.rests_on_timed_trips(tour, shown.hearing)
-  prove is_timed_up_to(stops, shown.hearing, tour.trips)
+  prove is_timed_up_to(stops, shown.hearing, tour.times)
   in_a_row_are_next(tour, a, b, person)
 }
 
@@ -245,15 +245,15 @@ proof fn counted_where_attending(tour: Tour, reviews: [Review], person: Interpre
 
 proof fn stops_are_linked(
   stops: [Hearing],
-  known: [KnownTrip],
+  times: [TravelTime],
   away: [Period],
   a: Hearing,
   b: Hearing,
 ) {
   require is_one_at_a_time(stops)
-  require every next in 1..stops.size { can_go_on(stops[next - 1], stops[next], known, away) }
+  require every next in 1..stops.size { can_go_on(stops[next - 1], stops[next], times, away) }
   claim if stops.has(a) and stops.has(b) and a.comes_before(b) {
-    can_go_on(a, b, known, away)
+    can_go_on(a, b, times, away)
       or any between in stops { a.comes_before(between) and between.comes_before(b) }
   }
 
@@ -265,31 +265,31 @@ proof fn stops_are_linked(
 
 proof fn timed_stops_are_linked(
   stops: [Hearing],
-  known: [KnownTrip],
+  times: [TravelTime],
   away: [Period],
   a: Hearing,
   b: Hearing,
 ) {
-  require is_one_at_a_time(stops) and hides_no_long_trip(stops, known, away)
-  claim if stops.has(a) and stops.has(b) and a.comes_before(b) and is_timed(a, b, known) {
-    can_go_on(a, b, known, away) or any between in stops {
-      a.comes_before(between) and between.comes_before(b) and is_timed(between, b, known)
+  require is_one_at_a_time(stops) and hides_no_long_trip(stops, times, away)
+  claim if stops.has(a) and stops.has(b) and a.comes_before(b) and is_timed(a, b, times) {
+    can_go_on(a, b, times, away) or any between in stops {
+      a.comes_before(between) and between.comes_before(b) and is_timed(between, b, times)
     }
   }
 }
 
 proof fn venues_are_an_hour_apart(
   stops: [Hearing],
-  known: [KnownTrip],
+  times: [TravelTime],
   away: [Period],
   a: Hearing,
   b: Hearing,
 ) {
   require is_one_at_a_time(stops) and has_time_between_venues(stops)
-  require every next in 1..stops.size { can_go_on(stops[next - 1], stops[next], known, away) }
+  require every next in 1..stops.size { can_go_on(stops[next - 1], stops[next], times, away) }
   require stops.has(a) and stops.has(b) and a.comes_before(b) and name_different_venues(a, b)
   require is_next(stops, a, b) or are_one_name(a.town, b.town)
   claim a.end() + 60 <= b.start()
 
-  travel.venues_get_an_hour(a, b, known, away)
+  travel.venues_get_an_hour(a, b, times, away)
 }

@@ -103,13 +103,13 @@ fn try_booking(tour: Tour, hearing_id: Int, person: Interpreter, now: Coverage) 
 
   attends_now = staffing.itinerary_of(tour, person.id).attended
   booked = with_booking(copy tour, hearing_id, person)
-  plan = staffing.itinerary_of(booked, person.id)
+  itinerary = staffing.itinerary_of(booked, person.id)
   then = coverage_in(booked, hearing_id)
 
   Prospect {
     person,
-    held_by: plan.missed.first_where(it => it.hearing.id == hearing_id)?.held_by,
-    would_miss: attends_now.filter(other => not plan.attended.has(other)),
+    held_by: itinerary.missed.first_where(it => it.hearing.id == hearing_id)?.held_by,
+    would_miss: attends_now.filter(other => not itinerary.attended.has(other)),
     gains: then.advertised().filter(language => now.withheld().has(language)),
     displaces: now.advertised().filter(language => then.withheld().has(language)),
     more_paths: then.paths_carried() - now.paths_carried(),

@@ -100,7 +100,7 @@ test "travel that can't be done, or can't be checked, is explained" {
 
 test "an absence is explained by the time that was entered" {
   var tour = unusual_tour()
-  tour.set_trip("Elim", "Ulundi", 17 * 60)
+  tour.set_travel_time("Elim", "Ulundi", 17 * 60)
   expect wording.explanation(review_all(tour)[1].findings[0])
     == "The trip from Ulundi takes 17 h, with 16 h 55 min to do it in, so they aren't counted."
 }

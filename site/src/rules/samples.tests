@@ -105,7 +105,7 @@ pub fn unusual_tour() -> Tour {
   ulundi = hearing_in("Ulundi", 1, "8:45-12:05", venue: "Old Library", needs: needs, relays: 2)
   tour.add_hearing(Hearing { ..ulundi, chair: :zulu, team })
   tour.add_hearing(Hearing { ..hearing_in("Elim", 2, "14-16", relays: 0), chair: :xhosa, team })
-  tour.set_trip("Ulundi", "Elim", 185)
+  tour.set_travel_time("Ulundi", "Elim", 185)
   tour
 }
 
@@ -128,9 +128,9 @@ pub fn send_away(edit tour: Tour, name: Str, away: [Period]) {
 
 // Musina to Paarl is too far to go in two days, unless it's by way of Durban.
 pub fn time_shortcut_by_durban(edit tour: Tour) {
-  tour.set_trip("Musina", "Paarl", 30 * 60)
-  tour.set_trip("Musina", "Durban", 2 * 60)
-  tour.set_trip("Durban", "Paarl", 2 * 60)
+  tour.set_travel_time("Musina", "Paarl", 30 * 60)
+  tour.set_travel_time("Musina", "Durban", 2 * 60)
+  tour.set_travel_time("Durban", "Paarl", 2 * 60)
 }
 
 // Twenty empty hearings of four languages each, spread over that many days, and 60 interpreters who

@@ -61,8 +61,8 @@ test "the kind of space in a name never changes who's counted, the map or the no
 
   for _ in 0..rng.below(6) {
     (from, to, minutes) = (places[rng.below(5)], places[rng.below(5)], 60 + 600 * rng.below(3))
-    plain.set_trip(from, to, minutes)
-    pasted.set_trip(respaced(edit rng, from), respaced(edit rng, to), minutes)
+    plain.set_travel_time(from, to, minutes)
+    pasted.set_travel_time(respaced(edit rng, from), respaced(edit rng, to), minutes)
   }
 
   expect outcome(pasted) == outcome(plain)

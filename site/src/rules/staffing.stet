@@ -4,7 +4,6 @@ import ./hearing { Hearing, in_order }
 import ./interpreter { Interpreter }
 import ./itinerary {
   Itinerary, has_time_between_venues, hides_no_long_trip, is_one_at_a_time, is_timed_up_to,
-  itinerary,
 }
 import ./leave
 import ./tour { Tour }
@@ -17,10 +16,10 @@ pub fn itinerary_of(tour: Tour, person_id: Int) -> Itinerary {
   }
 
   // Each trip that they make can be made, by the times that were entered for this tour.
-  claim is_one_at_a_time(result.attended) and hides_no_long_trip(result.attended, tour.trips, away)
+  claim is_one_at_a_time(result.attended) and hides_no_long_trip(result.attended, tour.times, away)
   claim has_time_between_venues(result.attended)
   claim every next in 1..result.attended.size {
-    can_go_on(result.attended[next - 1], result.attended[next], tour.trips, away)
+    can_go_on(result.attended[next - 1], result.attended[next], tour.times, away)
   }
 
   // No booking is overlooked, or lost to anything but an earlier one that they keep.
@@ -33,13 +32,13 @@ pub fn itinerary_of(tour: Tour, person_id: Int) -> Itinerary {
   claim every hearing in tour.hearings {
     if is_due_at(tour, person_id, hearing) and not result.attended.has(hearing) {
       any kept in result.attended {
-        kept.comes_before(hearing) and not can_go_on(kept, hearing, tour.trips, away)
+        kept.comes_before(hearing) and not can_go_on(kept, hearing, tour.times, away)
       }
     }
   }
 
   due = tour.hearings.filter(hearing => is_due_at(tour, person_id, hearing))
-  itinerary(due, tour.trips, away: tour.days_away(person_id))
+  Itinerary(due, tour.times, away: tour.days_away(person_id))
 }
 
 // A booking on a day away is no part of an itinerary, so it stands in the way of no other.
@@ -90,23 +89,23 @@ pub fn origins_of(tour: Tour, hearing: Hearing) -> List<Hearing> {
   origins = booked_for(tour, hearing)
     .filter(person => not person.is_away_on(hearing.date))
     .flat_map(
-      person => itinerary_of(tour, person.id).origins(hearing, tour.trips, away: person.away)
+      person => itinerary_of(tour, person.id).origins(hearing, tour.times, away: person.away)
     )
   in_order(tour.hearings).filter(other => origins.has(other))
 }
 
 pub spec fn everyone_gets_to(tour: Tour, hearing: Hearing) -> Bool {
   every person in tour.interpreters {
-    if hearing.team.has(person.id) and itinerary_of(tour, person.id) returns plan {
-      plan.attended.has(hearing)
+    if hearing.team.has(person.id) and itinerary_of(tour, person.id) returns itinerary {
+      itinerary.attended.has(hearing)
     }
   }
 }
 
 // If they attend this hearing, every trip that they've made so far has a known length.
 pub spec fn comes_by_timed_trips(tour: Tour, person_id: Int, hearing: Hearing) -> Bool {
-  if itinerary_of(tour, person_id) returns plan and plan.attended.has(hearing) {
-    is_timed_up_to(plan.attended, hearing, tour.trips)
+  if itinerary_of(tour, person_id) returns itinerary and itinerary.attended.has(hearing) {
+    is_timed_up_to(itinerary.attended, hearing, tour.times)
   }
 }
 

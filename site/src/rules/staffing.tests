@@ -19,9 +19,9 @@ test "a flight lets someone be counted where a drive didn't" {
     booked: ["Thandi"],
   )
   expect advertised(tour) == [[:english, :zulu], [:english]]
-  tour.set_trip("Cape Town", "Durban", 240)
+  tour.set_travel_time("Cape Town", "Durban", 240)
   expect advertised(tour) == [[:english, :zulu], [:english, :zulu]]
-  tour.set_trip("Durban", "Cape Town", none)
+  tour.set_travel_time("Durban", "Cape Town", none)
   expect advertised(tour) == [[:english, :zulu], [:english]]
 }
 

@@ -3,14 +3,14 @@ import json { Json }
 import ./hearing { Hearing }
 import ./interpreter { Direction, Interpreter }
 import ./leave { Period }
-import ./travel { KnownTrip, TripMinutes }
+import ./travel { TravelTime, TripMinutes }
 
 // No field has a default, or any JSON file at all would open as an empty tour.
 pub type Tour {
   pub name: Text,
   pub readonly interpreters: List<Interpreter>,
   pub readonly hearings: List<Hearing>,
-  pub readonly trips: List<KnownTrip>,
+  pub readonly times: List<TravelTime>,
   next_id: Int,
 }
   // No two people share an id, and nor do two hearings. A file that breaks this isn't opened.
@@ -23,10 +23,13 @@ pub type Tour {
     hearing.id < @next_id and every earlier in 0..at { @hearings[earlier].id != hearing.id }
   }
 
-pub Tour is Json { is_saved = true }
+pub Tour is Json {
+  is_saved = true
+  times as "trips"
+}
 
 pub fn Tour.new(name: Str) -> Tour {
-  Tour { name, interpreters: [], hearings: [], trips: [], next_id: 1 }
+  Tour { name, interpreters: [], hearings: [], times: [], next_id: 1 }
 }
 
 pub fn Tour.sequel(self, name: Str, keeps_roster: Bool, keeps_times: Bool) -> Tour {
@@ -34,7 +37,7 @@ pub fn Tour.sequel(self, name: Str, keeps_roster: Bool, keeps_times: Bool) -> To
   claim result == Tour {
     ..Tour(name),
     interpreters: if keeps_roster { @interpreters } else { [] },
-    trips: if keeps_times { @trips } else { [] },
+    times: if keeps_times { @times } else { [] },
     next_id: result.next_id,
   }
 
@@ -43,7 +46,7 @@ pub fn Tour.sequel(self, name: Str, keeps_roster: Bool, keeps_times: Bool) -> To
     next = Tour { ..next, interpreters: copy @interpreters, next_id: @next_id }
   }
 
-  if keeps_times { next.trips = copy @trips }
+  if keeps_times { next.times = copy @times }
   next
 }
 
@@ -69,7 +72,7 @@ pub fn Tour.add_interpreter(
   claim @interpreters == old @interpreters + [Interpreter { id: result, name, directions, away }]
 
   // Nobody is counted at a hearing without having been booked for it.
-  claim @unbooks_everywhere(old self, result) and @trips == old @trips
+  claim @unbooks_everywhere(old self, result) and @times == old @times
 
   // A file that was edited by hand may have booked this id already.
   @hearings = without_member(@hearings, @next_id)
@@ -102,7 +105,7 @@ pub fn Tour.remove_interpreter(edit self, id: Int) {
 
   spec was_listed = any person in old @interpreters { person.id == id }
   claim if was_listed { @unbooks_everywhere(old self, id) } else { identical(self, old self) }
-  claim @trips == old @trips
+  claim @times == old @times
 
   at = @interpreters.find_where(it => it.id == id) else return
   _ = @interpreters.remove(at)
@@ -125,7 +128,7 @@ fn without_member(hearings: [Hearing], id: Int) -> List<Hearing> {
 // Gives the hearing an id of its own, and returns that.
 pub fn Tour.add_hearing(edit self, hearing: Hearing) -> ignorable Int {
   claim @hearings == old @hearings + [Hearing { ..hearing, id: result }]
-  claim @interpreters == old @interpreters and @trips == old @trips
+  claim @interpreters == old @interpreters and @times == old @times
 
   @hearings.push(Hearing { ..hearing, id: @next_id })
   @next_id += 1
@@ -224,20 +227,20 @@ pub spec fn Tour.only_adds_to(self, before: Tour) -> Bool {
 }
 
 // With no minutes, the trip goes back to being estimated.
-pub fn Tour.set_trip(edit self, from: Str, to: Str, minutes: TripMinutes?) {
+pub fn Tour.set_travel_time(edit self, from: Str, to: Str, minutes: TripMinutes?) {
   // The new time takes the place of any other for those towns, however they were typed.
-  claim every trip in @trips {
-    if trip.is_between(from, to) { trip.minutes == minutes }
+  claim every entered in @times {
+    if entered.is_between(from, to) { entered.minutes == minutes }
   }
 
   claim if minutes is not none {
-    any trip in @trips { trip.is_between(from, to) }
+    any entered in @times { entered.is_between(from, to) }
   }
 
-  claim @trips.filter(trip => not trip.is_between(from, to))
-    == (old @trips).filter(trip => not trip.is_between(from, to))
-  claim identical(self, Tour { ..old self, trips: @trips })
+  claim @times.filter(entered => not entered.is_between(from, to))
+    == (old @times).filter(entered => not entered.is_between(from, to))
+  claim identical(self, Tour { ..old self, times: @times })
 
-  @trips.retain(trip => not trip.joins(from, to))
-  if minutes is some(entered) { @trips.push(KnownTrip { from, to, minutes: entered }) }
+  @times.retain(entered => not entered.joins(from, to))
+  if minutes is some(given) { @times.push(TravelTime { from, to, minutes: given }) }
 }

@@ -4,10 +4,10 @@ import ./staffing { advertised }
 
 test "a new time replaces the one that was entered with other capitals, and no other" {
   var tour = Tour("Test")
-  tour.set_trip("Elim", "Giyani", 60)
-  tour.set_trip("Elim", "Musina", 120)
-  tour.set_trip("ELIM", "giyani", 90)
-  expect tour.trips.map(trip => Int(trip.minutes)) == [120, 90]
+  tour.set_travel_time("Elim", "Giyani", 60)
+  tour.set_travel_time("Elim", "Musina", 120)
+  tour.set_travel_time("ELIM", "giyani", 90)
+  expect tour.times.map(entered => Int(entered.minutes)) == [120, 90]
 }
 
 test "assigning someone twice books them once, and removing them takes them off every team" {
@@ -25,6 +25,13 @@ test "a tour reads back as it was saved, but not if two of its hearings share an
   saved = json.encode(tour)
   expect json.try_decode<Tour>(saved) == tour
   expect json.try_decode<Tour>(saved.replace(`"id":3`, `"id":2`)) is none
+}
+
+test "a file has its travel times under the name that they've always had" {
+  saved = `{"name":"Old","interpreters":[],"hearings":[],"trips":[{"from":"Elim","to":"Giyani","minutes":60}],"next_id":1}`
+  tour = json.decode<Tour>(saved)
+  expect tour.times == [TravelTime { from: "Elim", to: "Giyani", minutes: 60 }]
+  expect json.encode(tour) == saved
 }
 
 test "someone new doesn't inherit a booking that a file made for a stranger" {

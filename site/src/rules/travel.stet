@@ -1,4 +1,5 @@
-// Whether there's time to get from one hearing to the next.
+// Whether there's time to get from one hearing to the next. The way between two hearings is a trip.
+// Its `Timing` says whether it can be made, going by the map or by a `TravelTime` that was entered.
 import ./hearing { Hearing, minutes_a_day }
 import ./leave { Period, is_away_at }
 import ./spelling { are_one_name, is_same_name, key_of }
@@ -19,17 +20,17 @@ const kilometres_an_hour = 80
 
 // A time that the coordinator has entered, as for a flight or a road that she knows. It holds in
 // both directions.
-pub data KnownTrip { from: Text, to: Text, minutes: TripMinutes }
+pub data TravelTime { from: Text, to: Text, minutes: TripMinutes }
 pub type TripMinutes = Int where 1 <= it <= longest_trip_minutes
 
-pub fn KnownTrip.joins(self, a: Str, b: Str) -> Bool {
+pub fn TravelTime.joins(self, a: Str, b: Str) -> Bool {
   claim result == @is_between(a, b)
 
   from = key_of(@from)
   (from == key_of(a) and is_same_name(@to, b)) or (from == key_of(b) and is_same_name(@to, a))
 }
 
-pub spec fn KnownTrip.is_between(self, a: Str, b: Str) -> Bool {
+pub spec fn TravelTime.is_between(self, a: Str, b: Str) -> Bool {
   (are_one_name(@from, a) and are_one_name(@to, b))
     or (are_one_name(@from, b) and are_one_name(@to, a))
 }
@@ -44,16 +45,16 @@ pub fn Length.minutes(self) -> Int? {
   }
 }
 
-pub fn length_between(from: Str, to: Str, known: [KnownTrip]) -> Length {
+pub fn length_between(from: Str, to: Str, times: [TravelTime]) -> Length {
   claim (result == :same_town) == are_one_name(from, to)
 
   // A time that was entered is always used for its own towns, and never for others.
   claim if not are_one_name(from, to) {
-    (result is :entered(_)) == any trip in known { trip.is_between(from, to) }
+    (result is :entered(_)) == any entered in times { entered.is_between(from, to) }
   }
 
   claim if result is :entered(minutes) {
-    any trip in known { trip.is_between(from, to) and trip.minutes == minutes }
+    any entered in times { entered.is_between(from, to) and entered.minutes == minutes }
   }
 
   // A trip between towns that are on the map is never left unchecked, or taken to need no time.
@@ -61,7 +62,9 @@ pub fn length_between(from: Str, to: Str, known: [KnownTrip]) -> Length {
   claim if result is :estimated(minutes) { minutes > 0 }
 
   if is_same_name(from, to) { return :same_town }
-  if known.first_where(trip => trip.joins(from, to)) is some(trip) { return :entered(trip.minutes) }
+  if times.first_where(entered => entered.joins(from, to)) is some(entered) {
+    return :entered(entered.minutes)
+  }
 
   start = towns.named(from) else return :unknown
   end = towns.named(to) else return :unknown
@@ -154,11 +157,11 @@ pub spec fn is_too_soon(earlier: Hearing, later: Hearing) -> Bool {
 }
 
 // Whether the trip's length is known, from the map or from a time that was entered.
-pub spec fn is_timed(earlier: Hearing, later: Hearing, known: [KnownTrip]) -> Bool {
+pub spec fn is_timed(earlier: Hearing, later: Hearing, times: [TravelTime]) -> Bool {
   opaque
 
   are_one_name(earlier.town, later.town)
-    or (any trip in known { trip.is_between(earlier.town, later.town) })
+    or (any entered in times { entered.is_between(earlier.town, later.town) })
     or (towns.named(earlier.town) is not none and towns.named(later.town) is not none)
 }
 
@@ -167,14 +170,14 @@ pub spec fn is_timed(earlier: Hearing, later: Hearing, known: [KnownTrip]) -> Bo
 pub spec fn can_go_on(
   earlier: Hearing,
   later: Hearing,
-  known: [KnownTrip],
+  times: [TravelTime],
   away: [Period],
 ) -> Bool {
   opaque
 
   claim if result { earlier.end() <= later.start() }
 
-  earlier.end() <= later.start() and match length_between(earlier.town, later.town, known) {
+  earlier.end() <= later.start() and match length_between(earlier.town, later.town, times) {
     :same_town => not name_different_venues(earlier, later) or earlier.end() + 60 <= later.start()
     :entered(minutes) | :estimated(minutes) => minutes <= time_to_travel(earlier, later, away)
     :unknown => time_to_travel(earlier, later, away) > 0
@@ -185,12 +188,12 @@ pub spec fn can_go_on(
 pub proof fn venues_get_an_hour(
   earlier: Hearing,
   later: Hearing,
-  known: [KnownTrip],
+  times: [TravelTime],
   away: [Period],
 ) {
   require name_different_venues(earlier, later)
   claim if earlier.end() <= later.start() < earlier.end() + 60 {
-    not can_go_on(earlier, later, known, away)
+    not can_go_on(earlier, later, times, away)
       and is_too_soon(earlier, later) == are_one_name(earlier.town, later.town)
   }
 }
@@ -202,9 +205,10 @@ pub type Verdict =
   | too_soon  // It's in the same town, but there's no time to set up in another venue.
   | overlapping
 
+// How long a trip takes, how long there is for it, and what comes of that.
 // `changeover` is all the minutes between two hearings, if they're at different venues in one town.
 // `days_away` are those that were left out of the minutes available.
-pub data Journey {
+pub data Timing {
   length: Length,
   available: Int,
   days_away: Int,
@@ -212,28 +216,28 @@ pub data Journey {
   verdict: Verdict,
 }
 
-pub fn Journey.is_ruled_out(self) -> Bool { @verdict is :too_far | :too_soon | :overlapping }
+pub fn Timing.is_ruled_out(self) -> Bool { @verdict is :too_far | :too_soon | :overlapping }
 
-pub fn journey(
+pub fn timing_of(
   earlier: Hearing,
   later: Hearing,
-  known: [KnownTrip],
+  times: [TravelTime],
   away: [Period] = [],
-) -> Journey {
+) -> Timing {
   claim (result.verdict == :overlapping) == (later.start() < earlier.end())
   claim (result.verdict == :too_soon) == is_too_soon(earlier, later)
-  claim result.is_ruled_out() == not can_go_on(earlier, later, known, away)
+  claim result.is_ruled_out() == not can_go_on(earlier, later, times, away)
 
   // A trip is only left unchecked if its length is unknown, and then it's never called in time.
   claim (result.verdict == :unchecked)
-    == (result.length == :unknown and can_go_on(earlier, later, known, away))
+    == (result.length == :unknown and can_go_on(earlier, later, times, away))
   claim (result.verdict == :in_time)
-    == (result.length != :unknown and can_go_on(earlier, later, known, away))
+    == (result.length != :unknown and can_go_on(earlier, later, times, away))
 
   // The figures that are shown are the ones that decided it.
-  claim result.length == length_between(earlier.town, later.town, known)
+  claim result.length == length_between(earlier.town, later.town, times)
   claim result.available == time_to_travel(earlier, later, away)
-  claim (result.length != :unknown) == is_timed(earlier, later, known)
+  claim (result.length != :unknown) == is_timed(earlier, later, times)
   claim if result.changeover is some(minutes) { earlier.end() + minutes == later.start() }
 
   // Nobody who's said to be in time would have to leave early, or arrive too late to set up.
@@ -242,7 +246,7 @@ pub fn journey(
       and earlier.end() + minutes + setup_minutes <= later.start()
   }
 
-  length = length_between(earlier.town, later.town, known)
+  length = length_between(earlier.town, later.town, times)
   available = minutes_available(earlier, later, away)
   days_away = (minutes_available(earlier, later) - available).ceil_div(daytime_minutes)
   gap = later.start() - earlier.end()
@@ -255,5 +259,5 @@ pub fn journey(
     none => if available > 0 { :unchecked } else { :too_far }
   }
 
-  Journey { length, available, days_away, changeover, verdict }
+  Timing { length, available, days_away, changeover, verdict }
 }

@@ -2,7 +2,7 @@ import time
 import ./samples { hearing_in }
 
 fn verdict(earlier: Hearing, later: Hearing, minutes: TripMinutes) -> Verdict {
-  journey(earlier, later, [KnownTrip { from: earlier.town, to: later.town, minutes }]).verdict
+  timing_of(earlier, later, [TravelTime { from: earlier.town, to: later.town, minutes }]).verdict
 }
 
 test "a trip is estimated from the map, in whole quarters of an hour" {
@@ -13,19 +13,19 @@ test "a trip is estimated from the map, in whole quarters of an hour" {
 }
 
 test "a time that was entered is used both ways, and only for its own towns" {
-  flight = [KnownTrip { from: "Pretoria", to: "Cape Town", minutes: 240 }]
+  flight = [TravelTime { from: "Pretoria", to: "Cape Town", minutes: 240 }]
   expect length_between("Cape Town", "Pretoria", flight) == :entered(240)
   expect length_between("Pretoria", "Cape Town", flight) == :entered(240)
   expect length_between("Durban", "Cape Town", flight) is :estimated(_)
 }
 
 test "a time that was entered is found however either town is typed" {
-  known = [KnownTrip { from: "Elim", to: "Bergrivier Oos", minutes: 90 }]
+  times = [TravelTime { from: "Elim", to: "Bergrivier Oos", minutes: 90 }]
   elim = each("Elim", "ELIM", " elim ")
   bergrivier = each("Bergrivier Oos", "bergrivier oos")
-  expect length_between(elim, bergrivier, known) == :entered(90)
-  expect length_between(bergrivier, elim, known) == :entered(90)
-  expect length_between(elim, "Bergrivier", known) == :unknown
+  expect length_between(elim, bergrivier, times) == :entered(90)
+  expect length_between(bergrivier, elim, times) == :entered(90)
+  expect length_between(elim, "Bergrivier", times) == :unknown
 }
 
 test "the night and the hour for setting up aren't time for travel" {
@@ -48,22 +48,22 @@ test "a night is the same at the end of a year, on a leap day, and at any date" 
 
 test "hearings may be back to back only in the same town" {
   morning = hearing_in("Giyani", 1, "9-12")
-  expect journey(morning, hearing_in("Giyani", 1, "12-15"), []).verdict == :in_time
-  expect journey(morning, hearing_in("Giyani", 1, "11-15"), []).verdict == :overlapping
+  expect timing_of(morning, hearing_in("Giyani", 1, "12-15"), []).verdict == :in_time
+  expect timing_of(morning, hearing_in("Giyani", 1, "11-15"), []).verdict == :overlapping
   expect verdict(morning, hearing_in("Tzaneen", 1, "12-15"), 1) == :too_far
 }
 
 test "a trip of unknown length is unchecked, unless there's no time for any trip" {
   morning = hearing_in("Giyani", 1, "9-12")
-  expect journey(morning, hearing_in("Elim", 2, "9-12"), []).verdict == :unchecked
-  expect journey(morning, hearing_in("Elim", 1, "13-15"), []).verdict == :too_far
+  expect timing_of(morning, hearing_in("Elim", 2, "9-12"), []).verdict == :unchecked
+  expect timing_of(morning, hearing_in("Elim", 1, "13-15"), []).verdict == :too_far
 }
 
 test "another venue needs an hour, at any time of day" {
   hour = each(2, 12, 21)
   first = hearing_in("Durban", 1, "{hour - 1}-{hour}", venue: "City Hall")
   verdicts = ["{hour - 1}:59", "{hour}", "{hour}:59", "{hour + 1}"].map(
-    starts => journey(first, hearing_in("Durban", 1, "{starts}-23", venue: "Library"), []).verdict
+    starts => timing_of(first, hearing_in("Durban", 1, "{starts}-23", venue: "Library"), []).verdict
   )
   expect verdicts == [:overlapping, :too_soon, :too_soon, :in_time]
 }
@@ -71,17 +71,17 @@ test "another venue needs an hour, at any time of day" {
 test "the hour for another venue may run past midnight" {
   (ends, due) = each(("23:30", Verdict.in_time), ("23:31", Verdict.too_soon))
   first = hearing_in("Durban", 1, "20-{ends}", venue: "City Hall")
-  expect journey(first, hearing_in("Durban", 2, "0:30-2", venue: "Library"), []).verdict == due
+  expect timing_of(first, hearing_in("Durban", 2, "0:30-2", venue: "Library"), []).verdict == due
 }
 
 test "the same venue, or a blank one, needs no time" {
   venue = each("City Hall", " city HALL ", "", "  ")
   for (first, second) in [(venue, "City Hall"), ("City Hall", venue)] {
-    trip = journey(
+    timing = timing_of(
       hearing_in("Durban", 1, "9-12", venue: first),
       hearing_in("Durban", 1, "12-15", venue: second),
       [],
     )
-    expect trip.verdict == :in_time and trip.changeover is none
+    expect timing.verdict == :in_time and timing.changeover is none
   }
 }

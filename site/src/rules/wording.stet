@@ -9,7 +9,7 @@ import ./leave { Period }
 import ./link { chain_to, link }
 import ./routing { Routing }
 import ./spelling { is_same_name, tidy }
-import ./travel { Journey }
+import ./travel { Timing }
 
 const weekdays = ["Mon", "Tue", "Wed", "Thu", "Fri", "Sat", "Sun"]
 
@@ -53,14 +53,14 @@ pub fn duration(minutes: Int) -> Text {
   if minutes % 60 == 0 { "{minutes / 60} h" } else { "{minutes / 60} h {minutes % 60} min" }
 }
 
-pub fn trip(leg: Journey) -> Text {
-  if leg.verdict == :overlapping { return "These two overlap" }
-  if leg.changeover is some(minutes) {
+pub fn trip_time(timing: Timing) -> Text {
+  if timing.verdict == :overlapping { return "These two overlap" }
+  if timing.changeover is some(minutes) {
     return "Another venue needs an hour to set up, with {duration(minutes)} to do it in"
   }
 
-  allowed = time_allowed(leg)
-  match leg.length {
+  allowed = time_allowed(timing)
+  match timing.length {
     :same_town => "Same town"
     :estimated(minutes) => "About {duration(minutes)} by road, {allowed}"
     :entered(minutes) => "{duration(minutes)} as entered, {allowed}"
@@ -68,15 +68,15 @@ pub fn trip(leg: Journey) -> Text {
   }
 }
 
-fn time_allowed(leg: Journey) -> Text {
-  "with {duration(leg.available)} to do it in{because_of_leave(leg)}"
+fn time_allowed(timing: Timing) -> Text {
+  "with {duration(timing.available)} to do it in{because_of_leave(timing)}"
 }
 
-fn because_of_leave(leg: Journey) -> Text {
-  match leg.days_away {
+fn because_of_leave(timing: Timing) -> Text {
+  match timing.days_away {
     0 => ""
     1 => " because of a day away"
-    else => " because of {leg.days_away} days away"
+    else => " because of {timing.days_away} days away"
   }
 }
 
@@ -161,7 +161,7 @@ pub fn headline(finding: Finding) -> Text {
 
 pub fn explanation(finding: Finding) -> Text {
   match finding {
-    :absent(_, held_by, leg) => "{obstacle(held_by, leg)}, so they aren't counted."
+    :absent(_, held_by, timing) => "{obstacle(held_by, timing)}, so they aren't counted."
     :away(_) => "This is one of their days away, so they aren't counted."
     :nobody_into(language) => "People who use {language.short} can't follow anyone else."
     :nobody_from(language) => "Nobody else can follow people who use {language.short}."
@@ -180,19 +180,19 @@ pub fn explanation(finding: Finding) -> Text {
   }
 }
 
-fn obstacle(held_by: Hearing, leg: Journey) -> Text {
-  if leg.verdict == :overlapping {
+fn obstacle(held_by: Hearing, timing: Timing) -> Text {
+  if timing.verdict == :overlapping {
     return "They're in {held_by.town} until {clock(held_by.ends)}"
   }
 
-  if leg.verdict == :too_soon {
+  if timing.verdict == :too_soon {
     until = clock(held_by.ends)
     return "They're at {held_by.venue} until {until}, and another venue needs an hour to set up"
   }
 
-  minutes = leg.length.minutes()
-    else return "There's no time to travel from {held_by.town}{because_of_leave(leg)}"
-  "The trip from {held_by.town} takes {duration(minutes)}, {time_allowed(leg)}"
+  minutes = timing.length.minutes()
+    else return "There's no time to travel from {held_by.town}{because_of_leave(timing)}"
+  "The trip from {held_by.town} takes {duration(minutes)}, {time_allowed(timing)}"
 }
 
 test "lists and lengths of time read naturally" {

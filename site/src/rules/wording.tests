@@ -1,6 +1,6 @@
 import ./samples { directions, hearing_in, team_of }
 import ./search
-import ./travel { journey }
+import ./travel { timing_of }
 
 type Few = english | zulu | sign
 
@@ -29,8 +29,8 @@ test "a path that's long, or that nobody is free for, says so" {
 
 test "hearings that overlap, share a town or leave no time to travel are each told apart" {
   morning = hearing_in("Giyani", 1, "9-12")
-  expect trip(journey(morning, hearing_in("Giyani", 1, "11-15"), [])) == "These two overlap"
-  expect trip(journey(morning, hearing_in("Giyani", 1, "12-15"), [])) == "Same town"
-  expect obstacle(morning, journey(morning, hearing_in("Elim", 1, "13-15"), []))
+  expect trip_time(timing_of(morning, hearing_in("Giyani", 1, "11-15"), [])) == "These two overlap"
+  expect trip_time(timing_of(morning, hearing_in("Giyani", 1, "12-15"), [])) == "Same town"
+  expect obstacle(morning, timing_of(morning, hearing_in("Elim", 1, "13-15"), []))
     == "There's no time to travel from Giyani"
 }

@@ -2,12 +2,12 @@
 import ../plan
 import ../rules/hearing { Hearing }
 import ../rules/staffing
-import ../rules/travel { journey }
+import ../rules/travel { timing_of }
 import ../rules/wording
 import ./trip_form { TripButton, TripForm }
 
 pub view ArrivalsPanel(hearing: Hearing) {
-  var timing_from: Text? = none
+  var origin_to_time: Text? = none
   live origins = staffing.origins_of(plan.tour, hearing)
 
   if @origins.is_empty() { return }
@@ -15,20 +15,24 @@ pub view ArrivalsPanel(hearing: Hearing) {
     <header><h2>"Getting here"</h2></header>
     <ul class="people arrivals">
       for origin in @origins {
-        trip = journey(origin, hearing, plan.tour.trips)
+        timing = timing_of(origin, hearing, plan.tour.times)
         <li>
           <div>
             <strong>"From {origin.town}, {wording.day(origin.date)}"</strong>
-            <small>{wording.trip(trip)}</small>
+            <small>{wording.trip_time(timing)}</small>
           </div>
-          if trip.length != :same_town {
-            <TripButton from={origin.town} to={hearing.town} on.click={@timing_from = origin.town}/>
+          if timing.length != :same_town {
+            <TripButton
+              from={origin.town}
+              to={hearing.town}
+              on.click={@origin_to_time = origin.town}
+            />
           }
         </li>
       }
     </ul>
   </section>
-  if @timing_from is some(from) {
-    <TripForm key={from} from={from} to={hearing.town} on.close={@timing_from = none}/>
+  if @origin_to_time is some(from) {
+    <TripForm key={from} from={from} to={hearing.town} on.close={@origin_to_time = none}/>
   }
 }

@@ -5,7 +5,7 @@ import ../rules/wording
 import ./trip_form { TripForm }
 
 pub view FindingsList(found: List<Finding>, town: Text) {
-  var timing: (Text, Text)? = none
+  var trip_to_time: (Text, Text)? = none
 
   if found.all(finding => finding.severity() == :note) {
     <p class="all-clear">
@@ -25,7 +25,7 @@ pub view FindingsList(found: List<Finding>, town: Text) {
           <strong>{wording.headline(finding)}</strong>
           <p>{wording.explanation(finding)}</p>
           if finding.trip_to_time(town) is some(towns) {
-            <button class="link screen-only" on.click={@timing = towns}>
+            <button class="link screen-only" on.click={@trip_to_time = towns}>
               "Enter the travel time"
             </button>
           }
@@ -33,7 +33,7 @@ pub view FindingsList(found: List<Finding>, town: Text) {
       </li>
     }
   </ul>
-  if @timing is some((from, to)) {
-    <TripForm key="{from} to {to}" from={from} to={to} on.close={@timing = none}/>
+  if @trip_to_time is some((from, to)) {
+    <TripForm key="{from} to {to}" from={from} to={to} on.close={@trip_to_time = none}/>
   }
 }

@@ -14,7 +14,7 @@ fn misspelt_tour() -> Tour {
     hearing_in("Musina", 2, "10-12"),
     hearing_in("Thohoyandou", 3, "10-12"),
   ])
-  tour.set_trip("Polokwani", "Musina", 150)
+  tour.set_travel_time("Polokwani", "Musina", 150)
   tour
 }
 

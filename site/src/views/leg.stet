@@ -1,23 +1,25 @@
 // The trip between two hearings that follow each other on the tour.
 import ../plan
 import ../rules/review { Review }
-import ../rules/travel { journey }
+import ../rules/travel { timing_of }
 import ../rules/wording
 import ./trip_form { TripButton, TripForm }
 
 pub view Leg(from: Review, to: Review) {
   var is_editing = false
-  live trip = journey(from.hearing, to.hearing, plan.tour.trips)
+  live timing = timing_of(from.hearing, to.hearing, plan.tour.times)
   live travellers = from.coverage.from_chair.team.filter(person => to.hearing.team.has(person.id))
   live stranded = @travellers.count(person => not to.coverage.from_chair.team.has(person))
 
   <div
     class="leg"
     class.blocked={@stranded > 0}
-    class.unchecked={not @travellers.is_empty() and @stranded == 0 and @trip.verdict == :unchecked}
+    class.unchecked={
+      not @travellers.is_empty() and @stranded == 0 and @timing.verdict == :unchecked
+    }
   >
     <p>
-      "{wording.trip(@trip)} · "
+      "{wording.trip_time(@timing)} · "
       if @travellers.is_empty() {
         "nobody going on"
       } else if @stranded > 0 {
@@ -26,7 +28,7 @@ pub view Leg(from: Review, to: Review) {
         "{@travellers.size} going on"
       }
     </p>
-    if @trip.length != :same_town {
+    if @timing.length != :same_town {
       <TripButton from={from.hearing.town} to={to.hearing.town} on.click={@is_editing = true}/>
     }
   </div>

@@ -110,7 +110,7 @@ test "a time that was entered for a trip that skips a hearing can be put right" 
 }
 
 fn counted_with(take tour: Tour, a: Str, b: Str, minutes: TripMinutes) -> List<List<Int>> {
-  tour.set_trip(a, b, minutes)
+  tour.set_travel_time(a, b, minutes)
   tour.hearings.map(hearing => staffing.present_at(tour, hearing).map(person => person.id))
 }
 

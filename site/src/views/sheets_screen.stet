@@ -7,7 +7,7 @@ import ../rules/hearing { Hearing }
 import ../rules/interpreter { Interpreter }
 import ../rules/review { Review }
 import ../rules/staffing
-import ../rules/travel { journey }
+import ../rules/travel { timing_of }
 import ../rules/wording
 import ./badges { LanguageChips }
 import ./cue_table { CueTable }
@@ -87,7 +87,7 @@ view HearingSheet(review: Review) {
 }
 
 view PersonalSheet(person: Interpreter) {
-  live route = staffing.itinerary_of(plan.tour, person.id)
+  live itinerary = staffing.itinerary_of(plan.tour, person.id)
 
   <article class="panel sheet">
     <hgroup>
@@ -102,12 +102,12 @@ view PersonalSheet(person: Interpreter) {
         <h3>"{wording.place(hearing)} " <small>{wording.when(hearing)}</small></h3>
         <p class="chair">"Chaired in {hearing.chair.short}"</p>
         is_away = person.is_away_on(hearing.date)
-        if not is_away and @route.before(hearing) is some(last) {
+        if not is_away and @itinerary.before(hearing) is some(last) {
           <Approach person={person} from={last} to={hearing}/>
         }
         if is_away {
           <p class="danger">"You're away on this day, so you aren't counted."</p>
-        } else if @route.attended.has(hearing) {
+        } else if @itinerary.attended.has(hearing) {
           <CueTable
             label="Cues for {person.name} in {hearing.town}"
             listed={cues(review.coverage).filter(cue => cue.has(person.id))}
@@ -121,7 +121,7 @@ view PersonalSheet(person: Interpreter) {
 }
 
 view Approach(person: Interpreter, from: Hearing, to: Hearing) {
-  trip = journey(from, to, plan.tour.trips, away: person.away)
+  timing = timing_of(from, to, plan.tour.times, away: person.away)
 
-  <p class="muted">"After {from.town}: {wording.trip(trip)}."</p>
+  <p class="muted">"After {from.town}: {wording.trip_time(timing)}."</p>
 }

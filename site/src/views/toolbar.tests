@@ -51,7 +51,7 @@ const keep_times = "Keep the travel times that were entered"
 // The dialog for the tour after one on which Anna and Ben flew from Cape Town to Durban.
 fn starting_after_a_flight() -> BrowserTab {
   var last = tour_of([hearing_in("Cape Town", 1), hearing_in("Durban", 2)], free: ["Anna", "Ben"])
-  last.set_trip("Cape Town", "Durban", 120)
+  last.set_travel_time("Cape Town", "Durban", 120)
   tab = open_tour(last)
   tab.click("File")
   tab.click("Start a new tour…")

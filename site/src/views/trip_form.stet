@@ -21,13 +21,13 @@ pub view TripForm(from: Text, to: Text, on.close) {
   // on.
   var start = from
   var end = to
-  live length = travel.length_between(@start, @end, plan.tour.trips)
+  live length = travel.length_between(@start, @end, plan.tour.times)
   var hours: Int? = @length.minutes().map(minutes => minutes / 60)
   var minutes: Int? = @length.minutes().map(total => total % 60)
   var has_mistake = false
 
   fn save(total: TripMinutes?) {
-    plan.set_trip(@start, @end, total)
+    plan.set_travel_time(@start, @end, total)
     on.close()
   }
 

@@ -12,7 +12,7 @@ test "a time goes to the towns that it was typed for, though another tab changes
   second.click("Mthatha")
   second.click("Remove")
   first.click("Save time")
-  expect saved_tour(first).trips.map(it => "{it.from} {it.to} {it.minutes}")
+  expect saved_tour(first).times.map(it => "{it.from} {it.to} {it.minutes}")
     == ["Mthatha Upington 405"]
 }
 
@@ -50,8 +50,8 @@ test "a time may be all minutes, or as much as 100 hours, but not a minute more"
 
 test "of two saved times for one trip the older is used, and neither outlasts a new one" {
   var tour = tour_of([hearing_in("Cape Town", 1), hearing_in("Durban", 2)], booked: ["Anna", "Ben"])
-  tour.set_trip("Respelt", "Durban", 2 * 60)
-  tour.set_trip("Cape Town", "Durban", 15 * 60)
+  tour.set_travel_time("Respelt", "Durban", 2 * 60)
+  tour.set_travel_time("Cape Town", "Durban", 15 * 60)
   tab = open_tab("/")
 
   // Only an older version of the page could have saved both.

@@ -89,38 +89,33 @@ fn obstacle(stops: [Hearing], hearing: Hearing, times: [TravelTime], away: [Peri
     }
   }
 
-  last = try stops.last()
-  if timing_of(last, hearing, times, away: away).is_ruled_out() { return last }
-  if other_venue(stops, hearing, times, away) is some(hall) { return hall }
-
-  // A trip that isn't timed could be hiding any distance, so this looks back past it.
-  timed = stops[try last_timed(stops, hearing, times)]
-  if timing_of(timed, hearing, times, away: away).is_ruled_out() { timed } else { none }
-}
-
-// A stop at another venue that ends too late for this hearing. It needn't be the last stop, since
-// a short hearing with no venue may have followed it.
-fn other_venue(
-  stops: [Hearing],
-  hearing: Hearing,
-  times: [TravelTime],
-  away: [Period],
-) -> Hearing? {
-  claim if result is some(hall) {
-    stops.has(hall) and is_too_soon(hall, hearing) and not can_go_on(hall, hearing, times, away)
+  for at in checked_against(stops, hearing, times) {
+    if timing_of(stops[at], hearing, times, away: away).is_ruled_out() { return stops[at] }
   }
 
+  none
+}
+
+// The positions of the stops that a booking for this hearing is checked against, the latest first.
+// That's the last stop, and any earlier one that it could be hiding: another venue, if it has none
+// itself, or a town that's too far away, if its own trip is untimed.
+fn checked_against(stops: [Hearing], hearing: Hearing, times: [TravelTime]) -> List<Int> {
+  if stops.is_empty() { return [] }
+  last = stops.size - 1
+  earlier = other_venue(stops, hearing, times) else last_timed(stops, hearing, times) else last
+  if earlier == last { [last] } else { [last, earlier] }
+}
+
+// The position of the last stop that's at another venue, and ends too late for this hearing.
+fn other_venue(stops: [Hearing], hearing: Hearing, times: [TravelTime]) -> Int? {
+  claim if result is some(at) { 0 <= at < stops.size and is_too_soon(stops[at], hearing) }
   claim if result is none and is_one_at_a_time(stops) {
     every stop in stops { not is_too_soon(stop, hearing) }
   }
 
   last = try stops.last()
   if last.end() + setup_minutes <= hearing.start() { return none }
-  for stop in reverse stops {
-    if timing_of(stop, hearing, times, away: away).verdict == :too_soon { return stop }
-  }
-
-  none
+  stops.find_last_where(stop => timing_of(stop, hearing, times).verdict == :too_soon)
 }
 
 // The position of the last stop from which the trip to this hearing is timed.
@@ -184,18 +179,11 @@ pub fn Itinerary.before(self, hearing: Hearing) -> Hearing? {
   @attended.last_where(it => (it.start(), it.id) < (hearing.start(), hearing.id))
 }
 
-// The hearings that a booking for this one is checked against.
-pub fn Itinerary.origins(
-  self,
-  hearing: Hearing,
-  times: [TravelTime],
-  away: [Period] = [],
-) -> List<Hearing> {
+// The hearings that a booking for this one is checked against, the earliest first.
+pub fn Itinerary.origins(self, hearing: Hearing, times: [TravelTime]) -> List<Hearing> {
   last = @before(hearing) else return []
   stops = @attended.filter(stop => stop.start() <= last.start())
-  if other_venue(stops, hearing, times, away) is some(hall) and hall != last { return [hall, last] }
-  timed = stops[last_timed(stops, hearing, times) else return [last]]
-  if timed == last { [last] } else { [timed, last] }
+  checked_against(stops, hearing, times).reversed().map(at => stops[at])
 }
 
 // The trips of unknown length that they make to this hearing, or earlier on the tour.

@@ -88,9 +88,7 @@ pub fn present_at(tour: Tour, hearing: Hearing) -> List<Interpreter> {
 pub fn origins_of(tour: Tour, hearing: Hearing) -> List<Hearing> {
   origins = booked_for(tour, hearing)
     .filter(person => not person.is_away_on(hearing.date))
-    .flat_map(
-      person => itinerary_of(tour, person.id).origins(hearing, tour.times, away: person.away)
-    )
+    .flat_map(person => itinerary_of(tour, person.id).origins(hearing, tour.times))
   in_order(tour.hearings).filter(other => origins.has(other))
 }
 

@@ -17,16 +17,16 @@ pub type Diary {
   person: Interpreter,
   stops: List<Hearing>,
   times: List<TravelTime>,
-  due: List<Hearing>,
+  booked: List<Hearing>,
   attended: List<Hearing>,
   answers: Map<List<HearingIndex>, Bool> = Map(),
 }
 
 // `stops` are the tour's hearings, in order.
 pub fn Diary.new(tour: Tour, stops: [Hearing], person: Interpreter) -> Diary {
-  due = stops.filter(stop => staffing.is_due_at(tour, person.id, stop))
+  booked = stops.filter(stop => stop.team.has(person.id))
   attended = staffing.itinerary_of(tour, person.id).attended
-  Diary { person, stops, times: tour.times, due, attended }
+  Diary { person, stops, times: tour.times, booked, attended }
 }
 
 // Whether they'd be counted at each of these, with their old bookings counted or not as before.
@@ -72,8 +72,8 @@ fn Diary.most_of(edit self, fixed: [HearingIndex], others: [HearingIndex]) -> Li
 }
 
 fn Diary.fits(self, added: [Hearing]) -> Bool {
-  if added.any(it => it.team.has(@person.id) or @person.is_away_on(it.date)) { return false }
-  then = Itinerary(@due + added, @times, away: @person.away).attended
+  if added.any(it => it.team.has(@person.id)) { return false }
+  then = Itinerary(@booked + added, @times, away: @person.away).attended
   ids_of(then) == ids_of(@attended + added)
 }
 

@@ -2,7 +2,7 @@
 import ./coverage { Coverage }
 import ./hearing { Hearing }
 import ./interpreter { Direction, Interpreter }
-import ./itinerary { Missed, Trip }
+import ./itinerary { Trip }
 import ./language { Language }
 import ./link { chain_to, link }
 import ./routing { Routing }
@@ -106,18 +106,15 @@ fn about_travel(tour: Tour, hearing: Hearing) -> List<Finding> {
     invariant not untimed.is_empty()
       or every done in booked[..at] { staffing.comes_by_timed_trips(tour, done.id, hearing) }
 
-    if person.is_away_on(hearing.date) {
-      found.push(:away(person))
-      continue
-    }
-
     itinerary = staffing.itinerary_of(tour, person.id)
-    if itinerary.missed.first_where(it => it.hearing == hearing) is some(missed) {
-      found.push(:absent(person, missed.held_by, missed_timing(tour, person, missed)))
+    match itinerary.attendance(hearing) {
+      :away => found.push(:away(person))
+      :held_up(by) => found.push(:absent(person, by, blamed_timing(tour, person, by, hearing)))
+      :counted | :not_booked => {}
     }
 
     // Someone may be left out for want of this trip's time, so it's asked for then too.
-    if itinerary.before(hearing) is some(last)
+    if itinerary.sets_out_from(hearing) is some(last)
         and timing_of(last, hearing, tour.times, away: person.away).verdict == :unchecked
         and not found.any(it => it is :unchecked_trip(from) and is_same_name(from, last.town)) {
       found.push(:unchecked_trip(last.town))
@@ -134,10 +131,9 @@ fn about_travel(tour: Tour, hearing: Hearing) -> List<Finding> {
 }
 
 // Days away are only blamed for a trip that could be made without them.
-fn missed_timing(tour: Tour, person: Interpreter, missed: Missed) -> Timing {
-  usual = timing_of(missed.held_by, missed.hearing, tour.times)
-  if usual.is_ruled_out() { return usual }
-  timing_of(missed.held_by, missed.hearing, tour.times, away: person.away)
+fn blamed_timing(tour: Tour, person: Interpreter, from: Hearing, to: Hearing) -> Timing {
+  usual = timing_of(from, to, tour.times)
+  if usual.is_ruled_out() { usual } else { timing_of(from, to, tour.times, away: person.away) }
 }
 
 // The trip that's named is the first to arrive, and of those the first to leave.

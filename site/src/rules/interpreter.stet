@@ -14,7 +14,7 @@ pub data Interpreter {
   away: List<Period> = [],
 }
 
-pub fn Interpreter.is_away_on(self, date: time.Date) -> Bool { leave.includes(@away, date) }
+pub spec fn Interpreter.is_away_on(self, date: time.Date) -> Bool { leave.includes(@away, date) }
 
 // A direction says nothing about its reverse, so only one that's listed counts.
 pub fn Interpreter.works(self, from: Language, to: Language) -> Bool {

@@ -1,4 +1,4 @@
-// Which of the hearings that someone is booked for they can really be at.
+// Which of the hearings that someone is booked for they're counted at, and why not at the others.
 import ./hearing { Hearing, in_order, is_in_order }
 import ./leave { Period }
 import ./travel { TravelTime, can_go_on, is_timed, is_too_soon, timing_of, setup_minutes }
@@ -9,9 +9,18 @@ pub data Missed { hearing: Hearing, held_by: Hearing }
 // The way from one hearing that someone attends to their next.
 pub data Trip { from: Hearing, to: Hearing }
 
-pub data Itinerary { attended: List<Hearing> = [], missed: List<Missed> = [] }
+// Each booking is in one of these lists. `away_for` has those that are on their days away.
+pub data Itinerary {
+  attended: List<Hearing> = [],
+  missed: List<Missed> = [],
+  away_for: List<Hearing> = [],
+}
 
-// When two bookings clash, the earlier one is kept. There's no travel on the days `away`.
+// Whether someone is counted at a hearing, or why not.
+pub type Attendance = counted | away | held_up(by: Hearing) | not_booked
+
+// When two bookings clash, the earlier one is kept. There's no work or travel on the days `away`,
+// so a booking on one stands in the way of no other.
 pub fn Itinerary.new(bookings: [Hearing], times: [TravelTime], away: [Period] = []) -> Itinerary {
   claim is_one_at_a_time(result.attended)
   claim every next in 1..result.attended.size {
@@ -20,12 +29,22 @@ pub fn Itinerary.new(bookings: [Hearing], times: [TravelTime], away: [Period] = 
 
   claim hides_no_long_trip(result.attended, times, away)
   claim has_time_between_venues(result.attended)
-  claim every hearing in result.attended { bookings.has(hearing) }
+  claim every hearing in result.attended {
+    bookings.has(hearing) and not leave.includes(away, hearing.date)
+  }
 
   // A booking is only given up for a reason.
-  claim result.attended.size + result.missed.size == bookings.size
+  claim result.attended.size + result.missed.size + result.away_for.size == bookings.size
   claim every hearing in bookings {
-    result.attended.has(hearing) or any missed in result.missed { missed.hearing == hearing }
+    if leave.includes(away, hearing.date) {
+      result.away_for.has(hearing)
+    } else {
+      result.attended.has(hearing) or any missed in result.missed { missed.hearing == hearing }
+    }
+  }
+
+  claim every hearing in result.away_for {
+    bookings.has(hearing) and leave.includes(away, hearing.date)
   }
 
   claim every missed in result.missed {
@@ -44,7 +63,7 @@ pub fn Itinerary.new(bookings: [Hearing], times: [TravelTime], away: [Period] = 
     }
   }
 
-  var attended = List<Hearing>(), missed = List<Missed>()
+  var attended = List<Hearing>(), missed = List<Missed>(), away_for = List<Hearing>()
   ordered = in_order(bookings)
   for at, hearing in ordered {
     invariant hides_no_long_trip(attended, times, away)
@@ -56,14 +75,25 @@ pub fn Itinerary.new(bookings: [Hearing], times: [TravelTime], away: [Period] = 
       every next in at..ordered.size { not ordered[next].comes_before(gone.hearing) }
     }
 
-    if obstacle(attended, hearing, times, away) is some(held_by) {
+    if leave.includes(away, hearing.date) {
+      away_for.push(hearing)
+    } else if obstacle(attended, hearing, times, away) is some(held_by) {
       missed.push(Missed { hearing, held_by })
     } else {
       attended.push(hearing)
     }
   }
 
-  Itinerary { attended, missed }
+  Itinerary { attended, missed, away_for }
+}
+
+pub fn Itinerary.attendance(self, hearing: Hearing) -> Attendance {
+  claim (result == :counted) == @attended.has(hearing)
+
+  if @attended.has(hearing) { return :counted }
+  if @away_for.has(hearing) { return :away }
+  missed = @missed.first_where(it => it.hearing == hearing) else return :not_booked
+  :held_up(missed.held_by)
 }
 
 // The stop that would keep someone from going on to this hearing.
@@ -126,7 +156,8 @@ fn last_timed(stops: [Hearing], hearing: Hearing, times: [TravelTime]) -> Int? {
   stops.find_last_where(stop => timing_of(stop, hearing, times).length != :unknown)
 }
 
-// Nobody loses a booking if they could get from each of their hearings to every later one.
+// Nobody loses a booking, but to a day away, if they could get from each hearing to every later
+// one.
 pub proof fn no_booking_is_lost_needlessly(
   bookings: [Hearing],
   times: [TravelTime],
@@ -140,7 +171,9 @@ pub proof fn no_booking_is_lost_needlessly(
   }
 
   claim if Itinerary(bookings, times, away: away) returns itinerary {
-    every hearing in bookings { itinerary.attended.has(hearing) }
+    every hearing in bookings {
+      itinerary.attended.has(hearing) or leave.includes(away, hearing.date)
+    }
   }
 }
 
@@ -169,7 +202,7 @@ pub spec fn hides_no_long_trip(stops: [Hearing], times: [TravelTime], away: [Per
 }
 
 // Where they are before this hearing, whether or not they get to it.
-pub fn Itinerary.before(self, hearing: Hearing) -> Hearing? {
+fn Itinerary.before(self, hearing: Hearing) -> Hearing? {
   claim (result is none) == every kept in @attended { not kept.comes_before(hearing) }
   claim if result is some(last) { @attended.has(last) and last.comes_before(hearing) }
   claim if result is some(last) and is_in_order(@attended) {
@@ -179,9 +212,14 @@ pub fn Itinerary.before(self, hearing: Hearing) -> Hearing? {
   @attended.last_where(it => (it.start(), it.id) < (hearing.start(), hearing.id))
 }
 
+// Where their trip to this hearing starts. Someone who's away that day makes none.
+pub fn Itinerary.sets_out_from(self, hearing: Hearing) -> Hearing? {
+  if @away_for.has(hearing) { none } else { @before(hearing) }
+}
+
 // The hearings that a booking for this one is checked against, the earliest first.
 pub fn Itinerary.origins(self, hearing: Hearing, times: [TravelTime]) -> List<Hearing> {
-  last = @before(hearing) else return []
+  last = @sets_out_from(hearing) else return []
   stops = @attended.filter(stop => stop.start() <= last.start())
   checked_against(stops, hearing, times).reversed().map(at => stops[at])
 }

@@ -1,4 +1,4 @@
-import ./samples { hearing_in }
+import ./samples { days, hearing_in }
 
 fn towns_attended(bookings: [Hearing]) -> List<Text> {
   Itinerary(bookings, []).attended.map(hearing => hearing.town)
@@ -52,4 +52,12 @@ test "a short hearing with no venue doesn't excuse the hour between two that nam
   expect itinerary.origins(library, []) == [hall, blank]
   expect Itinerary([hall, blank, hearing_in("Durban", 1, "13-15", venue: "Library")], []).missed
     == []
+}
+
+test "each hearing is attended, or has its own reason why not" {
+  (away, kept) = (hearing_in("Mthatha", 8), hearing_in("Upington", 9))
+  (too_far, other) = (hearing_in("Musina", 10), hearing_in("Durban", 20))
+  itinerary = Itinerary([too_far, kept, away], [], away: [days(8, 8)])
+  expect [away, kept, too_far, other].map(it => itinerary.attendance(it))
+    == [:away, :counted, :held_up(kept), :not_booked]
 }

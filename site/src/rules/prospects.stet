@@ -3,6 +3,7 @@
 import ./coverage { Coverage }
 import ./hearing { Hearing }
 import ./interpreter { Interpreter }
+import ./itinerary { Attendance }
 import ./language { Language }
 import ./link { link }
 import ./routing { Routing }
@@ -11,7 +12,7 @@ import ./tour { Tour }
 
 pub data Prospect {
   person: Interpreter,
-  held_by: Hearing?,          // The hearing that would keep them from getting here.
+  attendance: Attendance,     // Whether they'd be counted here.
   would_miss: List<Hearing>,  // Those of their other hearings that they could no longer get to.
   gains: List<Language>,      // What could then be advertised.
   // What no longer could, having lost its interpreter to a more pressing need.
@@ -94,7 +95,11 @@ fn with_booking(take tour: Tour, hearing_id: Int, person: Interpreter) -> Tour {
 }
 
 fn coverage_in(tour: Tour, hearing_id: Int) -> Coverage {
-  staffing.coverage_at(tour, tour.hearing(hearing_id) else panic("the hearing is on the tour"))
+  staffing.coverage_at(tour, hearing_of(tour, hearing_id))
+}
+
+fn hearing_of(tour: Tour, id: Int) -> Hearing {
+  tour.hearing(id) else panic("the hearing is on the tour")
 }
 
 fn try_booking(tour: Tour, hearing_id: Int, person: Interpreter, now: Coverage) -> Prospect {
@@ -108,7 +113,7 @@ fn try_booking(tour: Tour, hearing_id: Int, person: Interpreter, now: Coverage) 
 
   Prospect {
     person,
-    held_by: itinerary.missed.first_where(it => it.hearing.id == hearing_id)?.held_by,
+    attendance: itinerary.attendance(hearing_of(booked, hearing_id)),
     would_miss: attends_now.filter(other => not itinerary.attended.has(other)),
     gains: then.advertised().filter(language => now.withheld().has(language)),
     displaces: now.advertised().filter(language => then.withheld().has(language)),

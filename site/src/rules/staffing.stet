@@ -22,7 +22,12 @@ pub fn itinerary_of(tour: Tour, person_id: Int) -> Itinerary {
     can_go_on(result.attended[next - 1], result.attended[next], tour.times, away)
   }
 
-  // No booking is overlooked, or lost to anything but an earlier one that they keep.
+  // No booking is overlooked, or lost to anything but a day away or an earlier one that they keep.
+  claim every hearing in tour.hearings {
+    result.away_for.has(hearing)
+      == (hearing.team.has(person_id) and leave.includes(away, hearing.date))
+  }
+
   claim every hearing in tour.hearings {
     if is_due_at(tour, person_id, hearing) and not result.attended.has(hearing) {
       any missed in result.missed { missed.hearing == hearing }
@@ -37,12 +42,11 @@ pub fn itinerary_of(tour: Tour, person_id: Int) -> Itinerary {
     }
   }
 
-  due = tour.hearings.filter(hearing => is_due_at(tour, person_id, hearing))
-  Itinerary(due, tour.times, away: tour.days_away(person_id))
+  bookings = tour.hearings.filter(hearing => hearing.team.has(person_id))
+  Itinerary(bookings, tour.times, away: tour.days_away(person_id))
 }
 
-// A booking on a day away is no part of an itinerary, so it stands in the way of no other.
-pub fn is_due_at(tour: Tour, person_id: Int, hearing: Hearing) -> Bool {
+spec fn is_due_at(tour: Tour, person_id: Int, hearing: Hearing) -> Bool {
   hearing.team.has(person_id) and not leave.includes(tour.days_away(person_id), hearing.date)
 }
 
@@ -87,7 +91,6 @@ pub fn present_at(tour: Tour, hearing: Hearing) -> List<Interpreter> {
 // The hearings whose trips to this one decide who's counted here.
 pub fn origins_of(tour: Tour, hearing: Hearing) -> List<Hearing> {
   origins = booked_for(tour, hearing)
-    .filter(person => not person.is_away_on(hearing.date))
     .flat_map(person => itinerary_of(tour, person.id).origins(hearing, tour.times))
   in_order(tour.hearings).filter(other => origins.has(other))
 }

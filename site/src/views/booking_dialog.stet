@@ -100,11 +100,13 @@ view Effects(prospect: Prospect, hearing: Hearing) {
   for other in prospect.would_miss {
     <span class="badge danger">"Would miss {wording.elsewhere(other, hearing)}"</span>
   }
-  if prospect.person.is_away_on(hearing.date) {
-    <span class="badge warning">"Away that day"</span>
-  } else if prospect.held_by is some(other) {
-    <span class="badge warning">"Can't get here from {wording.elsewhere(other, hearing)}"</span>
-  } else if not prospect.helps() {
-    <span class="badge">"Mends nothing here"</span>
+  match prospect.attendance {
+    :away => <span class="badge warning">"Away that day"</span>
+    :held_up(other) => <span class="badge warning">
+      "Can't get here from {wording.elsewhere(other, hearing)}"
+    </span>
+    :counted | :not_booked => if not prospect.helps() {
+      <span class="badge">"Mends nothing here"</span>
+    }
   }
 }

@@ -82,17 +82,18 @@ view Directions(person: Interpreter) {
 }
 
 view Bookings(person: Interpreter) {
-  live attended = staffing.itinerary_of(plan.tour, person.id).attended
+  live itinerary = staffing.itinerary_of(plan.tour, person.id)
   live booked = in_order(plan.tour.hearings).filter(hearing => hearing.team.has(person.id))
 
   <span class="several bookings">
     for hearing in @booked {
-      <a href="/hearings/{hearing.id}" class.missed={not @attended.has(hearing)}>
+      attendance = @itinerary.attendance(hearing)
+      <a href="/hearings/{hearing.id}" class.missed={attendance != :counted}>
         {hearing.town}
-        if person.is_away_on(hearing.date) {
-          " (away)"
-        } else if not @attended.has(hearing) {
-          " (can't get there)"
+        match attendance {
+          :away => " (away)"
+          :held_up(_) => " (can't get there)"
+          :counted | :not_booked => {}
         }
       </a>
     }

@@ -101,19 +101,17 @@ view PersonalSheet(person: Interpreter) {
       <div class="call">
         <h3>"{wording.place(hearing)} " <small>{wording.when(hearing)}</small></h3>
         <p class="chair">"Chaired in {hearing.chair.short}"</p>
-        is_away = person.is_away_on(hearing.date)
-        if not is_away and @itinerary.before(hearing) is some(last) {
+        if @itinerary.sets_out_from(hearing) is some(last) {
           <Approach person={person} from={last} to={hearing}/>
         }
-        if is_away {
-          <p class="danger">"You're away on this day, so you aren't counted."</p>
-        } else if @itinerary.attended.has(hearing) {
-          <CueTable
+        match @itinerary.attendance(hearing) {
+          :counted => <CueTable
             label="Cues for {person.name} in {hearing.town}"
             listed={cues(review.coverage).filter(cue => cue.has(person.id))}
           />
-        } else {
-          <p class="danger">"You can't get here in time, so you aren't counted."</p>
+          :away => <p class="danger">"You're away on this day, so you aren't counted."</p>
+          :held_up(_) => <p class="danger">"You can't get here in time, so you aren't counted."</p>
+          :not_booked => {}
         }
       </div>
     }

@@ -2,14 +2,14 @@
 import ./coverage { Coverage }
 import ./hearing { Hearing }
 import ./interpreter { Direction, Interpreter }
-import ./itinerary { Trip }
+import ./itinerary { Trip, is_timed_up_to }
 import ./language { Language }
 import ./link { chain_to, link }
 import ./routing { Routing }
 import ./spelling { is_same_name }
-import ./staffing
+import ./staffing { Traveller }
 import ./tour { Tour }
-import ./travel { Timing, timing_of }
+import ./travel { Timing, TravelTime, timing_of }
 
 pub type Finding =
   | absent(person: Interpreter, held_by: Hearing, timing: Timing)
@@ -96,44 +96,81 @@ fn about_travel(tour: Tour, hearing: Hearing) -> List<Finding> {
     has_problem(result) or staffing.everyone_gets_to(tour, hearing)
   }
 
-  var found = List<Finding>(), untimed = List<Trip>()
-  booked = staffing.booked_for(tour, hearing)
-  for at, person in booked {
-    invariant has_problem(found) or not tour.hearings.has(hearing) or every done in booked[..at] {
-      if staffing.itinerary_of(tour, done.id) returns theirs { theirs.attended.has(hearing) }
-    }
+  travellers = staffing.travellers_to(tour, hearing)
+  absent = absences(travellers, hearing, tour.times)
+  unchecked = unchecked_trips(travellers, hearing, tour.times)
+  if not unchecked.is_empty() { return absent + unchecked }
 
-    invariant not untimed.is_empty()
-      or every done in booked[..at] { staffing.comes_by_timed_trips(tour, done.id, hearing) }
+  earlier = first_untimed_trip(travellers, hearing, tour.times) else return absent
+  absent + [:unchecked_earlier_trip(earlier.from.town, earlier.to.town)]
+}
 
-    itinerary = staffing.itinerary_of(tour, person.id)
-    match itinerary.attendance(hearing) {
-      :away => found.push(:away(person))
-      :held_up(by) => found.push(:absent(person, by, blamed_timing(tour, person, by, hearing)))
+fn absences(travellers: [Traveller], hearing: Hearing, times: [TravelTime]) -> List<Finding> {
+  claim has_problem(result)
+    or every it in travellers { it.itinerary.attendance(hearing) is :counted | :not_booked }
+
+  var found = List<Finding>()
+  for it in travellers {
+    match it.itinerary.attendance(hearing) {
+      :away => found.push(:away(it.person))
+      :held_up(by) =>
+        found.push(:absent(it.person, by, blamed_timing(it.person, by, hearing, times)))
       :counted | :not_booked => {}
     }
-
-    // Someone may be left out for want of this trip's time, so it's asked for then too.
-    if itinerary.sets_out_from(hearing) is some(last)
-        and timing_of(last, hearing, tour.times, away: person.away).verdict == :unchecked
-        and not found.any(it => it is :unchecked_trip(from) and is_same_name(from, last.town)) {
-      found.push(:unchecked_trip(last.town))
-    }
-
-    if itinerary.attended.has(hearing) { untimed += itinerary.untimed_trips(hearing, tour.times) }
-  }
-
-  if not found.any(it => it is :unchecked_trip(_)) and untimed.min_by(naming_order) is some(trip) {
-    found.push(:unchecked_earlier_trip(trip.from.town, trip.to.town))
   }
 
   found
 }
 
 // Days away are only blamed for a trip that could be made without them.
-fn blamed_timing(tour: Tour, person: Interpreter, from: Hearing, to: Hearing) -> Timing {
-  usual = timing_of(from, to, tour.times)
-  if usual.is_ruled_out() { usual } else { timing_of(from, to, tour.times, away: person.away) }
+fn blamed_timing(person: Interpreter, from: Hearing, to: Hearing, times: [TravelTime]) -> Timing {
+  usual = timing_of(from, to, times)
+  if usual.is_ruled_out() { usual } else { timing_of(from, to, times, away: person.away) }
+}
+
+// One for each town that someone comes from by an unchecked trip. They may be left out for want of
+// that trip's time, so it's asked for whether or not they're counted.
+fn unchecked_trips(
+  travellers: [Traveller],
+  hearing: Hearing,
+  times: [TravelTime],
+) -> List<Finding> {
+  claim result.is_empty() or has_flag(result)
+
+  var towns = List<Text>()
+  for it in travellers {
+    from = it.itinerary.sets_out_from(hearing) else continue
+    if timing_of(from, hearing, times, away: it.person.away).verdict != :unchecked { continue }
+    if not towns.any(town => is_same_name(town, from.town)) { towns.push(from.town) }
+  }
+
+  towns.map(town => Finding.unchecked_trip(town))
+}
+
+// Of the untimed trips that those who are counted here have made, the one to warn of.
+fn first_untimed_trip(travellers: [Traveller], hearing: Hearing, times: [TravelTime]) -> Trip? {
+  claim if result is none {
+    every it in travellers {
+      if it.itinerary.attended.has(hearing) {
+        is_timed_up_to(it.itinerary.attended, hearing, times)
+      }
+    }
+  }
+
+  var untimed = List<Trip>()
+  for at, it in travellers {
+    invariant not untimed.is_empty() or every done in travellers[..at] {
+      if done.itinerary.attended.has(hearing) {
+        is_timed_up_to(done.itinerary.attended, hearing, times)
+      }
+    }
+
+    if it.itinerary.attendance(hearing) == :counted {
+      untimed += it.itinerary.untimed_trips(hearing, times)
+    }
+  }
+
+  untimed.min_by(naming_order)
 }
 
 // The trip that's named is the first to arrive, and of those the first to leave.

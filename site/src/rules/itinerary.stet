@@ -75,6 +75,14 @@ pub fn Itinerary.new(bookings: [Hearing], times: [TravelTime], away: [Period] = 
       every next in at..ordered.size { not ordered[next].comes_before(gone.hearing) }
     }
 
+    invariant every done in ordered[..at] {
+      if leave.includes(away, done.date) {
+        away_for.has(done)
+      } else {
+        attended.has(done) or any gone in missed { gone.hearing == done }
+      }
+    }
+
     if leave.includes(away, hearing.date) {
       away_for.push(hearing)
     } else if obstacle(attended, hearing, times, away) is some(held_by) {

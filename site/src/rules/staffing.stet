@@ -56,6 +56,22 @@ pub fn booked_for(tour: Tour, hearing: Hearing) -> List<Interpreter> {
   tour.interpreters.filter(person => hearing.team.has(person.id))
 }
 
+// Someone who's booked for a hearing, with their whole tour.
+pub data Traveller { person: Interpreter, itinerary: Itinerary }
+
+pub fn travellers_to(tour: Tour, hearing: Hearing) -> List<Traveller> {
+  claim every person in tour.interpreters {
+    if hearing.team.has(person.id) {
+      itinerary_of(tour, person.id) returns _ and any it in result {
+        it.person == person and it.itinerary == itinerary_of(tour, person.id)
+      }
+    }
+  }
+
+  booked_for(tour, hearing)
+    .map(person => Traveller { person, itinerary: itinerary_of(tour, person.id) })
+}
+
 // Those who are booked for a hearing and can get there. Nobody else is counted.
 pub fn present_at(tour: Tour, hearing: Hearing) -> List<Interpreter> {
   claim every person in result {
@@ -90,8 +106,7 @@ pub fn present_at(tour: Tour, hearing: Hearing) -> List<Interpreter> {
 
 // The hearings whose trips to this one decide who's counted here.
 pub fn origins_of(tour: Tour, hearing: Hearing) -> List<Hearing> {
-  origins = booked_for(tour, hearing)
-    .flat_map(person => itinerary_of(tour, person.id).origins(hearing, tour.times))
+  origins = travellers_to(tour, hearing).flat_map(it => it.itinerary.origins(hearing, tour.times))
   in_order(tour.hearings).filter(other => origins.has(other))
 }
 

@@ -44,6 +44,9 @@ pub spec fn Coverage.is_for(self, needs: [Language]) -> Bool {
     }
 }
 
+// The people that it was worked out for, who are the same whoever has the floor.
+pub fn Coverage.team(self) -> [Interpreter] { @from_chair.team }
+
 pub fn Coverage.chair(self) -> Language { @from_chair.floor }
 
 pub fn Coverage.routings(self) -> List<Routing> { [@from_chair] + @from_public }

@@ -73,7 +73,7 @@ pub fn findings(tour: Tour, hearing: Hearing, coverage: Coverage) -> List<Findin
   // A path that about_paths passes over begins or ends at a dead end, which has its own flag.
   prove routings == [coverage.from_chair] + coverage.from_public
   prove every routing in routings {
-    routing.team == coverage.from_chair.team and languages.has(routing.floor)
+    routing.team == coverage.team() and languages.has(routing.floor)
   }
 
   prove every routing in routings {
@@ -184,16 +184,15 @@ fn about_dead_ends(coverage: Coverage) -> List<Finding> {
   claim has_problem(result)
     or coverage.from_public.is_empty()
     or every language in coverage.languages() {
-      works_into(coverage.from_chair.team, language)
-        and works_from(coverage.from_chair.team, language)
+      works_into(coverage.team(), language) and works_from(coverage.team(), language)
     }
 
   if coverage.paths_needed() == 0 { return [:no_needs] }
 
   var found = List<Finding>()
   for language in coverage.languages() {
-    if not works_into(coverage.from_chair.team, language) { found.push(:nobody_into(language)) }
-    if not works_from(coverage.from_chair.team, language) { found.push(:nobody_from(language)) }
+    if not works_into(coverage.team(), language) { found.push(:nobody_into(language)) }
+    if not works_from(coverage.team(), language) { found.push(:nobody_from(language)) }
   }
 
   found
@@ -243,8 +242,8 @@ fn about_people(coverage: Coverage) -> List<Finding> {
 
   var found = List<Finding>()
   routings = coverage.routings()
-  for at, person in coverage.from_chair.team {
-    invariant has_flag(found) or every done in coverage.from_chair.team[..at] {
+  for at, person in coverage.team() {
+    invariant has_flag(found) or every done in coverage.team()[..at] {
       every routing in routings {
         every post in routing.posts { post.person.id != done.id or routing.has_relief_for(post) }
       }

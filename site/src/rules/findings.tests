@@ -65,7 +65,7 @@ fn findings_for(covered: Coverage) -> List<Finding> {
 test "each path has just the flag that it's due" (seed: u64, relays: Relays) {
   covered = random_coverage(seed, relays)
   found = findings_for(covered)
-  listed = covered.from_chair.team.flat_map(person => person.directions)
+  listed = covered.team().flat_map(person => person.directions)
   for routing in covered.routings() {
     expect found.has(:nobody_from(routing.floor)) == listed.all(it => it.from != routing.floor)
     expect found.has(:nobody_into(routing.floor)) == listed.all(it => it.to != routing.floor)
@@ -88,7 +88,7 @@ test "each person is flagged for just the jobs that they do alone, or for having
 ) {
   covered = random_coverage(seed, relays)
   found = findings_for(covered)
-  for person in covered.from_chair.team {
+  for person in covered.team() {
     var alone = Set<Direction>(), is_used = false
     for routing in covered.routings() {
       for post in routing.posts.filter(it => it.person == person) {

@@ -7,7 +7,7 @@ import ./travel
 import ./wording
 
 fn counted(tour: Tour) -> List<Text> {
-  review_all(tour).map(it => it.coverage.from_chair.team.map(person => person.name).join(" "))
+  review_all(tour).map(it => it.counted().map(person => person.name).join(" "))
 }
 
 fn worst(found: Review) -> Text {

@@ -33,10 +33,8 @@ spec fn Prospect.is_borne_out(self, now: Coverage, then: Coverage) -> Bool {
   })
     and then.paths_carried() == now.paths_carried() + @more_paths
     and @fewer_long_relays == relays_shortened(now, then)
-    and (every person in @relieves { now.from_chair.team.has(person) })
-    and every person in now.from_chair.team {
-      @relieves.has(person) == is_relieved(person, now, then)
-    }
+    and (every person in @relieves { now.team().has(person) })
+    and every person in now.team() { @relieves.has(person) == is_relieved(person, now, then) }
 }
 
 // The long relays that would still be carried, by fewer interpreters.
@@ -119,7 +117,7 @@ fn try_booking(tour: Tour, hearing_id: Int, person: Interpreter, now: Coverage) 
     displaces: now.advertised().filter(language => then.withheld().has(language)),
     more_paths: then.paths_carried() - now.paths_carried(),
     fewer_long_relays: count_shortened(now, then),
-    relieves: now.from_chair.team.filter(it => gains_a_partner(it, now, then)),
+    relieves: now.team().filter(it => gains_a_partner(it, now, then)),
   }
 }
 

@@ -31,7 +31,14 @@ pub fn review_all(tour: Tour) -> List<Review> {
   in_order(tour.hearings).map(hearing => review(tour, hearing))
 }
 
-// The people who are counted at this hearing.
+// The people who are counted at this hearing. An `Itinerary` says why anyone else isn't.
+pub fn Review.counted(self) -> [Interpreter] {
+  claim result == @team()
+
+  @coverage.team()
+}
+
+// Those people, for the claims.
 pub spec fn Review.team(self) -> [Interpreter] { @coverage.from_chair.team }
 
 pub spec fn Review.is_of(self, tour: Tour) -> Bool {

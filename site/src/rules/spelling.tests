@@ -37,7 +37,7 @@ fn respaced(edit rng: random.Rng, name: Str) -> Text {
 fn outcome(tour: Tour) -> List<Text> {
   reviews = review_all(tour)
   [notice.plain_text("Test", reviews)] + reviews.map(it => {
-    counted = it.coverage.from_chair.team.map(person => person.name).join(" ")
+    counted = it.counted().map(person => person.name).join(" ")
     "{towns.named(it.hearing.town)?.name else "off the map"}: {counted}, {it.problems()}, {it.warnings()}"
   })
 }

@@ -132,7 +132,7 @@ pub spec fn rests_on_timed_trips(tour: Tour, hearing: Hearing) -> Bool {
 }
 
 pub fn coverage_at(tour: Tour, hearing: Hearing) -> Coverage {
-  claim result.from_chair.team == present_at(tour, hearing)
+  claim result.team() == present_at(tour, hearing)
 
   cover(present_at(tour, hearing), hearing.chair, hearing.needs, hearing.relays)
 }

@@ -8,8 +8,8 @@ import ./trip_form { TripButton, TripForm }
 pub view Leg(from: Review, to: Review) {
   var is_editing = false
   live timing = timing_of(from.hearing, to.hearing, plan.tour.times)
-  live travellers = from.coverage.from_chair.team.filter(person => to.hearing.team.has(person.id))
-  live stranded = @travellers.count(person => not to.coverage.from_chair.team.has(person))
+  live travellers = from.counted().filter(person => to.hearing.team.has(person.id))
+  live stranded = @travellers.count(person => not to.counted().has(person))
 
   <div
     class="leg"

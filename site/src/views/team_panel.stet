@@ -23,7 +23,7 @@ pub view TeamPanel(review: Review) {
         <Member
           person={person}
           hearing_id={review.hearing.id}
-          is_counted={review.coverage.from_chair.team.has(person)}
+          is_counted={review.counted().has(person)}
         />
       }
     </ul>

@@ -1,7 +1,7 @@
 // Which of the hearings that someone is booked for they're counted at, and why not at the others.
 import ./hearing { Hearing, in_order, is_in_order }
 import ./leave { Period }
-import ./travel { TravelTime, can_go_on, is_timed, is_too_soon, timing_of, setup_minutes }
+import ./travel { Timing, TravelTime, can_go_on, is_timed, is_too_soon, setup_minutes, timing_of }
 
 // A booking that can't be kept, and the earlier hearing that's in its way.
 pub data Missed { hearing: Hearing, held_by: Hearing }
@@ -127,21 +127,41 @@ fn obstacle(stops: [Hearing], hearing: Hearing, times: [TravelTime], away: [Peri
     }
   }
 
-  for at in checked_against(stops, hearing, times) {
-    if timing_of(stops[at], hearing, times, away: away).is_ruled_out() { return stops[at] }
+  for approach in approaches(stops, hearing, times, away) {
+    if approach.timing.is_ruled_out() { return stops[approach.from] }
   }
 
   none
 }
 
-// The positions of the stops that a booking for this hearing is checked against, the latest first.
-// That's the last stop, and any earlier one that it could be hiding: another venue, if it has none
-// itself, or a town that's too far away, if its own trip is untimed.
-fn checked_against(stops: [Hearing], hearing: Hearing, times: [TravelTime]) -> List<Int> {
+// A trip that a booking is checked by. `from` is a position among the stops before it.
+data Approach { from: Int, timing: Timing }
+
+// A booking is checked from the last stop, and then from any earlier one that this could be hiding.
+// That's another venue within the hour, or after an untimed trip, the last stop that is timed.
+fn approaches(
+  stops: [Hearing],
+  hearing: Hearing,
+  times: [TravelTime],
+  away: [Period],
+) -> List<Approach> {
   if stops.is_empty() { return [] }
   last = stops.size - 1
-  earlier = other_venue(stops, hearing, times) else last_timed(stops, hearing, times) else last
-  if earlier == last { [last] } else { [last, earlier] }
+  from_last = Approach { from: last, timing: timing_of(stops[last], hearing, times, away: away) }
+
+  var hidden = other_venue(stops, hearing, times)
+  if hidden is none and from_last.timing.length == :unknown {
+    hidden = last_timed(stops[..last], hearing, times)
+  }
+
+  if hidden is some(from) and from != last {
+    return [
+      from_last,
+      Approach { from, timing: timing_of(stops[from], hearing, times, away: away) },
+    ]
+  }
+
+  [from_last]
 }
 
 // The position of the last stop that's at another venue, and ends too late for this hearing.
@@ -153,7 +173,10 @@ fn other_venue(stops: [Hearing], hearing: Hearing, times: [TravelTime]) -> Int? 
 
   last = try stops.last()
   if last.end() + setup_minutes <= hearing.start() { return none }
-  stops.find_last_where(stop => timing_of(stop, hearing, times).verdict == :too_soon)
+  stops.find_last_where(stop => {
+    stop.end() <= hearing.start() < stop.end() + setup_minutes
+      and timing_of(stop, hearing, times).verdict == :too_soon
+  })
 }
 
 // The position of the last stop from which the trip to this hearing is timed.
@@ -164,8 +187,8 @@ fn last_timed(stops: [Hearing], hearing: Hearing, times: [TravelTime]) -> Int? {
   stops.find_last_where(stop => timing_of(stop, hearing, times).length != :unknown)
 }
 
-// Nobody loses a booking, but to a day away, if they could get from each hearing to every later
-// one.
+// Apart from those on days away, nobody loses a booking if they could get from each of their
+// hearings to every later one.
 pub proof fn no_booking_is_lost_needlessly(
   bookings: [Hearing],
   times: [TravelTime],
@@ -174,7 +197,11 @@ pub proof fn no_booking_is_lost_needlessly(
   require bookings.all_distinct(hearing => hearing.id)
   require every a in bookings {
     every b in bookings {
-      if a.comes_before(b) { can_go_on(a, b, times, away) }
+      if a.comes_before(b)
+          and not leave.includes(away, a.date)
+          and not leave.includes(away, b.date) {
+        can_go_on(a, b, times, away)
+      }
     }
   }
 
@@ -229,7 +256,7 @@ pub fn Itinerary.sets_out_from(self, hearing: Hearing) -> Hearing? {
 pub fn Itinerary.origins(self, hearing: Hearing, times: [TravelTime]) -> List<Hearing> {
   last = @sets_out_from(hearing) else return []
   stops = @attended.filter(stop => stop.start() <= last.start())
-  checked_against(stops, hearing, times).reversed().map(at => stops[at])
+  approaches(stops, hearing, times, []).reversed().map(it => stops[it.from])
 }
 
 // The trips of unknown length that they make to this hearing, or earlier on the tour.

@@ -18,6 +18,44 @@ test "an address that leads nowhere offers the way back" {
   expect tab.texts(css("h1")) == ["Water Services Bill hearings"]
 }
 
+test "README.md's worked example runs as it's shown" {
+  tab = open_tab("/")
+  totals = css(".stats dd")
+  expect tab.texts(totals) == ["2 of 6", "79 of 88", "4", "7"]
+  for button in ["Fill the teams", "Book them"] { tab.click(button) }
+  expect tab.texts(totals) == ["3 of 6", "88 of 88", "1", "2"]
+
+  for control in ["Upington", "Take Lerato Mokoena off the team", "Tour"] { tab.click(control) }
+  expect tab.texts(totals) == ["4 of 6", "88 of 88", "0", "2"]
+
+  for control in ["Interpreters", "Add an interpreter", "Another direction"] { tab.click(control) }
+  tab.type("Name", "Thabo Tau")
+  for (line, language) in [(1, "siSwati"), (2, "Sesotho")] {
+    tab.type("Direction {line} from", "English")
+    tab.type("Direction {line} into", language)
+    tab.click("Direction {line} both ways")
+  }
+
+  for control in ["Save interpreter", "Tour", "Fill the teams"] { tab.click(control) }
+  expect tab.texts(css(".outcomes > li:has(.added:not(.muted)) :is(strong, .added)"))
+    == ["Mbombela", "Adds Thabo Tau", "Mthatha", "Adds Thabo Tau"]
+  tab.click("Book them")
+  expect tab.texts(totals) == ["6 of 6", "88 of 88", "0", "0"]
+
+  tab.click("Notice")
+  expect tab.is_visible("Every language that a town needs is on the notice.")
+  tab.click("Copy as text")
+  expect (tab.copied() else "").lines()[14..21] == [
+    "Town Hall, Mthatha",
+    "Mon 8 March 2027, 10:00–15:00",
+    "You can take part in English, isiXhosa, Sesotho or South African Sign Language.",
+    "",
+    "Community Hall, Upington",
+    "Tue 9 March 2027, 10:00–15:00",
+    "You can take part in English, Afrikaans, Setswana or South African Sign Language.",
+  ]
+}
+
 test "every screen fits a phone" {
   tab = open_tab("/")
   tab.resize(360, 740)

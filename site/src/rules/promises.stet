@@ -198,10 +198,7 @@ pub proof fn nothing_is_ready_on_an_untimed_trip(
   claim is_timed(a.hearing, b.hearing, tour.times)
 
   person = shown.team().first_where(it => it.id == person_id) else never
-  stops = staffing.itinerary_of(tour, person_id).attended
-  counted_where_attending(tour, review_all(tour), person)
   prove staffing.rests_on_timed_trips(tour, shown.hearing)
-  prove is_timed_up_to(stops, shown.hearing, tour.times)
   in_a_row_are_next(tour, a, b, person)
 }
 
@@ -291,5 +288,6 @@ proof fn venues_are_an_hour_apart(
   require is_next(stops, a, b) or are_one_name(a.town, b.town)
   claim a.end() + 60 <= b.start()
 
+  // With less than an hour, they couldn't have gone on, whether or not it's the same town.
   travel.venues_get_an_hour(a, b, times, away)
 }
